@@ -1,0 +1,85 @@
+// The logic that every verdict rests on. A fact is about a pair of rows, and a rule says that some
+// facts imply another, for every pair of rows in a stage's output. That one form covers keys,
+// constants, columns that can't be null, and keys that only hold where they aren't null.
+
+// Columns are numbered. Some are hidden, such as the one that tells a table's rows apart.
+pub type Column = Int
+
+pub type Fact =
+  | same(Column)     // The two rows have equal values here, or both have null.
+  | present(Column)  // Neither row has null here.
+
+pub data Rule { given: List<Fact>, conclusion: Fact }
+
+// The values of one row, for claims. A column that's missing is null.
+pub type Row = Map<Column, Int>
+
+pub spec fn Fact.holds(self, a: Row, b: Row) -> Bool {
+  match self {
+    :same(column) => a.get(column) == b.get(column)
+    :present(column) => a.has(column) and b.has(column)
+  }
+}
+
+pub spec fn all_hold(facts: [Fact], a: Row, b: Row) -> Bool {
+  every fact in facts { fact.holds(a, b) }
+}
+
+pub spec fn Rule.holds(self, a: Row, b: Row) -> Bool {
+  if all_hold(@given, a, b) { @conclusion.holds(a, b) }
+}
+
+pub spec fn obey(rules: [Rule], a: Row, b: Row) -> Bool {
+  every rule in rules { rule.holds(a, b) }
+}
+
+pub fn same(columns: [Column]) -> List<Fact> { columns.map(column => Fact.same(column)) }
+
+pub fn present(columns: [Column]) -> List<Fact> { columns.map(column => Fact.present(column)) }
+
+pub type Rules { pub readonly list: List<Rule> = [] }
+
+pub fn Rules.new() -> Rules { Rules {} }
+
+pub fn Rules.add(edit self, take rule: Rule) { @list.push(rule) }
+
+// Returns everything that follows from `given`.
+pub fn Rules.consequences(self, given: [Fact]) -> Set<Fact> {
+  // Nothing false is derived.
+  claim every a: Row, b: Row {
+    if obey(@list, a, b) and all_hold(given, a, b) {
+      every fact in result { fact.holds(a, b) }
+    }
+  }
+
+  // Nothing is missed.
+  claim every fact in given { result.has(fact) }
+  claim every rule in @list {
+    if rule.given.all(fact => result.has(fact)) { result.has(rule.conclusion) }
+  }
+
+  var known = Set.of(given)
+  loop {
+    var has_grown = false
+    for rule in @list {
+      if not known.has(rule.conclusion) and rule.given.all(fact => known.has(fact)) {
+        known.add(rule.conclusion)
+        has_grown = true
+      }
+    }
+
+    if not has_grown { return known }
+  }
+}
+
+// Returns whether any two rows for which `given` holds also agree on all of `columns`.
+pub fn Rules.determines(self, given: [Fact], columns: [Column]) -> Bool {
+  claim every a: Row, b: Row {
+    if result and obey(@list, a, b) and all_hold(given, a, b) {
+      every column in columns { a.get(column) == b.get(column) }
+    }
+  }
+
+  known = @consequences(given)
+  columns.all(column => known.has(:same(column)))
+}

@@ -1,0 +1,28 @@
+fn rules_of(list: [Rule]) -> Rules {
+  var rules = Rules.new()
+  for rule in list { rules.add(rule) }
+  rules
+}
+
+test "a whole key determines the row, and a part of it doesn't" {
+  rules = rules_of([Rule { given: same([1, 2]), conclusion: :same(0) }])
+  expect rules.determines(same([2, 1]), [0])
+  expect not rules.determines(same([1]), [0])
+}
+
+test "rules chain in any order, and a constant needs nothing" {
+  rules = rules_of([
+    Rule { given: same([2, 3]), conclusion: :same(4) },
+    Rule { given: same([1]), conclusion: :same(2) },
+    Rule { given: [], conclusion: :same(3) },
+  ])
+
+  expect rules.consequences(same([1])) == Set.of(same([1, 2, 3, 4]))
+  expect rules.consequences([]) == Set.of(same([3]))
+}
+
+test "a key that may be null only counts where it's present" {
+  rules = rules_of([Rule { given: [:same(1), :present(1)], conclusion: :same(0) }])
+  expect not rules.determines(same([1]), [0])
+  expect rules.determines([:same(1), :present(1)], [0])
+}
