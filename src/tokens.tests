@@ -1,0 +1,30 @@
+fn texts(text: Str) -> List<Text> { Tokens.new("f", text).all.map(token => token.text) }
+
+fn mistake_in(text: Str) -> Text {
+  _ = Tokens.new("f", text) catch e { return "{e.place.line}:{e.place.column}: {e.message}" }
+  "none"
+}
+
+expect texts("a.b<=-1.5 # note\n'x \"y'->élève_2")
+  == ["a", ".", "b", "<=", "-1.5", "'x \"y'", "->", "élève_2", ""]
+
+expect texts("\u{feff}a\r\n\"#\"") == ["a", "\"#\"", ""]
+
+test "a mistake has its line, and its column in characters" {
+  expect mistake_in("a\n é;") == "2:3: unexpected character `;`"
+  expect mistake_in("\u{1b}") == "1:1: unexpected character U+001B"
+  expect mistake_in("a 'b\n'")
+    == "1:3: this quote isn't closed before a line break or a control character"
+}
+
+test "what was consumed reads back as one line" {
+  var tokens = Tokens.new("f", "sum(a,  # why\n  'b')")
+  expect tokens.name("a name").text == "sum"
+  expect tokens.eat("(") and tokens.eat("a") and tokens.eat(",") and not tokens.eat("b")
+  expect tokens.eat_constant() and tokens.eat(")") and tokens.is_at_end()
+  expect tokens.text_since(0) == "sum(a, 'b')"
+  expect tokens.need(")") fails Mistake {
+    message: "expected `)`, but found the end of the file",
+    ..,
+  }
+}
