@@ -83,3 +83,14 @@ pub fn Rules.determines(self, given: [Fact], columns: [Column]) -> Bool {
   known = @consequences(given)
   columns.all(column => known.has(:same(column)))
 }
+
+// Returns just enough of `columns` to determine them all, preferring earlier ones.
+pub fn Rules.essential(self, columns: [Column]) -> List<Column> {
+  var kept = Set.of(columns).into_list()
+  for index in reverse 0..kept.size {
+    others = kept[..index] + kept[index + 1..]
+    if @determines(same(others), columns) { kept = others }
+  }
+
+  kept
+}

@@ -26,3 +26,12 @@ test "a key that may be null only counts where it's present" {
   expect not rules.determines(same([1]), [0])
   expect rules.determines([:same(1), :present(1)], [0])
 }
+
+test "of columns that determine each other, the first is kept" {
+  rules = rules_of([
+    Rule { given: same([1]), conclusion: :same(2) },
+    Rule { given: same([2]), conclusion: :same(1) },
+  ])
+
+  expect rules.essential([2, 3, 1, 3]) == [2, 3]
+}

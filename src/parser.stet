@@ -1,14 +1,19 @@
-import ./syntax { ColumnDeclaration, Program, Table }
+import ./syntax {
+  ColumnDeclaration, Program, Reference, Report, Selected, Source, Stage, Step, Table,
+}
 import ./tokens { Name, Tokens }
 
 // Adds one file's declarations to the program.
 pub fn parse(edit program: Program, file: Str, text: Str) {
   var input = Tokens.new(file, text)
-  var wanted = "`table`"
+  var wanted = "`table` or `report`"
   while not input.is_at_end() {
     if input.eat("table") {
       program.tables.push(parse_table(edit input))
       wanted = "`key`, `row` or a new declaration"
+    } else if input.eat("report") {
+      program.reports.push(parse_report(edit input))
+      wanted = "a stage (`select`) or a new declaration"
     } else {
       fail input.unexpected(wanted)
     }
@@ -54,4 +59,51 @@ fn parse_table(edit input: Tokens) -> Table {
       return declared
     }
   }
+}
+
+fn parse_report(edit input: Tokens) -> Report {
+  name = input.name("the report's name")
+  place = input.place()
+  position = input.position()
+  input.need("from")
+  source = parse_source(edit input)
+  start = Stage { place, text: input.text_since(position), step: source }
+  var stages = List<Stage<Step>>()
+  while parse_stage(edit input) is some(stage) { stages.push(stage) }
+  Report { name, start, stages }
+}
+
+fn parse_stage(edit input: Tokens) -> Stage<Step>? {
+  place = input.place()
+  position = input.position()
+  step = try parse_step(edit input)
+  Stage { place, text: input.text_since(position), step }
+}
+
+fn parse_step(edit input: Tokens) -> Step? {
+  if input.eat("select") { return :select(separated(edit input, ",", parse_selected)) }
+  none
+}
+
+fn parse_new_name(edit input: Tokens) -> Name? {
+  if input.eat("as") { input.name("a name") } else { none }
+}
+
+fn parse_source(edit input: Tokens) -> Source {
+  name = input.name("a table")
+  Source { name, alias: parse_new_name(edit input) else name }
+}
+
+fn parse_reference(edit input: Tokens) -> Reference {
+  first = parse_column_name(edit input)
+  if not input.eat(".") {
+    return Reference { qualifier: none, name: first.text, place: first.place }
+  }
+
+  Reference { qualifier: first.text, name: parse_column_name(edit input).text, place: first.place }
+}
+
+fn parse_selected(edit input: Tokens) -> Selected {
+  reference = parse_reference(edit input)
+  Selected { reference, new_name: parse_new_name(edit input) }
 }

@@ -1,7 +1,7 @@
 // The language, as it's written. Nothing here has been looked up yet.
-import ./tokens { Name }
+import ./tokens { Name, Place }
 
-pub data Program { tables: List<Table> = [] }
+pub data Program { tables: List<Table> = [], reports: List<Report> = [] }
 
 pub data Table {
   name: Name,
@@ -11,3 +11,21 @@ pub data Table {
 }
 
 pub data ColumnDeclaration { name: Name, is_nullable: Bool }
+
+pub data Report { name: Name, start: Stage<Source>, stages: List<Stage<Step>> }
+
+pub data Stage<T> { place: Place, text: Text, step: T }
+
+pub type Step = select(List<Selected>)
+
+pub data Source { name: Name, alias: Name }
+
+pub data Reference { qualifier: Text?, name: Text, place: Place }
+
+pub fn Reference.text(self) -> Text { qualified(@qualifier, @name) }
+
+pub fn qualified(qualifier: Text?, name: Str) -> Text {
+  if qualifier is some(prefix) { "{prefix}.{name}" } else { name }
+}
+
+pub data Selected { reference: Reference, new_name: Name? }

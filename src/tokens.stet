@@ -5,6 +5,8 @@ import unicode
 
 pub data Place { file: Text, line: Int, column: Int }
 
+pub fn Place.text(self) -> Text { "{@file}:{@line}:{@column}" }
+
 // Input that can't be understood.
 pub data Mistake { place: Place, message: Text }
 

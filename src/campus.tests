@@ -1,0 +1,30 @@
+// A small university, and ways to ask about a pipeline over its tables.
+import ./checker { CheckedStage }
+import ./parser
+import ./syntax
+
+const declarations = """
+  table departments (id, name, budget) key (id) row department
+  table students (id, email?, department_id, mentor_id?, tuition) key (id) key (email) row student
+  table courses (id, department_id, credits) key (id) row course
+  table enrollments (student_id, course_id, term, fee, grade?)
+    key (student_id, course_id, term) row enrollment
+  table visits (student_id, email?, minutes)
+  """
+
+// `pipeline` is a report without its heading, and starts on line 1. More reports may follow it.
+pub fn last_stage(pipeline: Str) -> CheckedStage {
+  var program = syntax.Program {}
+  parser.parse(edit program, "tables", declarations)
+  parser.parse(edit program, "reports", "report first {pipeline}")
+  reports = checker.check(program)
+  stages = reports[reports.size - 1].stages
+  stages[stages.size - 1]
+}
+
+pub fn grain(pipeline: Str) -> List<Text> { last_stage(pipeline).grain }
+
+pub fn mistake(pipeline: Str) -> Text {
+  _ = last_stage(pipeline) catch e { return e.message }
+  "none"
+}

@@ -1,0 +1,57 @@
+// Follows each report through its stages.
+import ./relation { Relation }
+import ./schema { Schema }
+import ./syntax { Program, Report, Source, Stage, Step }
+import ./tokens { Name, Place }
+
+pub data CheckedReport { name: Name, stages: List<CheckedStage> }
+
+pub data CheckedStage {
+  place: Place,
+  text: Text,
+  grain: List<Text>,  // There's at most one row for each combination of these.
+}
+
+type Checker { schema: Schema, reports: Map<Text, Relation> = Map() }
+
+pub fn check(program: Program) -> List<CheckedReport> {
+  var checker = Checker { schema: Schema.new(program) }, checked = List<CheckedReport>()
+  for report in program.reports { checked.push(checker.check_report(report)) }
+  checked
+}
+
+fn Checker.check_report(edit self, report: Report) -> CheckedReport {
+  name = report.name
+  if @schema.tables.has(name.text) or @reports.has(name.text) {
+    fail name.mistake("`{name.text}` is declared twice")
+  }
+
+  var rows = @open(report.start.step)
+  var stages: List<CheckedStage> = [@describe(report.start, rows)]
+  for stage in report.stages {
+    @apply(edit rows, stage)
+    stages.push(@describe(stage, rows))
+  }
+
+  @reports[name.text] = rows
+  CheckedReport { name, stages }
+}
+
+fn Checker.open(self, source: Source) -> Relation {
+  name = source.name
+  if @schema.tables.get(name.text) is some(declared) {
+    return Relation.of_table(declared, source.alias.text)
+  }
+
+  fail name.mistake("`{name.text}` isn't a table")
+}
+
+fn Checker.apply(self, edit rows: Relation, stage: Stage<Step>) {
+  match stage.step {
+    :select(list) => rows.fields = rows.selection(list)
+  }
+}
+
+fn Checker.describe<T>(self, stage: Stage<T>, rows: Relation) -> CheckedStage {
+  CheckedStage { place: stage.place, text: stage.text, grain: rows.grain().map(unit => unit.noun) }
+}

@@ -1,0 +1,29 @@
+// Lays out the results for a person to read.
+import ./checker { CheckedReport, CheckedStage }
+
+pub fn in_full(reports: [CheckedReport]) -> Text {
+  var text = ""
+  for report in reports {
+    text.add("report {report.name.text} ({report.name.place.file})\n")
+    width =
+      report.stages.map(stage => "{stage.place.line}".size).max() else panic("there's a `from`")
+    for stage in report.stages {
+      text.add("  {"{stage.place.line}".pad_start(width)} | {stage.text}\n")
+      for line in details(stage) { text.add("  {" ".repeat(width)} |   {line}\n") }
+    }
+
+    text.add("\n")
+  }
+
+  text + summary(reports)
+}
+
+fn details(stage: CheckedStage) -> List<Text> { [describe_grain(stage.grain)] }
+
+fn describe_grain(nouns: [Text]) -> Text {
+  if nouns.is_empty() { "at most one row" } else { "one row per {nouns.join(" and ")}" }
+}
+
+fn summary(reports: [CheckedReport]) -> Text {
+  "{reports.size.with_noun("report", "reports")} checked\n"
+}

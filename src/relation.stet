@@ -1,0 +1,97 @@
+// All that's known about the rows that come out of a stage.
+import ./facts { Column, Fact, Rule, Rules }
+import ./schema
+import ./syntax { Reference, Selected }
+import ./tokens { Mistake, Place }
+
+// A column that the report can name.
+pub data Field { qualifier: Text?, name: Text, column: Column }
+
+pub fn Field.label(self) -> Text { syntax.qualified(@qualifier, @name) }
+
+// A thing that a row is about, such as a student. `column` tells such things apart.
+pub data Unit { column: Column, noun: Text }
+
+pub data Relation {
+  width: Int,  // The columns are 0..width. Those that no field names are hidden.
+  rules: Rules,
+  fields: List<Field>,
+  units: List<Unit>,  // No two rows agree on all of these.
+}
+
+// Column 0 stands for a row's identity, so that even a table without a key has something that
+// tells its rows apart. The declared columns follow it.
+pub fn Relation.of_table(declared: schema.Table, alias: Str) -> Relation {
+  row = 0
+  var rules = Rules.new(), fields = List<Field>()
+  rules.add(Rule { given: [], conclusion: :present(row) })
+  for position, declared_column in declared.columns {
+    column = row + 1 + position
+    rules.add(Rule { given: [:same(row)], conclusion: :same(column) })
+    if not declared_column.is_nullable {
+      rules.add(Rule { given: [], conclusion: :present(column) })
+    }
+
+    fields.push(Field { qualifier: alias, name: declared_column.name, column })
+  }
+
+  for key in declared.keys {
+    rules.add(key_rule(key.map(position => row + 1 + position), row))
+  }
+
+  unit = Unit { column: row, noun: declared.noun else "row of {alias}" }
+  Relation { width: 1 + fields.size, rules, fields, units: [unit] }
+}
+
+// As with SQL's UNIQUE, any number of rows may have null in a key.
+fn key_rule(key: [Column], row: Column) -> Rule {
+  Rule { given: facts.same(key) + facts.present(key), conclusion: :same(row) }
+}
+
+pub fn Relation.find(self, reference: Reference) -> Field {
+  matches = @fields.filter(field => {
+    field.name == reference.name
+      and (reference.qualifier is none or reference.qualifier == field.qualifier)
+  })
+
+  if matches.size == 1 { return matches[0] }
+  problem = if matches.is_empty() {
+    "isn't a column at this stage"
+  } else {
+    "could be {matches.map(field => field.label()).join(" or ")}"
+  }
+
+  fail Mistake { place: reference.place, message: "`{reference.text()}` {problem}" }
+}
+
+// Returns the fields that a list chooses, under their new names.
+pub fn Relation.selection(self, list: [Selected]) -> List<Field> {
+  var fields = List<Field>()
+  for selected in list {
+    field = @find(selected.reference)
+    if selected.new_name is some(name) {
+      add_field(edit fields, Field { ..field, qualifier: none, name: name.text }, name.place)
+    } else {
+      add_field(edit fields, field, selected.reference.place)
+    }
+  }
+
+  fields
+}
+
+pub fn add_field(edit fields: List<Field>, take field: Field, place: Place) {
+  if fields.any(other => other.name == field.name and other.qualifier == field.qualifier) {
+    fail Mistake { place, message: "there's already a column called `{field.label()}`" }
+  }
+
+  fields.push(field)
+}
+
+// Columns that no two rows agree on.
+pub fn Relation.identity(self) -> List<Column> { @units.map(unit => unit.column) }
+
+// What one row stands for: the units, without those that the others determine.
+pub fn Relation.grain(self) -> List<Unit> {
+  essential = @rules.essential(@identity())
+  @units.filter(unit => essential.has(unit.column))
+}
