@@ -1,5 +1,6 @@
 // A small university, and ways to ask about a pipeline over its tables.
 import ./checker { CheckedStage }
+import ./output
 import ./parser
 import ./syntax
 
@@ -17,12 +18,16 @@ pub fn last_stage(pipeline: Str) -> CheckedStage {
   var program = syntax.Program {}
   parser.parse(edit program, "tables", declarations)
   parser.parse(edit program, "reports", "report first {pipeline}")
-  reports = checker.check(program)
+  reports = checker.check(program, lists_dependencies: true)
   stages = reports[reports.size - 1].stages
   stages[stages.size - 1]
 }
 
 pub fn grain(pipeline: Str) -> List<Text> { last_stage(pipeline).grain }
+
+pub fn listed(pipeline: Str) -> List<Text> {
+  last_stage(pipeline).dependencies.map(output.describe_dependency)
+}
 
 pub fn mistake(pipeline: Str) -> Text {
   _ = last_stage(pipeline) catch e { return e.message }

@@ -1,4 +1,5 @@
 // Follows each report through its stages.
+import ./dependencies { Dependency }
 import ./relation { Relation }
 import ./schema { Schema }
 import ./syntax { Program, Report, Source, Stage, Step }
@@ -9,13 +10,15 @@ pub data CheckedReport { name: Name, stages: List<CheckedStage> }
 pub data CheckedStage {
   place: Place,
   text: Text,
-  grain: List<Text>,  // There's at most one row for each combination of these.
+  grain: List<Text>,               // There's at most one row for each combination of these.
+  dependencies: List<Dependency>,  // Empty unless they were asked for.
 }
 
-type Checker { schema: Schema, reports: Map<Text, Relation> = Map() }
+type Checker { schema: Schema, lists_dependencies: Bool, reports: Map<Text, Relation> = Map() }
 
-pub fn check(program: Program) -> List<CheckedReport> {
-  var checker = Checker { schema: Schema.new(program) }, checked = List<CheckedReport>()
+pub fn check(program: Program, lists_dependencies: Bool) -> List<CheckedReport> {
+  var checker = Checker { schema: Schema.new(program), lists_dependencies }
+  var checked = List<CheckedReport>()
   for report in program.reports { checked.push(checker.check_report(report)) }
   checked
 }
@@ -49,9 +52,15 @@ fn Checker.open(self, source: Source) -> Relation {
 fn Checker.apply(self, edit rows: Relation, stage: Stage<Step>) {
   match stage.step {
     :select(list) => rows.fields = rows.selection(list)
+    :filter(written) => rows.filter(rows.resolve(written))
   }
 }
 
 fn Checker.describe<T>(self, stage: Stage<T>, rows: Relation) -> CheckedStage {
-  CheckedStage { place: stage.place, text: stage.text, grain: rows.grain().map(unit => unit.noun) }
+  CheckedStage {
+    place: stage.place,
+    text: stage.text,
+    grain: rows.grain().map(unit => unit.noun),
+    dependencies: if @lists_dependencies { dependencies.summarize(rows) } else { [] },
+  }
 }

@@ -11,6 +11,8 @@ pub type Fact =
 
 pub data Rule { given: List<Fact>, conclusion: Fact }
 
+pub fn always(fact: Fact) -> Rule { Rule { given: [], conclusion: fact } }
+
 // The values of one row, for claims. A column that's missing is null.
 pub type Row = Map<Column, Int>
 

@@ -11,12 +11,13 @@ import ./tokens { Mistake }
 // Says what one row stands for at each stage of a report, and flags inflated totals and joins that
 // may drop rows. Exits with 1 if anything is flagged, and with 2 if the input is wrong.
 data Options {
-  files: Files,  // declarations and reports, or - for standard input
+  files: Files,        // declarations and reports, or - for standard input
+  dependencies: Bool,  // also list which columns determine which others
 }
 
 type Files = List<cli.FileOrDash> where it.size > 0
 
-Options is cli.Cli { files as "FILE" }
+Options is cli.Cli { files as "FILE", dependencies as "-d --dependencies" }
 
 fn check_files(options: Options) -> List<CheckedReport> {
   var program = syntax.Program {}
@@ -26,7 +27,7 @@ fn check_files(options: Options) -> List<CheckedReport> {
     parser.parse(edit program, name, text)
   }
 
-  checker.check(program)
+  checker.check(program, options.dependencies)
 }
 
 type NotText { file: Text }

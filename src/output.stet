@@ -1,5 +1,6 @@
 // Lays out the results for a person to read.
 import ./checker { CheckedReport, CheckedStage }
+import ./dependencies { Dependency }
 
 pub fn in_full(reports: [CheckedReport]) -> Text {
   var text = ""
@@ -18,7 +19,16 @@ pub fn in_full(reports: [CheckedReport]) -> Text {
   text + summary(reports)
 }
 
-fn details(stage: CheckedStage) -> List<Text> { [describe_grain(stage.grain)] }
+fn details(stage: CheckedStage) -> List<Text> {
+  var lines: List<Text> = [describe_grain(stage.grain)]
+  for dependency in stage.dependencies { lines.push(describe_dependency(dependency)) }
+  lines
+}
+
+pub fn describe_dependency(dependency: Dependency) -> Text {
+  from = if dependency.from.is_empty() { "(constant)" } else { dependency.from.join(", ") }
+  "{from} -> {if dependency.is_key { "the whole row" } else { dependency.to.join(", ") }}"
+}
 
 fn describe_grain(nouns: [Text]) -> Text {
   if nouns.is_empty() { "at most one row" } else { "one row per {nouns.join(" and ")}" }

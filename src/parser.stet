@@ -1,3 +1,4 @@
+import ./conditions { Condition }
 import ./syntax {
   ColumnDeclaration, Program, Reference, Report, Selected, Source, Stage, Step, Table,
 }
@@ -13,7 +14,7 @@ pub fn parse(edit program: Program, file: Str, text: Str) {
       wanted = "`key`, `row` or a new declaration"
     } else if input.eat("report") {
       program.reports.push(parse_report(edit input))
-      wanted = "a stage (`select`) or a new declaration"
+      wanted = "a stage (`filter`, `select`) or a new declaration"
     } else {
       fail input.unexpected(wanted)
     }
@@ -82,6 +83,7 @@ fn parse_stage(edit input: Tokens) -> Stage<Step>? {
 
 fn parse_step(edit input: Tokens) -> Step? {
   if input.eat("select") { return :select(separated(edit input, ",", parse_selected)) }
+  if input.eat("filter") { return :filter(parse_conditions(edit input)) }
   none
 }
 
@@ -106,4 +108,44 @@ fn parse_reference(edit input: Tokens) -> Reference {
 fn parse_selected(edit input: Tokens) -> Selected {
   reference = parse_reference(edit input)
   Selected { reference, new_name: parse_new_name(edit input) }
+}
+
+fn parse_conditions(edit input: Tokens) -> List<Condition<Reference>> {
+  separated(edit input, "and", parse_condition)
+}
+
+fn parse_condition(edit input: Tokens) -> Condition<Reference> {
+  left = parse_reference(edit input)
+  if input.eat("is") {
+    is_negated = input.eat("not")
+    input.need("null")
+    return if is_negated { :is_not_null(left) } else { :is_null(left) }
+  }
+
+  if input.eat("in") {
+    _ = parenthesized(edit input, parse_constant)
+    return :compared([left])
+  }
+
+  if input.eat("=") {
+    return if input.eat_constant() {
+      :fixed(left)
+    } else {
+      :equal(left, parse_reference(edit input))
+    }
+  }
+
+  for operator in ["!=", "<>", "<", "<=", ">", ">="] {
+    if input.eat(operator) {
+      return :compared(
+        if input.eat_constant() { [left] } else { [left, parse_reference(edit input)] }
+      )
+    }
+  }
+
+  fail input.unexpected("a comparison, `in` or `is`")
+}
+
+fn parse_constant(edit input: Tokens) {
+  if not input.eat_constant() { fail input.unexpected("a constant") }
 }

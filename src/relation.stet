@@ -1,5 +1,6 @@
 // All that's known about the rows that come out of a stage.
-import ./facts { Column, Fact, Rule, Rules }
+import ./conditions { Condition }
+import ./facts { Column, Rule, Rules }
 import ./schema
 import ./syntax { Reference, Selected }
 import ./tokens { Mistake, Place }
@@ -16,7 +17,8 @@ pub data Relation {
   width: Int,  // The columns are 0..width. Those that no field names are hidden.
   rules: Rules,
   fields: List<Field>,
-  units: List<Unit>,  // No two rows agree on all of these.
+  units: List<Unit>,         // No two rows agree on all of these.
+  keys: List<List<Column>>,  // Those of its tables, which may no longer be keys of the whole.
 }
 
 // Column 0 stands for a row's identity, so that even a table without a key has something that
@@ -24,23 +26,20 @@ pub data Relation {
 pub fn Relation.of_table(declared: schema.Table, alias: Str) -> Relation {
   row = 0
   var rules = Rules.new(), fields = List<Field>()
-  rules.add(Rule { given: [], conclusion: :present(row) })
+  rules.add(facts.always(:present(row)))
   for position, declared_column in declared.columns {
     column = row + 1 + position
     rules.add(Rule { given: [:same(row)], conclusion: :same(column) })
-    if not declared_column.is_nullable {
-      rules.add(Rule { given: [], conclusion: :present(column) })
-    }
+    if not declared_column.is_nullable { rules.add(facts.always(:present(column))) }
 
     fields.push(Field { qualifier: alias, name: declared_column.name, column })
   }
 
-  for key in declared.keys {
-    rules.add(key_rule(key.map(position => row + 1 + position), row))
-  }
+  keys = declared.keys.map(key => key.map(position => row + 1 + position))
+  for key in keys { rules.add(key_rule(key, row)) }
 
   unit = Unit { column: row, noun: declared.noun else "row of {alias}" }
-  Relation { width: 1 + fields.size, rules, fields, units: [unit] }
+  Relation { width: 1 + fields.size, rules, fields, units: [unit], keys }
 }
 
 // As with SQL's UNIQUE, any number of rows may have null in a key.
@@ -85,6 +84,16 @@ pub fn add_field(edit fields: List<Field>, take field: Field, place: Place) {
   }
 
   fields.push(field)
+}
+
+pub fn Relation.resolve(self, written: [Condition<Reference>]) -> List<Condition<Column>> {
+  written.map(condition => conditions.resolve(condition, reference => @find(reference).column))
+}
+
+pub fn Relation.filter(edit self, tests: [Condition<Column>]) {
+  for condition in tests {
+    for rule in conditions.rules_of(condition) { @rules.add(rule) }
+  }
 }
 
 // Columns that no two rows agree on.

@@ -1,4 +1,5 @@
 // The language, as it's written. Nothing here has been looked up yet.
+import ./conditions { Condition }
 import ./tokens { Name, Place }
 
 pub data Program { tables: List<Table> = [], reports: List<Report> = [] }
@@ -16,7 +17,7 @@ pub data Report { name: Name, start: Stage<Source>, stages: List<Stage<Step>> }
 
 pub data Stage<T> { place: Place, text: Text, step: T }
 
-pub type Step = select(List<Selected>)
+pub type Step = select(List<Selected>) | filter(List<Condition<Reference>>)
 
 pub data Source { name: Name, alias: Name }
 

@@ -1,0 +1,57 @@
+// Tests on a row, and what they tell us about the rows that pass. As in SQL, a comparison with null
+// never passes.
+import ./facts { Column, Row, Rule }
+
+// Only what matters to the analysis is kept, so constants and the kind of inequality are left out.
+pub type Condition<C> =
+  | equal(C, C)
+  | fixed(C)           // It equals a constant.
+  | compared(List<C>)  // Any other comparison, of one or two columns.
+  | is_null(C)
+  | is_not_null(C)
+
+pub fn resolve<C: Copy, E>(
+  condition: Condition<C>,
+  find: fn(C) -> Column fails E,
+) -> Condition<Column> {
+  match condition {
+    :equal(left, right) => :equal(find(left), find(right))
+    :fixed(column) => :fixed(find(column))
+    :compared(list) => :compared(list.map(column => find(column)))
+    :is_null(column) => :is_null(find(column))
+    :is_not_null(column) => :is_not_null(find(column))
+  }
+}
+
+// Whether a row could pass, if `constant` is the one that the condition has.
+pub spec fn may_pass(row: Row, condition: Condition<Column>, constant: Int) -> Bool {
+  match condition {
+    :equal(left, right) => row.has(left) and row.get(left) == row.get(right)
+    :fixed(column) => row.get(column) is some(value) and value == constant
+    :compared(list) => every column in list { row.has(column) }
+    :is_null(column) => not row.has(column)
+    :is_not_null(column) => row.has(column)
+  }
+}
+
+pub fn rules_of(condition: Condition<Column>) -> List<Rule> {
+  // The rules hold for any two rows that pass.
+  claim every a: Row, b: Row, constant: Int {
+    if may_pass(a, condition, constant) and may_pass(b, condition, constant) {
+      facts.obey(result, a, b)
+    }
+  }
+
+  match condition {
+    :equal(left, right) => [
+      Rule { given: [:same(left)], conclusion: :same(right) },
+      Rule { given: [:same(right)], conclusion: :same(left) },
+      facts.always(:present(left)),
+      facts.always(:present(right)),
+    ]
+    :fixed(column) => [facts.always(:same(column)), facts.always(:present(column))]
+    :compared(list) => list.map(column => facts.always(:present(column)))
+    :is_null(column) => [facts.always(:same(column))]
+    :is_not_null(column) => [facts.always(:present(column))]
+  }
+}

@@ -1,0 +1,50 @@
+// A summary, for people, of which columns determine which others. Listing every dependency could
+// take exponential space, so this starts from no column, each single column and each key. Verdicts
+// don't rely on it.
+import ./facts { Column }
+import ./relation { Relation }
+
+// Rows that agree on the columns in `from` also agree on those in `to`, where null agrees with
+// null.
+pub data Dependency {
+  from: List<Text>,
+  to: List<Text>,
+  is_key: Bool,  // No two rows agree on `from`.
+}
+
+pub fn summarize(rows: Relation) -> List<Dependency> {
+  var labels = Map<Column, Text>()
+  for field in rows.fields { _ = labels.get_or_insert(field.column, field.label()) }
+
+  constants = rows.rules.consequences([])
+  var summary = List<Dependency>()
+  for start in starting_points(rows, labels.keys()) {
+    known = rows.rules.consequences(facts.same(start))
+    from = start.map(column => labels[column])
+    determined = rows.fields.filter(field => {
+      known.has(:same(field.column))
+        and (start.is_empty() or not constants.has(:same(field.column)))
+    })
+
+    to = determined.map(field => field.label()).filter(label => not from.has(label))
+    is_key = rows.units.all(unit => known.has(:same(unit.column)))
+    if is_key or not to.is_empty() { summary.push(Dependency { from, to, is_key }) }
+  }
+
+  summary
+}
+
+fn starting_points(rows: Relation, visible: [Column]) -> Set<List<Column>> {
+  var starts = Set<List<Column>>()
+  starts.put([])
+  for column in visible { starts.put(rows.rules.essential([column])) }
+  for key in rows.keys {
+    if key.all(column => visible.has(column)) { starts.put(rows.rules.essential(key)) }
+  }
+
+  if rows.rules.determines(facts.same(visible), rows.identity()) {
+    starts.put(rows.rules.essential(visible))
+  }
+
+  starts
+}

@@ -1,0 +1,38 @@
+import ./campus { grain, listed, mistake }
+
+test "a key determines the row, unless it's hidden or may be null" {
+  expect listed("from students") == ["students.id -> the whole row"]
+  expect listed("from students select email, tuition").is_empty()
+  expect listed("from visits").is_empty()
+}
+
+test "a key that may be null counts once a filter rules null out" {
+  test_of_email = each("is not null", "!= ''", "in ('a', 'b')", ">= students.id")
+  expect listed("from students filter email {test_of_email} select email, tuition")
+    == ["students.email -> the whole row"]
+}
+
+test "a constant shortens a key, and a range doesn't" {
+  expect listed("from enrollments filter term = '2026F' and course_id > 7") == [
+    "(constant) -> enrollments.term",
+    "enrollments.student_id, enrollments.course_id -> the whole row",
+  ]
+}
+
+test "equal columns determine each other" {
+  expect listed("from visits filter minutes = student_id")
+    == ["visits.student_id -> visits.minutes", "visits.minutes -> visits.student_id"]
+}
+
+test "fixing a whole key leaves at most one row, but many rows may have null in it" {
+  expect grain("from students filter id = 7").is_empty()
+  expect grain("from students filter email = 'a'").is_empty()
+  expect grain("from students filter email is null") == ["student"]
+}
+
+test "a condition that isn't understood is refused" {
+  expect mistake("from students filter id")
+    == "expected a comparison, `in` or `is`, but found the end of the file"
+  expect mistake("from students filter id = 1 or id = 2").ends_with("but found `or`")
+  expect mistake("from students filter id in (email)") == "expected a constant, but found `email`"
+}
