@@ -2,6 +2,7 @@
 import ./checker { CheckedStage }
 import ./output
 import ./parser
+import ./remarks { Verdict }
 import ./syntax
 
 const declarations = """
@@ -27,6 +28,15 @@ pub fn grain(pipeline: Str) -> List<Text> { last_stage(pipeline).grain }
 
 pub fn listed(pipeline: Str) -> List<Text> {
   last_stage(pipeline).dependencies.map(output.describe_dependency)
+}
+
+pub fn verdicts(pipeline: Str) -> List<Verdict> {
+  last_stage(pipeline).remarks.map(remark => remark.verdict)
+}
+
+pub fn said(pipeline: Str, verdict: Verdict) -> Text {
+  remarks = last_stage(pipeline).remarks.filter(remark => remark.verdict == verdict)
+  remarks.map(remark => remark.message).join("\n")
 }
 
 pub fn mistake(pipeline: Str) -> Text {

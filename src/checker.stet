@@ -1,6 +1,8 @@
 // Follows each report through its stages.
 import ./dependencies { Dependency }
+import ./joins
 import ./relation { Relation }
+import ./remarks { Remark }
 import ./schema { Schema }
 import ./syntax { Program, Report, Source, Stage, Step }
 import ./tokens { Name, Place }
@@ -12,6 +14,7 @@ pub data CheckedStage {
   text: Text,
   grain: List<Text>,               // There's at most one row for each combination of these.
   dependencies: List<Dependency>,  // Empty unless they were asked for.
+  remarks: List<Remark>,
 }
 
 type Checker { schema: Schema, lists_dependencies: Bool, reports: Map<Text, Relation> = Map() }
@@ -30,10 +33,10 @@ fn Checker.check_report(edit self, report: Report) -> CheckedReport {
   }
 
   var rows = @open(report.start.step)
-  var stages: List<CheckedStage> = [@describe(report.start, rows)]
+  var stages: List<CheckedStage> = [@describe(report.start, rows, [])]
   for stage in report.stages {
-    @apply(edit rows, stage)
-    stages.push(@describe(stage, rows))
+    remarks = @apply(edit rows, stage)
+    stages.push(@describe(stage, rows, remarks))
   }
 
   @reports[name.text] = rows
@@ -49,18 +52,22 @@ fn Checker.open(self, source: Source) -> Relation {
   fail name.mistake("`{name.text}` isn't a table")
 }
 
-fn Checker.apply(self, edit rows: Relation, stage: Stage<Step>) {
+fn Checker.apply(self, edit rows: Relation, stage: Stage<Step>) -> List<Remark> {
   match stage.step {
     :select(list) => rows.fields = rows.selection(list)
     :filter(written) => rows.filter(rows.resolve(written))
+    :join(join) => return joins.join(edit rows, @open(join.source), join)
   }
+
+  []
 }
 
-fn Checker.describe<T>(self, stage: Stage<T>, rows: Relation) -> CheckedStage {
+fn Checker.describe<T>(self, stage: Stage<T>, rows: Relation, remarks: [Remark]) -> CheckedStage {
   CheckedStage {
     place: stage.place,
     text: stage.text,
     grain: rows.grain().map(unit => unit.noun),
     dependencies: if @lists_dependencies { dependencies.summarize(rows) } else { [] },
+    remarks,
   }
 }

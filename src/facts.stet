@@ -39,9 +39,26 @@ pub fn same(columns: [Column]) -> List<Fact> { columns.map(column => Fact.same(c
 
 pub fn present(columns: [Column]) -> List<Fact> { columns.map(column => Fact.present(column)) }
 
+fn Fact.shifted(self, by: Int) -> Fact {
+  match self {
+    :same(column) => :same(column + by)
+    :present(column) => :present(column + by)
+  }
+}
+
+pub fn Rule.shifted(self, by: Int) -> Rule {
+  Rule { given: @given.map(fact => fact.shifted(by)), conclusion: @conclusion.shifted(by) }
+}
+
 pub type Rules { pub readonly list: List<Rule> = [] }
 
 pub fn Rules.new() -> Rules { Rules {} }
+
+pub fn Rules.of(list: [Rule]) -> Rules {
+  var rules = Rules.new()
+  for rule in list { rules.add(rule) }
+  rules
+}
 
 pub fn Rules.add(edit self, take rule: Rule) { @list.push(rule) }
 

@@ -1,17 +1,11 @@
-fn rules_of(list: [Rule]) -> Rules {
-  var rules = Rules.new()
-  for rule in list { rules.add(rule) }
-  rules
-}
-
 test "a whole key determines the row, and a part of it doesn't" {
-  rules = rules_of([Rule { given: same([1, 2]), conclusion: :same(0) }])
+  rules = Rules.of([Rule { given: same([1, 2]), conclusion: :same(0) }])
   expect rules.determines(same([2, 1]), [0])
   expect not rules.determines(same([1]), [0])
 }
 
 test "rules chain in any order, and a constant needs nothing" {
-  rules = rules_of([
+  rules = Rules.of([
     Rule { given: same([2, 3]), conclusion: :same(4) },
     Rule { given: same([1]), conclusion: :same(2) },
     Rule { given: [], conclusion: :same(3) },
@@ -22,13 +16,13 @@ test "rules chain in any order, and a constant needs nothing" {
 }
 
 test "a key that may be null only counts where it's present" {
-  rules = rules_of([Rule { given: [:same(1), :present(1)], conclusion: :same(0) }])
+  rules = Rules.of([Rule { given: [:same(1), :present(1)], conclusion: :same(0) }])
   expect not rules.determines(same([1]), [0])
   expect rules.determines([:same(1), :present(1)], [0])
 }
 
 test "of columns that determine each other, the first is kept" {
-  rules = rules_of([
+  rules = Rules.of([
     Rule { given: same([1]), conclusion: :same(2) },
     Rule { given: same([2]), conclusion: :same(1) },
   ])

@@ -22,6 +22,7 @@ pub fn in_full(reports: [CheckedReport]) -> Text {
 fn details(stage: CheckedStage) -> List<Text> {
   var lines: List<Text> = [describe_grain(stage.grain)]
   for dependency in stage.dependencies { lines.push(describe_dependency(dependency)) }
+  for remark in stage.remarks { lines.push("{remark.verdict.prefix}{remark.message}") }
   lines
 }
 

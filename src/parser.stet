@@ -1,6 +1,6 @@
 import ./conditions { Condition }
 import ./syntax {
-  ColumnDeclaration, Program, Reference, Report, Selected, Source, Stage, Step, Table,
+  ColumnDeclaration, Join, Program, Reference, Report, Selected, Source, Stage, Step, Table,
 }
 import ./tokens { Name, Tokens }
 
@@ -14,7 +14,7 @@ pub fn parse(edit program: Program, file: Str, text: Str) {
       wanted = "`key`, `row` or a new declaration"
     } else if input.eat("report") {
       program.reports.push(parse_report(edit input))
-      wanted = "a stage (`filter`, `select`) or a new declaration"
+      wanted = "a stage (`join`, `filter`, `select`) or a new declaration"
     } else {
       fail input.unexpected(wanted)
     }
@@ -84,7 +84,14 @@ fn parse_stage(edit input: Tokens) -> Stage<Step>? {
 fn parse_step(edit input: Tokens) -> Step? {
   if input.eat("select") { return :select(separated(edit input, ",", parse_selected)) }
   if input.eat("filter") { return :filter(parse_conditions(edit input)) }
+  if input.eat("join") { return :join(parse_join(edit input)) }
   none
+}
+
+fn parse_join(edit input: Tokens) -> Join {
+  source = parse_source(edit input)
+  input.need("on")
+  Join { source, on: parse_conditions(edit input) }
 }
 
 fn parse_new_name(edit input: Tokens) -> Name? {

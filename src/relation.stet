@@ -104,3 +104,25 @@ pub fn Relation.grain(self) -> List<Unit> {
   essential = @rules.essential(@identity())
   @units.filter(unit => essential.has(unit.column))
 }
+
+// Names a row that's made of these units, in a phrase that can follow "each".
+pub fn noun_for(units: [Unit]) -> Text {
+  match units {
+    [] => "row"
+    [unit] => unit.noun
+    else => "combination of {units.map(unit => unit.noun).join(" and ")}"
+  }
+}
+
+// Renumbers the columns to start at `by`, so that they can stand beside another relation's.
+pub fn Relation.shifted(self, by: Int) -> Relation {
+  Relation {
+    width: @width + by,
+    rules: Rules.of(@rules.list.map(rule => rule.shifted(by))),
+    fields: @fields.map(field => Field { ..field, column: field.column + by }),
+    units: @units.map(unit => Unit { ..unit, column: unit.column + by }),
+    keys: @keys.map(key => shift(key, by)),
+  }
+}
+
+fn shift(columns: [Column], by: Int) -> List<Column> { columns.map(column => column + by) }

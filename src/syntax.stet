@@ -17,7 +17,9 @@ pub data Report { name: Name, start: Stage<Source>, stages: List<Stage<Step>> }
 
 pub data Stage<T> { place: Place, text: Text, step: T }
 
-pub type Step = select(List<Selected>) | filter(List<Condition<Reference>>)
+pub type Step = select(List<Selected>) | filter(List<Condition<Reference>>) | join(Join)
+
+pub data Join { source: Source, on: List<Condition<Reference>> }
 
 pub data Source { name: Name, alias: Name }
 

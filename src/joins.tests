@@ -1,0 +1,53 @@
+import ./campus { grain, listed, mistake, said, verdicts }
+
+fn matches_once(pipeline: Str) -> Bool { verdicts(pipeline).has(:matches_once) }
+
+test "a join on a whole key keeps what a row stands for" {
+  pipeline = "from enrollments join courses on courses.id = course_id"
+  expect grain(pipeline) == ["enrollment"]
+  expect said(pipeline, :matches_once) == "each enrollment matches at most one row of courses"
+  expect listed(pipeline)
+    .has("enrollments.course_id -> courses.id, courses.department_id, courses.credits")
+}
+
+test "a key that may be null is whole in a join, since null matches nothing" {
+  expect matches_once("from visits join students on students.email = visits.email")
+}
+
+test "a join on part of a key may repeat rows, and names what's missing" {
+  pipeline = "from students join enrollments on student_id = id"
+  expect grain(pipeline) == ["enrollment"]
+  expect said(pipeline, :may_repeat)
+    == "may repeat each student, since a key of enrollments also needs course_id and term"
+}
+
+test "constants can complete a key, and other comparisons can't" {
+  start = "from students join enrollments on student_id = id and course_id = 7"
+  expect matches_once("{start} and term = 'F'")
+  expect not matches_once(
+    "{start} and {each("term >= 'F'", "term in ('F', 'S')", "term = term", "term = fee")}"
+  )
+}
+
+test "a later filter can complete the key" {
+  expect grain(
+    "from students join enrollments on student_id = id filter course_id = 7 and term = 'F'"
+  ) == ["student"]
+}
+
+test "a table without a key may repeat rows, even if all of its columns are matched" {
+  pipeline = "from visits as a join visits on a.student_id = visits.student_id"
+    + " and a.email = visits.email and a.minutes = visits.minutes"
+  expect said(pipeline, :may_repeat)
+    == "may repeat each row of a, since the join covers no key of visits"
+}
+
+test "a table that's joined to itself is two sets of rows" {
+  expect grain("from students join students as mentor on mentor.id = students.mentor_id")
+    == ["student"]
+  expect grain("from students join students as peer on peer.department_id = students.department_id")
+    == ["student", "student as peer"]
+  expect mistake("from students join students on id = id").starts_with("`students` is already in")
+  expect mistake("from students join courses on id = 1")
+    == "`id` could be students.id or courses.id"
+}
