@@ -1,5 +1,6 @@
 // Follows each report through its stages.
 import ./dependencies { Dependency }
+import ./grouping
 import ./joins
 import ./relation { Relation }
 import ./remarks { Remark }
@@ -46,7 +47,7 @@ fn Checker.check_report(edit self, report: Report) -> CheckedReport {
 fn Checker.open(self, source: Source) -> Relation {
   name = source.name
   if @schema.tables.get(name.text) is some(declared) {
-    return Relation.of_table(declared, source.alias.text)
+    return Relation.of_table(declared, source.alias.text, name.place.line)
   }
 
   fail name.mistake("`{name.text}` isn't a table")
@@ -56,6 +57,7 @@ fn Checker.apply(self, edit rows: Relation, stage: Stage<Step>) -> List<Remark> 
   match stage.step {
     :select(list) => rows.fields = rows.selection(list)
     :filter(written) => rows.filter(rows.resolve(written))
+    :group(group) => grouping.group(edit rows, group, stage.place.line)
     :join(join) => return joins.join(edit rows, @open(join.source), join)
   }
 

@@ -1,8 +1,9 @@
 import ./conditions { Condition }
 import ./syntax {
-  ColumnDeclaration, Join, Program, Reference, Report, Selected, Source, Stage, Step, Table,
+  Aggregate, ColumnDeclaration, Function, Group, Join, Measure, Program, Reference, Report,
+  Selected, Source, Stage, Step, Table,
 }
-import ./tokens { Name, Tokens }
+import ./tokens { Mistake, Name, Tokens }
 
 // Adds one file's declarations to the program.
 pub fn parse(edit program: Program, file: Str, text: Str) {
@@ -14,7 +15,7 @@ pub fn parse(edit program: Program, file: Str, text: Str) {
       wanted = "`key`, `row` or a new declaration"
     } else if input.eat("report") {
       program.reports.push(parse_report(edit input))
-      wanted = "a stage (`join`, `filter`, `select`) or a new declaration"
+      wanted = "a stage (`join`, `filter`, `group`, `select`) or a new declaration"
     } else {
       fail input.unexpected(wanted)
     }
@@ -85,6 +86,7 @@ fn parse_step(edit input: Tokens) -> Step? {
   if input.eat("select") { return :select(separated(edit input, ",", parse_selected)) }
   if input.eat("filter") { return :filter(parse_conditions(edit input)) }
   if input.eat("join") { return :join(parse_join(edit input)) }
+  if input.eat("group") { return :group(parse_group(edit input)) }
   none
 }
 
@@ -155,4 +157,48 @@ fn parse_condition(edit input: Tokens) -> Condition<Reference> {
 
 fn parse_constant(edit input: Tokens) {
   if not input.eat_constant() { fail input.unexpected("a constant") }
+}
+
+fn parse_group(edit input: Tokens) -> Group {
+  if input.eat("all") {
+    input.need("with")
+    return Group { by: [], aggregates: separated(edit input, ",", parse_aggregate) }
+  }
+
+  if not input.eat("by") { fail input.unexpected("`by` or `all`") }
+  by = separated(edit input, ",", parse_selected)
+  Group {
+    by,
+    aggregates: if input.eat("with") { separated(edit input, ",", parse_aggregate) } else { [] },
+  }
+}
+
+fn parse_aggregate(edit input: Tokens) -> Aggregate {
+  position = input.position()
+  measure = parse_measure(edit input)
+  input.need(")")
+  text = input.text_since(position)
+  Aggregate {
+    text,
+    measure,
+    name: parse_new_name(edit input) else fail input.unexpected("`as` and a name"),
+  }
+}
+
+fn parse_measure(edit input: Tokens) -> Measure {
+  for function in [Function.sum, :avg, :count, :min, :max] {
+    if not input.eat(function.name) { continue }
+    input.need("(")
+    if function == :count and input.eat("*") { return :count_rows }
+
+    place = input.place()
+    if not input.eat("distinct") { return :of(function, parse_reference(edit input)) }
+    if function == :count { return :of(:count_distinct, parse_reference(edit input)) }
+    fail Mistake {
+      place,
+      message: "only `count` takes `distinct`, which would merge different rows that have equal values",
+    }
+  }
+
+  fail input.unexpected("`sum`, `avg`, `count`, `min` or `max`")
 }

@@ -1,4 +1,8 @@
 // All that's known about the rows that come out of a stage.
+//
+// A grouping hides columns, but keeps their rules. So once rows have been grouped, the rules are
+// about the *members*: each row is imagined once for every row that went into it, with that row's
+// hidden columns attached. This is what lets a later sum be traced back through a subtotal.
 import ./conditions { Condition }
 import ./facts { Column, Rule, Rules }
 import ./schema
@@ -11,19 +15,20 @@ pub data Field { qualifier: Text?, name: Text, column: Column }
 pub fn Field.label(self) -> Text { syntax.qualified(@qualifier, @name) }
 
 // A thing that a row is about, such as a student. `column` tells such things apart.
-pub data Unit { column: Column, noun: Text }
+pub data Unit { column: Column, noun: Text, line: Int }
 
 pub data Relation {
   width: Int,  // The columns are 0..width. Those that no field names are hidden.
   rules: Rules,
   fields: List<Field>,
-  units: List<Unit>,         // No two rows agree on all of these.
-  keys: List<List<Column>>,  // Those of its tables, which may no longer be keys of the whole.
+  units: List<Unit>,  // No two rows agree on all of these, and a row's members do.
+  // Of its tables and groupings, which may no longer be keys of the whole.
+  keys: List<List<Column>>,
 }
 
 // Column 0 stands for a row's identity, so that even a table without a key has something that
 // tells its rows apart. The declared columns follow it.
-pub fn Relation.of_table(declared: schema.Table, alias: Str) -> Relation {
+pub fn Relation.of_table(declared: schema.Table, alias: Str, line: Int) -> Relation {
   row = 0
   var rules = Rules.new(), fields = List<Field>()
   rules.add(facts.always(:present(row)))
@@ -38,7 +43,7 @@ pub fn Relation.of_table(declared: schema.Table, alias: Str) -> Relation {
   keys = declared.keys.map(key => key.map(position => row + 1 + position))
   for key in keys { rules.add(key_rule(key, row)) }
 
-  unit = Unit { column: row, noun: declared.noun else "row of {alias}" }
+  unit = Unit { column: row, noun: declared.noun else "row of {alias}", line }
   Relation { width: 1 + fields.size, rules, fields, units: [unit], keys }
 }
 
@@ -94,6 +99,11 @@ pub fn Relation.filter(edit self, tests: [Condition<Column>]) {
   for condition in tests {
     for rule in conditions.rules_of(condition) { @rules.add(rule) }
   }
+}
+
+pub fn Relation.new_column(edit self) -> Column {
+  @width += 1
+  @width - 1
 }
 
 // Columns that no two rows agree on.

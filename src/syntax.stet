@@ -17,7 +17,20 @@ pub data Report { name: Name, start: Stage<Source>, stages: List<Stage<Step>> }
 
 pub data Stage<T> { place: Place, text: Text, step: T }
 
-pub type Step = select(List<Selected>) | filter(List<Condition<Reference>>) | join(Join)
+pub type Step =
+  | select(List<Selected>)
+  | filter(List<Condition<Reference>>)
+  | join(Join)
+  | group(Group)
+
+// `by` is empty for `group all`.
+pub data Group { by: List<Selected>, aggregates: List<Aggregate> }
+
+pub data Aggregate { text: Text, measure: Measure, name: Name }
+
+pub type Measure = count_rows | of(Function, Reference)
+
+pub type Function = sum | avg | count | count_distinct | min | max
 
 pub data Join { source: Source, on: List<Condition<Reference>> }
 

@@ -1,0 +1,31 @@
+import ./campus { grain, listed, mistake }
+
+const enrolled = "from students join enrollments on student_id = id"
+
+test "a group stands for a table's row if it's grouped by that table's key" {
+  expect grain("{enrolled} group by student_id, tuition") == ["student"]
+  expect grain("{enrolled} group by term, id") == ["student", "enrollments.term"]
+  expect grain("{enrolled} group by department_id as department") == ["department"]
+  expect grain("{enrolled} group all with count(*) as n").is_empty()
+}
+
+test "students without an email share a group" {
+  expect grain("from students group by email") == ["students.email"]
+}
+
+test "the grouping columns determine the aggregates, and earlier dependencies last" {
+  expect listed("{enrolled} group by id, tuition, term with sum(fee) as fees")
+    == ["students.id -> students.tuition", "students.id, enrollments.term -> the whole row"]
+}
+
+test "a grouping that isn't understood is refused" {
+  expect mistake("from students group by id select tuition")
+    == "`tuition` isn't a column at this stage"
+  expect mistake("from students group all with sum(id) as a, sum(a) as b")
+    == "`a` isn't a column at this stage"
+  expect mistake("from students group all with sum(*) as a") == "expected a column, but found `*`"
+  expect mistake("from students group all with sum(id)").starts_with("expected `as` and a name")
+  expect mistake("from students group all with median(id) as a").ends_with("but found `median`")
+  expect mistake("from students group all with sum(distinct tuition) as a")
+    .starts_with("only `count`")
+}
