@@ -3,7 +3,7 @@ import ./dependencies { Dependency }
 import ./grouping
 import ./joins
 import ./relation { Relation }
-import ./remarks { Remark }
+import ./remarks { Remark, Verdict }
 import ./schema { Schema }
 import ./syntax { Program, Report, Source, Stage, Step }
 import ./tokens { Name, Place }
@@ -16,6 +16,12 @@ pub data CheckedStage {
   grain: List<Text>,               // There's at most one row for each combination of these.
   dependencies: List<Dependency>,  // Empty unless they were asked for.
   remarks: List<Remark>,
+}
+
+pub fn count_remarks(reports: [CheckedReport], is_counted: fn(Verdict) -> Bool) -> Int {
+  reports.sum(
+    report => report.stages.sum(stage => stage.remarks.count(remark => is_counted(remark.verdict)))
+  )
 }
 
 type Checker { schema: Schema, lists_dependencies: Bool, reports: Map<Text, Relation> = Map() }
@@ -57,7 +63,7 @@ fn Checker.apply(self, edit rows: Relation, stage: Stage<Step>) -> List<Remark> 
   match stage.step {
     :select(list) => rows.fields = rows.selection(list)
     :filter(written) => rows.filter(rows.resolve(written))
-    :group(group) => grouping.group(edit rows, group, stage.place.line)
+    :group(group) => return grouping.group(edit rows, group, stage.place.line)
     :join(join) => return joins.join(edit rows, @open(join.source), join)
   }
 

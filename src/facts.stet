@@ -39,6 +39,8 @@ pub fn same(columns: [Column]) -> List<Fact> { columns.map(column => Fact.same(c
 
 pub fn present(columns: [Column]) -> List<Fact> { columns.map(column => Fact.present(column)) }
 
+pub fn shift(columns: [Column], by: Int) -> List<Column> { columns.map(column => column + by) }
+
 fn Fact.shifted(self, by: Int) -> Fact {
   match self {
     :same(column) => :same(column + by)

@@ -1,24 +1,48 @@
 // What a grouping does to the rows.
 import ./facts { Column, Rule }
+import ./lineage { Lineage, Origin }
 import ./relation { Field, Relation, Unit }
+import ./remarks { Remark }
 import ./syntax { Aggregate, Group }
+import ./totals
 
-pub fn group(edit rows: Relation, written: Group, line: Int) {
-  var fields = rows.selection(written.by)
-  by = fields.map(field => field.column)
-  units = units_of_groups(rows, fields, line)
-  for aggregate in written.aggregates {
-    column = rows.new_column()
-    rows.rules.add(Rule { given: facts.same(by), conclusion: :same(column) })
-    if presence_rule(rows, aggregate, by, column) is some(rule) { rows.rules.add(rule) }
+pub fn group(edit rows: Relation, written: Group, line: Int) -> List<Remark> {
+  chosen = rows.selection(written.by)
+  by = chosen.map(field => field.column)
+  groups = totals.Groups { rows, grain: rows.grain(), by }
 
-    field = Field { qualifier: none, name: aggregate.name.text, column }
-    relation.add_field(edit fields, field, aggregate.name.place)
+  var grouped = Relation {
+    ..rows,
+    fields: chosen.map(field => after_merging(rows, field, by)),
+    units: units_of_groups(rows, chosen, line),
   }
 
-  rows.fields = fields
-  rows.units = units
-  rows.keys.push(by)
+  grouped.keys.push(by)
+  noun = relation.noun_for(grouped.grain())
+  var said = List<Remark>()
+  for aggregate in written.aggregates {
+    said.append(groups.judge(aggregate))
+    column = grouped.new_column()
+    grouped.rules.add(Rule { given: facts.same(by), conclusion: :same(column) })
+    if presence_rule(rows, aggregate, by, column) is some(rule) { grouped.rules.add(rule) }
+
+    lineage = groups.lineage_of(aggregate, Origin { noun, identity: copy by, present: [column] })
+    field = Field { qualifier: none, name: aggregate.name.text, column, lineage }
+    relation.add_field(edit grouped.fields, field, aggregate.name.place)
+  }
+
+  rows = grouped
+  said
+}
+
+// Grouping by `tuition` leaves one value for all the students who pay the same.
+fn after_merging(rows: Relation, field: Field, by: [Column]) -> Field {
+  holder = field.lineage.holder
+  if rows.rules.determines(facts.same(by) + facts.present(holder.present), holder.identity) {
+    return field
+  }
+
+  Field { ..field, lineage: Lineage { ..field.lineage, may_be_merged: true } }
 }
 
 // The units that all of a group's rows share come first, so that grouping by `students.id` gives

@@ -48,5 +48,5 @@ fn main() -> u8 {
     return io.report(3, "joincheck: the output is incomplete: {e}")
   }
 
-  0
+  if checker.count_remarks(reports, verdict => verdict.is_finding) > 0 { 1 } else { 0 }
 }

@@ -18,13 +18,26 @@ test "a report can come before its tables, and from standard input" with scenari
       3 | select name
         |   one row per student
 
-    1 report checked
+    1 report checked: 0 inflated totals
 
     """
 
   with_tool(() => {
     expect run_command("- tables", input: "report names\nfrom students\nselect name")
       == CommandResult { stdout: expected }
+  })
+}
+
+test "an inflated total exits with 1" with scenarios {
+  report = """
+    report tuition from students
+    join enrollments on student_id = id
+    group all with sum(tuition) as total
+    """
+
+  with_tool(() => {
+    result = run_command("tables -", input: report)
+    expect result.exit_code == 1 and result.stdout.contains("1 report checked: 1 inflated total")
   })
 }
 

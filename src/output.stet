@@ -22,7 +22,11 @@ pub fn in_full(reports: [CheckedReport]) -> Text {
 fn details(stage: CheckedStage) -> List<Text> {
   var lines: List<Text> = [describe_grain(stage.grain)]
   for dependency in stage.dependencies { lines.push(describe_dependency(dependency)) }
-  for remark in stage.remarks { lines.push("{remark.verdict.prefix}{remark.message}") }
+  for remark in stage.remarks {
+    lines.push("{remark.verdict.prefix}{remark.message}")
+    if remark.help is some(help) { lines.push("help: {help}") }
+  }
+
   lines
 }
 
@@ -36,5 +40,7 @@ fn describe_grain(nouns: [Text]) -> Text {
 }
 
 fn summary(reports: [CheckedReport]) -> Text {
-  "{reports.size.with_noun("report", "reports")} checked\n"
+  inflated = checker.count_remarks(reports, verdict => verdict == :inflated)
+  findings = inflated.with_noun("inflated total", "inflated totals")
+  "{reports.size.with_noun("report", "reports")} checked: {findings}\n"
 }

@@ -5,12 +5,13 @@
 // hidden columns attached. This is what lets a later sum be traced back through a subtotal.
 import ./conditions { Condition }
 import ./facts { Column, Rule, Rules }
+import ./lineage { Lineage, Origin }
 import ./schema
 import ./syntax { Reference, Selected }
 import ./tokens { Mistake, Place }
 
 // A column that the report can name.
-pub data Field { qualifier: Text?, name: Text, column: Column }
+pub data Field { qualifier: Text?, name: Text, column: Column, lineage: Lineage }
 
 pub fn Field.label(self) -> Text { syntax.qualified(@qualifier, @name) }
 
@@ -30,6 +31,7 @@ pub data Relation {
 // tells its rows apart. The declared columns follow it.
 pub fn Relation.of_table(declared: schema.Table, alias: Str, line: Int) -> Relation {
   row = 0
+  noun = declared.noun else "row of {alias}"
   var rules = Rules.new(), fields = List<Field>()
   rules.add(facts.always(:present(row)))
   for position, declared_column in declared.columns {
@@ -37,13 +39,15 @@ pub fn Relation.of_table(declared: schema.Table, alias: Str, line: Int) -> Relat
     rules.add(Rule { given: [:same(row)], conclusion: :same(column) })
     if not declared_column.is_nullable { rules.add(facts.always(:present(column))) }
 
-    fields.push(Field { qualifier: alias, name: declared_column.name, column })
+    origin = Origin { noun, identity: [row], present: [column] }
+    lineage = Lineage { holder: origin, source: origin }
+    fields.push(Field { qualifier: alias, name: declared_column.name, column, lineage })
   }
 
   keys = declared.keys.map(key => key.map(position => row + 1 + position))
   for key in keys { rules.add(key_rule(key, row)) }
 
-  unit = Unit { column: row, noun: declared.noun else "row of {alias}", line }
+  unit = Unit { column: row, noun, line }
   Relation { width: 1 + fields.size, rules, fields, units: [unit], keys }
 }
 
@@ -129,10 +133,12 @@ pub fn Relation.shifted(self, by: Int) -> Relation {
   Relation {
     width: @width + by,
     rules: Rules.of(@rules.list.map(rule => rule.shifted(by))),
-    fields: @fields.map(field => Field { ..field, column: field.column + by }),
+    fields: @fields.map(field => Field {
+      ..field,
+      column: field.column + by,
+      lineage: field.lineage.shifted(by),
+    }),
     units: @units.map(unit => Unit { ..unit, column: unit.column + by }),
-    keys: @keys.map(key => shift(key, by)),
+    keys: @keys.map(key => facts.shift(key, by)),
   }
 }
-
-fn shift(columns: [Column], by: Int) -> List<Column> { columns.map(column => column + by) }

@@ -1,8 +1,12 @@
 // What the checker has to say about a stage.
 
-pub table Verdict | prefix: Str {
-  matches_once    | ""
-  may_repeat      | ""
+// A finding is a verdict that fails the check.
+pub table Verdict | prefix: Str | is_finding: Bool {
+  matches_once    | ""          | false
+  may_repeat      | ""          | false
+  accepted        | "ok: "      | false
+  inflated        | "error: "   | true
+  merged          | "note: "    | false
 }
 
-pub data Remark { verdict: Verdict, message: Text }
+pub data Remark { verdict: Verdict, message: Text, help: Text? = none }

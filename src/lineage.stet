@@ -1,0 +1,56 @@
+// Where a column's values come from, and whether one of them can turn up twice in a group.
+import ./facts { Column, Row, Rules }
+
+// Things that each supply one value, such as the rows of a table.
+pub data Origin {
+  noun: Text,
+  identity: List<Column>,  // These tell the things apart.
+  present: List<Column>,   // A row with null in any of these has no such value.
+}
+
+// For a table's column, the holder and the source are both that table's row. For tuition that's
+// been added up by course, the holder is the course, and the source is still the student.
+pub data Lineage {
+  holder: Origin,
+  source: Origin,
+  may_be_inflated: Bool = false,  // A single value may already include a source more than once.
+  may_be_merged: Bool = false,    // A grouping may have merged the equal values of several holders.
+}
+
+pub fn Origin.shifted(self, by: Int) -> Origin {
+  Origin { noun: @noun, identity: facts.shift(@identity, by), present: facts.shift(@present, by) }
+}
+
+pub fn Lineage.shifted(self, by: Int) -> Lineage {
+  Lineage { ..self, holder: @holder.shifted(by), source: @source.shifted(by) }
+}
+
+spec fn agree(columns: [Column], a: Row, b: Row) -> Bool {
+  every column in columns { a.get(column) == b.get(column) }
+}
+
+// Whether two rows would add the same source value to the same group.
+spec fn Origin.adds_twice(self, by: [Column], a: Row, b: Row) -> Bool {
+  agree(by, a, b)
+    and agree(@identity, a, b)
+    and every column in @present { a.has(column) and b.has(column) }
+}
+
+// Returns the columns of `row_identity` in which two rows of one group can differ, though they have
+// the same value from this origin. If there are none, those two are the same row.
+pub fn Origin.repeats_over(
+  self,
+  rules: Rules,
+  by: [Column],
+  row_identity: [Column],
+) -> List<Column> {
+  // An empty answer means that no value is counted twice, in any rows that obey the rules.
+  claim every a: Row, b: Row {
+    if result.is_empty() and facts.obey(rules.list, a, b) and not agree(row_identity, a, b) {
+      not @adds_twice(by, a, b)
+    }
+  }
+
+  known = rules.consequences(facts.same(by) + facts.same(@identity) + facts.present(@present))
+  row_identity.filter(column => not known.has(:same(column)))
+}

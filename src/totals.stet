@@ -1,0 +1,106 @@
+// Decides whether each aggregate of a grouping can be inflated by repeated rows.
+import ./facts { Column }
+import ./lineage { Lineage, Origin }
+import ./relation { Relation, Unit }
+import ./remarks { Remark }
+import ./syntax { Aggregate }
+
+// The rows before a grouping, and the columns that they're grouped by.
+pub data Groups { rows: read Relation, grain: List<Unit>, by: List<Column> }
+
+// Returns what a value from `origin` may appear once for each of, within one group.
+fn Groups.repeats(self, origin: Origin) -> List<Unit> {
+  columns = origin.repeats_over(@rows.rules, @by, @grain.map(unit => unit.column))
+  @grain.filter(unit => columns.has(unit.column))
+}
+
+pub fn Groups.judge(self, aggregate: Aggregate) -> List<Remark> {
+  text = aggregate.text
+  :of(function, reference) = aggregate.measure else return [
+    Remark { verdict: :accepted, message: "{text} counts each {relation.noun_for(@grain)} once" },
+  ]
+
+  input = @rows.find(reference).lineage
+  verdict = match function {
+    :min | :max | :count_distinct => return []  // Repeats don't change these.
+    :avg | :count => @judge_origin(text, input.holder, help_for_repeated_rows)
+    :sum => @judge_sum(text, input)
+  }
+
+  if function != :sum or not input.may_be_merged { return [verdict] }
+  message =
+    "{text} may leave some out, since an earlier grouping merged equal values of {reference.text()}"
+  [verdict, Remark { verdict: :merged, message }]
+}
+
+const help_for_repeated_rows =
+  "work it out before the join, or reduce the other side to one row with a grouping"
+
+fn Groups.judge_sum(self, text: Str, input: Lineage) -> Remark {
+  if input.may_be_inflated {
+    message =
+      "{text} adds up values that may already count the same {input.source.noun} more than once"
+    return Remark { verdict: :inflated, message, help: "mend the earlier total" }
+  }
+
+  help = if @repeats(input.holder).is_empty() {
+    "these subtotals may overlap, so work out the total from the original rows"
+  } else {
+    help_for_repeated_rows
+  }
+
+  @judge_origin(text, input.source, help)
+}
+
+fn Groups.judge_origin(self, text: Str, origin: Origin, help: Str) -> Remark {
+  repeats = @repeats(origin)
+  scope = if @by.is_empty() { "" } else { " per group" }
+  if repeats.is_empty() {
+    return Remark {
+      verdict: :accepted,
+      message: "{text} counts each {origin.noun} at most once{scope}",
+    }
+  }
+
+  causes = repeats.map(unit => "{unit.noun} (line {unit.line})").join(" and ")
+  message = "{text} may be inflated: it counts the same {origin.noun} once for each {causes}"
+  Remark { verdict: :inflated, message, help }
+}
+
+// The lineage of an aggregate's own column, whose values belong to `holder`.
+pub fn Groups.lineage_of(self, aggregate: Aggregate, holder: Origin) -> Lineage {
+  var result = Lineage { holder, source: holder }
+  match aggregate.measure {
+    :count_rows => result.source = Origin {
+      noun: relation.noun_for(@grain),
+      identity: @grain.map(unit => unit.column),
+      present: [],
+    }
+    :of(function, reference) => {
+      field = @rows.find(reference)
+      input = field.lineage
+      match function {
+        :sum | :avg => {
+          result.source = input.source
+          result.may_be_inflated = input.may_be_inflated or not @repeats(input.source).is_empty()
+        }
+        :min | :max => {
+          result.source = input.source
+          result.may_be_inflated = input.may_be_inflated
+        }
+        :count => {
+          result.source = input.holder
+          result.may_be_inflated = not @repeats(input.holder).is_empty()
+        }
+        :count_distinct => result.source = Origin {
+          noun: "value of {field.label()}",
+          identity: [field.column],
+          present: [field.column],
+        }
+      }
+    }
+  }
+
+  result.source.present.extend(holder.present)
+  result
+}

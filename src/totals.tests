@@ -1,0 +1,75 @@
+import ./campus { said, verdicts }
+
+const enrolled = "from students join enrollments on student_id = id"
+
+test "tuition that's added up after a join to courses is inflated" {
+  expect said(
+    "from students\njoin enrollments on student_id = id\ngroup all with sum(tuition) as t",
+    :inflated,
+  ) == "sum(tuition) may be inflated: it counts the same student once for each enrollment (line 2)"
+  expect verdicts(
+    "from enrollments join students on student_id = id group by term with sum(tuition) as t"
+  ) == [:inflated]
+}
+
+test "each aggregate is judged by its own column" {
+  expect verdicts("{enrolled} group by department_id with sum(fee) as a, sum(tuition) as b")
+    == [:accepted, :inflated]
+}
+
+test "a repeated value is fine if its repeats fall in different groups, or are filtered out" {
+  expect said("{enrolled} group by course_id, term with sum(tuition) as t", :accepted)
+    == "sum(tuition) counts each student at most once per group"
+  expect verdicts("{enrolled} filter term = 'F' group by course_id with sum(tuition) as t")
+    == [:accepted]
+  expect verdicts("{enrolled} group by course_id with sum(tuition) as t") == [:inflated]
+  expect verdicts("{enrolled} group by id with sum(tuition) as t") == [:inflated]
+}
+
+test "two joins that fan out inflate each other" {
+  expect verdicts(
+    "{enrolled} join visits on visits.student_id = id group by id with sum(fee) as f, sum(minutes) as m"
+  ) == [:inflated, :inflated]
+}
+
+test "averages and counts of a column are checked, and repeats don't matter to the rest" {
+  expect verdicts("{enrolled} group all with {each("avg", "count")}(tuition) as t") == [:inflated]
+  expect verdicts("{enrolled} group all with min(id) as a, max(id) as b, count(distinct id) as c")
+    .is_empty()
+  expect said("{enrolled} group all with count(*) as n", :accepted)
+    == "count(*) counts each enrollment once"
+}
+
+test "subtotals that overlap can be averaged, but not added up" {
+  subtotal = each("sum(tuition)", "max(tuition)", "count(id)", "count(distinct id)")
+  by_class = "{enrolled} group by course_id, term with {subtotal} as t"
+  expect verdicts("{by_class} group all with sum(t) as a, avg(t) as b, count(t) as c")
+    == [:inflated, :accepted, :accepted]
+}
+
+test "subtotals that don't overlap can be added up" {
+  subtotal = each("sum(fee)", "count(*)", "count(grade)", "count(distinct course_id)")
+  expect verdicts(
+    "{enrolled} group by course_id, term with {subtotal} as t group by term with sum(t) as u"
+  ) == [:accepted]
+}
+
+test "grouping back to one row per student undoes the repeats" {
+  expect verdicts("{enrolled} group by id, tuition group all with sum(tuition) as t") == [:accepted]
+  expect verdicts("{enrolled} group by id with max(tuition) as t group all with sum(t) as u")
+    == [:accepted]
+  expect verdicts("{enrolled} group by id, tuition, term group all with sum(tuition) as t")
+    == [:inflated]
+}
+
+test "an inflated total stays inflated" {
+  by_student = "{enrolled} group by id with sum(tuition) as t"
+  expect verdicts("{by_student} group all with sum(t) as u") == [:inflated]
+  expect verdicts("{by_student} group by id with max(t) as u group all with sum(u) as v")
+    == [:inflated]
+}
+
+test "merging equal amounts inflates nothing, but gets a note" {
+  expect verdicts("{enrolled} group by tuition group all with sum(tuition) as t")
+    == [:accepted, :merged]
+}
