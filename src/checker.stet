@@ -56,7 +56,9 @@ fn Checker.open(self, source: Source) -> Relation {
     return Relation.of_table(declared, source.alias.text, name.place.line)
   }
 
-  fail name.mistake("`{name.text}` isn't a table")
+  report = @reports.get(name.text)
+    else fail name.mistake("`{name.text}` isn't a table or an earlier report")
+  Relation.of_report(report, source)
 }
 
 fn Checker.apply(self, edit rows: Relation, stage: Stage<Step>) -> List<Remark> {

@@ -101,7 +101,7 @@ fn parse_new_name(edit input: Tokens) -> Name? {
 }
 
 fn parse_source(edit input: Tokens) -> Source {
-  name = input.name("a table")
+  name = input.name("a table or a report")
   Source { name, alias: parse_new_name(edit input) else name }
 }
 

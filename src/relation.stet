@@ -7,7 +7,7 @@ import ./conditions { Condition }
 import ./facts { Column, Rule, Rules }
 import ./lineage { Lineage, Origin }
 import ./schema
-import ./syntax { Reference, Selected }
+import ./syntax { Reference, Selected, Source }
 import ./tokens { Mistake, Place }
 
 // A column that the report can name.
@@ -49,6 +49,24 @@ pub fn Relation.of_table(declared: schema.Table, alias: Str, line: Int) -> Relat
 
   unit = Unit { column: row, noun, line }
   Relation { width: 1 + fields.size, rules, fields, units: [unit], keys }
+}
+
+// A report's rows, as a later report sees them.
+pub fn Relation.of_report(report: Relation, source: Source) -> Relation {
+  var names = Set<Text>()
+  for field in report.fields {
+    if not names.add(field.name) {
+      fail source.name.mistake(
+        "`{source.name.text}` has two columns called `{field.name}`, so it needs a `select` that renames or omits one"
+      )
+    }
+  }
+
+  Relation {
+    ..report,
+    fields: report.fields.map(field => Field { ..field, qualifier: source.alias.text }),
+    units: report.units.map(unit => Unit { ..unit, line: source.name.place.line }),
+  }
 }
 
 // As with SQL's UNIQUE, any number of rows may have null in a key.
