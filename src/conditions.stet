@@ -23,6 +23,14 @@ pub fn resolve<C: Copy, E>(
   }
 }
 
+pub fn columns_of(condition: Condition<Column>) -> List<Column> {
+  match condition {
+    :equal(left, right) => [left, right]
+    :compared(list) => list
+    :fixed(column) | :is_null(column) | :is_not_null(column) => [column]
+  }
+}
+
 // Whether a row could pass, if `constant` is the one that the condition has.
 pub spec fn may_pass(row: Row, condition: Condition<Column>, constant: Int) -> Bool {
   match condition {

@@ -10,7 +10,7 @@ test "a group stands for a table's row if it's grouped by that table's key" {
 }
 
 test "students without an email share a group" {
-  expect grain("from students group by email") == ["students.email"]
+  expect grain("from students group by email") == ["students.email (or none)"]
 }
 
 test "the grouping columns determine the aggregates, and earlier dependencies last" {

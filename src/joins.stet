@@ -1,5 +1,7 @@
 // What a join does to the rows: which rules survive it, and whether it can multiply them.
-import ./facts
+import ./conditions { Condition }
+import ./facts { Column }
+import ./padding { Padding }
 import ./relation { Relation, Unit }
 import ./remarks { Remark }
 import ./syntax { Join }
@@ -15,7 +17,10 @@ pub fn join(edit rows: Relation, source: Relation, written: Join) -> List<Remark
 
   right = source.shifted(rows.width)
   var joined = product(rows, right, alias.text)
-  joined.filter(joined.resolve(written.on))
+  on = joined.resolve(written.on)
+  joined.filter(on)
+  if written.kind == :left { keep_unmatched(edit joined, rows, right, on) }
+
   remark = multiplicity(rows, right, joined, alias.text)
   rows = joined
   [remark]
@@ -35,6 +40,18 @@ fn product(left: Relation, right: Relation, alias: Str) -> Relation {
     units: left.units + right_units,
     keys: left.keys + right.keys,
   }
+}
+
+// Turns an inner join's rows into a left join's.
+fn keep_unmatched(edit joined: Relation, left: Relation, right: Relation, on: [Condition<Column>]) {
+  padding = Padding { first: left.width, marker: joined.new_column() }
+  certain = joined.rules.consequences([])
+  of_matches = right.rules.list + on.flat_map(conditions.rules_of)
+  joined.rules = facts.Rules.of(
+    left.rules.list
+      + of_matches.map(rule => padding.weaken(rule, certain))
+      + padding.marker_rules(on.flat_map(conditions.columns_of), certain)
+  )
 }
 
 fn multiplicity(left: Relation, right: Relation, joined: Relation, alias: Str) -> Remark {

@@ -1,7 +1,7 @@
 import ./conditions { Condition }
 import ./syntax {
-  Aggregate, ColumnDeclaration, Function, Group, Join, Measure, Program, Reference, Report,
-  Selected, Source, Stage, Step, Table,
+  Aggregate, ColumnDeclaration, Function, Group, Join, JoinKind, Measure, Program, Reference,
+  Report, Selected, Source, Stage, Step, Table,
 }
 import ./tokens { Mistake, Name, Tokens }
 
@@ -15,7 +15,7 @@ pub fn parse(edit program: Program, file: Str, text: Str) {
       wanted = "`key`, `row` or a new declaration"
     } else if input.eat("report") {
       program.reports.push(parse_report(edit input))
-      wanted = "a stage (`join`, `filter`, `group`, `select`) or a new declaration"
+      wanted = "a stage (`join`, `left join`, `filter`, `group`, `select`) or a new declaration"
     } else {
       fail input.unexpected(wanted)
     }
@@ -85,15 +85,20 @@ fn parse_stage(edit input: Tokens) -> Stage<Step>? {
 fn parse_step(edit input: Tokens) -> Step? {
   if input.eat("select") { return :select(separated(edit input, ",", parse_selected)) }
   if input.eat("filter") { return :filter(parse_conditions(edit input)) }
-  if input.eat("join") { return :join(parse_join(edit input)) }
+  if input.eat("join") { return :join(parse_join(edit input, :inner)) }
+  if input.eat("left") {
+    input.need("join")
+    return :join(parse_join(edit input, :left))
+  }
+
   if input.eat("group") { return :group(parse_group(edit input)) }
   none
 }
 
-fn parse_join(edit input: Tokens) -> Join {
+fn parse_join(edit input: Tokens, kind: JoinKind) -> Join {
   source = parse_source(edit input)
   input.need("on")
-  Join { source, on: parse_conditions(edit input) }
+  Join { kind, source, on: parse_conditions(edit input) }
 }
 
 fn parse_new_name(edit input: Tokens) -> Name? {

@@ -32,7 +32,9 @@ pub type Measure = count_rows | of(Function, Reference)
 
 pub type Function = sum | avg | count | count_distinct | min | max
 
-pub data Join { source: Source, on: List<Condition<Reference>> }
+pub type JoinKind = inner | left
+
+pub data Join { kind: JoinKind, source: Source, on: List<Condition<Reference>> }
 
 pub data Source { name: Name, alias: Name }
 

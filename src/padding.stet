@@ -1,0 +1,53 @@
+// A left join keeps a row that matches nothing, and pads it with nulls. Padded rows obey neither
+// the join's conditions nor the right side's rules, so those rules have to be weakened.
+import ./facts { Column, Fact, Row, Rule }
+
+// The right side's columns are first..marker. `marker` is a hidden column that's null in a padded
+// row, and has one fixed value in all the others.
+pub data Padding { first: Column, marker: Column }
+
+pub fn Padding.is_right(self, column: Column) -> Bool { @first <= column < @marker }
+
+spec fn Padding.fits(self, row: Row) -> Bool {
+  row.has(@marker) or every column in @first..@marker { not row.has(column) }
+}
+
+// Turns a rule about matched rows into one about all rows. `certain` holds for all matched rows.
+pub fn Padding.weaken(self, rule: Rule, certain: Set<Fact>) -> Rule {
+  claim every a: Row, b: Row {
+    if @fits(a)
+        and @fits(b)
+        and (not (a.has(@marker) and b.has(@marker))
+          or (rule.holds(a, b) and every fact in certain { fact.holds(a, b) })) {
+      result.holds(a, b)
+    }
+  }
+
+  // Two padded rows agree on the whole right side, so such a conclusion only needs both rows to be
+  // of one kind. Leaving out what's certain lets a key that may be null count as complete.
+  is_about_right = rule.conclusion is :same(column) and @is_right(column)
+  guard = if is_about_right { Fact.same(@marker) } else { Fact.present(@marker) }
+  var given = rule.given.filter(fact => not certain.has(fact))
+  given.push(guard)
+  Rule { given, conclusion: rule.conclusion }
+}
+
+// The rules that tell whether rows are padded. `tested` is the columns that the conditions read.
+pub fn Padding.marker_rules(self, tested: [Column], certain: Set<Fact>) -> List<Rule> {
+  var rules: List<Rule> = [
+    Rule { given: [:present(@marker)], conclusion: :same(@marker) },
+    Rule {
+      given: facts.same(tested.filter(column => not @is_right(column))),
+      conclusion: :same(@marker),
+    },
+  ]
+
+  for column in @first..@marker {
+    rules.push(Rule { given: [:present(column)], conclusion: :present(@marker) })
+    if certain.has(:present(column)) {
+      rules.push(Rule { given: [:same(column)], conclusion: :same(@marker) })
+    }
+  }
+
+  rules
+}
