@@ -1,18 +1,22 @@
 import ./conditions { Condition }
 import ./syntax {
   Aggregate, ColumnDeclaration, Function, Group, Join, JoinKind, Measure, Program, Reference,
-  Report, Selected, Source, Stage, Step, Table,
+  Relationship, Report, Selected, Source, Stage, Step, Table, TableColumns,
 }
 import ./tokens { Mistake, Name, Tokens }
 
 // Adds one file's declarations to the program.
 pub fn parse(edit program: Program, file: Str, text: Str) {
   var input = Tokens.new(file, text)
-  var wanted = "`table` or `report`"
+  declaration = "`table`, `relationship` or `report`"
+  var wanted = declaration
   while not input.is_at_end() {
     if input.eat("table") {
       program.tables.push(parse_table(edit input))
       wanted = "`key`, `row` or a new declaration"
+    } else if input.eat("relationship") {
+      program.relationships.push(parse_relationship(edit input))
+      wanted = declaration
     } else if input.eat("report") {
       program.reports.push(parse_report(edit input))
       wanted = "a stage (`join`, `left join`, `filter`, `group`, `select`) or a new declaration"
@@ -61,6 +65,17 @@ fn parse_table(edit input: Tokens) -> Table {
       return declared
     }
   }
+}
+
+fn parse_relationship(edit input: Tokens) -> Relationship {
+  from = parse_table_columns(edit input)
+  input.need("->")
+  Relationship { from, to: parse_table_columns(edit input) }
+}
+
+fn parse_table_columns(edit input: Tokens) -> TableColumns {
+  name = input.name("a table")
+  TableColumns { table: name, columns: parenthesized(edit input, parse_column_name) }
 }
 
 fn parse_report(edit input: Tokens) -> Report {

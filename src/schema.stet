@@ -1,11 +1,23 @@
 // What the declarations promise about the data.
+import graph
 import ./syntax
 import ./tokens { Name }
 
 pub data TableColumn { name: Text, is_nullable: Bool }
 
 // Columns are given by their position in `columns`.
-pub data Table { name: Text, noun: Text?, columns: List<TableColumn>, keys: List<List<Int>> = [] }
+pub data Table {
+  name: Text,
+  noun: Text?,
+  columns: List<TableColumn>,
+  keys: List<List<Int>> = [],
+  relationships: List<Relationship> = [],
+}
+
+pub data Columns { table: Text, positions: List<Int> }
+
+// Each row that has no null in `from` matches at least one row on `to`.
+pub data Relationship { from: List<Int>, to: Columns }
 
 pub type Schema { pub readonly tables: Map<Text, Table> }
 
@@ -17,7 +29,54 @@ pub fn Schema.new(program: syntax.Program) -> Schema {
     tables[name.text] = Table.new(declared)
   }
 
-  Schema { tables }
+  var schema = Schema { tables }
+  for declared in program.relationships {
+    from = schema.find(declared.from)
+    to = schema.find(declared.to)
+    if from.positions.size != to.positions.size {
+      fail declared.to.table.mistake("both sides of a relationship need the same number of columns")
+    }
+
+    schema.tables[from.table].relationships.push(Relationship { from: from.positions, to })
+  }
+
+  schema
+}
+
+fn Schema.find(self, written: syntax.TableColumns) -> Columns {
+  name = written.table
+  declared = @tables.get(name.text) else fail name.mistake("`{name.text}` isn't a table")
+  Columns { table: name.text, positions: declared.positions(written.columns) }
+}
+
+// Returns whether a row's values in `from` are sure to be found in `to`, through any chain of
+// relationships. That row has no null in `from`, nor in the columns at `present`.
+pub fn Schema.promises_match(self, from: Columns, present: [Int], to: Columns) -> Bool {
+  found = graph.first_reachable(
+    [from],
+    columns => columns == to,
+    columns => {
+      declared = @tables[columns.table]
+      declared.relationships.filter_map(relationship => {
+        applies = relationship.from.all(position => {
+          columns.positions.has(position)
+            or not declared.columns[position].is_nullable
+            or (columns == from and present.has(position))
+        })
+
+        if applies { relationship.follow(columns.positions) } else { none }
+      })
+    },
+  )
+
+  found is not none
+}
+
+// Returns where these columns lead, if the relationship covers them all.
+fn Relationship.follow(self, positions: [Int]) -> Columns? {
+  var targets = List<Int>()
+  for position in positions { targets.push(@to.positions[try @from.find(position)]) }
+  Columns { table: @to.table, positions: targets }
 }
 
 fn refuse_repeats(names: [Name]) {

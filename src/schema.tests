@@ -29,3 +29,37 @@ test "a table that makes no sense is refused" {
   expect mistake_in("table t (a) kye (a)")
     == "13: expected `key`, `row` or a new declaration, but found `kye`"
 }
+
+test "a relationship that makes no sense is refused" {
+  expect mistake_in("table t (a) relationship t (a) -> u (a)") == "35: `u` isn't a table"
+  expect mistake_in("table t (a) relationship t (b) -> t (a)") == "29: `t` has no column `b`"
+  expect mistake_in("table t (a, b) relationship t (a) -> t (a, b)")
+    == "38: both sides of a relationship need the same number of columns"
+}
+
+fn columns(name: Str, positions: [Int]) -> Columns { Columns { table: name, positions } }
+
+test "relationships chain, in one direction, and may form a cycle" {
+  schema = schema_of("""
+    relationship a (x) -> b (x)  relationship b (x) -> c (x)  relationship c (x) -> b (x)
+    table a (x)  table b (x)  table c (x)
+    """)
+
+  expect schema.promises_match(columns("a", [0]), [], columns(each("a", "b", "c"), [0]))
+  expect not schema.promises_match(columns("c", [0]), [], columns("a", [0]))
+}
+
+test "a relationship of several columns promises nothing where one of them is null" {
+  schema = schema_of("table a (x, y?)  table b (x, y)  relationship a (x, y) -> b (y, x)")
+  expect schema.promises_match(columns("a", [1, 0]), [], columns("b", [0, 1]))
+  expect not schema.promises_match(columns("a", [0, 1]), [], columns("b", [0, 1]))
+  expect not schema.promises_match(columns("a", [0]), [], columns("b", [1]))
+  expect schema.promises_match(columns("a", [0]), [1], columns("b", [1]))
+}
+
+test "two relationships don't promise one row that satisfies both" {
+  schema = schema_of(
+    "table a (x, y) table b (x, y) relationship a (x) -> b (x) relationship a (y) -> b (y)"
+  )
+  expect not schema.promises_match(columns("a", [0, 1]), [], columns("b", [0, 1]))
+}

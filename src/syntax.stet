@@ -2,7 +2,11 @@
 import ./conditions { Condition }
 import ./tokens { Name, Place }
 
-pub data Program { tables: List<Table> = [], reports: List<Report> = [] }
+pub data Program {
+  tables: List<Table> = [],
+  relationships: List<Relationship> = [],
+  reports: List<Report> = [],
+}
 
 pub data Table {
   name: Name,
@@ -12,6 +16,10 @@ pub data Table {
 }
 
 pub data ColumnDeclaration { name: Name, is_nullable: Bool }
+
+pub data Relationship { from: TableColumns, to: TableColumns }
+
+pub data TableColumns { table: Name, columns: List<Name> }
 
 pub data Report { name: Name, start: Stage<Source>, stages: List<Stage<Step>> }
 
