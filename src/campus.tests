@@ -12,6 +12,12 @@ const declarations = """
   table enrollments (student_id, course_id, term, fee, grade?)
     key (student_id, course_id, term) row enrollment
   table visits (student_id, email?, minutes)
+  table accounts (student_id, balance) key (student_id) row account
+  relationship students (department_id) -> departments (id)
+  relationship students (mentor_id) -> students (id)
+  relationship students (id) -> accounts (student_id)
+  relationship enrollments (student_id) -> students (id)
+  relationship enrollments (course_id) -> courses (id)
   """
 
 // `pipeline` is a report without its heading, and starts on line 1. More reports may follow it.

@@ -66,7 +66,7 @@ fn Checker.apply(self, edit rows: Relation, stage: Stage<Step>) -> List<Remark> 
     :select(list) => rows.fields = rows.selection(list)
     :filter(written) => rows.filter(rows.resolve(written))
     :group(group) => return grouping.group(edit rows, group, stage.place.line)
-    :join(join) => return joins.join(edit rows, @open(join.source), join)
+    :join(join) => return joins.join(@schema, edit rows, @open(join.source), join)
   }
 
   []

@@ -1,13 +1,21 @@
-// What a join does to the rows: which rules survive it, and whether it can multiply them.
+// What a join does to the rows: which rules survive it, and whether it can multiply or drop
+// them.
 import ./conditions { Condition }
 import ./facts { Column }
+import ./matching { Doubt }
 import ./padding { Padding }
-import ./relation { Relation, Unit }
+import ./relation { Relation, TableUse, Unit }
 import ./remarks { Remark }
+import ./schema { Schema }
 import ./syntax { Join }
 
 // `source` is what the join names, with its columns numbered from 0.
-pub fn join(edit rows: Relation, source: Relation, written: Join) -> List<Remark> {
+pub fn join(
+  declared: Schema,
+  edit rows: Relation,
+  source: Relation,
+  written: Join,
+) -> List<Remark> {
   alias = written.source.alias
   if rows.fields.any(field => field.qualifier == alias.text) {
     fail alias.mistake(
@@ -19,11 +27,57 @@ pub fn join(edit rows: Relation, source: Relation, written: Join) -> List<Remark
   var joined = product(rows, right, alias.text)
   on = joined.resolve(written.on)
   joined.filter(on)
-  if written.kind == :left { keep_unmatched(edit joined, rows, right, on) }
 
-  remark = multiplicity(rows, right, joined, alias.text)
+  left_doubt = matching.doubt(declared, rows, right, on)
+  keeps_left = left_doubt is none or written.kind == :left
+  keeps_right = matching.doubt(declared, right, rows, on) is none
+  if left_doubt is not none and written.kind == :left {
+    keep_unmatched(edit joined, rows, right, on)
+  }
+
+  joined.tables = surviving(rows.tables, keeps_left) + surviving(right.tables, keeps_right)
+
+  noun = relation.noun_for(rows.grain())
+  var said: List<Remark> = [
+    multiplicity(rows, right, joined, noun, alias.text),
+    losses(written, left_doubt, noun),
+  ]
+  if not keeps_right {
+    said.push(Remark {
+      verdict: :leaves_out,
+      message: "leaves out any row of {alias.text} that matches nothing",
+    })
+  }
+
   rows = joined
-  [remark]
+  said
+}
+
+fn surviving(tables: [TableUse], keeps_rows: Bool) -> List<TableUse> {
+  tables.map(used => TableUse { ..used, is_complete: used.is_complete and keeps_rows })
+}
+
+fn losses(written: Join, left_doubt: Doubt?, noun: Str) -> Remark {
+  keeps_all = Remark { verdict: :keeps_all, message: "keeps every {noun}" }
+  doubt = left_doubt else return keeps_all
+  alias = written.source.alias.text
+  unmatched = "any {noun} with no match in {alias}"
+  reason = match doubt {
+    :other_condition => "the join does more than equate a column from each side"
+    :may_be_null(label) => "{label} may be null"
+    :rows_are_missing => "{alias} may have lost the row that would match"
+    :no_relationship => "no relationship promises one"
+  }
+
+  match written.kind {
+    :left => keeps_all
+    :dropping => Remark { verdict: :leaves_out, message: "drops {unmatched}, as intended" }
+    :inner => Remark {
+      verdict: :may_drop,
+      message: "silently drops {unmatched}: {reason}",
+      help: "use `left join` to keep them, or add `dropping unmatched` if that's intended",
+    }
+  }
 }
 
 // Pairs each left row with each right row.
@@ -39,6 +93,8 @@ fn product(left: Relation, right: Relation, alias: Str) -> Relation {
     fields: left.fields + right.fields,
     units: left.units + right_units,
     keys: left.keys + right.keys,
+    tables: left.tables + right.tables,
+    equalities: left.equalities + right.equalities,
   }
 }
 
@@ -52,10 +108,19 @@ fn keep_unmatched(edit joined: Relation, left: Relation, right: Relation, on: [C
       + of_matches.map(rule => padding.weaken(rule, certain))
       + padding.marker_rules(on.flat_map(conditions.columns_of), certain)
   )
+
+  // A padded row needn't pass a condition that's only about the left side.
+  joined.equalities.retain(((a, b)) => padding.is_right(a) or padding.is_right(b))
+  joined.equalities.extend(left.equalities)
 }
 
-fn multiplicity(left: Relation, right: Relation, joined: Relation, alias: Str) -> Remark {
-  noun = relation.noun_for(left.grain())
+fn multiplicity(
+  left: Relation,
+  right: Relation,
+  joined: Relation,
+  noun: Str,
+  alias: Str,
+) -> Remark {
   if joined.rules.determines(facts.same(left.identity()), joined.identity()) {
     return Remark {
       verdict: :matches_once,
@@ -76,7 +141,7 @@ fn multiplicity(left: Relation, right: Relation, joined: Relation, alias: Str) -
 fn missing_from_key(left: Relation, right: Relation, joined: Relation) -> List<Text>? {
   known = joined.rules.consequences(facts.same(left.identity()))
   gaps = right.keys.filter_map(key => {
-    fields = key.filter_map(column => right.fields.first_where(field => field.column == column))
+    fields = key.filter_map(column => right.field_at(column))
     missing = fields.filter(field => not known.has(:same(field.column)))
     is_usable = fields.size == key.size
       and right.rules.determines(facts.same(key) + facts.present(key), right.identity())

@@ -18,7 +18,7 @@ test "a report can come before its tables, and from standard input" with scenari
       3 | select name
         |   one row per student
 
-    1 report checked: 0 inflated totals
+    1 report checked: 0 inflated totals, 0 silent drops
 
     """
 
@@ -38,6 +38,14 @@ test "an inflated total exits with 1" with scenarios {
   with_tool(() => {
     result = run_command("tables -", input: report)
     expect result.exit_code == 1 and result.stdout.contains("1 report checked: 1 inflated total")
+  })
+}
+
+test "a silent drop exits with 1, and an intended one with 0" with scenarios {
+  report = "report enrolled from students join enrollments on student_id = id"
+  with_tool(() => {
+    expect run_command("tables -", input: report).exit_code == 1
+    expect run_command("tables -", input: "{report} dropping unmatched").exit_code == 0
   })
 }
 

@@ -9,9 +9,10 @@ test "a student who matches nothing still has a row" {
 
 test "a left join on a whole key never repeats rows, even if the key may be null" {
   expect verdicts("from visits left join students on students.email = visits.email")
-    == [:matches_once]
-  expect verdicts("{everyone} and course_id = 7 and term = 'F'") == [:matches_once]
-  expect verdicts("{everyone} and course_id = 7") == [:may_repeat]
+    == [:matches_once, :keeps_all, :leaves_out]
+  expect verdicts("{everyone} and course_id = 7 and term = 'F'")
+    == [:matches_once, :keeps_all, :leaves_out]
+  expect verdicts("{everyone} and course_id = 7") == [:may_repeat, :keeps_all, :leaves_out]
 }
 
 test "padded rows add nothing to the right side's total, and the left side still repeats" {

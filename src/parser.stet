@@ -113,7 +113,13 @@ fn parse_step(edit input: Tokens) -> Step? {
 fn parse_join(edit input: Tokens, kind: JoinKind) -> Join {
   source = parse_source(edit input)
   input.need("on")
-  Join { kind, source, on: parse_conditions(edit input) }
+  on = parse_conditions(edit input)
+  if kind == :inner and input.eat("dropping") {
+    input.need("unmatched")
+    return Join { kind: :dropping, source, on }
+  }
+
+  Join { kind, source, on }
 }
 
 fn parse_new_name(edit input: Tokens) -> Name? {

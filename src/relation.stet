@@ -18,6 +18,18 @@ pub fn Field.label(self) -> Text { syntax.qualified(@qualifier, @name) }
 // A thing that a row is about, such as a student. `column` tells such things apart.
 pub data Unit { column: Column, noun: Text, line: Int }
 
+// One use of a table. Its hidden identity is in `row`, and its declared columns follow that.
+pub data TableUse {
+  name: Text,
+  row: Column,
+  size: Int,
+  is_complete: Bool = true,  // Each of the table's rows is still part of some row.
+}
+
+pub fn TableUse.position(self, column: Column) -> Int? {
+  if @row < column <= @row + @size { column - @row - 1 } else { none }
+}
+
 pub data Relation {
   width: Int,  // The columns are 0..width. Those that no field names are hidden.
   rules: Rules,
@@ -25,6 +37,8 @@ pub data Relation {
   units: List<Unit>,  // No two rows agree on all of these, and a row's members do.
   // Of its tables and groupings, which may no longer be keys of the whole.
   keys: List<List<Column>>,
+  tables: List<TableUse>,
+  equalities: List<(Column, Column)> = [],  // These are equal in any row where neither is null.
 }
 
 // Column 0 stands for a row's identity, so that even a table without a key has something that
@@ -48,7 +62,8 @@ pub fn Relation.of_table(declared: schema.Table, alias: Str, line: Int) -> Relat
   for key in keys { rules.add(key_rule(key, row)) }
 
   unit = Unit { column: row, noun, line }
-  Relation { width: 1 + fields.size, rules, fields, units: [unit], keys }
+  used = TableUse { name: declared.name, row, size: fields.size }
+  Relation { width: 1 + used.size, rules, fields, units: [unit], keys, tables: [used] }
 }
 
 // A report's rows, as a later report sees them.
@@ -120,7 +135,14 @@ pub fn Relation.resolve(self, written: [Condition<Reference>]) -> List<Condition
 pub fn Relation.filter(edit self, tests: [Condition<Column>]) {
   for condition in tests {
     for rule in conditions.rules_of(condition) { @rules.add(rule) }
+    if condition is :equal(a, b) { @equalities.push((a, b)) }
   }
+
+  for edit used in @tables { used.is_complete = false }
+}
+
+pub fn Relation.field_at(self, column: Column) -> Field? {
+  @fields.first_where(field => field.column == column)
 }
 
 pub fn Relation.new_column(edit self) -> Column {
@@ -158,5 +180,7 @@ pub fn Relation.shifted(self, by: Int) -> Relation {
     }),
     units: @units.map(unit => Unit { ..unit, column: unit.column + by }),
     keys: @keys.map(key => facts.shift(key, by)),
+    tables: @tables.map(used => TableUse { ..used, row: used.row + by }),
+    equalities: @equalities.map(((a, b)) => (a + by, b + by)),
   }
 }

@@ -4,6 +4,9 @@
 pub table Verdict | prefix: Str | is_finding: Bool {
   matches_once    | ""          | false
   may_repeat      | ""          | false
+  keeps_all       | ""          | false
+  leaves_out      | ""          | false
+  may_drop        | "warning: " | true
   accepted        | "ok: "      | false
   inflated        | "error: "   | true
   merged          | "note: "    | false

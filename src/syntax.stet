@@ -40,7 +40,8 @@ pub type Measure = count_rows | of(Function, Reference)
 
 pub type Function = sum | avg | count | count_distinct | min | max
 
-pub type JoinKind = inner | left
+// `dropping` is an inner join whose author wrote `dropping unmatched`.
+pub type JoinKind = inner | dropping | left
 
 pub data Join { kind: JoinKind, source: Source, on: List<Condition<Reference>> }
 

@@ -1,0 +1,84 @@
+import ./campus { grain, said, verdicts }
+
+// The reason that's given for a silent drop, or "" if there's no drop.
+fn why_dropped(pipeline: Str) -> Text { said(pipeline, :may_drop).cut_text(": ").1 else "" }
+
+test "a relationship only promises a match in its own direction" {
+  expect verdicts("from enrollments join students on id = student_id")
+    == [:matches_once, :keeps_all, :leaves_out]
+  expect said("from students join enrollments on id = student_id", :may_drop)
+    == "silently drops any student with no match in enrollments: no relationship promises one"
+}
+
+test "a left join drops nothing, and an intended drop isn't a finding" {
+  expect verdicts("from students left join enrollments on id = student_id")
+    == [:may_repeat, :keeps_all]
+  expect verdicts("from students join enrollments on id = student_id dropping unmatched")
+    == [:may_repeat, :leaves_out]
+}
+
+test "null matches nothing, whether it's declared or comes from a left join" {
+  mentors = "join students as mentor on mentor.id = students.mentor_id"
+  expect why_dropped("from students {mentors}") == "students.mentor_id may be null"
+  expect why_dropped("from students filter mentor_id is not null {mentors}") == ""
+  expect why_dropped(
+    "from students left join enrollments on id = student_id join courses on courses.id = course_id"
+  ) == "enrollments.course_id may be null"
+}
+
+test "a left join that always matches pads nothing" {
+  expect why_dropped("""
+    from enrollments left join students on id = student_id
+    join departments on departments.id = department_id
+    """)
+    == ""
+}
+
+test "any further condition may rule the match out" {
+  start = "from enrollments join courses on id = course_id"
+  expect why_dropped(
+    "{start} and {each("credits > 0", "credits = 3", "credits = id", "fee = grade")}"
+  ) == "the join does more than equate a column from each side"
+  expect why_dropped("{start} and credits = fee") == "no relationship promises one"
+}
+
+test "a match is traced through chains of relationships, and through equal columns" {
+  expect why_dropped(
+    "from enrollments join accounts on accounts.student_id = enrollments.student_id"
+  ) == ""
+  expect why_dropped("""
+    from visits join students on id = student_id dropping unmatched
+    join accounts on accounts.student_id = visits.student_id
+    """)
+    == ""
+}
+
+test "a left join's condition doesn't make its left columns equal" {
+  expect why_dropped("""
+    from students left join visits on tuition = department_id
+    join departments on departments.id = tuition
+    """)
+    == "no relationship promises one"
+}
+
+test "a report only promises a match if it still has all of the table's rows" {
+  later = "report second from enrollments join first on first.id = enrollments.student_id"
+  keeps = each(
+    "join departments on departments.id = department_id",
+    "left join visits on student_id = id",
+  )
+  expect why_dropped("from students {keeps} group by students.id {later}") == ""
+  loses = each("filter tuition > 0", "join visits on student_id = id dropping unmatched")
+  expect why_dropped("from students {loses} group by students.id {later}")
+    == "first may have lost the row that would match"
+}
+
+test "a table's rows all match its own subtotals" {
+  pipeline = """
+    from visits group by student_id with sum(minutes) as total
+    report second from visits join first on first.student_id = visits.student_id
+    """
+
+  expect verdicts(pipeline) == [:matches_once, :keeps_all]
+  expect grain(pipeline) == ["row of visits"]
+}
