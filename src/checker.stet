@@ -1,5 +1,6 @@
 // Follows each report through its stages.
 import ./dependencies { Dependency }
+import ./filters
 import ./grouping
 import ./joins
 import ./relation { Relation }
@@ -64,7 +65,8 @@ fn Checker.open(self, source: Source) -> Relation {
 fn Checker.apply(self, edit rows: Relation, stage: Stage<Step>) -> List<Remark> {
   match stage.step {
     :select(list) => rows.fields = rows.selection(list)
-    :filter(written) => rows.filter(rows.resolve(written))
+    :filter(written) => return filters.filter(edit rows, rows.resolve(written))
+    :exists(exists) => filters.exists(edit rows, @open(exists.source), exists)
     :group(group) => return grouping.group(edit rows, group, stage.place.line)
     :join(join) => return joins.join(@schema, edit rows, @open(join.source), join)
   }

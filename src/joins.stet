@@ -4,10 +4,11 @@ import ./conditions { Condition }
 import ./facts { Column }
 import ./matching { Doubt }
 import ./padding { Padding }
-import ./relation { Relation, TableUse, Unit }
+import ./relation { LeftJoin, Relation, TableUse, Unit }
 import ./remarks { Remark }
 import ./schema { Schema }
 import ./syntax { Join }
+import ./tokens { Name }
 
 // `source` is what the join names, with its columns numbered from 0.
 pub fn join(
@@ -17,14 +18,8 @@ pub fn join(
   written: Join,
 ) -> List<Remark> {
   alias = written.source.alias
-  if rows.fields.any(field => field.qualifier == alias.text) {
-    fail alias.mistake(
-      "`{alias.text}` is already in this report, so give it another name with `as`"
-    )
-  }
-
   right = source.shifted(rows.width)
-  var joined = product(rows, right, alias.text)
+  var joined = product(rows, right, alias)
   on = joined.resolve(written.on)
   joined.filter(on)
 
@@ -32,7 +27,7 @@ pub fn join(
   keeps_left = left_doubt is none or written.kind == :left
   keeps_right = matching.doubt(declared, right, rows, on) is none
   if left_doubt is not none and written.kind == :left {
-    keep_unmatched(edit joined, rows, right, on)
+    keep_unmatched(edit joined, rows, right, on, alias.text)
   }
 
   joined.tables = surviving(rows.tables, keeps_left) + surviving(right.tables, keeps_right)
@@ -81,10 +76,16 @@ fn losses(written: Join, left_doubt: Doubt?, noun: Str) -> Remark {
 }
 
 // Pairs each left row with each right row.
-fn product(left: Relation, right: Relation, alias: Str) -> Relation {
+pub fn product(left: Relation, right: Relation, alias: Name) -> Relation {
+  if left.fields.any(field => field.qualifier == alias.text) {
+    fail alias.mistake(
+      "`{alias.text}` is already in this report, so give it another name with `as`"
+    )
+  }
+
   right_units = right.units.map(unit => {
     is_taken = left.units.any(other => other.noun == unit.noun)
-    if is_taken { Unit { ..unit, noun: "{unit.noun} as {alias}" } } else { unit }
+    if is_taken { Unit { ..unit, noun: "{unit.noun} as {alias.text}" } } else { unit }
   })
 
   Relation {
@@ -94,13 +95,21 @@ fn product(left: Relation, right: Relation, alias: Str) -> Relation {
     units: left.units + right_units,
     keys: left.keys + right.keys,
     tables: left.tables + right.tables,
+    left_joins: left.left_joins + right.left_joins,
     equalities: left.equalities + right.equalities,
   }
 }
 
 // Turns an inner join's rows into a left join's.
-fn keep_unmatched(edit joined: Relation, left: Relation, right: Relation, on: [Condition<Column>]) {
+fn keep_unmatched(
+  edit joined: Relation,
+  left: Relation,
+  right: Relation,
+  on: [Condition<Column>],
+  alias: Str,
+) {
   padding = Padding { first: left.width, marker: joined.new_column() }
+  joined.left_joins.push(LeftJoin { alias, padding })
   certain = joined.rules.consequences([])
   of_matches = right.rules.list + on.flat_map(conditions.rules_of)
   joined.rules = facts.Rules.of(

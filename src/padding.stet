@@ -8,6 +8,10 @@ pub data Padding { first: Column, marker: Column }
 
 pub fn Padding.is_right(self, column: Column) -> Bool { @first <= column < @marker }
 
+pub fn Padding.shifted(self, by: Int) -> Padding {
+  Padding { first: @first + by, marker: @marker + by }
+}
+
 spec fn Padding.fits(self, row: Row) -> Bool {
   row.has(@marker) or every column in @first..@marker { not row.has(column) }
 }

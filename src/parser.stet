@@ -1,7 +1,7 @@
 import ./conditions { Condition }
 import ./syntax {
-  Aggregate, ColumnDeclaration, Function, Group, Join, JoinKind, Measure, Program, Reference,
-  Relationship, Report, Selected, Source, Stage, Step, Table, TableColumns,
+  Aggregate, ColumnDeclaration, Exists, Function, Group, Join, JoinKind, Measure, Program,
+  Reference, Relationship, Report, Selected, Source, Stage, Step, Table, TableColumns,
 }
 import ./tokens { Mistake, Name, Tokens }
 
@@ -99,7 +99,13 @@ fn parse_stage(edit input: Tokens) -> Stage<Step>? {
 
 fn parse_step(edit input: Tokens) -> Step? {
   if input.eat("select") { return :select(separated(edit input, ",", parse_selected)) }
-  if input.eat("filter") { return :filter(parse_conditions(edit input)) }
+  if input.eat("filter") {
+    if not input.eat("exists") { return :filter(parse_conditions(edit input)) }
+    source = parse_source(edit input)
+    input.need("on")
+    return :exists(Exists { source, on: parse_conditions(edit input) })
+  }
+
   if input.eat("join") { return :join(parse_join(edit input, :inner)) }
   if input.eat("left") {
     input.need("join")

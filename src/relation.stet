@@ -6,6 +6,7 @@
 import ./conditions { Condition }
 import ./facts { Column, Rule, Rules }
 import ./lineage { Lineage, Origin }
+import ./padding { Padding }
 import ./schema
 import ./syntax { Reference, Selected, Source }
 import ./tokens { Mistake, Place }
@@ -30,6 +31,8 @@ pub fn TableUse.position(self, column: Column) -> Int? {
   if @row < column <= @row + @size { column - @row - 1 } else { none }
 }
 
+pub data LeftJoin { alias: Text, padding: Padding }
+
 pub data Relation {
   width: Int,  // The columns are 0..width. Those that no field names are hidden.
   rules: Rules,
@@ -38,6 +41,7 @@ pub data Relation {
   // Of its tables and groupings, which may no longer be keys of the whole.
   keys: List<List<Column>>,
   tables: List<TableUse>,
+  left_joins: List<LeftJoin> = [],
   equalities: List<(Column, Column)> = [],  // These are equal in any row where neither is null.
 }
 
@@ -181,6 +185,7 @@ pub fn Relation.shifted(self, by: Int) -> Relation {
     units: @units.map(unit => Unit { ..unit, column: unit.column + by }),
     keys: @keys.map(key => facts.shift(key, by)),
     tables: @tables.map(used => TableUse { ..used, row: used.row + by }),
+    left_joins: @left_joins.map(join => LeftJoin { ..join, padding: join.padding.shifted(by) }),
     equalities: @equalities.map(((a, b)) => (a + by, b + by)),
   }
 }

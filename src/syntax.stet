@@ -28,6 +28,7 @@ pub data Stage<T> { place: Place, text: Text, step: T }
 pub type Step =
   | select(List<Selected>)
   | filter(List<Condition<Reference>>)
+  | exists(Exists)
   | join(Join)
   | group(Group)
 
@@ -44,6 +45,8 @@ pub type Function = sum | avg | count | count_distinct | min | max
 pub type JoinKind = inner | dropping | left
 
 pub data Join { kind: JoinKind, source: Source, on: List<Condition<Reference>> }
+
+pub data Exists { source: Source, on: List<Condition<Reference>> }
 
 pub data Source { name: Name, alias: Name }
 

@@ -34,7 +34,7 @@ pub fn Groups.judge(self, aggregate: Aggregate) -> List<Remark> {
 }
 
 const help_for_repeated_rows =
-  "work it out before the join, or reduce the other side to one row with a grouping"
+  "group the other side before joining it, or use `filter exists` if it only picks rows"
 
 fn Groups.judge_sum(self, text: Str, input: Lineage) -> Remark {
   if input.may_be_inflated {

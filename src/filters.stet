@@ -1,0 +1,50 @@
+// Stages that only choose among the rows. Losing rows is their purpose, so they're only flagged
+// where they undo a left join without saying so.
+import ./conditions { Condition }
+import ./facts { Column }
+import ./joins
+import ./relation { Relation }
+import ./remarks { Remark }
+import ./syntax { Exists }
+
+pub fn filter(edit rows: Relation, tests: [Condition<Column>]) -> List<Remark> {
+  rows.filter(tests.filter(condition => condition is :is_not_null(_)))
+  explicit = rows.rules.consequences([])
+  rows.filter(tests.filter(condition => condition is not :is_not_null(_)))
+  certain = rows.rules.consequences([])
+  for condition in tests {
+    if condition is :is_null(column) { keep_padded(edit rows, column) }
+  }
+
+  undone = rows.left_joins.filter(join => {
+    certain.has(:present(join.padding.marker)) and not explicit.has(:present(join.padding.marker))
+  })
+
+  undone.map(join => Remark {
+    verdict: :may_drop,
+    message: "silently drops the rows that the left join kept with no match in {join.alias}: a comparison with null never passes",
+    help: "move the condition into the join's `on`, or add an `is not null` test if that's intended",
+  })
+}
+
+// If a left join's matched rows never have null in this column, then only its padded rows are left,
+// and those agree on the whole right side.
+fn keep_padded(edit rows: Relation, null_column: Column) {
+  for padding in rows.left_joins.map(join => join.padding) {
+    if rows.rules.consequences([:present(padding.marker)]).has(:present(null_column)) {
+      for column in padding.first..=padding.marker { rows.rules.add(facts.always(:same(column))) }
+    }
+  }
+}
+
+// Keeps the rows that have a match, once each. `source` has its columns numbered from 0.
+pub fn exists(edit rows: Relation, source: Relation, written: Exists) {
+  on = joins.product(rows, source.shifted(rows.width), written.source.alias).resolve(written.on)
+  own_tests = on.flat_map(condition => {
+    columns = conditions.columns_of(condition)
+    own = columns.filter(column => column < rows.width)
+    if own.size == columns.size { [condition] } else { [:compared(own)] }
+  })
+
+  rows.filter(own_tests)
+}

@@ -1,0 +1,36 @@
+import ./campus { grain, mistake, verdicts }
+
+const everyone = "from students left join enrollments on student_id = id"
+
+test "a comparison on a left join's right side drops the padded rows" {
+  expect verdicts("{everyone} filter {each("term = 'F'", "grade != 'A'", "tuition > fee")}")
+    == [:may_drop]
+  expect verdicts("{everyone} group by id, term filter term = 'F'") == [:may_drop]
+  expect verdicts("{everyone} report second from first filter term = 'F'") == [:may_drop]
+}
+
+test "a filter isn't flagged if it's about the left side, or tests for null itself" {
+  expect verdicts("{everyone} filter tuition > 0").is_empty()
+  expect verdicts("{everyone} filter term = 'F' and fee is not null").is_empty()
+  expect verdicts("{everyone} filter fee is not null filter term = 'F'").is_empty()
+}
+
+test "keeping only the padded rows leaves each student once" {
+  expect grain("{everyone} filter fee is null") == ["student"]
+  expect grain("{everyone} filter grade is null") == ["student", "enrollment (or none)"]
+}
+
+test "`filter exists` picks students without repeating them" {
+  enrolled = "from students filter exists enrollments on student_id = id and term = 'F'"
+  expect grain(enrolled) == ["student"]
+  expect verdicts("{enrolled} group all with sum(tuition) as total") == [:accepted]
+  expect mistake("{enrolled} select fee") == "`fee` isn't a column at this stage"
+}
+
+test "a column that found a match isn't null" {
+  expect verdicts("""
+    from students filter exists visits on visits.student_id = mentor_id
+    join students as mentor on mentor.id = students.mentor_id
+    """)
+    .has(:keeps_all)
+}
