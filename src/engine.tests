@@ -1,0 +1,191 @@
+// A slow query engine that runs pipelines on real rows, and remembers where each value came from.
+// It uses none of the checker's code, so that it can judge the checker's verdicts.
+
+pub data Cell {
+  value: Int? = none,
+  holder: Text = "",         // The table row or the group that this value belongs to.
+  sources: List<Text> = [],  // Each value that went into it, as often as it went in.
+  is_padding: Bool = false,
+}
+
+// `units` says which table rows and which groups the row is about. One that's missing is null.
+pub data Line { cells: Map<Text, Cell>, units: Map<Text, Int> }
+
+pub fn Line.value(self, label: Str) -> Int? { @cells[label].value }
+
+pub fn Line.values(self, labels: [Text]) -> List<Int?> { labels.map(label => @value(label)) }
+
+pub data Frame { labels: List<Text>, units: List<Text>, lines: List<Line> }
+
+pub type Test =
+  | equal(Text, Text)
+  | constant(Text, Int)
+  | less(Text, Text)
+  | null(Text)
+  | not_null(Text)
+
+pub fn Test.text(self) -> Text {
+  match self {
+    :equal(a, b) => "{a} = {b}"
+    :constant(a, n) => "{a} = {n}"
+    :less(a, b) => "{a} < {b}"
+    :null(a) => "{a} is null"
+    :not_null(a) => "{a} is not null"
+  }
+}
+
+fn Test.passes(self, line: Line) -> Bool {
+  match self {
+    :equal(a, b) => line.value(a) is some(x) and line.value(b) == x
+    :constant(a, n) => line.value(a) == n
+    :less(a, b) => line.value(a) is some(x) and line.value(b) is some(y) and x < y
+    :null(a) => line.value(a) is none
+    :not_null(a) => line.value(a) is not none
+  }
+}
+
+pub fn scan(alias: Str, columns: [Text], rows: [List<Int?>]) -> Frame {
+  labels = columns.map(column => "{alias}.{column}")
+  var lines = List<Line>()
+  for index, row in rows {
+    var cells = Map<Text, Cell>()
+    for position, label in labels {
+      holder = "{alias} #{index}"
+      cells[label] = Cell { value: row[position], holder, sources: [holder] }
+    }
+
+    lines.push(Line { cells, units: Map.of_pairs([("row of {alias}", index)]) })
+  }
+
+  Frame { labels, units: ["row of {alias}"], lines }
+}
+
+pub fn Frame.filtered(self, tests: [Test]) -> Frame {
+  Frame { ..self, lines: @lines.filter(line => tests.all(test => test.passes(line))) }
+}
+
+// Each pair is an old label and a new one.
+pub fn Frame.renamed(self, names: [(Text, Text)]) -> Frame {
+  lines =
+    @lines.map(line => Line { ..line, cells: Map.of(names, name => (name.1, line.cells[name.0])) })
+  Frame { ..self, labels: names.map(name => name.1), lines }
+}
+
+fn Line.beside(self, other: Line) -> Line {
+  var line = self
+  for label, cell in other.cells { line.cells[label] = cell }
+  for unit, id in other.units { line.units[unit] = id }
+  line
+}
+
+pub fn Line.matches(self, right: Frame, on: [Test]) -> List<Line> {
+  right.lines.map(other => @beside(other)).filter(line => on.all(test => test.passes(line)))
+}
+
+pub fn Frame.joined(self, right: Frame, on: [Test], is_left: Bool) -> Frame {
+  padding = Line {
+    cells: Map.of(right.labels, label => (label, Cell { is_padding: true })),
+    units: Map(),
+  }
+
+  lines = @lines.flat_map(line => {
+    matches = line.matches(right, on)
+    if is_left and matches.is_empty() { [line.beside(padding)] } else { matches }
+  })
+
+  Frame { labels: @labels + right.labels, units: @units + right.units, lines }
+}
+
+pub table Function | opening: Str {
+  sum              | "sum("
+  avg              | "avg("
+  count            | "count("
+  rows             | "count("
+  distinct         | "count(distinct "
+  max              | "max("
+}
+
+pub data Total { function: Function, input: Text, name: Text }
+
+pub fn Total.text(self) -> Text {
+  "{@function.opening}{if @function == :rows { "*" } else { @input[..] }}) as {@name}"
+}
+
+pub fn Frame.groups(self, by: [Text]) -> List<List<Line>> {
+  if by.is_empty() { return [@lines] }
+  var groups = Map<List<Int?>, List<Line>>()
+  for line in @lines { groups.get_or_insert(line.values(by), []).push(line) }
+  groups.values()
+}
+
+fn Total.inputs(self, group: [Line]) -> List<Cell> {
+  group.map(line => line.cells[@input]).filter(cell => cell.value is not none)
+}
+
+// A sum is about the original values, and an average or a count about the values that it's given.
+pub fn Total.counts_twice(self, group: [Line]) -> Bool {
+  counted = match @function {
+    :sum => @inputs(group).flat_map(cell => cell.sources)
+    :avg | :count => @inputs(group).map(cell => cell.holder)
+    :rows | :distinct | :max => []
+  }
+
+  Set.of(counted).size < counted.size
+}
+
+fn Total.cell(self, group: [Line], holder: Str) -> Cell {
+  inputs = @inputs(group)
+  values = inputs.filter_map(cell => cell.value)
+  sources = inputs.flat_map(cell => cell.sources)
+  distinct = Set.of(values).map(value => "{@name} = {value}")
+  match @function {
+    :sum | :avg | :max if values.is_empty() => Cell {}
+    :sum => Cell { value: values.sum(), holder, sources }
+    :avg => Cell { value: values.sum() / values.size, holder, sources }
+    :max => Cell { ..inputs[values.find_max_by(value => value) else panic("not empty")], holder }
+    :count => Cell { value: values.size, holder, sources: inputs.map(cell => cell.holder) }
+    :rows => Cell {
+      value: group.size,
+      holder,
+      sources: List.filled_by(group.size, i => "{holder} #{i}"),
+    }
+    :distinct => Cell { value: distinct.size, holder, sources: distinct }
+  }
+}
+
+pub fn Frame.grouped(self, by: [Text], totals: [Total]) -> Frame {
+  groups = @groups(by)
+  shared = @units.filter(unit => {
+    groups.all(group => group.all(line => line.units.get(unit) == group[0].units.get(unit)))
+  })
+
+  var lines = List<Line>()
+  for index, group in groups {
+    var line = Line { cells: Map(), units: Map() }
+    if group.first() is some(first) {
+      line.units = first.units.filter((unit, _) => shared.has(unit))
+      for label in by {
+        line.cells[label] = first.cells[label]
+        if first.value(label) is some(value) { line.units[label] = value }
+      }
+    }
+
+    for total in totals {
+      line.cells[total.name] = total.cell(group, "{total.name} #{index}")
+    }
+
+    lines.push(line)
+  }
+
+  Frame { labels: by + totals.map(total => total.name), units: shared + by, lines }
+}
+
+test "the engine doubles the tuition of a student who takes two courses" {
+  students = scan("s", ["id", "tuition"], [[1, 100], [2, 50]])
+  enrollments = scan("e", ["student"], [[1], [1], [none]])
+  total = Total { function: :sum, input: "s.tuition", name: "total" }
+  is_left = each(false, true)
+  joined = students.joined(enrollments, [:equal("s.id", "e.student")], is_left)
+  expect joined.grouped([], [total]).lines[0].value("total") == if is_left { 250 } else { 200 }
+  expect total.counts_twice(joined.lines) and not total.counts_twice(students.lines)
+}
