@@ -51,3 +51,26 @@ test "a table that's joined to itself is two sets of rows" {
   expect mistake("from students join courses on id = 1")
     == "`id` could be students.id or courses.id"
 }
+
+fn subset(names: [Text], bits: Int) -> List<Text> {
+  names.filter_map(name => if ((bits >> try names.find(name)) & 1) == 1 { name } else { none })
+}
+
+test "of all joins between columns, just those that cover a key are safe" {
+  names: List<Text> = ["a", "b", "c"]
+  keys = [subset(names, each(1..8)), subset(names, each(1..8))]
+  for bits in 1..8 {
+    matched = subset(names, bits)
+    on = matched.map(name => "x.{name} = y.{name}").join(" and ")
+    covers_key = keys.any(key => key.all(name => matched.has(name)))
+    for join in ["join", "left join"] {
+      for columns in ["a, b, c", "a?, b?, c?"] {
+        expect covers_key == matches_once("""
+          from x {join} y on {on}
+          table x ({columns})
+          table y ({columns}) key ({keys[0].join(", ")}) key ({keys[1].join(", ")})
+          """)
+      }
+    }
+  }
+}
