@@ -13,11 +13,14 @@ import ./tokens { Mistake }
 data Options {
   files: Files,        // declarations and reports, or - for standard input
   dependencies: Bool,  // also list which columns determine which others
-}
+  quiet: Bool,         // print only what's flagged, a line for each
+} where not (dependencies and quiet), "--dependencies can't be used with --quiet"
 
 type Files = List<cli.FileOrDash> where it.size > 0
 
-Options is cli.Cli { files as "FILE", dependencies as "-d --dependencies" }
+Options is cli.Cli {
+  files as "FILE", dependencies as "-d --dependencies", quiet as "-q --quiet"
+}
 
 fn check_files(options: Options) -> List<CheckedReport> {
   var program = syntax.Program {}
@@ -44,7 +47,8 @@ fn main() -> u8 {
     }
   }
 
-  io.with_stdout(add => add(output.in_full(reports))) catch e {
+  text = if options.quiet { output.findings_only(reports) } else { output.in_full(reports) }
+  io.with_stdout(add => add(text)) catch e {
     return io.report(3, "joincheck: the output is incomplete: {e}")
   }
 

@@ -6,8 +6,65 @@ const tables = """
   table enrollments (student_id, course_id) key (student_id, course_id) row enrollment
   """
 
+const campus: Str = embed "../examples/campus.joins"
+const doubled: Str = embed "../examples/doubled.joins"
+const mended: Str = embed "../examples/mended.joins"
+const subtle: Str = embed "../examples/subtle.joins"
+
 fn with_tool(scene: fn()) {
-  scenarios.run(main, autostart: false, files: [("tables", tables)], scene)
+  scenarios.run(
+    main,
+    autostart: false,
+    files: [
+      ("tables", tables),
+      ("campus", campus),
+      ("doubled", doubled),
+      ("mended", mended),
+      ("subtle", subtle),
+    ],
+    scene,
+  )
+}
+
+test "the doubled tuition total is explained, stage by stage" with scenarios {
+  expected = """
+    report tuition_total (doubled)
+      2 | from students
+        |   one row per student
+      3 | join enrollments on enrollments.student_id = students.id
+        |   one row per enrollment
+        |   may repeat each student, since a key of enrollments also needs course_id
+        |   warning: silently drops any student with no match in enrollments: no relationship promises one
+        |   help: use `left join` to keep them, or add `dropping unmatched` if that's intended
+      4 | group all with sum(students.tuition) as tuition
+        |   at most one row
+        |   error: sum(students.tuition) may be inflated: it counts the same student once for each enrollment (line 3)
+        |   help: group the other side before joining it, or use `filter exists` if it only picks rows
+
+    1 report checked: 1 inflated total, 1 silent drop
+
+    """
+
+  with_tool(() => {
+    expect run_command("campus doubled") == CommandResult { exit_code: 1, stdout: expected }
+    expect run_command("-d campus doubled").stdout.contains("  students.id -> students.name, ")
+  })
+}
+
+test "--quiet prints just the findings" with scenarios {
+  expected = """
+    subtle:9:3: error: sum(tuition) may be inflated: it counts the same student once for each enrollments.course_id (line 8)
+    subtle:15:3: warning: silently drops the rows that the left join kept with no match in enrollments: a comparison with null never passes
+    3 reports checked: 1 inflated total, 1 silent drop
+
+    """
+
+  with_tool(() => {
+    expect run_command("-q campus subtle") == CommandResult { exit_code: 1, stdout: expected }
+    expect run_command("-q campus mended")
+      == CommandResult { stdout: "3 reports checked: 0 inflated totals, 0 silent drops\n" }
+    expect run_command("-q -d campus").exit_code == 2
+  })
 }
 
 test "a report can come before its tables, and from standard input" with scenarios {

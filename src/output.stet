@@ -19,6 +19,20 @@ pub fn in_full(reports: [CheckedReport]) -> Text {
   text + summary(reports)
 }
 
+// One line for each finding, in the form that editors and build logs link to.
+pub fn findings_only(reports: [CheckedReport]) -> Text {
+  var text = ""
+  for report in reports {
+    for stage in report.stages {
+      for remark in stage.remarks.filter(remark => remark.verdict.is_finding) {
+        text.add("{stage.place.text()}: {remark.verdict.prefix}{remark.message}\n")
+      }
+    }
+  }
+
+  text + summary(reports)
+}
+
 fn details(stage: CheckedStage) -> List<Text> {
   var lines: List<Text> = [describe_grain(stage.grain)]
   for dependency in stage.dependencies { lines.push(describe_dependency(dependency)) }
