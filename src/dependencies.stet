@@ -1,7 +1,7 @@
 // A summary, for people, of which columns determine which others. Listing every dependency could
 // take exponential space, so this starts from no column, each single column and each key. Verdicts
 // don't rely on it.
-import ./facts { Column }
+import ./facts { Column, FactSet }
 import ./relation { Relation }
 
 // Rows that agree on the columns in `from` also agree on those in `to`, where null agrees with
@@ -18,7 +18,7 @@ pub fn summarize(rows: Relation) -> List<Dependency> {
 
   constants = rows.rules.consequences([])
   var summary = List<Dependency>()
-  for start in starting_points(rows, labels.keys()) {
+  for start in starting_points(rows, labels.keys(), constants) {
     known = rows.rules.consequences(facts.same(start))
     from = start.map(column => labels[column])
     determined = rows.fields.filter(field => {
@@ -34,16 +34,21 @@ pub fn summarize(rows: Relation) -> List<Dependency> {
   summary
 }
 
-fn starting_points(rows: Relation, visible: [Column]) -> Set<List<Column>> {
+fn starting_points(rows: Relation, visible: [Column], constants: FactSet) -> Set<List<Column>> {
+  // Most columns of a wide table determine nothing, and trying each would take most of the time.
+  var used = Set.of(facts.same(rows.identity()))
+  for rule in rows.rules.list { used.extend(rule.given) }
+  useful = visible.filter(column => used.has(:same(column)) and not constants.has(:same(column)))
+
   var starts = Set<List<Column>>()
   starts.put([])
-  for column in visible { starts.put(rows.rules.essential([column])) }
+  for column in useful { starts.put([column]) }
   for key in rows.keys {
     if key.all(column => visible.has(column)) { starts.put(rows.rules.essential(key)) }
   }
 
-  if rows.rules.determines(facts.same(visible), rows.identity()) {
-    starts.put(rows.rules.essential(visible))
+  if rows.rules.determines(facts.same(useful), rows.identity()) {
+    starts.put(rows.rules.essential(useful))
   }
 
   starts

@@ -2,6 +2,8 @@
 // facts imply another, for every pair of rows in a stage's output. That one form covers keys,
 // constants, columns that can't be null, and keys that only hold where they aren't null.
 
+import bitset { BitSet }
+
 // Columns are numbered. Some are hidden, such as the one that tells a table's rows apart.
 pub type Column = Int
 
@@ -52,6 +54,30 @@ pub fn Rule.shifted(self, by: Int) -> Rule {
   Rule { given: @given.map(fact => fact.shifted(by)), conclusion: @conclusion.shifted(by) }
 }
 
+pub type FactSet { same: BitSet = BitSet.new(), present: BitSet = BitSet.new() }
+
+pub fn FactSet.has(self, fact: Fact) -> Bool {
+  match fact {
+    :same(column) => @same.has(column)
+    :present(column) => @present.has(column)
+  }
+}
+
+fn FactSet.add(edit self, fact: Fact) {
+  claim every other: Fact { @has(other) == (other == fact or (old self).has(other)) }
+
+  match fact {
+    :same(column) => _ = @same.add(column)
+    :present(column) => _ = @present.add(column)
+  }
+}
+
+pub spec fn FactSet.holds(self, a: Row, b: Row) -> Bool {
+  every fact: Fact {
+    if @has(fact) { fact.holds(a, b) }
+  }
+}
+
 pub type Rules { pub readonly list: List<Rule> = [] }
 
 pub fn Rules.new() -> Rules { Rules {} }
@@ -65,12 +91,10 @@ pub fn Rules.of(list: [Rule]) -> Rules {
 pub fn Rules.add(edit self, take rule: Rule) { @list.push(rule) }
 
 // Returns everything that follows from `given`.
-pub fn Rules.consequences(self, given: [Fact]) -> Set<Fact> {
+pub fn Rules.consequences(self, given: [Fact]) -> FactSet {
   // Nothing false is derived.
   claim every a: Row, b: Row {
-    if obey(@list, a, b) and all_hold(given, a, b) {
-      every fact in result { fact.holds(a, b) }
-    }
+    if obey(@list, a, b) and all_hold(given, a, b) { result.holds(a, b) }
   }
 
   // Nothing is missed.
@@ -79,7 +103,8 @@ pub fn Rules.consequences(self, given: [Fact]) -> Set<Fact> {
     if rule.given.all(fact => result.has(fact)) { result.has(rule.conclusion) }
   }
 
-  var known = Set.of(given)
+  var known = FactSet {}
+  for fact in given { known.add(fact) }
   loop {
     var has_grown = false
     for rule in @list {

@@ -11,8 +11,9 @@ test "rules chain in any order, and a constant needs nothing" {
     Rule { given: [], conclusion: :same(3) },
   ])
 
-  expect rules.consequences(same([1])) == Set.of(same([1, 2, 3, 4]))
-  expect rules.consequences([]) == Set.of(same([3]))
+  expect rules.consequences(same([1])).same.list() == [1, 2, 3, 4]
+  expect rules.consequences([]).same.list() == [3]
+  expect rules.consequences(same([1])).present.is_empty()
 }
 
 test "a key that may be null only counts where it's present" {

@@ -1,7 +1,7 @@
 // Decides whether every row on one side of a join is sure to find a match on the other.
 import graph
 import ./conditions { Condition }
-import ./facts { Column, Fact }
+import ./facts { Column, FactSet }
 import ./relation { Relation, TableUse }
 import ./schema { Columns, Schema }
 
@@ -39,24 +39,27 @@ pub fn doubt(declared: Schema, from: Relation, into: Relation, on: [Condition<Co
 // positions in that table that are never null in the relation.
 type Trace { columns: Columns, present: List<Int>, is_complete: Bool }
 
-fn traces(rows: Relation, columns: [Column], certain: Set<Fact>) -> List<Trace> {
+fn traces(rows: Relation, columns: [Column], certain: FactSet) -> List<Trace> {
   choices = columns.map(column => equal_columns(rows, column, certain))
   rows.tables.filter_map(used => trace_into(used, choices, certain))
 }
 
-fn trace_into(used: TableUse, choices: [List<Column>], certain: Set<Fact>) -> Trace? {
+fn trace_into(used: TableUse, choices: [List<Column>], certain: FactSet) -> Trace? {
   var positions = List<Int>()
   for equals in choices {
     positions.push(try equals.filter_map(column => used.position(column)).first())
   }
 
-  present =
-    certain.filter_map(fact => if fact is :present(column) { used.position(column) } else { none })
+  var present = List<Int>()
+  for position in 0..used.size {
+    if certain.has(:present(used.row + 1 + position)) { present.push(position) }
+  }
+
   Trace { columns: Columns { table: used.name, positions }, present, is_complete: used.is_complete }
 }
 
 // Returns `column`, and then the columns that equal it in every row.
-fn equal_columns(rows: Relation, column: Column, certain: Set<Fact>) -> List<Column> {
+fn equal_columns(rows: Relation, column: Column, certain: FactSet) -> List<Column> {
   links = rows.equalities.filter(((a, b)) => certain.has(:present(a)) and certain.has(:present(b)))
   graph
     .reachable([column], reached => {

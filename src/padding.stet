@@ -1,6 +1,6 @@
 // A left join keeps a row that matches nothing, and pads it with nulls. Padded rows obey neither
 // the join's conditions nor the right side's rules, so those rules have to be weakened.
-import ./facts { Column, Fact, Row, Rule }
+import ./facts { Column, Fact, FactSet, Row, Rule }
 
 // The right side's columns are first..marker. `marker` is a hidden column that's null in a padded
 // row, and has one fixed value in all the others.
@@ -17,12 +17,12 @@ spec fn Padding.fits(self, row: Row) -> Bool {
 }
 
 // Turns a rule about matched rows into one about all rows. `certain` holds for all matched rows.
-pub fn Padding.weaken(self, rule: Rule, certain: Set<Fact>) -> Rule {
+pub fn Padding.weaken(self, rule: Rule, certain: FactSet) -> Rule {
   claim every a: Row, b: Row {
     if @fits(a)
         and @fits(b)
         and (not (a.has(@marker) and b.has(@marker))
-          or (rule.holds(a, b) and every fact in certain { fact.holds(a, b) })) {
+          or (rule.holds(a, b) and certain.holds(a, b))) {
       result.holds(a, b)
     }
   }
@@ -37,7 +37,7 @@ pub fn Padding.weaken(self, rule: Rule, certain: Set<Fact>) -> Rule {
 }
 
 // The rules that tell whether rows are padded. `tested` is the columns that the conditions read.
-pub fn Padding.marker_rules(self, tested: [Column], certain: Set<Fact>) -> List<Rule> {
+pub fn Padding.marker_rules(self, tested: [Column], certain: FactSet) -> List<Rule> {
   var rules: List<Rule> = [
     Rule { given: [:present(@marker)], conclusion: :same(@marker) },
     Rule {
