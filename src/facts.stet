@@ -37,6 +37,10 @@ pub spec fn obey(rules: [Rule], a: Row, b: Row) -> Bool {
   every rule in rules { rule.holds(a, b) }
 }
 
+pub spec fn agree(columns: [Column], a: Row, b: Row) -> Bool {
+  every column in columns { a.get(column) == b.get(column) }
+}
+
 pub fn same(columns: [Column]) -> List<Fact> { columns.map(column => Fact.same(column)) }
 
 pub fn present(columns: [Column]) -> List<Fact> { columns.map(column => Fact.present(column)) }
@@ -121,9 +125,7 @@ pub fn Rules.consequences(self, given: [Fact]) -> FactSet {
 // Returns whether any two rows for which `given` holds also agree on all of `columns`.
 pub fn Rules.determines(self, given: [Fact], columns: [Column]) -> Bool {
   claim every a: Row, b: Row {
-    if result and obey(@list, a, b) and all_hold(given, a, b) {
-      every column in columns { a.get(column) == b.get(column) }
-    }
+    if result and obey(@list, a, b) and all_hold(given, a, b) { agree(columns, a, b) }
   }
 
   known = @consequences(given)
@@ -132,8 +134,17 @@ pub fn Rules.determines(self, given: [Fact], columns: [Column]) -> Bool {
 
 // Returns just enough of `columns` to determine them all, preferring earlier ones.
 pub fn Rules.essential(self, columns: [Column]) -> List<Column> {
+  // Rows that agree on what's kept agree on the rest, so a shortened key still tells rows apart.
+  claim every a: Row, b: Row {
+    if obey(@list, a, b) and agree(result, a, b) { agree(columns, a, b) }
+  }
+
   var kept = Set.of(columns).into_list()
   for index in reverse 0..kept.size {
+    invariant every a: Row, b: Row {
+      if obey(@list, a, b) and agree(kept, a, b) { agree(columns, a, b) }
+    }
+
     others = kept[..index] + kept[index + 1..]
     if @determines(same(others), columns) { kept = others }
   }

@@ -1,5 +1,5 @@
 // Where a column's values come from, and whether one of them can turn up twice in a group.
-import ./facts { Column, Row, Rules }
+import ./facts { Column, Row, Rules, agree }
 
 // Things that each supply one value, such as the rows of a table.
 pub data Origin {
@@ -23,10 +23,6 @@ pub fn Origin.shifted(self, by: Int) -> Origin {
 
 pub fn Lineage.shifted(self, by: Int) -> Lineage {
   Lineage { ..self, holder: @holder.shifted(by), source: @source.shifted(by) }
-}
-
-spec fn agree(columns: [Column], a: Row, b: Row) -> Bool {
-  every column in columns { a.get(column) == b.get(column) }
 }
 
 // Whether two rows would add the same source value to the same group.
