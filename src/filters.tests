@@ -34,3 +34,12 @@ test "a column that found a match isn't null" {
     """)
     .has(:keeps_all)
 }
+
+test "a left join is remembered when its report is joined to something else" {
+  expect verdicts("""
+    {everyone}
+    report second from accounts join first on first.id = accounts.student_id dropping unmatched
+    filter term = 'F'
+    """)
+    == [:may_drop]
+}

@@ -82,3 +82,11 @@ test "a table's rows all match its own subtotals" {
   expect verdicts(pipeline) == [:matches_once, :keeps_all]
   expect grain(pipeline) == ["row of visits"]
 }
+
+test "a sum of no rows is null, and a count isn't" {
+  later = "with sum(tuition) as total, count(*) as n join courses on credits ="
+  expect why_dropped("from students group all {later} total") == "total may be null"
+  expect why_dropped("from students group all {later} n") == "no relationship promises one"
+  expect why_dropped("from students group by department_id {later} total")
+    == "no relationship promises one"
+}

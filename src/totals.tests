@@ -73,3 +73,11 @@ test "merging equal amounts inflates nothing, but gets a note" {
   expect verdicts("{enrolled} group by tuition group all with sum(tuition) as t")
     == [:accepted, :merged]
 }
+
+test "counts that a left join brought in can be added up" {
+  expect verdicts("""
+    from enrollments group by student_id with count(*) as n
+    report second from students left join first on student_id = id group all with sum(n) as total
+    """)
+    == [:accepted]
+}
