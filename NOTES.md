@@ -9,6 +9,8 @@
   and there's no way to overrule that.
 - **Is part of a key unsafe even when the rest is fixed?** If a constant or another join fixes the
   rest of the key, the whole key is known and the join is safe. That's derived, and not assumed.
+- **Can `count(*)` be inflated?** It doesn't say what it means to count, so it's never flagged, and
+  the output says what it counts. `count(students.id)` does say, and is checked.
 
 ## Rules that must always hold
 1. If my sum is accepted, no data that fits my declarations can make it count a value twice in one
@@ -19,3 +21,28 @@
 5. What I'm told one row stands for, and which columns determine which, is true of all data that
    fits my declarations.
 6. Input that can't be understood is refused with its place, and never passes as checked.
+
+## Other rules that a user would notice
+- "One row per student" means at most one. "(or none)" marks a part that may be null.
+- Any number of rows may have null in a key. A join on that key is still safe, as null matches nothing.
+- A table with no key may hold identical rows, so no join to it is safe.
+- `=` is taken to be the equality that keys use. Types and collations aren't modeled.
+- A relationship promises at least one match for each row that has no null in its columns. Its
+  target needn't be a key, and only a key promises at most one. Relationships chain.
+- An inner join is only sure to keep its rows if it just equates columns that can't be null, and
+  the other side still has every row of the table that's promised to match.
+- A filter that compares a column from a left join's right side is flagged as a silent drop, unless
+  it or an earlier stage has said that those rows go, as `is not null` does. Other filters aren't.
+- A sum is traced to the original values, through any subtotal, count, average, minimum or maximum.
+  `avg` and `count` of a column only ask that the values they're given aren't repeated, so
+  overlapping subtotals can be averaged but not added up.
+- `min`, `max` and `count(distinct …)` get no verdict, and `sum(distinct …)` is refused.
+- Adding up a column whose equal values a grouping has merged gets a note, and doesn't fail the check.
+- `--dependencies` starts from constants, single columns and keys, so it isn't a full list.
+- Tables and relationships may be declared anywhere. A report can only use reports before it, and
+  only those whose columns all have different names.
+- Names are case-sensitive, line breaks don't matter, and no word is reserved. But `true` and
+  `false` after a comparison, `exists` after `filter` and `distinct` in a total have their own
+  meanings, so a column with such a name needs its table's name there.
+- Text goes in either kind of quote, on one line, with no escapes.
+- The first mistake in the input ends the run, and no verdicts are printed.
