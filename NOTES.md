@@ -31,8 +31,9 @@
   target needn't be a key, and only a key promises at most one. Relationships chain.
 - An inner join is only sure to keep its rows if it just equates columns that can't be null, and
   the other side still has every row of the table that's promised to match.
-- A filter that compares a column from a left join's right side is flagged as a silent drop, unless
-  it or an earlier stage has said that those rows go, as `is not null` does. Other filters aren't.
+- A `filter` or a `filter exists` that compares a column from a left join's right side is flagged as
+  a silent drop, unless that join is sure to match, or this stage or an earlier one has said that
+  those rows go, as `is not null` does. Other filters aren't, even on a later total of such a column.
 - A sum is traced to the original values, through any subtotal, count, average, minimum or maximum.
   `avg` and `count` of a column only ask that the values they're given aren't repeated, so
   overlapping subtotals can be averaged but not added up.

@@ -66,7 +66,7 @@ fn Checker.apply(self, edit rows: Relation, stage: Stage<Step>) -> List<Remark> 
   match stage.step {
     :select(list) => rows.fields = rows.selection(list)
     :filter(written) => return filters.filter(edit rows, rows.resolve(written))
-    :exists(exists) => filters.exists(edit rows, @open(exists.source), exists)
+    :exists(exists) => return filters.exists(edit rows, @open(exists.source), exists)
     :group(group) => return grouping.group(edit rows, group, stage.place.line)
     :join(join) => return joins.join(@schema, edit rows, @open(join.source), join)
   }

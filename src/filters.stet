@@ -8,6 +8,11 @@ import ./remarks { Remark }
 import ./syntax { Exists }
 
 pub fn filter(edit rows: Relation, tests: [Condition<Column>]) -> List<Remark> {
+  keep_passing(edit rows, tests, "move the condition into the join's `on`")
+}
+
+// `remedy` says how to keep the rows of a left join that the tests undo.
+fn keep_passing(edit rows: Relation, tests: [Condition<Column>], remedy: Str) -> List<Remark> {
   rows.filter(tests.filter(condition => condition is :is_not_null(_)))
   explicit = rows.rules.consequences([])
   rows.filter(tests.filter(condition => condition is not :is_not_null(_)))
@@ -23,7 +28,7 @@ pub fn filter(edit rows: Relation, tests: [Condition<Column>]) -> List<Remark> {
   undone.map(join => Remark {
     verdict: :may_drop,
     message: "silently drops the rows that the left join kept with no match in {join.alias}: a comparison with null never passes",
-    help: "move the condition into the join's `on`, or add an `is not null` test if that's intended",
+    help: "{remedy}, or add an `is not null` test if that's intended",
   })
 }
 
@@ -38,7 +43,7 @@ fn keep_padded(edit rows: Relation, null_column: Column) {
 }
 
 // Keeps the rows that have a match, once each. `source` has its columns numbered from 0.
-pub fn exists(edit rows: Relation, source: Relation, written: Exists) {
+pub fn exists(edit rows: Relation, source: Relation, written: Exists) -> List<Remark> {
   on = joins.product(rows, source.shifted(rows.width), written.source.alias).resolve(written.on)
   own_tests = on.flat_map(condition => {
     columns = conditions.columns_of(condition)
@@ -46,5 +51,5 @@ pub fn exists(edit rows: Relation, source: Relation, written: Exists) {
     if own.size == columns.size { [condition] } else { [:compared(own)] }
   })
 
-  rows.filter(own_tests)
+  keep_passing(edit rows, own_tests, "filter that side in a report of its own before joining it")
 }

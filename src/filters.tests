@@ -27,6 +27,21 @@ test "`filter exists` picks students without repeating them" {
   expect mistake("{enrolled} select fee") == "`fee` isn't a column at this stage"
 }
 
+test "`filter exists` on a left join's right side drops the padded rows" {
+  taught = "filter exists courses on courses.id {each("=", "<")} course_id"
+  start = "from students left join enrollments on student_id = students.id"
+  expect verdicts("{start} {taught}") == [:may_drop]
+  expect verdicts("{start} group by students.id, course_id {taught}") == [:may_drop]
+  expect verdicts("{start} filter exists visits on minutes = tuition and fee > 0") == [:may_drop]
+}
+
+test "`filter exists` isn't flagged if it's about the left side, or null is ruled out by name" {
+  taught = "filter exists courses on courses.id = course_id"
+  expect verdicts("{everyone} filter exists visits on visits.student_id = id").is_empty()
+  expect verdicts("{everyone} {taught} and course_id is not null").is_empty()
+  expect verdicts("{everyone} filter fee is not null {taught}").is_empty()
+}
+
 test "a column that found a match isn't null" {
   expect verdicts("""
     from students filter exists visits on visits.student_id = mentor_id

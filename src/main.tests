@@ -106,6 +106,21 @@ test "a silent drop exits with 1, and an intended one with 0" with scenarios {
   })
 }
 
+test "a `filter exists` that loses the students without aid exits with 1" with scenarios {
+  report = """
+    table aid (student_id, term_id) table terms (id) key (id)
+    report aided from students left join aid on aid.student_id = students.id
+    filter exists terms on terms.id = aid.term_id
+    """
+
+  with_tool(() => {
+    result = run_command("tables -", input: report)
+    expect result.exit_code == 1 and result.stdout.contains("0 inflated totals, 1 silent drop")
+    expect result.stdout.contains("the rows that the left join kept with no match in aid")
+    expect result.stdout.contains("help: filter that side in a report of its own before joining it")
+  })
+}
+
 test "bad input exits with 2, and prints no verdict" with scenarios {
   with_tool(() => {
     expect run_command("x")
