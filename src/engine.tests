@@ -34,6 +34,15 @@ pub fn Test.text(self) -> Text {
   }
 }
 
+// The columns that fail the test if they're null, though it doesn't say so.
+pub fn Test.compared(self) -> List<Text> {
+  match self {
+    :equal(a, b) | :less(a, b) => [a, b]
+    :constant(a, _) => [a]
+    :null(_) | :not_null(_) => []
+  }
+}
+
 fn Test.passes(self, line: Line) -> Bool {
   match self {
     :equal(a, b) => line.value(a) is some(x) and line.value(b) == x

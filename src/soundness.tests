@@ -1,10 +1,12 @@
 // Compares everything that the checker says with what happens when the reports are run.
+import random
 import ./checker { CheckedStage }
 import ./engine { Frame }
+import ./observing { Observed }
 import ./parser
 import ./remarks { Verdict }
 import ./syntax
-import ./trials { Observed, Trial }
+import ./trials { Stage, Trial }
 
 fn is_true_grain(grain: [Text], frame: Frame) -> Bool {
   units = grain.map(noun => noun.trim_suffix(" (or none)"))
@@ -24,7 +26,6 @@ fn falsehood(said: CheckedStage, seen: Observed) -> Text? {
     if verdict == :accepted and seen.counts_twice[index] { return "an inflated total was accepted" }
   }
 
-  if seen.covers_key and not verdicts.has(:matches_once) { return "a whole key wasn't trusted" }
   if seen.repeats and not verdicts.has(:may_repeat) { return "a repeat was missed" }
   if seen.drops_silently and not verdicts.has(:may_drop) { return "a drop was missed" }
   if seen.drops_joined_rows and not verdicts.has(:leaves_out) { return "rows left out were missed" }
@@ -41,27 +42,44 @@ fn falsehood(said: CheckedStage, seen: Observed) -> Text? {
   none
 }
 
+// Finds what's flagged though it's plainly safe, whatever the data.
+fn false_alarm(said: CheckedStage, drawn: Stage) -> Text? {
+  verdicts = said.remarks.map(remark => remark.verdict)
+  if drawn.covers_key and not verdicts.has(:matches_once) { return "a whole key wasn't trusted" }
+  none
+}
+
+const data_sets_per_trial = 4
+
 // Returns the verdicts that were given for stages that had some rows.
 fn run_trial(seed: Int) -> List<Verdict> {
   trial = Trial.new(seed)
-  var program = syntax.Program {}, verdicts = List<Verdict>()
-  parser.parse(edit program, "trial", trial.text)
-  for report_index, report in checker.check(program, lists_dependencies: true) {
-    for index, stage in report.stages {
-      seen = trial.reports[report_index][index]
-      if falsehood(stage, seen) is some(problem) {
-        panic("seed {seed}, line {stage.place.line}: {problem}\n{trial.text}")
-      }
-
-      if seen.frame.lines.size > 0 { verdicts.append(stage.remarks.map(remark => remark.verdict)) }
+  var program = syntax.Program {}
+  parser.parse(edit program, "trial", trial.text())
+  said = checker.check(program, lists_dependencies: true).flat_map(report => report.stages)
+  for index, drawn in trial.reports.flat_map(report => report.stages) {
+    if false_alarm(said[index], drawn) is some(problem) {
+      panic("seed {seed}, line {said[index].place.line}: {problem}\n{trial.text()}")
     }
   }
 
-  verdicts
+  var rng = random.new(~seed), tried = Set<Int>()
+  for _ in 0..data_sets_per_trial {
+    tables = trial.catalog.any_data(edit rng)
+    for index, seen in observing.observe(trial, tables) {
+      if falsehood(said[index], seen) is some(problem) {
+        panic("seed {seed}, line {said[index].place.line}: {problem}\n{trial.text()}{tables}")
+      }
+
+      if seen.frame.lines.size > 0 { tried.put(index) }
+    }
+  }
+
+  tried.keys().flat_map(index => said[index].remarks.map(remark => remark.verdict))
 }
 
 test "no verdict is contradicted by real rows, and each kind is well tried" {
-  set_time_limit(120s)
+  set_time_limit(300s)
   var counts = Map<Verdict, Int>()
   for seed in 0..3_000 {
     for verdict in run_trial(seed) { counts.increment(verdict) }
@@ -69,3 +87,6 @@ test "no verdict is contradicted by real rows, and each kind is well tried" {
 
   expect Verdict.all.all(verdict => counts[verdict] >= 100)
 }
+
+// `stet test --for 5m` keeps drawing new seeds for this one.
+test "no verdict is contradicted in a fresh trial" (seed: Int) { _ = run_trial(seed) }

@@ -1,0 +1,129 @@
+// Makes up declarations, and then any number of sets of data that fit them.
+import random { Rng }
+
+// Few columns and few values, so that rows often collide.
+pub const column_names: List<Text> = ["a", "b", "c"]
+pub const value_count = 3
+
+pub data Table { name: Text, is_nullable: List<Bool>, keys: List<List<Int>> }
+
+// `child` and `parent` are positions in the catalog.
+pub data Relationship { child: Int, from: List<Int>, parent: Int, to: List<Int> }
+
+pub data Catalog { tables: List<Table>, relationships: List<Relationship> }
+
+// The rows of one table.
+pub type Rows = List<List<Int?>>
+
+pub fn pick<T: Copy>(edit rng: Rng, items: [T]) -> T { items[rng.below(items.size)] }
+
+fn some_positions(edit rng: Rng, count: Size) -> List<Int> { rng.sample([0, 1, 2], count) }
+
+pub fn Catalog.draw(edit rng: Rng) -> Catalog {
+  tables = List.filled_by(pick(edit rng, [2, 2, 3]), index => Table {
+    name: "t{index}",
+    is_nullable: column_names.map(_ => rng.chance(0.3)),
+    keys: List.filled_by(
+      pick(edit rng, [0, 1, 1, 1, 2]),
+      _ => some_positions(edit rng, pick(edit rng, [1, 1, 2])),
+    ),
+  })
+
+  relationships = List.filled_by(rng.below(6), _ => {
+    count = pick(edit rng, [1, 1, 2])
+    Relationship {
+      child: rng.below(tables.size),
+      from: some_positions(edit rng, count),
+      parent: rng.below(tables.size),
+      to: some_positions(edit rng, count),
+    }
+  })
+
+  Catalog { tables, relationships }
+}
+
+fn listed(positions: [Int]) -> Text {
+  "({positions.map(position => column_names[position]).join(", ")})"
+}
+
+fn Table.text(self) -> Text {
+  columns = List.filled_by(3, at => column_names[at] + if @is_nullable[at] { "?" } else { "" })
+  keys = @keys.map(key => " key {listed(key)}").join("")
+  "table {@name} ({columns.join(", ")}){keys}\n"
+}
+
+pub fn Catalog.text(self) -> Text {
+  relationships = @relationships.map(link => {
+    from = "{@tables[link.child].name} {listed(link.from)}"
+    "relationship {from} -> {@tables[link.parent].name} {listed(link.to)}\n"
+  })
+
+  (@tables.map(declared => declared.text()) + relationships).join("")
+}
+
+fn values_at(row: [Int?], positions: [Int]) -> List<Int?> {
+  positions.map(position => row[position])
+}
+
+fn has_match(row: [Int?], from: [Int], rows: Rows, to: [Int]) -> Bool {
+  rows.any(other => values_at(other, to) == values_at(row, from))
+}
+
+fn Table.any_row(self, edit rng: Rng) -> List<Int?> {
+  @is_nullable.map(may_be_null => {
+    if may_be_null and rng.chance(0.4) { none } else { some(rng.below(value_count)) }
+  })
+}
+
+// Adds the row, unless that would break a key.
+fn Table.offer(self, edit rows: Rows, row: [Int?]) {
+  if @keys.all(key => values_at(row, key).has(none) or not has_match(row, key, rows, key)) {
+    rows.push(copy row)
+  }
+}
+
+fn Relationship.orphans(self, tables: [Rows]) -> Rows {
+  tables[@child].filter(row => {
+    not values_at(row, @from).has(none) and not has_match(row, @from, tables[@parent], @to)
+  })
+}
+
+// Returns the rows of each table. A row that lacks a promised match is given one if the keys allow
+// that, and is otherwise removed.
+pub fn Catalog.any_data(self, edit rng: Rng) -> List<Rows> {
+  var tables = List<Rows>()
+  for declared in @tables {
+    var rows: Rows = []
+    for _ in 0..rng.below(9) { declared.offer(edit rows, declared.any_row(edit rng)) }
+    tables.push(rows)
+  }
+
+  for link in @relationships + @relationships {
+    for orphan in link.orphans(tables) {
+      if has_match(orphan, link.from, tables[link.parent], link.to) { continue }
+      var row = @tables[link.parent].any_row(edit rng)
+      for at, position in link.to { row[position] = orphan[link.from[at]] }
+      @tables[link.parent].offer(edit tables[link.parent], row)
+    }
+  }
+
+  while @relationships.first_where(link => not link.orphans(tables).is_empty()) is some(link) {
+    orphans = link.orphans(tables)
+    tables[link.child].retain(row => not orphans.has(row))
+  }
+
+  tables
+}
+
+test "most tables still have rows once their relationships hold" {
+  var sizes = List<Int>()
+  for seed in 0..300 {
+    var rng = random.new(seed)
+    catalog = Catalog.draw(edit rng)
+    if catalog.relationships.size >= 3 {
+      sizes.append(catalog.any_data(edit rng).map(rows => rows.size))
+    }
+  }
+
+  expect sizes.count(size => size >= 2) > sizes.size / 2 and sizes.has(0)
+}

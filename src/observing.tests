@@ -1,0 +1,87 @@
+// Runs a trial's reports on one set of data, and records what really happens at each stage.
+import ./catalogs { Rows, column_names }
+import ./engine { Frame, Test }
+import ./trials { Source, Step, Trial }
+
+pub data Observed {
+  frame: Frame,
+  repeats: Bool = false,
+  drops_silently: Bool = false,
+  drops_joined_rows: Bool = false,
+  counts_twice: List<Bool> = [],  // For each aggregate that gets a verdict.
+}
+
+// Joins multiply rows, so a run stops after a stage that has more than this.
+const max_rows = 60
+
+type Run { tables: List<Rows>, outputs: List<Frame> = [] }
+
+// Returns an entry for each stage of each report, as far as the run got.
+pub fn observe(trial: Trial, take tables: List<Rows>) -> List<Observed> {
+  var run = Run { tables }, observed = List<Observed>()
+  for report in trial.reports {
+    var frame = Frame { labels: [], units: [], lines: [] }
+    for stage in report.stages {
+      seen = run.step(frame, stage.step)
+      frame = seen.frame
+      observed.push(seen)
+      if frame.lines.size > max_rows { return observed }
+    }
+
+    run.outputs.push(frame)
+  }
+
+  observed
+}
+
+fn Run.open(self, source: Source) -> Frame {
+  match source.stored {
+    :declared(index) => engine.scan(source.alias, column_names, @tables[index])
+    :report(index) => {
+      output = @outputs[index]
+      output.renamed(output.labels.map(name => (name, "{source.alias}.{name}")))
+    }
+  }
+}
+
+fn Run.step(self, frame: Frame, step: Step) -> Observed {
+  match step {
+    :from(source) => Observed { frame: @open(source) }
+    :select(names) => Observed { frame: frame.renamed(names) }
+    :filter(tests) => Observed {
+      frame: frame.filtered(tests),
+      drops_silently: compares_padding(frame, tests),
+    }
+    :exists(source, on) => {
+      right = @open(source)
+      lines = frame.lines.filter(line => not line.matches(right, on).is_empty())
+      Observed { frame: Frame { ..frame, lines }, drops_silently: compares_padding(frame, on) }
+    }
+    :join(source, on, is_left) => join(frame, @open(source), on, is_left)
+    :group(by, totals) => {
+      groups = frame.groups(by)
+      judged = totals.filter(total => total.function is not :max | :distinct)
+      Observed {
+        frame: frame.grouped(by, totals),
+        counts_twice: judged.map(total => groups.any(group => total.counts_twice(group))),
+      }
+    }
+  }
+}
+
+// Whether a row is lost because a left join's padding is compared, and not by an `is not null`.
+fn compares_padding(frame: Frame, tests: [Test]) -> Bool {
+  compared = tests.flat_map(test => test.compared()).filter(label => frame.labels.has(label))
+  explicit = tests.filter(test => test is :not_null(label) and frame.labels.has(label))
+  frame.filtered(explicit).lines.any(line => compared.any(label => line.cells[label].is_padding))
+}
+
+fn join(frame: Frame, right: Frame, on: [Test], is_left: Bool) -> Observed {
+  counts = frame.lines.map(line => line.matches(right, on).size)
+  Observed {
+    frame: frame.joined(right, on, is_left),
+    repeats: counts.any(count => count > 1),
+    drops_silently: not is_left and counts.has(0),
+    drops_joined_rows: right.lines.any(line => line.matches(frame, on).is_empty()),
+  }
+}
