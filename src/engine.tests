@@ -17,10 +17,31 @@ pub fn Line.values(self, labels: [Text]) -> List<Int?> { labels.map(label => @va
 
 pub data Frame { labels: List<Text>, units: List<Text>, lines: List<Line> }
 
+pub table Operator | symbol: Str {
+  unequal          | "!="
+  differs          | "<>"
+  less             | "<"
+  at_most          | "<="
+  greater          | ">"
+  at_least         | ">="
+}
+
+fn Operator.passes(self, x: Int, y: Int) -> Bool {
+  match self {
+    :unequal | :differs => x != y
+    :less => x < y
+    :at_most => x <= y
+    :greater => x > y
+    :at_least => x >= y
+  }
+}
+
 pub type Test =
   | equal(Text, Text)
   | constant(Text, Int)
-  | less(Text, Text)
+  | columns(Text, Operator, Text)
+  | bound(Text, Operator, Int)
+  | among(Text, List<Int>)
   | null(Text)
   | not_null(Text)
 
@@ -28,7 +49,9 @@ pub fn Test.text(self) -> Text {
   match self {
     :equal(a, b) => "{a} = {b}"
     :constant(a, n) => "{a} = {n}"
-    :less(a, b) => "{a} < {b}"
+    :columns(a, operator, b) => "{a} {operator.symbol} {b}"
+    :bound(a, operator, n) => "{a} {operator.symbol} {n}"
+    :among(a, values) => "{a} in ({values.map(value => "{value}").join(", ")})"
     :null(a) => "{a} is null"
     :not_null(a) => "{a} is not null"
   }
@@ -37,8 +60,8 @@ pub fn Test.text(self) -> Text {
 // The columns that fail the test if they're null, though it doesn't say so.
 pub fn Test.compared(self) -> List<Text> {
   match self {
-    :equal(a, b) | :less(a, b) => [a, b]
-    :constant(a, _) => [a]
+    :equal(a, b) | :columns(a, _, b) => [a, b]
+    :constant(a, _) | :bound(a, _, _) | :among(a, _) => [a]
     :null(_) | :not_null(_) => []
   }
 }
@@ -47,7 +70,10 @@ fn Test.passes(self, line: Line) -> Bool {
   match self {
     :equal(a, b) => line.value(a) is some(x) and line.value(b) == x
     :constant(a, n) => line.value(a) == n
-    :less(a, b) => line.value(a) is some(x) and line.value(b) is some(y) and x < y
+    :columns(a, operator, b) =>
+      line.value(a) is some(x) and line.value(b) is some(y) and operator.passes(x, y)
+    :bound(a, operator, n) => line.value(a) is some(x) and operator.passes(x, n)
+    :among(a, values) => line.value(a) is some(x) and values.has(x)
     :null(a) => line.value(a) is none
     :not_null(a) => line.value(a) is not none
   }
@@ -111,6 +137,7 @@ pub table Function | opening: Str {
   count            | "count("
   rows             | "count("
   distinct         | "count(distinct "
+  min              | "min("
   max              | "max("
 }
 
@@ -136,7 +163,7 @@ pub fn Total.counts_twice(self, group: [Line]) -> Bool {
   counted = match @function {
     :sum => @inputs(group).flat_map(cell => cell.sources)
     :avg | :count => @inputs(group).map(cell => cell.holder)
-    :rows | :distinct | :max => []
+    :rows | :distinct | :min | :max => []
   }
 
   Set.of(counted).size < counted.size
@@ -148,9 +175,10 @@ fn Total.cell(self, group: [Line], holder: Str) -> Cell {
   sources = inputs.flat_map(cell => cell.sources)
   distinct = Set.of(values).map(value => "{@name} = {value}")
   match @function {
-    :sum | :avg | :max if values.is_empty() => Cell {}
+    :sum | :avg | :min | :max if values.is_empty() => Cell {}
     :sum => Cell { value: values.sum(), holder, sources }
     :avg => Cell { value: values.sum() / values.size, holder, sources }
+    :min => Cell { ..inputs[values.find_min_by(value => value) else panic("not empty")], holder }
     :max => Cell { ..inputs[values.find_max_by(value => value) else panic("not empty")], holder }
     :count => Cell { value: values.size, holder, sources: inputs.map(cell => cell.holder) }
     :rows => Cell {
@@ -162,8 +190,9 @@ fn Total.cell(self, group: [Line], holder: Str) -> Cell {
   }
 }
 
-pub fn Frame.grouped(self, by: [Text], totals: [Total]) -> Frame {
-  groups = @groups(by)
+// Each pair in `by` is a column's old label and its new one.
+pub fn Frame.grouped(self, by: [(Text, Text)], totals: [Total]) -> Frame {
+  groups = @groups(by.map(name => name.0))
   shared = @units.filter(unit => {
     groups.all(group => group.all(line => line.units.get(unit) == group[0].units.get(unit)))
   })
@@ -173,9 +202,9 @@ pub fn Frame.grouped(self, by: [Text], totals: [Total]) -> Frame {
     var line = Line { cells: Map(), units: Map() }
     if group.first() is some(first) {
       line.units = first.units.filter((unit, _) => shared.has(unit))
-      for label in by {
-        line.cells[label] = first.cells[label]
-        if first.value(label) is some(value) { line.units[label] = value }
+      for (label, new_label) in by {
+        line.cells[new_label] = first.cells[label]
+        if first.value(label) is some(value) { line.units[new_label] = value }
       }
     }
 
@@ -186,7 +215,8 @@ pub fn Frame.grouped(self, by: [Text], totals: [Total]) -> Frame {
     lines.push(line)
   }
 
-  Frame { labels: by + totals.map(total => total.name), units: shared + by, lines }
+  labels = by.map(name => name.1)
+  Frame { labels: labels + totals.map(total => total.name), units: shared + labels, lines }
 }
 
 test "the engine doubles the tuition of a student who takes two courses" {

@@ -1,12 +1,13 @@
 // Runs a trial's reports on one set of data, and records what really happens at each stage.
 import ./catalogs { Rows, column_names }
 import ./engine { Frame, Test }
-import ./trials { Source, Step, Trial }
+import ./trials { JoinKind, Source, Step, Trial }
 
 pub data Observed {
   frame: Frame,
   repeats: Bool = false,
   drops_silently: Bool = false,
+  drops_as_intended: Bool = false,
   drops_joined_rows: Bool = false,
   counts_twice: List<Bool> = [],  // For each aggregate that gets a verdict.
 }
@@ -57,10 +58,10 @@ fn Run.step(self, frame: Frame, step: Step) -> Observed {
       lines = frame.lines.filter(line => not line.matches(right, on).is_empty())
       Observed { frame: Frame { ..frame, lines }, drops_silently: compares_padding(frame, on) }
     }
-    :join(source, on, is_left) => join(frame, @open(source), on, is_left)
+    :join(kind, source, on) => join(kind, frame, @open(source), on)
     :group(by, totals) => {
-      groups = frame.groups(by)
-      judged = totals.filter(total => total.function is not :max | :distinct)
+      groups = frame.groups(by.map(name => name.0))
+      judged = totals.filter(total => total.function is not :min | :max | :distinct)
       Observed {
         frame: frame.grouped(by, totals),
         counts_twice: judged.map(total => groups.any(group => total.counts_twice(group))),
@@ -76,12 +77,13 @@ fn compares_padding(frame: Frame, tests: [Test]) -> Bool {
   frame.filtered(explicit).lines.any(line => compared.any(label => line.cells[label].is_padding))
 }
 
-fn join(frame: Frame, right: Frame, on: [Test], is_left: Bool) -> Observed {
+fn join(kind: JoinKind, frame: Frame, right: Frame, on: [Test]) -> Observed {
   counts = frame.lines.map(line => line.matches(right, on).size)
   Observed {
-    frame: frame.joined(right, on, is_left),
+    frame: frame.joined(right, on, is_left: kind == :left),
     repeats: counts.any(count => count > 1),
-    drops_silently: not is_left and counts.has(0),
+    drops_silently: kind == :inner and counts.has(0),
+    drops_as_intended: kind == :dropping and counts.has(0),
     drops_joined_rows: right.lines.any(line => line.matches(frame, on).is_empty()),
   }
 }

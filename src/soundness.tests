@@ -28,7 +28,12 @@ fn falsehood(said: CheckedStage, seen: Observed) -> Text? {
 
   if seen.repeats and not verdicts.has(:may_repeat) { return "a repeat was missed" }
   if seen.drops_silently and not verdicts.has(:may_drop) { return "a drop was missed" }
-  if seen.drops_joined_rows and not verdicts.has(:leaves_out) { return "rows left out were missed" }
+  if seen.drops_as_intended and verdicts.has(:keeps_all) { return "a lost row was said to be kept" }
+  if verdicts.count(verdict => verdict == :leaves_out)
+      < [seen.drops_as_intended, seen.drops_joined_rows].count(happens => happens) {
+    return "rows left out were missed"
+  }
+
   if not is_true_grain(said.grain, seen.frame) { return "a row isn't {said.grain}" }
   for dependency in said.dependencies {
     holds = seen.frame.groups(dependency.from).all(group => {
