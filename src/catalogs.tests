@@ -5,7 +5,7 @@ import random { Rng }
 pub const column_names: List<Text> = ["a", "b", "c"]
 pub const value_count = 3
 
-pub data Table { name: Text, is_nullable: List<Bool>, keys: List<List<Int>> }
+pub data Table { name: Text, noun: Text?, is_nullable: List<Bool>, keys: List<List<Int>> }
 
 // `child` and `parent` are positions in the catalog.
 pub data Relationship { child: Int, from: List<Int>, parent: Int, to: List<Int> }
@@ -22,6 +22,7 @@ fn some_positions(edit rng: Rng, count: Size) -> List<Int> { rng.sample([0, 1, 2
 pub fn Catalog.draw(edit rng: Rng) -> Catalog {
   tables = List.filled_by(pick(edit rng, [2, 2, 3]), index => Table {
     name: "t{index}",
+    noun: if rng.chance(0.4) { pick(edit rng, ["student", "course"]) } else { none },
     is_nullable: column_names.map(_ => rng.chance(0.3)),
     keys: List.filled_by(
       pick(edit rng, [0, 1, 1, 1, 2]),
@@ -49,7 +50,8 @@ fn listed(positions: [Int]) -> Text {
 fn Table.text(self) -> Text {
   columns = List.filled_by(3, at => column_names[at] + if @is_nullable[at] { "?" } else { "" })
   keys = @keys.map(key => " key {listed(key)}").join("")
-  "table {@name} ({columns.join(", ")}){keys}\n"
+  row = if @noun is some(noun) { " row {noun}" } else { "" }
+  "table {@name} ({columns.join(", ")}){keys}{row}\n"
 }
 
 pub fn Catalog.text(self) -> Text {

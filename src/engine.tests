@@ -79,7 +79,7 @@ fn Test.passes(self, line: Line) -> Bool {
   }
 }
 
-pub fn scan(alias: Str, columns: [Text], rows: [List<Int?>]) -> Frame {
+pub fn scan(alias: Str, noun: Str, columns: [Text], rows: [List<Int?>]) -> Frame {
   labels = columns.map(column => "{alias}.{column}")
   var lines = List<Line>()
   for index, row in rows {
@@ -89,10 +89,10 @@ pub fn scan(alias: Str, columns: [Text], rows: [List<Int?>]) -> Frame {
       cells[label] = Cell { value: row[position], holder, sources: [holder] }
     }
 
-    lines.push(Line { cells, units: Map.of_pairs([("row of {alias}", index)]) })
+    lines.push(Line { cells, units: Map.of_pairs([(noun, index)]) })
   }
 
-  Frame { labels, units: ["row of {alias}"], lines }
+  Frame { labels, units: [noun], lines }
 }
 
 pub fn Frame.filtered(self, tests: [Test]) -> Frame {
@@ -104,6 +104,15 @@ pub fn Frame.renamed(self, names: [(Text, Text)]) -> Frame {
   lines =
     @lines.map(line => Line { ..line, cells: Map.of(names, name => (name.1, line.cells[name.0])) })
   Frame { ..self, labels: names.map(name => name.1), lines }
+}
+
+// Tells these units apart from those on the other side of a join, which may have the same names.
+pub fn Frame.with_units_as(self, alias: Str) -> Frame {
+  lines = @lines.map(line => {
+    Line { ..line, units: Map.of_pairs(line.units.map((unit, id) => ("{unit} as {alias}", id))) }
+  })
+
+  Frame { ..self, units: @units.map(unit => "{unit} as {alias}"), lines }
 }
 
 fn Line.beside(self, other: Line) -> Line {
@@ -220,8 +229,8 @@ pub fn Frame.grouped(self, by: [(Text, Text)], totals: [Total]) -> Frame {
 }
 
 test "the engine doubles the tuition of a student who takes two courses" {
-  students = scan("s", ["id", "tuition"], [[1, 100], [2, 50]])
-  enrollments = scan("e", ["student"], [[1], [1], [none]])
+  students = scan("s", "student", ["id", "tuition"], [[1, 100], [2, 50]])
+  enrollments = scan("e", "enrollment", ["student"], [[1], [1], [none]])
   total = Total { function: :sum, input: "s.tuition", name: "total" }
   is_left = each(false, true)
   joined = students.joined(enrollments, [:equal("s.id", "e.student")], is_left)

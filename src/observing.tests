@@ -1,5 +1,5 @@
 // Runs a trial's reports on one set of data, and records what really happens at each stage.
-import ./catalogs { Rows, column_names }
+import ./catalogs { Catalog, Rows, column_names }
 import ./engine { Frame, Test }
 import ./trials { JoinKind, Source, Step, Trial }
 
@@ -15,11 +15,11 @@ pub data Observed {
 // Joins multiply rows, so a run stops after a stage that has more than this.
 const max_rows = 60
 
-type Run { tables: List<Rows>, outputs: List<Frame> = [] }
+type Run { catalog: Catalog, tables: List<Rows>, outputs: List<Frame> = [] }
 
 // Returns an entry for each stage of each report, as far as the run got.
 pub fn observe(trial: Trial, take tables: List<Rows>) -> List<Observed> {
-  var run = Run { tables }, observed = List<Observed>()
+  var run = Run { catalog: trial.catalog, tables }, observed = List<Observed>()
   for report in trial.reports {
     var frame = Frame { labels: [], units: [], lines: [] }
     for stage in report.stages {
@@ -37,7 +37,10 @@ pub fn observe(trial: Trial, take tables: List<Rows>) -> List<Observed> {
 
 fn Run.open(self, source: Source) -> Frame {
   match source.stored {
-    :declared(index) => engine.scan(source.alias, column_names, @tables[index])
+    :declared(index) => {
+      noun = @catalog.tables[index].noun else "row of {source.alias}"
+      engine.scan(source.alias, noun, column_names, @tables[index])
+    }
     :report(index) => {
       output = @outputs[index]
       output.renamed(output.labels.map(name => (name, "{source.alias}.{name}")))
@@ -58,7 +61,7 @@ fn Run.step(self, frame: Frame, step: Step) -> Observed {
       lines = frame.lines.filter(line => not line.matches(right, on).is_empty())
       Observed { frame: Frame { ..frame, lines }, drops_silently: compares_padding(frame, on) }
     }
-    :join(kind, source, on) => join(kind, frame, @open(source), on)
+    :join(kind, source, on) => join(kind, frame, @open(source).with_units_as(source.alias), on)
     :group(by, totals) => {
       groups = frame.groups(by.map(name => name.0))
       judged = totals.filter(total => total.function is not :min | :max | :distinct)

@@ -8,14 +8,25 @@ import ./remarks { Verdict }
 import ./syntax
 import ./trials { Stage, Trial }
 
-fn is_true_grain(grain: [Text], frame: Frame) -> Bool {
-  units = grain.map(noun => noun.trim_suffix(" (or none)"))
-  identities = frame.lines.map(line => units.map(unit => line.units.get(unit)))
-  units.all(unit => frame.units.has(unit))
-    and Set.of(identities).size == frame.lines.size
-    and grain.all(
-      noun => noun.ends_with("(or none)") or frame.lines.all(line => line.units.has(noun))
-    )
+// The engine puts `as ALIAS` after a unit for each join that brought it in, and the checker only
+// where two would have the same name. So a noun may leave some of those out.
+fn may_name(noun: Str, unit: Str) -> Bool {
+  (said, full) = (noun.split_text(" as ").list(), unit.split_text(" as ").list())
+  said[0] == full[0] and said.all(part => full.has(part))
+}
+
+// `chosen` is the units that earlier nouns of the grain were taken to mean.
+fn is_true_grain(grain: [Text], frame: Frame, chosen: [Text] = []) -> Bool {
+  noun = grain.first() else {
+    identities = frame.lines.map(line => chosen.map(unit => line.units.get(unit)))
+    return Set.of(identities).size == frame.lines.size
+  }
+
+  frame.units.any(unit => {
+    may_name(noun.trim_suffix(" (or none)"), unit)
+      and (noun.ends_with("(or none)") or frame.lines.all(line => line.units.has(unit)))
+      and is_true_grain(grain[1..], frame, chosen + [unit])
+  })
 }
 
 fn falsehood(said: CheckedStage, seen: Observed) -> Text? {

@@ -61,7 +61,8 @@ fn Trial.pick<T: Copy>(edit self, items: [T]) -> T { catalogs.pick(edit @rng, it
 fn Trial.source(edit self, depth: Int) -> Source {
   alias = @fresh_name()
   if depth > 0 and @rng.chance(0.3) {
-    index = @add_report(depth - 1)
+    is_reused = not @reports.is_empty() and @rng.chance(0.4)
+    index = if is_reused { @rng.below(@reports.size) } else { @add_report(depth - 1) }
     report = @reports[index]
     return Source {
       stored: :report(index),
