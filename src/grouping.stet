@@ -48,6 +48,9 @@ fn after_merging(rows: Relation, field: Field, by: [Column]) -> Field {
 // The units that all of a group's rows share come first, so that grouping by `students.id` gives
 // one row per student, and not per id.
 fn units_of_groups(rows: Relation, by: [Field], line: Int) -> List<Unit> {
+  // `group all` makes a row even out of no rows, so that row isn't about any of their units.
+  if by.is_empty() { return [] }
+
   known = rows.rules.consequences(facts.same(by.map(field => field.column)))
   var units = rows.units.filter(unit => known.has(:same(unit.column)))
   for field in by {

@@ -13,6 +13,15 @@ test "students without an email share a group" {
   expect grain("from students group by email") == ["students.email (or none)"]
 }
 
+// If there's no student 7, a count of 0 and a padded row are two rows that both have no student.
+test "the row of `group all` isn't a student, even if at most one went into it" {
+  expect grain("""
+    from students filter id = 7 group all with count(*) as n
+    report second from visits left join first on minutes > 0 group by n
+    """)
+    == ["first.n (or none)"]
+}
+
 test "the grouping columns determine the aggregates, and earlier dependencies last" {
   expect listed("{enrolled} group by id, tuition, term with sum(fee) as fees")
     == ["students.id -> students.tuition", "students.id, enrollments.term -> the whole row"]
