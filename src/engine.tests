@@ -150,6 +150,8 @@ pub table Function | opening: Str {
   max              | "max("
 }
 
+pub fn Function.gets_verdict(self) -> Bool { self is not :min | :max | :distinct }
+
 pub data Total { function: Function, input: Text, name: Text }
 
 pub fn Total.text(self) -> Text {

@@ -64,7 +64,7 @@ fn Run.step(self, frame: Frame, step: Step) -> Observed {
     :join(kind, source, on) => join(kind, frame, @open(source).with_units_as(source.alias), on)
     :group(by, totals) => {
       groups = frame.groups(by.map(name => name.0))
-      judged = totals.filter(total => total.function is not :min | :max | :distinct)
+      judged = totals.filter(total => total.function.gets_verdict())
       Observed {
         frame: frame.grouped(by, totals),
         counts_twice: judged.map(total => groups.any(group => total.counts_twice(group))),

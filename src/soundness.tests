@@ -62,6 +62,11 @@ fn falsehood(said: CheckedStage, seen: Observed) -> Text? {
 fn false_alarm(said: CheckedStage, drawn: Stage) -> Text? {
   verdicts = said.remarks.map(remark => remark.verdict)
   if drawn.covers_key and not verdicts.has(:matches_once) { return "a whole key wasn't trusted" }
+  if drawn.loses_nothing_silently and verdicts.has(:may_drop) { return "a drop can't happen" }
+  for index, verdict in verdicts.filter(verdict => verdict is :accepted | :inflated) {
+    if verdict == :inflated and drawn.is_total_safe[index] { return "a safe total was flagged" }
+  }
+
   none
 }
 
@@ -97,11 +102,11 @@ fn run_trial(seed: Int) -> List<Verdict> {
 test "no verdict is contradicted by real rows, and each kind is well tried" {
   set_time_limit(300s)
   var counts = Map<Verdict, Int>()
-  for seed in 0..3_000 {
+  for seed in 0..12_000 {
     for verdict in run_trial(seed) { counts.increment(verdict) }
   }
 
-  expect Verdict.all.all(verdict => counts[verdict] >= 100)
+  expect Verdict.all.all(verdict => counts[verdict] >= 400)
 }
 
 // `stet test --for 5m` keeps drawing new seeds for this one.

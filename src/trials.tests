@@ -1,13 +1,28 @@
 // Makes up reports over a catalog. They don't depend on any data, so each can be run on many sets.
 import random { Rng }
-import ./catalogs { Catalog, column_names, value_count }
+import ./catalogs { Catalog, Relationship, column_names, value_count }
 import ./engine { Function, Operator, Test, Total }
 
 // A position among the catalog's tables, or among the trial's reports.
 pub type Stored = declared(Int) | report(Int)
 
+// What's plain to see about a column, without any of the checker's reasoning.
+pub data Column {
+  label: Text,
+  origin: (Int, Int)? = none,  // The table and the position that its values come from.
+  may_be_null: Bool = true,
+  may_be_padding: Bool = false,  // It has been on a left join's right side.
+  is_unrepeated: Bool = false,   // It has only been on the left of joins, each on a whole key.
+}
+
+fn labels(columns: [Column]) -> List<Text> { columns.map(column => column.label) }
+
+fn find(columns: [Column], label: Str) -> Column? {
+  columns.first_where(column => column.label == label)
+}
+
 // `keys` is those that are plain to see: a table's, or a report's last grouping.
-pub data Source { stored: Stored, alias: Text, labels: List<Text>, keys: List<List<Text>> }
+pub data Source { stored: Stored, alias: Text, columns: List<Column>, keys: List<List<Text>> }
 
 pub type JoinKind = inner | dropping | left
 
@@ -22,10 +37,27 @@ pub type Step =
   | join(JoinKind, Source, List<Test>)
   | group(List<Renaming>, List<Total>)
 
-pub data Stage { text: Text, step: Step, covers_key: Bool = false }
+// The flags say what the checker has to see, whatever the data.
+pub data Stage {
+  text: Text,
+  step: Step,
+  covers_key: Bool = false,
+  loses_nothing_silently: Bool = false,
+  is_total_safe: List<Bool> = [],  // For each aggregate that gets a verdict.
+}
 
 // A report's stages so far, and the columns and plain keys that come out of the last.
-pub data Draft { stages: List<Stage>, labels: List<Text>, keys: List<List<Text>> }
+pub data Draft { stages: List<Stage>, columns: List<Column>, keys: List<List<Text>> }
+
+// Returns the columns that are named, under their new labels.
+fn Draft.renamed(self, names: [Renaming]) -> List<Column> {
+  names.map(name => Column { ..find(@columns, name.0) else panic("it was drawn"), label: name.1 })
+}
+
+fn Draft.may_compare_padding(self, tests: [Test]) -> Bool {
+  compared = tests.flat_map(test => test.compared())
+  @columns.any(column => column.may_be_padding and compared.has(column.label))
+}
 
 pub type Trial {
   rng: Rng,
@@ -67,15 +99,22 @@ fn Trial.source(edit self, depth: Int) -> Source {
     return Source {
       stored: :report(index),
       alias,
-      labels: report.labels.map(name => "{alias}.{name}"),
+      columns: report.columns.map(column => Column { ..column, label: "{alias}.{column.label}" }),
       keys: report.keys.map(key => key.map(name => "{alias}.{name}")),
     }
   }
 
   index = @rng.below(@catalog.tables.size)
-  labels = column_names.map(name => "{alias}.{name}")
-  keys = @catalog.tables[index].keys.map(key => key.map(position => labels[position]))
-  Source { stored: :declared(index), alias, labels, keys }
+  declared = @catalog.tables[index]
+  columns = List.filled_by(column_names.size, position => Column {
+    label: "{alias}.{column_names[position]}",
+    origin: (index, position),
+    may_be_null: declared.is_nullable[position],
+    is_unrepeated: true,
+  })
+
+  keys = declared.keys.map(key => key.map(position => columns[position].label))
+  Source { stored: :declared(index), alias, columns, keys }
 }
 
 fn Source.text(self) -> Text {
@@ -90,7 +129,7 @@ fn Trial.add_report(edit self, depth: Int) -> Int {
   start = @source(depth)
   var draft = Draft {
     stages: [Stage { text: "from {start.text()}", step: :from(start) }],
-    labels: start.labels,
+    columns: start.columns,
     keys: start.keys,
   }
 
@@ -109,8 +148,8 @@ fn Trial.add_report(edit self, depth: Int) -> Int {
   @reports.size - 1
 }
 
-fn Trial.rename_some(edit self, labels: [Text], share: F64) -> List<Renaming> {
-  labels.map(label => (label, if @rng.chance(share) { @fresh_name() } else { label }))
+fn Trial.rename_some(edit self, chosen: [Column], share: F64) -> List<Renaming> {
+  labels(chosen).map(label => (label, if @rng.chance(share) { @fresh_name() } else { label }))
 }
 
 fn listed(names: [Renaming]) -> Text {
@@ -118,20 +157,20 @@ fn listed(names: [Renaming]) -> Text {
 }
 
 fn Trial.select(edit self, edit draft: Draft, share_renamed: F64) {
-  count = if @rng.chance(0.6) { draft.labels.size } else { @rng.between(1, draft.labels.size) }
-  names = @rename_some(@rng.sample(draft.labels, count), share_renamed)
+  count = if @rng.chance(0.6) { draft.columns.size } else { @rng.between(1, draft.columns.size) }
+  names = @rename_some(@rng.sample(draft.columns, count), share_renamed)
   draft.stages.push(Stage { text: "select {listed(names)}", step: :select(names) })
   new_names = Map.of_pairs(names)
-  draft.labels = new_names.values()
+  draft.columns = draft.renamed(names)
   draft.keys.retain(key => key.all(label => new_names.has(label)))
   draft.keys = draft.keys.map(key => key.map(label => new_names[label]))
 }
 
-fn Trial.any_test(edit self, labels: [Text]) -> Test {
-  label = @pick(labels)
+fn Trial.any_test(edit self, columns: [Column]) -> Test {
+  label = @pick(columns).label
   match @rng.below(10) {
-    0 => :equal(label, @pick(labels))
-    1 => :columns(label, @pick(Operator.all), @pick(labels))
+    0 => :equal(label, @pick(columns).label)
+    1 => :columns(label, @pick(Operator.all), @pick(columns).label)
     2 => :bound(label, @pick(Operator.all), @rng.below(value_count))
     3 => :among(label, List.filled_by(@rng.between(1, 3), _ => @rng.below(value_count)))
     4 | 5 => :null(label)
@@ -140,14 +179,39 @@ fn Trial.any_test(edit self, labels: [Text]) -> Test {
   }
 }
 
-fn Trial.join_tests(edit self, left: [Text], right: [Text]) -> List<Test> {
+fn Trial.join_tests(edit self, left: [Column], right: [Column]) -> List<Test> {
   List.filled_by(@pick([1, 1, 1, 1, 2, 2, 3]), _ => {
     match @rng.below(5) {
       0 => @any_test(left + right)
-      1 | 2 => Test.equal(@pick(left), @pick(right))
-      else => Test.equal(@pick(right), @pick(left))
+      1 | 2 => Test.equal(@pick(left).label, @pick(right).label)
+      else => Test.equal(@pick(right).label, @pick(left).label)
     }
   })
+}
+
+// Equates both sides of the relationship, if its columns are there.
+fn along(link: Relationship, children: [Column], parents: [Column]) -> List<Test>? {
+  var tests = List<Test>()
+  for at, position in link.from {
+    child = try children.first_where(column => column.origin == (link.child, position))
+    parent = try parents.first_where(column => column.origin == (link.parent, link.to[at]))
+    tests.push(:equal(child.label, parent.label))
+  }
+
+  tests
+}
+
+// Returns the tests for each relationship that links the two sides, in either direction.
+fn Trial.ways_to_relate(self, left: [Column], right: [Column]) -> List<List<Test>> {
+  @catalog.relationships.filter_map(link => along(link, left, right) else along(link, right, left))
+}
+
+// Whether the join looks up, in a whole table, a column that's promised to be found there.
+fn Trial.is_lookup(self, left: [Column], right: Source, on: [Test]) -> Bool {
+  right.stored is :declared(_)
+    and on.size == 1
+    and @catalog.relationships.any(link => along(link, left, right.columns) == copy on)
+    and left.all(column => not (column.may_be_null and on[0].compared().has(column.label)))
 }
 
 fn all_of(tests: [Test]) -> Text { tests.map(test => test.text()).join(" and ") }
@@ -155,26 +219,36 @@ fn all_of(tests: [Test]) -> Text { tests.map(test => test.text()).join(" and ") 
 fn Trial.filter(edit self, edit draft: Draft, depth: Int) {
   if @rng.chance(0.3) {
     right = @source(depth)
-    on = @join_tests(draft.labels, right.labels)
-    text = "filter exists {right.text()} on {all_of(on)}"
-    draft.stages.push(Stage { text, step: :exists(right, on) })
+    on = @join_tests(draft.columns, right.columns)
+    draft.stages.push(Stage {
+      text: "filter exists {right.text()} on {all_of(on)}",
+      step: :exists(right, on),
+      loses_nothing_silently: not draft.may_compare_padding(on),
+    })
   } else {
-    tests = List.filled_by(@pick([1, 1, 1, 2, 2, 3]), _ => @any_test(draft.labels))
-    draft.stages.push(Stage { text: "filter {all_of(tests)}", step: :filter(tests) })
+    tests = List.filled_by(@pick([1, 1, 1, 2, 2, 3]), _ => @any_test(draft.columns))
+    draft.stages.push(Stage {
+      text: "filter {all_of(tests)}",
+      step: :filter(tests),
+      loses_nothing_silently: not draft.may_compare_padding(tests),
+    })
   }
 }
 
 fn Trial.join(edit self, edit draft: Draft, depth: Int) {
   right = @source(depth)
-  on = @join_tests(draft.labels, right.labels)
+  related = @ways_to_relate(draft.columns, right.columns)
+  is_related = not related.is_empty() and @rng.chance(0.5)
+  on = if is_related { @pick(related) } else { @join_tests(draft.columns, right.columns) }
   kind = @pick([JoinKind.inner, :inner, :dropping, :left, :left, :left])
   equated = on.filter_map(test => match test {
-    :equal(a, b) if draft.labels.has(b) => some(a)
-    :equal(a, b) if draft.labels.has(a) => some(b)
+    :equal(a, b) if labels(draft.columns).has(b) => some(a)
+    :equal(a, b) if labels(draft.columns).has(a) => some(b)
     :constant(a, _) => some(a)
     else => none
   })
 
+  covers_key = right.keys.any(key => key.all(label => equated.has(label)))
   text = "join {right.text()} on {all_of(on)}"
   draft.stages.push(Stage {
     text: match kind {
@@ -183,29 +257,43 @@ fn Trial.join(edit self, edit draft: Draft, depth: Int) {
       :left => "left {text}"
     },
     step: :join(kind, right, on),
-    covers_key: right.keys.any(key => key.all(label => equated.has(label))),
+    covers_key,
+    loses_nothing_silently: kind != :inner or @is_lookup(draft.columns, right, on),
   })
 
-  draft.labels.extend(right.labels)
-  draft.keys = []
+  for edit column in draft.columns { column.is_unrepeated = column.is_unrepeated and covers_key }
+  for column in right.columns {
+    draft.columns.push(Column {
+      ..column,
+      may_be_null: column.may_be_null or kind == :left,
+      may_be_padding: column.may_be_padding or kind == :left,
+      is_unrepeated: false,
+    })
+  }
+
+  if not covers_key { draft.keys = [] }
 }
 
 fn Trial.group(edit self, edit draft: Draft) {
-  by = @rename_some(@rng.sample(draft.labels, min(@rng.below(3), draft.labels.size)), share: 0.2)
+  by = @rename_some(@rng.sample(draft.columns, min(@rng.below(3), draft.columns.size)), share: 0.2)
   count = if by.is_empty() { @pick([1, 2, 2]) } else { @pick([0, 1, 2, 2, 2]) }
-  totals = List.filled_by(count, _ => Total {
-    function: if @rng.chance(0.4) { :sum } else { @pick(Function.all) },
-    input: @pick(draft.labels),
-    name: @fresh_name(),
-  })
+  var columns = draft.renamed(by), totals = List<Total>(), is_total_safe = List<Bool>()
+  for _ in 0..count {
+    function: Function = if @rng.chance(0.4) { :sum } else { @pick(Function.all) }
+    input = @pick(draft.columns)
+    name = @fresh_name()
+    totals.push(Total { function, input: input.label, name })
+    is_safe = input.is_unrepeated or function == :rows
+    if function.gets_verdict() { is_total_safe.push(is_safe) }
+    columns.push(Column { label: name, is_unrepeated: is_safe and function != :distinct })
+  }
 
   var text = if by.is_empty() { "group all" } else { "group by {listed(by)}" }
   if count > 0 {
     text.add(" with {totals.map(total => total.text()).join(", ")}")
   }
 
-  draft.stages.push(Stage { text, step: :group(by, totals) })
-  key = by.map(name => name.1)
-  draft.labels = key + totals.map(total => total.name)
-  draft.keys = [key]
+  draft.stages.push(Stage { text, step: :group(by, totals), is_total_safe })
+  draft.columns = columns
+  draft.keys = [by.map(name => name.1)]
 }
