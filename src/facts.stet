@@ -4,6 +4,8 @@
 
 import bitset { BitSet }
 
+part proofs/facts
+
 // Columns are numbered. Some are hidden, such as the one that tells a table's rows apart.
 pub type Column = Int
 
@@ -16,7 +18,13 @@ pub data Rule { given: List<Fact>, conclusion: Fact }
 pub fn always(fact: Fact) -> Rule { Rule { given: [], conclusion: fact } }
 
 // The values of one row, for claims. A column that's missing is null.
-pub type Row = Map<Column, Int>
+pub type Row = SpecMap<Column, Int>
+
+pub spec fn Fact.column(self) -> Column {
+  match self {
+    :same(column) | :present(column) => column
+  }
+}
 
 pub spec fn Fact.holds(self, a: Row, b: Row) -> Bool {
   match self {
@@ -107,6 +115,15 @@ pub fn Rules.consequences(self, given: [Fact]) -> FactSet {
     if rule.given.all(fact => result.has(fact)) { result.has(rule.conclusion) }
   }
 
+  // Each fact that's left out is false of some pair of rows that obey the rules.
+  claim every fact: Fact {
+    if not result.has(fact) {
+      any a: Row, b: Row {
+        obey(@list, a, b) and all_hold(given, a, b) and not fact.holds(a, b)
+      }
+    }
+  }
+
   var known = FactSet {}
   for fact in given { known.add(fact) }
   loop {
@@ -118,14 +135,26 @@ pub fn Rules.consequences(self, given: [Fact]) -> FactSet {
       }
     }
 
-    if not has_grown { return known }
+    if not has_grown {
+      prove every fact: Fact {
+        if not known.has(fact) {
+          any a: Row, b: Row {
+            obey(@list, a, b) and all_hold(given, a, b) and not fact.holds(a, b)
+          }
+        }
+      } by {
+        has_counterexample(@list, given, known, fact)
+      }
+
+      return known
+    }
   }
 }
 
 // Returns whether any two rows for which `given` holds also agree on all of `columns`.
 pub fn Rules.determines(self, given: [Fact], columns: [Column]) -> Bool {
-  claim every a: Row, b: Row {
-    if result and obey(@list, a, b) and all_hold(given, a, b) { agree(columns, a, b) }
+  claim result == every a: Row, b: Row {
+    if obey(@list, a, b) and all_hold(given, a, b) { agree(columns, a, b) }
   }
 
   known = @consequences(given)

@@ -40,13 +40,21 @@ pub fn Origin.repeats_over(
   by: [Column],
   row_identity: [Column],
 ) -> List<Column> {
-  // An empty answer means that no value is counted twice, in any rows that obey the rules.
-  claim every a: Row, b: Row {
-    if result.is_empty() and facts.obey(rules.list, a, b) and not agree(row_identity, a, b) {
-      not @adds_twice(by, a, b)
-    }
+  // The answer is empty exactly when no rows that obey the rules count a value twice.
+  claim result.is_empty() == every a: Row, b: Row {
+    if facts.obey(rules.list, a, b) and @adds_twice(by, a, b) { agree(row_identity, a, b) }
   }
 
-  known = rules.consequences(facts.same(by) + facts.same(@identity) + facts.present(@present))
+  // It blames just the columns that can really differ.
+  claim every column: Column {
+    result.has(column)
+      == (row_identity.has(column) and any a: Row, b: Row {
+        facts.obey(rules.list, a, b) and @adds_twice(by, a, b) and a.get(column) != b.get(column)
+      })
+  }
+
+  given = facts.same(by) + facts.same(@identity) + facts.present(@present)
+  prove every a: Row, b: Row { facts.all_hold(given, a, b) == @adds_twice(by, a, b) }
+  known = rules.consequences(given)
   row_identity.filter(column => not known.has(:same(column)))
 }
