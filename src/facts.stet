@@ -49,6 +49,19 @@ pub spec fn agree(columns: [Column], a: Row, b: Row) -> Bool {
   every column in columns { a.get(column) == b.get(column) }
 }
 
+// Whether neither row has null in any of these columns.
+pub spec fn have(columns: [Column], a: Row, b: Row) -> Bool {
+  every column in columns { a.has(column) and b.has(column) }
+}
+
+pub spec fn are_within(columns: [Column], width: Int) -> Bool {
+  every column in columns { 0 <= column < width }
+}
+
+pub spec fn Rule.is_within(self, width: Int) -> Bool {
+  0 <= @conclusion.column() < width and every fact in @given { 0 <= fact.column() < width }
+}
+
 pub fn same(columns: [Column]) -> List<Fact> { columns.map(column => Fact.same(column)) }
 
 pub fn present(columns: [Column]) -> List<Fact> { columns.map(column => Fact.present(column)) }
@@ -95,6 +108,8 @@ pub type Rules { pub readonly list: List<Rule> = [] }
 pub fn Rules.new() -> Rules { Rules {} }
 
 pub fn Rules.of(list: [Rule]) -> Rules {
+  claim result.list == list
+
   var rules = Rules.new()
   for rule in list { rules.add(rule) }
   rules

@@ -25,11 +25,18 @@ pub fn Lineage.shifted(self, by: Int) -> Lineage {
   Lineage { ..self, holder: @holder.shifted(by), source: @source.shifted(by) }
 }
 
+pub spec fn Origin.is_within(self, width: Int) -> Bool {
+  facts.are_within(@identity, width) and facts.are_within(@present, width)
+}
+
+// Whether both rows have a value from one and the same thing.
+pub spec fn Origin.is_shared(self, a: Row, b: Row) -> Bool {
+  agree(@identity, a, b) and facts.have(@present, a, b)
+}
+
 // Whether two rows would add the same source value to the same group.
 spec fn Origin.adds_twice(self, by: [Column], a: Row, b: Row) -> Bool {
-  agree(by, a, b)
-    and agree(@identity, a, b)
-    and every column in @present { a.has(column) and b.has(column) }
+  agree(by, a, b) and @is_shared(a, b)
 }
 
 // Returns the columns of `row_identity` in which two rows of one group can differ, though they have

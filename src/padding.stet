@@ -12,7 +12,8 @@ pub fn Padding.shifted(self, by: Int) -> Padding {
   Padding { first: @first + by, marker: @marker + by }
 }
 
-spec fn Padding.fits(self, row: Row) -> Bool {
+// A padded row has null in the whole right side.
+pub spec fn Padding.fits(self, row: Row) -> Bool {
   row.has(@marker) or every column in @first..@marker { not row.has(column) }
 }
 

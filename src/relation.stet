@@ -4,17 +4,24 @@
 // about the *members*: each row is imagined once for every row that went into it, with that row's
 // hidden columns attached. This is what lets a later sum be traced back through a subtotal.
 import ./conditions { Condition }
-import ./facts { Column, Rule, Rules }
+import ./facts { Column, Row, Rule, Rules }
 import ./lineage { Lineage, Origin }
+import ./meaning { describes, is_same_row, is_well_formed }
 import ./padding { Padding }
 import ./schema
 import ./syntax { Reference, Selected, Source }
 import ./tokens { Mistake, Place }
 
+part proofs/relation
+
 // A column that the report can name.
 pub data Field { qualifier: Text?, name: Text, column: Column, lineage: Lineage }
 
 pub fn Field.label(self) -> Text { syntax.qualified(@qualifier, @name) }
+
+pub spec fn Field.is_within(self, width: Int) -> Bool {
+  0 <= @column < width and @lineage.holder.is_within(width) and @lineage.source.is_within(width)
+}
 
 // A thing that a row is about, such as a student. `column` tells such things apart.
 pub data Unit { column: Column, noun: Text, line: Int }
@@ -45,29 +52,92 @@ pub data Relation {
   equalities: List<(Column, Column)> = [],  // These are equal in any row where neither is null.
 }
 
+// Whether `row` is one of the stored rows, with that row's number in front.
+spec fn is_read_from(row: Row, stored: [Row], column_count: Int) -> Bool {
+  row.get(0) is some(number)
+    and 0 <= number < stored.size
+    and every position in 0..column_count { row.get(1 + position) == stored[number].get(position) }
+}
+
 // Column 0 stands for a row's identity, so that even a table without a key has something that
 // tells its rows apart. The declared columns follow it.
 pub fn Relation.of_table(declared: schema.Table, alias: Str, line: Int) -> Relation {
+  claim is_well_formed(result)
+
+  // What's said of a table is true of all data that fits its declaration.
+  claim every stored: List<Row>, members: List<Row> {
+    if declared.may_hold(stored)
+        and every row in members { is_read_from(row, stored, declared.columns.size) } {
+      describes(result, members)
+    }
+  }
+
+  claim every a: Row, b: Row { is_same_row(result, a, b) == (a.get(0) == b.get(0)) }
+
+  // Each declared column is there, and each stored row is the source of its own values.
+  claim result.fields.size == declared.columns.size
+  claim every position, field in result.fields {
+    field.name == declared.columns[position].name
+      and field.column == 1 + position
+      and not field.lineage.may_be_inflated
+      and field.lineage.holder == field.lineage.source
+      and field.lineage.source.identity == [0]
+      and field.lineage.source.present == [field.column]
+  }
+
+  // No declared key is forgotten.
+  claim every key in declared.keys { meaning.knows_key(result, facts.shift(key, 1)) }
+
   row = 0
   noun = declared.noun else "row of {alias}"
-  var rules = Rules.new(), fields = List<Field>()
-  rules.add(facts.always(:present(row)))
+  var fields = List<Field>()
   for position, declared_column in declared.columns {
     column = row + 1 + position
-    rules.add(Rule { given: [:same(row)], conclusion: :same(column) })
-    if not declared_column.is_nullable { rules.add(facts.always(:present(column))) }
-
     origin = Origin { noun, identity: [row], present: [column] }
     lineage = Lineage { holder: origin, source: origin }
     fields.push(Field { qualifier: alias, name: declared_column.name, column, lineage })
   }
 
-  keys = declared.keys.map(key => key.map(position => row + 1 + position))
-  for key in keys { rules.add(key_rule(key, row)) }
-
+  keys = declared.keys.map(key => facts.shift(key, row + 1))
   unit = Unit { column: row, noun, line }
   used = TableUse { name: declared.name, row, size: fields.size }
+  rules = Rules.of(column_rules(declared) + keys.map(key => key_rule(key, row)))
+  prove every stored: List<Row>, a: Row, b: Row {
+    if declared.may_hold(stored)
+        and is_read_from(a, stored, declared.columns.size)
+        and is_read_from(b, stored, declared.columns.size) {
+      facts.obey(rules.list, a, b)
+        and (a.get(0) != b.get(0)
+          or every field in fields { a.get(field.column) == b.get(field.column) })
+    }
+  } by {
+    prove facts.obey(column_rules(declared), a, b)
+    prove every key in keys { key_rule(key, row).holds(a, b) } by {
+      key_tells_rows_apart(declared, stored, key, a, b)
+    }
+  }
+
   Relation { width: 1 + used.size, rules, fields, units: [unit], keys, tables: [used] }
+}
+
+// A row's identity determines its columns, and only those that are marked may be null.
+fn column_rules(declared: schema.Table) -> List<Rule> {
+  claim every rule in result { rule.is_within(1 + declared.columns.size) }
+  claim every stored: List<Row>, a: Row, b: Row {
+    if declared.may_hold(stored)
+        and is_read_from(a, stored, declared.columns.size)
+        and is_read_from(b, stored, declared.columns.size) {
+      facts.obey(result, a, b)
+    }
+  }
+
+  var rules: List<Rule> = [facts.always(:present(0))]
+  for position, column in declared.columns {
+    rules.push(Rule { given: [:same(0)], conclusion: :same(1 + position) })
+    if not column.is_nullable { rules.push(facts.always(:present(1 + position))) }
+  }
+
+  rules
 }
 
 // A report's rows, as a later report sees them.
@@ -90,6 +160,15 @@ pub fn Relation.of_report(report: Relation, source: Source) -> Relation {
 
 // As with SQL's UNIQUE, any number of rows may have null in a key.
 fn key_rule(key: [Column], row: Column) -> Rule {
+  claim every width: Int {
+    if facts.are_within(key, width) and 0 <= row < width { result.is_within(width) }
+  }
+
+  claim every a: Row, b: Row {
+    result.holds(a, b)
+      == (a.get(row) == b.get(row) or not (facts.agree(key, a, b) and facts.have(key, a, b)))
+  }
+
   Rule { given: facts.same(key) + facts.present(key), conclusion: :same(row) }
 }
 

@@ -1,5 +1,6 @@
 // What the declarations promise about the data.
 import graph
+import ./facts { Row }
 import ./syntax
 import ./tokens { Name }
 
@@ -12,6 +13,23 @@ pub data Table {
   columns: List<TableColumn>,
   keys: List<List<Int>> = [],
   relationships: List<Relationship> = [],
+}
+  where every key in keys {
+    every position in key { 0 <= position < columns.size }
+  }
+
+// Whether a table could hold these rows, whose values are stored by their columns' positions.
+pub spec fn Table.may_hold(self, stored: [Row]) -> Bool {
+  every values in stored {
+    every position, column in @columns { column.is_nullable or values.has(position) }
+  }
+    and every key in @keys {
+      every i, a in stored {
+        every j, b in stored {
+          i == j or not (facts.agree(key, a, b) and facts.have(key, a, b))
+        }
+      }
+    }
 }
 
 pub data Columns { table: Text, positions: List<Int> }

@@ -1,0 +1,49 @@
+// What a Relation says about real rows. This is the vocabulary of each stage's claims, and none of
+// it runs.
+//
+// A stage's output is a list of members (see relation.stet). Each stage claims that if the rows
+// that go in are described truly, then so are the rows that come out.
+import ./facts { Column, Row }
+import ./relation { Relation }
+
+// Nothing refers to a column beyond the width, so a new column can't clash with an old one.
+pub spec fn is_well_formed(rows: Relation) -> Bool {
+  rows.width >= 0
+    and every rule in rows.rules.list { rule.is_within(rows.width) }
+    and every unit in rows.units { 0 <= unit.column < rows.width }
+    and every field in rows.fields { field.is_within(rows.width) }
+    and every join in rows.left_joins {
+      0 <= join.padding.first <= join.padding.marker < rows.width
+    }
+}
+
+// Whether two members belong to one row.
+pub spec fn is_same_row(rows: Relation, a: Row, b: Row) -> Bool {
+  every unit in rows.units { a.get(unit.column) == b.get(unit.column) }
+}
+
+pub spec fn looks_the_same(rows: Relation, a: Row, b: Row) -> Bool {
+  every field in rows.fields { a.get(field.column) == b.get(field.column) }
+}
+
+// Whether all that's known about the rows is true of these two members, which may be the same one.
+pub spec fn allows(rows: Relation, a: Row, b: Row) -> Bool {
+  facts.obey(rows.rules.list, a, b)
+    and (not is_same_row(rows, a, b) or looks_the_same(rows, a, b))
+    and every join in rows.left_joins { join.padding.fits(a) and join.padding.fits(b) }
+}
+
+pub spec fn describes(rows: Relation, members: [Row]) -> Bool {
+  every a in members {
+    every b in members { allows(rows, a, b) }
+  }
+}
+
+// Whether the rules know that these columns tell rows apart, wherever they aren't null.
+pub spec fn knows_key(rows: Relation, key: [Column]) -> Bool {
+  every a: Row, b: Row {
+    if facts.obey(rows.rules.list, a, b) and facts.agree(key, a, b) and facts.have(key, a, b) {
+      is_same_row(rows, a, b)
+    }
+  }
+}
