@@ -65,10 +65,19 @@ fn Checker.open(self, source: Source) -> Relation {
 fn Checker.apply(self, edit rows: Relation, stage: Stage<Step>) -> List<Remark> {
   match stage.step {
     :select(list) => rows.fields = rows.selection(list)
-    :filter(written) => return filters.filter(edit rows, rows.resolve(written))
-    :exists(exists) => return filters.exists(edit rows, @open(exists.source), exists)
-    :group(group) => return grouping.group(edit rows, group, stage.place.line)
-    :join(join) => return joins.join(@schema, edit rows, @open(join.source), join)
+    :filter(written) => return filters.filter(edit rows, relation.resolve(rows.fields, written))
+    :exists(exists) => {
+      on = joins.resolve(rows, @open(exists.source), exists.source.alias, exists.on)
+      return filters.exists(edit rows, on)
+    }
+    :group(written) => {
+      return grouping.group(edit rows, grouping.resolve(rows, written), stage.place.line)
+    }
+    :join(join) => {
+      source = @open(join.source)
+      on = joins.resolve(rows, source, join.source.alias, join.on)
+      return joins.join(@schema, edit rows, source, on, join)
+    }
   }
 
   []

@@ -2,10 +2,8 @@
 // where they undo a left join without saying so.
 import ./conditions { Condition }
 import ./facts { Column }
-import ./joins
 import ./relation { Relation }
 import ./remarks { Remark }
-import ./syntax { Exists }
 
 pub fn filter(edit rows: Relation, tests: [Condition<Column>]) -> List<Remark> {
   keep_passing(edit rows, tests, "move the condition into the join's `on`")
@@ -42,9 +40,8 @@ fn keep_padded(edit rows: Relation, null_column: Column) {
   }
 }
 
-// Keeps the rows that have a match, once each. `source` has its columns numbered from 0.
-pub fn exists(edit rows: Relation, source: Relation, written: Exists) -> List<Remark> {
-  on = joins.product(rows, source.shifted(rows.width), written.source.alias).resolve(written.on)
+// Keeps the rows that have a match, once each. The other side's columns follow those of `rows`.
+pub fn exists(edit rows: Relation, on: [Condition<Column>]) -> List<Remark> {
   own_tests = on.flat_map(condition => {
     columns = conditions.columns_of(condition)
     own = columns.filter(column => column < rows.width)

@@ -3,32 +3,44 @@ import ./facts { Column, Rule }
 import ./lineage { Lineage, Origin }
 import ./relation { Field, Relation, Unit }
 import ./remarks { Remark }
-import ./syntax { Aggregate, Group }
-import ./totals
+import ./syntax { Group }
+import ./totals { Total }
 
-pub fn group(edit rows: Relation, written: Group, line: Int) -> List<Remark> {
-  chosen = rows.selection(written.by)
-  by = chosen.map(field => field.column)
+// A grouping whose columns have been looked up.
+pub data Grouping { by: List<Field>, totals: List<Total> }
+
+pub fn resolve(rows: Relation, written: Group) -> Grouping {
+  by = rows.selection(written.by)
+  var labels = Set.of(by.map(field => field.label())), resolved = List<Total>()
+  for aggregate in written.aggregates {
+    resolved.push(totals.resolve(rows.fields, aggregate))
+    relation.add_label(edit labels, aggregate.name.text, aggregate.name.place)
+  }
+
+  Grouping { by, totals: resolved }
+}
+
+pub fn group(edit rows: Relation, grouping: Grouping, line: Int) -> List<Remark> {
+  by = grouping.by.map(field => field.column)
   groups = totals.Groups { rows, grain: rows.grain(), by }
 
   var grouped = Relation {
     ..rows,
-    fields: chosen.map(field => after_merging(rows, field, by)),
-    units: units_of_groups(rows, chosen, line),
+    fields: grouping.by.map(field => after_merging(rows, field, by)),
+    units: units_of_groups(rows, grouping.by, line),
   }
 
   grouped.keys.push(by)
   noun = relation.noun_for(grouped.grain())
   var said = List<Remark>()
-  for aggregate in written.aggregates {
-    said.append(groups.judge(aggregate))
+  for total in grouping.totals {
+    said.append(groups.judge(total))
     column = grouped.new_column()
     grouped.rules.add(Rule { given: facts.same(by), conclusion: :same(column) })
-    if presence_rule(rows, aggregate, by, column) is some(rule) { grouped.rules.add(rule) }
+    if presence_rule(total, by, column) is some(rule) { grouped.rules.add(rule) }
 
-    lineage = groups.lineage_of(aggregate, Origin { noun, identity: copy by, present: [column] })
-    field = Field { qualifier: none, name: aggregate.name.text, column, lineage }
-    relation.add_field(edit grouped.fields, field, aggregate.name.place)
+    lineage = groups.lineage_of(total, Origin { noun, identity: copy by, present: [column] })
+    grouped.fields.push(Field { qualifier: none, name: total.name, column, lineage })
   }
 
   rows = grouped
@@ -62,10 +74,9 @@ fn units_of_groups(rows: Relation, by: [Field], line: Int) -> List<Unit> {
   units
 }
 
-// Says when the aggregate in `column` can't be null.
-fn presence_rule(rows: Relation, aggregate: Aggregate, by: [Column], column: Column) -> Rule? {
-  :of(function, reference) = aggregate.measure else return facts.always(:present(column))
-  input = rows.find(reference)
+// Says when the total in `column` can't be null.
+fn presence_rule(total: Total, by: [Column], column: Column) -> Rule? {
+  :of(function, input) = total.measure else return facts.always(:present(column))
   if function is :count | :count_distinct { return facts.always(:present(column)) }
 
   // `group all` makes a row even out of no rows, and then its sums are null.

@@ -32,6 +32,10 @@ test "a grouping that isn't understood is refused" {
     == "`tuition` isn't a column at this stage"
   expect mistake("from students group all with sum(id) as a, sum(a) as b")
     == "`a` isn't a column at this stage"
+  expect mistake("from students group by id as a with sum(tuition) as a")
+    == "there's already a column called `a`"
+  expect mistake("from students group all with sum(id) as a, max(id) as a")
+    == "there's already a column called `a`"
   expect mistake("from students group all with sum(*) as a") == "expected a column, but found `*`"
   expect mistake("from students group all with sum(id)").starts_with("expected `as` and a name")
   expect mistake("from students group all with median(id) as a").ends_with("but found `median`")

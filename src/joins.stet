@@ -7,20 +7,36 @@ import ./padding { Padding }
 import ./relation { LeftJoin, Relation, TableUse, Unit }
 import ./remarks { Remark }
 import ./schema { Schema }
-import ./syntax { Join }
+import ./syntax { Join, Reference }
 import ./tokens { Name }
+
+// Looks up the tests between `rows` and `source`, whose columns are put after those of `rows`.
+pub fn resolve(
+  rows: Relation,
+  source: Relation,
+  alias: Name,
+  written: [Condition<Reference>],
+) -> List<Condition<Column>> {
+  if rows.fields.any(field => field.qualifier == alias.text) {
+    fail alias.mistake(
+      "`{alias.text}` is already in this report, so give it another name with `as`"
+    )
+  }
+
+  relation.resolve(rows.fields + source.fields.map(field => field.shifted(rows.width)), written)
+}
 
 // `source` is what the join names, with its columns numbered from 0.
 pub fn join(
   declared: Schema,
   edit rows: Relation,
   source: Relation,
+  on: [Condition<Column>],
   written: Join,
 ) -> List<Remark> {
   alias = written.source.alias
   right = source.shifted(rows.width)
-  var joined = product(rows, right, alias)
-  on = joined.resolve(written.on)
+  var joined = product(rows, right, alias.text)
   joined.filter(on)
 
   left_doubt = matching.doubt(declared, rows, right, on)
@@ -76,16 +92,10 @@ fn losses(written: Join, left_doubt: Doubt?, noun: Str) -> Remark {
 }
 
 // Pairs each left row with each right row.
-pub fn product(left: Relation, right: Relation, alias: Name) -> Relation {
-  if left.fields.any(field => field.qualifier == alias.text) {
-    fail alias.mistake(
-      "`{alias.text}` is already in this report, so give it another name with `as`"
-    )
-  }
-
+fn product(left: Relation, right: Relation, alias: Str) -> Relation {
   right_units = right.units.map(unit => {
     is_taken = left.units.any(other => other.noun == unit.noun)
-    if is_taken { Unit { ..unit, noun: "{unit.noun} as {alias.text}" } } else { unit }
+    if is_taken { Unit { ..unit, noun: "{unit.noun} as {alias}" } } else { unit }
   })
 
   Relation {

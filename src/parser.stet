@@ -217,7 +217,7 @@ fn parse_aggregate(edit input: Tokens) -> Aggregate {
   }
 }
 
-fn parse_measure(edit input: Tokens) -> Measure {
+fn parse_measure(edit input: Tokens) -> Measure<Reference> {
   for function in [Function.sum, :avg, :count, :min, :max] {
     if not input.eat(function.name) { continue }
     input.need("(")

@@ -19,6 +19,10 @@ pub data Field { qualifier: Text?, name: Text, column: Column, lineage: Lineage 
 
 pub fn Field.label(self) -> Text { syntax.qualified(@qualifier, @name) }
 
+pub fn Field.shifted(self, by: Int) -> Field {
+  Field { ..self, column: @column + by, lineage: @lineage.shifted(by) }
+}
+
 pub spec fn Field.is_within(self, width: Int) -> Bool {
   0 <= @column < width and @lineage.holder.is_within(width) and @lineage.source.is_within(width)
 }
@@ -172,8 +176,8 @@ fn key_rule(key: [Column], row: Column) -> Rule {
   Rule { given: facts.same(key) + facts.present(key), conclusion: :same(row) }
 }
 
-pub fn Relation.find(self, reference: Reference) -> Field {
-  matches = @fields.filter(field => {
+pub fn find(fields: [Field], reference: Reference) -> Field {
+  matches = fields.filter(field => {
     field.name == reference.name
       and (reference.qualifier is none or reference.qualifier == field.qualifier)
   })
@@ -190,29 +194,27 @@ pub fn Relation.find(self, reference: Reference) -> Field {
 
 // Returns the fields that a list chooses, under their new names.
 pub fn Relation.selection(self, list: [Selected]) -> List<Field> {
-  var fields = List<Field>()
+  var fields = List<Field>(), labels = Set<Text>()
   for selected in list {
-    field = @find(selected.reference)
-    if selected.new_name is some(name) {
-      add_field(edit fields, Field { ..field, qualifier: none, name: name.text }, name.place)
-    } else {
-      add_field(edit fields, field, selected.reference.place)
-    }
+    var field = find(@fields, selected.reference)
+    if selected.new_name is some(name) { (field.qualifier, field.name) = (none, name.text) }
+    add_label(edit labels, field.label(), selected.new_name?.place else selected.reference.place)
+    fields.push(field)
   }
 
   fields
 }
 
-pub fn add_field(edit fields: List<Field>, take field: Field, place: Place) {
-  if fields.any(other => other.name == field.name and other.qualifier == field.qualifier) {
-    fail Mistake { place, message: "there's already a column called `{field.label()}`" }
+pub fn add_label(edit labels: Set<Text>, label: Str, place: Place) {
+  if not labels.add(label) {
+    fail Mistake { place, message: "there's already a column called `{label}`" }
   }
-
-  fields.push(field)
 }
 
-pub fn Relation.resolve(self, written: [Condition<Reference>]) -> List<Condition<Column>> {
-  written.map(condition => conditions.resolve(condition, reference => @find(reference).column))
+pub fn resolve(fields: [Field], written: [Condition<Reference>]) -> List<Condition<Column>> {
+  written.map(
+    condition => conditions.resolve(condition, reference => find(fields, reference).column)
+  )
 }
 
 pub fn Relation.filter(edit self, tests: [Condition<Column>]) {
@@ -256,11 +258,7 @@ pub fn Relation.shifted(self, by: Int) -> Relation {
   Relation {
     width: @width + by,
     rules: Rules.of(@rules.list.map(rule => rule.shifted(by))),
-    fields: @fields.map(field => Field {
-      ..field,
-      column: field.column + by,
-      lineage: field.lineage.shifted(by),
-    }),
+    fields: @fields.map(field => field.shifted(by)),
     units: @units.map(unit => Unit { ..unit, column: unit.column + by }),
     keys: @keys.map(key => facts.shift(key, by)),
     tables: @tables.map(used => TableUse { ..used, row: used.row + by }),

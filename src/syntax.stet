@@ -35,9 +35,9 @@ pub type Step =
 // `by` is empty for `group all`.
 pub data Group { by: List<Selected>, aggregates: List<Aggregate> }
 
-pub data Aggregate { text: Text, measure: Measure, name: Name }
+pub data Aggregate { text: Text, measure: Measure<Reference>, name: Name }
 
-pub type Measure = count_rows | of(Function, Reference)
+pub type Measure<C> = count_rows | of(Function, C)
 
 pub type Function = sum | avg | count | count_distinct | min | max
 

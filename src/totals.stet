@@ -1,9 +1,22 @@
 // Decides whether each aggregate of a grouping can be inflated by repeated rows.
 import ./facts { Column }
 import ./lineage { Lineage, Origin }
-import ./relation { Relation, Unit }
+import ./relation { Field, Relation, Unit }
 import ./remarks { Remark }
-import ./syntax { Aggregate }
+import ./syntax { Aggregate, Measure }
+
+// An aggregate whose column has been looked up. `argument` is that column as it was written.
+pub data Total { text: Text, name: Text, argument: Text, measure: Measure<Field> }
+
+pub fn resolve(fields: [Field], written: Aggregate) -> Total {
+  count = Total { text: written.text, name: written.name.text, argument: "*", measure: :count_rows }
+  :of(function, reference) = written.measure else return count
+  Total {
+    ..count,
+    argument: reference.text(),
+    measure: :of(function, relation.find(fields, reference)),
+  }
+}
 
 // The rows before a grouping, and the columns that they're grouped by.
 pub data Groups { rows: read Relation, grain: List<Unit>, by: List<Column> }
@@ -14,13 +27,13 @@ fn Groups.repeats(self, origin: Origin) -> List<Unit> {
   @grain.filter(unit => columns.has(unit.column))
 }
 
-pub fn Groups.judge(self, aggregate: Aggregate) -> List<Remark> {
-  text = aggregate.text
-  :of(function, reference) = aggregate.measure else return [
+pub fn Groups.judge(self, total: Total) -> List<Remark> {
+  text = total.text
+  :of(function, field) = total.measure else return [
     Remark { verdict: :accepted, message: "{text} counts each {relation.noun_for(@grain)} once" },
   ]
 
-  input = @rows.find(reference).lineage
+  input = field.lineage
   verdict = match function {
     :min | :max | :count_distinct => return []  // Repeats don't change these.
     :avg | :count => @judge_origin(text, input.holder, help_for_repeated_rows)
@@ -29,7 +42,7 @@ pub fn Groups.judge(self, aggregate: Aggregate) -> List<Remark> {
 
   if function != :sum or not input.may_be_merged { return [verdict] }
   message =
-    "{text} may leave some out, since an earlier grouping merged equal values of {reference.text()}"
+    "{text} may leave some out, since an earlier grouping merged equal values of {total.argument}"
   [verdict, Remark { verdict: :merged, message }]
 }
 
@@ -68,16 +81,15 @@ fn Groups.judge_origin(self, text: Str, origin: Origin, help: Str) -> Remark {
 }
 
 // The lineage of an aggregate's own column, whose values belong to `holder`.
-pub fn Groups.lineage_of(self, aggregate: Aggregate, holder: Origin) -> Lineage {
+pub fn Groups.lineage_of(self, total: Total, holder: Origin) -> Lineage {
   var result = Lineage { holder, source: holder }
-  match aggregate.measure {
+  match total.measure {
     :count_rows => result.source = Origin {
       noun: relation.noun_for(@grain),
       identity: @grain.map(unit => unit.column),
       present: [],
     }
-    :of(function, reference) => {
-      field = @rows.find(reference)
+    :of(function, field) => {
       input = field.lineage
       match function {
         :sum | :avg => {
