@@ -23,7 +23,29 @@ pub fn resolve<C: Copy, E>(
   }
 }
 
+pub spec fn reads(condition: Condition<Column>, column: Column) -> Bool {
+  match condition {
+    :equal(left, right) => column == left or column == right
+    :compared(list) => list.has(column)
+    :fixed(own) | :is_null(own) | :is_not_null(own) => column == own
+  }
+}
+
+pub spec fn is_tested(tests: [Condition<Column>], column: Column) -> Bool {
+  any condition in tests { reads(condition, column) }
+}
+
+pub spec fn are_within(tests: [Condition<Column>], width: Int) -> Bool {
+  every condition in tests {
+    every column: Column {
+      if reads(condition, column) { 0 <= column < width }
+    }
+  }
+}
+
 pub fn columns_of(condition: Condition<Column>) -> List<Column> {
+  claim every column: Column { result.has(column) == reads(condition, column) }
+
   match condition {
     :equal(left, right) => [left, right]
     :compared(list) => list
@@ -50,6 +72,11 @@ pub fn rules_of(condition: Condition<Column>) -> List<Rule> {
     }
   }
 
+  claim every rule in result {
+    reads(condition, rule.conclusion.column())
+      and every fact in rule.given { reads(condition, fact.column()) }
+  }
+
   match condition {
     :equal(left, right) => [
       Rule { given: [:same(left)], conclusion: :same(right) },
@@ -62,4 +89,20 @@ pub fn rules_of(condition: Condition<Column>) -> List<Rule> {
     :is_null(column) => [facts.always(:same(column))]
     :is_not_null(column) => [facts.always(:present(column))]
   }
+}
+
+pub fn rules_of_all(tests: [Condition<Column>]) -> List<Rule> {
+  claim every width: Int {
+    if are_within(tests, width) {
+      every rule in result { rule.is_within(width) }
+    }
+  }
+
+  tests.flat_map(rules_of)
+}
+
+pub fn columns_of_all(tests: [Condition<Column>]) -> List<Column> {
+  claim every column: Column { result.has(column) == is_tested(tests, column) }
+
+  tests.flat_map(columns_of)
 }

@@ -76,6 +76,10 @@ fn Fact.shifted(self, by: Int) -> Fact {
 }
 
 pub fn Rule.shifted(self, by: Int) -> Rule {
+  claim every width: Int {
+    if @is_within(width) and by >= 0 { result.is_within(width + by) }
+  }
+
   Rule { given: @given.map(fact => fact.shifted(by)), conclusion: @conclusion.shifted(by) }
 }
 

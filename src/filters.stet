@@ -2,15 +2,22 @@
 // where they undo a left join without saying so.
 import ./conditions { Condition }
 import ./facts { Column }
+import ./meaning { is_well_formed }
 import ./relation { Relation }
 import ./remarks { Remark }
 
 pub fn filter(edit rows: Relation, tests: [Condition<Column>]) -> List<Remark> {
+  proved require is_well_formed(rows), conditions.are_within(tests, rows.width)
+  claim is_well_formed(rows)
+
   keep_passing(edit rows, tests, "move the condition into the join's `on`")
 }
 
 // `remedy` says how to keep the rows of a left join that the tests undo.
 fn keep_passing(edit rows: Relation, tests: [Condition<Column>], remedy: Str) -> List<Remark> {
+  proved require is_well_formed(rows), conditions.are_within(tests, rows.width)
+  claim is_well_formed(rows)
+
   rows.filter(tests.filter(condition => condition is :is_not_null(_)))
   explicit = rows.rules.consequences([])
   rows.filter(tests.filter(condition => condition is not :is_not_null(_)))
@@ -33,6 +40,9 @@ fn keep_passing(edit rows: Relation, tests: [Condition<Column>], remedy: Str) ->
 // If a left join's matched rows never have null in this column, then only its padded rows are left,
 // and those agree on the whole right side.
 fn keep_padded(edit rows: Relation, null_column: Column) {
+  proved require is_well_formed(rows)
+  claim is_well_formed(rows)
+
   for padding in rows.left_joins.map(join => join.padding) {
     if rows.rules.consequences([:present(padding.marker)]).has(:present(null_column)) {
       for column in padding.first..=padding.marker { rows.rules.add(facts.always(:same(column))) }
@@ -42,6 +52,13 @@ fn keep_padded(edit rows: Relation, null_column: Column) {
 
 // Keeps the rows that have a match, once each. The other side's columns follow those of `rows`.
 pub fn exists(edit rows: Relation, on: [Condition<Column>]) -> List<Remark> {
+  proved require is_well_formed(rows)
+  proved require every column: Column {
+    if conditions.is_tested(on, column) { column >= 0 }
+  }
+
+  claim is_well_formed(rows)
+
   own_tests = on.flat_map(condition => {
     columns = conditions.columns_of(condition)
     own = columns.filter(column => column < rows.width)

@@ -1,6 +1,7 @@
 // What a grouping does to the rows.
 import ./facts { Column, Rule }
 import ./lineage { Lineage, Origin }
+import ./meaning { is_well_formed }
 import ./relation { Field, Relation, Unit }
 import ./remarks { Remark }
 import ./syntax { Group }
@@ -9,7 +10,14 @@ import ./totals { Total }
 // A grouping whose columns have been looked up.
 pub data Grouping { by: List<Field>, totals: List<Total> }
 
+spec fn Grouping.reads_from(self, fields: [Field]) -> Bool {
+  every field in @by { field.is_among(fields) }
+    and every total in @totals { total.reads_from(fields) }
+}
+
 pub fn resolve(rows: Relation, written: Group) -> Grouping {
+  claim if succeeds { result.reads_from(rows.fields) }
+
   by = rows.selection(written.by)
   var labels = Set.of(by.map(field => field.label())), resolved = List<Total>()
   for aggregate in written.aggregates {
@@ -21,6 +29,9 @@ pub fn resolve(rows: Relation, written: Group) -> Grouping {
 }
 
 pub fn group(edit rows: Relation, grouping: Grouping, line: Int) -> List<Remark> {
+  proved require is_well_formed(rows), grouping.reads_from(rows.fields)
+  claim is_well_formed(rows)
+
   by = grouping.by.map(field => field.column)
   groups = totals.Groups { rows, grain: rows.grain(), by }
 
@@ -34,6 +45,8 @@ pub fn group(edit rows: Relation, grouping: Grouping, line: Int) -> List<Remark>
   noun = relation.noun_for(grouped.grain())
   var said = List<Remark>()
   for total in grouping.totals {
+    invariant is_well_formed(grouped), grouped.width >= rows.width
+
     said.append(groups.judge(total))
     column = grouped.new_column()
     grouped.rules.add(Rule { given: facts.same(by), conclusion: :same(column) })
@@ -49,6 +62,9 @@ pub fn group(edit rows: Relation, grouping: Grouping, line: Int) -> List<Remark>
 
 // Grouping by `tuition` leaves one value for all the students who pay the same.
 fn after_merging(rows: Relation, field: Field, by: [Column]) -> Field {
+  claim result.column == field.column
+  claim result.lineage == Lineage { ..field.lineage, may_be_merged: result.lineage.may_be_merged }
+
   holder = field.lineage.holder
   if rows.rules.determines(facts.same(by) + facts.present(holder.present), holder.identity) {
     return field
@@ -60,6 +76,8 @@ fn after_merging(rows: Relation, field: Field, by: [Column]) -> Field {
 // The units that all of a group's rows share come first, so that grouping by `students.id` gives
 // one row per student, and not per id.
 fn units_of_groups(rows: Relation, by: [Field], line: Int) -> List<Unit> {
+  claim every unit in result { rows.units.has(unit) or meaning.is_visible(by, unit.column) }
+
   // `group all` makes a row even out of no rows, so that row isn't about any of their units.
   if by.is_empty() { return [] }
 

@@ -3,12 +3,22 @@
 import ./conditions { Condition }
 import ./facts { Column }
 import ./matching { Doubt }
+import ./meaning { is_visible, is_well_formed }
 import ./padding { Padding }
 import ./relation { LeftJoin, Relation, TableUse, Unit }
 import ./remarks { Remark }
 import ./schema { Schema }
 import ./syntax { Join, Reference }
 import ./tokens { Name }
+
+// Whether the tests only read columns that the report can name.
+spec fn are_visible(on: [Condition<Column>], left: Relation, source: Relation) -> Bool {
+  every column: Column {
+    if conditions.is_tested(on, column) {
+      is_visible(left.fields, column) or is_visible(source.fields, column - left.width)
+    }
+  }
+}
 
 // Looks up the tests between `rows` and `source`, whose columns are put after those of `rows`.
 pub fn resolve(
@@ -17,6 +27,8 @@ pub fn resolve(
   alias: Name,
   written: [Condition<Reference>],
 ) -> List<Condition<Column>> {
+  claim if succeeds { are_visible(result, rows, source) }
+
   if rows.fields.any(field => field.qualifier == alias.text) {
     fail alias.mistake(
       "`{alias.text}` is already in this report, so give it another name with `as`"
@@ -34,6 +46,9 @@ pub fn join(
   on: [Condition<Column>],
   written: Join,
 ) -> List<Remark> {
+  proved require is_well_formed(rows), is_well_formed(source), are_visible(on, rows, source)
+  claim is_well_formed(rows)
+
   alias = written.source.alias
   right = source.shifted(rows.width)
   var joined = product(rows, right, alias.text)
@@ -93,6 +108,9 @@ fn losses(written: Join, left_doubt: Doubt?, noun: Str) -> Remark {
 
 // Pairs each left row with each right row.
 fn product(left: Relation, right: Relation, alias: Str) -> Relation {
+  proved require is_well_formed(left), is_well_formed(right), left.width <= right.width
+  claim is_well_formed(result), result.width == right.width
+
   right_units = right.units.map(unit => {
     is_taken = left.units.any(other => other.noun == unit.noun)
     if is_taken { Unit { ..unit, noun: "{unit.noun} as {alias}" } } else { unit }
@@ -118,14 +136,19 @@ fn keep_unmatched(
   on: [Condition<Column>],
   alias: Str,
 ) {
+  proved require is_well_formed(joined), is_well_formed(left), is_well_formed(right)
+  proved require left.width <= right.width, joined.width == right.width
+  proved require conditions.are_within(on, right.width)
+  claim is_well_formed(joined), joined.width == right.width + 1
+
   padding = Padding { first: left.width, marker: joined.new_column() }
   joined.left_joins.push(LeftJoin { alias, padding })
   certain = joined.rules.consequences([])
-  of_matches = right.rules.list + on.flat_map(conditions.rules_of)
+  of_matches = right.rules.list + conditions.rules_of_all(on)
   joined.rules = facts.Rules.of(
     left.rules.list
       + of_matches.map(rule => padding.weaken(rule, certain))
-      + padding.marker_rules(on.flat_map(conditions.columns_of), certain)
+      + padding.marker_rules(conditions.columns_of_all(on), certain)
   )
 
   // A padded row needn't pass a condition that's only about the left side.

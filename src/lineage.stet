@@ -18,6 +18,10 @@ pub data Lineage {
 }
 
 pub fn Origin.shifted(self, by: Int) -> Origin {
+  claim every width: Int {
+    if @is_within(width) and by >= 0 { result.is_within(width + by) }
+  }
+
   Origin { noun: @noun, identity: facts.shift(@identity, by), present: facts.shift(@present, by) }
 }
 

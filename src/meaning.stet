@@ -4,7 +4,7 @@
 // A stage's output is a list of members (see relation.stet). Each stage claims that if the rows
 // that go in are described truly, then so are the rows that come out.
 import ./facts { Column, Row }
-import ./relation { Relation }
+import ./relation { Field, Relation }
 
 // Nothing refers to a column beyond the width, so a new column can't clash with an old one.
 pub spec fn is_well_formed(rows: Relation) -> Bool {
@@ -15,6 +15,10 @@ pub spec fn is_well_formed(rows: Relation) -> Bool {
     and every join in rows.left_joins {
       0 <= join.padding.first <= join.padding.marker < rows.width
     }
+}
+
+pub spec fn is_visible(fields: [Field], column: Column) -> Bool {
+  any field in fields { field.column == column }
 }
 
 // Whether two members belong to one row.

@@ -28,6 +28,10 @@ pub fn Padding.weaken(self, rule: Rule, certain: FactSet) -> Rule {
     }
   }
 
+  claim every width: Int {
+    if rule.is_within(width) and 0 <= @marker < width { result.is_within(width) }
+  }
+
   // Two padded rows agree on the whole right side, so such a conclusion only needs both rows to be
   // of one kind. Leaving out what's certain lets a key that may be null count as complete.
   is_about_right = rule.conclusion is :same(column) and @is_right(column)
@@ -39,6 +43,10 @@ pub fn Padding.weaken(self, rule: Rule, certain: FactSet) -> Rule {
 
 // The rules that tell whether rows are padded. `tested` is the columns that the conditions read.
 pub fn Padding.marker_rules(self, tested: [Column], certain: FactSet) -> List<Rule> {
+  claim if 0 <= @first <= @marker and facts.are_within(tested, @marker) {
+    every rule in result { rule.is_within(@marker + 1) }
+  }
+
   var rules: List<Rule> = [
     Rule { given: [:present(@marker)], conclusion: :same(@marker) },
     Rule {

@@ -6,7 +6,7 @@
 import ./conditions { Condition }
 import ./facts { Column, Row, Rule, Rules }
 import ./lineage { Lineage, Origin }
-import ./meaning { describes, is_same_row, is_well_formed }
+import ./meaning { describes, is_same_row, is_visible, is_well_formed }
 import ./padding { Padding }
 import ./schema
 import ./syntax { Reference, Selected, Source }
@@ -25,6 +25,11 @@ pub fn Field.shifted(self, by: Int) -> Field {
 
 pub spec fn Field.is_within(self, width: Int) -> Bool {
   0 <= @column < width and @lineage.holder.is_within(width) and @lineage.source.is_within(width)
+}
+
+// Whether this is one of `fields`, perhaps under another name.
+pub spec fn Field.is_among(self, fields: [Field]) -> Bool {
+  any other in fields { other.column == @column and other.lineage == @lineage }
 }
 
 // A thing that a row is about, such as a student. `column` tells such things apart.
@@ -146,6 +151,9 @@ fn column_rules(declared: schema.Table) -> List<Rule> {
 
 // A report's rows, as a later report sees them.
 pub fn Relation.of_report(report: Relation, source: Source) -> Relation {
+  proved require is_well_formed(report)
+  claim if succeeds { is_well_formed(result) }
+
   var names = Set<Text>()
   for field in report.fields {
     if not names.add(field.name) {
@@ -177,6 +185,8 @@ fn key_rule(key: [Column], row: Column) -> Rule {
 }
 
 pub fn find(fields: [Field], reference: Reference) -> Field {
+  claim if succeeds { fields.has(result) and result.name == reference.name }
+
   matches = fields.filter(field => {
     field.name == reference.name
       and (reference.qualifier is none or reference.qualifier == field.qualifier)
@@ -194,6 +204,10 @@ pub fn find(fields: [Field], reference: Reference) -> Field {
 
 // Returns the fields that a list chooses, under their new names.
 pub fn Relation.selection(self, list: [Selected]) -> List<Field> {
+  claim if succeeds {
+    every field in result { field.is_among(@fields) }
+  }
+
   var fields = List<Field>(), labels = Set<Text>()
   for selected in list {
     var field = find(@fields, selected.reference)
@@ -212,12 +226,25 @@ pub fn add_label(edit labels: Set<Text>, label: Str, place: Place) {
 }
 
 pub fn resolve(fields: [Field], written: [Condition<Reference>]) -> List<Condition<Column>> {
+  claim if succeeds {
+    every column: Column {
+      if conditions.is_tested(result, column) { is_visible(fields, column) }
+    }
+  }
+
   written.map(
     condition => conditions.resolve(condition, reference => find(fields, reference).column)
   )
 }
 
 pub fn Relation.filter(edit self, tests: [Condition<Column>]) {
+  proved require is_well_formed(self), conditions.are_within(tests, @width)
+  claim is_well_formed(self)
+  claim @width == old @width,
+    @fields == old @fields,
+    @units == old @units,
+    @left_joins == old @left_joins
+
   for condition in tests {
     for rule in conditions.rules_of(condition) { @rules.add(rule) }
     if condition is :equal(a, b) { @equalities.push((a, b)) }
@@ -240,6 +267,8 @@ pub fn Relation.identity(self) -> List<Column> { @units.map(unit => unit.column)
 
 // What one row stands for: the units, without those that the others determine.
 pub fn Relation.grain(self) -> List<Unit> {
+  claim every unit in result { @units.has(unit) }
+
   essential = @rules.essential(@identity())
   @units.filter(unit => essential.has(unit.column))
 }
@@ -255,6 +284,9 @@ pub fn noun_for(units: [Unit]) -> Text {
 
 // Renumbers the columns to start at `by`, so that they can stand beside another relation's.
 pub fn Relation.shifted(self, by: Int) -> Relation {
+  proved require is_well_formed(self), by >= 0
+  claim is_well_formed(result), result.width == @width + by
+
   Relation {
     width: @width + by,
     rules: Rules.of(@rules.list.map(rule => rule.shifted(by))),

@@ -8,7 +8,13 @@ import ./syntax { Aggregate, Measure }
 // An aggregate whose column has been looked up. `argument` is that column as it was written.
 pub data Total { text: Text, name: Text, argument: Text, measure: Measure<Field> }
 
+pub spec fn Total.reads_from(self, fields: [Field]) -> Bool {
+  @measure is not :of(_, _) or (@measure is :of(_, input) and fields.has(input))
+}
+
 pub fn resolve(fields: [Field], written: Aggregate) -> Total {
+  claim if succeeds { result.reads_from(fields) }
+
   count = Total { text: written.text, name: written.name.text, argument: "*", measure: :count_rows }
   :of(function, reference) = written.measure else return count
   Total {
@@ -82,6 +88,16 @@ fn Groups.judge_origin(self, text: Str, origin: Origin, help: Str) -> Remark {
 
 // The lineage of an aggregate's own column, whose values belong to `holder`.
 pub fn Groups.lineage_of(self, total: Total, holder: Origin) -> Lineage {
+  claim result.holder == holder
+  claim every width: Int {
+    if holder.is_within(width)
+        and every unit in @grain { 0 <= unit.column < width }
+        and (total.measure is :count_rows
+          or (total.measure is :of(_, field) and field.is_within(width))) {
+      result.source.is_within(width)
+    }
+  }
+
   var result = Lineage { holder, source: holder }
   match total.measure {
     :count_rows => result.source = Origin {
