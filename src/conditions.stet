@@ -53,21 +53,29 @@ pub fn columns_of(condition: Condition<Column>) -> List<Column> {
   }
 }
 
-// Whether a row could pass, if `constant` is the one that the condition has.
-pub spec fn may_pass(row: Row, condition: Condition<Column>, constant: Int) -> Bool {
+// Whether a row could pass. `constants` has the value that the tests fix each column to.
+pub spec fn may_pass(row: Row, condition: Condition<Column>, constants: Row) -> Bool {
   match condition {
     :equal(left, right) => row.has(left) and row.get(left) == row.get(right)
-    :fixed(column) => row.get(column) is some(value) and value == constant
+    :fixed(column) => row.has(column) and row.get(column) == constants.get(column)
     :compared(list) => every column in list { row.has(column) }
     :is_null(column) => not row.has(column)
     :is_not_null(column) => row.has(column)
   }
 }
 
+pub spec fn may_pass_all(row: Row, tests: [Condition<Column>], constants: Row) -> Bool {
+  every condition in tests { may_pass(row, condition, constants) }
+}
+
+pub spec fn all_may_pass(rows: [Row], tests: [Condition<Column>], constants: Row) -> Bool {
+  every row in rows { may_pass_all(row, tests, constants) }
+}
+
 pub fn rules_of(condition: Condition<Column>) -> List<Rule> {
   // The rules hold for any two rows that pass.
-  claim every a: Row, b: Row, constant: Int {
-    if may_pass(a, condition, constant) and may_pass(b, condition, constant) {
+  claim every a: Row, b: Row, constants: Row {
+    if may_pass(a, condition, constants) and may_pass(b, condition, constants) {
       facts.obey(result, a, b)
     }
   }
@@ -95,6 +103,12 @@ pub fn rules_of_all(tests: [Condition<Column>]) -> List<Rule> {
   claim every width: Int {
     if are_within(tests, width) {
       every rule in result { rule.is_within(width) }
+    }
+  }
+
+  claim every a: Row, b: Row, constants: Row {
+    if may_pass_all(a, tests, constants) and may_pass_all(b, tests, constants) {
+      facts.obey(result, a, b)
     }
   }
 

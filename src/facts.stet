@@ -121,6 +121,8 @@ pub fn Rules.of(list: [Rule]) -> Rules {
 
 pub fn Rules.add(edit self, take rule: Rule) { @list.push(rule) }
 
+pub fn Rules.extend(edit self, take rules: List<Rule>) { @list.append(rules) }
+
 // Returns everything that follows from `given`.
 pub fn Rules.consequences(self, given: [Fact]) -> FactSet {
   // Nothing false is derived.

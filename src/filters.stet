@@ -1,14 +1,21 @@
 // Stages that only choose among the rows. Losing rows is their purpose, so they're only flagged
 // where they undo a left join without saying so.
-import ./conditions { Condition }
-import ./facts { Column }
-import ./meaning { is_well_formed }
+import ./conditions { Condition, all_may_pass, may_pass, may_pass_all }
+import ./facts { Column, Row }
+import ./meaning { describes, has_part, has_same_shape, is_well_formed }
 import ./relation { Relation }
 import ./remarks { Remark }
 
 pub fn filter(edit rows: Relation, tests: [Condition<Column>]) -> List<Remark> {
   proved require is_well_formed(rows), conditions.are_within(tests, rows.width)
-  claim is_well_formed(rows)
+  claim is_well_formed(rows), has_same_shape(rows, old rows)
+
+  // What's said is true of the rows that pass.
+  claim every members: List<Row>, constants: Row {
+    if describes(old rows, members) and all_may_pass(members, tests, constants) {
+      describes(rows, members)
+    }
+  }
 
   keep_passing(edit rows, tests, "move the condition into the join's `on`")
 }
@@ -16,13 +23,25 @@ pub fn filter(edit rows: Relation, tests: [Condition<Column>]) -> List<Remark> {
 // `remedy` says how to keep the rows of a left join that the tests undo.
 fn keep_passing(edit rows: Relation, tests: [Condition<Column>], remedy: Str) -> List<Remark> {
   proved require is_well_formed(rows), conditions.are_within(tests, rows.width)
-  claim is_well_formed(rows)
+  claim is_well_formed(rows), has_same_shape(rows, old rows)
+  claim every members: List<Row>, constants: Row {
+    if describes(old rows, members) and all_may_pass(members, tests, constants) {
+      describes(rows, members)
+    }
+  }
 
   rows.filter(tests.filter(condition => condition is :is_not_null(_)))
   explicit = rows.rules.consequences([])
   rows.filter(tests.filter(condition => condition is not :is_not_null(_)))
   certain = rows.rules.consequences([])
   for condition in tests {
+    invariant is_well_formed(rows), has_same_shape(rows, old rows)
+    invariant every members: List<Row>, constants: Row {
+      if describes(old rows, members) and all_may_pass(members, tests, constants) {
+        describes(rows, members)
+      }
+    }
+
     if condition is :is_null(column) { keep_padded(edit rows, column) }
   }
 
@@ -41,11 +60,32 @@ fn keep_passing(edit rows: Relation, tests: [Condition<Column>], remedy: Str) ->
 // and those agree on the whole right side.
 fn keep_padded(edit rows: Relation, null_column: Column) {
   proved require is_well_formed(rows)
-  claim is_well_formed(rows)
+  claim is_well_formed(rows), has_same_shape(rows, old rows)
+  claim every members: List<Row> {
+    if describes(old rows, members) and every row in members { not row.has(null_column) } {
+      describes(rows, members)
+    }
+  }
 
   for padding in rows.left_joins.map(join => join.padding) {
+    invariant is_well_formed(rows), has_same_shape(rows, old rows)
+    invariant every members: List<Row> {
+      if describes(old rows, members) and every row in members { not row.has(null_column) } {
+        describes(rows, members)
+      }
+    }
+
     if rows.rules.consequences([:present(padding.marker)]).has(:present(null_column)) {
-      for column in padding.first..=padding.marker { rows.rules.add(facts.always(:same(column))) }
+      prove any join in rows.left_joins { join.padding == padding }
+      prove every members: List<Row> {
+        if describes(rows, members) and every row in members { not row.has(null_column) } {
+          every row in members {
+            meaning.allows(rows, row, row) and padding.fits(row) and not row.has(padding.marker)
+          }
+        }
+      }
+
+      rows.rules.extend(padding.rules_if_all_padded())
     }
   }
 }
@@ -57,13 +97,44 @@ pub fn exists(edit rows: Relation, on: [Condition<Column>]) -> List<Remark> {
     if conditions.is_tested(on, column) { column >= 0 }
   }
 
-  claim is_well_formed(rows)
+  claim is_well_formed(rows), has_same_shape(rows, old rows)
 
-  own_tests = on.flat_map(condition => {
-    columns = conditions.columns_of(condition)
-    own = columns.filter(column => column < rows.width)
-    if own.size == columns.size { [condition] } else { [:compared(own)] }
-  })
+  // What's said is true of the rows that pass with something beside them.
+  claim every members: List<Row>, constants: Row {
+    if describes(old rows, members) and every row in members {
+      any pair: Row {
+        has_part(pair, row, 0, rows.width) and may_pass_all(pair, on, constants)
+      }
+    } {
+      describes(rows, members)
+    }
+  }
+
+  own_tests = on.map(condition => own_part(condition, rows.width))
+  prove every row: Row, pair: Row, constants: Row {
+    if has_part(pair, row, 0, rows.width) and may_pass_all(pair, on, constants) {
+      may_pass_all(row, own_tests, constants)
+    }
+  }
 
   keep_passing(edit rows, own_tests, "filter that side in a report of its own before joining it")
+}
+
+// Returns what a test asks of the columns before `width`.
+fn own_part(condition: Condition<Column>, width: Int) -> Condition<Column> {
+  claim every column: Column {
+    conditions.reads(result, column) == (conditions.reads(condition, column) and column < width)
+  }
+
+  claim every row: Row, pair: Row, constants: Row {
+    if has_part(pair, row, 0, width)
+        and may_pass(pair, condition, constants)
+        and every column: Column { not conditions.reads(condition, column) or column >= 0 } {
+      may_pass(row, result, constants)
+    }
+  }
+
+  columns = conditions.columns_of(condition)
+  own = columns.filter(column => column < width)
+  if columns.all(column => column < width) { condition } else { :compared(own) }
 }

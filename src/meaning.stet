@@ -51,3 +51,16 @@ pub spec fn knows_key(rows: Relation, key: [Column]) -> Bool {
     }
   }
 }
+
+// Whether the same columns can be named, with the same lineage, and rows are told apart as before.
+pub spec fn has_same_shape(rows: Relation, before: Relation) -> Bool {
+  rows.width == before.width
+    and rows.fields == before.fields
+    and rows.units == before.units
+    and rows.left_joins == before.left_joins
+}
+
+// Whether `row` has the first `width` columns of `part`, starting at its own column `at`.
+pub spec fn has_part(row: Row, part: Row, at: Int, width: Int) -> Bool {
+  every column in 0..width { row.get(at + column) == part.get(column) }
+}

@@ -64,3 +64,20 @@ pub fn Padding.marker_rules(self, tested: [Column], certain: FactSet) -> List<Ru
 
   rules
 }
+
+// Padded rows agree on the whole right side.
+pub fn Padding.rules_if_all_padded(self) -> List<Rule> {
+  claim if @first >= 0 {
+    every rule in result { rule.is_within(@marker + 1) }
+  }
+
+  claim every a: Row, b: Row {
+    if @fits(a) and @fits(b) and not a.has(@marker) and not b.has(@marker) {
+      facts.obey(result, a, b)
+    }
+  }
+
+  var rules = List<Rule>()
+  for column in @first..@marker + 1 { rules.push(facts.always(:same(column))) }
+  rules
+}

@@ -239,14 +239,17 @@ pub fn resolve(fields: [Field], written: [Condition<Reference>]) -> List<Conditi
 
 pub fn Relation.filter(edit self, tests: [Condition<Column>]) {
   proved require is_well_formed(self), conditions.are_within(tests, @width)
-  claim is_well_formed(self)
-  claim @width == old @width,
-    @fields == old @fields,
-    @units == old @units,
-    @left_joins == old @left_joins
+  claim is_well_formed(self), meaning.has_same_shape(self, old self)
+  claim every a: Row, b: Row, constants: Row {
+    if meaning.allows(old self, a, b)
+        and conditions.may_pass_all(a, tests, constants)
+        and conditions.may_pass_all(b, tests, constants) {
+      meaning.allows(self, a, b)
+    }
+  }
 
+  @rules.extend(conditions.rules_of_all(tests))
   for condition in tests {
-    for rule in conditions.rules_of(condition) { @rules.add(rule) }
     if condition is :equal(a, b) { @equalities.push((a, b)) }
   }
 
