@@ -54,6 +54,11 @@ pub spec fn have(columns: [Column], a: Row, b: Row) -> Bool {
   every column in columns { a.has(column) and b.has(column) }
 }
 
+// Whether `row` has the first `width` columns of `part`, starting at its own column `at`.
+pub spec fn has_part(row: Row, part: Row, at: Int, width: Int) -> Bool {
+  every column in 0..width { row.get(at + column) == part.get(column) }
+}
+
 pub spec fn are_within(columns: [Column], width: Int) -> Bool {
   every column in columns { 0 <= column < width }
 }
@@ -78,6 +83,12 @@ fn Fact.shifted(self, by: Int) -> Fact {
 pub fn Rule.shifted(self, by: Int) -> Rule {
   claim every width: Int {
     if @is_within(width) and by >= 0 { result.is_within(width + by) }
+  }
+
+  claim every a: Row, b: Row, moved_a: Row, moved_b: Row, width: Int {
+    if @is_within(width) and has_part(moved_a, a, by, width) and has_part(moved_b, b, by, width) {
+      result.holds(moved_a, moved_b) == @holds(a, b)
+    }
   }
 
   Rule { given: @given.map(fact => fact.shifted(by)), conclusion: @conclusion.shifted(by) }

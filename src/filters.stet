@@ -1,8 +1,8 @@
 // Stages that only choose among the rows. Losing rows is their purpose, so they're only flagged
 // where they undo a left join without saying so.
 import ./conditions { Condition, all_may_pass, may_pass, may_pass_all }
-import ./facts { Column, Row }
-import ./meaning { describes, has_part, has_same_shape, is_well_formed }
+import ./facts { Column, Row, has_part }
+import ./meaning { describes, has_same_shape, is_well_formed }
 import ./relation { Relation }
 import ./remarks { Remark }
 

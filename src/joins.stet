@@ -1,9 +1,9 @@
 // What a join does to the rows: which rules survive it, and whether it can multiply or drop
 // them.
 import ./conditions { Condition }
-import ./facts { Column }
+import ./facts { Column, Row, has_part }
 import ./matching { Doubt }
-import ./meaning { is_visible, is_well_formed }
+import ./meaning { allows, describes, is_visible, is_well_formed, unit_columns }
 import ./padding { Padding }
 import ./relation { LeftJoin, Relation, TableUse, Unit }
 import ./remarks { Remark }
@@ -110,6 +110,18 @@ fn losses(written: Join, left_doubt: Doubt?, noun: Str) -> Remark {
 fn product(left: Relation, right: Relation, alias: Str) -> Relation {
   proved require is_well_formed(left), is_well_formed(right), left.width <= right.width
   claim is_well_formed(result), result.width == right.width
+  claim result.fields == left.fields + right.fields
+  claim result.left_joins == left.left_joins + right.left_joins
+  claim unit_columns(result) == unit_columns(left) + unit_columns(right)
+  claim result.rules.list == left.rules.list + right.rules.list
+  claim every a: Row, b: Row {
+    meaning.is_same_row(result, a, b)
+      == (meaning.is_same_row(left, a, b) and meaning.is_same_row(right, a, b))
+  }
+
+  claim every a: Row, b: Row {
+    if allows(left, a, b) and allows(right, a, b) { allows(result, a, b) }
+  }
 
   right_units = right.units.map(unit => {
     is_taken = left.units.any(other => other.noun == unit.noun)

@@ -17,7 +17,14 @@ pub data Lineage {
   may_be_merged: Bool = false,    // A grouping may have merged the equal values of several holders.
 }
 
+// Whether this is `other`, with its columns renumbered.
+pub spec fn Origin.is_moved(self, other: Origin, by: Int) -> Bool {
+  @identity == other.identity.map(column => column + by)
+    and @present == other.present.map(column => column + by)
+}
+
 pub fn Origin.shifted(self, by: Int) -> Origin {
+  claim result.is_moved(self, by)
   claim every width: Int {
     if @is_within(width) and by >= 0 { result.is_within(width + by) }
   }

@@ -60,7 +60,16 @@ pub spec fn has_same_shape(rows: Relation, before: Relation) -> Bool {
     and rows.left_joins == before.left_joins
 }
 
-// Whether `row` has the first `width` columns of `part`, starting at its own column `at`.
-pub spec fn has_part(row: Row, part: Row, at: Int, width: Int) -> Bool {
-  every column in 0..width { row.get(at + column) == part.get(column) }
+// The columns that tell rows apart.
+pub spec fn unit_columns(rows: Relation) -> [Column] { rows.units.map(unit => unit.column) }
+
+// Whether these are the same fields, with the same lineage, once they're renumbered.
+pub spec fn are_moved(fields: [Field], before: [Field], by: Int) -> Bool {
+  fields.size == before.size and every at, field in fields {
+    field.name == before[at].name
+      and field.column == before[at].column + by
+      and field.lineage.source.is_moved(before[at].lineage.source, by)
+      and field.lineage.holder.is_moved(before[at].lineage.holder, by)
+      and field.lineage.may_be_inflated == before[at].lineage.may_be_inflated
+  }
 }

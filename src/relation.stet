@@ -4,7 +4,7 @@
 // about the *members*: each row is imagined once for every row that went into it, with that row's
 // hidden columns attached. This is what lets a later sum be traced back through a subtotal.
 import ./conditions { Condition }
-import ./facts { Column, Row, Rule, Rules }
+import ./facts { Column, Row, Rule, Rules, has_part }
 import ./lineage { Lineage, Origin }
 import ./meaning { describes, is_same_row, is_visible, is_well_formed }
 import ./padding { Padding }
@@ -289,6 +289,18 @@ pub fn noun_for(units: [Unit]) -> Text {
 pub fn Relation.shifted(self, by: Int) -> Relation {
   proved require is_well_formed(self), by >= 0
   claim is_well_formed(result), result.width == @width + by
+  claim meaning.are_moved(result.fields, @fields, by)
+  claim meaning.unit_columns(result) == meaning.unit_columns(self).map(column => column + by)
+  claim every join in result.left_joins { join.padding.first >= by }
+
+  // It says just the same of rows that have been moved along.
+  claim every a: Row, b: Row, moved_a: Row, moved_b: Row {
+    if has_part(moved_a, a, by, @width) and has_part(moved_b, b, by, @width) {
+      facts.obey(result.rules.list, moved_a, moved_b) == facts.obey(@rules.list, a, b)
+        and is_same_row(result, moved_a, moved_b) == is_same_row(self, a, b)
+        and meaning.allows(result, moved_a, moved_b) == meaning.allows(self, a, b)
+    }
+  }
 
   Relation {
     width: @width + by,
