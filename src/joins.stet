@@ -1,15 +1,17 @@
 // What a join does to the rows: which rules survive it, and whether it can multiply or drop
 // them.
-import ./conditions { Condition }
+import ./conditions { Condition, may_pass_all }
 import ./facts { Column, Row, has_part }
 import ./matching { Doubt }
-import ./meaning { allows, describes, is_visible, is_well_formed, unit_columns }
+import ./meaning { allows, describes, is_same_row, is_visible, is_well_formed, unit_columns }
 import ./padding { Padding }
 import ./relation { LeftJoin, Relation, TableUse, Unit }
 import ./remarks { Remark }
 import ./schema { Schema }
 import ./syntax { Join, Reference }
 import ./tokens { Name }
+
+part proofs/joins
 
 // Whether the tests only read columns that the report can name.
 spec fn are_visible(on: [Condition<Column>], left: Relation, source: Relation) -> Bool {
@@ -51,9 +53,7 @@ pub fn join(
 
   alias = written.source.alias
   right = source.shifted(rows.width)
-  var joined = product(rows, right, alias.text)
-  joined.filter(on)
-
+  var joined = matches(rows, right, on, alias.text)
   left_doubt = matching.doubt(declared, rows, right, on)
   keeps_left = left_doubt is none or written.kind == :left
   keeps_right = matching.doubt(declared, right, rows, on) is none
@@ -106,19 +106,21 @@ fn losses(written: Join, left_doubt: Doubt?, noun: Str) -> Remark {
   }
 }
 
-// Pairs each left row with each right row.
+// Pairs each left row with each right row that passes the tests with it.
+fn matches(left: Relation, right: Relation, on: [Condition<Column>], alias: Str) -> Relation {
+  proved require are_side_by_side(left, right, on)
+  claim is_inner_join(result, left, right, on)
+
+  var joined = product(left, right, alias)
+  joined.filter(on)
+  joined
+}
+
 fn product(left: Relation, right: Relation, alias: Str) -> Relation {
   proved require is_well_formed(left), is_well_formed(right), left.width <= right.width
-  claim is_well_formed(result), result.width == right.width
-  claim result.fields == left.fields + right.fields
+  claim is_well_formed(result), result.width == right.width, has_both_sides(result, left, right)
   claim result.left_joins == left.left_joins + right.left_joins
-  claim unit_columns(result) == unit_columns(left) + unit_columns(right)
   claim result.rules.list == left.rules.list + right.rules.list
-  claim every a: Row, b: Row {
-    meaning.is_same_row(result, a, b)
-      == (meaning.is_same_row(left, a, b) and meaning.is_same_row(right, a, b))
-  }
-
   claim every a: Row, b: Row {
     if allows(left, a, b) and allows(right, a, b) { allows(result, a, b) }
   }
@@ -148,20 +150,45 @@ fn keep_unmatched(
   on: [Condition<Column>],
   alias: Str,
 ) {
-  proved require is_well_formed(joined), is_well_formed(left), is_well_formed(right)
-  proved require left.width <= right.width, joined.width == right.width
-  proved require conditions.are_within(on, right.width)
-  claim is_well_formed(joined), joined.width == right.width + 1
+  proved require are_side_by_side(left, right, on), is_inner_join(joined, left, right, on)
+  claim is_well_formed(joined), joined.width == right.width + 1, has_both_sides(joined, left, right)
 
-  padding = Padding { first: left.width, marker: joined.new_column() }
-  joined.left_joins.push(LeftJoin { alias, padding })
+  // What's said is true of matched rows and padded ones together.
+  claim every members: List<Row>, constants: Row {
+    if are_left_joined(members, left, right, on, constants) { describes(joined, members) }
+  }
+
   certain = joined.rules.consequences([])
   of_matches = right.rules.list + conditions.rules_of_all(on)
-  joined.rules = facts.Rules.of(
-    left.rules.list
-      + of_matches.map(rule => padding.weaken(rule, certain))
-      + padding.marker_rules(conditions.columns_of_all(on), certain)
-  )
+  prove every members: List<Row>, constants: Row {
+    if are_left_joined(members, left, right, on, constants) {
+      every a in members {
+        every b in members {
+          if a.has(right.width) and b.has(right.width) {
+            allows(joined, a, b) and facts.obey(of_matches, a, b) and certain.holds(a, b)
+          }
+        }
+      }
+    }
+  }
+
+  padding = Padding { first: left.width, marker: joined.new_column() }
+  of_right = padding.rules(of_matches, on, certain)
+  prove every members: List<Row>, constants: Row {
+    if are_left_joined(members, left, right, on, constants) {
+      every a in members {
+        every b in members { facts.obey(of_right, a, b) }
+      }
+    }
+  }
+
+  joined.left_joins.push(LeftJoin { alias, padding })
+  joined.rules = facts.Rules.of(left.rules.list + of_right)
+  prove every members: List<Row>, constants: Row {
+    if are_left_joined(members, left, right, on, constants) { describes(joined, members) }
+  } by {
+    padding_keeps_shape(members, joined, left, right, on, constants)
+  }
 
   // A padded row needn't pass a condition that's only about the left side.
   joined.equalities.retain(((a, b)) => padding.is_right(a) or padding.is_right(b))

@@ -1,5 +1,6 @@
 // A left join keeps a row that matches nothing, and pads it with nulls. Padded rows obey neither
 // the join's conditions nor the right side's rules, so those rules have to be weakened.
+import ./conditions { Condition }
 import ./facts { Column, Fact, FactSet, Row, Rule }
 
 // The right side's columns are first..marker. `marker` is a hidden column that's null in a padded
@@ -17,8 +18,47 @@ pub spec fn Padding.fits(self, row: Row) -> Bool {
   row.has(@marker) or every column in @first..@marker { not row.has(column) }
 }
 
+// Whether both could be rows of a left join on these tests. Rows that agree on the left columns
+// that are tested pass with the same right rows, so it can't be that just one of them is padded.
+pub spec fn Padding.fits_both(self, on: [Condition<Column>], a: Row, b: Row) -> Bool {
+  differ_on_the_left = any column: Column {
+    conditions.is_tested(on, column) and not @is_right(column) and a.get(column) != b.get(column)
+  }
+
+  @fits(a)
+    and @fits(b)
+    and (a.get(@marker) == b.get(@marker)
+      or (a.has(@marker) != b.has(@marker) and differ_on_the_left))
+}
+
+// Returns the rules about a left join's right side, given those about its matched rows.
+pub fn Padding.rules(
+  self,
+  of_matches: [Rule],
+  on: [Condition<Column>],
+  certain: FactSet,
+) -> List<Rule> {
+  claim if 0 <= @first <= @marker
+      and conditions.are_within(on, @marker)
+      and every rule in of_matches { rule.is_within(@marker) } {
+    every rule in result { rule.is_within(@marker + 1) }
+  }
+
+  claim every a: Row, b: Row {
+    if @fits_both(on, a, b)
+        and (not a.has(@marker) or certain.holds(a, a))
+        and (not b.has(@marker) or certain.holds(b, b))
+        and (not (a.has(@marker) and b.has(@marker))
+          or (facts.obey(of_matches, a, b) and certain.holds(a, b))) {
+      facts.obey(result, a, b)
+    }
+  }
+
+  of_matches.map(rule => @weaken(rule, certain)) + @marker_rules(on, certain)
+}
+
 // Turns a rule about matched rows into one about all rows. `certain` holds for all matched rows.
-pub fn Padding.weaken(self, rule: Rule, certain: FactSet) -> Rule {
+fn Padding.weaken(self, rule: Rule, certain: FactSet) -> Rule {
   claim every a: Row, b: Row {
     if @fits(a)
         and @fits(b)
@@ -41,12 +81,21 @@ pub fn Padding.weaken(self, rule: Rule, certain: FactSet) -> Rule {
   Rule { given, conclusion: rule.conclusion }
 }
 
-// The rules that tell whether rows are padded. `tested` is the columns that the conditions read.
-pub fn Padding.marker_rules(self, tested: [Column], certain: FactSet) -> List<Rule> {
-  claim if 0 <= @first <= @marker and facts.are_within(tested, @marker) {
+// The rules that tell whether rows are padded.
+fn Padding.marker_rules(self, on: [Condition<Column>], certain: FactSet) -> List<Rule> {
+  claim if 0 <= @first <= @marker and conditions.are_within(on, @marker) {
     every rule in result { rule.is_within(@marker + 1) }
   }
 
+  claim every a: Row, b: Row {
+    if @fits_both(on, a, b)
+        and (not a.has(@marker) or certain.holds(a, a))
+        and (not b.has(@marker) or certain.holds(b, b)) {
+      facts.obey(result, a, b)
+    }
+  }
+
+  tested = conditions.columns_of_all(on)
   var rules: List<Rule> = [
     Rule { given: [:present(@marker)], conclusion: :same(@marker) },
     Rule {
