@@ -6,7 +6,7 @@ import ./matching { Doubt }
 import ./meaning { allows, describes, is_same_row, is_visible, is_well_formed, unit_columns }
 import ./padding { Padding }
 import ./relation { LeftJoin, Relation, TableUse, Unit }
-import ./remarks { Remark }
+import ./remarks { Remark, Verdict }
 import ./schema { Schema }
 import ./syntax { Join, Reference }
 import ./tokens { Name }
@@ -19,6 +19,39 @@ spec fn are_visible(on: [Condition<Column>], left: Relation, source: Relation) -
     if conditions.is_tested(on, column) {
       is_visible(left.fields, column) or is_visible(source.fields, column - left.width)
     }
+  }
+}
+
+// The members of a join's two sides, and the constants that its tests have.
+spec data Inputs { lefts: List<Row>, rights: List<Row>, constants: Row }
+
+// Whether `row` is a left member with a right one beside it, and may pass the tests.
+spec fn Inputs.has_match(self, row: Row, layout: Padding, on: [Condition<Column>]) -> Bool {
+  may_pass_all(row, on, @constants) and any part in @rights {
+    has_part(row, part, layout.first, layout.marker - layout.first)
+  }
+}
+
+// Whether a join could give these members. `layout` says where the right side's columns go.
+spec fn Inputs.may_give(
+  self,
+  members: [Row],
+  layout: Padding,
+  on: [Condition<Column>],
+  pads: Bool,
+) -> Bool {
+  every row in members {
+    any part in @lefts { has_part(row, part, 0, layout.first) }
+      and ((pads and not row.has(layout.marker)) or @has_match(row, layout, on))
+  }
+    and (not pads or every a in members {
+      every b in members { layout.fits_both(on, a, b) }
+    })
+}
+
+spec fn multiplies_none(members: [Row], left: Relation, joined: Relation) -> Bool {
+  every a in members {
+    every b in members { not is_same_row(left, a, b) or is_same_row(joined, a, b) }
   }
 }
 
@@ -51,9 +84,37 @@ pub fn join(
   proved require is_well_formed(rows), is_well_formed(source), are_visible(on, rows, source)
   claim is_well_formed(rows)
 
+  // Both sides keep their fields and their lineage, and a row is a left row with a right one.
+  spec left = old rows
+  claim rows.fields.size >= left.fields.size and rows.fields[..left.fields.size] == left.fields
+  claim meaning.are_moved(rows.fields[left.fields.size..], source.fields, left.width)
+  claim unit_columns(rows)
+    == unit_columns(left) + unit_columns(source).map(column => column + left.width)
+
+  // What's said is true of the join's rows, and "matches at most one row" means that none
+  // multiplies.
+  // - A left join that `doubt` is sure of is taken to pad nothing, and `doubt` is only tested.
+  spec layout = Padding { first: left.width, marker: left.width + source.width }
+  spec pads = written.kind == :left
+    and matching.doubt(declared, left, source.shifted(left.width), on) is not none
+  claim result.size >= 1
+  claim every inputs: Inputs, members: List<Row> {
+    if describes(left, inputs.lefts)
+        and describes(source, inputs.rights)
+        and inputs.may_give(members, layout, on, pads) {
+      describes(rows, members)
+        and (result[0].verdict == :may_repeat or multiplies_none(members, left, rows))
+    }
+  }
+
   alias = written.source.alias
   right = source.shifted(rows.width)
+  prove are_side_by_side(rows, right, on)
   var joined = matches(rows, right, on, alias.text)
+  noun = relation.noun_for(rows.grain())
+  repeats = multiplicity(rows, right, joined, noun, alias.text)
+  spec inner = joined
+
   left_doubt = matching.doubt(declared, rows, right, on)
   keeps_left = left_doubt is none or written.kind == :left
   keeps_right = matching.doubt(declared, right, rows, on) is none
@@ -61,13 +122,22 @@ pub fn join(
     keep_unmatched(edit joined, rows, right, on, alias.text)
   }
 
-  joined.tables = surviving(rows.tables, keeps_left) + surviving(right.tables, keeps_right)
+  prove every inputs: Inputs, members: List<Row> {
+    if describes(rows, inputs.lefts)
+        and describes(source, inputs.rights)
+        and inputs.may_give(members, layout, on, pads) {
+      describes(joined, members)
+        and (repeats.verdict == :may_repeat or multiplies_none(members, rows, joined))
+    }
+  } by {
+    sides_are_described(inputs, members, rows, source, right, on, pads)
+    if repeats.verdict != :may_repeat {
+      none_multiplies(members, inner, rows, right, on, inputs.constants, pads)
+    }
+  }
 
-  noun = relation.noun_for(rows.grain())
-  var said: List<Remark> = [
-    multiplicity(rows, right, joined, noun, alias.text),
-    losses(written, left_doubt, noun),
-  ]
+  joined.tables = surviving(rows.tables, keeps_left) + surviving(right.tables, keeps_right)
+  var said: List<Remark> = [repeats, losses(written, left_doubt, noun)]
   if not keeps_right {
     said.push(Remark {
       verdict: :leaves_out,
@@ -195,6 +265,7 @@ fn keep_unmatched(
   joined.equalities.extend(left.equalities)
 }
 
+// `joined` is the matches alone, since a left join pads a row at most once.
 fn multiplicity(
   left: Relation,
   right: Relation,
@@ -202,7 +273,20 @@ fn multiplicity(
   noun: Str,
   alias: Str,
 ) -> Remark {
-  if joined.rules.determines(facts.same(left.identity()), joined.identity()) {
+  claim result.verdict
+    == if knows_one_match(left, joined) { Verdict.matches_once } else { Verdict.may_repeat }
+
+  same_left_row = facts.same(left.identity()) + facts.same(left.fields.map(field => field.column))
+  prove every a: Row, b: Row {
+    facts.all_hold(same_left_row, a, b)
+      == (is_same_row(left, a, b) and meaning.looks_the_same(left, a, b))
+  }
+
+  prove every a: Row, b: Row {
+    facts.agree(joined.identity(), a, b) == is_same_row(joined, a, b)
+  }
+
+  if joined.rules.determines(same_left_row, joined.identity()) {
     return Remark {
       verdict: :matches_once,
       message: "each {noun} matches at most one row of {alias}",

@@ -112,3 +112,97 @@ proof fn padding_keeps_shape(
     every join in joined.left_joins { join.padding.fits(row) }
   }
 }
+
+spec fn knows_one_match(left: Relation, joined: Relation) -> Bool {
+  every a: Row, b: Row {
+    if facts.obey(joined.rules.list, a, b)
+        and is_same_row(left, a, b)
+        and meaning.looks_the_same(left, a, b) {
+      is_same_row(joined, a, b)
+    }
+  }
+}
+
+spec fn are_joined(
+  members: [Row],
+  left: Relation,
+  right: Relation,
+  on: [Condition<Column>],
+  constants: Row,
+  pads: Bool,
+) -> Bool {
+  if pads { return are_left_joined(members, left, right, on, constants) }
+  describes(left, members)
+    and describes(right, members)
+    and conditions.all_may_pass(members, on, constants)
+}
+
+proof fn extra_columns_are_ignored(rows: Relation, a: Row, b: Row, wide_a: Row, wide_b: Row) {
+  require is_well_formed(rows),
+    has_part(wide_a, a, 0, rows.width),
+    has_part(wide_b, b, 0, rows.width)
+
+  claim allows(rows, wide_a, wide_b) == allows(rows, a, b)
+}
+
+proof fn sides_are_described(
+  inputs: Inputs,
+  members: [Row],
+  left: Relation,
+  source: Relation,
+  right: Relation,
+  on: [Condition<Column>],
+  pads: Bool,
+) {
+  require is_well_formed(left), right.width == left.width + source.width
+  require describes(left, inputs.lefts), describes(source, inputs.rights)
+  require inputs.may_give(members, Padding { first: left.width, marker: right.width }, on, pads)
+  require every a: Row, b: Row, moved_a: Row, moved_b: Row {
+    if has_part(moved_a, a, left.width, source.width)
+        and has_part(moved_b, b, left.width, source.width) {
+      allows(right, moved_a, moved_b) == allows(source, a, b)
+    }
+  }
+
+  claim are_joined(members, left, right, on, inputs.constants, pads)
+
+  prove every a in members {
+    every b in members { allows(left, a, b) }
+  } by {
+    if inputs.lefts.first_where(part => has_part(a, part, 0, left.width)) is some(part_a)
+        and inputs.lefts.first_where(part => has_part(b, part, 0, left.width)) is some(part_b) {
+      extra_columns_are_ignored(left, part_a, part_b, a, b)
+    }
+  }
+
+  prove every a in members {
+    every b in members {
+      if not pads or (a.has(right.width) and b.has(right.width)) { allows(right, a, b) }
+    }
+  }
+}
+
+proof fn none_multiplies(
+  members: [Row],
+  inner: Relation,
+  left: Relation,
+  right: Relation,
+  on: [Condition<Column>],
+  constants: Row,
+  pads: Bool,
+) {
+  require are_side_by_side(left, right, on), is_inner_join(inner, left, right, on)
+  require are_joined(members, left, right, on, constants, pads), knows_one_match(left, inner)
+
+  claim every a in members {
+    every b in members {
+      if is_same_row(left, a, b) { is_same_row(right, a, b) }
+    }
+  } by {
+    if pads {
+      one_row_is_of_one_kind(members, left, right, on, constants, a, b)
+    }
+
+    if not pads or a.has(right.width) { prove allows(inner, a, b) }
+  }
+}
