@@ -72,6 +72,34 @@ pub spec fn all_may_pass(rows: [Row], tests: [Condition<Column>], constants: Row
   every row in rows { may_pass_all(row, tests, constants) }
 }
 
+// Whether the test equates `column` with a constant, or with one of the columns before `width`.
+pub spec fn pins(condition: Condition<Column>, column: Column, width: Int) -> Bool {
+  match condition {
+    :equal(left, right) => (left == column and right < width) or (right == column and left < width)
+    :fixed(own) => own == column
+    else => false
+  }
+}
+
+// What's known about any two rows that pass.
+pub spec fn is_reflected(condition: Condition<Column>, a: Row, b: Row) -> Bool {
+  match condition {
+    :equal(left, right) => (a.get(left) == b.get(left)) == (a.get(right) == b.get(right))
+      and a.has(left)
+      and b.has(left)
+      and a.has(right)
+      and b.has(right)
+    :fixed(column) => a.get(column) == b.get(column) and a.has(column) and b.has(column)
+    :compared(list) => facts.have(list, a, b)
+    :is_null(column) => a.get(column) == b.get(column)
+    :is_not_null(column) => a.has(column) and b.has(column)
+  }
+}
+
+pub spec fn are_reflected(tests: [Condition<Column>], a: Row, b: Row) -> Bool {
+  every condition in tests { is_reflected(condition, a, b) }
+}
+
 pub fn rules_of(condition: Condition<Column>) -> List<Rule> {
   // The rules hold for any two rows that pass.
   claim every a: Row, b: Row, constants: Row {
@@ -80,6 +108,7 @@ pub fn rules_of(condition: Condition<Column>) -> List<Rule> {
     }
   }
 
+  claim every a: Row, b: Row { facts.obey(result, a, b) == is_reflected(condition, a, b) }
   claim every rule in result {
     reads(condition, rule.conclusion.column())
       and every fact in rule.given { reads(condition, fact.column()) }
@@ -111,6 +140,8 @@ pub fn rules_of_all(tests: [Condition<Column>]) -> List<Rule> {
       facts.obey(result, a, b)
     }
   }
+
+  claim every a: Row, b: Row { facts.obey(result, a, b) == are_reflected(tests, a, b) }
 
   tests.flat_map(rules_of)
 }

@@ -55,6 +55,13 @@ spec fn multiplies_none(members: [Row], left: Relation, joined: Relation) -> Boo
   }
 }
 
+// Whether the tests equate each column of the source's key with a left column or a constant.
+spec fn covers(on: [Condition<Column>], key: [Column], left: Relation, source: Relation) -> Bool {
+  facts.are_within(key, source.width) and every column in key {
+    any condition in on { conditions.pins(condition, left.width + column, left.width) }
+  }
+}
+
 // Looks up the tests between `rows` and `source`, whose columns are put after those of `rows`.
 pub fn resolve(
   rows: Relation,
@@ -107,6 +114,15 @@ pub fn join(
     }
   }
 
+  // A join on a whole key, of any kind, is never said to multiply rows.
+  claim every key: List<Column> {
+    if meaning.knows_key(source, key) and covers(on, key, left, source) {
+      result[0].verdict == :matches_once
+    }
+  }
+
+  claim every remark in result[1..] { remark.verdict != :may_repeat }
+
   alias = written.source.alias
   right = source.shifted(rows.width)
   prove are_side_by_side(rows, right, on)
@@ -114,6 +130,13 @@ pub fn join(
   noun = relation.noun_for(rows.grain())
   repeats = multiplicity(rows, right, joined, noun, alias.text)
   spec inner = joined
+  prove every key: List<Column> {
+    if meaning.knows_key(source, key) and covers(on, key, rows, source) {
+      knows_one_match(rows, joined)
+    }
+  } by {
+    whole_key_matches_once(key, joined, rows, source, right, on)
+  }
 
   left_doubt = matching.doubt(declared, rows, right, on)
   keeps_left = left_doubt is none or written.kind == :left

@@ -73,3 +73,15 @@ pub spec fn are_moved(fields: [Field], before: [Field], by: Int) -> Bool {
       and field.lineage.may_be_inflated == before[at].lineage.may_be_inflated
   }
 }
+
+// Whether `rows` says just what `before` does, of members whose columns have been moved along.
+pub spec fn says_the_same(rows: Relation, before: Relation, by: Int) -> Bool {
+  every a: Row, b: Row, moved_a: Row, moved_b: Row {
+    if facts.has_part(moved_a, a, by, before.width)
+        and facts.has_part(moved_b, b, by, before.width) {
+      facts.obey(rows.rules.list, moved_a, moved_b) == facts.obey(before.rules.list, a, b)
+        and is_same_row(rows, moved_a, moved_b) == is_same_row(before, a, b)
+        and allows(rows, moved_a, moved_b) == allows(before, a, b)
+    }
+  }
+}

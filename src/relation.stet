@@ -4,7 +4,7 @@
 // about the *members*: each row is imagined once for every row that went into it, with that row's
 // hidden columns attached. This is what lets a later sum be traced back through a subtotal.
 import ./conditions { Condition }
-import ./facts { Column, Row, Rule, Rules, has_part }
+import ./facts { Column, Row, Rule, Rules }
 import ./lineage { Lineage, Origin }
 import ./meaning { describes, is_same_row, is_visible, is_well_formed }
 import ./padding { Padding }
@@ -248,6 +248,11 @@ pub fn Relation.filter(edit self, tests: [Condition<Column>]) {
     }
   }
 
+  claim every a: Row, b: Row {
+    facts.obey(@rules.list, a, b)
+      == (facts.obey((old self).rules.list, a, b) and conditions.are_reflected(tests, a, b))
+  }
+
   @rules.extend(conditions.rules_of_all(tests))
   for condition in tests {
     if condition is :equal(a, b) { @equalities.push((a, b)) }
@@ -293,14 +298,7 @@ pub fn Relation.shifted(self, by: Int) -> Relation {
   claim meaning.unit_columns(result) == meaning.unit_columns(self).map(column => column + by)
   claim every join in result.left_joins { join.padding.first >= by }
 
-  // It says just the same of rows that have been moved along.
-  claim every a: Row, b: Row, moved_a: Row, moved_b: Row {
-    if has_part(moved_a, a, by, @width) and has_part(moved_b, b, by, @width) {
-      facts.obey(result.rules.list, moved_a, moved_b) == facts.obey(@rules.list, a, b)
-        and is_same_row(result, moved_a, moved_b) == is_same_row(self, a, b)
-        and meaning.allows(result, moved_a, moved_b) == meaning.allows(self, a, b)
-    }
-  }
+  claim meaning.says_the_same(result, self, by)
 
   Relation {
     width: @width + by,

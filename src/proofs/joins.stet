@@ -34,6 +34,12 @@ spec fn is_inner_join(
     and joined.width == right.width
     and has_both_sides(joined, left, right)
     and joined.left_joins == left.left_joins + right.left_joins
+    and every a: Row, b: Row {
+      facts.obey(joined.rules.list, a, b)
+        == (facts.obey(left.rules.list, a, b)
+          and facts.obey(right.rules.list, a, b)
+          and conditions.are_reflected(on, a, b))
+    }
     and every a: Row, b: Row, constants: Row {
       if allows(left, a, b)
           and allows(right, a, b)
@@ -157,12 +163,7 @@ proof fn sides_are_described(
   require is_well_formed(left), right.width == left.width + source.width
   require describes(left, inputs.lefts), describes(source, inputs.rights)
   require inputs.may_give(members, Padding { first: left.width, marker: right.width }, on, pads)
-  require every a: Row, b: Row, moved_a: Row, moved_b: Row {
-    if has_part(moved_a, a, left.width, source.width)
-        and has_part(moved_b, b, left.width, source.width) {
-      allows(right, moved_a, moved_b) == allows(source, a, b)
-    }
-  }
+  require meaning.says_the_same(right, source, left.width)
 
   claim are_joined(members, left, right, on, inputs.constants, pads)
 
@@ -204,5 +205,75 @@ proof fn none_multiplies(
     }
 
     if not pads or a.has(right.width) { prove allows(inner, a, b) }
+  }
+}
+
+// The `width` columns of `row` that start at `at`.
+spec fn part_of(row: Row, at: Int, width: Int) -> Row {
+  require width <= Int.max_value()
+  claim has_part(row, result, at, width)
+
+  if width <= 0 { return SpecMap<Column, Int>() }
+  rest = part_of(row, at, width - 1)
+  if row.get(at + width - 1) is some(value) {
+    rest.with_entry(width - 1, value)
+  } else {
+    rest.without(width - 1)
+  }
+}
+
+proof fn pinned_column_agrees(
+  column: Int,
+  left: Relation,
+  on: [Condition<Column>],
+  a: Row,
+  b: Row,
+) {
+  require any condition in on { conditions.pins(condition, column, left.width) }
+  require every other: Column {
+    not conditions.is_tested(on, other) or other >= left.width or is_visible(left.fields, other)
+  }
+
+  require conditions.are_reflected(on, a, b), meaning.looks_the_same(left, a, b)
+
+  claim a.get(column) == b.get(column) and a.has(column)
+
+  if on.first_where(condition => conditions.pins(condition, column, left.width))
+      is some(:equal(x, y)) {
+    prove conditions.is_tested(on, x) and conditions.is_tested(on, y)
+  }
+}
+
+proof fn whole_key_matches_once(
+  key: [Column],
+  joined: Relation,
+  left: Relation,
+  source: Relation,
+  right: Relation,
+  on: [Condition<Column>],
+) {
+  require are_side_by_side(left, right, on), is_inner_join(joined, left, right, on)
+  require meaning.says_the_same(right, source, left.width)
+  require meaning.knows_key(source, key), covers(on, key, left, source)
+
+  claim knows_one_match(left, joined)
+
+  prove every a: Row, b: Row {
+    if facts.obey(joined.rules.list, a, b) and meaning.looks_the_same(left, a, b) {
+      is_same_row(right, a, b)
+    }
+  } by {
+    own_a = part_of(a, left.width, source.width)
+    own_b = part_of(b, left.width, source.width)
+    prove conditions.are_reflected(on, a, b)
+    prove every column in key {
+      a.get(left.width + column) == b.get(left.width + column) and a.has(left.width + column)
+    } by {
+      pinned_column_agrees(left.width + column, left, on, a, b)
+    }
+
+    prove facts.agree(key, own_a, own_b) and facts.have(key, own_a, own_b)
+    prove facts.obey(source.rules.list, own_a, own_b)
+    prove is_same_row(source, own_a, own_b)
   }
 }
