@@ -1,11 +1,13 @@
 // What a grouping does to the rows.
-import ./facts { Column, Rule }
+import ./facts { Column, Row, Rule, agree, has_part }
 import ./lineage { Lineage, Origin }
-import ./meaning { is_well_formed }
+import ./meaning { describes, is_same_row, is_well_formed }
 import ./relation { Field, Relation, Unit }
 import ./remarks { Remark }
 import ./syntax { Group }
 import ./totals { Total }
+
+part proofs/grouping
 
 // A grouping whose columns have been looked up.
 pub data Grouping { by: List<Field>, totals: List<Total> }
@@ -13,6 +15,33 @@ pub data Grouping { by: List<Field>, totals: List<Total> }
 spec fn Grouping.reads_from(self, fields: [Field]) -> Bool {
   every field in @by { field.is_among(fields) }
     and every total in @totals { total.reads_from(fields) }
+}
+
+spec fn Grouping.columns(self) -> [Column] { @by.map(field => field.column) }
+
+// Whether the grouping could give these members: those from `before`, with the totals after their
+// first `width` columns. If `group all` has no rows, its row has a stand-in, which is all zeros.
+spec fn Grouping.may_give(self, members: [Row], before: [Row], width: Int) -> Bool {
+  every row in members {
+    any part in before { has_part(row, part, 0, width) }
+      or (@by.is_empty()
+        and before.is_empty()
+        and every column in 0..width { row.get(column) == 0 })
+  } and every at, total in @totals { may_be_in(total, width + at, @columns(), members) }
+}
+
+// Whether a column could hold this total. It has one value for each group. A count is never null,
+// and nor is any other total of a real member's value.
+spec fn may_be_in(total: Total, column: Column, by: [Column], members: [Row]) -> Bool {
+  every a in members {
+    every b in members { not agree(by, a, b) or a.get(column) == b.get(column) }
+  }
+    and every row in members {
+      row.has(column) or match total.measure {
+        :count_rows | :of(:count | :count_distinct, _) => false
+        :of(_, input) => by.is_empty() or not row.has(input.column)
+      }
+    }
 }
 
 pub fn resolve(rows: Relation, written: Group) -> Grouping {
@@ -32,32 +61,110 @@ pub fn group(edit rows: Relation, grouping: Grouping, line: Int) -> List<Remark>
   proved require is_well_formed(rows), grouping.reads_from(rows.fields)
   claim is_well_formed(rows)
 
+  // What's said is true of the groups, and there's a row for each.
+  spec input = old rows
+  claim every before: List<Row>, members: List<Row> {
+    if describes(input, before) and grouping.may_give(members, before, input.width) {
+      describes(rows, members) and every a in members {
+        every b in members { is_same_row(rows, a, b) == agree(grouping.columns(), a, b) }
+      }
+    }
+  }
+
+  // The grouping's columns are a key for later joins.
+  claim meaning.knows_key(rows, grouping.columns())
+
   by = grouping.by.map(field => field.column)
   groups = totals.Groups { rows, grain: rows.grain(), by }
 
-  var grouped = Relation {
-    ..rows,
-    fields: grouping.by.map(field => after_merging(rows, field, by)),
-    units: units_of_groups(rows, grouping.by, line),
-  }
-
-  grouped.keys.push(by)
+  var grouped = without_totals(rows, grouping, line)
+  spec bare = grouped
   noun = relation.noun_for(grouped.grain())
   var said = List<Remark>()
-  for total in grouping.totals {
-    invariant is_well_formed(grouped), grouped.width >= rows.width
+  for at, total in grouping.totals {
+    invariant is_well_formed(grouped), grouped.width == rows.width + at
+    invariant grouped.units == bare.units, grouped.left_joins == bare.left_joins
+    invariant every a: Row, b: Row {
+      if facts.obey(grouped.rules.list, a, b) { facts.obey(rows.rules.list, a, b) }
+    }
+
+    invariant every members: List<Row> {
+      if describes(rows, members) and every done in 0..at {
+        may_be_in(grouping.totals[done], rows.width + done, by, members)
+      } {
+        describes(grouped, members)
+      }
+    }
 
     said.append(groups.judge(total))
-    column = grouped.new_column()
-    grouped.rules.add(Rule { given: facts.same(by), conclusion: :same(column) })
-    if presence_rule(total, by, column) is some(rule) { grouped.rules.add(rule) }
+    holder = Origin { noun, identity: copy by, present: [grouped.width] }
+    add_total(edit grouped, total, by, groups.lineage_of(total, holder))
+  }
 
-    lineage = groups.lineage_of(total, Origin { noun, identity: copy by, present: [column] })
-    grouped.fields.push(Field { qualifier: none, name: total.name, column, lineage })
+  prove every before: List<Row>, members: List<Row> {
+    if describes(rows, before) and grouping.may_give(members, before, rows.width) {
+      describes(rows, members)
+    }
+  } by {
+    members_are_described(grouping, members, before, rows)
   }
 
   rows = grouped
   said
+}
+
+fn without_totals(rows: Relation, grouping: Grouping, line: Int) -> Relation {
+  proved require is_well_formed(rows), grouping.reads_from(rows.fields)
+  claim is_well_formed(result), result.width == rows.width
+  claim result.rules.list == rows.rules.list, result.left_joins == rows.left_joins
+  claim every members: List<Row> {
+    if describes(rows, members) { describes(result, members) }
+  }
+
+  claim every a: Row, b: Row {
+    if facts.obey(rows.rules.list, a, b) {
+      is_same_row(result, a, b) == agree(grouping.columns(), a, b)
+    }
+  }
+
+  by = grouping.by.map(field => field.column)
+  Relation {
+    ..rows,
+    fields: grouping.by.map(field => after_merging(rows, field, by)),
+    units: units_of_groups(rows, grouping.by, line),
+    keys: rows.keys + [by],
+  }
+}
+
+// Gives the total a new column.
+fn add_total(edit grouped: Relation, total: Total, by: [Column], take lineage: Lineage) {
+  proved require is_well_formed(grouped), facts.are_within(by, grouped.width)
+  proved require lineage.holder.is_within(grouped.width + 1),
+    lineage.source.is_within(grouped.width + 1)
+  proved require total.is_within(grouped.width)
+  proved require every a: Row, b: Row {
+    if facts.obey(grouped.rules.list, a, b) and is_same_row(grouped, a, b) { agree(by, a, b) }
+  }
+
+  spec was = old grouped
+  claim is_well_formed(grouped), grouped.width == was.width + 1
+  claim grouped.units == was.units, grouped.left_joins == was.left_joins
+  claim grouped.fields
+    == was.fields + [Field { qualifier: none, name: total.name, column: was.width, lineage }]
+  claim every a: Row, b: Row {
+    if facts.obey(grouped.rules.list, a, b) { facts.obey(was.rules.list, a, b) }
+  }
+
+  claim every members: List<Row> {
+    if describes(was, members) and may_be_in(total, was.width, by, members) {
+      describes(grouped, members)
+    }
+  }
+
+  column = grouped.new_column()
+  grouped.rules.add(Rule { given: facts.same(by), conclusion: :same(column) })
+  if presence_rule(total, by, column) is some(rule) { grouped.rules.add(rule) }
+  grouped.fields.push(Field { qualifier: none, name: total.name, column, lineage })
 }
 
 // Grouping by `tuition` leaves one value for all the students who pay the same.
@@ -77,6 +184,16 @@ fn after_merging(rows: Relation, field: Field, by: [Column]) -> Field {
 // one row per student, and not per id.
 fn units_of_groups(rows: Relation, by: [Field], line: Int) -> List<Unit> {
   claim every unit in result { rows.units.has(unit) or meaning.is_visible(by, unit.column) }
+  claim every field in by {
+    any unit in result { unit.column == field.column }
+  }
+
+  claim every a: Row, b: Row {
+    if facts.obey(rows.rules.list, a, b)
+        and every field in by { a.get(field.column) == b.get(field.column) } {
+      every unit in result { a.get(unit.column) == b.get(unit.column) }
+    }
+  }
 
   // `group all` makes a row even out of no rows, so that row isn't about any of their units.
   if by.is_empty() { return [] }

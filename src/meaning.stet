@@ -85,3 +85,11 @@ pub spec fn says_the_same(rows: Relation, before: Relation, by: Int) -> Bool {
     }
   }
 }
+
+pub proof fn extra_columns_are_ignored(rows: Relation, a: Row, b: Row, wide_a: Row, wide_b: Row) {
+  require is_well_formed(rows),
+    facts.has_part(wide_a, a, 0, rows.width),
+    facts.has_part(wide_b, b, 0, rows.width)
+
+  claim allows(rows, wide_a, wide_b) == allows(rows, a, b)
+}

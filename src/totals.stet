@@ -9,7 +9,17 @@ import ./syntax { Aggregate, Measure }
 pub data Total { text: Text, name: Text, argument: Text, measure: Measure<Field> }
 
 pub spec fn Total.reads_from(self, fields: [Field]) -> Bool {
-  @measure is not :of(_, _) or (@measure is :of(_, input) and fields.has(input))
+  match @measure {
+    :count_rows => true
+    :of(_, input) => fields.has(input)
+  }
+}
+
+pub spec fn Total.is_within(self, width: Int) -> Bool {
+  match @measure {
+    :count_rows => true
+    :of(_, input) => input.is_within(width)
+  }
 }
 
 pub fn resolve(fields: [Field], written: Aggregate) -> Total {
@@ -92,8 +102,7 @@ pub fn Groups.lineage_of(self, total: Total, holder: Origin) -> Lineage {
   claim every width: Int {
     if holder.is_within(width)
         and every unit in @grain { 0 <= unit.column < width }
-        and (total.measure is :count_rows
-          or (total.measure is :of(_, field) and field.is_within(width))) {
+        and total.is_within(width) {
       result.source.is_within(width)
     }
   }

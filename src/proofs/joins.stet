@@ -143,14 +143,6 @@ spec fn are_joined(
     and conditions.all_may_pass(members, on, constants)
 }
 
-proof fn extra_columns_are_ignored(rows: Relation, a: Row, b: Row, wide_a: Row, wide_b: Row) {
-  require is_well_formed(rows),
-    has_part(wide_a, a, 0, rows.width),
-    has_part(wide_b, b, 0, rows.width)
-
-  claim allows(rows, wide_a, wide_b) == allows(rows, a, b)
-}
-
 proof fn sides_are_described(
   inputs: Inputs,
   members: [Row],
@@ -172,7 +164,7 @@ proof fn sides_are_described(
   } by {
     if inputs.lefts.first_where(part => has_part(a, part, 0, left.width)) is some(part_a)
         and inputs.lefts.first_where(part => has_part(b, part, 0, left.width)) is some(part_b) {
-      extra_columns_are_ignored(left, part_a, part_b, a, b)
+      meaning.extra_columns_are_ignored(left, part_a, part_b, a, b)
     }
   }
 

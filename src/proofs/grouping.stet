@@ -1,0 +1,28 @@
+part of grouping
+
+proof fn members_are_described(grouping: Grouping, members: [Row], before: [Row], rows: Relation) {
+  require is_well_formed(rows),
+    describes(rows, before),
+    grouping.may_give(members, before, rows.width)
+
+  claim every a in members {
+    every b in members { meaning.allows(rows, a, b) }
+  } by {
+    if before.is_empty() {
+      stand_ins_are_allowed(rows, a, b)
+    } else {
+      if before.first_where(part => has_part(a, part, 0, rows.width)) is some(part_a)
+          and before.first_where(part => has_part(b, part, 0, rows.width)) is some(part_b) {
+        meaning.extra_columns_are_ignored(rows, part_a, part_b, a, b)
+      }
+    }
+  }
+}
+
+// Every fact is true of rows that are all zeros, so they break no rule.
+proof fn stand_ins_are_allowed(rows: Relation, a: Row, b: Row) {
+  require is_well_formed(rows),
+    every column in 0..rows.width { a.get(column) == 0 and b.get(column) == 0 }
+
+  claim meaning.allows(rows, a, b)
+}
