@@ -200,6 +200,8 @@ pub fn Rules.essential(self, columns: [Column]) -> List<Column> {
     if obey(@list, a, b) and agree(result, a, b) { agree(columns, a, b) }
   }
 
+  claim every column in result { columns.has(column) }
+
   var kept = Set.of(columns).into_list()
   for index in reverse 0..kept.size {
     invariant every a: Row, b: Row {

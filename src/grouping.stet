@@ -71,6 +71,23 @@ pub fn group(edit rows: Relation, grouping: Grouping, line: Int) -> List<Remark>
     }
   }
 
+  // A total is flagged if and only if some total may count a value twice.
+  claim result.any(remark => remark.verdict == :inflated)
+    == any total in grouping.totals { total.is_unsafe(input, grouping.columns()) }
+
+  // Each column can still be traced to its sources, for a later total.
+  claim rows.fields.size == grouping.by.size + grouping.totals.size
+  claim every at, field in grouping.by { rows.fields[at].is_merged_from(field) }
+  claim every at, total in grouping.totals {
+    rows.fields[grouping.by.size + at].column == input.width + at
+      and total.is_traced_by(
+        rows.fields[grouping.by.size + at].lineage,
+        input.width + at,
+        input,
+        grouping.columns(),
+      )
+  }
+
   // The grouping's columns are a key for later joins.
   claim meaning.knows_key(rows, grouping.columns())
 
@@ -96,6 +113,20 @@ pub fn group(edit rows: Relation, grouping: Grouping, line: Int) -> List<Remark>
       }
     }
 
+    invariant said.any(remark => remark.verdict == :inflated)
+      == any done in 0..at { grouping.totals[done].is_unsafe(rows, by) }
+    invariant grouped.fields.size == grouping.by.size + at
+    invariant every index, field in grouping.by { grouped.fields[index].is_merged_from(field) }
+    invariant every done in 0..at {
+      grouped.fields[grouping.by.size + done].column == rows.width + done
+        and grouping.totals[done].is_traced_by(
+          grouped.fields[grouping.by.size + done].lineage,
+          rows.width + done,
+          rows,
+          by,
+        )
+    }
+
     said.append(groups.judge(total))
     holder = Origin { noun, identity: copy by, present: [grouped.width] }
     add_total(edit grouped, total, by, groups.lineage_of(total, holder))
@@ -117,6 +148,8 @@ fn without_totals(rows: Relation, grouping: Grouping, line: Int) -> Relation {
   proved require is_well_formed(rows), grouping.reads_from(rows.fields)
   claim is_well_formed(result), result.width == rows.width
   claim result.rules.list == rows.rules.list, result.left_joins == rows.left_joins
+  claim result.fields.size == grouping.by.size
+  claim every at, field in grouping.by { result.fields[at].is_merged_from(field) }
   claim every members: List<Row> {
     if describes(rows, members) { describes(result, members) }
   }
@@ -169,8 +202,7 @@ fn add_total(edit grouped: Relation, total: Total, by: [Column], take lineage: L
 
 // Grouping by `tuition` leaves one value for all the students who pay the same.
 fn after_merging(rows: Relation, field: Field, by: [Column]) -> Field {
-  claim result.column == field.column
-  claim result.lineage == Lineage { ..field.lineage, may_be_merged: result.lineage.may_be_merged }
+  claim result.is_merged_from(field)
 
   holder = field.lineage.holder
   if rows.rules.determines(facts.same(by) + facts.present(holder.present), holder.identity) {

@@ -4,7 +4,7 @@
 // A stage's output is a list of members (see relation.stet). Each stage claims that if the rows
 // that go in are described truly, then so are the rows that come out.
 import ./facts { Column, Row }
-import ./relation { Field, Relation }
+import ./relation { Field, Relation, Unit }
 
 // Nothing refers to a column beyond the width, so a new column can't clash with an old one.
 pub spec fn is_well_formed(rows: Relation) -> Bool {
@@ -24,6 +24,16 @@ pub spec fn is_visible(fields: [Field], column: Column) -> Bool {
 // Whether two members belong to one row.
 pub spec fn is_same_row(rows: Relation, a: Row, b: Row) -> Bool {
   every unit in rows.units { a.get(unit.column) == b.get(unit.column) }
+}
+
+// Whether these units are enough to tell the rows apart.
+pub spec fn is_grain(units: [Unit], rows: Relation) -> Bool {
+  every unit in units { rows.units.has(unit) } and every a: Row, b: Row {
+    if facts.obey(rows.rules.list, a, b)
+        and every unit in units { a.get(unit.column) == b.get(unit.column) } {
+      is_same_row(rows, a, b)
+    }
+  }
 }
 
 pub spec fn looks_the_same(rows: Relation, a: Row, b: Row) -> Bool {

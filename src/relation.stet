@@ -32,6 +32,13 @@ pub spec fn Field.is_among(self, fields: [Field]) -> Bool {
   any other in fields { other.column == @column and other.lineage == @lineage }
 }
 
+// Whether this is `other`, but for a note that equal values were merged.
+pub spec fn Field.is_merged_from(self, other: Field) -> Bool {
+  @name == other.name
+    and @column == other.column
+    and @lineage == Lineage { ..other.lineage, may_be_merged: @lineage.may_be_merged }
+}
+
 // A thing that a row is about, such as a student. `column` tells such things apart.
 pub data Unit { column: Column, noun: Text, line: Int }
 
@@ -275,7 +282,7 @@ pub fn Relation.identity(self) -> List<Column> { @units.map(unit => unit.column)
 
 // What one row stands for: the units, without those that the others determine.
 pub fn Relation.grain(self) -> List<Unit> {
-  claim every unit in result { @units.has(unit) }
+  claim meaning.is_grain(result, self)
 
   essential = @rules.essential(@identity())
   @units.filter(unit => essential.has(unit.column))

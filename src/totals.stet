@@ -1,8 +1,9 @@
 // Decides whether each aggregate of a grouping can be inflated by repeated rows.
-import ./facts { Column }
+import ./facts { Column, Row, agree }
 import ./lineage { Lineage, Origin }
+import ./meaning { is_same_row }
 import ./relation { Field, Relation, Unit }
-import ./remarks { Remark }
+import ./remarks { Remark, Verdict }
 import ./syntax { Aggregate, Measure }
 
 // An aggregate whose column has been looked up. `argument` is that column as it was written.
@@ -34,16 +35,90 @@ pub fn resolve(fields: [Field], written: Aggregate) -> Total {
   }
 }
 
+// Whether two members give this total a value from the same source.
+spec fn Total.has_same_source(self, rows: Relation, a: Row, b: Row) -> Bool {
+  match @measure {
+    :count_rows => is_same_row(rows, a, b)
+    :of(:sum | :avg | :min | :max, input) => input.lineage.source.is_shared(a, b)
+    :of(:count, input) => input.lineage.holder.is_shared(a, b)
+    :of(:count_distinct, input) =>
+      a.has(input.column) and a.get(input.column) == b.get(input.column)
+  }
+}
+
+// Whether a source could go into one group's total twice: from two of its rows, or inside the value
+// of one, which is then marked as inflated.
+spec fn Total.may_take_twice(self, rows: Relation, by: [Column]) -> Bool {
+  match @measure {
+    :of(:sum | :avg, input) =>
+      input.lineage.may_be_inflated or may_repeat(input.lineage.source, rows, by)
+    :of(:min | :max, input) => input.lineage.may_be_inflated
+    :of(:count, input) => may_repeat(input.lineage.holder, rows, by)
+    :count_rows | :of(:count_distinct, _) => false
+  }
+}
+
+// Whether the rules allow two rows of one group to have a value from the same thing.
+pub spec fn may_repeat(origin: Origin, rows: Relation, by: [Column]) -> Bool {
+  any a: Row, b: Row {
+    facts.obey(rows.rules.list, a, b)
+      and agree(by, a, b)
+      and origin.is_shared(a, b)
+      and not is_same_row(rows, a, b)
+  }
+}
+
+// A sum is about the original values, and an average or a count about the values that it's given.
+pub spec fn Total.is_unsafe(self, rows: Relation, by: [Column]) -> Bool {
+  match @measure {
+    :of(:sum, input) => input.lineage.may_be_inflated or may_repeat(input.lineage.source, rows, by)
+    :of(:avg | :count, input) => may_repeat(input.lineage.holder, rows, by)
+    :count_rows | :of(:min | :max | :count_distinct, _) => false
+  }
+}
+
+// Whether `lineage` is right for this total, once it's in `column`.
+pub spec fn Total.is_traced_by(
+  self,
+  lineage: Lineage,
+  column: Column,
+  rows: Relation,
+  by: [Column],
+) -> Bool {
+  lineage.holder.identity == by
+    and lineage.holder.present == [column]
+    and lineage.may_be_inflated == @may_take_twice(rows, by)
+    and every a: Row, b: Row {
+      if facts.obey(rows.rules.list, a, b) {
+        lineage.source.is_shared(a, b)
+          == (@has_same_source(rows, a, b) and a.has(column) and b.has(column))
+      }
+    }
+}
+
 // The rows before a grouping, and the columns that they're grouped by.
 pub data Groups { rows: read Relation, grain: List<Unit>, by: List<Column> }
 
+pub spec fn Groups.has_true_grain(self) -> Bool { meaning.is_grain(@grain, @rows) }
+
 // Returns what a value from `origin` may appear once for each of, within one group.
 fn Groups.repeats(self, origin: Origin) -> List<Unit> {
+  proved require @has_true_grain()
+  claim result.is_empty() == not may_repeat(origin, @rows, @by)
+
   columns = origin.repeats_over(@rows.rules, @by, @grain.map(unit => unit.column))
   @grain.filter(unit => columns.has(unit.column))
 }
 
 pub fn Groups.judge(self, total: Total) -> List<Remark> {
+  proved require @has_true_grain()
+
+  // A total is flagged just when it may count a value twice, and is only accepted if it can't.
+  claim result.any(remark => remark.verdict == :inflated) == total.is_unsafe(@rows, @by)
+  claim if total.is_unsafe(@rows, @by) {
+    every remark in result { remark.verdict != :accepted }
+  }
+
   text = total.text
   :of(function, field) = total.measure else return [
     Remark { verdict: :accepted, message: "{text} counts each {relation.noun_for(@grain)} once" },
@@ -66,6 +141,14 @@ const help_for_repeated_rows =
   "group the other side before joining it, or use `filter exists` if it only picks rows"
 
 fn Groups.judge_sum(self, text: Str, input: Lineage) -> Remark {
+  proved require @has_true_grain()
+  claim result.verdict
+    == if input.may_be_inflated or may_repeat(input.source, @rows, @by) {
+      Verdict.inflated
+    } else {
+      Verdict.accepted
+    }
+
   if input.may_be_inflated {
     message =
       "{text} adds up values that may already count the same {input.source.noun} more than once"
@@ -82,6 +165,10 @@ fn Groups.judge_sum(self, text: Str, input: Lineage) -> Remark {
 }
 
 fn Groups.judge_origin(self, text: Str, origin: Origin, help: Str) -> Remark {
+  proved require @has_true_grain()
+  claim result.verdict
+    == if may_repeat(origin, @rows, @by) { Verdict.inflated } else { Verdict.accepted }
+
   repeats = @repeats(origin)
   scope = if @by.is_empty() { "" } else { " per group" }
   if repeats.is_empty() {
@@ -98,7 +185,14 @@ fn Groups.judge_origin(self, text: Str, origin: Origin, help: Str) -> Remark {
 
 // The lineage of an aggregate's own column, whose values belong to `holder`.
 pub fn Groups.lineage_of(self, total: Total, holder: Origin) -> Lineage {
+  proved require @has_true_grain()
   claim result.holder == holder
+  claim every column: Column {
+    if holder.identity == @by and holder.present == [column] {
+      total.is_traced_by(result, column, @rows, @by)
+    }
+  }
+
   claim every width: Int {
     if holder.is_within(width)
         and every unit in @grain { 0 <= unit.column < width }
