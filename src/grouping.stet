@@ -1,7 +1,7 @@
 // What a grouping does to the rows.
 import ./facts { Column, Row, Rule, agree, has_part }
 import ./lineage { Lineage, Origin }
-import ./meaning { describes, is_same_row, is_well_formed }
+import ./meaning { Tally, accounts_for, describes, is_same_row, is_well_formed }
 import ./relation { Field, Relation, Unit }
 import ./remarks { Remark }
 import ./syntax { Group }
@@ -44,6 +44,13 @@ spec fn may_be_in(total: Total, column: Column, by: [Column], members: [Row]) ->
     }
 }
 
+// Whether these are all the times that an original value went into the column that `total` adds up.
+spec fn is_sum_of(total: Total, tallies: [Tally], rows: Relation) -> Bool {
+  total.measure is :of(:sum, input)
+    and accounts_for(rows, input.lineage, tallies)
+    and describes(rows, tallies.map(tally => tally.member))
+}
+
 pub fn resolve(rows: Relation, written: Group) -> Grouping {
   claim if succeeds { result.reads_from(rows.fields) }
 
@@ -75,6 +82,19 @@ pub fn group(edit rows: Relation, grouping: Grouping, line: Int) -> List<Remark>
   claim result.any(remark => remark.verdict == :inflated)
     == any total in grouping.totals { total.is_unsafe(input, grouping.columns()) }
 
+  // If nothing is flagged, no sum counts an original value twice in a group.
+  claim every total in grouping.totals {
+    every tallies: List<Tally> {
+      if is_sum_of(total, tallies, input) and meaning.counts_twice(tallies, grouping.columns()) {
+        result.any(remark => remark.verdict == :inflated)
+      }
+    }
+  } by {
+    if is_sum_of(total, tallies, input) {
+      only_unsafe_sums_count_twice(total, tallies, input, grouping.columns())
+    }
+  }
+
   // Each column can still be traced to its sources, for a later total.
   claim rows.fields.size == grouping.by.size + grouping.totals.size
   claim every at, field in grouping.by { rows.fields[at].is_merged_from(field) }
@@ -86,6 +106,26 @@ pub fn group(edit rows: Relation, grouping: Grouping, line: Int) -> List<Remark>
         input,
         grouping.columns(),
       )
+  }
+
+  // So a subtotal hides no repeat from a later sum.
+  claim every at, total in grouping.totals {
+    every tallies: List<Tally> {
+      if is_sum_of(total, tallies, input)
+          and every tally in tallies { tally.member.has(input.width + at) } {
+        accounts_for(rows, rows.fields[grouping.by.size + at].lineage, tallies)
+      }
+    }
+  } by {
+    subtotal_is_traced(
+      total,
+      tallies,
+      input,
+      grouping.columns(),
+      rows,
+      rows.fields[grouping.by.size + at].lineage,
+      input.width + at,
+    )
   }
 
   // The grouping's columns are a key for later joins.

@@ -3,9 +3,11 @@
 import ./conditions { Condition, may_pass_all }
 import ./facts { Column, Row, has_part }
 import ./matching { Doubt }
-import ./meaning { allows, describes, is_same_row, is_visible, is_well_formed, unit_columns }
+import ./meaning {
+  Tally, accounts_for, allows, describes, is_same_row, is_visible, is_well_formed, unit_columns,
+}
 import ./padding { Padding }
-import ./relation { LeftJoin, Relation, TableUse, Unit }
+import ./relation { Field, LeftJoin, Relation, TableUse, Unit }
 import ./remarks { Remark, Verdict }
 import ./schema { Schema }
 import ./syntax { Join, Reference }
@@ -55,6 +57,42 @@ spec fn multiplies_none(members: [Row], left: Relation, joined: Relation) -> Boo
   }
 }
 
+// Whether `joined` has copies of one side's tallies, with at most one copy of each in a row. Tally
+// `i` is a copy of `before[origins[i]]`, and that side's `width` columns start at `at`.
+spec fn are_copied(
+  tallies: [Tally],
+  origins: [Int],
+  before: [Tally],
+  at: Int,
+  width: Int,
+  joined: Relation,
+) -> Bool {
+  origins.size == tallies.size and every i, a in tallies {
+    before.get(origins[i]) is some(original)
+      and a.source == original.source
+      and has_part(a.member, original.member, at, width)
+      and every j, b in tallies {
+        i == j or origins[i] != origins[j] or not is_same_row(joined, a.member, b.member)
+      }
+  }
+}
+
+// Whether a side's field, which is `moved` in the join, is still true to what went into it.
+spec fn is_still_traced(
+  field: Field,
+  side: Relation,
+  at: Int,
+  moved: Field,
+  joined: Relation,
+) -> Bool {
+  every tallies: List<Tally>, origins: List<Int>, before: List<Tally> {
+    if accounts_for(side, field.lineage, before)
+        and are_copied(tallies, origins, before, at, side.width, joined) {
+      accounts_for(joined, moved.lineage, tallies)
+    }
+  }
+}
+
 // Whether the tests equate each column of the source's key with a left column or a constant.
 spec fn covers(on: [Condition<Column>], key: [Column], left: Relation, source: Relation) -> Bool {
   facts.are_within(key, source.width) and every column in key {
@@ -97,6 +135,19 @@ pub fn join(
   claim meaning.are_moved(rows.fields[left.fields.size..], source.fields, left.width)
   claim unit_columns(rows)
     == unit_columns(left) + unit_columns(source).map(column => column + left.width)
+
+  // So no repeat of a value is hidden from a later sum.
+  claim every index, field in left.fields {
+    is_still_traced(field, left, 0, rows.fields[index], rows)
+  } by {
+    tracing_survives(field, left, 0, rows.fields[index], rows)
+  }
+
+  claim every index, field in source.fields {
+    is_still_traced(field, source, left.width, rows.fields[left.fields.size + index], rows)
+  } by {
+    tracing_survives(field, source, left.width, rows.fields[left.fields.size + index], rows)
+  }
 
   // What's said is true of the join's rows, and "matches at most one row" means that none
   // multiplies.

@@ -4,6 +4,7 @@
 // A stage's output is a list of members (see relation.stet). Each stage claims that if the rows
 // that go in are described truly, then so are the rows that come out.
 import ./facts { Column, Row }
+import ./lineage { Lineage }
 import ./relation { Field, Relation, Unit }
 
 // Nothing refers to a column beyond the width, so a new column can't clash with an old one.
@@ -92,6 +93,31 @@ pub spec fn says_the_same(rows: Relation, before: Relation, by: Int) -> Bool {
       facts.obey(rows.rules.list, moved_a, moved_b) == facts.obey(before.rules.list, a, b)
         and is_same_row(rows, moved_a, moved_b) == is_same_row(before, a, b)
         and allows(rows, moved_a, moved_b) == allows(before, a, b)
+    }
+  }
+}
+
+// One time that an original value went into a column, in the row that `member` belongs to. `source`
+// numbers the original values, so a value that's counted twice has two tallies.
+pub spec data Tally { member: Row, source: Int }
+
+// Whether a column's lineage is true to everything that went into it.
+pub spec fn accounts_for(rows: Relation, lineage: Lineage, tallies: [Tally]) -> Bool {
+  every i, a in tallies {
+    every j, b in tallies {
+      if a.source == b.source {
+        lineage.source.is_shared(a.member, b.member)
+          and (i == j or lineage.may_be_inflated or not is_same_row(rows, a.member, b.member))
+      }
+    }
+  }
+}
+
+// Whether a value has two tallies among those that agree on `by`.
+pub spec fn counts_twice(tallies: [Tally], by: [Column]) -> Bool {
+  any i, a in tallies {
+    any j, b in tallies {
+      i != j and a.source == b.source and facts.agree(by, a.member, b.member)
     }
   }
 }

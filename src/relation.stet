@@ -6,7 +6,7 @@
 import ./conditions { Condition }
 import ./facts { Column, Row, Rule, Rules }
 import ./lineage { Lineage, Origin }
-import ./meaning { describes, is_same_row, is_visible, is_well_formed }
+import ./meaning { Tally, describes, is_same_row, is_visible, is_well_formed }
 import ./padding { Padding }
 import ./schema
 import ./syntax { Reference, Selected, Source }
@@ -99,6 +99,16 @@ pub fn Relation.of_table(declared: schema.Table, alias: Str, line: Int) -> Relat
       and field.lineage.holder == field.lineage.source
       and field.lineage.source.identity == [0]
       and field.lineage.source.present == [field.column]
+  }
+
+  claim every field in result.fields {
+    every tallies: List<Tally> {
+      if every tally in tallies {
+        tally.member.get(0) == tally.source and tally.member.has(field.column)
+      } and not meaning.counts_twice(tallies, []) {
+        meaning.accounts_for(result, field.lineage, tallies)
+      }
+    }
   }
 
   // No declared key is forgotten.

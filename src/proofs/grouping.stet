@@ -26,3 +26,40 @@ proof fn stand_ins_are_allowed(rows: Relation, a: Row, b: Row) {
 
   claim meaning.allows(rows, a, b)
 }
+
+proof fn only_unsafe_sums_count_twice(
+  total: Total,
+  tallies: [Tally],
+  rows: Relation,
+  by: [Column],
+) {
+  require is_sum_of(total, tallies, rows)
+
+  claim if meaning.counts_twice(tallies, by) { total.is_unsafe(rows, by) }
+
+  prove every a in tallies {
+    every b in tallies { meaning.allows(rows, a.member, b.member) }
+  }
+}
+
+proof fn subtotal_is_traced(
+  total: Total,
+  tallies: [Tally],
+  rows: Relation,
+  by: [Column],
+  grouped: Relation,
+  lineage: Lineage,
+  column: Column,
+) {
+  require is_sum_of(total, tallies, rows), every tally in tallies { tally.member.has(column) }
+  require total.is_traced_by(lineage, column, rows, by)
+  require every a: Row, b: Row {
+    if facts.obey(rows.rules.list, a, b) { is_same_row(grouped, a, b) == agree(by, a, b) }
+  }
+
+  claim accounts_for(grouped, lineage, tallies)
+
+  prove every a in tallies {
+    every b in tallies { meaning.allows(rows, a.member, b.member) }
+  }
+}

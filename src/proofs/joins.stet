@@ -269,3 +269,19 @@ proof fn whole_key_matches_once(
     prove is_same_row(source, own_a, own_b)
   }
 }
+
+proof fn tracing_survives(field: Field, side: Relation, at: Int, moved: Field, joined: Relation) {
+  require is_well_formed(side), field.is_within(side.width)
+  require moved.lineage.source.is_moved(field.lineage.source, at)
+  require moved.lineage.may_be_inflated == field.lineage.may_be_inflated
+  require every column in unit_columns(side) { unit_columns(joined).has(column + at) }
+
+  claim is_still_traced(field, side, at, moved, joined)
+
+  prove every a: Row, b: Row, moved_a: Row, moved_b: Row {
+    if has_part(moved_a, a, at, side.width) and has_part(moved_b, b, at, side.width) {
+      moved.lineage.source.is_shared(moved_a, moved_b) == field.lineage.source.is_shared(a, b)
+        and (is_same_row(side, a, b) or not is_same_row(joined, moved_a, moved_b))
+    }
+  }
+}
