@@ -3,7 +3,7 @@ import ./dependencies { Dependency }
 import ./filters
 import ./grouping
 import ./joins
-import ./meaning { is_well_formed }
+import ./meaning { is_well_formed, knows_padding }
 import ./relation { Relation }
 import ./remarks { Remark, Verdict }
 import ./schema { Schema }
@@ -27,7 +27,7 @@ pub fn count_remarks(reports: [CheckedReport], is_counted: fn(Verdict) -> Bool) 
 }
 
 type Checker { schema: Schema, lists_dependencies: Bool, reports: Map<Text, Relation> = Map() }
-  claim every _, rows in @reports { is_well_formed(rows) }
+  claim every _, rows in @reports { is_well_formed(rows) and knows_padding(rows) }
 
 pub fn check(program: Program, lists_dependencies: Bool) -> List<CheckedReport> {
   var checker = Checker { schema: Schema.new(program), lists_dependencies }
@@ -45,7 +45,7 @@ fn Checker.check_report(edit self, report: Report) -> CheckedReport {
   var rows = @open(report.start.step)
   var stages: List<CheckedStage> = [@describe(report.start, rows, [])]
   for stage in report.stages {
-    invariant is_well_formed(rows)
+    invariant is_well_formed(rows) and knows_padding(rows)
 
     remarks = @apply(edit rows, stage)
     stages.push(@describe(stage, rows, remarks))
@@ -56,7 +56,7 @@ fn Checker.check_report(edit self, report: Report) -> CheckedReport {
 }
 
 fn Checker.open(self, source: Source) -> Relation {
-  claim if succeeds { is_well_formed(result) }
+  claim if succeeds { is_well_formed(result) and knows_padding(result) }
 
   name = source.name
   if @schema.tables.get(name.text) is some(declared) {
@@ -69,8 +69,8 @@ fn Checker.open(self, source: Source) -> Relation {
 }
 
 fn Checker.apply(self, edit rows: Relation, stage: Stage<Step>) -> List<Remark> {
-  proved require is_well_formed(rows)
-  claim is_well_formed(rows)
+  proved require is_well_formed(rows) and knows_padding(rows)
+  claim is_well_formed(rows) and knows_padding(rows)
 
   match stage.step {
     :select(list) => rows.fields = rows.selection(list)

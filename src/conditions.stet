@@ -31,6 +31,11 @@ pub spec fn reads(condition: Condition<Column>, column: Column) -> Bool {
   }
 }
 
+// Whether null in this column fails the test, though the test doesn't speak of null.
+pub spec fn compares(condition: Condition<Column>, column: Column) -> Bool {
+  reads(condition, column) and condition is not :is_null(_) | :is_not_null(_)
+}
+
 pub spec fn is_tested(tests: [Condition<Column>], column: Column) -> Bool {
   any condition in tests { reads(condition, column) }
 }

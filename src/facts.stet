@@ -59,6 +59,20 @@ pub spec fn has_part(row: Row, part: Row, at: Int, width: Int) -> Bool {
   every column in 0..width { row.get(at + column) == part.get(column) }
 }
 
+// The `width` columns of `row` that start at `at`.
+pub spec fn part_of(row: Row, at: Int, width: Int) -> Row {
+  require width <= Int.max_value()
+  claim has_part(row, result, at, width)
+
+  if width <= 0 { return SpecMap<Column, Int>() }
+  rest = part_of(row, at, width - 1)
+  if row.get(at + width - 1) is some(value) {
+    rest.with_entry(width - 1, value)
+  } else {
+    rest.without(width - 1)
+  }
+}
+
 pub spec fn are_within(columns: [Column], width: Int) -> Bool {
   every column in columns { 0 <= column < width }
 }

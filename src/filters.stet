@@ -2,13 +2,29 @@
 // where they undo a left join without saying so.
 import ./conditions { Condition, all_may_pass, may_pass, may_pass_all }
 import ./facts { Column, Row, has_part }
-import ./meaning { describes, has_same_shape, is_well_formed }
+import ./meaning { describes, is_narrowed, is_well_formed, knows_padding }
 import ./relation { Relation }
 import ./remarks { Remark }
 
+// Whether a member is lost because a left join's padding is compared, and not by an `is not null`.
+spec fn undoes_left_join(rows: Relation, tests: [Condition<Column>], member: Row) -> Bool {
+  meaning.allows(rows, member, member)
+    and every column in 0..rows.width { not tests.has(:is_not_null(column)) or member.has(column) }
+    and any join in rows.left_joins {
+      not member.has(join.padding.marker)
+        and any column in join.padding.first..join.padding.marker {
+          any condition in tests { conditions.compares(condition, column) }
+        }
+    }
+}
+
+spec fn has_drop(said: [Remark]) -> Bool {
+  any remark in said { remark.verdict == :may_drop }
+}
+
 pub fn filter(edit rows: Relation, tests: [Condition<Column>]) -> List<Remark> {
-  proved require is_well_formed(rows), conditions.are_within(tests, rows.width)
-  claim is_well_formed(rows), has_same_shape(rows, old rows)
+  proved require is_well_formed(rows), knows_padding(rows), conditions.are_within(tests, rows.width)
+  claim is_well_formed(rows), is_narrowed(rows, old rows)
 
   // What's said is true of the rows that pass.
   claim every members: List<Row>, constants: Row {
@@ -17,25 +33,53 @@ pub fn filter(edit rows: Relation, tests: [Condition<Column>]) -> List<Remark> {
     }
   }
 
+  // It's flagged if it could undo a left join.
+  claim every member: Row {
+    if undoes_left_join(old rows, tests, member) { has_drop(result) }
+  }
+
   keep_passing(edit rows, tests, "move the condition into the join's `on`")
 }
 
 // `remedy` says how to keep the rows of a left join that the tests undo.
 fn keep_passing(edit rows: Relation, tests: [Condition<Column>], remedy: Str) -> List<Remark> {
-  proved require is_well_formed(rows), conditions.are_within(tests, rows.width)
-  claim is_well_formed(rows), has_same_shape(rows, old rows)
+  proved require is_well_formed(rows), knows_padding(rows), conditions.are_within(tests, rows.width)
+  claim is_well_formed(rows), is_narrowed(rows, old rows)
   claim every members: List<Row>, constants: Row {
     if describes(old rows, members) and all_may_pass(members, tests, constants) {
       describes(rows, members)
     }
   }
 
-  rows.filter(tests.filter(condition => condition is :is_not_null(_)))
+  claim every member: Row {
+    if undoes_left_join(old rows, tests, member) { has_drop(result) }
+  }
+
+  not_null = tests.filter(condition => condition is :is_not_null(_))
+  prove every member: Row {
+    if undoes_left_join(rows, tests, member) { may_pass_all(member, not_null, member) }
+  }
+
+  rows.filter(not_null)
   explicit = rows.rules.consequences([])
+  prove every member: Row {
+    if undoes_left_join(old rows, tests, member) {
+      meaning.allows(rows, member, member) and explicit.holds(member, member)
+    }
+  }
+
   rows.filter(tests.filter(condition => condition is not :is_not_null(_)))
   certain = rows.rules.consequences([])
+  prove every join in rows.left_joins {
+    every column in join.padding.first..join.padding.marker {
+      if any condition in tests { conditions.compares(condition, column) } {
+        certain.has(:present(join.padding.marker))
+      }
+    }
+  }
+
   for condition in tests {
-    invariant is_well_formed(rows), has_same_shape(rows, old rows)
+    invariant is_well_formed(rows), is_narrowed(rows, old rows)
     invariant every members: List<Row>, constants: Row {
       if describes(old rows, members) and all_may_pass(members, tests, constants) {
         describes(rows, members)
@@ -60,7 +104,7 @@ fn keep_passing(edit rows: Relation, tests: [Condition<Column>], remedy: Str) ->
 // and those agree on the whole right side.
 fn keep_padded(edit rows: Relation, null_column: Column) {
   proved require is_well_formed(rows)
-  claim is_well_formed(rows), has_same_shape(rows, old rows)
+  claim is_well_formed(rows), is_narrowed(rows, old rows)
   claim every members: List<Row> {
     if describes(old rows, members) and every row in members { not row.has(null_column) } {
       describes(rows, members)
@@ -68,7 +112,7 @@ fn keep_padded(edit rows: Relation, null_column: Column) {
   }
 
   for padding in rows.left_joins.map(join => join.padding) {
-    invariant is_well_formed(rows), has_same_shape(rows, old rows)
+    invariant is_well_formed(rows), is_narrowed(rows, old rows)
     invariant every members: List<Row> {
       if describes(old rows, members) and every row in members { not row.has(null_column) } {
         describes(rows, members)
@@ -92,12 +136,12 @@ fn keep_padded(edit rows: Relation, null_column: Column) {
 
 // Keeps the rows that have a match, once each. The other side's columns follow those of `rows`.
 pub fn exists(edit rows: Relation, on: [Condition<Column>]) -> List<Remark> {
-  proved require is_well_formed(rows)
+  proved require is_well_formed(rows), knows_padding(rows)
   proved require every column: Column {
     if conditions.is_tested(on, column) { column >= 0 }
   }
 
-  claim is_well_formed(rows), has_same_shape(rows, old rows)
+  claim is_well_formed(rows), is_narrowed(rows, old rows)
 
   // What's said is true of the rows that pass with something beside them.
   claim every members: List<Row>, constants: Row {
@@ -108,6 +152,11 @@ pub fn exists(edit rows: Relation, on: [Condition<Column>]) -> List<Remark> {
     } {
       describes(rows, members)
     }
+  }
+
+  // It's flagged if it could undo a left join.
+  claim every member: Row {
+    if undoes_left_join(old rows, on, member) { has_drop(result) }
   }
 
   own_tests = on.map(condition => own_part(condition, rows.width))
@@ -133,6 +182,14 @@ fn own_part(condition: Condition<Column>, width: Int) -> Condition<Column> {
       may_pass(row, result, constants)
     }
   }
+
+  claim every column: Column {
+    if column < width and conditions.compares(condition, column) {
+      conditions.compares(result, column)
+    }
+  }
+
+  claim result == condition or result is :compared(_)
 
   columns = conditions.columns_of(condition)
   own = columns.filter(column => column < width)

@@ -67,6 +67,7 @@ pub fn resolve(rows: Relation, written: Group) -> Grouping {
 pub fn group(edit rows: Relation, grouping: Grouping, line: Int) -> List<Remark> {
   proved require is_well_formed(rows), grouping.reads_from(rows.fields)
   claim is_well_formed(rows)
+  claim if meaning.knows_padding(old rows) { meaning.knows_padding(rows) }
 
   // What's said is true of the groups, and there's a row for each.
   spec input = old rows

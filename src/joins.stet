@@ -4,7 +4,8 @@ import ./conditions { Condition, may_pass_all }
 import ./facts { Column, Row, has_part }
 import ./matching { Doubt }
 import ./meaning {
-  Tally, accounts_for, allows, describes, is_same_row, is_visible, is_well_formed, unit_columns,
+  Tally, accounts_for, allows, describes, is_same_row, is_visible, is_well_formed, knows_padding,
+  unit_columns,
 }
 import ./padding { Padding }
 import ./relation { Field, LeftJoin, Relation, TableUse, Unit }
@@ -128,6 +129,7 @@ pub fn join(
 ) -> List<Remark> {
   proved require is_well_formed(rows), is_well_formed(source), are_visible(on, rows, source)
   claim is_well_formed(rows)
+  claim if knows_padding(old rows) and knows_padding(source) { knows_padding(rows) }
 
   // Both sides keep their fields and their lineage, and a row is a left row with a right one.
   spec left = old rows
@@ -296,6 +298,8 @@ fn keep_unmatched(
 ) {
   proved require are_side_by_side(left, right, on), is_inner_join(joined, left, right, on)
   claim is_well_formed(joined), joined.width == right.width + 1, has_both_sides(joined, left, right)
+
+  claim if knows_padding(left) and knows_padding(right) { knows_padding(joined) }
 
   // What's said is true of matched rows and padded ones together.
   claim every members: List<Row>, constants: Row {

@@ -63,12 +63,26 @@ pub spec fn knows_key(rows: Relation, key: [Column]) -> Bool {
   }
 }
 
-// Whether the same columns can be named, with the same lineage, and rows are told apart as before.
-pub spec fn has_same_shape(rows: Relation, before: Relation) -> Bool {
+// Whether the rules know, for each left join, that a row with a value on its right side isn't
+// padded.
+pub spec fn knows_padding(rows: Relation) -> Bool {
+  every join in rows.left_joins {
+    every a: Row, b: Row {
+      not facts.obey(rows.rules.list, a, b) or join.padding.is_marked(a, b)
+    }
+  }
+}
+
+// Whether nothing has changed but that more is known. The fields keep their lineage, and keys stay
+// keys.
+pub spec fn is_narrowed(rows: Relation, before: Relation) -> Bool {
   rows.width == before.width
     and rows.fields == before.fields
     and rows.units == before.units
     and rows.left_joins == before.left_joins
+    and every a: Row, b: Row {
+      not facts.obey(rows.rules.list, a, b) or facts.obey(before.rules.list, a, b)
+    }
 }
 
 // The columns that tell rows apart.

@@ -18,6 +18,13 @@ pub spec fn Padding.fits(self, row: Row) -> Bool {
   row.has(@marker) or every column in @first..@marker { not row.has(column) }
 }
 
+// If both rows have a value in some column of the right side, then both have the marker.
+pub spec fn Padding.is_marked(self, a: Row, b: Row) -> Bool {
+  every column in @first..@marker {
+    not (a.has(column) and b.has(column)) or (a.has(@marker) and b.has(@marker))
+  }
+}
+
 // Whether both could be rows of a left join on these tests. Rows that agree on the left columns
 // that are tested pass with the same right rows, so it can't be that just one of them is padded.
 pub spec fn Padding.fits_both(self, on: [Condition<Column>], a: Row, b: Row) -> Bool {
@@ -54,6 +61,13 @@ pub fn Padding.rules(
     }
   }
 
+  // Nothing that's known about matched rows is lost.
+  claim every a: Row, b: Row {
+    if facts.obey(result, a, b) {
+      @is_marked(a, b) and (not (a.has(@marker) and b.has(@marker)) or facts.obey(of_matches, a, b))
+    }
+  }
+
   of_matches.map(rule => @weaken(rule, certain)) + @marker_rules(on, certain)
 }
 
@@ -70,6 +84,12 @@ fn Padding.weaken(self, rule: Rule, certain: FactSet) -> Rule {
 
   claim every width: Int {
     if rule.is_within(width) and 0 <= @marker < width { result.is_within(width) }
+  }
+
+  claim every a: Row, b: Row {
+    if result.holds(a, b) and a.has(@marker) and a.get(@marker) == b.get(@marker) {
+      rule.holds(a, b)
+    }
   }
 
   // Two padded rows agree on the whole right side, so such a conclusion only needs both rows to be
@@ -95,6 +115,13 @@ fn Padding.marker_rules(self, on: [Condition<Column>], certain: FactSet) -> List
     }
   }
 
+  claim every a: Row, b: Row {
+    if facts.obey(result, a, b) {
+      @is_marked(a, b)
+        and (not (a.has(@marker) and b.has(@marker)) or a.get(@marker) == b.get(@marker))
+    }
+  }
+
   tested = conditions.columns_of_all(on)
   var rules: List<Rule> = [
     Rule { given: [:present(@marker)], conclusion: :same(@marker) },
@@ -105,6 +132,12 @@ fn Padding.marker_rules(self, on: [Condition<Column>], certain: FactSet) -> List
   ]
 
   for column in @first..@marker {
+    invariant every a: Row, b: Row {
+      if facts.obey(rules, a, b) and not (a.has(@marker) and b.has(@marker)) {
+        every done in @first..column { not (a.has(done) and b.has(done)) }
+      }
+    }
+
     rules.push(Rule { given: [:present(column)], conclusion: :present(@marker) })
     if certain.has(:present(column)) {
       rules.push(Rule { given: [:same(column)], conclusion: :same(@marker) })

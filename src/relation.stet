@@ -78,7 +78,7 @@ spec fn is_read_from(row: Row, stored: [Row], column_count: Int) -> Bool {
 // Column 0 stands for a row's identity, so that even a table without a key has something that
 // tells its rows apart. The declared columns follow it.
 pub fn Relation.of_table(declared: schema.Table, alias: Str, line: Int) -> Relation {
-  claim is_well_formed(result)
+  claim is_well_formed(result), result.left_joins.is_empty()
 
   // What's said of a table is true of all data that fits its declaration.
   claim every stored: List<Row>, members: List<Row> {
@@ -171,6 +171,15 @@ pub fn Relation.of_report(report: Relation, source: Source) -> Relation {
   proved require is_well_formed(report)
   claim if succeeds { is_well_formed(result) }
 
+  // Only names and line numbers change, so all that's proved of the report carries over.
+  claim if succeeds {
+    result.width == report.width
+      and result.rules.list == report.rules.list
+      and result.left_joins == report.left_joins
+      and meaning.unit_columns(result) == meaning.unit_columns(report)
+      and meaning.are_moved(result.fields, report.fields, 0)
+  }
+
   var names = Set<Text>()
   for field in report.fields {
     if not names.add(field.name) {
@@ -256,7 +265,7 @@ pub fn resolve(fields: [Field], written: [Condition<Reference>]) -> List<Conditi
 
 pub fn Relation.filter(edit self, tests: [Condition<Column>]) {
   proved require is_well_formed(self), conditions.are_within(tests, @width)
-  claim is_well_formed(self), meaning.has_same_shape(self, old self)
+  claim is_well_formed(self), meaning.is_narrowed(self, old self)
   claim every a: Row, b: Row, constants: Row {
     if meaning.allows(old self, a, b)
         and conditions.may_pass_all(a, tests, constants)
@@ -316,6 +325,9 @@ pub fn Relation.shifted(self, by: Int) -> Relation {
   claim every join in result.left_joins { join.padding.first >= by }
 
   claim meaning.says_the_same(result, self, by)
+  claim if meaning.knows_padding(self) { meaning.knows_padding(result) } by {
+    padding_is_still_known(result, self, by)
+  }
 
   Relation {
     width: @width + by,

@@ -200,20 +200,6 @@ proof fn none_multiplies(
   }
 }
 
-// The `width` columns of `row` that start at `at`.
-spec fn part_of(row: Row, at: Int, width: Int) -> Row {
-  require width <= Int.max_value()
-  claim has_part(row, result, at, width)
-
-  if width <= 0 { return SpecMap<Column, Int>() }
-  rest = part_of(row, at, width - 1)
-  if row.get(at + width - 1) is some(value) {
-    rest.with_entry(width - 1, value)
-  } else {
-    rest.without(width - 1)
-  }
-}
-
 proof fn pinned_column_agrees(
   column: Int,
   left: Relation,
@@ -255,8 +241,8 @@ proof fn whole_key_matches_once(
       is_same_row(right, a, b)
     }
   } by {
-    own_a = part_of(a, left.width, source.width)
-    own_b = part_of(b, left.width, source.width)
+    own_a = facts.part_of(a, left.width, source.width)
+    own_b = facts.part_of(b, left.width, source.width)
     prove conditions.are_reflected(on, a, b)
     prove every column in key {
       a.get(left.width + column) == b.get(left.width + column) and a.has(left.width + column)
