@@ -73,7 +73,7 @@ fn Checker.apply(self, edit rows: Relation, stage: Stage<Step>) -> List<Remark> 
   claim is_well_formed(rows) and knows_padding(rows)
 
   match stage.step {
-    :select(list) => rows.fields = rows.selection(list)
+    :select(list) => rows.select(list)
     :filter(written) => return filters.filter(edit rows, relation.resolve(rows.fields, written))
     :exists(exists) => {
       on = joins.resolve(rows, @open(exists.source), exists.source.alias, exists.on)

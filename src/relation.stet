@@ -180,6 +180,10 @@ pub fn Relation.of_report(report: Relation, source: Source) -> Relation {
       and meaning.are_moved(result.fields, report.fields, 0)
   }
 
+  claim every members: List<Row> {
+    if succeeds and describes(report, members) { describes(result, members) }
+  }
+
   var names = Set<Text>()
   for field in report.fields {
     if not names.add(field.name) {
@@ -243,6 +247,17 @@ pub fn Relation.selection(self, list: [Selected]) -> List<Field> {
   }
 
   fields
+}
+
+pub fn Relation.select(edit self, list: [Selected]) {
+  // Only the fields change, and each keeps its lineage.
+  claim identical(self, Relation { ..old self, fields: @fields })
+  claim every field in @fields { field.is_among(old @fields) }
+  claim every members: List<Row> {
+    if describes(old self, members) { describes(self, members) }
+  }
+
+  @fields = @selection(list)
 }
 
 pub fn add_label(edit labels: Set<Text>, label: Str, place: Place) {

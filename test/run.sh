@@ -22,6 +22,12 @@ echo 'table students (id) key (id) row student  report everyone from students' >
 expect_exit 0 "$PROGRAM" in
 expect_text out 'one row per student'
 
+# A report that couldn't be written out mustn't pass as checked.
+if [ -w /dev/full ]; then
+  expect_exit 3 sh -c '"$PROGRAM" in > /dev/full'
+  expect_text err 'the output is incomplete'
+fi
+
 expect_exit 2 "$PROGRAM" missing
 expect_text err 'no such file or folder'
 
