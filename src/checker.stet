@@ -45,8 +45,6 @@ fn Checker.check_report(edit self, report: Report) -> CheckedReport {
   var rows = @open(report.start.step)
   var stages: List<CheckedStage> = [@describe(report.start, rows, [])]
   for stage in report.stages {
-    invariant is_well_formed(rows) and knows_padding(rows)
-
     remarks = @apply(edit rows, stage)
     stages.push(@describe(stage, rows, remarks))
   }

@@ -132,6 +132,12 @@ pub spec fn FactSet.holds(self, a: Row, b: Row) -> Bool {
   }
 }
 
+spec fn may_be_false(fact: Fact, rules: [Rule], given: [Fact]) -> Bool {
+  any a: Row, b: Row {
+    obey(rules, a, b) and all_hold(given, a, b) and not fact.holds(a, b)
+  }
+}
+
 pub type Rules { pub readonly list: List<Rule> = [] }
 
 pub fn Rules.new() -> Rules { Rules {} }
@@ -162,19 +168,29 @@ pub fn Rules.consequences(self, given: [Fact]) -> FactSet {
   }
 
   // Each fact that's left out is false of some pair of rows that obey the rules.
-  claim every fact: Fact {
-    if not result.has(fact) {
-      any a: Row, b: Row {
-        obey(@list, a, b) and all_hold(given, a, b) and not fact.holds(a, b)
-      }
-    }
-  }
+  claim every fact: Fact { result.has(fact) or may_be_false(fact, @list, given) }
 
   var known = FactSet {}
   for fact in given { known.add(fact) }
   loop {
+    // The prover can find these invariants, but only by a long search.
+    invariant every fact in given { known.has(fact) }
+    invariant every a: Row, b: Row {
+      if obey(@list, a, b) and all_hold(given, a, b) { known.holds(a, b) }
+    }
+
     var has_grown = false
-    for rule in @list {
+    for at, rule in @list {
+      // A pass that adds nothing has seen that every rule is satisfied.
+      invariant every fact in given { known.has(fact) }
+      invariant every a: Row, b: Row {
+        if obey(@list, a, b) and all_hold(given, a, b) { known.holds(a, b) }
+      }
+
+      invariant has_grown or every done in @list[..at] {
+        if done.given.all(fact => known.has(fact)) { known.has(done.conclusion) }
+      }
+
       if not known.has(rule.conclusion) and rule.given.all(fact => known.has(fact)) {
         known.add(rule.conclusion)
         has_grown = true
@@ -182,13 +198,7 @@ pub fn Rules.consequences(self, given: [Fact]) -> FactSet {
     }
 
     if not has_grown {
-      prove every fact: Fact {
-        if not known.has(fact) {
-          any a: Row, b: Row {
-            obey(@list, a, b) and all_hold(given, a, b) and not fact.holds(a, b)
-          }
-        }
-      } by {
+      prove every fact: Fact { known.has(fact) or may_be_false(fact, @list, given) } by {
         has_counterexample(@list, given, known, fact)
       }
 
@@ -218,6 +228,7 @@ pub fn Rules.essential(self, columns: [Column]) -> List<Column> {
 
   var kept = Set.of(columns).into_list()
   for index in reverse 0..kept.size {
+    // A column is only left out once the others are seen to determine them all.
     invariant every a: Row, b: Row {
       if obey(@list, a, b) and agree(kept, a, b) { agree(columns, a, b) }
     }

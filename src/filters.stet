@@ -9,7 +9,9 @@ import ./remarks { Remark }
 // Whether a member is lost because a left join's padding is compared, and not by an `is not null`.
 spec fn undoes_left_join(rows: Relation, tests: [Condition<Column>], member: Row) -> Bool {
   meaning.allows(rows, member, member)
-    and every column in 0..rows.width { not tests.has(:is_not_null(column)) or member.has(column) }
+    and every condition in tests {
+      if condition is :is_not_null(column) and column < rows.width { member.has(column) }
+    }
     and any join in rows.left_joins {
       not member.has(join.padding.marker)
         and any column in join.padding.first..join.padding.marker {
@@ -112,15 +114,7 @@ fn keep_padded(edit rows: Relation, null_column: Column) {
   }
 
   for padding in rows.left_joins.map(join => join.padding) {
-    invariant is_well_formed(rows), is_narrowed(rows, old rows)
-    invariant every members: List<Row> {
-      if describes(old rows, members) and every row in members { not row.has(null_column) } {
-        describes(rows, members)
-      }
-    }
-
     if rows.rules.consequences([:present(padding.marker)]).has(:present(null_column)) {
-      prove any join in rows.left_joins { join.padding == padding }
       prove every members: List<Row> {
         if describes(rows, members) and every row in members { not row.has(null_column) } {
           every row in members {

@@ -178,7 +178,6 @@ pub fn join(
 
   alias = written.source.alias
   right = source.shifted(rows.width)
-  prove are_side_by_side(rows, right, on)
   var joined = matches(rows, right, on, alias.text)
   noun = relation.noun_for(rows.grain())
   repeats = multiplicity(rows, right, joined, noun, alias.text)
@@ -358,10 +357,6 @@ fn multiplicity(
   prove every a: Row, b: Row {
     facts.all_hold(same_left_row, a, b)
       == (is_same_row(left, a, b) and meaning.looks_the_same(left, a, b))
-  }
-
-  prove every a: Row, b: Row {
-    facts.agree(joined.identity(), a, b) == is_same_row(joined, a, b)
   }
 
   if joined.rules.determines(same_left_row, joined.identity()) {

@@ -38,16 +38,11 @@ proof fn has_counterexample(rules: [Rule], given: [Fact], known: FactSet, missin
 
   require not known.has(missing)
 
-  claim any a: Row, b: Row {
-    obey(rules, a, b) and all_hold(given, a, b) and not missing.holds(a, b)
-  }
+  claim may_be_false(missing, rules, given)
 
   facts = mentioned(rules) + given + [missing]
   a = example_row(known, facts, false)
   b = example_row(known, facts, true)
   prove every fact in facts { fact.holds(a, b) == known.has(fact) }
-  prove every fact in mentioned(rules) { fact.holds(a, b) == known.has(fact) }
   prove obey(rules, a, b)
-  prove all_hold(given, a, b)
-  prove not missing.holds(a, b)
 }

@@ -36,10 +36,6 @@ proof fn only_unsafe_sums_count_twice(
   require is_sum_of(total, tallies, rows)
 
   claim if meaning.counts_twice(tallies, by) { total.is_unsafe(rows, by) }
-
-  prove every a in tallies {
-    every b in tallies { meaning.allows(rows, a.member, b.member) }
-  }
 }
 
 proof fn subtotal_is_traced(
@@ -58,8 +54,4 @@ proof fn subtotal_is_traced(
   }
 
   claim accounts_for(grouped, lineage, tallies)
-
-  prove every a in tallies {
-    every b in tallies { meaning.allows(rows, a.member, b.member) }
-  }
 }

@@ -108,10 +108,6 @@ proof fn padding_keeps_shape(
     every b in members {
       not is_same_row(joined, a, b) or meaning.looks_the_same(joined, a, b)
     }
-  } by {
-    if is_same_row(joined, a, b) {
-      one_row_is_of_one_kind(members, left, right, on, constants, a, b)
-    }
   }
 
   claim every row in members {
@@ -243,7 +239,6 @@ proof fn whole_key_matches_once(
   } by {
     own_a = facts.part_of(a, left.width, source.width)
     own_b = facts.part_of(b, left.width, source.width)
-    prove conditions.are_reflected(on, a, b)
     prove every column in key {
       a.get(left.width + column) == b.get(left.width + column) and a.has(left.width + column)
     } by {
@@ -263,11 +258,4 @@ proof fn tracing_survives(field: Field, side: Relation, at: Int, moved: Field, j
   require every column in unit_columns(side) { unit_columns(joined).has(column + at) }
 
   claim is_still_traced(field, side, at, moved, joined)
-
-  prove every a: Row, b: Row, moved_a: Row, moved_b: Row {
-    if has_part(moved_a, a, at, side.width) and has_part(moved_b, b, at, side.width) {
-      moved.lineage.source.is_shared(moved_a, moved_b) == field.lineage.source.is_shared(a, b)
-        and (is_same_row(side, a, b) or not is_same_row(joined, moved_a, moved_b))
-    }
-  }
 }

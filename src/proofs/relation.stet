@@ -20,12 +20,6 @@ proof fn key_tells_rows_apart(
       and b.get(0) is some(j)
       and facts.agree(key, a, b)
       and facts.have(key, a, b) {
-    prove every at, position in positions {
-      key[at] == 1 + position
-        and stored[i].get(position) == stored[j].get(position)
-        and stored[i].has(position)
-    }
-
     prove facts.agree(positions, stored[i], stored[j])
       and facts.have(positions, stored[i], stored[j])
   }
@@ -50,9 +44,6 @@ proof fn padding_is_still_known(moved: Relation, rows: Relation, by: Int) {
     own_a = facts.part_of(a, by, rows.width)
     own_b = facts.part_of(b, by, rows.width)
     prove facts.obey(rows.rules.list, own_a, own_b)
-    prove every column in by..by + rows.width {
-      a.has(column) == own_a.has(column - by) and b.has(column) == own_b.has(column - by)
-    }
 
     prove every original in rows.left_joins { original.padding.is_marked(own_a, own_b) }
   }
