@@ -155,8 +155,8 @@ pub fn join(
   // multiplies.
   // - A left join that `doubt` is sure of is taken to pad nothing, and `doubt` is only tested.
   spec layout = Padding { first: left.width, marker: left.width + source.width }
-  spec pads = written.kind == :left
-    and matching.doubt(declared, left, source.shifted(left.width), on) is not none
+  spec may_lose_rows = matching.doubt(declared, left, source.shifted(left.width), on) is not none
+  spec pads = written.kind == :left and may_lose_rows
   claim result.size >= 1
   claim every inputs: Inputs, members: List<Row> {
     if describes(left, inputs.lefts)
@@ -175,6 +175,10 @@ pub fn join(
   }
 
   claim every remark in result[1..] { remark.verdict != :may_repeat }
+
+  // A join is flagged just when there's a doubt, and its author neither kept nor gave up the rows.
+  claim result.any(remark => remark.verdict == :may_drop)
+    == (written.kind == :inner and may_lose_rows)
 
   alias = written.source.alias
   right = source.shifted(rows.width)

@@ -53,6 +53,32 @@ test "a match is traced through chains of relationships, and through equal colum
     == ""
 }
 
+test "equal columns are remembered through a left join, and through a report that's joined" {
+  visitors = "from visits join students on id = student_id dropping unmatched"
+  expect why_dropped("""
+    {visitors} left join courses on credits = minutes
+    join accounts on accounts.student_id = visits.student_id
+    """)
+    == ""
+  expect why_dropped("""
+    {visitors} select visits.student_id as visitor
+    report second from courses join first on credits = 1 dropping unmatched
+    join accounts on student_id = visitor
+    """)
+    == ""
+}
+
+test "a chain goes on through part of a relationship only if the rest can't be null" {
+  term = each("term", "term?")
+  reason = why_dropped("""
+    from notes join sections on sections.course = notes.course
+    table notes (course) table classes (course, {term}) table sections (course, term)
+    relationship notes (course) -> classes (course)
+    relationship classes (course, term) -> sections (course, term)
+    """)
+  expect reason == if term == "term" { "" } else { "no relationship promises one" }
+}
+
 test "a left join's condition doesn't make its left columns equal" {
   expect why_dropped("""
     from students left join visits on tuition = department_id

@@ -74,6 +74,10 @@ test "merging equal amounts inflates nothing, but gets a note" {
     == [:accepted, :merged]
 }
 
+test "grouping by a key that may be null merges no values" {
+  expect verdicts("from students group by email group all with sum(email) as t") == [:accepted]
+}
+
 test "counts that a left join brought in can be added up" {
   expect verdicts("""
     from enrollments group by student_id with count(*) as n
