@@ -57,11 +57,7 @@ fn keep_passing(edit rows: Relation, tests: [Condition<Column>], remedy: Str) ->
     if undoes_left_join(old rows, tests, member) { has_drop(result) }
   }
 
-  not_null = tests.filter(condition => condition is :is_not_null(_))
-  prove every member: Row {
-    if undoes_left_join(rows, tests, member) { may_pass_all(member, not_null, member) }
-  }
-
+  not_null = tests_for_not_null(tests)
   rows.filter(not_null)
   explicit = rows.rules.consequences([])
   prove every member: Row {
@@ -100,6 +96,12 @@ fn keep_passing(edit rows: Relation, tests: [Condition<Column>], remedy: Str) ->
     message: "silently drops the rows that the left join kept with no match in {join.alias}: a comparison with null never passes",
     help: "{remedy}, or add an `is not null` test if that's intended",
   })
+}
+
+fn tests_for_not_null(tests: [Condition<Column>]) -> List<Condition<Column>> {
+  claim every condition in result { tests.has(condition) and condition is :is_not_null(_) }
+
+  tests.filter(condition => condition is :is_not_null(_))
 }
 
 // If a left join's matched rows never have null in this column, then only its padded rows are left,
