@@ -116,7 +116,23 @@ pub fn resolve(
     )
   }
 
-  relation.resolve(rows.fields + source.fields.map(field => field.shifted(rows.width)), written)
+  written.map(
+    condition => conditions.resolve(condition, reference => find(rows, source, reference))
+  )
+}
+
+// Only the fields with the right name are copied, since wide tables have many.
+fn find(rows: Relation, source: Relation, reference: Reference) -> Column {
+  claim if succeeds {
+    is_visible(rows.fields, result) or is_visible(source.fields, result - rows.width)
+  }
+
+  on_the_left = rows.fields.filter(field => field.name == reference.name)
+  on_the_right = source.fields.filter(field => field.name == reference.name)
+  relation.find(
+    on_the_left + on_the_right.map(field => field.shifted(rows.width)),
+    reference,
+  ).column
 }
 
 // `source` is what the join names, with its columns numbered from 0.
