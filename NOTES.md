@@ -11,6 +11,9 @@
   rest of the key, the whole key is known and the join is safe. That's derived, and not assumed.
 - **Can `count(*)` be inflated?** It doesn't say what it means to count, so it's never flagged, and
   the output says what it counts. `count(students.id)` does say, and is checked.
+- **Does a filter on a total undo a left join?** After `left join aid … group by students.id with
+  sum(amount) as total`, `filter total > 0` loses the students without aid. That's taken as what the
+  author asked for, like SQL's HAVING, and isn't flagged.
 
 ## Rules that must always hold
 1. If my sum is accepted, no data that fits my declarations can make it count a value twice in one
@@ -23,7 +26,8 @@
 6. Input that can't be understood is refused with its place, and never passes as checked.
 
 ## Other rules that a user would notice
-- "One row per student" means at most one. "(or none)" marks a part that may be null.
+- "One row per student" means at most one. "(or none)" marks a part that may be null. The row of
+  `group all` stands for nothing else, even if at most one student went into it.
 - Any number of rows may have null in a key. A join on that key is still safe, as null matches nothing.
 - A table with no key may hold identical rows, so no join to it is safe.
 - `=` is taken to be the equality that keys use. Types and collations aren't modeled.
@@ -33,7 +37,7 @@
   the other side still has every row of the table that's promised to match.
 - A `filter` or a `filter exists` that compares a column from a left join's right side is flagged as
   a silent drop, unless that join is sure to match, or this stage or an earlier one has said that
-  those rows go, as `is not null` does. Other filters aren't, even on a later total of such a column.
+  those rows go, as `is not null` does. Other filters aren't.
 - A sum is traced to the original values, through any subtotal, count, average, minimum or maximum.
   `avg` and `count` of a column only ask that the values they're given aren't repeated, so
   overlapping subtotals can be averaged but not added up.
