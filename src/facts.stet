@@ -173,20 +173,14 @@ pub fn Rules.consequences(self, given: [Fact]) -> FactSet {
   var known = FactSet {}
   for fact in given { known.add(fact) }
   loop {
-    // The prover can find these invariants, but only by a long search.
+    // The prover can find the loops' invariants, but only by a long search.
     invariant every fact in given { known.has(fact) }
-    invariant every a: Row, b: Row {
-      if obey(@list, a, b) and all_hold(given, a, b) { known.holds(a, b) }
-    }
 
     var has_grown = false
     for at, rule in @list {
-      // A pass that adds nothing has seen that every rule is satisfied.
       invariant every fact in given { known.has(fact) }
-      invariant every a: Row, b: Row {
-        if obey(@list, a, b) and all_hold(given, a, b) { known.holds(a, b) }
-      }
 
+      // A pass that adds nothing has seen that every rule is satisfied.
       invariant has_grown or every done in @list[..at] {
         if done.given.all(fact => known.has(fact)) { known.has(done.conclusion) }
       }
