@@ -58,3 +58,26 @@ test "a left join is remembered when its report is joined to something else" {
     """)
     == [:may_drop]
 }
+
+test "a comparison on a total of a left join's right side drops the students with no match" {
+  totaled = "{everyone} group by id with {each("sum", "avg", "min", "max")}(fee) as total"
+  expect verdicts("{totaled} filter total < 1000") == [:may_drop]
+  expect verdicts("{totaled} filter exists courses on credits = total") == [:may_drop]
+  expect verdicts("{totaled} group by id with max(total) as top filter top < 1000") == [:may_drop]
+  expect verdicts("""
+    {totaled}
+    report second from accounts join first on first.id = student_id dropping unmatched
+    filter total < 1000
+    """)
+    == [:may_drop]
+}
+
+test "a total can be compared if it's a count, is of the left side, or null is ruled out by name" {
+  totaled = "{everyone} group by id with sum(fee) as total, max(grade) as best,"
+    + " count(fee) as n, max(tuition) as paid"
+  expect verdicts("{totaled} filter n < 3 and paid < 1000").is_empty()
+  expect verdicts("{totaled} filter total is null").is_empty()
+  expect verdicts("{totaled} filter total is not null {each("and", "filter")} total < 9").is_empty()
+  expect verdicts("{totaled} filter total is not null and best < 3").is_empty()
+  expect verdicts("{totaled} group all with sum(n) as classes filter classes > 0").is_empty()
+}
