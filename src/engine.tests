@@ -1,11 +1,14 @@
 // A slow query engine that runs pipelines on real rows, and remembers where each value came from.
 // It uses none of the checker's code, so that it can judge the checker's verdicts.
 
+// Of the rows that a cell stands for, how many have null there because a left join found no match.
+pub type Unmatched = no_rows | some_rows | all_rows
+
 pub data Cell {
   value: Int? = none,
   holder: Text = "",         // The table row or the group that this value belongs to.
   sources: List<Text> = [],  // Each value that went into it, as often as it went in.
-  is_padding: Bool = false,
+  unmatched: Unmatched = :no_rows,
 }
 
 // `units` says which table rows and which groups the row is about. One that's missing is null.
@@ -128,7 +131,7 @@ pub fn Line.matches(self, right: Frame, on: [Test]) -> List<Line> {
 
 pub fn Frame.joined(self, right: Frame, on: [Test], is_left: Bool) -> Frame {
   padding = Line {
-    cells: Map.of(right.labels, label => (label, Cell { is_padding: true })),
+    cells: Map.of(right.labels, label => (label, Cell { unmatched: :all_rows })),
     units: Map(),
   }
 
@@ -165,6 +168,12 @@ pub fn Frame.groups(self, by: [Text]) -> List<List<Line>> {
   groups.values()
 }
 
+fn unmatched_in(group: [Line], label: Str) -> Unmatched {
+  found = group.map(line => line.cells[label].unmatched)
+  if found.all(rows => rows == :no_rows) { return :no_rows }
+  if found.all(rows => rows == :all_rows) { :all_rows } else { :some_rows }
+}
+
 fn Total.inputs(self, group: [Line]) -> List<Cell> {
   group.map(line => line.cells[@input]).filter(cell => cell.value is not none)
 }
@@ -186,7 +195,8 @@ fn Total.cell(self, group: [Line], holder: Str) -> Cell {
   sources = inputs.flat_map(cell => cell.sources)
   distinct = Set.of(values).map(value => "{@name} = {value}")
   match @function {
-    :sum | :avg | :min | :max if values.is_empty() => Cell {}
+    :sum | :avg | :min | :max if values.is_empty() =>
+      if unmatched_in(group, @input) == :all_rows { Cell { unmatched: :all_rows } } else { Cell {} }
     :sum => Cell { value: values.sum(), holder, sources }
     :avg => Cell { value: values.sum() / values.size, holder, sources }
     :min => Cell { ..inputs[values.find_min_by(value => value) else panic("not empty")], holder }
@@ -214,7 +224,7 @@ pub fn Frame.grouped(self, by: [(Text, Text)], totals: [Total]) -> Frame {
     if group.first() is some(first) {
       line.units = first.units.filter((unit, _) => shared.has(unit))
       for (label, new_label) in by {
-        line.cells[new_label] = first.cells[label]
+        line.cells[new_label] = Cell { ..first.cells[label], unmatched: unmatched_in(group, label) }
         if first.value(label) is some(value) { line.units[new_label] = value }
       }
     }

@@ -11,7 +11,7 @@ pub data Column {
   label: Text,
   origin: (Int, Int)? = none,  // The table and the position that its values come from.
   may_be_null: Bool = true,
-  may_be_padding: Bool = false,  // It has been on a left join's right side.
+  may_be_padding: Bool = false,  // It, or what it totals, was on a left join's right side.
   is_unrepeated: Bool = false,   // It has only been on the left of joins, each on a whole key.
 }
 
@@ -285,7 +285,11 @@ fn Trial.group(edit self, edit draft: Draft) {
     totals.push(Total { function, input: input.label, name })
     is_safe = input.is_unrepeated or function == :rows
     if function.gets_verdict() { is_total_safe.push(is_safe) }
-    columns.push(Column { label: name, is_unrepeated: is_safe and function != :distinct })
+    columns.push(Column {
+      label: name,
+      may_be_padding: input.may_be_padding and function is :sum | :avg | :min | :max,
+      is_unrepeated: is_safe and function != :distinct,
+    })
   }
 
   var text = if by.is_empty() { "group all" } else { "group by {listed(by)}" }
