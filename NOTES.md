@@ -11,9 +11,9 @@
   rest of the key, the whole key is known and the join is safe. That's derived, and not assumed.
 - **Can `count(*)` be inflated?** It doesn't say what it means to count, so it's never flagged, and
   the output says what it counts. `count(students.id)` does say, and is checked.
-- **Does a filter on a total undo a left join?** After `left join aid … group by students.id with
-  sum(amount) as total`, `filter total > 0` loses the students without aid. That's taken as what the
-  author asked for, like SQL's HAVING, and isn't flagged.
+- **Should a filter on a total be let off, like SQL's HAVING?** After `left join aid … group by
+  students.id with sum(amount) as total`, `filter total < 1000` loses the students without aid, so
+  it's flagged. So is `filter total > 0`, where that's probably meant, until `total is not null` is added.
 
 ## Rules that must always hold
 1. If my sum is accepted, no data that fits my declarations can make it count a value twice in one
@@ -37,7 +37,8 @@
   the other side still has every row of the table that's promised to match.
 - A `filter` or a `filter exists` that compares a column from a left join's right side is flagged as
   a silent drop, unless that join is sure to match, or this stage or an earlier one has said that
-  those rows go, as `is not null` does. Other filters aren't.
+  those rows go, as `is not null` does. The same goes for a sum, average, minimum or maximum of such
+  a column, which is null where nothing matched. Other filters aren't flagged.
 - A sum is traced to the original values, through any subtotal, count, average, minimum or maximum.
   `avg` and `count` of a column only ask that the values they're given aren't repeated, so
   overlapping subtotals can be averaged but not added up.

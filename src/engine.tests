@@ -195,8 +195,11 @@ fn Total.cell(self, group: [Line], holder: Str) -> Cell {
   sources = inputs.flat_map(cell => cell.sources)
   distinct = Set.of(values).map(value => "{@name} = {value}")
   match @function {
-    :sum | :avg | :min | :max if values.is_empty() =>
-      if unmatched_in(group, @input) == :all_rows { Cell { unmatched: :all_rows } } else { Cell {} }
+    :sum | :avg | :min | :max if values.is_empty() => if unmatched_in(group, @input) == :all_rows {
+      Cell { unmatched: :all_rows }
+    } else {
+      Cell {}
+    }
     :sum => Cell { value: values.sum(), holder, sources }
     :avg => Cell { value: values.sum() / values.size, holder, sources }
     :min => Cell { ..inputs[values.find_min_by(value => value) else panic("not empty")], holder }

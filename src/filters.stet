@@ -1,12 +1,13 @@
 // Stages that only choose among the rows. Losing rows is their purpose, so they're only flagged
 // where they undo a left join without saying so.
 import ./conditions { Condition, all_may_pass, may_pass, may_pass_all }
-import ./facts { Column, Row, has_part }
+import ./facts { Column, FactSet, Row, has_part }
 import ./meaning { describes, is_narrowed, is_well_formed, knows_padding }
-import ./relation { Relation }
+import ./relation { LeftJoin, Relation }
 import ./remarks { Remark }
 
-// Whether a member is lost because a left join's padding is compared, and not by an `is not null`.
+// Whether a member is lost because a left join's padding is compared, or a total of nothing but
+// padding, and not by an `is not null`.
 spec fn undoes_left_join(rows: Relation, tests: [Condition<Column>], member: Row) -> Bool {
   meaning.allows(rows, member, member)
     and every condition in tests {
@@ -14,10 +15,14 @@ spec fn undoes_left_join(rows: Relation, tests: [Condition<Column>], member: Row
     }
     and any join in rows.left_joins {
       not member.has(join.padding.marker)
-        and any column in join.padding.first..join.padding.marker {
-          any condition in tests { conditions.compares(condition, column) }
-        }
+        and (any column in join.padding.first..join.padding.marker { is_compared(column, tests) }
+          or (every column in join.totals { not member.has(column) }
+            and any column in join.totals { is_compared(column, tests) }))
     }
+}
+
+spec fn is_compared(column: Column, tests: [Condition<Column>]) -> Bool {
+  any condition in tests { conditions.compares(condition, column) }
 }
 
 spec fn has_drop(said: [Remark]) -> Bool {
@@ -70,10 +75,12 @@ fn keep_passing(edit rows: Relation, tests: [Condition<Column>], remedy: Str) ->
   certain = rows.rules.consequences([])
   prove every join in rows.left_joins {
     every column in join.padding.first..join.padding.marker {
-      if any condition in tests { conditions.compares(condition, column) } {
-        certain.has(:present(join.padding.marker))
-      }
+      if is_compared(column, tests) { certain.has(:present(join.padding.marker)) }
     }
+  }
+
+  prove every column: Column {
+    if is_compared(column, tests) { certain.has(:present(column)) }
   }
 
   for condition in tests {
@@ -87,15 +94,23 @@ fn keep_passing(edit rows: Relation, tests: [Condition<Column>], remedy: Str) ->
     if condition is :is_null(column) { keep_padded(edit rows, column) }
   }
 
-  undone = rows.left_joins.filter(join => {
-    certain.has(:present(join.padding.marker)) and not explicit.has(:present(join.padding.marker))
-  })
-
+  undone = rows.left_joins.filter(join => is_undone(join, explicit, certain))
   undone.map(join => Remark {
     verdict: :may_drop,
     message: "silently drops the rows that the left join kept with no match in {join.alias}: a comparison with null never passes",
     help: "{remedy}, or add an `is not null` test if that's intended",
   })
+}
+
+// `explicit` is what's known once the `is not null` tests have passed, and `certain` once all have.
+fn is_undone(join: LeftJoin, explicit: FactSet, certain: FactSet) -> Bool {
+  if explicit.has(:present(join.padding.marker)) { return false }
+  certain.has(:present(join.padding.marker))
+    or (has_any_value(certain, join.totals) and not has_any_value(explicit, join.totals))
+}
+
+fn has_any_value(known: FactSet, columns: [Column]) -> Bool {
+  columns.any(column => known.has(:present(column)))
 }
 
 fn tests_for_not_null(tests: [Condition<Column>]) -> List<Condition<Column>> {

@@ -2,7 +2,7 @@
 import ./facts { Column, Row, Rule, agree, has_part }
 import ./lineage { Lineage, Origin }
 import ./meaning { Tally, accounts_for, describes, is_same_row, is_well_formed }
-import ./relation { Field, Relation, Unit }
+import ./relation { Field, LeftJoin, Relation, Unit }
 import ./remarks { Remark }
 import ./syntax { Group }
 import ./totals { Total }
@@ -42,6 +42,24 @@ spec fn may_be_in(total: Total, column: Column, by: [Column], members: [Row]) ->
         :of(_, input) => by.is_empty() or not row.has(input.column)
       }
     }
+}
+
+// Whether a group of nothing but padded rows has null in this total. A count is 0 there.
+spec fn is_null_if_padded(total: Total, join: LeftJoin) -> Bool {
+  match total.measure {
+    :count_rows | :of(:count | :count_distinct, _) => false
+    :of(_, input) =>
+      join.padding.first <= input.column < join.padding.marker or join.totals.has(input.column)
+  }
+}
+
+// Whether `after` is the same left join, once the totals have been put at `first`.
+spec fn Grouping.carries(self, before: LeftJoin, after: LeftJoin, first: Column) -> Bool {
+  after.padding == before.padding and every column: Column {
+    after.totals.has(column)
+      == (before.totals.has(column)
+        or (@totals.get(column - first) is some(total) and is_null_if_padded(total, before)))
+  }
 }
 
 // Whether these are all the times that an original value went into the column that `total` adds up.
@@ -129,6 +147,12 @@ pub fn group(edit rows: Relation, grouping: Grouping, line: Int) -> List<Remark>
     )
   }
 
+  // Each left join is remembered, with just the totals that it may leave null, for a later filter.
+  claim rows.left_joins.size == input.left_joins.size
+  claim every index, join in input.left_joins {
+    grouping.carries(join, rows.left_joins[index], input.width)
+  }
+
   // The grouping's columns are a key for later joins.
   claim meaning.knows_key(rows, grouping.columns())
 
@@ -181,8 +205,49 @@ pub fn group(edit rows: Relation, grouping: Grouping, line: Int) -> List<Remark>
     members_are_described(grouping, members, before, rows)
   }
 
+  note_null_totals(edit grouped, grouping, rows.width)
   rows = grouped
   said
+}
+
+// Tells each left join which of the totals, whose columns start at `first`, it may leave null.
+fn note_null_totals(edit grouped: Relation, grouping: Grouping, first: Column) {
+  proved require is_well_formed(grouped), 0 <= first, first + grouping.totals.size == grouped.width
+  spec was = old grouped
+  claim is_well_formed(grouped),
+    identical(grouped, Relation { ..was, left_joins: grouped.left_joins })
+  claim grouped.left_joins.size == was.left_joins.size
+  claim every index, join in was.left_joins {
+    grouping.carries(join, grouped.left_joins[index], first)
+  }
+
+  claim if meaning.knows_padding(was) { meaning.knows_padding(grouped) }
+  claim every members: List<Row> {
+    if describes(was, members) { describes(grouped, members) }
+  }
+
+  grouped.left_joins = grouped.left_joins.map(join => with_null_totals(join, grouping, first))
+}
+
+fn with_null_totals(join: LeftJoin, grouping: Grouping, first: Column) -> LeftJoin {
+  claim grouping.carries(join, result, first)
+
+  var noted = join
+  for at, total in grouping.totals {
+    invariant noted.padding == join.padding
+    invariant every column: Column {
+      noted.totals.has(column)
+        == (join.totals.has(column)
+          or (first <= column < first + at
+            and is_null_if_padded(grouping.totals[column - first], join)))
+    }
+
+    if total.measure is :of(:sum | :avg | :min | :max, input) and join.leaves_null(input.column) {
+      noted.totals.push(first + at)
+    }
+  }
+
+  noted
 }
 
 fn without_totals(rows: Relation, grouping: Grouping, line: Int) -> Relation {

@@ -15,6 +15,7 @@ pub spec fn is_well_formed(rows: Relation) -> Bool {
     and every field in rows.fields { field.is_within(rows.width) }
     and every join in rows.left_joins {
       0 <= join.padding.first <= join.padding.marker < rows.width
+        and facts.are_within(join.totals, rows.width)
     }
 }
 

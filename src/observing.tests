@@ -77,7 +77,8 @@ fn Run.step(self, frame: Frame, step: Step) -> Observed {
 fn compares_padding(frame: Frame, tests: [Test]) -> Bool {
   compared = tests.flat_map(test => test.compared()).filter(label => frame.labels.has(label))
   explicit = tests.filter(test => test is :not_null(label) and frame.labels.has(label))
-  frame.filtered(explicit).lines.any(line => compared.any(label => line.cells[label].unmatched != :no_rows))
+  frame.filtered(explicit).lines
+    .any(line => compared.any(label => line.cells[label].unmatched != :no_rows))
 }
 
 fn join(kind: JoinKind, frame: Frame, right: Frame, on: [Test]) -> Observed {

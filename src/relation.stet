@@ -54,7 +54,20 @@ pub fn TableUse.position(self, column: Column) -> Int? {
   if @row < column <= @row + @size { column - @row - 1 } else { none }
 }
 
-pub data LeftJoin { alias: Text, padding: Padding }
+pub data LeftJoin {
+  alias: Text,
+  padding: Padding,
+  totals: List<Column> = [],  // Later totals that are null in a group of nothing but padded rows.
+}
+
+// Whether this column is null in a row that found no match.
+pub fn LeftJoin.leaves_null(self, column: Column) -> Bool {
+  @padding.is_right(column) or @totals.has(column)
+}
+
+pub fn LeftJoin.shifted(self, by: Int) -> LeftJoin {
+  LeftJoin { alias: @alias, padding: @padding.shifted(by), totals: facts.shift(@totals, by) }
+}
 
 pub data Relation {
   width: Int,  // The columns are 0..width. Those that no field names are hidden.
@@ -351,7 +364,7 @@ pub fn Relation.shifted(self, by: Int) -> Relation {
     units: @units.map(unit => Unit { ..unit, column: unit.column + by }),
     keys: @keys.map(key => facts.shift(key, by)),
     tables: @tables.map(used => TableUse { ..used, row: used.row + by }),
-    left_joins: @left_joins.map(join => LeftJoin { ..join, padding: join.padding.shifted(by) }),
+    left_joins: @left_joins.map(join => join.shifted(by)),
     equalities: @equalities.map(((a, b)) => (a + by, b + by)),
   }
 }
