@@ -142,3 +142,11 @@ test "a reader that goes away ends the tool with 141" with scenarios {
     expect process.wait_for_exit(1m) == 141
   })
 }
+
+test "a comment doesn't hide the reports in a file whose lines end in CR" with scenarios {
+  report = "# Tuition\rreport enrolled from students\rjoin enrollments on student_id = id\r"
+  with_tool(() => {
+    result = run_command("-q tables -", input: report)
+    expect result.exit_code == 1 and result.stdout.starts_with("-:3:1: warning: silently drops")
+  })
+}
