@@ -28,3 +28,21 @@ test "what was consumed reads back as one line" {
     ..,
   }
 }
+
+// All that Unicode calls a mandatory break, and so all that an editor may show as a new line.
+const line_breaks = "\n\u{b}\u{c}\r\u{85}\u{2028}\u{2029}"
+
+test "a comment hides the rest of its line, and nothing that may be shown on the next" {
+  for code in 0..0x3000 {
+    c = Char.of(u32(code)) else panic("these are all characters")
+    text = "a # note{c}b"
+    is_hidden = mistake_in(text) == "none" and not texts(text).has("b")
+    expect (code, is_hidden) == (code, not line_breaks.contains("{c}"))
+  }
+}
+
+test "a line may end in LF, CR LF or CR" {
+  line = each("a", "a # note") + each("\n", "\r\n", "\r")
+  expect mistake_in("{line}{line}  # note{each("\n", "\r\n", "\r")} ;")
+    == "4:2: unexpected character `;`"
+}
