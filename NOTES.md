@@ -50,5 +50,7 @@
 - Names are case-sensitive, line breaks don't matter, and no word is reserved. But `true` and
   `false` after a comparison, `exists` after `filter` and `distinct` in a total have their own
   meanings, so a column with such a name needs its table's name there.
+- A line ends at LF, CR LF or CR. A `#` comment also stops at Unicode's other line breaks. Of those,
+  a form feed counts as a space, and the rest are refused.
 - Text goes in either kind of quote, on one line, with no escapes.
 - The first mistake in the input ends the run, and no verdicts are printed.

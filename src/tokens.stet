@@ -26,6 +26,14 @@ const digits = ascii_set("0123456789")
 
 fn starts_word(c: Char) -> Bool { c == '_' or unicode.is_letter(c) }
 
+// A comment stops at anything that an editor may show as a new line, so it can't hide a stage.
+fn ends_comment(c: Char) -> Bool { c is '\n'..='\r' | '\u{85}' | '\u{2028}' | '\u{2029}' }
+
+// Skips spaces and comments.
+fn skip_gap(edit input: scan.Scanner) {
+  while input.skip_to_token() == '#' { _ = input.eat_chars_while(c => not ends_comment(c)) }
+}
+
 fn eat_number(edit input: scan.Scanner) -> Bool {
   if not (input.rest.trim_prefix("-").get(0) is some(first) and first.is_digit()) { return false }
   _ = input.eat("-")
@@ -67,10 +75,10 @@ pub type Tokens { all: List<Token>, at: Size = 0 }
 
 pub fn Tokens.new(file: Str, text: Str) -> Tokens {
   var all = List<Token>(), place = Place { file, line: 1, column: 1 }
-  var input = scan.new(text.trim_prefix("\u{feff}"), scan.Comments { line: "#" })
+  var input = scan.new(text.trim_prefix("\u{feff}"))
   loop {
     gap_start = input.offset()
-    _ = input.skip_to_token()
+    skip_gap(edit input)
     place.pass(input.text_since(gap_start))
     start = input.offset()
     kind = eat_token(edit input, place)
@@ -81,8 +89,8 @@ pub fn Tokens.new(file: Str, text: Str) -> Tokens {
 }
 
 fn Place.pass(edit self, text: Str) {
-  for c in text.chars {
-    if c == '\n' {
+  for c in text.replace("\r\n", "\n").chars {
+    if c is '\n' | '\r' {
       @line += 1
       @column = 1
     } else {
