@@ -29,6 +29,12 @@ test "constants can complete a key, and other comparisons can't" {
   )
 }
 
+test "a list of one constant completes a key, just as `=` does" {
+  pipeline = "from students join enrollments on student_id = id and course_id = 7 and term in ('F')"
+  expect matches_once(pipeline)
+  expect verdicts("{pipeline} group all with sum(tuition) as total") == [:accepted]
+}
+
 test "a later filter can complete the key" {
   expect grain(
     "from students join enrollments on student_id = id filter course_id = 7 and term = 'F'"
