@@ -245,6 +245,7 @@ fn Trial.join(edit self, edit draft: Draft, depth: Int) {
     :equal(a, b) if labels(draft.columns).has(b) => some(a)
     :equal(a, b) if labels(draft.columns).has(a) => some(b)
     :constant(a, _) => some(a)
+    :among(a, values) if Set.of(values).size == 1 => some(a)
     else => none
   })
 
