@@ -29,6 +29,7 @@
 - "One row per student" means at most one. "(or none)" marks a part that may be null. The row of
   `group all` stands for nothing else, even if at most one student went into it.
 - Any number of rows may have null in a key. A join on that key is still safe, as null matches nothing.
+- `a = 7` and `a in (7)` fix a column to a constant. A range doesn't, even if only one value fits it.
 - A table with no key may hold identical rows, so no join to it is safe.
 - `=` is taken to be the equality that keys use. Types and collations aren't modeled.
 - A relationship promises at least one match for each row that has no null in its columns. Its

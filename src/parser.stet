@@ -164,8 +164,8 @@ fn parse_condition(edit input: Tokens) -> Condition<Reference> {
   }
 
   if input.eat("in") {
-    _ = parenthesized(edit input, parse_constant)
-    return :compared([left])
+    constants = Set.of(parenthesized(edit input, parse_constant))
+    return if constants.size == 1 { :fixed(left) } else { :compared([left]) }
   }
 
   if input.eat("=") {
@@ -187,8 +187,11 @@ fn parse_condition(edit input: Tokens) -> Condition<Reference> {
   fail input.unexpected("a comparison, `in` or `is`")
 }
 
-fn parse_constant(edit input: Tokens) {
+// Returns the constant as it's written.
+fn parse_constant(edit input: Tokens) -> Text {
+  position = input.position()
   if not input.eat_constant() { fail input.unexpected("a constant") }
+  input.text_since(position)
 }
 
 fn parse_group(edit input: Tokens) -> Group {
