@@ -85,3 +85,16 @@ test "counts that a left join brought in can be added up" {
     """)
     == [:accepted]
 }
+
+test "`count(*)` says when it also counts a row that has no student" {
+  classes = "from courses left join enrollments on course_id = courses.id"
+  expect said(
+    """
+      {classes} left join students on students.id = student_id
+      group by students.id group all with count(*) as n
+      """,
+    :accepted,
+  ) == "count(*) counts each student (or none) once"
+  expect said("{classes} group by courses.id with count(*) as n", :accepted)
+    == "count(*) counts each combination of course and enrollment (or none) once"
+}
