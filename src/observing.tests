@@ -10,6 +10,7 @@ pub data Observed {
   drops_as_intended: Bool = false,
   drops_joined_rows: Bool = false,
   counts_twice: List<Bool> = [],  // For each aggregate that gets a verdict.
+  grouped: Frame? = none,         // The rows that went into a grouping.
 }
 
 // Joins multiply rows, so a run stops after a stage that has more than this.
@@ -67,6 +68,7 @@ fn Run.step(self, frame: Frame, step: Step) -> Observed {
       judged = totals.filter(total => total.function.gets_verdict())
       Observed {
         frame: frame.grouped(by, totals),
+        grouped: frame,
         counts_twice: judged.map(total => groups.any(group => total.counts_twice(group))),
       }
     }

@@ -29,6 +29,13 @@ fn is_true_grain(grain: [Text], frame: Frame, chosen: [Text] = []) -> Bool {
   })
 }
 
+// What a remark says that `count(*)` counts, as a grain.
+fn counted_by(message: Str) -> List<Text>? {
+  counted = try message.strip_prefix("count(*) counts each ")
+  nouns = counted.trim_suffix(" once").trim_prefix("combination of ")
+  if nouns == "row" { [] } else { nouns.split_text(" and ").map(noun => "{noun}") }
+}
+
 fn falsehood(said: CheckedStage, seen: Observed) -> Text? {
   verdicts = said.remarks.map(remark => remark.verdict)
   totals = verdicts.filter(verdict => verdict is :accepted | :inflated)
@@ -46,6 +53,11 @@ fn falsehood(said: CheckedStage, seen: Observed) -> Text? {
   }
 
   if not is_true_grain(said.grain, seen.frame) { return "a row isn't {said.grain}" }
+  for counted in said.remarks.filter_map(remark => counted_by(remark.message)) {
+    grouped = seen.grouped else panic("only a grouping counts")
+    if not is_true_grain(counted, grouped) { return "what's counted isn't {counted}" }
+  }
+
   for dependency in said.dependencies {
     holds = seen.frame.groups(dependency.from).all(group => {
       (group.size <= 1 or not dependency.is_key)
