@@ -91,13 +91,10 @@ fn Checker.apply(self, edit rows: Relation, stage: Stage<Step>) -> List<Remark> 
 }
 
 fn Checker.describe<T>(self, stage: Stage<T>, rows: Relation, remarks: [Remark]) -> CheckedStage {
-  certain = rows.rules.consequences([])
   CheckedStage {
     place: stage.place,
     text: stage.text,
-    grain: rows.grain().map(unit => {
-      if certain.has(:present(unit.column)) { unit.noun } else { "{unit.noun} (or none)" }
-    }),
+    grain: rows.nouns(rows.grain()),
     dependencies: if @lists_dependencies { dependencies.summarize(rows) } else { [] },
     remarks,
   }

@@ -335,14 +335,24 @@ pub fn Relation.grain(self) -> List<Unit> {
   @units.filter(unit => essential.has(unit.column))
 }
 
-// Names a row that's made of these units, in a phrase that can follow "each".
-pub fn noun_for(units: [Unit]) -> Text {
-  match units {
+// What to call these units, with "(or none)" after any that a row may lack.
+pub fn Relation.nouns(self, units: [Unit]) -> List<Text> {
+  certain = @rules.consequences([])
+  units.map(unit => {
+    if certain.has(:present(unit.column)) { unit.noun } else { "{unit.noun} (or none)" }
+  })
+}
+
+// Names a row that's made of these things, in a phrase that can follow "each".
+pub fn combined(nouns: [Text]) -> Text {
+  match nouns {
     [] => "row"
-    [unit] => unit.noun
-    else => "combination of {units.map(unit => unit.noun).join(" and ")}"
+    [noun] => noun
+    else => "combination of {nouns.join(" and ")}"
   }
 }
+
+pub fn noun_for(units: [Unit]) -> Text { combined(units.map(unit => unit.noun)) }
 
 // Renumbers the columns to start at `by`, so that they can stand beside another relation's.
 pub fn Relation.shifted(self, by: Int) -> Relation {

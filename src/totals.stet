@@ -101,6 +101,9 @@ pub data Groups { rows: read Relation, grain: List<Unit>, by: List<Column> }
 
 pub spec fn Groups.has_true_grain(self) -> Bool { meaning.is_grain(@grain, @rows) }
 
+// What `count(*)` counts, which includes any row that lacks one of its units.
+fn Groups.row_noun(self) -> Text { relation.combined(@rows.nouns(@grain)) }
+
 // Returns what a value from `origin` may appear once for each of, within one group.
 fn Groups.repeats(self, origin: Origin) -> List<Unit> {
   proved require @has_true_grain()
@@ -120,9 +123,8 @@ pub fn Groups.judge(self, total: Total) -> List<Remark> {
   }
 
   text = total.text
-  :of(function, field) = total.measure else return [
-    Remark { verdict: :accepted, message: "{text} counts each {relation.noun_for(@grain)} once" },
-  ]
+  :of(function, field) = total.measure
+    else return [Remark { verdict: :accepted, message: "{text} counts each {@row_noun()} once" }]
 
   input = field.lineage
   verdict = match function {
@@ -204,7 +206,7 @@ pub fn Groups.lineage_of(self, total: Total, holder: Origin) -> Lineage {
   var result = Lineage { holder, source: holder }
   match total.measure {
     :count_rows => result.source = Origin {
-      noun: relation.noun_for(@grain),
+      noun: @row_noun(),
       identity: @grain.map(unit => unit.column),
       present: [],
     }
