@@ -1,4 +1,4 @@
-import ./campus { grain, mistake, verdicts }
+import ./campus { grain, mistake, said, verdicts }
 
 const everyone = "from students left join enrollments on student_id = id"
 
@@ -80,4 +80,15 @@ test "a total can be compared if it's a count, is of the left side, or null is r
   expect verdicts("{totaled} filter total is not null {each("and", "filter")} total < 9").is_empty()
   expect verdicts("{totaled} filter total is not null and best < 3").is_empty()
   expect verdicts("{totaled} group all with sum(n) as classes filter classes > 0").is_empty()
+}
+
+test "a left join whose padded rows have already gone isn't blamed for a later drop" {
+  expect said(
+    """
+      {everyone} filter fee is not null select department_id, fee
+      report second from departments left join first on department_id = id filter fee > 0
+      """,
+    :may_drop,
+  )
+    == "silently drops the rows that the left join kept with no match in first: a comparison with null never passes"
 }
