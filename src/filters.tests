@@ -92,3 +92,21 @@ test "a left join whose padded rows have already gone isn't blamed for a later d
   )
     == "silently drops the rows that the left join kept with no match in first: a comparison with null never passes"
 }
+
+test "a report's own left join is blamed just the same, however the report is joined" {
+  shape = each("", "group by id, tuition with sum(fee) as fee, max(grade) as grade")
+  narrowing = each(
+    "",
+    "filter {each("fee", "grade", "tuition")} is not null",
+    "join courses on credits = fee dropping unmatched",
+  )
+
+  first = "{everyone} {shape} {narrowing} select students.id as student, tuition, fee, grade"
+  on = "first on student_id = {each("student", "fee")}"
+  filter = "filter {each("tuition", "fee", "grade")} > 0"
+  inner = verdicts("{first} report second from accounts join {on} {filter}")
+  left = verdicts("{first} report second from accounts left join {on} {filter}")
+
+  // The one more is for the accounts that match nothing.
+  expect left == inner + [:may_drop]
+}
