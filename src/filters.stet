@@ -104,13 +104,8 @@ fn keep_passing(edit rows: Relation, tests: [Condition<Column>], remedy: Str) ->
 
 // `explicit` is what's known once the `is not null` tests have passed, and `certain` once all have.
 fn is_undone(join: LeftJoin, explicit: FactSet, certain: FactSet) -> Bool {
-  if explicit.has(:present(join.padding.marker)) { return false }
-  certain.has(:present(join.padding.marker))
-    or (has_any_value(certain, join.totals) and not has_any_value(explicit, join.totals))
-}
-
-fn has_any_value(known: FactSet, columns: [Column]) -> Bool {
-  columns.any(column => known.has(:present(column)))
+  remainder = join.remainder(explicit) else return false
+  certain.has(:present(join.padding.marker)) or remainder.has_total_in(certain)
 }
 
 fn tests_for_not_null(tests: [Condition<Column>]) -> List<Condition<Column>> {

@@ -349,7 +349,9 @@ fn keep_unmatched(
     }
   }
 
-  joined.left_joins.push(LeftJoin { alias, padding })
+  // The new padding has null in the right side's markers too, which isn't their own joins' doing.
+  nested = right.left_joins.filter_map(join => join.remainder(certain))
+  joined.left_joins = left.left_joins + nested + [LeftJoin { alias, padding }]
   joined.rules = facts.Rules.of(left.rules.list + of_right)
   prove every members: List<Row>, constants: Row {
     if are_left_joined(members, left, right, on, constants) { describes(joined, members) }

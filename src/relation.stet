@@ -4,7 +4,7 @@
 // about the *members*: each row is imagined once for every row that went into it, with that row's
 // hidden columns attached. This is what lets a later sum be traced back through a subtotal.
 import ./conditions { Condition }
-import ./facts { Column, Row, Rule, Rules }
+import ./facts { Column, FactSet, Row, Rule, Rules }
 import ./lineage { Lineage, Origin }
 import ./meaning { Tally, describes, is_same_row, is_visible, is_well_formed }
 import ./padding { Padding }
@@ -63,6 +63,17 @@ pub data LeftJoin {
 // Whether this column is null in a row that found no match.
 pub fn LeftJoin.leaves_null(self, column: Column) -> Bool {
   @padding.is_right(column) or @totals.has(column)
+}
+
+// Whether `known` rules out any group of nothing but padded rows.
+pub fn LeftJoin.has_total_in(self, known: FactSet) -> Bool {
+  @totals.any(column => known.has(:present(column)))
+}
+
+// What a later filter could still undo, if only rows of which `known` is true go on.
+pub fn LeftJoin.remainder(self, known: FactSet) -> LeftJoin? {
+  if known.has(:present(@padding.marker)) { return none }
+  if @has_total_in(known) { LeftJoin { ..self, totals: [] } } else { self }
 }
 
 pub fn LeftJoin.shifted(self, by: Int) -> LeftJoin {

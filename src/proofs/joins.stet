@@ -100,7 +100,7 @@ proof fn padding_keeps_shape(
   require has_both_sides(joined, left, right)
   require every join in joined.left_joins {
     left.left_joins.has(join)
-      or right.left_joins.has(join)
+      or any nested in right.left_joins { nested.padding == join.padding }
       or join.padding == Padding { first: left.width, marker: right.width }
   }
 
