@@ -94,6 +94,22 @@ spec fn is_still_traced(
   }
 }
 
+// Whether `joined` remembers each of the right side's left joins that padded a row with a match.
+spec fn remembers_nested(
+  joined: Relation,
+  left: Relation,
+  right: Relation,
+  on: [Condition<Column>],
+) -> Bool {
+  every nested in right.left_joins {
+    every row: Row, constants: Row {
+      if allows(left, row, row) and allows(right, row, row) and may_pass_all(row, on, constants) {
+        meaning.remembers(joined, nested, row)
+      }
+    }
+  }
+}
+
 // Whether the tests equate each column of the source's key with a left column or a constant.
 spec fn covers(on: [Condition<Column>], key: [Column], left: Relation, source: Relation) -> Bool {
   facts.are_within(key, source.width) and every column in key {
@@ -182,6 +198,14 @@ pub fn join(
         and (result[0].verdict == :may_repeat or multiplies_none(members, left, rows))
     }
   }
+
+  // A later filter knows of each left join that may have padded a row: this one, and either side's.
+  claim if pads {
+    any noted in rows.left_joins { noted.padding == layout }
+  }
+
+  claim every earlier in left.left_joins { rows.left_joins.has(earlier) }
+  claim remembers_nested(rows, left, source.shifted(left.width), on)
 
   // A join on a whole key, of any kind, is never said to multiply rows.
   claim every key: List<Column> {
@@ -319,6 +343,12 @@ fn keep_unmatched(
   claim is_well_formed(joined), joined.width == right.width + 1, has_both_sides(joined, left, right)
 
   claim if knows_padding(left) and knows_padding(right) { knows_padding(joined) }
+  claim any noted in joined.left_joins {
+    noted.padding == Padding { first: left.width, marker: right.width }
+  }
+
+  claim every earlier in left.left_joins { joined.left_joins.has(earlier) }
+  claim remembers_nested(joined, left, right, on)
 
   // What's said is true of matched rows and padded ones together.
   claim every members: List<Row>, constants: Row {

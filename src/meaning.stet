@@ -5,7 +5,7 @@
 // that go in are described truly, then so are the rows that come out.
 import ./facts { Column, Row }
 import ./lineage { Lineage }
-import ./relation { Field, Relation, Unit }
+import ./relation { Field, LeftJoin, Relation, Unit }
 
 // Nothing refers to a column beyond the width, so a new column can't clash with an old one.
 pub spec fn is_well_formed(rows: Relation) -> Bool {
@@ -71,6 +71,15 @@ pub spec fn knows_padding(rows: Relation) -> Bool {
     every a: Row, b: Row {
       not facts.obey(rows.rules.list, a, b) or join.padding.is_marked(a, b)
     }
+  }
+}
+
+// Whether a later filter will still know of this left join, if it padded the member. Its totals
+// only matter if they're all null there.
+pub spec fn remembers(rows: Relation, join: LeftJoin, member: Row) -> Bool {
+  member.has(join.padding.marker) or any kept in rows.left_joins {
+    kept.padding == join.padding
+      and (kept.totals == join.totals or any column in join.totals { member.has(column) })
   }
 }
 

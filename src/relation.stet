@@ -372,6 +372,11 @@ pub fn Relation.shifted(self, by: Int) -> Relation {
   claim meaning.are_moved(result.fields, @fields, by)
   claim meaning.unit_columns(result) == meaning.unit_columns(self).map(column => column + by)
   claim every join in result.left_joins { join.padding.first >= by }
+  claim result.left_joins.size == @left_joins.size and every at, join in result.left_joins {
+    join.padding.first == @left_joins[at].padding.first + by
+      and join.padding.marker == @left_joins[at].padding.marker + by
+      and join.totals == @left_joins[at].totals.map(column => column + by)
+  }
 
   claim meaning.says_the_same(result, self, by)
   claim if meaning.knows_padding(self) { meaning.knows_padding(result) } by {
