@@ -1,7 +1,8 @@
 // Decides whether every row on one side of a join is sure to find a match on the other.
 import graph
 import ./conditions { Condition }
-import ./facts { Column, FactSet }
+import ./facts { Column, FactSet, Row }
+import ./meaning { is_visible }
 import ./relation { Relation, TableUse }
 import ./schema { Columns, Schema }
 
@@ -12,8 +13,23 @@ pub type Doubt =
   | rows_are_missing
   | no_relationship
 
+// Whether `own` is a column of `from` that's never null, and `other` is one of `into`.
+spec fn looks_up(from: Relation, own: Column, into: Relation, other: Column) -> Bool {
+  is_visible(from.fields, own)
+    and is_visible(into.fields, other)
+    and every row: Row { not facts.obey(from.rules.list, row, row) or row.has(own) }
+}
+
 // Returns none if each row of `from` matches some row of `into`.
 pub fn doubt(declared: Schema, from: Relation, into: Relation, on: [Condition<Column>]) -> Doubt? {
+  // Null matches nothing, and a relationship only promises equal values. That one does promise
+  // these is only tested.
+  claim if result is none {
+    every condition in on {
+      condition is :equal(a, b) and (looks_up(from, a, into, b) or looks_up(from, b, into, a))
+    }
+  }
+
   certain = from.rules.consequences([])
   var sought = List<Column>(), searched = List<Column>()
   for condition in on {

@@ -238,8 +238,17 @@ fn key_rule(key: [Column], row: Column) -> Rule {
   Rule { given: facts.same(key) + facts.present(key), conclusion: :same(row) }
 }
 
+spec fn Field.answers_to(self, reference: Reference) -> Bool {
+  @name == reference.name and match reference.qualifier {
+    none => true
+    some(written) => @qualifier is some(own) and own == written
+  }
+}
+
 pub fn find(fields: [Field], reference: Reference) -> Field {
-  claim if succeeds { fields.has(result) and result.name == reference.name }
+  // A name means the one field that answers to it, and is refused if there are none or several.
+  claim succeeds == (fields.count(field => field.answers_to(reference)) == 1)
+  claim if succeeds { fields.has(result) and result.answers_to(reference) }
 
   matches = fields.filter(field => {
     field.name == reference.name

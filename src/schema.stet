@@ -104,7 +104,26 @@ fn refuse_repeats(names: [Name]) {
   }
 }
 
+spec fn Table.are_named(self, positions: [Int], names: [Name]) -> Bool {
+  positions.size == names.size and every at, position in positions {
+    @columns.get(position) is some(column) and column.name == names[at].text
+  }
+}
+
 fn Table.new(declared: syntax.Table) -> Table {
+  // The table has just the columns, nulls and keys that were written.
+  claim if succeeds {
+    result.columns.size == declared.columns.size and every position, column in result.columns {
+      column.name == declared.columns[position].name.text
+        and column.is_nullable == declared.columns[position].is_nullable
+    }
+  }
+
+  claim if succeeds {
+    result.keys.size == declared.keys.size
+      and every index, key in result.keys { result.are_named(key, declared.keys[index]) }
+  }
+
   refuse_repeats(declared.columns.map(column => column.name))
   columns = declared.columns.map(column => TableColumn {
     name: column.name.text,
@@ -117,6 +136,8 @@ fn Table.new(declared: syntax.Table) -> Table {
 }
 
 fn Table.positions(self, names: [Name]) -> List<Int> {
+  claim if succeeds { @are_named(result, names) }
+
   refuse_repeats(names)
   names.map(name => {
     @columns.find_where(column => column.name == name.text)
