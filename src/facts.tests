@@ -1,3 +1,5 @@
+import random
+
 test "a whole key determines the row, and a part of it doesn't" {
   rules = Rules.of([Rule { given: same([1, 2]), conclusion: :same(0) }])
   expect rules.determines(same([2, 1]), [0])
@@ -29,4 +31,28 @@ test "of columns that determine each other, the first is kept" {
   ])
 
   expect rules.essential([2, 3, 1, 3]) == [2, 3]
+}
+
+// The plain way to find the essential columns.
+fn left_out_singly(rules: Rules, columns: [Column]) -> List<Column> {
+  var kept = Set.of(columns).into_list()
+  for index in reverse 0..kept.size {
+    others = kept[..index] + kept[index + 1..]
+    if rules.determines(same(others), columns) { kept = others }
+  }
+
+  kept
+}
+
+test "the essential columns are those that are left by trying each, from last to first" {
+  for seed in 0..2_000 {
+    var rng = random.new(seed)
+    rules = Rules.of(List.filled_by(rng.below(30), _ => Rule {
+      given: same(List.filled_by(rng.between(1, 3), _ => rng.below(16))),
+      conclusion: :same(rng.below(16)),
+    }))
+
+    columns = List.filled_by(rng.below(20), _ => rng.below(16))
+    expect rules.essential(columns) == left_out_singly(rules, columns)
+  }
 }
