@@ -220,15 +220,27 @@ pub fn Rules.essential(self, columns: [Column]) -> List<Column> {
 
   claim every column in result { columns.has(column) }
 
+  // The columns are tried from last to first. Most are usually needless, so they're tried in runs,
+  // which grow while they can be left out and shrink when they can't.
   var kept = Set.of(columns).into_list()
-  for index in reverse 0..kept.size {
+  var untried = kept.size, run = 1
+  while untried > 0 {
     // A column is only left out once the others are seen to determine them all.
     invariant every a: Row, b: Row {
       if obey(@list, a, b) and agree(kept, a, b) { agree(columns, a, b) }
     }
 
-    others = kept[..index] + kept[index + 1..]
-    if @determines(same(others), columns) { kept = others }
+    run = min(run, untried)
+    others = kept[..untried - run] + kept[untried..]
+    if @determines(same(others), columns) {
+      kept = others
+      untried -= run
+      run *= 2
+    } else if run > 1 {
+      run /= 2
+    } else {
+      untried -= 1
+    }
   }
 
   kept
