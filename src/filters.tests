@@ -110,3 +110,12 @@ test "a report's own left join is blamed just the same, however the report is jo
   // The one more is for the accounts that match nothing.
   expect left == inner + [:may_drop]
 }
+
+// Students with no enrollments share the null `best` with those who have no grades yet.
+test "ruling out null in a total only excuses the totals of that grouping and later ones" {
+  totaled = "{everyone} group by id with max(grade) as best, sum(fee) as fees"
+  by_best = "group by best with sum(fees) as total"
+  expect verdicts("{totaled} {by_best} filter total is not null and best > 2") == [:may_drop]
+  expect verdicts("{totaled} filter fees is not null {by_best} filter best > 2").is_empty()
+  expect verdicts("{totaled} filter best is not null {by_best} filter total > 2").is_empty()
+}
