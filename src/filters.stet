@@ -16,8 +16,10 @@ spec fn undoes_left_join(rows: Relation, tests: [Condition<Column>], member: Row
     and any join in rows.left_joins {
       not member.has(join.padding.marker)
         and (any column in join.padding.first..join.padding.marker { is_compared(column, tests) }
-          or (every column in join.totals { not member.has(column) }
-            and any column in join.totals { is_compared(column, tests) }))
+          or any at, columns in join.totals {
+            meaning.is_unmatched_through(join, at, member)
+              and any column in columns { is_compared(column, tests) }
+          })
     }
 }
 
@@ -105,7 +107,7 @@ fn keep_passing(edit rows: Relation, tests: [Condition<Column>], remedy: Str) ->
 // `explicit` is what's known once the `is not null` tests have passed, and `certain` once all have.
 fn is_undone(join: LeftJoin, explicit: FactSet, certain: FactSet) -> Bool {
   remainder = join.remainder(explicit) else return false
-  certain.has(:present(join.padding.marker)) or remainder.has_total_in(certain)
+  certain.has(:present(join.padding.marker)) or remainder.first_matched(certain) is not none
 }
 
 fn tests_for_not_null(tests: [Condition<Column>]) -> List<Condition<Column>> {

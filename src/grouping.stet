@@ -48,18 +48,20 @@ spec fn may_be_in(total: Total, column: Column, by: [Column], members: [Row]) ->
 spec fn is_null_if_padded(total: Total, join: LeftJoin) -> Bool {
   match total.measure {
     :count_rows | :of(:count | :count_distinct, _) => false
-    :of(_, input) =>
-      join.padding.first <= input.column < join.padding.marker or join.totals.has(input.column)
+    :of(_, input) => join.padding.first <= input.column < join.padding.marker
+      or any columns in join.totals { columns.has(input.column) }
   }
 }
 
 // Whether `after` is the same left join, once the totals have been put at `first`.
 spec fn Grouping.carries(self, before: LeftJoin, after: LeftJoin, first: Column) -> Bool {
-  after.padding == before.padding and every column: Column {
-    after.totals.has(column)
-      == (before.totals.has(column)
-        or (@totals.get(column - first) is some(total) and is_null_if_padded(total, before)))
-  }
+  after.padding == before.padding
+    and after.totals.last() is some(added)
+    and after.totals == before.totals + [added]
+    and every column: Column {
+      added.has(column)
+        == (@totals.get(column - first) is some(total) and is_null_if_padded(total, before))
+    }
 }
 
 // Whether these are all the times that an original value went into the column that `total` adds up.
@@ -232,22 +234,20 @@ fn note_null_totals(edit grouped: Relation, grouping: Grouping, first: Column) {
 fn with_null_totals(join: LeftJoin, grouping: Grouping, first: Column) -> LeftJoin {
   claim grouping.carries(join, result, first)
 
-  var noted = join
+  var added = List<Column>()
   for at, total in grouping.totals {
-    invariant noted.padding == join.padding
     invariant every column: Column {
-      noted.totals.has(column)
-        == (join.totals.has(column)
-          or (first <= column < first + at
-            and is_null_if_padded(grouping.totals[column - first], join)))
+      added.has(column)
+        == (first <= column < first + at
+          and is_null_if_padded(grouping.totals[column - first], join))
     }
 
     if total.measure is :of(:sum | :avg | :min | :max, input) and join.leaves_null(input.column) {
-      noted.totals.push(first + at)
+      added.push(first + at)
     }
   }
 
-  noted
+  LeftJoin { ..join, totals: join.totals + [added] }
 }
 
 fn without_totals(rows: Relation, grouping: Grouping, line: Int) -> Relation {

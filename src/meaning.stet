@@ -15,7 +15,7 @@ pub spec fn is_well_formed(rows: Relation) -> Bool {
     and every field in rows.fields { field.is_within(rows.width) }
     and every join in rows.left_joins {
       0 <= join.padding.first <= join.padding.marker < rows.width
-        and facts.are_within(join.totals, rows.width)
+        and every columns in join.totals { facts.are_within(columns, rows.width) }
     }
 }
 
@@ -74,12 +74,22 @@ pub spec fn knows_padding(rows: Relation) -> Bool {
   }
 }
 
-// Whether a later filter will still know of this left join, if it padded the member. Its totals
-// only matter if they're all null there.
+// Whether the member's group had no match in the left join, in the grouping at `at` and before it.
+pub spec fn is_unmatched_through(join: LeftJoin, at: Int, member: Row) -> Bool {
+  every earlier, columns in join.totals {
+    earlier > at or every column in columns { not member.has(column) }
+  }
+}
+
+// Whether a later filter will still know of this left join, if it padded the member, and of the
+// totals that it left null there.
 pub spec fn remembers(rows: Relation, join: LeftJoin, member: Row) -> Bool {
   member.has(join.padding.marker) or any kept in rows.left_joins {
     kept.padding == join.padding
-      and (kept.totals == join.totals or any column in join.totals { member.has(column) })
+      and kept.totals.size <= join.totals.size
+      and kept.totals == join.totals[..kept.totals.size]
+      and (kept.totals.size == join.totals.size
+        or not is_unmatched_through(join, kept.totals.size, member))
   }
 }
 

@@ -57,27 +57,30 @@ pub fn TableUse.position(self, column: Column) -> Int? {
 pub data LeftJoin {
   alias: Text,
   padding: Padding,
-  totals: List<Column> = [],  // Later totals that are null in a group of nothing but padded rows.
+  // For each later grouping, its totals that are null in a group of nothing but padded rows.
+  totals: List<List<Column>> = [],
 }
 
 // Whether this column is null in a row that found no match.
 pub fn LeftJoin.leaves_null(self, column: Column) -> Bool {
-  @padding.is_right(column) or @totals.has(column)
+  @padding.is_right(column) or @totals.any(columns => columns.has(column))
 }
 
-// Whether `known` rules out any group of nothing but padded rows.
-pub fn LeftJoin.has_total_in(self, known: FactSet) -> Bool {
-  @totals.any(column => known.has(:present(column)))
+// Returns the first grouping in which, by `known`, each group has a match. Later ones then do too.
+pub fn LeftJoin.first_matched(self, known: FactSet) -> Int? {
+  @totals.find_where(columns => columns.any(column => known.has(:present(column))))
 }
 
 // What a later filter could still undo, if only rows of which `known` is true go on.
 pub fn LeftJoin.remainder(self, known: FactSet) -> LeftJoin? {
   if known.has(:present(@padding.marker)) { return none }
-  if @has_total_in(known) { LeftJoin { ..self, totals: [] } } else { self }
+  at = @first_matched(known) else return self
+  LeftJoin { ..self, totals: @totals[..at] }
 }
 
 pub fn LeftJoin.shifted(self, by: Int) -> LeftJoin {
-  LeftJoin { alias: @alias, padding: @padding.shifted(by), totals: facts.shift(@totals, by) }
+  totals = @totals.map(columns => facts.shift(columns, by))
+  LeftJoin { alias: @alias, padding: @padding.shifted(by), totals }
 }
 
 pub data Relation {
@@ -384,7 +387,7 @@ pub fn Relation.shifted(self, by: Int) -> Relation {
   claim result.left_joins.size == @left_joins.size and every at, join in result.left_joins {
     join.padding.first == @left_joins[at].padding.first + by
       and join.padding.marker == @left_joins[at].padding.marker + by
-      and join.totals == @left_joins[at].totals.map(column => column + by)
+      and join.totals == @left_joins[at].totals.map(columns => columns.map(column => column + by))
   }
 
   claim meaning.says_the_same(result, self, by)
