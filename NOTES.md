@@ -3,7 +3,9 @@
 ## Open questions
 - **Which side of a join can "drop students"?** A join is flagged when it may lose rows that are
   already in the pipeline. Rows of the joined table that match nothing only get a note, or every
-  lookup such as `from enrollments join courses` would be flagged.
+  lookup such as `from enrollments join courses` would be flagged. So
+  `from enrollments join students` loses the students with no courses, yet exits with 0, and `-q`
+  doesn't show the note. The alternative is to let a table be marked as one whose rows mustn't be lost.
 - **Is a repeat ever meant?** Adding up `courses.credits` over all enrollments counts a course once
   for each student, which may be what the author wants. The spec says "only when", so it's flagged,
   and there's no way to overrule that.
@@ -14,6 +16,10 @@
 - **Should a filter on a total be let off, like SQL's HAVING?** After `left join aid … group by
   students.id with sum(amount) as total`, `filter total < 1000` loses the students without aid, so
   it's flagged. So is `filter total > 0`, where that's probably meant, until `total is not null` is added.
+- **Should input with no reports pass?** An empty file, or declarations alone, gives "0 reports
+  checked" and exits with 0. Refusing it would catch a pipe whose writer died.
+- **How deep do real chains of reports go?** The spec gives no sizes, and there's no limit. README.md
+  lists the shapes that get slow, and a few more levels of one can use up the memory.
 
 ## Rules that must always hold
 1. If my sum is accepted, no data that fits my declarations can make it count a value twice in one
@@ -45,12 +51,16 @@
   overlapping subtotals can be averaged but not added up.
 - `min`, `max` and `count(distinct …)` get no verdict, and `sum(distinct …)` is refused.
 - Adding up a column whose equal values a grouping has merged gets a note, and doesn't fail the check.
+  Averaging or counting it gets no note.
 - `--dependencies` starts from constants, single columns and keys, so it isn't a full list.
 - Tables and relationships may be declared anywhere. A report can only use reports before it, and
   only those whose columns all have different names.
 - Names are case-sensitive, line breaks don't matter, and no word is reserved. But `true` and
   `false` after a comparison, `exists` after `filter` and `distinct` in a total have their own
   meanings, so a column with such a name needs its table's name there.
+- A name is made of letters, digits and `_`. A combining mark, as in a decomposed `é`, is refused.
+- A total or a renamed column has no table's name, so it can't be named once a join brings in another
+  column of that name. Give it a different one first.
 - A line ends at LF, CR LF or CR. A `#` comment also stops at Unicode's other line breaks. Of those,
   a form feed counts as a space, and the rest are refused.
 - Text goes in either kind of quote, on one line, with no escapes.
