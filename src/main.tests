@@ -6,6 +6,13 @@ const tables = """
   table enrollments (student_id, course_id) key (student_id, course_id) row enrollment
   """
 
+const programs = """
+  table students (id, program_id?, home_id, status) row student key (id)
+  table programs (id, name) row program key (id)
+  relationship students (program_id) -> programs (id)
+  relationship students (home_id) -> programs (id)
+  """
+
 const campus: Str = embed "../examples/campus.joins"
 const doubled: Str = embed "../examples/doubled.joins"
 const mended: Str = embed "../examples/mended.joins"
@@ -17,6 +24,7 @@ fn with_tool(scene: fn()) {
     autostart: false,
     files: [
       ("tables", tables),
+      ("programs", programs),
       ("campus", campus),
       ("doubled", doubled),
       ("mended", mended),
@@ -148,5 +156,124 @@ test "a comment doesn't hide the reports in a file whose lines end in CR" with s
   with_tool(() => {
     result = run_command("-q tables -", input: report)
     expect result.exit_code == 1 and result.stdout.starts_with("-:3:1: warning: silently drops")
+  })
+}
+
+test "a headcount that loses the students without a program is a silent drop" with scenarios {
+  report = """
+    report heads
+      from programs
+      left join students on students.program_id = programs.id
+      group by programs.id with count(students.id) as n
+    """
+
+  expected = """
+    report heads (-)
+      2 | from programs
+        |   one row per program
+      3 | left join students on students.program_id = programs.id
+        |   one row per program and student (or none)
+        |   may repeat each program, since the join covers no key of students
+        |   keeps every program
+        |   warning: silently drops any row of students that matches nothing: students.program_id may be null
+        |   help: start the report from that side, or add an `is not null` test to the `on` if that's intended
+      4 | group by programs.id with count(students.id) as n
+        |   one row per program
+        |   ok: count(students.id) counts each student at most once per group
+
+    1 report checked: 0 inflated totals, 1 silent drop
+
+    """
+
+  with_tool(() => {
+    expect run_command("programs -", input: report)
+      == CommandResult { exit_code: 1, stdout: expected }
+  })
+}
+
+test "each kind of join is flagged if a null loses rows of the joined side" with scenarios {
+  reports = """
+    report both_sides
+      from programs
+      join students as s on programs.id = s.program_id
+    report only_programs_may_go
+      from programs
+      join students on students.program_id = programs.id dropping unmatched
+    report active
+      from programs
+      left join students on status = 'active' and students.program_id = programs.id
+    report per
+      from students
+      group by program_id with count(*) as n
+    report named
+      from programs
+      left join per on per.program_id = programs.id
+    table rooms (hall, number) row room key (hall, number)
+    table residents (id, hall?, number?) row resident key (id)
+    relationship residents (hall, number) -> rooms (hall, number)
+    report neither_tested
+      from rooms
+      left join residents as r on r.number = rooms.number and r.hall = rooms.hall
+    report one_tested
+      from rooms
+      left join residents as r on r.number = rooms.number and r.hall = rooms.hall and r.number is not null
+    """
+
+  expected = """
+    -:3:3: warning: silently drops any program with no match in s: no relationship promises one
+    -:3:3: warning: silently drops any row of s that matches nothing: s.program_id may be null
+    -:6:3: warning: silently drops any row of students that matches nothing: students.program_id may be null
+    -:9:3: warning: silently drops any row of students that matches nothing: students.program_id may be null
+    -:15:3: warning: silently drops any row of per that matches nothing: per.program_id may be null
+    -:21:3: warning: silently drops any row of r that matches nothing: r.number may be null
+    -:24:3: warning: silently drops any row of r that matches nothing: r.hall may be null
+    7 reports checked: 0 inflated totals, 7 silent drops
+
+    """
+
+  with_tool(() => {
+    expect run_command("-q programs -", input: reports)
+      == CommandResult { exit_code: 1, stdout: expected }
+  })
+}
+
+test "the joined side isn't flagged if its nulls are ruled out, or aren't the only doubt"
+    with scenarios {
+  reports = """
+    report intended
+      from programs
+      left join students on students.program_id = programs.id and students.program_id is not null
+    report some_programs
+      from programs
+      left join students on students.program_id = programs.id and students.program_id in (1, 2)
+    report declared
+      from students
+      filter program_id is not null
+    report filtered_first
+      from programs
+      left join declared on declared.program_id = programs.id
+    report never_null
+      from programs
+      left join students on students.home_id = programs.id
+    report one_program
+      from programs
+      filter name = 'Law'
+      left join students on students.program_id = programs.id
+    report in_use
+      from programs
+      filter exists students on students.program_id = programs.id
+    report no_relationship
+      from programs
+      left join students on students.program_id = programs.name
+    table enrollments (student_id, course_id) key (student_id, course_id)
+    relationship enrollments (student_id) -> students (id)
+    report lookup
+      from enrollments
+      join students on students.id = enrollments.student_id
+    """
+
+  with_tool(() => {
+    expect run_command("-q programs -", input: reports)
+      == CommandResult { stdout: "9 reports checked: 0 inflated totals, 0 silent drops\n" }
   })
 }
