@@ -69,6 +69,19 @@ pub fn Test.compared(self) -> List<Text> {
   }
 }
 
+pub fn Test.names_only(self, labels: [Text]) -> Bool {
+  match self {
+    :null(a) | :not_null(a) => labels.has(a)
+    else => @compared().all(label => labels.has(label))
+  }
+}
+
+// A link is a column of one side of a join that's equated with a column of the other.
+pub fn Test.link_from(self, side: [Text]) -> Text? {
+  :equal(a, b) = self else return none
+  if side.has(a) == side.has(b) { none } else if side.has(a) { a } else { b }
+}
+
 fn Test.passes(self, line: Line) -> Bool {
   match self {
     :equal(a, b) => line.value(a) is some(x) and line.value(b) == x

@@ -9,6 +9,8 @@ pub data Observed {
   drops_silently: Bool = false,
   drops_as_intended: Bool = false,
   drops_joined_rows: Bool = false,
+  // For each joined row that passes its own side's tests and matches nothing, whether a link is null.
+  has_null_link: List<Bool> = [],
   counts_twice: List<Bool> = [],  // For each aggregate that gets a verdict.
   grouped: Frame? = none,         // The rows that went into a grouping.
 }
@@ -85,11 +87,15 @@ fn compares_padding(frame: Frame, tests: [Test]) -> Bool {
 
 fn join(kind: JoinKind, frame: Frame, right: Frame, on: [Test]) -> Observed {
   counts = frame.lines.map(line => line.matches(right, on).size)
+  links = on.filter_map(test => test.link_from(right.labels))
+  wanted = right.filtered(on.filter(test => test.names_only(right.labels)))
+  lost = wanted.lines.filter(line => line.matches(frame, on).is_empty())
   Observed {
     frame: frame.joined(right, on, is_left: kind == :left),
     repeats: counts.any(count => count > 1),
     drops_silently: kind == :inner and counts.has(0),
     drops_as_intended: kind == :dropping and counts.has(0),
     drops_joined_rows: right.lines.any(line => line.matches(frame, on).is_empty()),
+    has_null_link: lost.map(line => line.values(links).has(none)),
   }
 }

@@ -36,7 +36,7 @@ fn counted_by(message: Str) -> List<Text>? {
   if nouns == "row" { [] } else { nouns.split_text(" and ").map(noun => "{noun}") }
 }
 
-fn falsehood(said: CheckedStage, seen: Observed) -> Text? {
+fn falsehood(said: CheckedStage, drawn: Stage, seen: Observed) -> Text? {
   verdicts = said.remarks.map(remark => remark.verdict)
   totals = verdicts.filter(verdict => verdict is :accepted | :inflated)
   if totals.size != seen.counts_twice.size { return "a total has no verdict" }
@@ -47,9 +47,15 @@ fn falsehood(said: CheckedStage, seen: Observed) -> Text? {
   if seen.repeats and not verdicts.has(:may_repeat) { return "a repeat was missed" }
   if seen.drops_silently and not verdicts.has(:may_drop) { return "a drop was missed" }
   if seen.drops_as_intended and verdicts.has(:keeps_all) { return "a lost row was said to be kept" }
-  if verdicts.count(verdict => verdict == :leaves_out)
+  if verdicts.count(verdict => verdict is :leaves_out | :may_drop_joined)
       < [seen.drops_as_intended, seen.drops_joined_rows].count(happens => happens) {
     return "rows left out were missed"
+  }
+
+  if verdicts.has(:may_drop_joined) {
+    if seen.has_null_link.has(false) { return "null was blamed for a row that has none" }
+  } else if drawn.is_match_promised and not seen.has_null_link.is_empty() {
+    return "a drop from the joined side was missed"
   }
 
   if not is_true_grain(said.grain, seen.frame) { return "a row isn't {said.grain}" }
@@ -75,6 +81,10 @@ fn false_alarm(said: CheckedStage, drawn: Stage) -> Text? {
   verdicts = said.remarks.map(remark => remark.verdict)
   if drawn.covers_key and not verdicts.has(:matches_once) { return "a whole key wasn't trusted" }
   if drawn.loses_nothing_silently and verdicts.has(:may_drop) { return "a drop can't happen" }
+  if not drawn.may_have_null_link and verdicts.has(:may_drop_joined) {
+    return "no link can be null"
+  }
+
   for index, verdict in verdicts.filter(verdict => verdict is :accepted | :inflated) {
     if verdict == :inflated and drawn.is_total_safe[index] { return "a safe total was flagged" }
   }
@@ -90,7 +100,8 @@ fn run_trial(seed: Int) -> List<Verdict> {
   var program = syntax.Program {}
   parser.parse(edit program, "trial", trial.text())
   said = checker.check(program, lists_dependencies: true).flat_map(report => report.stages)
-  for index, drawn in trial.reports.flat_map(report => report.stages) {
+  stages = trial.reports.flat_map(report => report.stages)
+  for index, drawn in stages {
     if false_alarm(said[index], drawn) is some(problem) {
       panic("seed {seed}, line {said[index].place.line}: {problem}\n{trial.text()}")
     }
@@ -100,7 +111,7 @@ fn run_trial(seed: Int) -> List<Verdict> {
   for _ in 0..data_sets_per_trial {
     tables = trial.catalog.any_data(edit rng)
     for index, seen in observing.observe(trial, tables) {
-      if falsehood(said[index], seen) is some(problem) {
+      if falsehood(said[index], stages[index], seen) is some(problem) {
         panic("seed {seed}, line {said[index].place.line}: {problem}\n{trial.text()}{tables}")
       }
 

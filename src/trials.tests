@@ -13,6 +13,7 @@ pub data Column {
   may_be_null: Bool = true,
   may_be_padding: Bool = false,  // It, or what it totals, was on a left join's right side.
   is_unrepeated: Bool = false,   // It has only been on the left of joins, each on a whole key.
+  is_complete: Bool = false,     // Its table has met no filter, and only been on the left of left joins.
 }
 
 fn labels(columns: [Column]) -> List<Text> { columns.map(column => column.label) }
@@ -43,6 +44,9 @@ pub data Stage {
   step: Step,
   covers_key: Bool = false,
   loses_nothing_silently: Bool = false,
+  // Of the joined rows that pass their own tests, each one with no null link has a match.
+  is_match_promised: Bool = false,
+  may_have_null_link: Bool = false,
   is_total_safe: List<Bool> = [],  // For each aggregate that gets a verdict.
 }
 
@@ -111,6 +115,7 @@ fn Trial.source(edit self, depth: Int) -> Source {
     origin: (index, position),
     may_be_null: declared.is_nullable[position],
     is_unrepeated: true,
+    is_complete: true,
   })
 
   keys = declared.keys.map(key => key.map(position => columns[position].label))
@@ -214,9 +219,30 @@ fn Trial.is_lookup(self, left: [Column], right: Source, on: [Test]) -> Bool {
     and left.all(column => not (column.may_be_null and on[0].compared().has(column.label)))
 }
 
+// Whether a relationship leads from the joined side into a whole table, and the join asks no more.
+fn Trial.is_match_promised(self, left: [Column], right: Source, on: [Test]) -> Bool {
+  links = on.filter(test => not test.names_only(labels(right.columns)))
+  complete = left.filter(column => column.is_complete)
+
+  // Two columns of a report may come from different uses of one table.
+  (right.stored is :declared(_) or links.size == 1)
+    and @catalog.relationships.any(link => along(link, right.columns, complete) == links)
+}
+
+fn Source.may_have_null_link(self, on: [Test]) -> Bool {
+  own_tests = on.filter(test => test.names_only(labels(@columns)))
+  links = on.filter_map(test => test.link_from(labels(@columns)))
+  @columns.any(column => {
+    column.may_be_null
+      and links.has(column.label)
+      and not own_tests.any(test => test.compared().has(column.label) or test == :not_null(column.label))
+  })
+}
+
 fn all_of(tests: [Test]) -> Text { tests.map(test => test.text()).join(" and ") }
 
 fn Trial.filter(edit self, edit draft: Draft, depth: Int) {
+  for edit column in draft.columns { column.is_complete = false }
   if @rng.chance(0.3) {
     right = @source(depth)
     on = @join_tests(draft.columns, right.columns)
@@ -239,7 +265,8 @@ fn Trial.join(edit self, edit draft: Draft, depth: Int) {
   right = @source(depth)
   related = @ways_to_relate(draft.columns, right.columns)
   is_related = not related.is_empty() and @rng.chance(0.5)
-  on = if is_related { @pick(related) } else { @join_tests(draft.columns, right.columns) }
+  var on = if is_related { @pick(related) } else { @join_tests(draft.columns, right.columns) }
+  if is_related and @rng.chance(0.25) { on.insert(@rng.below(on.size + 1), @any_test(right.columns)) }
   kind = @pick([JoinKind.inner, :inner, :dropping, :left, :left, :left])
   equated = on.filter_map(test => match test {
     :equal(a, b) if labels(draft.columns).has(b) => some(a)
@@ -260,15 +287,22 @@ fn Trial.join(edit self, edit draft: Draft, depth: Int) {
     step: :join(kind, right, on),
     covers_key,
     loses_nothing_silently: kind != :inner or @is_lookup(draft.columns, right, on),
+    is_match_promised: @is_match_promised(draft.columns, right, on),
+    may_have_null_link: right.may_have_null_link(on),
   })
 
-  for edit column in draft.columns { column.is_unrepeated = column.is_unrepeated and covers_key }
+  for edit column in draft.columns {
+    column.is_unrepeated = column.is_unrepeated and covers_key
+    column.is_complete = column.is_complete and kind == :left
+  }
+
   for column in right.columns {
     draft.columns.push(Column {
       ..column,
       may_be_null: column.may_be_null or kind == :left,
       may_be_padding: column.may_be_padding or kind == :left,
       is_unrepeated: false,
+      is_complete: false,
     })
   }
 
