@@ -1,11 +1,6 @@
 # Notes
 
 ## Open questions
-- **Which side of a join can "drop students"?** A join is flagged when it may lose rows that are
-  already in the pipeline. Rows of the joined table that match nothing only get a note, or every
-  lookup such as `from enrollments join courses` would be flagged. So
-  `from enrollments join students` loses the students with no courses, yet exits with 0, and `-q`
-  doesn't show the note. The alternative is to let a table be marked as one whose rows mustn't be lost.
 - **Is a repeat ever meant?** Adding up `courses.credits` over all enrollments counts a course once
   for each student, which may be what the author wants. The spec says "only when", so it's flagged,
   and there's no way to overrule that.
@@ -26,10 +21,13 @@
    group, even through a subtotal.
 2. A join on a complete unique key is never said to multiply my rows.
 3. A join on part of a key is never assumed to be safe.
-4. If a join can lose one of my students, I'm told, unless I wrote that it may.
+4. If a join can lose one of the students already in my report, I'm told, unless I wrote that it may.
 5. What I'm told one row stands for, and which columns determine which, is true of all data that
    fits my declarations.
 6. Input that can't be understood is refused with its place, and never passes as checked.
+7. If a join can lose students only because the column that links them may be null, I'm told,
+   whichever side they're on, unless I wrote that they may go.
+8. A joined side whose equated columns can't be null never gets that warning.
 
 ## Other rules that a user would notice
 - "One row per student" means at most one. "(or none)" marks a part that may be null. The row of
@@ -42,7 +40,13 @@
   target needn't be a key, and only a key promises at most one. Relationships chain.
 - An inner join is only sure to keep its rows if it just equates columns that can't be null, and
   the other side still has every row of the table that's promised to match.
-- A `filter` or a `filter exists` that compares a column from a left join's right side is flagged as
+- For the joined side of any join, but not of a `filter exists`, the tests that name only that side
+  are set aside. The rows that pass them are flagged if an equated column may be null there, and
+  they'd otherwise all be sure to match. That's one silent drop, which names the first such column
+  in `on`, and follows any warning about the report's own rows. `dropping unmatched` doesn't excuse it.
+- Other unmatched rows of the joined side only get a note, as when the report has been filtered, or
+  `on` has any test on the report's side alone. Tables can't be marked as ones to keep whole.
+ `filter exists` that compares a column from a left join's right side is flagged as
   a silent drop, unless that join is sure to match, or this stage or an earlier one has said that
   those rows go, as `is not null` does. The same goes for a sum, average, minimum or maximum of such
   a column, which is null where nothing matched. Other filters aren't flagged.

@@ -216,9 +216,14 @@ pub fn join(
 
   claim every remark in result[1..] { remark.verdict != :may_repeat }
 
-  // A join is flagged just when there's a doubt, and its author neither kept nor gave up the rows.
+  // Its own rows are flagged just when there's a doubt, and they were neither kept nor given up.
   claim result.any(remark => remark.verdict == :may_drop)
     == (written.kind == :inner and may_lose_rows)
+
+  // The joined side is never flagged if its equated columns can't be null.
+  claim if result.any(remark => remark.verdict == :may_drop_joined) {
+    matching.may_have_null_link(source.shifted(left.width), left, on)
+  }
 
   alias = written.source.alias
   right = source.shifted(rows.width)
@@ -257,13 +262,7 @@ pub fn join(
 
   joined.tables = surviving(rows.tables, keeps_left) + surviving(right.tables, keeps_right)
   var said: List<Remark> = [repeats, losses(written, left_doubt, noun)]
-  if not keeps_right {
-    said.push(Remark {
-      verdict: :leaves_out,
-      message: "leaves out any row of {alias.text} that matches nothing",
-    })
-  }
-
+  if not keeps_right { said.push(joined_losses(declared, rows, right, on, written)) }
   rows = joined
   said
 }
@@ -292,6 +291,34 @@ fn losses(written: Join, left_doubt: Doubt?, noun: Str) -> Remark {
       message: "silently drops {unmatched}: {reason}",
       help: "use `left join` to keep them, or add `dropping unmatched` if that's intended",
     }
+  }
+}
+
+// For a joined side that may lose rows. That's usual in a lookup, so it's only flagged if null is
+// the whole cause.
+fn joined_losses(
+  declared: Schema,
+  left: Relation,
+  right: Relation,
+  on: [Condition<Column>],
+  written: Join,
+) -> Remark {
+  proved require are_side_by_side(left, right, on)
+  claim result.verdict == :leaves_out
+    or (result.verdict == :may_drop_joined and matching.may_have_null_link(right, left, on))
+
+  alias = written.source.alias.text
+  unmatched = "any row of {alias} that matches nothing"
+  at = matching.find_null_link(declared, right, left, on)
+    else return Remark { verdict: :leaves_out, message: "leaves out {unmatched}" }
+
+  // A report can give one column several names, so this takes the one that the test uses.
+  (:equal(column, _), :equal(first, second)) = (on[at], written.on[at]) else panic("it's a link")
+  name = if column >= left.width { first.name } else { second.name }
+  Remark {
+    verdict: :may_drop_joined,
+    message: "silently drops {unmatched}: {alias}.{name} may be null",
+    help: "start the report from that side, or add an `is not null` test to the `on` if that's intended",
   }
 }
 

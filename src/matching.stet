@@ -51,6 +51,87 @@ pub fn doubt(declared: Schema, from: Relation, into: Relation, on: [Condition<Co
   if promised.any(goal => goal.is_complete) { none } else { :rows_are_missing }
 }
 
+// Whether the test equates `column`, of `side`, with a column of `other`.
+spec fn is_link(
+  column: Column,
+  condition: Condition<Column>,
+  side: Relation,
+  other: Relation,
+) -> Bool {
+  condition is :equal(a, b)
+    and is_visible(side.fields, column)
+    and ((a == column and is_visible(other.fields, b))
+      or (b == column and is_visible(other.fields, a)))
+}
+
+spec fn is_own_test(condition: Condition<Column>, side: Relation) -> Bool {
+  every column: Column {
+    not conditions.reads(condition, column) or is_visible(side.fields, column)
+  }
+}
+
+// Whether the rules allow no null in this column, among the rows that pass their own side's tests.
+spec fn is_never_null(column: Column, side: Relation, on: [Condition<Column>]) -> Bool {
+  every a: Row, b: Row {
+    if facts.obey(side.rules.list, a, b) and every condition in on {
+      not is_own_test(condition, side) or conditions.is_reflected(condition, a, b)
+    } {
+      a.has(column) and b.has(column)
+    }
+  }
+}
+
+pub spec fn may_have_null_link(side: Relation, other: Relation, on: [Condition<Column>]) -> Bool {
+  any condition in on {
+    any column: Column {
+      is_link(column, condition, side, other) and not is_never_null(column, side, on)
+    }
+  }
+}
+
+// A link is a column of one side that's equated with a column of the other.
+fn link_from(side: Relation, other: Relation, condition: Condition<Column>) -> Column? {
+  claim if result is some(column) { is_link(column, condition, side, other) }
+
+  :equal(a, b) = condition else return none
+  if side.field_at(a) is not none and other.field_at(b) is not none { return a }
+  if side.field_at(b) is not none and other.field_at(a) is not none { b } else { none }
+}
+
+// Of the rows of `from` that pass the tests on that side alone, a null link may be all that keeps
+// some from a match. If so, this returns the position in `on` of the first link that may be null.
+pub fn find_null_link(
+  declared: Schema,
+  from: Relation,
+  into: Relation,
+  on: [Condition<Column>],
+) -> Int? {
+  proved require meaning.is_well_formed(from), conditions.are_within(on, from.width)
+  claim result is none or may_have_null_link(from, into, on)
+
+  var passing = copy from
+  passing.filter(on.filter(condition => names_only(from, condition)))
+  certain = passing.rules.consequences([])
+  prove every column: Column {
+    certain.has(:present(column)) or not is_never_null(column, from, on)
+  }
+
+  at = try on.find_where(condition => {
+    link_from(from, into, condition) is some(column) and not certain.has(:present(column))
+  })
+
+  links = on.filter_map(condition => link_from(from, into, condition))
+  passing.filter(links.map(column => Condition.is_not_null(column)))
+  other_tests = on.filter(condition => not names_only(from, condition))
+  if doubt(declared, passing, into, other_tests) is none { at } else { none }
+}
+
+fn names_only(side: Relation, condition: Condition<Column>) -> Bool {
+  claim result == is_own_test(condition, side)
+
+  conditions.columns_of(condition).all(column => side.field_at(column) is not none)
+}
+
 // Columns of one table that hold the same values as some of a relation's. `present` is the
 // positions in that table that are never null in the relation.
 type Trace { columns: Columns, present: List<Int>, is_complete: Bool }

@@ -116,3 +116,41 @@ test "a sum of no rows is null, and a count isn't" {
   expect why_dropped("from students group by department_id {later} total")
     == "no relationship promises one"
 }
+
+fn why_joined_rows_dropped(pipeline: Str) -> Text {
+  said(pipeline, :may_drop_joined).cut_text(": ").1 else ""
+}
+
+const mentees = "from students left join students as s on s.mentor_id = students.id"
+
+test "only a test that rules out a null link excuses the joined side" {
+  other = each("s.email is not null", "s.mentor_id is null", "s.id = s.tuition")
+  expect why_joined_rows_dropped("{mentees} and {other}") == "s.mentor_id may be null"
+  excuse = each("s.mentor_id is not null", "s.mentor_id > 0", "s.mentor_id = s.id")
+  expect verdicts("{mentees} and {excuse}")[1..] == [:keeps_all, :leaves_out]
+}
+
+test "joined rows that another test may lose only get the note" {
+  other =
+    each("students.tuition > 0", "s.tuition < students.tuition", "s.tuition = students.tuition")
+  expect verdicts("{mentees} and {other}") == [:may_repeat, :keeps_all, :leaves_out]
+}
+
+test "a joined report's link may be null because of a left join inside it" {
+  classes = """
+    from students left join enrollments on student_id = id
+    report second from courses left join first on first.course_id = courses.id
+    """
+
+  expect why_joined_rows_dropped(classes) == "first.course_id may be null"
+  expect why_joined_rows_dropped("{classes} and first.grade is not null") == ""
+}
+
+test "a null link is named as the `on` names it" {
+  name = each("mentor", "guide")
+  expect why_joined_rows_dropped("""
+    from students select mentor_id as mentor, mentor_id as guide
+    report second from students left join first as f on {name} = id
+    """)
+    == "f.{name} may be null"
+}

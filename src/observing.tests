@@ -9,7 +9,8 @@ pub data Observed {
   drops_silently: Bool = false,
   drops_as_intended: Bool = false,
   drops_joined_rows: Bool = false,
-  // For each joined row that passes its own side's tests and matches nothing, whether a link is null.
+  // For each joined row that passes its own side's tests and matches nothing, whether a link is
+  // null.
   has_null_link: List<Bool> = [],
   counts_twice: List<Bool> = [],  // For each aggregate that gets a verdict.
   grouped: Frame? = none,         // The rows that went into a grouping.

@@ -55,7 +55,7 @@ fn describe_grain(nouns: [Text]) -> Text {
 
 fn summary(reports: [CheckedReport]) -> Text {
   inflated = checker.count_remarks(reports, verdict => verdict == :inflated)
-  drops = checker.count_remarks(reports, verdict => verdict == :may_drop)
+  drops = checker.count_remarks(reports, verdict => verdict is :may_drop | :may_drop_joined)
   findings = inflated.with_noun("inflated total", "inflated totals")
     + ", {drops.with_noun("silent drop", "silent drops")}"
   "{reports.size.with_noun("report", "reports")} checked: {findings}\n"

@@ -13,7 +13,8 @@ pub data Column {
   may_be_null: Bool = true,
   may_be_padding: Bool = false,  // It, or what it totals, was on a left join's right side.
   is_unrepeated: Bool = false,   // It has only been on the left of joins, each on a whole key.
-  is_complete: Bool = false,     // Its table has met no filter, and only been on the left of left joins.
+  // Its table has met no filter, and only been on the left of left joins.
+  is_complete: Bool = false,
 }
 
 fn labels(columns: [Column]) -> List<Text> { columns.map(column => column.label) }
@@ -235,7 +236,9 @@ fn Source.may_have_null_link(self, on: [Test]) -> Bool {
   @columns.any(column => {
     column.may_be_null
       and links.has(column.label)
-      and not own_tests.any(test => test.compared().has(column.label) or test == :not_null(column.label))
+      and not own_tests.any(
+        test => test.compared().has(column.label) or test == :not_null(column.label)
+      )
   })
 }
 
@@ -266,7 +269,10 @@ fn Trial.join(edit self, edit draft: Draft, depth: Int) {
   related = @ways_to_relate(draft.columns, right.columns)
   is_related = not related.is_empty() and @rng.chance(0.5)
   var on = if is_related { @pick(related) } else { @join_tests(draft.columns, right.columns) }
-  if is_related and @rng.chance(0.25) { on.insert(@rng.below(on.size + 1), @any_test(right.columns)) }
+  if is_related and @rng.chance(0.25) {
+    on.insert(@rng.below(on.size + 1), @any_test(right.columns))
+  }
+
   kind = @pick([JoinKind.inner, :inner, :dropping, :left, :left, :left])
   equated = on.filter_map(test => match test {
     :equal(a, b) if labels(draft.columns).has(b) => some(a)
