@@ -277,3 +277,26 @@ test "the joined side isn't flagged if its nulls are ruled out, or aren't the on
       == CommandResult { stdout: "9 reports checked: 0 inflated totals, 0 silent drops\n" }
   })
 }
+
+test "adding the `is not null` that the help asks for brings no new warning" with scenarios {
+  reports = """
+    relationship programs (id) -> students (program_id)
+    report before_the_help
+      from programs
+      join students on students.program_id = programs.id
+    report after_the_help
+      from programs
+      join students on students.program_id = programs.id and students.program_id is not null
+    """
+
+  expected = """
+    -:4:3: warning: silently drops any row of students that matches nothing: students.program_id may be null
+    2 reports checked: 0 inflated totals, 1 silent drop
+
+    """
+
+  with_tool(() => {
+    expect run_command("-q programs -", input: reports)
+      == CommandResult { exit_code: 1, stdout: expected }
+  })
+}
