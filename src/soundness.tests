@@ -4,7 +4,7 @@ import ./checker { CheckedStage }
 import ./engine { Frame }
 import ./observing { Observed }
 import ./parser
-import ./remarks { Verdict }
+import ./remarks { Remark, Verdict }
 import ./syntax
 import ./trials { Stage, Trial }
 
@@ -92,18 +92,49 @@ fn false_alarm(said: CheckedStage, drawn: Stage) -> Text? {
   none
 }
 
+fn check_text(text: Str, lists_dependencies: Bool) -> List<CheckedStage> {
+  var program = syntax.Program {}
+  parser.parse(edit program, "trial", text)
+  checker.check(program, lists_dependencies).flat_map(report => report.stages)
+}
+
+// If the stage is warned of a null link, returns the text with the test that the help asks for.
+fn following_help(text: Str, stage: CheckedStage) -> Text? {
+  warning = try stage.remarks.first_where(remark => remark.verdict == :may_drop_joined)
+  reason = warning.message.cut_text(": ").1 else panic("a warning has a reason")
+  var lines = text.lines().map(line => "{line}")
+  at = stage.place.line - 1
+  lines[at] = lines[at].replace(" on ", " on {reason.replace("may be", "is not")} and ")
+  lines.join("\n")
+}
+
+// All of the findings, except for a null link on this line.
+fn other_findings(said: [CheckedStage], line: Int) -> List<List<Remark>> {
+  said.map(stage => stage.remarks.filter(remark => {
+    remark.verdict.is_finding
+      and not (remark.verdict == :may_drop_joined and stage.place.line == line)
+  }))
+}
+
 const data_sets_per_trial = 4
 
 // Returns the verdicts that were given for stages that had some rows.
 fn run_trial(seed: Int) -> List<Verdict> {
   trial = Trial.new(seed)
-  var program = syntax.Program {}
-  parser.parse(edit program, "trial", trial.text())
-  said = checker.check(program, lists_dependencies: true).flat_map(report => report.stages)
+  text = trial.text()
+  said = check_text(text, lists_dependencies: true)
   stages = trial.reports.flat_map(report => report.stages)
   for index, drawn in stages {
+    line = said[index].place.line
     if false_alarm(said[index], drawn) is some(problem) {
-      panic("seed {seed}, line {said[index].place.line}: {problem}\n{trial.text()}")
+      panic("seed {seed}, line {line}: {problem}\n{text}")
+    }
+
+    if following_help(text, said[index]) is some(mended) {
+      after = check_text(mended, lists_dependencies: false)
+      if other_findings(after, line) != other_findings(said, line) {
+        panic("seed {seed}, line {line}: following the help changed another finding\n{mended}")
+      }
     }
   }
 
@@ -112,7 +143,7 @@ fn run_trial(seed: Int) -> List<Verdict> {
     tables = trial.catalog.any_data(edit rng)
     for index, seen in observing.observe(trial, tables) {
       if falsehood(said[index], stages[index], seen) is some(problem) {
-        panic("seed {seed}, line {said[index].place.line}: {problem}\n{trial.text()}{tables}")
+        panic("seed {seed}, line {said[index].place.line}: {problem}\n{text}{tables}")
       }
 
       if seen.frame.lines.size > 0 { tried.put(index) }
