@@ -39,7 +39,8 @@
 - A relationship promises at least one match for each row that has no null in its columns. Its
   target needn't be a key, and only a key promises at most one. Relationships chain.
 - An inner join is only sure to keep its rows if it just equates columns that can't be null, and
-  the other side still has every row of the table that's promised to match.
+  the other side still has every row of the table that's promised to match. `is not null` on an
+  equated column of the joined side never puts the report's own rows in doubt.
 - For the joined side of any join, but not of a `filter exists`, the tests that name only that side
   are set aside. The rows that pass them are flagged if an equated column may be null there, and
   they'd otherwise all be sure to match. That's one silent drop, which names the first such column

@@ -185,9 +185,10 @@ pub fn join(
 
   // What's said is true of the join's rows, and "matches at most one row" means that none
   // multiplies.
-  // - A left join that `doubt` is sure of is taken to pad nothing, and `doubt` is only tested.
+  // - A left join that `own_doubt` is sure of is taken to pad nothing, which is only tested.
   spec layout = Padding { first: left.width, marker: left.width + source.width }
-  spec may_lose_rows = matching.doubt(declared, left, source.shifted(left.width), on) is not none
+  spec may_lose_rows =
+    matching.own_doubt(declared, left, source.shifted(left.width), on) is not none
   spec pads = written.kind == :left and may_lose_rows
   claim result.size >= 1
   claim every inputs: Inputs, members: List<Row> {
@@ -239,7 +240,7 @@ pub fn join(
     whole_key_matches_once(key, joined, rows, source, right, on)
   }
 
-  left_doubt = matching.doubt(declared, rows, right, on)
+  left_doubt = matching.own_doubt(declared, rows, right, on)
   keeps_left = left_doubt is none or written.kind == :left
   keeps_right = matching.doubt(declared, right, rows, on) is none
   if left_doubt is not none and written.kind == :left {

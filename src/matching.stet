@@ -98,6 +98,29 @@ fn link_from(side: Relation, other: Relation, condition: Condition<Column>) -> C
   if side.field_at(b) is not none and other.field_at(a) is not none { b } else { none }
 }
 
+// The doubt about a report's own rows. Null matches nothing anyway, so `is not null` on a link of
+// the joined side takes no match from them.
+pub fn own_doubt(
+  declared: Schema,
+  rows: Relation,
+  joined: Relation,
+  on: [Condition<Column>],
+) -> Doubt? {
+  claim if result is none {
+    every condition in on {
+      match condition {
+        :equal(a, b) => looks_up(rows, a, joined, b) or looks_up(rows, b, joined, a)
+        :is_not_null(column) => any other in on { is_link(column, other, joined, rows) }
+        else => false
+      }
+    }
+  }
+
+  links = on.filter_map(condition => link_from(joined, rows, condition))
+  needed = on.filter(condition => not (condition is :is_not_null(column) and links.has(column)))
+  doubt(declared, rows, joined, needed)
+}
+
 // Of the rows of `from` that pass the tests on that side alone, a null link may be all that keeps
 // some from a match. If so, this returns the position in `on` of the first link that may be null.
 pub fn find_null_link(

@@ -154,3 +154,11 @@ test "a null link is named as the `on` names it" {
     """)
     == "f.{name} may be null"
 }
+
+test "`is not null` leaves a match sure only if it's on a link of the joined side" {
+  on = "courses on id = course_id"
+  expect why_dropped("from enrollments join {on} and id is not null") == ""
+  expect why_dropped("from enrollments left join {on} and id is not null filter credits > 0") == ""
+  expect why_dropped("from enrollments join {on} and {each("credits", "course_id")} is not null")
+    == "the join does more than equate a column from each side"
+}
