@@ -300,3 +300,14 @@ test "adding the `is not null` that the help asks for brings no new warning" wit
       == CommandResult { exit_code: 1, stdout: expected }
   })
 }
+
+test "input with no report exits with 2, and a mistake in it comes first" with scenarios {
+  refusal = CommandResult { exit_code: 2, stderr: "joincheck: no reports to check\n" }
+  with_tool(() => {
+    expect run_command("-", input: "") == refusal
+    expect run_command("-q programs") == refusal
+    expect run_command("-d programs -", input: "# report r from students") == refusal
+    expect run_command("programs -", input: "table programs (id)")
+      == CommandResult { exit_code: 2, stderr: "-:1:7: `programs` is declared twice\n" }
+  })
+}
