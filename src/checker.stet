@@ -30,6 +30,8 @@ type Checker { schema: Schema, lists_dependencies: Bool, reports: Map<Text, Rela
   claim every _, rows in @reports { is_well_formed(rows) and knows_padding(rows) }
 
 pub fn check(program: Program, lists_dependencies: Bool) -> List<CheckedReport> {
+  claim if succeeds { result.size == program.reports.size }
+
   var checker = Checker { schema: Schema.new(program), lists_dependencies }
   var checked = List<CheckedReport>()
   for report in program.reports { checked.push(checker.check_report(report)) }

@@ -38,6 +38,11 @@ type NotText { file: Text }
 fn refuse(message: Str) -> u8 { io.report(2, system.unquoted_line(message)) }
 
 fn main() -> u8 {
+  // Apart from `--help`, exiting with 0 means that at least one report was checked.
+  claim if result == 0 {
+    cli.report called or any checker.check(_, _) returned checked { checked.size >= 1 }
+  }
+
   options = cli.read<Options>("joincheck") catch e { return cli.report(e) }
   reports = check_files(options) catch e {
     return match e {
