@@ -11,8 +11,6 @@
 - **Should a filter on a total be let off, like SQL's HAVING?** After `left join aid … group by
   students.id with sum(amount) as total`, `filter total < 1000` loses the students without aid, so
   it's flagged. So is `filter total > 0`, where that's probably meant, until `total is not null` is added.
-- **Should input with no reports pass?** An empty file, or declarations alone, gives "0 reports
-  checked" and exits with 0. Refusing it would catch a pipe whose writer died.
 - **How deep do real chains of reports go?** The spec gives no sizes, and there's no limit. README.md
   lists the shapes that get slow, and a few more levels of one can use up the memory.
 
@@ -28,6 +26,7 @@
 7. If a join can lose students only because the column that links them may be null, I'm told,
    whichever side they're on, unless I wrote that they may go.
 8. A joined side whose equated columns can't be null never gets that warning.
+9. A check that exits with 0 has checked at least one report.
 
 ## Other rules that a user would notice
 - "One row per student" means at most one. "(or none)" marks a part that may be null. The row of
@@ -70,3 +69,5 @@
   a form feed counts as a space, and the rest are refused.
 - Text goes in either kind of quote, on one line, with no escapes.
 - The first mistake in the input ends the run, and no verdicts are printed.
+- If all the files together have no mistake and no report, just `joincheck: no reports to check` is
+  printed, on standard error, and the exit code is 2.

@@ -9,7 +9,8 @@ import ./syntax
 import ./tokens { Mistake }
 
 // Says what one row stands for at each stage of a report, and flags inflated totals and joins that
-// may drop rows. Exits with 1 if anything is flagged, and with 2 if the input is wrong.
+// may drop rows. Exits with 1 if anything is flagged, and with 2 if the input is wrong or has no
+// report.
 data Options {
   files: Files,        // declarations and reports, or - for standard input
   dependencies: Bool,  // also list which columns determine which others
@@ -51,6 +52,8 @@ fn main() -> u8 {
       io.Error(reason) => io.report(2, "joincheck: {reason}")
     }
   }
+
+  if reports.is_empty() { return refuse("joincheck: no reports to check") }
 
   text = if options.quiet { output.findings_only(reports) } else { output.in_full(reports) }
   io.with_stdout(add => add(text)) catch e {

@@ -71,7 +71,7 @@ test "--quiet prints just the findings" with scenarios {
     expect run_command("-q campus subtle") == CommandResult { exit_code: 1, stdout: expected }
     expect run_command("-q campus mended")
       == CommandResult { stdout: "3 reports checked: 0 inflated totals, 0 silent drops\n" }
-    expect run_command("-q -d campus").exit_code == 2
+    expect run_command("-q -d campus mended").exit_code == 2
   })
 }
 
@@ -145,7 +145,7 @@ test "bad input exits with 2, and prints no verdict" with scenarios {
 
 test "a reader that goes away ends the tool with 141" with scenarios {
   with_tool(() => {
-    process = start_command("tables")
+    process = start_command("campus mended")
     process.close_output()
     expect process.wait_for_exit(1m) == 141
   })
