@@ -8,6 +8,7 @@ pub data Cell {
   value: Int? = none,
   holder: Text = "",         // The table row or the group that this value belongs to.
   sources: List<Text> = [],  // Each value that went into it, as often as it went in.
+  is_merged: Bool = false,   // A grouping made it stand for the equal values of several holders.
   unmatched: Unmatched = :no_rows,
 }
 
@@ -187,6 +188,11 @@ fn unmatched_in(group: [Line], label: Str) -> Unmatched {
   if found.all(rows => rows == :all_rows) { :all_rows } else { :some_rows }
 }
 
+fn is_merged_in(group: [Line], label: Str) -> Bool {
+  cells = group.map(line => line.cells[label])
+  cells.any(cell => cell.is_merged or cell.holder != cells[0].holder)
+}
+
 fn Total.inputs(self, group: [Line]) -> List<Cell> {
   group.map(line => line.cells[@input]).filter(cell => cell.value is not none)
 }
@@ -202,6 +208,11 @@ pub fn Total.counts_twice(self, group: [Line]) -> Bool {
   Set.of(counted).size < counted.size
 }
 
+// Whether it gives several holders the weight of one. A count of different values means to.
+pub fn Total.leaves_some_out(self, lines: [Line]) -> Bool {
+  @function is :sum | :avg and @inputs(lines).any(cell => cell.is_merged)
+}
+
 fn Total.cell(self, group: [Line], holder: Str) -> Cell {
   inputs = @inputs(group)
   values = inputs.filter_map(cell => cell.value)
@@ -215,8 +226,16 @@ fn Total.cell(self, group: [Line], holder: Str) -> Cell {
     }
     :sum => Cell { value: values.sum(), holder, sources }
     :avg => Cell { value: values.sum() / values.size, holder, sources }
-    :min => Cell { ..inputs[values.find_min_by(value => value) else panic("not empty")], holder }
-    :max => Cell { ..inputs[values.find_max_by(value => value) else panic("not empty")], holder }
+    :min => Cell {
+      ..inputs[values.find_min_by(value => value) else panic("not empty")],
+      holder,
+      is_merged: false,
+    }
+    :max => Cell {
+      ..inputs[values.find_max_by(value => value) else panic("not empty")],
+      holder,
+      is_merged: false,
+    }
     :count => Cell { value: values.size, holder, sources: inputs.map(cell => cell.holder) }
     :rows => Cell {
       value: group.size,
@@ -240,7 +259,12 @@ pub fn Frame.grouped(self, by: [(Text, Text)], totals: [Total]) -> Frame {
     if group.first() is some(first) {
       line.units = first.units.filter((unit, _) => shared.has(unit))
       for (label, new_label) in by {
-        line.cells[new_label] = Cell { ..first.cells[label], unmatched: unmatched_in(group, label) }
+        line.cells[new_label] = Cell {
+          ..first.cells[label],
+          is_merged: is_merged_in(group, label),
+          unmatched: unmatched_in(group, label),
+        }
+
         if first.value(label) is some(value) { line.units[new_label] = value }
       }
     }

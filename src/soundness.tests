@@ -44,6 +44,14 @@ fn falsehood(said: CheckedStage, drawn: Stage, seen: Observed) -> Text? {
     if verdict == :accepted and seen.counts_twice[index] { return "an inflated total was accepted" }
   }
 
+  notes = said.remarks.filter(remark => remark.verdict == :merged)
+  for total in seen.leave_some_out {
+    call = total.cut_text(" as ").0
+    if not notes.any(note => note.message.starts_with(call)) {
+      return "{call} takes merged values, and has no note"
+    }
+  }
+
   if seen.repeats and not verdicts.has(:may_repeat) { return "a repeat was missed" }
   if seen.drops_silently and not verdicts.has(:may_drop) { return "a drop was missed" }
   if seen.drops_as_intended and verdicts.has(:keeps_all) { return "a lost row was said to be kept" }

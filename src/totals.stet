@@ -122,6 +122,10 @@ pub fn Groups.judge(self, total: Total) -> List<Remark> {
     every remark in result { remark.verdict != :accepted }
   }
 
+  // Just a sum or an average gets the note, as a count is a usual way to count different values.
+  claim result.any(remark => remark.verdict == :merged)
+    == (total.measure is :of(:sum | :avg, column) and column.lineage.may_be_merged)
+
   text = total.text
   :of(function, field) = total.measure
     else return [Remark { verdict: :accepted, message: "{text} counts each {@row_noun()} once" }]
