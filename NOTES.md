@@ -54,8 +54,8 @@
   `avg` and `count` of a column only ask that the values they're given aren't repeated, so
   overlapping subtotals can be averaged but not added up.
 - `min`, `max` and `count(distinct …)` get no verdict, and `sum(distinct …)` is refused.
-- Adding up a column whose equal values a grouping has merged gets a note, and doesn't fail the check.
-  Averaging or counting it gets no note.
+- Adding up or averaging a column whose equal values a grouping has merged gets a note, and doesn't
+  fail the check. Counting it gets no note.
 - `--dependencies` starts from constants, single columns and keys, so it isn't a full list.
 - Tables and relationships may be declared anywhere. A report can only use reports before it, and
   only those whose columns all have different names.

@@ -137,7 +137,7 @@ pub fn Groups.judge(self, total: Total) -> List<Remark> {
     :sum => @judge_sum(text, input)
   }
 
-  if function != :sum or not input.may_be_merged { return [verdict] }
+  if function is not :sum | :avg or not input.may_be_merged { return [verdict] }
   message =
     "{text} may leave some out, since an earlier grouping merged equal values of {total.argument}"
   [verdict, Remark { verdict: :merged, message }]
