@@ -354,3 +354,29 @@ test "an average of merged values gets a note, and still passes" with scenarios 
     expect run_command("-", input: reports) == CommandResult { stdout: expected }
   })
 }
+
+test "a left join's test on its left side alone promises a later join nothing" with scenarios {
+  report = """
+    table students (id, program_id) row student key (id)
+    table requests (id, student_id, wish_id) row request key (id)
+    table programs (id) row program key (id)
+    table aid (student_id) row award key (student_id)
+    relationship students (program_id) -> programs (id)
+    relationship requests (student_id) -> students (id)
+    report wishes
+      from requests
+      join students on students.id = requests.student_id
+      left join aid on aid.student_id = students.id and requests.wish_id = students.program_id
+      join programs on programs.id = requests.wish_id
+    """
+
+  expected = """
+    -:11:3: warning: silently drops any request with no match in programs: no relationship promises one
+    1 report checked: 0 inflated totals, 1 silent drop
+
+    """
+
+  with_tool(() => {
+    expect run_command("-q -", input: report) == CommandResult { exit_code: 1, stdout: expected }
+  })
+}
