@@ -411,15 +411,15 @@ fn keep_unmatched(
   nested = right.left_joins.filter_map(join => join.remainder(certain))
   joined.left_joins = left.left_joins + nested + [LeftJoin { alias, padding }]
   joined.rules = facts.Rules.of(left.rules.list + of_right)
+
+  // A padded row needn't pass a condition that's only about the left side.
+  joined.equalities.retain(((a, b)) => padding.is_right(a) or padding.is_right(b))
+  joined.equalities.extend(left.equalities)
   prove every members: List<Row>, constants: Row {
     if are_left_joined(members, left, right, on, constants) { describes(joined, members) }
   } by {
     padding_keeps_shape(members, joined, left, right, on, constants)
   }
-
-  // A padded row needn't pass a condition that's only about the left side.
-  joined.equalities.retain(((a, b)) => padding.is_right(a) or padding.is_right(b))
-  joined.equalities.extend(left.equalities)
 }
 
 // `joined` is the matches alone, since a left join pads a row at most once.

@@ -13,6 +13,7 @@ pub spec fn is_well_formed(rows: Relation) -> Bool {
     and every rule in rows.rules.list { rule.is_within(rows.width) }
     and every unit in rows.units { 0 <= unit.column < rows.width }
     and every field in rows.fields { field.is_within(rows.width) }
+    and every pair in rows.equalities { 0 <= pair.0 < rows.width and 0 <= pair.1 < rows.width }
     and every join in rows.left_joins {
       0 <= join.padding.first <= join.padding.marker < rows.width
         and every columns in join.totals { facts.are_within(columns, rows.width) }
@@ -42,11 +43,20 @@ pub spec fn looks_the_same(rows: Relation, a: Row, b: Row) -> Bool {
   every field in rows.fields { a.get(field.column) == b.get(field.column) }
 }
 
+// Whether the columns that are said to be equal are so in this member, unless one of them is null.
+pub spec fn has_equalities(rows: Relation, member: Row) -> Bool {
+  every pair in rows.equalities {
+    if member.has(pair.0) and member.has(pair.1) { member.get(pair.0) == member.get(pair.1) }
+  }
+}
+
 // Whether all that's known about the rows is true of these two members, which may be the same one.
 pub spec fn allows(rows: Relation, a: Row, b: Row) -> Bool {
   facts.obey(rows.rules.list, a, b)
     and (not is_same_row(rows, a, b) or looks_the_same(rows, a, b))
     and every join in rows.left_joins { join.padding.fits(a) and join.padding.fits(b) }
+    and has_equalities(rows, a)
+    and has_equalities(rows, b)
 }
 
 pub spec fn describes(rows: Relation, members: [Row]) -> Bool {
