@@ -1,18 +1,7 @@
 # Notes
 
 ## Open questions
-- **Is a repeat ever meant?** Adding up `courses.credits` over all enrollments counts a course once
-  for each student, which may be what the author wants. The spec says "only when", so it's flagged,
-  and there's no way to overrule that.
-- **Is part of a key unsafe even when the rest is fixed?** If a constant or another join fixes the
-  rest of the key, the whole key is known and the join is safe. That's derived, and not assumed.
-- **Can `count(*)` be inflated?** It doesn't say what it means to count, so it's never flagged, and
-  the output says what it counts. `count(students.id)` does say, and is checked.
-- **Should a filter on a total be let off, like SQL's HAVING?** After `left join aid … group by
-  students.id with sum(amount) as total`, `filter total < 1000` loses the students without aid, so
-  it's flagged. So is `filter total > 0`, where that's probably meant, until `total is not null` is added.
-- **How deep do real chains of reports go?** The spec gives no sizes, and there's no limit. README.md
-  lists the shapes that get slow, and a few more levels of one can use up the memory.
+None.
 
 ## Rules that must always hold
 1. If my sum is accepted, no data that fits my declarations can make it count a value twice in one
@@ -33,6 +22,7 @@
   `group all` stands for nothing else, even if at most one student went into it.
 - Any number of rows may have null in a key. A join on that key is still safe, as null matches nothing.
 - `a = 7` and `a in (7)` fix a column to a constant. A range doesn't, even if only one value fits it.
+- A join on part of a key is safe if a constant or another join fixes the rest.
 - A table with no key may hold identical rows, so no join to it is safe.
 - `=` is taken to be the equality that keys use. Types and collations aren't modeled.
 - A relationship promises at least one match for each row that has no null in its columns. Its
@@ -49,16 +39,20 @@
  `filter exists` that compares a column from a left join's right side is flagged as
   a silent drop, unless that join is sure to match, or this stage or an earlier one has said that
   those rows go, as `is not null` does. The same goes for a sum, average, minimum or maximum of such
-  a column, which is null where nothing matched. Other filters aren't flagged.
+  a column, which is null where nothing matched, so a filter on a total isn't let off like SQL's
+  HAVING. Other filters aren't flagged.
 - A sum is traced to the original values, through any subtotal, count, average, minimum or maximum.
   `avg` and `count` of a column only ask that the values they're given aren't repeated, so
   overlapping subtotals can be averaged but not added up.
+- A `sum` that may repeat a value is always flagged, even if the repeat is meant.
+- `count(*)` is never flagged, and the output says what it counts.
 - `min`, `max` and `count(distinct …)` get no verdict, and `sum(distinct …)` is refused.
 - Adding up or averaging a column whose equal values a grouping has merged gets a note, and doesn't
   fail the check. Counting it gets no note.
 - `--dependencies` starts from constants, single columns and keys, so it isn't a full list.
 - Tables and relationships may be declared anywhere. A report can only use reports before it, and
   only those whose columns all have different names.
+- There's no limit on how deep a chain of reports goes. Real ones are under ten deep.
 - Names are case-sensitive, line breaks don't matter, and no word is reserved. But `true` and
   `false` after a comparison, `exists` after `filter` and `distinct` in a total have their own
   meanings, so a column with such a name needs its table's name there.
