@@ -16,6 +16,9 @@ None.
    whichever side they're on, unless I wrote that they may go.
 8. A joined side whose equated columns can't be null never gets that warning.
 9. A check that exits with 0 has checked at least one report.
+10. A conditional key or relationship is never relied on for rows that may not pass its condition.
+11. A join on the whole of a conditional key, with its tests in `on`, is never said to multiply my rows.
+12. Input with no `where` in its declarations gets the same verdicts as it did before there was `where`.
 
 ## Other rules that a user would notice
 - "One row per student" means at most one. "(or none)" marks a part that may be null. The row of
@@ -27,16 +30,26 @@ None.
 - `=` is taken to be the equality that keys use. Types and collations aren't modeled.
 - A relationship promises at least one match for each row that has no null in its columns. Its
   target needn't be a key, and only a key promises at most one. Relationships chain.
-- An inner join is only sure to keep its rows if it just equates columns that can't be null, and
-  the other side still has every row of the table that's promised to match. `is not null` on an
-  equated column of the joined side never puts the report's own rows in doubt.
+- An inner join is only sure to keep its rows if it equates columns that can't be null, and the
+  other side still has the row that's promised to match. Any other test in `on`, and any filter in
+  a report that's joined, has to be on that row's table and follow from the right-hand `where` of
+  the chain's last link. `is not null` on an equated column of the joined side never puts the
+  report's own rows in doubt.
+- If a join would be safe were one key to have no condition, the reason that it may repeat is the
+  first such key's `where`. Otherwise a key whose tests aren't known to pass isn't mentioned.
+- If a match would be sure but for one relationship's left-hand `where`, that's the reason for the
+  drop, for the first such relationship declared. If it would be sure but for null in the report's
+  own column, that's the reason. With several doubts, it's the first test in `on` that isn't an
+  equated column or may be null, and failing that, the lack of a relationship or of rows.
 - For the joined side of any join, but not of a `filter exists`, the tests that name only that side
   are set aside. The rows that pass them are flagged if an equated column may be null there, and
-  they'd otherwise all be sure to match. That's one silent drop, which names the first such column
-  in `on`, and follows any warning about the report's own rows. `dropping unmatched` doesn't excuse it.
+  they'd otherwise all be sure to match. Those tests count towards a left-hand `where`. That's one
+  silent drop, which names the first such column in `on`, and follows any warning about the report's
+  own rows. `dropping unmatched` doesn't excuse it.
 - Other unmatched rows of the joined side only get a note, as when the report has been filtered, or
-  `on` has any test on the report's side alone. Tables can't be marked as ones to keep whole.
- `filter exists` that compares a column from a left join's right side is flagged as
+  `on` has a test on the report's side alone, unless those follow from a right-hand `where`. Tables
+  can't be marked as ones to keep whole.
+- A `filter` or `filter exists` that compares a column from a left join's right side is flagged as
   a silent drop, unless that join is sure to match, or this stage or an earlier one has said that
   those rows go, as `is not null` does. The same goes for a sum, average, minimum or maximum of such
   a column, which is null where nothing matched, so a filter on a total isn't let off like SQL's
