@@ -2,11 +2,20 @@
 // never passes.
 import ./facts { Column, Row, Rule }
 
-// Only what matters to the analysis is kept, so constants and the kind of inequality are left out.
+// As it's written, but with text always in single quotes. Two that differ may still be one value.
+pub type Constant = Text
+
+// The value of each constant, for claims.
+pub type Constants = SpecMap<Constant, Int>
+
+pub type Inequality = unequal | less | at_most | greater | at_least
+
 pub type Condition<C> =
   | equal(C, C)
-  | fixed(C)           // It equals a constant.
-  | compared(List<C>)  // Any other comparison, of one or two columns.
+  | compared(List<C>)  // Any other comparison of columns. Which one it is doesn't matter.
+  | fixed(C, Constant)
+  | among(C, List<Constant>)
+  | bounded(C, Inequality, Constant)
   | is_null(C)
   | is_not_null(C)
 
@@ -16,8 +25,10 @@ pub fn resolve<C: Copy, E>(
 ) -> Condition<Column> {
   match condition {
     :equal(left, right) => :equal(find(left), find(right))
-    :fixed(column) => :fixed(find(column))
     :compared(list) => :compared(list.map(column => find(column)))
+    :fixed(column, constant) => :fixed(find(column), constant)
+    :among(column, listed) => :among(find(column), listed)
+    :bounded(column, inequality, constant) => :bounded(find(column), inequality, constant)
     :is_null(column) => :is_null(find(column))
     :is_not_null(column) => :is_not_null(find(column))
   }
@@ -27,7 +38,8 @@ pub spec fn reads(condition: Condition<Column>, column: Column) -> Bool {
   match condition {
     :equal(left, right) => column == left or column == right
     :compared(list) => list.has(column)
-    :fixed(own) | :is_null(own) | :is_not_null(own) => column == own
+    :fixed(own, _) | :among(own, _) | :bounded(own, _, _) => column == own
+    :is_null(own) | :is_not_null(own) => column == own
   }
 }
 
@@ -54,34 +66,78 @@ pub fn columns_of(condition: Condition<Column>) -> List<Column> {
   match condition {
     :equal(left, right) => [left, right]
     :compared(list) => list
-    :fixed(column) | :is_null(column) | :is_not_null(column) => [column]
+    :fixed(column, _) | :among(column, _) | :bounded(column, _, _) => [column]
+    :is_null(column) | :is_not_null(column) => [column]
   }
 }
 
-// Whether a row could pass. `constants` has the value that the tests fix each column to.
-pub spec fn may_pass(row: Row, condition: Condition<Column>, constants: Row) -> Bool {
+spec fn Inequality.holds(self, value: Int, bound: Int) -> Bool {
+  match self {
+    :unequal => value != bound
+    :less => value < bound
+    :at_most => value <= bound
+    :greater => value > bound
+    :at_least => value >= bound
+  }
+}
+
+// Whether a row could pass. For every test but `compared`, that's whether it does.
+pub spec fn may_pass(row: Row, condition: Condition<Column>, constants: Constants) -> Bool {
   match condition {
     :equal(left, right) => row.has(left) and row.get(left) == row.get(right)
-    :fixed(column) => row.has(column) and row.get(column) == constants.get(column)
     :compared(list) => every column in list { row.has(column) }
+    :fixed(column, constant) => row.has(column) and row.get(column) == constants.get(constant)
+    :among(column, listed) => row.has(column)
+      and any constant in listed { row.get(column) == constants.get(constant) }
+    :bounded(column, inequality, constant) => row.get(column) is some(value)
+      and constants.get(constant) is some(bound)
+      and inequality.holds(value, bound)
     :is_null(column) => not row.has(column)
     :is_not_null(column) => row.has(column)
   }
 }
 
-pub spec fn may_pass_all(row: Row, tests: [Condition<Column>], constants: Row) -> Bool {
+pub spec fn may_pass_all(row: Row, tests: [Condition<Column>], constants: Constants) -> Bool {
   every condition in tests { may_pass(row, condition, constants) }
 }
 
-pub spec fn all_may_pass(rows: [Row], tests: [Condition<Column>], constants: Row) -> Bool {
+pub spec fn all_may_pass(rows: [Row], tests: [Condition<Column>], constants: Constants) -> Bool {
   every row in rows { may_pass_all(row, tests, constants) }
+}
+
+// Returns whether a row that passes `known` is sure to pass `wanted`, by the few rules that
+// README.md gives. A comparison of columns follows from nothing, since no `where` has one.
+pub fn follows(wanted: Condition<Column>, known: Condition<Column>) -> Bool {
+  // This holds whichever constants are really equal.
+  claim every row: Row, constants: Constants {
+    if result and may_pass(row, known, constants) { may_pass(row, wanted, constants) }
+  }
+
+  claim if wanted == known { result == (wanted is not :equal(_, _) | :compared(_)) }
+  claim if wanted is :is_not_null(column) and compares(known, column) { result }
+
+  match wanted {
+    :equal(_, _) | :compared(_) => false
+    :fixed(column, constant) => is_limited_to(known, column, [constant])
+    :among(column, listed) => is_limited_to(known, column, listed)
+    :bounded(_, _, _) | :is_null(_) => wanted == known
+    :is_not_null(column) => known is not :is_null(_) and columns_of(known).has(column)
+  }
+}
+
+fn is_limited_to(known: Condition<Column>, column: Column, allowed: [Constant]) -> Bool {
+  match known {
+    :fixed(own, constant) => own == column and allowed.has(constant)
+    :among(own, listed) => own == column and listed.all(constant => allowed.has(constant))
+    else => false
+  }
 }
 
 // Whether the test equates `column` with a constant, or with one of the columns before `width`.
 pub spec fn pins(condition: Condition<Column>, column: Column, width: Int) -> Bool {
   match condition {
     :equal(left, right) => (left == column and right < width) or (right == column and left < width)
-    :fixed(own) => own == column
+    :fixed(own, _) => own == column
     else => false
   }
 }
@@ -94,10 +150,11 @@ pub spec fn is_reflected(condition: Condition<Column>, a: Row, b: Row) -> Bool {
       and b.has(left)
       and a.has(right)
       and b.has(right)
-    :fixed(column) => a.get(column) == b.get(column) and a.has(column) and b.has(column)
+    :fixed(column, _) => a.get(column) == b.get(column) and a.has(column) and b.has(column)
     :compared(list) => facts.have(list, a, b)
     :is_null(column) => a.get(column) == b.get(column)
-    :is_not_null(column) => a.has(column) and b.has(column)
+    :among(column, _) | :bounded(column, _, _) | :is_not_null(column) =>
+      a.has(column) and b.has(column)
   }
 }
 
@@ -107,7 +164,7 @@ pub spec fn are_reflected(tests: [Condition<Column>], a: Row, b: Row) -> Bool {
 
 pub fn rules_of(condition: Condition<Column>) -> List<Rule> {
   // The rules hold for any two rows that pass.
-  claim every a: Row, b: Row, constants: Row {
+  claim every a: Row, b: Row, constants: Constants {
     if may_pass(a, condition, constants) and may_pass(b, condition, constants) {
       facts.obey(result, a, b)
     }
@@ -126,10 +183,12 @@ pub fn rules_of(condition: Condition<Column>) -> List<Rule> {
       facts.always(:present(left)),
       facts.always(:present(right)),
     ]
-    :fixed(column) => [facts.always(:same(column)), facts.always(:present(column))]
+    :fixed(column, _) => [facts.always(:same(column)), facts.always(:present(column))]
     :compared(list) => list.map(column => facts.always(:present(column)))
     :is_null(column) => [facts.always(:same(column))]
-    :is_not_null(column) => [facts.always(:present(column))]
+    :among(column, _) | :bounded(column, _, _) | :is_not_null(column) => [
+      facts.always(:present(column)),
+    ]
   }
 }
 
@@ -140,7 +199,7 @@ pub fn rules_of_all(tests: [Condition<Column>]) -> List<Rule> {
     }
   }
 
-  claim every a: Row, b: Row, constants: Row {
+  claim every a: Row, b: Row, constants: Constants {
     if may_pass_all(a, tests, constants) and may_pass_all(b, tests, constants) {
       facts.obey(result, a, b)
     }

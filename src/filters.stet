@@ -1,6 +1,6 @@
 // Stages that only choose among the rows. Losing rows is their purpose, so they're only flagged
 // where they undo a left join without saying so.
-import ./conditions { Condition, all_may_pass, may_pass, may_pass_all }
+import ./conditions { Condition, Constants, all_may_pass, may_pass, may_pass_all }
 import ./facts { Column, FactSet, Row, has_part }
 import ./meaning { describes, is_narrowed, is_well_formed, knows_padding }
 import ./relation { LeftJoin, Relation }
@@ -36,7 +36,7 @@ pub fn filter(edit rows: Relation, tests: [Condition<Column>]) -> List<Remark> {
   claim is_well_formed(rows), is_narrowed(rows, old rows)
 
   // What's said is true of the rows that pass.
-  claim every members: List<Row>, constants: Row {
+  claim every members: List<Row>, constants: Constants {
     if describes(old rows, members) and all_may_pass(members, tests, constants) {
       describes(rows, members)
     }
@@ -54,7 +54,7 @@ pub fn filter(edit rows: Relation, tests: [Condition<Column>]) -> List<Remark> {
 fn keep_passing(edit rows: Relation, tests: [Condition<Column>], remedy: Str) -> List<Remark> {
   proved require is_well_formed(rows), knows_padding(rows), conditions.are_within(tests, rows.width)
   claim is_well_formed(rows), is_narrowed(rows, old rows)
-  claim every members: List<Row>, constants: Row {
+  claim every members: List<Row>, constants: Constants {
     if describes(old rows, members) and all_may_pass(members, tests, constants) {
       describes(rows, members)
     }
@@ -87,7 +87,7 @@ fn keep_passing(edit rows: Relation, tests: [Condition<Column>], remedy: Str) ->
 
   for condition in tests {
     invariant is_well_formed(rows), is_narrowed(rows, old rows)
-    invariant every members: List<Row>, constants: Row {
+    invariant every members: List<Row>, constants: Constants {
       if describes(old rows, members) and all_may_pass(members, tests, constants) {
         describes(rows, members)
       }
@@ -152,7 +152,7 @@ pub fn exists(edit rows: Relation, on: [Condition<Column>]) -> List<Remark> {
   claim is_well_formed(rows), is_narrowed(rows, old rows)
 
   // What's said is true of the rows that pass with something beside them.
-  claim every members: List<Row>, constants: Row {
+  claim every members: List<Row>, constants: Constants {
     if describes(old rows, members) and every row in members {
       any pair: Row {
         has_part(pair, row, 0, rows.width) and may_pass_all(pair, on, constants)
@@ -168,7 +168,7 @@ pub fn exists(edit rows: Relation, on: [Condition<Column>]) -> List<Remark> {
   }
 
   own_tests = on.map(condition => own_part(condition, rows.width))
-  prove every row: Row, pair: Row, constants: Row {
+  prove every row: Row, pair: Row, constants: Constants {
     if has_part(pair, row, 0, rows.width) and may_pass_all(pair, on, constants) {
       may_pass_all(row, own_tests, constants)
     }
@@ -183,7 +183,7 @@ fn own_part(condition: Condition<Column>, width: Int) -> Condition<Column> {
     conditions.reads(result, column) == (conditions.reads(condition, column) and column < width)
   }
 
-  claim every row: Row, pair: Row, constants: Row {
+  claim every row: Row, pair: Row, constants: Constants {
     if has_part(pair, row, 0, width)
         and may_pass(pair, condition, constants)
         and every column: Column { not conditions.reads(condition, column) or column >= 0 } {

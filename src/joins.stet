@@ -1,6 +1,6 @@
 // What a join does to the rows: which rules survive it, and whether it can multiply or drop
 // them.
-import ./conditions { Condition, may_pass_all }
+import ./conditions { Condition, Constants, may_pass_all }
 import ./facts { Column, Row, has_part }
 import ./matching { Doubt }
 import ./meaning {
@@ -25,8 +25,8 @@ spec fn are_visible(on: [Condition<Column>], left: Relation, source: Relation) -
   }
 }
 
-// The members of a join's two sides, and the constants that its tests have.
-spec data Inputs { lefts: List<Row>, rights: List<Row>, constants: Row }
+// The members of a join's two sides, and the values of the constants.
+spec data Inputs { lefts: List<Row>, rights: List<Row>, constants: Constants }
 
 // Whether `row` is a left member with a right one beside it, and may pass the tests.
 spec fn Inputs.has_match(self, row: Row, layout: Padding, on: [Condition<Column>]) -> Bool {
@@ -102,7 +102,7 @@ spec fn remembers_nested(
   on: [Condition<Column>],
 ) -> Bool {
   every nested in right.left_joins {
-    every row: Row, constants: Row {
+    every row: Row, constants: Constants {
       if allows(left, row, row) and allows(right, row, row) and may_pass_all(row, on, constants) {
         meaning.remembers(joined, nested, row)
       }
@@ -379,13 +379,13 @@ fn keep_unmatched(
   claim remembers_nested(joined, left, right, on)
 
   // What's said is true of matched rows and padded ones together.
-  claim every members: List<Row>, constants: Row {
+  claim every members: List<Row>, constants: Constants {
     if are_left_joined(members, left, right, on, constants) { describes(joined, members) }
   }
 
   certain = joined.rules.consequences([])
   of_matches = right.rules.list + conditions.rules_of_all(on)
-  prove every members: List<Row>, constants: Row {
+  prove every members: List<Row>, constants: Constants {
     if are_left_joined(members, left, right, on, constants) {
       every a in members {
         every b in members {
@@ -399,7 +399,7 @@ fn keep_unmatched(
 
   padding = Padding { first: left.width, marker: joined.new_column() }
   of_right = padding.rules(of_matches, on, certain)
-  prove every members: List<Row>, constants: Row {
+  prove every members: List<Row>, constants: Constants {
     if are_left_joined(members, left, right, on, constants) {
       every a in members {
         every b in members { facts.obey(of_right, a, b) }
@@ -415,7 +415,7 @@ fn keep_unmatched(
   // A padded row needn't pass a condition that's only about the left side.
   joined.equalities.retain(((a, b)) => padding.is_right(a) or padding.is_right(b))
   joined.equalities.extend(left.equalities)
-  prove every members: List<Row>, constants: Row {
+  prove every members: List<Row>, constants: Constants {
     if are_left_joined(members, left, right, on, constants) { describes(joined, members) }
   } by {
     padding_keeps_shape(members, joined, left, right, on, constants)

@@ -1,4 +1,4 @@
-import ./conditions { Condition }
+import ./conditions { Condition, Constant, Inequality }
 import ./syntax {
   Aggregate, ColumnDeclaration, Exists, Function, Group, Join, JoinKind, Measure, Program,
   Reference, Relationship, Report, Selected, Source, Stage, Step, Table, TableColumns,
@@ -155,6 +155,15 @@ fn parse_conditions(edit input: Tokens) -> List<Condition<Reference>> {
   separated(edit input, "and", parse_condition)
 }
 
+const inequalities: List<(Text, Inequality)> = [
+  ("!=", :unequal),
+  ("<>", :unequal),
+  ("<", :less),
+  ("<=", :at_most),
+  (">", :greater),
+  (">=", :at_least),
+]
+
 fn parse_condition(edit input: Tokens) -> Condition<Reference> {
   left = parse_reference(edit input)
   if input.eat("is") {
@@ -164,34 +173,41 @@ fn parse_condition(edit input: Tokens) -> Condition<Reference> {
   }
 
   if input.eat("in") {
-    constants = Set.of(parenthesized(edit input, parse_constant))
-    return if constants.size == 1 { :fixed(left) } else { :compared([left]) }
+    written = Set.of(parenthesized(edit input, parse_constant))
+    constants = written.map(constant => in_single_quotes(constant))
+    return if written.size == 1 { :fixed(left, constants[0]) } else { :among(left, constants) }
   }
 
   if input.eat("=") {
-    return if input.eat_constant() {
-      :fixed(left)
+    return if eat_constant(edit input) is some(written) {
+      :fixed(left, in_single_quotes(written))
     } else {
       :equal(left, parse_reference(edit input))
     }
   }
 
-  for operator in ["!=", "<>", "<", "<=", ">", ">="] {
-    if input.eat(operator) {
-      return :compared(
-        if input.eat_constant() { [left] } else { [left, parse_reference(edit input)] }
-      )
-    }
+  for (symbol, inequality) in inequalities {
+    if not input.eat(symbol) { continue }
+    written = eat_constant(edit input) else return :compared([left, parse_reference(edit input)])
+    return :bounded(left, inequality, in_single_quotes(written))
   }
 
   fail input.unexpected("a comparison, `in` or `is`")
 }
 
-// Returns the constant as it's written.
-fn parse_constant(edit input: Tokens) -> Text {
+// Returns the constant as it's written, if one comes next.
+fn eat_constant(edit input: Tokens) -> Text? {
   position = input.position()
-  if not input.eat_constant() { fail input.unexpected("a constant") }
-  input.text_since(position)
+  if input.eat_constant() { input.text_since(position) } else { none }
+}
+
+fn parse_constant(edit input: Tokens) -> Text {
+  eat_constant(edit input) else fail input.unexpected("a constant")
+}
+
+fn in_single_quotes(written: Str) -> Constant {
+  quoted = written.strip_prefix("\"") else return written
+  "'{quoted.trim_suffix("\"")}'"
 }
 
 fn parse_group(edit input: Tokens) -> Group {

@@ -3,7 +3,7 @@
 // A grouping hides columns, but keeps their rules. So once rows have been grouped, the rules are
 // about the *members*: each row is imagined once for every row that went into it, with that row's
 // hidden columns attached. This is what lets a later sum be traced back through a subtotal.
-import ./conditions { Condition }
+import ./conditions { Condition, Constants }
 import ./facts { Column, FactSet, Row, Rule, Rules }
 import ./lineage { Lineage, Origin }
 import ./meaning { Tally, describes, is_same_row, is_visible, is_well_formed }
@@ -317,7 +317,7 @@ pub fn resolve(fields: [Field], written: [Condition<Reference>]) -> List<Conditi
 pub fn Relation.filter(edit self, tests: [Condition<Column>]) {
   proved require is_well_formed(self), conditions.are_within(tests, @width)
   claim is_well_formed(self), meaning.is_narrowed(self, old self)
-  claim every a: Row, b: Row, constants: Row {
+  claim every a: Row, b: Row, constants: Constants {
     if meaning.allows(old self, a, b)
         and conditions.may_pass_all(a, tests, constants)
         and conditions.may_pass_all(b, tests, constants) {

@@ -40,7 +40,7 @@ spec fn is_inner_join(
           and facts.obey(right.rules.list, a, b)
           and conditions.are_reflected(on, a, b))
     }
-    and every a: Row, b: Row, constants: Row {
+    and every a: Row, b: Row, constants: Constants {
       if allows(left, a, b)
           and allows(right, a, b)
           and may_pass_all(a, on, constants)
@@ -55,7 +55,7 @@ spec fn are_left_joined(
   left: Relation,
   right: Relation,
   on: [Condition<Column>],
-  constants: Row,
+  constants: Constants,
 ) -> Bool {
   padding = Padding { first: left.width, marker: right.width }
   describes(left, members)
@@ -76,7 +76,7 @@ proof fn one_row_is_of_one_kind(
   left: Relation,
   right: Relation,
   on: [Condition<Column>],
-  constants: Row,
+  constants: Constants,
   a: Row,
   b: Row,
 ) {
@@ -94,7 +94,7 @@ proof fn padding_keeps_shape(
   left: Relation,
   right: Relation,
   on: [Condition<Column>],
-  constants: Row,
+  constants: Constants,
 ) {
   require are_side_by_side(left, right, on), are_left_joined(members, left, right, on, constants)
   require has_both_sides(joined, left, right)
@@ -130,7 +130,7 @@ spec fn are_joined(
   left: Relation,
   right: Relation,
   on: [Condition<Column>],
-  constants: Row,
+  constants: Constants,
   pads: Bool,
 ) -> Bool {
   if pads { return are_left_joined(members, left, right, on, constants) }
@@ -177,7 +177,7 @@ proof fn none_multiplies(
   left: Relation,
   right: Relation,
   on: [Condition<Column>],
-  constants: Row,
+  constants: Constants,
   pads: Bool,
 ) {
   require are_side_by_side(left, right, on), is_inner_join(inner, left, right, on)
