@@ -13,6 +13,12 @@ const declarations = """
     key (student_id, course_id, term) row enrollment
   table visits (student_id, email?, minutes)
   table accounts (student_id, balance) key (student_id) row account
+  table majors (student_id, program_id, is_primary) row major
+    key (student_id, program_id)
+    key (student_id) where is_primary = true
+  table addresses (student_id, kind, valid_from, valid_to?, state) row address
+    key (student_id, kind, valid_from)
+    key (student_id, kind) where valid_to is null
   relationship students (department_id) -> departments (id)
   relationship students (mentor_id) -> students (id)
   relationship students (id) -> accounts (student_id)

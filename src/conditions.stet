@@ -34,6 +34,10 @@ pub fn resolve<C: Copy, E>(
   }
 }
 
+pub fn shift(condition: Condition<Column>, by: Int) -> Condition<Column> {
+  resolve(condition, column => column + by)
+}
+
 pub spec fn reads(condition: Condition<Column>, column: Column) -> Bool {
   match condition {
     :equal(left, right) => column == left or column == right

@@ -44,7 +44,9 @@ fn starting_points(rows: Relation, visible: [Column], constants: FactSet) -> Set
   starts.put([])
   for column in useful { starts.put([column]) }
   for key in rows.keys {
-    if key.all(column => visible.has(column)) { starts.put(rows.rules.essential(key)) }
+    if key.marks.is_empty() and key.columns.all(column => visible.has(column)) {
+      starts.put(rows.rules.essential(key.columns))
+    }
   }
 
   if rows.rules.determines(facts.same(useful), rows.identity()) {

@@ -2,7 +2,7 @@
 import ./facts { Column, Row, Rule, agree, has_part }
 import ./lineage { Lineage, Origin }
 import ./meaning { Tally, accounts_for, describes, is_same_row, is_well_formed }
-import ./relation { Field, LeftJoin, Relation, Unit }
+import ./relation { Field, Key, LeftJoin, Relation, Unit }
 import ./remarks { Remark }
 import ./syntax { Group }
 import ./totals { Total }
@@ -271,7 +271,7 @@ fn without_totals(rows: Relation, grouping: Grouping, line: Int) -> Relation {
     ..rows,
     fields: grouping.by.map(field => after_merging(rows, field, by)),
     units: units_of_groups(rows, grouping.by, line),
-    keys: rows.keys + [by],
+    keys: rows.keys + [Key { columns: by }],
   }
 }
 

@@ -353,6 +353,7 @@ fn product(left: Relation, right: Relation, alias: Str) -> Relation {
     fields: left.fields + right.fields,
     units: left.units + right_units,
     keys: left.keys + right.keys,
+    marks: left.marks + right.marks,
     tables: left.tables + right.tables,
     left_joins: left.left_joins + right.left_joins,
     equalities: left.equalities + right.equalities,
@@ -384,7 +385,7 @@ fn keep_unmatched(
   }
 
   certain = joined.rules.consequences([])
-  of_matches = right.rules.list + conditions.rules_of_all(on)
+  of_matches = right.rules.list + joined.rules_of_passing(on)
   prove every members: List<Row>, constants: Constants {
     if are_left_joined(members, left, right, on, constants) {
       every a in members {
@@ -458,7 +459,7 @@ fn multiplicity(
 // Of the keys that the join covers in part, finds the one that's nearest to complete.
 fn missing_from_key(left: Relation, right: Relation, joined: Relation) -> List<Text>? {
   known = joined.rules.consequences(facts.same(left.identity()))
-  gaps = right.keys.filter_map(key => {
+  gaps = right.keys.filter(key => key.marks.is_empty()).map(key => key.columns).filter_map(key => {
     fields = key.filter_map(column => right.field_at(column))
     missing = fields.filter(field => not known.has(:same(field.column)))
     is_usable = fields.size == key.size

@@ -1,7 +1,7 @@
 import ./conditions { Condition, Constant, Inequality }
 import ./syntax {
-  Aggregate, ColumnDeclaration, Exists, Function, Group, Join, JoinKind, Measure, Program,
-  Reference, Relationship, Report, Selected, Source, Stage, Step, Table, TableColumns,
+  Aggregate, ColumnDeclaration, Exists, Function, Group, Join, JoinKind, Key, Measure, Program,
+  Reference, Relationship, Report, Selected, Source, Stage, Step, Table, TableColumns, Where,
 }
 import ./tokens { Mistake, Name, Tokens }
 
@@ -58,13 +58,21 @@ fn parse_table(edit input: Tokens) -> Table {
   var declared = Table { name, columns: parenthesized(edit input, parse_column_declaration) }
   loop {
     if input.eat("key") {
-      declared.keys.push(parenthesized(edit input, parse_column_name))
+      columns = parenthesized(edit input, parse_column_name)
+      declared.keys.push(Key { columns, condition: parse_where(edit input) })
     } else if declared.noun is none and input.eat("row") {
       declared.noun = input.name("a word for one row").text
     } else {
       return declared
     }
   }
+}
+
+fn parse_where(edit input: Tokens) -> Where {
+  if not input.eat("where") { return Where {} }
+  position = input.position()
+  tests = parse_conditions(edit input)
+  Where { text: input.text_since(position), tests }
 }
 
 fn parse_relationship(edit input: Tokens) -> Relationship {

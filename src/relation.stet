@@ -6,6 +6,7 @@
 import ./conditions { Condition, Constants }
 import ./facts { Column, FactSet, Row, Rule, Rules }
 import ./lineage { Lineage, Origin }
+import ./marks { Mark }
 import ./meaning { Tally, describes, is_same_row, is_visible, is_well_formed }
 import ./padding { Padding }
 import ./schema
@@ -41,6 +42,13 @@ pub spec fn Field.is_merged_from(self, other: Field) -> Bool {
 
 // A thing that a row is about, such as a student. `column` tells such things apart.
 pub data Unit { column: Column, noun: Text, line: Int }
+
+// A conditional key has a mark for each test, and `condition` is those tests as they were written.
+pub data Key { columns: List<Column>, marks: List<Column> = [], condition: Text = "" }
+
+fn Key.shifted(self, by: Int) -> Key {
+  Key { ..self, columns: facts.shift(@columns, by), marks: facts.shift(@marks, by) }
+}
 
 // One use of a table. Its hidden identity is in `row`, and its declared columns follow that.
 pub data TableUse {
@@ -89,8 +97,9 @@ pub data Relation {
   fields: List<Field>,
   units: List<Unit>,  // No two rows agree on all of these, and a row's members do.
   // Of its tables and groupings, which may no longer be keys of the whole.
-  keys: List<List<Column>>,
+  keys: List<Key> = [],
   tables: List<TableUse>,
+  marks: List<Mark> = [],
   left_joins: List<LeftJoin> = [],
   equalities: List<(Column, Column)> = [],  // These are equal in any row where neither is null.
 }
@@ -103,13 +112,13 @@ spec fn is_read_from(row: Row, stored: [Row], column_count: Int) -> Bool {
 }
 
 // Column 0 stands for a row's identity, so that even a table without a key has something that
-// tells its rows apart. The declared columns follow it.
+// tells its rows apart. The declared columns follow it, and then the marks.
 pub fn Relation.of_table(declared: schema.Table, alias: Str, line: Int) -> Relation {
   claim is_well_formed(result), result.left_joins.is_empty()
 
   // What's said of a table is true of all data that fits its declaration.
-  claim every stored: List<Row>, members: List<Row> {
-    if declared.may_hold(stored)
+  claim every stored: List<Row>, members: List<Row>, constants: Constants {
+    if declared.may_hold(stored, constants)
         and every row in members { is_read_from(row, stored, declared.columns.size) } {
       describes(result, members)
     }
@@ -139,7 +148,9 @@ pub fn Relation.of_table(declared: schema.Table, alias: Str, line: Int) -> Relat
   }
 
   // No declared key is forgotten.
-  claim every key in declared.keys { meaning.knows_key(result, facts.shift(key, 1)) }
+  claim every key in declared.keys {
+    not key.condition.tests.is_empty() or meaning.knows_key(result, facts.shift(key.positions, 1))
+  }
 
   row = 0
   noun = declared.noun else "row of {alias}"
@@ -151,33 +162,47 @@ pub fn Relation.of_table(declared: schema.Table, alias: Str, line: Int) -> Relat
     fields.push(Field { qualifier: alias, name: declared_column.name, column, lineage })
   }
 
-  keys = declared.keys.map(key => facts.shift(key, row + 1))
-  unit = Unit { column: row, noun, line }
-  used = TableUse { name: declared.name, row, size: fields.size }
-  rules = Rules.of(column_rules(declared) + keys.map(key => key_rule(key, row)))
-  prove every stored: List<Row>, a: Row, b: Row {
-    if declared.may_hold(stored)
-        and is_read_from(a, stored, declared.columns.size)
-        and is_read_from(b, stored, declared.columns.size) {
-      facts.obey(rules.list, a, b)
-        and (a.get(0) != b.get(0)
-          or every field in fields { a.get(field.column) == b.get(field.column) })
-    }
-  } by {
-    prove facts.obey(column_rules(declared), a, b)
-    prove every key in keys { key_rule(key, row).holds(a, b) } by {
-      key_tells_rows_apart(declared, stored, key, a, b)
-    }
+  var rows = Relation {
+    width: 1 + fields.size,
+    rules: Rules.of(column_rules(declared)),
+    fields,
+    units: [Unit { column: row, noun, line }],
+    tables: [TableUse { name: declared.name, row, size: declared.columns.size }],
   }
 
-  Relation { width: 1 + used.size, rules, fields, units: [unit], keys, tables: [used] }
+  for key in declared.keys { rows.add_key(key) }
+  rows
+}
+
+// These two are for a table's own rows, before any stage.
+fn Relation.add_key(edit self, declared: schema.Key) {
+  key = Key {
+    columns: facts.shift(declared.positions, 1),
+    marks: @add_marks(declared.condition),
+    condition: declared.condition.text,
+  }
+
+  @rules.add(key_rule(key, 0))
+  @keys.push(key)
+}
+
+// Returns the marks' columns.
+fn Relation.add_marks(edit self, condition: schema.Where) -> List<Column> {
+  var columns = List<Column>()
+  for tested in condition.tests {
+    column = @new_column()
+    @marks.push(Mark { test: conditions.shift(tested, 1), column })
+    columns.push(column)
+  }
+
+  columns
 }
 
 // A row's identity determines its columns, and only those that are marked may be null.
 fn column_rules(declared: schema.Table) -> List<Rule> {
   claim every rule in result { rule.is_within(1 + declared.columns.size) }
-  claim every stored: List<Row>, a: Row, b: Row {
-    if declared.may_hold(stored)
+  claim every stored: List<Row>, a: Row, b: Row, constants: Constants {
+    if declared.may_hold(stored, constants)
         and is_read_from(a, stored, declared.columns.size)
         and is_read_from(b, stored, declared.columns.size) {
       facts.obey(result, a, b)
@@ -228,17 +253,25 @@ pub fn Relation.of_report(report: Relation, source: Source) -> Relation {
 }
 
 // As with SQL's UNIQUE, any number of rows may have null in a key.
-fn key_rule(key: [Column], row: Column) -> Rule {
+fn key_rule(key: Key, row: Column) -> Rule {
   claim every width: Int {
-    if facts.are_within(key, width) and 0 <= row < width { result.is_within(width) }
+    if facts.are_within(key.columns, width)
+        and facts.are_within(key.marks, width)
+        and 0 <= row < width {
+      result.is_within(width)
+    }
   }
 
   claim every a: Row, b: Row {
     result.holds(a, b)
-      == (a.get(row) == b.get(row) or not (facts.agree(key, a, b) and facts.have(key, a, b)))
+      == (a.get(row) == b.get(row)
+        or not (facts.agree(key.columns, a, b)
+          and facts.have(key.columns, a, b)
+          and facts.agree(key.marks, a, b)))
   }
 
-  Rule { given: facts.same(key) + facts.present(key), conclusion: :same(row) }
+  given = facts.same(key.columns) + facts.present(key.columns) + facts.same(key.marks)
+  Rule { given, conclusion: :same(row) }
 }
 
 spec fn Field.answers_to(self, reference: Reference) -> Bool {
@@ -330,12 +363,17 @@ pub fn Relation.filter(edit self, tests: [Condition<Column>]) {
       == (facts.obey((old self).rules.list, a, b) and conditions.are_reflected(tests, a, b))
   }
 
-  @rules.extend(conditions.rules_of_all(tests))
+  @rules.extend(@rules_of_passing(tests))
   for condition in tests {
     if condition is :equal(a, b) { @equalities.push((a, b)) }
   }
 
   for edit used in @tables { used.is_complete = false }
+}
+
+// What's known about the rows that pass the tests, beyond what's known about them all.
+pub fn Relation.rules_of_passing(self, tests: [Condition<Column>]) -> List<Rule> {
+  conditions.rules_of_all(tests) + marks.cleared_by(@marks, tests)
 }
 
 pub fn Relation.field_at(self, column: Column) -> Field? {
@@ -400,7 +438,8 @@ pub fn Relation.shifted(self, by: Int) -> Relation {
     rules: Rules.of(@rules.list.map(rule => rule.shifted(by))),
     fields: @fields.map(field => field.shifted(by)),
     units: @units.map(unit => Unit { ..unit, column: unit.column + by }),
-    keys: @keys.map(key => facts.shift(key, by)),
+    keys: @keys.map(key => key.shifted(by)),
+    marks: @marks.map(mark => mark.shifted(by)),
     tables: @tables.map(used => TableUse { ..used, row: used.row + by }),
     left_joins: @left_joins.map(join => join.shifted(by)),
     equalities: @equalities.map(((a, b)) => (a + by, b + by)),

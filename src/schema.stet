@@ -1,32 +1,43 @@
 // What the declarations promise about the data.
 import graph
+import ./conditions { Condition, Constants }
 import ./facts { Row }
-import ./syntax
-import ./tokens { Name }
+import ./syntax { Reference }
+import ./tokens { Mistake, Name }
 
 pub data TableColumn { name: Text, is_nullable: Bool }
+
+// Tests on a table's own columns, and how they were written. With none, every row passes.
+pub data Where { text: Text, tests: List<Condition<Int>> }
+
+// It's unique among the rows that pass the condition.
+pub data Key { positions: List<Int>, condition: Where }
 
 // Columns are given by their position in `columns`.
 pub data Table {
   name: Text,
   noun: Text?,
   columns: List<TableColumn>,
-  keys: List<List<Int>> = [],
+  keys: List<Key> = [],
   relationships: List<Relationship> = [],
 }
   where every key in keys {
-    every position in key { 0 <= position < columns.size }
+    every position in key.positions { 0 <= position < columns.size }
   }
 
 // Whether a table could hold these rows, whose values are stored by their columns' positions.
-pub spec fn Table.may_hold(self, stored: [Row]) -> Bool {
+pub spec fn Table.may_hold(self, stored: [Row], constants: Constants) -> Bool {
   every values in stored {
     every position, column in @columns { column.is_nullable or values.has(position) }
   }
     and every key in @keys {
       every i, a in stored {
         every j, b in stored {
-          i == j or not (facts.agree(key, a, b) and facts.have(key, a, b))
+          i == j
+            or not (facts.agree(key.positions, a, b)
+              and facts.have(key.positions, a, b)
+              and conditions.may_pass_all(a, key.condition.tests, constants)
+              and conditions.may_pass_all(b, key.condition.tests, constants))
         }
       }
     }
@@ -120,8 +131,9 @@ fn Table.new(declared: syntax.Table) -> Table {
   }
 
   claim if succeeds {
-    result.keys.size == declared.keys.size
-      and every index, key in result.keys { result.are_named(key, declared.keys[index]) }
+    result.keys.size == declared.keys.size and every index, key in result.keys {
+      result.are_named(key.positions, declared.keys[index].columns)
+    }
   }
 
   refuse_repeats(declared.columns.map(column => column.name))
@@ -131,7 +143,11 @@ fn Table.new(declared: syntax.Table) -> Table {
   })
 
   keyless = Table { name: declared.name.text, noun: declared.noun, columns }
-  keys = declared.keys.map(key => keyless.positions(key))
+  keys = declared.keys.map(key => Key {
+    positions: keyless.positions(key.columns),
+    condition: keyless.condition(key.condition),
+  })
+
   Table { ..keyless, keys }
 }
 
@@ -139,8 +155,26 @@ fn Table.positions(self, names: [Name]) -> List<Int> {
   claim if succeeds { @are_named(result, names) }
 
   refuse_repeats(names)
-  names.map(name => {
-    @columns.find_where(column => column.name == name.text)
-      else fail name.mistake("`{@name}` has no column `{name.text}`")
-  })
+  names.map(name => @position(Reference { qualifier: none, name: name.text, place: name.place }))
+}
+
+fn Table.position(self, reference: Reference) -> Int {
+  is_own = reference.qualifier is none or reference.qualifier == @name
+  @columns.find_where(column => is_own and column.name == reference.name) else fail Mistake {
+    place: reference.place,
+    message: "`{@name}` has no column `{reference.text()}`",
+  }
+}
+
+fn Table.condition(self, written: syntax.Where) -> Where {
+  Where { text: written.text, tests: written.tests.map(condition => @test(condition)) }
+}
+
+fn Table.test(self, written: Condition<Reference>) -> Condition<Int> {
+  resolved = conditions.resolve(written, reference => @position(reference))
+  if written is :equal(first, _) | :compared([first, ..]) {
+    fail Mistake { place: first.place, message: "a `where` can't compare two columns" }
+  }
+
+  resolved
 }

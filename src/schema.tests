@@ -13,7 +13,7 @@ fn mistake_in(text: Str) -> Text {
 
 test "a table has columns, any number of keys and a word for its rows" {
   schema = schema_of("table t (key, b, c?) key (b, key) row thing key (c)  table log (a)")
-  expect schema.tables["t"].keys == [[1, 0], [2]]
+  expect schema.tables["t"].keys.map(key => key.positions) == [[1, 0], [2]]
   expect schema.tables["t"].noun == "thing"
   expect schema.tables["t"].columns.map(column => column.is_nullable) == [false, false, true]
   expect schema.tables["log"].keys.is_empty()
@@ -28,6 +28,28 @@ test "a table that makes no sense is refused" {
   expect mistake_in("table t (a b)") == "12: expected `,` or `)`, but found `b`"
   expect mistake_in("table t (a) kye (a)")
     == "13: expected `key`, `row` or a new declaration, but found `kye`"
+}
+
+test "a key may have a `where`, whose text is kept on one line" {
+  schema = schema_of("""
+    table t (a, where, c?) key (a) where t.where in (1,2)  # why
+      and c is null row thing key (where)
+    """)
+
+  expect schema.tables["t"].keys.map(key => key.condition) == [
+    Where { text: "t.where in (1,2) and c is null", tests: [:among(1, ["1", "2"]), :is_null(2)] },
+    Where { text: "", tests: [] },
+  ]
+}
+
+test "a `where` can only test its table's own columns, one at a time" {
+  start = "table t (a, b) key (a) where"
+  expect mistake_in("{start} c = 1") == "30: `t` has no column `c`"
+  expect mistake_in("table u (b) {start} u.b = 1") == "42: `t` has no column `u.b`"
+  expect mistake_in("{start} b = active") == "34: `t` has no column `active`"
+  expect mistake_in("{start} b = 1 and a {each("=", "<", "!=")} {each("a", "b")}")
+    == "40: a `where` can't compare two columns"
+  expect mistake_in(start) == "29: expected a column, but found the end of the file"
 }
 
 test "a relationship that makes no sense is refused" {

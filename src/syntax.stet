@@ -12,8 +12,13 @@ pub data Table {
   name: Name,
   columns: List<ColumnDeclaration>,
   noun: Text? = none,  // What to call one row, such as "student".
-  keys: List<List<Name>> = [],
+  keys: List<Key> = [],
 }
+
+pub data Key { columns: List<Name>, condition: Where }
+
+// The tests after a `where`, which are none if there isn't one.
+pub data Where { text: Text = "", tests: List<Condition<Reference>> = [] }
 
 pub data ColumnDeclaration { name: Name, is_nullable: Bool }
 
