@@ -19,6 +19,15 @@ test "a constant shortens a key, and a range doesn't" {
   ]
 }
 
+test "a conditional key is listed once the rows pass its tests" {
+  expect listed("from addresses")
+    == ["addresses.student_id, addresses.kind, addresses.valid_from -> the whole row"]
+  expect listed("from addresses filter valid_to is null")
+    .has("addresses.student_id, addresses.kind -> the whole row")
+  expect listed("from visits left join addresses on valid_to is null and state = minutes")
+    .any(line => line.starts_with("addresses.student_id, addresses.kind -> addresses.valid_from"))
+}
+
 test "equal columns determine each other" {
   expect listed("from visits filter minutes = student_id")
     == ["visits.student_id -> visits.minutes", "visits.minutes -> visits.student_id"]

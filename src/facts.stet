@@ -117,6 +117,10 @@ pub fn FactSet.has(self, fact: Fact) -> Bool {
   }
 }
 
+pub fn FactSet.agrees_on(self, columns: [Column]) -> Bool {
+  columns.all(column => @has(:same(column)))
+}
+
 fn FactSet.add(edit self, fact: Fact) {
   claim every other: Fact { @has(other) == (other == fact or (old self).has(other)) }
 
@@ -207,8 +211,7 @@ pub fn Rules.determines(self, given: [Fact], columns: [Column]) -> Bool {
     if obey(@list, a, b) and all_hold(given, a, b) { agree(columns, a, b) }
   }
 
-  known = @consequences(given)
-  columns.all(column => known.has(:same(column)))
+  @consequences(given).agrees_on(columns)
 }
 
 // Returns just enough of `columns` to determine them all, preferring earlier ones.

@@ -1,7 +1,7 @@
 // What a join does to the rows: which rules survive it, and whether it can multiply or drop
 // them.
 import ./conditions { Condition, Constants, may_pass_all }
-import ./facts { Column, Row, has_part }
+import ./facts { Column, Fact, Row, has_part }
 import ./matching { Doubt }
 import ./meaning {
   Tally, accounts_for, allows, describes, is_same_row, is_visible, is_well_formed, knows_padding,
@@ -447,7 +447,9 @@ fn multiplicity(
     }
   }
 
-  reason = if missing_from_key(left, right, joined) is some(names) {
+  reason = if unmet_condition(right, joined, same_left_row) is some(condition) {
+    "a key of {alias} only holds where {condition}"
+  } else if missing_from_key(left, right, joined) is some(names) {
     "a key of {alias} also needs {names.join(" and ")}"
   } else {
     "the join covers no key of {alias}"
@@ -456,14 +458,33 @@ fn multiplicity(
   Remark { verdict: :may_repeat, message: "may repeat each {noun}, since {reason}" }
 }
 
-// Of the keys that the join covers in part, finds the one that's nearest to complete.
+// Finds the first key that would make the join safe if it had no condition.
+fn unmet_condition(right: Relation, joined: Relation, same_left_row: [Fact]) -> Text? {
+  conditional = right.keys.filter(key => not key.marks.is_empty())
+  if conditional.is_empty() { return none }
+
+  // A report can have very many keys, so the quick tests come first.
+  known = joined.rules.consequences(same_left_row)
+  conditional.first_where(key => {
+    known.agrees_on(key.columns)
+      and not known.agrees_on(key.marks)
+      and joined.rules.determines(same_left_row + facts.same(key.marks), joined.identity())
+  })?.condition
+}
+
+// Of the keys that hold and that the join covers in part, finds the one that's nearest to complete.
 fn missing_from_key(left: Relation, right: Relation, joined: Relation) -> List<Text>? {
   known = joined.rules.consequences(facts.same(left.identity()))
-  gaps = right.keys.filter(key => key.marks.is_empty()).map(key => key.columns).filter_map(key => {
+  cleared = facts.same(right.marks.map(mark => mark.column)).filter(fact => known.has(fact))
+  held = right.keys.filter(key => known.agrees_on(key.marks)).map(key => key.columns)
+  gaps = held.filter_map(key => {
     fields = key.filter_map(column => right.field_at(column))
     missing = fields.filter(field => not known.has(:same(field.column)))
     is_usable = fields.size == key.size
-      and right.rules.determines(facts.same(key) + facts.present(key), right.identity())
+      and right.rules.determines(
+        facts.same(key) + facts.present(key) + copy cleared,
+        right.identity(),
+      )
     if is_usable and 0 < missing.size < key.size { missing.map(field => field.name) } else { none }
   })
 

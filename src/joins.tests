@@ -58,6 +58,34 @@ test "a table that's joined to itself is two sets of rows" {
     == "`id` could be students.id or courses.id"
 }
 
+fn why_repeated(pipeline: Str) -> Text { said(pipeline, :may_repeat).cut_text("since ").1 else "" }
+
+test "a join that would be safe but for a key's condition says so" {
+  expect said("from students join majors as m on student_id = id", :may_repeat)
+    == "may repeat each student, since a key of m only holds where is_primary = true"
+  expect why_repeated("""
+    from students left join majors on student_id = id select id as sid, program_id
+    report second from accounts join first on sid = student_id
+    """)
+    == "a key of first only holds where is_primary = true"
+}
+
+test "the condition that's named is all of the first key's that would do" {
+  expect why_repeated("""
+    from students join t on a = id and d = 1
+    table t (a, b, c, d) key (b) where c=1 key (a) where t.c=1 and d in (1,2) key (a) where c = 1
+    """)
+    == "a key of t only holds where t.c=1 and d in (1,2)"
+}
+
+test "part of a conditional key is only named once its tests pass" {
+  start = "from students join addresses on student_id = id"
+  expect why_repeated(start) == "a key of addresses also needs kind and valid_from"
+  expect why_repeated("{start} and valid_to is null") == "a key of addresses also needs kind"
+  expect why_repeated("from students join t on a = id table t (a, b, c) key (a, b) where c = 1")
+    == "the join covers no key of t"
+}
+
 fn subset(names: [Text], bits: Int) -> List<Text> {
   names.filter_map(name => if ((bits >> try names.find(name)) & 1) == 1 { name } else { none })
 }
