@@ -1,11 +1,15 @@
 // Makes up declarations, and then any number of sets of data that fit them.
 import random { Rng }
+import ./engine { Operator, Test }
 
 // Few columns and few values, so that rows often collide.
 pub const column_names: List<Text> = ["a", "b", "c"]
 pub const value_count = 3
 
-pub data Table { name: Text, noun: Text?, is_nullable: List<Bool>, keys: List<List<Int>> }
+// The tests of a `where` are on the names in `column_names`.
+pub data Key { positions: List<Int>, condition: List<Test> = [] }
+
+pub data Table { name: Text, noun: Text?, is_nullable: List<Bool>, keys: List<Key> }
 
 // `child` and `parent` are positions in the catalog.
 pub data Relationship { child: Int, from: List<Int>, parent: Int, to: List<Int> }
@@ -24,10 +28,9 @@ pub fn Catalog.draw(edit rng: Rng) -> Catalog {
     name: "t{index}",
     noun: if rng.chance(0.4) { pick(edit rng, ["student", "course"]) } else { none },
     is_nullable: column_names.map(_ => rng.chance(0.3)),
-    keys: List.filled_by(
-      pick(edit rng, [0, 1, 1, 1, 2]),
-      _ => some_positions(edit rng, pick(edit rng, [1, 1, 2])),
-    ),
+    keys: List.filled_by(pick(edit rng, [0, 1, 1, 1, 2]), _ => Key {
+      positions: some_positions(edit rng, pick(edit rng, [1, 1, 2])),
+    }),
   })
 
   relationships = List.filled_by(rng.below(6), _ => {
@@ -43,13 +46,50 @@ pub fn Catalog.draw(edit rng: Rng) -> Catalog {
   Catalog { tables, relationships }
 }
 
+fn any_condition(edit rng: Rng) -> List<Test> {
+  List.filled_by(pick(edit rng, [1, 1, 1, 2]), _ => {
+    name = pick(edit rng, column_names)
+    match rng.below(7) {
+      0 => Test.null(name)
+      1 => :not_null(name)
+      2 => :bound(name, pick(edit rng, Operator.all), 1)
+      3 | 4 => :among(name, rng.sample([0, 1, 2], 2))
+      else => :constant(name, rng.below(value_count))
+    }
+  })
+}
+
+// Gives most of the declarations a `where`.
+pub fn Catalog.add_conditions(edit self, edit rng: Rng) {
+  for edit declared in @tables {
+    for edit key in declared.keys {
+      if rng.chance(0.7) { key.condition = any_condition(edit rng) }
+    }
+  }
+}
+
+// Each `where` that's about this table.
+pub fn Catalog.conditions_on(self, index: Int) -> List<List<Test>> {
+  @tables[index].keys.map(key => key.condition).filter(condition => not condition.is_empty())
+}
+
+pub fn position_of(name: Str) -> Int { column_names.find(name) else panic("it's a column") }
+
+fn passes(row: [Int?], condition: [Test]) -> Bool {
+  condition.all(test => test.accepts(name => row[position_of(name)]))
+}
+
+fn written(condition: [Test]) -> Text {
+  if condition.is_empty() { "" } else { " where {engine.all_of(condition)}" }
+}
+
 fn listed(positions: [Int]) -> Text {
   "({positions.map(position => column_names[position]).join(", ")})"
 }
 
 fn Table.text(self) -> Text {
   columns = List.filled_by(3, at => column_names[at] + if @is_nullable[at] { "?" } else { "" })
-  keys = @keys.map(key => " key {listed(key)}").join("")
+  keys = @keys.map(key => " key {listed(key.positions)}{written(key.condition)}").join("")
   row = if @noun is some(noun) { " row {noun}" } else { "" }
   "table {@name} ({columns.join(", ")}){keys}{row}\n"
 }
@@ -77,11 +117,15 @@ fn Table.any_row(self, edit rng: Rng) -> List<Int?> {
   })
 }
 
+fn Key.is_broken_by(self, row: [Int?], rows: Rows) -> Bool {
+  passes(row, @condition)
+    and not values_at(row, @positions).has(none)
+    and has_match(row, @positions, rows.filter(other => passes(other, @condition)), @positions)
+}
+
 // Adds the row, unless that would break a key.
 fn Table.offer(self, edit rows: Rows, row: [Int?]) {
-  if @keys.all(key => values_at(row, key).has(none) or not has_match(row, key, rows, key)) {
-    rows.push(copy row)
-  }
+  if not @keys.any(key => key.is_broken_by(row, rows)) { rows.push(copy row) }
 }
 
 fn Relationship.orphans(self, tables: [Rows]) -> Rows {

@@ -83,18 +83,34 @@ pub fn Test.link_from(self, side: [Text]) -> Text? {
   if side.has(a) == side.has(b) { none } else if side.has(a) { a } else { b }
 }
 
-fn Test.passes(self, line: Line) -> Bool {
+pub fn Test.relabeled(self, new_label: fn(Str) -> Text) -> Test {
   match self {
-    :equal(a, b) => line.value(a) is some(x) and line.value(b) == x
-    :constant(a, n) => line.value(a) == n
-    :columns(a, operator, b) =>
-      line.value(a) is some(x) and line.value(b) is some(y) and operator.passes(x, y)
-    :bound(a, operator, n) => line.value(a) is some(x) and operator.passes(x, n)
-    :among(a, values) => line.value(a) is some(x) and values.has(x)
-    :null(a) => line.value(a) is none
-    :not_null(a) => line.value(a) is not none
+    :equal(a, b) => :equal(new_label(a), new_label(b))
+    :constant(a, n) => :constant(new_label(a), n)
+    :columns(a, operator, b) => :columns(new_label(a), operator, new_label(b))
+    :bound(a, operator, n) => :bound(new_label(a), operator, n)
+    :among(a, values) => :among(new_label(a), values)
+    :null(a) => :null(new_label(a))
+    :not_null(a) => :not_null(new_label(a))
   }
 }
+
+pub fn Test.accepts(self, value: fn(Str) -> Int?) -> Bool {
+  match self {
+    :equal(a, b) => value(a) is some(x) and value(b) == x
+    :constant(a, n) => value(a) == n
+    :columns(a, operator, b) =>
+      value(a) is some(x) and value(b) is some(y) and operator.passes(x, y)
+    :bound(a, operator, n) => value(a) is some(x) and operator.passes(x, n)
+    :among(a, values) => value(a) is some(x) and values.has(x)
+    :null(a) => value(a) is none
+    :not_null(a) => value(a) is not none
+  }
+}
+
+fn Test.passes(self, line: Line) -> Bool { @accepts(label => line.value(label)) }
+
+pub fn all_of(tests: [Test]) -> Text { tests.map(test => test.text()).join(" and ") }
 
 pub fn scan(alias: Str, noun: Str, columns: [Text], rows: [List<Int?>]) -> Frame {
   labels = columns.map(column => "{alias}.{column}")

@@ -127,8 +127,8 @@ fn other_findings(said: [CheckedStage], line: Int) -> List<List<Remark>> {
 const data_sets_per_trial = 4
 
 // Returns the verdicts that were given for stages that had some rows.
-fn run_trial(seed: Int) -> List<Verdict> {
-  trial = Trial.new(seed)
+fn run_trial(seed: Int, has_conditions: Bool) -> List<Verdict> {
+  trial = Trial.new(seed, has_conditions)
   text = trial.text()
   said = check_text(text, lists_dependencies: true)
   stages = trial.reports.flat_map(report => report.stages)
@@ -163,13 +163,16 @@ fn run_trial(seed: Int) -> List<Verdict> {
 
 test "no verdict is contradicted by real rows, and each kind is well tried" {
   set_time_limit(300s)
+  has_conditions = each(false, true)
   var counts = Map<Verdict, Int>()
   for seed in 0..12_000 {
-    for verdict in run_trial(seed) { counts.increment(verdict) }
+    for verdict in run_trial(seed, has_conditions) { counts.increment(verdict) }
   }
 
   expect Verdict.all.all(verdict => counts[verdict] >= 400)
 }
 
 // `stet test --for 5m` keeps drawing new seeds for this one.
-test "no verdict is contradicted in a fresh trial" (seed: Int) { _ = run_trial(seed) }
+test "no verdict is contradicted in a fresh trial" (seed: Int, has_conditions: Bool) {
+  _ = run_trial(seed, has_conditions)
+}

@@ -1,7 +1,7 @@
 // Makes up reports over a catalog. They don't depend on any data, so each can be run on many sets.
 import random { Rng }
 import ./catalogs { Catalog, Relationship, column_names, value_count }
-import ./engine { Function, Operator, Test, Total }
+import ./engine { Function, Operator, Test, Total, all_of }
 
 // A position among the catalog's tables, or among the trial's reports.
 pub type Stored = declared(Int) | report(Int)
@@ -66,15 +66,17 @@ fn Draft.may_compare_padding(self, tests: [Test]) -> Bool {
 
 pub type Trial {
   rng: Rng,
+  has_conditions: Bool,
   names_used: Int = 0,
   pub readonly catalog: Catalog,
   pub readonly reports: List<Draft> = [],
 }
 
-pub fn Trial.new(seed: Int) -> Trial {
+pub fn Trial.new(seed: Int, has_conditions: Bool) -> Trial {
   var rng = random.new(seed)
-  catalog = Catalog.draw(edit rng)
-  var trial = Trial { rng, catalog }
+  var catalog = Catalog.draw(edit rng)
+  if has_conditions { catalog.add_conditions(edit rng) }
+  var trial = Trial { rng, has_conditions, catalog }
   _ = trial.add_report(depth: 2)
   trial
 }
@@ -119,7 +121,8 @@ fn Trial.source(edit self, depth: Int) -> Source {
     is_complete: true,
   })
 
-  keys = declared.keys.map(key => key.map(position => columns[position].label))
+  plain = declared.keys.filter(key => key.condition.is_empty())
+  keys = plain.map(key => key.positions.map(position => columns[position].label))
   Source { stored: :declared(index), alias, columns, keys }
 }
 
@@ -185,6 +188,41 @@ fn Trial.any_test(edit self, columns: [Column]) -> Test {
   }
 }
 
+// Returns a `where` of the table at `index` as tests on these columns, if they have what it reads.
+fn as_tests(condition: [Test], index: Int, columns: [Column]) -> List<Test>? {
+  var labels_by_name = Map<Text, Text>()
+  for column in columns {
+    if column.origin is some((own, position)) and own == index {
+      labels_by_name[column_names[position]] = column.label
+    }
+  }
+
+  if not condition.all(test => test.names_only(labels_by_name.keys())) { return none }
+  condition.map(test => test.relabeled(name => labels_by_name[name]))
+}
+
+// Tests that are drawn freely seldom meet a `where`, so this often gives one's tests, or nearly.
+fn Trial.declared_tests(edit self, columns: [Column]) -> List<Test> {
+  var choices = List<List<Test>>()
+  for index in 0..@catalog.tables.size {
+    for condition in @catalog.conditions_on(index) {
+      if as_tests(condition, index, @rng.sample(columns, columns.size)) is some(tests) {
+        choices.push(tests)
+      }
+    }
+  }
+
+  if choices.is_empty() or @rng.chance(0.4) { return [] }
+  chosen = @pick(choices)
+  chosen.filter_map(test => match (@rng.below(10), test) {
+    (0, _) => none
+    (1 | 2, :among(label, values)) => some(Test.constant(label, values[0]))
+    (1, :constant(label, value)) => some(Test.among(label, [value, @rng.below(value_count)]))
+    (1, :bound(label, _, value)) => some(Test.bound(label, @pick(Operator.all), value))
+    else => some(test)
+  })
+}
+
 fn Trial.join_tests(edit self, left: [Column], right: [Column]) -> List<Test> {
   List.filled_by(@pick([1, 1, 1, 1, 2, 2, 3]), _ => {
     match @rng.below(5) {
@@ -230,6 +268,16 @@ fn Trial.is_match_promised(self, left: [Column], right: Source, on: [Test]) -> B
     and @catalog.relationships.any(link => along(link, right.columns, complete) == links)
 }
 
+// The keys of a joined table whose own tests are all in `on`.
+fn Trial.conditional_keys_met(self, right: Source, on: [Test]) -> List<List<Text>> {
+  :declared(index) = right.stored else return []
+  met = @catalog.tables[index].keys.filter(key => {
+    as_tests(key.condition, index, right.columns) is some(tests) and tests.all(test => on.has(test))
+  })
+
+  met.map(key => key.positions.map(position => right.columns[position].label))
+}
+
 fn Source.may_have_null_link(self, on: [Test]) -> Bool {
   own_tests = on.filter(test => test.names_only(labels(@columns)))
   links = on.filter_map(test => test.link_from(labels(@columns)))
@@ -242,20 +290,22 @@ fn Source.may_have_null_link(self, on: [Test]) -> Bool {
   })
 }
 
-fn all_of(tests: [Test]) -> Text { tests.map(test => test.text()).join(" and ") }
-
 fn Trial.filter(edit self, edit draft: Draft, depth: Int) {
   for edit column in draft.columns { column.is_complete = false }
   if @rng.chance(0.3) {
     right = @source(depth)
-    on = @join_tests(draft.columns, right.columns)
+    on = @join_tests(draft.columns, right.columns) + @declared_tests(draft.columns)
     draft.stages.push(Stage {
       text: "filter exists {right.text()} on {all_of(on)}",
       step: :exists(right, on),
       loses_nothing_silently: not draft.may_compare_padding(on),
     })
   } else {
-    tests = List.filled_by(@pick([1, 1, 1, 2, 2, 3]), _ => @any_test(draft.columns))
+    var tests = @declared_tests(draft.columns)
+    if tests.is_empty() or @rng.chance(0.2) {
+      tests.append(List.filled_by(@pick([1, 1, 1, 2, 2, 3]), _ => @any_test(draft.columns)))
+    }
+
     draft.stages.push(Stage {
       text: "filter {all_of(tests)}",
       step: :filter(tests),
@@ -267,11 +317,16 @@ fn Trial.filter(edit self, edit draft: Draft, depth: Int) {
 fn Trial.join(edit self, edit draft: Draft, depth: Int) {
   right = @source(depth)
   related = @ways_to_relate(draft.columns, right.columns)
-  is_related = not related.is_empty() and @rng.chance(0.5)
+
+  // Conditions make a sure match rarer, so it gets more tries.
+  is_related = not related.is_empty() and @rng.chance(if @has_conditions { 0.8 } else { 0.5 })
   var on = if is_related { @pick(related) } else { @join_tests(draft.columns, right.columns) }
   if is_related and @rng.chance(0.25) {
     on.insert(@rng.below(on.size + 1), @any_test(right.columns))
   }
+
+  for test in @declared_tests(right.columns) { on.insert(@rng.below(on.size + 1), test) }
+  if @declared_tests(draft.columns).first() is some(test) and @rng.chance(0.3) { on.push(test) }
 
   kind = @pick([JoinKind.inner, :inner, :dropping, :left, :left, :left])
   equated = on.filter_map(test => match test {
@@ -282,7 +337,8 @@ fn Trial.join(edit self, edit draft: Draft, depth: Int) {
     else => none
   })
 
-  covers_key = right.keys.any(key => key.all(label => equated.has(label)))
+  keys = right.keys + @conditional_keys_met(right, on)
+  covers_key = keys.any(key => key.all(label => equated.has(label)))
   text = "join {right.text()} on {all_of(on)}"
   draft.stages.push(Stage {
     text: match kind {
