@@ -129,6 +129,10 @@ pub fn follows(wanted: Condition<Column>, known: Condition<Column>) -> Bool {
   }
 }
 
+pub fn all_follow(wanted: [Condition<Column>], known: [Condition<Column>]) -> Bool {
+  wanted.all(condition => known.any(other => follows(condition, other)))
+}
+
 fn is_limited_to(known: Condition<Column>, column: Column, allowed: [Constant]) -> Bool {
   match known {
     :fixed(own, constant) => own == column and allowed.has(constant)

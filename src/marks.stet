@@ -6,7 +6,7 @@
 // needs its marks. A stage that makes its rows pass a test *clears* the mark: they all have null
 // there.
 import ./conditions { Condition }
-import ./facts { Column, Rule }
+import ./facts { Column, FactSet, Rule }
 
 pub data Mark { test: Condition<Column>, column: Column }
 
@@ -18,4 +18,11 @@ pub fn Mark.shifted(self, by: Int) -> Mark {
 pub fn cleared_by(marks: [Mark], tests: [Condition<Column>]) -> List<Rule> {
   cleared = marks.filter(mark => tests.any(known => conditions.follows(mark.test, known)))
   cleared.map(mark => facts.always(:same(mark.column)))
+}
+
+// The tests that every row passes, unless it's padding. `certain` is true of any two rows. No rule
+// makes rows agree on a mark except by clearing it or by padding, not even for one and the same
+// row.
+pub fn passed(marks: [Mark], certain: FactSet) -> List<Condition<Column>> {
+  marks.filter(mark => certain.has(:same(mark.column))).map(mark => mark.test)
 }

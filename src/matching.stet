@@ -2,9 +2,10 @@
 import graph
 import ./conditions { Condition }
 import ./facts { Column, FactSet, Row }
+import ./marks
 import ./meaning { is_visible }
 import ./relation { Relation, TableUse }
-import ./schema { Columns, Schema }
+import ./schema { Columns, Passing, Schema }
 
 // Why a row might match nothing.
 pub type Doubt =
@@ -42,13 +43,13 @@ pub fn doubt(declared: Schema, from: Relation, into: Relation, on: [Condition<Co
     searched.push(other)
   }
 
-  starts = traces(from, sought, certain)
+  starts = suppliers(from, sought, certain)
   promised = traces(into, searched, into.rules.consequences([])).filter(goal => {
-    starts.any(start => declared.promises_match(start.columns, start.present, goal.columns))
+    starts.any(start => declared.promises_match(start, goal.columns))
   })
 
   if promised.is_empty() { return :no_relationship }
-  if promised.any(goal => goal.is_complete) { none } else { :rows_are_missing }
+  if promised.any(goal => goal.used.is_complete) { none } else { :rows_are_missing }
 }
 
 // Whether the test equates `column`, of `side`, with a column of `other`.
@@ -155,27 +156,36 @@ fn names_only(side: Relation, condition: Condition<Column>) -> Bool {
   conditions.columns_of(condition).all(column => side.field_at(column) is not none)
 }
 
-// Columns of one table that hold the same values as some of a relation's. `present` is the
-// positions in that table that are never null in the relation.
-type Trace { columns: Columns, present: List<Int>, is_complete: Bool }
+// Columns of one use of a table that hold the same values as some of a relation's.
+type Trace { used: TableUse, columns: Columns }
 
 fn traces(rows: Relation, columns: [Column], certain: FactSet) -> List<Trace> {
   choices = columns.map(column => equal_columns(rows, column, certain))
-  rows.tables.filter_map(used => trace_into(used, choices, certain))
+  rows.tables.filter_map(used => trace_into(used, choices))
 }
 
-fn trace_into(used: TableUse, choices: [List<Column>], certain: FactSet) -> Trace? {
+fn trace_into(used: TableUse, choices: [List<Column>]) -> Trace? {
   var positions = List<Int>()
   for equals in choices {
     positions.push(try equals.filter_map(column => used.position(column)).first())
   }
 
-  var present = List<Int>()
-  for position in 0..used.size {
-    if certain.has(:present(used.row + 1 + position)) { present.push(position) }
-  }
+  Trace { used, columns: Columns { table: used.name, positions } }
+}
 
-  Trace { columns: Columns { table: used.name, positions }, present, is_complete: used.is_complete }
+// Returns the tables' rows that supply these columns, with what they're known to pass. The columns
+// aren't null, so those rows aren't padding.
+fn suppliers(rows: Relation, columns: [Column], certain: FactSet) -> List<Passing> {
+  passed = marks.passed(rows.marks, certain)
+  traces(rows, columns, certain).map(found => {
+    used = found.used
+    var tests = passed.filter_map(condition => used.own_test(condition))
+    for position in 0..used.size {
+      if certain.has(:present(used.row + 1 + position)) { tests.push(:is_not_null(position)) }
+    }
+
+    Passing { columns: found.columns, tests }
+  })
 }
 
 // Returns `column`, and then the columns that equal it in every row.

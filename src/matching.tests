@@ -162,3 +162,61 @@ test "`is not null` leaves a match sure only if it's on a link of the joined sid
   expect why_dropped("from enrollments join {on} and {each("credits", "course_id")} is not null")
     == "the join does more than equate a column from each side"
 }
+
+const housing = """
+  table people (id, status, tutor_id?, age) key (id) row person
+  table homes (owner, kind, town, sold?) key (owner) where kind = 'main' and sold is null
+  table towns (id) key (id)
+  table bills (payer)
+  relationship bills (payer) -> people (id)
+  relationship people (id) where status in ('active', 'away')
+    -> homes (owner) where kind = 'main' and sold is null
+  relationship people (tutor_id) where status = 'active' -> people (id) where age >= 18
+  """
+
+fn may_drop(pipeline: Str) -> Bool { verdicts("{pipeline} {housing}").has(:may_drop) }
+
+test "a left-hand `where` applies to rows that are known to pass it before the join" {
+  passing = each(
+    "filter status = 'active'",
+    "filter exists towns on towns.id = age and status = 'away'",
+    "join towns on towns.id = age and status = 'away' dropping unmatched",
+    "filter status = 'active' group by id",
+    "select id, status as s filter s = 'away' select id report second from first as people",
+    "left join towns on towns.id = age and status = 'away' filter towns.id is not null",
+  )
+
+  expect not may_drop("from people {passing} join homes on owner = people.id")
+}
+
+test "a left-hand `where` doesn't apply to rows that may not pass it" {
+  other = each(
+    "",
+    "filter status in ('active', 'gone')",
+    "filter id = 7",
+    "left join towns on towns.id = age and status = 'away'",
+    "group by id with max(status) as status filter status = 'active'",
+    "join people as other on other.age = people.age and other.status = 'active'",
+  )
+
+  expect may_drop("from people {other} join homes on owner = people.id")
+  expect may_drop("from people join homes on owner = id and status = 'active'")
+}
+
+test "a later link's left-hand `where` has to follow from the link before it" {
+  promised = each("where kind = 1", "where kind = 3", "")
+  is_sure = not may_drop("""
+    from a filter kind = 1 join c on c.x = a.x
+    table a (x, kind) table b (x, kind) table c (x)
+    relationship a (x) -> b (x) {promised}
+    relationship b (x) where kind in (1, 2) -> c (x)
+    """)
+  expect is_sure == (promised == "where kind = 1")
+}
+
+test "the joined side's own tests count towards a left-hand `where`, for its null link" {
+  start = "from people left join people as pupil on pupil.tutor_id = people.id"
+  expect why_joined_rows_dropped("{start} and pupil.status = 'active' {housing}")
+    == "pupil.tutor_id may be null"
+  expect why_joined_rows_dropped("{start} {housing}") == ""
+}

@@ -83,7 +83,8 @@ fn parse_relationship(edit input: Tokens) -> Relationship {
 
 fn parse_table_columns(edit input: Tokens) -> TableColumns {
   name = input.name("a table")
-  TableColumns { table: name, columns: parenthesized(edit input, parse_column_name) }
+  columns = parenthesized(edit input, parse_column_name)
+  TableColumns { table: name, columns, condition: parse_where(edit input) }
 }
 
 fn parse_report(edit input: Tokens) -> Report {

@@ -62,6 +62,12 @@ pub fn TableUse.position(self, column: Column) -> Int? {
   if @row < column <= @row + @size { column - @row - 1 } else { none }
 }
 
+// Returns the test in terms of the table's positions, if it reads no other columns.
+pub fn TableUse.own_test(self, condition: Condition<Column>) -> Condition<Int>? {
+  is_own = conditions.columns_of(condition).all(column => @position(column) is not none)
+  if is_own { conditions.shift(condition, -@row - 1) } else { none }
+}
+
 pub data LeftJoin {
   alias: Text,
   padding: Padding,
@@ -171,6 +177,7 @@ pub fn Relation.of_table(declared: schema.Table, alias: Str, line: Int) -> Relat
   }
 
   for key in declared.keys { rows.add_key(key) }
+  for relationship in declared.relationships { _ = rows.add_marks(relationship.condition) }
   rows
 }
 

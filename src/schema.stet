@@ -45,8 +45,11 @@ pub spec fn Table.may_hold(self, stored: [Row], constants: Constants) -> Bool {
 
 pub data Columns { table: Text, positions: List<Int> }
 
-// Each row that has no null in `from` matches at least one row on `to`.
-pub data Relationship { from: List<Int>, to: Columns }
+// Some columns of a table, in rows that pass the tests.
+pub data Passing { columns: Columns, tests: List<Condition<Int>> = [] }
+
+// Each row that passes the condition, and has no null in `from`, matches at least one row of `to`.
+pub data Relationship { from: List<Int>, condition: Where, to: Passing }
 
 pub type Schema { pub readonly tables: Map<Text, Table> }
 
@@ -60,52 +63,65 @@ pub fn Schema.new(program: syntax.Program) -> Schema {
 
   var schema = Schema { tables }
   for declared in program.relationships {
-    from = schema.find(declared.from)
-    to = schema.find(declared.to)
+    (from, condition) = schema.find(declared.from)
+    (to, promised) = schema.find(declared.to)
     if from.positions.size != to.positions.size {
       fail declared.to.table.mistake("both sides of a relationship need the same number of columns")
     }
 
-    schema.tables[from.table].relationships.push(Relationship { from: from.positions, to })
+    schema.tables[from.table].relationships.push(Relationship {
+      from: from.positions,
+      condition,
+      to: Passing { columns: to, tests: promised.tests },
+    })
   }
 
   schema
 }
 
-fn Schema.find(self, written: syntax.TableColumns) -> Columns {
+fn Schema.find(self, written: syntax.TableColumns) -> (Columns, Where) {
   name = written.table
   declared = @tables.get(name.text) else fail name.mistake("`{name.text}` isn't a table")
-  Columns { table: name.text, positions: declared.positions(written.columns) }
+  columns = Columns { table: name.text, positions: declared.positions(written.columns) }
+  (columns, declared.condition(written.condition))
 }
 
-// Returns whether a row's values in `from` are sure to be found in `to`, through any chain of
-// relationships. That row has no null in `from`, nor in the columns at `present`.
-pub fn Schema.promises_match(self, from: Columns, present: [Int], to: Columns) -> Bool {
+// Returns whether a row's values in `from`, which aren't null, are sure to be found in `to`,
+// through any chain of relationships.
+pub fn Schema.promises_match(self, from: Passing, to: Columns) -> Bool {
+  start = Passing { columns: from.columns }
   found = graph.first_reachable(
-    [from],
-    columns => columns == to,
-    columns => {
-      declared = @tables[columns.table]
-      declared.relationships.filter_map(relationship => {
-        applies = relationship.from.all(position => {
-          columns.positions.has(position)
-            or not declared.columns[position].is_nullable
-            or (columns == from and present.has(position))
-        })
-
-        if applies { relationship.follow(columns.positions) } else { none }
-      })
-    },
+    [start],
+    reached => reached.columns == to,
+    reached => @next_links(if reached == start { from } else { reached }),
   )
 
   found is not none
 }
 
+// Returns what each relationship promises these rows.
+fn Schema.next_links(self, rows: Passing) -> List<Passing> {
+  declared = @tables[rows.columns.table]
+  declared.relationships.filter_map(relationship => {
+    has_no_null = relationship.from.all(position => {
+      rows.columns.positions.has(position)
+        or not declared.columns[position].is_nullable
+        or conditions.all_follow([:is_not_null(position)], rows.tests)
+    })
+
+    applies = has_no_null and conditions.all_follow(relationship.condition.tests, rows.tests)
+    if applies { relationship.follow(rows.columns.positions) } else { none }
+  })
+}
+
 // Returns where these columns lead, if the relationship covers them all.
-fn Relationship.follow(self, positions: [Int]) -> Columns? {
+fn Relationship.follow(self, positions: [Int]) -> Passing? {
   var targets = List<Int>()
-  for position in positions { targets.push(@to.positions[try @from.find(position)]) }
-  Columns { table: @to.table, positions: targets }
+  for position in positions {
+    targets.push(@to.columns.positions[try @from.find(position)])
+  }
+
+  Passing { columns: Columns { table: @to.columns.table, positions: targets }, tests: @to.tests }
 }
 
 fn refuse_repeats(names: [Name]) {

@@ -24,7 +24,7 @@ pub data ColumnDeclaration { name: Name, is_nullable: Bool }
 
 pub data Relationship { from: TableColumns, to: TableColumns }
 
-pub data TableColumns { table: Name, columns: List<Name> }
+pub data TableColumns { table: Name, columns: List<Name>, condition: Where }
 
 pub data Report { name: Name, start: Stage<Source>, stages: List<Stage<Step>> }
 
