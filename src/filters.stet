@@ -174,6 +174,8 @@ pub fn exists(edit rows: Relation, on: [Condition<Column>]) -> List<Remark> {
     }
   }
 
+  // Whatever the tests, the other side may have no rows at all.
+  rows.tables = rows.tables.map(used => used.incomplete())
   keep_passing(edit rows, own_tests, "filter that side in a report of its own before joining it")
 }
 

@@ -269,7 +269,7 @@ pub fn join(
 }
 
 fn surviving(tables: [TableUse], keeps_rows: Bool) -> List<TableUse> {
-  tables.map(used => TableUse { ..used, is_complete: used.is_complete and keeps_rows })
+  tables.map(used => if keeps_rows { used } else { used.incomplete() })
 }
 
 fn losses(written: Join, left_doubt: Doubt?, noun: Str) -> Remark {

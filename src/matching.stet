@@ -23,33 +23,83 @@ spec fn looks_up(from: Relation, own: Column, into: Relation, other: Column) -> 
 
 // Returns none if each row of `from` matches some row of `into`.
 pub fn doubt(declared: Schema, from: Relation, into: Relation, on: [Condition<Column>]) -> Doubt? {
-  // Null matches nothing, and a relationship only promises equal values. That one does promise
-  // these is only tested.
+  // Null matches nothing, and a relationship only promises equal values, in a row that passes some
+  // tests. That one does promise these is only tested.
   claim if result is none {
     every condition in on {
-      condition is :equal(a, b) and (looks_up(from, a, into, b) or looks_up(from, b, into, a))
+      is_own_test(condition, into)
+        or (condition is :equal(a, b)
+          and (looks_up(from, a, into, b) or looks_up(from, b, into, a)))
     }
   }
 
   certain = from.rules.consequences([])
-  var sought = List<Column>(), searched = List<Column>()
-  for condition in on {
-    :equal(a, b) = condition else return :other_condition
-    (own, other) = if from.field_at(a) is not none { (a, b) } else { (b, a) }
-    field = from.field_at(own) else return :other_condition
-    if into.field_at(other) is none { return :other_condition }
-    if not certain.has(:present(own)) { return :may_be_null(field.label()) }
-    sought.push(own)
-    searched.push(other)
+  first = on.filter_map(condition => doubt_about(condition, from, into, certain)).first()
+  lookup = Lookup.of(from, into, on) else return first else :other_condition
+  if not lookup.sought.all(column => certain.has(:present(column))) {
+    return first else panic("a link may be null")
   }
 
-  starts = suppliers(from, sought, certain)
-  promised = traces(into, searched, into.rules.consequences([])).filter(goal => {
-    starts.any(start => declared.promises_match(start, goal.columns))
-  })
+  search = lookup.search(from, into, certain)
+  if search.is_sure(declared) { return none }
+  first else if search.may_be_lost(declared) { :rows_are_missing } else { :no_relationship }
+}
 
-  if promised.is_empty() { return :no_relationship }
-  if promised.any(goal => goal.used.is_complete) { none } else { :rows_are_missing }
+// What's wrong with a test, unless it equates a column that can't be null with one of `into`.
+fn doubt_about(
+  condition: Condition<Column>,
+  from: Relation,
+  into: Relation,
+  certain: FactSet,
+) -> Doubt? {
+  own = link_from(from, into, condition) else return :other_condition
+  if certain.has(:present(own)) { return none }
+  :may_be_null((from.field_at(own) else panic("it's a link")).label())
+}
+
+// A join that looks for one side's columns among the other's, in rows that pass `tests`.
+type Lookup { sought: List<Column>, searched: List<Column>, tests: List<Condition<Column>> }
+
+// Returns none if the join asks anything else, or equates nothing.
+fn Lookup.of(from: Relation, into: Relation, on: [Condition<Column>]) -> Lookup? {
+  tests = on.filter(condition => link_from(from, into, condition) is none)
+  if tests.size == on.size or not tests.all(condition => names_only(into, condition)) {
+    return none
+  }
+
+  Lookup {
+    sought: on.filter_map(condition => link_from(from, into, condition)),
+    searched: on.filter_map(condition => link_from(into, from, condition)),
+    tests,
+  }
+}
+
+// The tables' rows that a lookup's values come from, and the tables that it looks in.
+type Search { starts: List<Passing>, goals: List<Trace> }
+
+// `certain` is what's known about the rows of `from`.
+fn Lookup.search(self, from: Relation, into: Relation, certain: FactSet) -> Search {
+  goals = traces(into, @searched, into.rules.consequences([]))
+  Search {
+    starts: suppliers(from, @sought, certain),
+    goals: goals.map(goal => Trace { ..goal, used: goal.used.filtered(@tests) }),
+  }
+}
+
+fn Search.reaches(self, declared: Schema, goal: Passing) -> Bool {
+  @starts.any(start => declared.promises_match(start, goal))
+}
+
+// Whether there's promised to be a match that gets through every test since its table was read.
+fn Search.is_sure(self, declared: Schema) -> Bool {
+  @goals.any(goal => {
+    goal.used.kept is some(tests) and @reaches(declared, Passing { columns: goal.columns, tests })
+  })
+}
+
+// Whether there's promised to be a match in a table that may have lost rows.
+fn Search.may_be_lost(self, declared: Schema) -> Bool {
+  @goals.any(goal => goal.used.kept != [] and @reaches(declared, Passing { columns: goal.columns }))
 }
 
 // Whether the test equates `column`, of `side`, with a column of `other`.
@@ -109,11 +159,9 @@ pub fn own_doubt(
 ) -> Doubt? {
   claim if result is none {
     every condition in on {
-      match condition {
-        :equal(a, b) => looks_up(rows, a, joined, b) or looks_up(rows, b, joined, a)
-        :is_not_null(column) => any other in on { is_link(column, other, joined, rows) }
-        else => false
-      }
+      is_own_test(condition, joined)
+        or (condition is :equal(a, b)
+          and (looks_up(rows, a, joined, b) or looks_up(rows, b, joined, a)))
     }
   }
 

@@ -220,3 +220,66 @@ test "the joined side's own tests count towards a left-hand `where`, for its nul
     == "pupil.tutor_id may be null"
   expect why_joined_rows_dropped("{start} {housing}") == ""
 }
+
+const active = "from people filter status = 'active'"
+
+test "tests on the joined side leave a match sure if they follow from the right-hand `where`" {
+  start = "{active} join homes on owner = id and"
+  expect not may_drop(
+    "{start} {each("sold is null and kind = 'main'", "kind in ('main', 'other')", "kind is not null")}"
+  )
+  stricter = each("kind = 'other'", "kind = 'main' and town = 1", "kind != 'other'", "kind = town")
+  expect why_dropped("{start} {stricter} {housing}")
+    == "the join does more than equate a column from each side"
+}
+
+test "a left join that's sure of a match that passes its tests pads nothing" {
+  rest = "left join homes on owner = id and kind = 'main' filter town = 1"
+  expect not may_drop("{active} {rest}")
+  expect may_drop("from people {rest}")
+}
+
+test "a joined report may have filters that follow from the right-hand `where`" {
+  later = "report second {active} join first on owner = id"
+  expect not may_drop("from homes filter kind = 'main' {later} and sold is null")
+  expect not may_drop("from homes group by owner, kind as k filter k = 'main' {later}")
+  loses = each(
+    "filter kind = 'main' filter town = 1",
+    "filter exists towns on kind = 'main'",
+    "group by owner with max(kind) as kind filter kind = 'main'",
+    "left join homes as h on h.town = homes.town filter h.kind = 'main' select homes.owner",
+  )
+
+  expect why_dropped("from homes {loses} {later} {housing}")
+    == "first may have lost the row that would match"
+}
+
+test "only the last link of a chain says what the match passes" {
+  tested = each("kind = 1", "kind = 2")
+  is_sure = not may_drop("""
+    from a join c on c.x = a.x and {tested}
+    table a (x) table b (x, kind) table c (x, kind)
+    relationship a (x) -> b (x) where kind = 1
+    relationship b (x) -> c (x) where kind = 2
+    """)
+  expect is_sure == (tested == "kind = 2")
+}
+
+test "two relationships don't promise one row that passes both of their tests" {
+  expect may_drop("""
+    from a join b on b.x = a.x and y = 1 and z = 1
+    table a (x) table b (x, y, z)
+    relationship a (x) -> b (x) where y = 1
+    relationship a (x) -> b (x) where z = 1
+    """)
+}
+
+test "a null link is flagged if the report's own tests follow from the right-hand `where`" {
+  pupils = "left join people as pupil on pupil.tutor_id = people.id and pupil.status = 'active'"
+  age = each("18", "21")
+  report =
+    each("from people filter age >= {age} {pupils}", "from people {pupils} and people.age >= {age}")
+
+  expect why_joined_rows_dropped("{report} {housing}")
+    == if age == "18" { "pupil.tutor_id may be null" } else { "" }
+}

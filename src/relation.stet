@@ -55,7 +55,9 @@ pub data TableUse {
   name: Text,
   row: Column,
   size: Int,
-  is_complete: Bool = true,  // Each of the table's rows is still part of some row.
+  // Each of the table's rows that passes these is still part of some row. With none, any may be
+  // lost.
+  kept: List<Condition<Int>>? = [],
 }
 
 pub fn TableUse.position(self, column: Column) -> Int? {
@@ -67,6 +69,15 @@ pub fn TableUse.own_test(self, condition: Condition<Column>) -> Condition<Int>? 
   is_own = conditions.columns_of(condition).all(column => @position(column) is not none)
   if is_own { conditions.shift(condition, -@row - 1) } else { none }
 }
+
+// This use of the table, once the rows that fail the tests have gone.
+pub fn TableUse.filtered(self, tests: [Condition<Column>]) -> TableUse {
+  kept = @kept else return self
+  own = tests.filter_map(condition => @own_test(condition))
+  TableUse { ..self, kept: if own.size == tests.size { kept + own } else { none } }
+}
+
+pub fn TableUse.incomplete(self) -> TableUse { TableUse { ..self, kept: none } }
 
 pub data LeftJoin {
   alias: Text,
@@ -375,7 +386,7 @@ pub fn Relation.filter(edit self, tests: [Condition<Column>]) {
     if condition is :equal(a, b) { @equalities.push((a, b)) }
   }
 
-  for edit used in @tables { used.is_complete = false }
+  @tables = @tables.map(used => used.filtered(tests))
 }
 
 // What's known about the rows that pass the tests, beyond what's known about them all.

@@ -51,7 +51,10 @@ pub data Passing { columns: Columns, tests: List<Condition<Int>> = [] }
 // Each row that passes the condition, and has no null in `from`, matches at least one row of `to`.
 pub data Relationship { from: List<Int>, condition: Where, to: Passing }
 
-pub type Schema { pub readonly tables: Map<Text, Table> }
+pub type Schema {
+  pub readonly tables: Map<Text, Table>,
+  pub readonly conditional: List<Relationship> = [],  // Those that have a `where`, in order.
+}
 
 pub fn Schema.new(program: syntax.Program) -> Schema {
   var tables = Map<Text, Table>()
@@ -69,11 +72,14 @@ pub fn Schema.new(program: syntax.Program) -> Schema {
       fail declared.to.table.mistake("both sides of a relationship need the same number of columns")
     }
 
-    schema.tables[from.table].relationships.push(Relationship {
+    relationship = Relationship {
       from: from.positions,
       condition,
       to: Passing { columns: to, tests: promised.tests },
-    })
+    }
+
+    schema.tables[from.table].relationships.push(relationship)
+    if condition.tests.size + promised.tests.size > 0 { schema.conditional.push(relationship) }
   }
 
   schema
@@ -88,11 +94,16 @@ fn Schema.find(self, written: syntax.TableColumns) -> (Columns, Where) {
 
 // Returns whether a row's values in `from`, which aren't null, are sure to be found in `to`,
 // through any chain of relationships.
-pub fn Schema.promises_match(self, from: Passing, to: Columns) -> Bool {
+pub fn Schema.promises_match(self, from: Passing, to: Passing) -> Bool {
+  // Only a right-hand `where` promises anything about the match, and a search can be long.
+  is_possible = to.tests.is_empty()
+    or @conditional.any(relationship => conditions.all_follow(to.tests, relationship.to.tests))
+  if not is_possible { return false }
+
   start = Passing { columns: from.columns }
   found = graph.first_reachable(
     [start],
-    reached => reached.columns == to,
+    reached => reached.columns == to.columns and conditions.all_follow(to.tests, reached.tests),
     reached => @next_links(if reached == start { from } else { reached }),
   )
 

@@ -67,7 +67,9 @@ test "each side of a relationship has its own table's `where`" {
   expect mistake_in("{start} -> u (b) where b < b") == "59: a `where` can't compare two columns"
 }
 
-fn columns(name: Str, positions: [Int]) -> Columns { Columns { table: name, positions } }
+fn columns(name: Str, positions: [Int]) -> Passing {
+  Passing { columns: Columns { table: name, positions } }
+}
 
 test "relationships chain, in one direction, and may form a cycle" {
   schema = schema_of("""
@@ -75,20 +77,17 @@ test "relationships chain, in one direction, and may form a cycle" {
     table a (x)  table b (x)  table c (x)
     """)
 
-  expect schema.promises_match(
-    Passing { columns: columns("a", [0]) },
-    columns(each("a", "b", "c"), [0]),
-  )
-  expect not schema.promises_match(Passing { columns: columns("c", [0]) }, columns("a", [0]))
+  expect schema.promises_match(columns("a", [0]), columns(each("a", "b", "c"), [0]))
+  expect not schema.promises_match(columns("c", [0]), columns("a", [0]))
 }
 
 test "a relationship of several columns promises nothing where one of them is null" {
   schema = schema_of("table a (x, y?)  table b (x, y)  relationship a (x, y) -> b (y, x)")
-  expect schema.promises_match(Passing { columns: columns("a", [1, 0]) }, columns("b", [0, 1]))
-  expect not schema.promises_match(Passing { columns: columns("a", [0, 1]) }, columns("b", [0, 1]))
-  expect not schema.promises_match(Passing { columns: columns("a", [0]) }, columns("b", [1]))
+  expect schema.promises_match(columns("a", [1, 0]), columns("b", [0, 1]))
+  expect not schema.promises_match(columns("a", [0, 1]), columns("b", [0, 1]))
+  expect not schema.promises_match(columns("a", [0]), columns("b", [1]))
   expect schema.promises_match(
-    Passing { columns: columns("a", [0]), tests: [:is_not_null(1)] },
+    Passing { ..columns("a", [0]), tests: [:is_not_null(1)] },
     columns("b", [1]),
   )
 }
@@ -97,5 +96,5 @@ test "two relationships don't promise one row that satisfies both" {
   schema = schema_of(
     "table a (x, y) table b (x, y) relationship a (x) -> b (x) relationship a (y) -> b (y)"
   )
-  expect not schema.promises_match(Passing { columns: columns("a", [0, 1]) }, columns("b", [0, 1]))
+  expect not schema.promises_match(columns("a", [0, 1]), columns("b", [0, 1]))
 }
