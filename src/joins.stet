@@ -282,6 +282,7 @@ fn losses(written: Join, left_doubt: Doubt?, noun: Str) -> Remark {
     :may_be_null(label) => "{label} may be null"
     :rows_are_missing => "{alias} may have lost the row that would match"
     :no_relationship => "no relationship promises one"
+    :only_where(condition) => "a relationship only promises one where {condition}"
   }
 
   match written.kind {

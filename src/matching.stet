@@ -13,6 +13,7 @@ pub type Doubt =
   | may_be_null(Text)
   | rows_are_missing
   | no_relationship
+  | only_where(Text)  // A relationship's left-hand `where`, which the row may not pass.
 
 // Whether `own` is a column of `from` that's never null, and `other` is one of `into`.
 spec fn looks_up(from: Relation, own: Column, into: Relation, other: Column) -> Bool {
@@ -86,14 +87,15 @@ fn Lookup.search(self, from: Relation, into: Relation, certain: FactSet) -> Sear
   }
 }
 
-fn Search.reaches(self, declared: Schema, goal: Passing) -> Bool {
-  @starts.any(start => declared.promises_match(start, goal))
+fn Search.reaches(self, declared: Schema, goal: Passing, excused: Int? = none) -> Bool {
+  @starts.any(start => declared.promises_match(start, goal, excused))
 }
 
 // Whether there's promised to be a match that gets through every test since its table was read.
-fn Search.is_sure(self, declared: Schema) -> Bool {
+fn Search.is_sure(self, declared: Schema, excused: Int? = none) -> Bool {
   @goals.any(goal => {
-    goal.used.kept is some(tests) and @reaches(declared, Passing { columns: goal.columns, tests })
+    goal.used.kept is some(tests)
+      and @reaches(declared, Passing { columns: goal.columns, tests }, excused)
   })
 }
 
@@ -167,7 +169,29 @@ pub fn own_doubt(
 
   links = on.filter_map(condition => link_from(joined, rows, condition))
   needed = on.filter(condition => not (condition is :is_not_null(column) and links.has(column)))
-  doubt(declared, rows, joined, needed)
+  usual = try doubt(declared, rows, joined, needed)
+  sole_doubt(declared, rows, joined, needed) else usual
+}
+
+// For a match that isn't sure, finds the one thing that keeps a conditional relationship from
+// promising it: a null link, or else a left-hand `where`.
+fn sole_doubt(declared: Schema, from: Relation, into: Relation, on: [Condition<Column>]) -> Doubt? {
+  if declared.conditional.is_empty() { return none }
+  lookup = try Lookup.of(from, into, on)
+  search = lookup.search(from, into, from.rules.consequences(facts.present(lookup.sought)))
+  certain = from.rules.consequences([])
+  null_links = on
+    .filter_map(condition => doubt_about(condition, from, into, certain))
+    .filter(found => found is :may_be_null(_))
+  if null_links.first() is some(null_link) {
+    return if search.is_sure(declared) { null_link } else { none }
+  }
+
+  unmet = try declared.conditional.first_where(relationship => {
+    not relationship.condition.tests.is_empty() and search.is_sure(declared, relationship.number)
+  })
+
+  :only_where(unmet.condition.text)
 }
 
 // Of the rows of `from` that pass the tests on that side alone, a null link may be all that keeps

@@ -283,3 +283,55 @@ test "a null link is flagged if the report's own tests follow from the right-han
   expect why_joined_rows_dropped("{report} {housing}")
     == if age == "18" { "pupil.tutor_id may be null" } else { "" }
 }
+
+test "a match that would be sure but for a left-hand `where` says so" {
+  start = each("from people join homes on owner = id", "from bills join homes on owner = payer")
+  expect why_dropped("{start} {each("", "and kind = 'main'")} {housing}")
+    == "a relationship only promises one where status in ('active', 'away')"
+  expect why_dropped("{start} and kind = 'other' {housing}")
+    == "the join does more than equate a column from each side"
+}
+
+test "the `where` that's named is the first declared that's all that stands in the way" {
+  tables = """
+    table a (x, p) table b (x, q) table c (x, r)
+    relationship b (x) where q = 0 -> c (x)
+    relationship a (x) where p = 1 -> c (x) where r = 1
+    relationship a (x) where p = 2 -> b (x)
+    relationship a (x) where p = 3 -> c (x) where r = 3
+    """
+
+  only = "a relationship only promises one where"
+  expect why_dropped("from a join c on c.x = a.x {tables}") == "{only} p = 1"
+  expect why_dropped("from a join c on c.x = a.x and r = 3 {tables}") == "{only} p = 3"
+  expect why_dropped("from a filter p = 2 join c on c.x = a.x {tables}") == "{only} q = 0"
+}
+
+test "a chain that lacks two conditions has the usual reason" {
+  expect why_dropped("""
+    from a join c on c.x = a.x
+    table a (x, p) table b (x, q) table c (x)
+    relationship a (x) where p = 1 -> b (x) relationship b (x) where q = 1 -> c (x)
+    """)
+    == "no relationship promises one"
+}
+
+test "null is the reason if it's the only doubt left, wherever its test is" {
+  on = each(
+    "tutor.id = people.tutor_id and tutor.age >= 18",
+    "tutor.age >= 18 and tutor.id = people.tutor_id",
+  )
+
+  expect why_dropped("{active} join people as tutor on {on} {housing}")
+    == "people.tutor_id may be null"
+  expect why_dropped("""
+    from towns left join people on age = towns.id and status = 'active'
+    join homes on kind = 'main' and owner = people.id {housing}
+    """)
+    == "people.id may be null"
+}
+
+test "a left-hand `where` isn't blamed while a link may be null too" {
+  expect why_dropped("from people join people as tutor on tutor.id = people.tutor_id {housing}")
+    == "people.tutor_id may be null"
+}

@@ -49,7 +49,8 @@ pub data Columns { table: Text, positions: List<Int> }
 pub data Passing { columns: Columns, tests: List<Condition<Int>> = [] }
 
 // Each row that passes the condition, and has no null in `from`, matches at least one row of `to`.
-pub data Relationship { from: List<Int>, condition: Where, to: Passing }
+// `number` counts the relationships, in the order that they were declared.
+pub data Relationship { number: Int, from: List<Int>, condition: Where, to: Passing }
 
 pub type Schema {
   pub readonly tables: Map<Text, Table>,
@@ -65,7 +66,7 @@ pub fn Schema.new(program: syntax.Program) -> Schema {
   }
 
   var schema = Schema { tables }
-  for declared in program.relationships {
+  for number, declared in program.relationships {
     (from, condition) = schema.find(declared.from)
     (to, promised) = schema.find(declared.to)
     if from.positions.size != to.positions.size {
@@ -73,6 +74,7 @@ pub fn Schema.new(program: syntax.Program) -> Schema {
     }
 
     relationship = Relationship {
+      number,
       from: from.positions,
       condition,
       to: Passing { columns: to, tests: promised.tests },
@@ -94,7 +96,8 @@ fn Schema.find(self, written: syntax.TableColumns) -> (Columns, Where) {
 
 // Returns whether a row's values in `from`, which aren't null, are sure to be found in `to`,
 // through any chain of relationships.
-pub fn Schema.promises_match(self, from: Passing, to: Passing) -> Bool {
+// The left-hand `where` of the one whose number is `excused` is ignored.
+pub fn Schema.promises_match(self, from: Passing, to: Passing, excused: Int? = none) -> Bool {
   // Only a right-hand `where` promises anything about the match, and a search can be long.
   is_possible = to.tests.is_empty()
     or @conditional.any(relationship => conditions.all_follow(to.tests, relationship.to.tests))
@@ -104,14 +107,14 @@ pub fn Schema.promises_match(self, from: Passing, to: Passing) -> Bool {
   found = graph.first_reachable(
     [start],
     reached => reached.columns == to.columns and conditions.all_follow(to.tests, reached.tests),
-    reached => @next_links(if reached == start { from } else { reached }),
+    reached => @next_links(if reached == start { from } else { reached }, excused),
   )
 
   found is not none
 }
 
 // Returns what each relationship promises these rows.
-fn Schema.next_links(self, rows: Passing) -> List<Passing> {
+fn Schema.next_links(self, rows: Passing, excused: Int?) -> List<Passing> {
   declared = @tables[rows.columns.table]
   declared.relationships.filter_map(relationship => {
     has_no_null = relationship.from.all(position => {
@@ -120,8 +123,9 @@ fn Schema.next_links(self, rows: Passing) -> List<Passing> {
         or conditions.all_follow([:is_not_null(position)], rows.tests)
     })
 
-    applies = has_no_null and conditions.all_follow(relationship.condition.tests, rows.tests)
-    if applies { relationship.follow(rows.columns.positions) } else { none }
+    passes = relationship.number == excused
+      or conditions.all_follow(relationship.condition.tests, rows.tests)
+    if has_no_null and passes { relationship.follow(rows.columns.positions) } else { none }
   })
 }
 
