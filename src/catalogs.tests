@@ -12,7 +12,14 @@ pub data Key { positions: List<Int>, condition: List<Test> = [] }
 pub data Table { name: Text, noun: Text?, is_nullable: List<Bool>, keys: List<Key> }
 
 // `child` and `parent` are positions in the catalog.
-pub data Relationship { child: Int, from: List<Int>, parent: Int, to: List<Int> }
+pub data Relationship {
+  child: Int,
+  from: List<Int>,
+  parent: Int,
+  to: List<Int>,
+  condition: List<Test> = [],  // The left-hand `where`.
+  promised: List<Test> = [],   // The right-hand one.
+}
 
 pub data Catalog { tables: List<Table>, relationships: List<Relationship> }
 
@@ -66,11 +73,19 @@ pub fn Catalog.add_conditions(edit self, edit rng: Rng) {
       if rng.chance(0.7) { key.condition = any_condition(edit rng) }
     }
   }
+
+  for edit link in @relationships {
+    if rng.chance(0.4) { link.condition = any_condition(edit rng) }
+    if rng.chance(0.6) { link.promised = any_condition(edit rng) }
+  }
 }
 
 // Each `where` that's about this table.
 pub fn Catalog.conditions_on(self, index: Int) -> List<List<Test>> {
-  @tables[index].keys.map(key => key.condition).filter(condition => not condition.is_empty())
+  all = @tables[index].keys.map(key => key.condition)
+    + @relationships.filter(link => link.child == index).map(link => link.condition)
+    + @relationships.filter(link => link.parent == index).map(link => link.promised)
+  all.filter(condition => not condition.is_empty())
 }
 
 pub fn position_of(name: Str) -> Int { column_names.find(name) else panic("it's a column") }
@@ -96,8 +111,9 @@ fn Table.text(self) -> Text {
 
 pub fn Catalog.text(self) -> Text {
   relationships = @relationships.map(link => {
-    from = "{@tables[link.child].name} {listed(link.from)}"
-    "relationship {from} -> {@tables[link.parent].name} {listed(link.to)}\n"
+    from = "{@tables[link.child].name} {listed(link.from)}{written(link.condition)}"
+    to = "{@tables[link.parent].name} {listed(link.to)}{written(link.promised)}"
+    "relationship {from} -> {to}\n"
   })
 
   (@tables.map(declared => declared.text()) + relationships).join("")
@@ -128,10 +144,14 @@ fn Table.offer(self, edit rows: Rows, row: [Int?]) {
   if not @keys.any(key => key.is_broken_by(row, rows)) { rows.push(copy row) }
 }
 
+fn Relationship.is_kept_for(self, row: [Int?], tables: [Rows]) -> Bool {
+  values_at(row, @from).has(none)
+    or not passes(row, @condition)
+    or has_match(row, @from, tables[@parent].filter(other => passes(other, @promised)), @to)
+}
+
 fn Relationship.orphans(self, tables: [Rows]) -> Rows {
-  tables[@child].filter(row => {
-    not values_at(row, @from).has(none) and not has_match(row, @from, tables[@parent], @to)
-  })
+  tables[@child].filter(row => not @is_kept_for(row, tables))
 }
 
 // Returns the rows of each table. A row that lacks a promised match is given one if the keys allow
@@ -146,10 +166,14 @@ pub fn Catalog.any_data(self, edit rng: Rng) -> List<Rows> {
 
   for link in @relationships + @relationships {
     for orphan in link.orphans(tables) {
-      if has_match(orphan, link.from, tables[link.parent], link.to) { continue }
-      var row = @tables[link.parent].any_row(edit rng)
-      for at, position in link.to { row[position] = orphan[link.from[at]] }
-      @tables[link.parent].offer(edit tables[link.parent], row)
+      if link.is_kept_for(orphan, tables) { continue }
+      for _ in 0..10 {
+        var row = @tables[link.parent].any_row(edit rng)
+        for at, position in link.to { row[position] = orphan[link.from[at]] }
+        if not passes(row, link.promised) { continue }
+        @tables[link.parent].offer(edit tables[link.parent], row)
+        break
+      }
     }
   }
 
@@ -162,10 +186,12 @@ pub fn Catalog.any_data(self, edit rng: Rng) -> List<Rows> {
 }
 
 test "most tables still have rows once their relationships hold" {
+  has_conditions = each(false, true)
   var sizes = List<Int>()
   for seed in 0..300 {
     var rng = random.new(seed)
-    catalog = Catalog.draw(edit rng)
+    var catalog = Catalog.draw(edit rng)
+    if has_conditions { catalog.add_conditions(edit rng) }
     if catalog.relationships.size >= 3 {
       sizes.append(catalog.any_data(edit rng).map(rows => rows.size))
     }

@@ -163,9 +163,9 @@ fn run_trial(seed: Int, has_conditions: Bool) -> List<Verdict> {
 
 test "no verdict is contradicted by real rows, and each kind is well tried" {
   set_time_limit(300s)
-  has_conditions = each(false, true)
+  (has_conditions, trial_count) = each((false, 12_000), (true, 20_000))
   var counts = Map<Verdict, Int>()
-  for seed in 0..12_000 {
+  for seed in 0..trial_count {
     for verdict in run_trial(seed, has_conditions) { counts.increment(verdict) }
   }
 

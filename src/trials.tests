@@ -10,6 +10,8 @@ pub type Stored = declared(Int) | report(Int)
 pub data Column {
   label: Text,
   origin: (Int, Int)? = none,  // The table and the position that its values come from.
+  table_use: Text = "",        // Tells apart the uses of that table.
+  passed: List<Test> = [],     // What that table's row has passed, under the table's own names.
   may_be_null: Bool = true,
   may_be_padding: Bool = false,  // It, or what it totals, was on a left join's right side.
   is_unrepeated: Bool = false,   // It has only been on the left of joins, each on a whole key.
@@ -64,6 +66,18 @@ fn Draft.may_compare_padding(self, tests: [Test]) -> Bool {
   @columns.any(column => column.may_be_padding and compared.has(column.label))
 }
 
+// Notes that the rows have passed these tests.
+fn Draft.pass(edit self, tests: [Test]) {
+  for tested in copy @columns {
+    (_, position) = tested.origin else continue
+    own = tests.filter(test => test.names_only([tested.label]))
+    for edit column in @columns {
+      if column.table_use != tested.table_use { continue }
+      column.passed.append(own.map(test => test.relabeled(_ => column_names[position])))
+    }
+  }
+}
+
 pub type Trial {
   rng: Rng,
   has_conditions: Bool,
@@ -106,7 +120,11 @@ fn Trial.source(edit self, depth: Int) -> Source {
     return Source {
       stored: :report(index),
       alias,
-      columns: report.columns.map(column => Column { ..column, label: "{alias}.{column.label}" }),
+      columns: report.columns.map(column => Column {
+        ..column,
+        label: "{alias}.{column.label}",
+        table_use: "{alias}.{column.table_use}",
+      }),
       keys: report.keys.map(key => key.map(name => "{alias}.{name}")),
     }
   }
@@ -116,6 +134,7 @@ fn Trial.source(edit self, depth: Int) -> Source {
   columns = List.filled_by(column_names.size, position => Column {
     label: "{alias}.{column_names[position]}",
     origin: (index, position),
+    table_use: alias,
     may_be_null: declared.is_nullable[position],
     is_unrepeated: true,
     is_complete: true,
@@ -252,10 +271,16 @@ fn Trial.ways_to_relate(self, left: [Column], right: [Column]) -> List<List<Test
 
 // Whether the join looks up, in a whole table, a column that's promised to be found there.
 fn Trial.is_lookup(self, left: [Column], right: Source, on: [Test]) -> Bool {
-  right.stored is :declared(_)
-    and on.size == 1
-    and @catalog.relationships.any(link => along(link, left, right.columns) == copy on)
-    and left.all(column => not (column.may_be_null and on[0].compared().has(column.label)))
+  :declared(index) = right.stored else return false
+  links = on.filter(test => not test.names_only(labels(right.columns)))
+  [equated] = links else return false
+  sought = left.first_where(column => equated.compared().has(column.label)) else return false
+  not sought.may_be_null and @catalog.relationships.any(link => {
+    along(link, left, right.columns) == links
+      and link.condition.all(test => sought.passed.has(test))
+      and as_tests(link.promised, index, right.columns) is some(promised)
+      and on.all(test => test == equated or promised.has(test))
+  })
 }
 
 // Whether a relationship leads from the joined side into a whole table, and the join asks no more.
@@ -264,17 +289,23 @@ fn Trial.is_match_promised(self, left: [Column], right: Source, on: [Test]) -> B
   complete = left.filter(column => column.is_complete)
 
   // Two columns of a report may come from different uses of one table.
-  (right.stored is :declared(_) or links.size == 1)
-    and @catalog.relationships.any(link => along(link, right.columns, complete) == links)
+  (right.stored is :declared(_) or links.size == 1) and @catalog.relationships.any(link => {
+    along(link, right.columns, complete) == links
+      and (link.condition.is_empty() or right.is_tested_for(link.condition, on))
+  })
+}
+
+// Whether this is a table, and `on` has each test of one of its conditions.
+fn Source.is_tested_for(self, condition: [Test], on: [Test]) -> Bool {
+  @stored is :declared(index)
+    and as_tests(condition, index, @columns) is some(tests)
+    and tests.all(test => on.has(test))
 }
 
 // The keys of a joined table whose own tests are all in `on`.
 fn Trial.conditional_keys_met(self, right: Source, on: [Test]) -> List<List<Text>> {
   :declared(index) = right.stored else return []
-  met = @catalog.tables[index].keys.filter(key => {
-    as_tests(key.condition, index, right.columns) is some(tests) and tests.all(test => on.has(test))
-  })
-
+  met = @catalog.tables[index].keys.filter(key => right.is_tested_for(key.condition, on))
   met.map(key => key.positions.map(position => right.columns[position].label))
 }
 
@@ -300,6 +331,8 @@ fn Trial.filter(edit self, edit draft: Draft, depth: Int) {
       step: :exists(right, on),
       loses_nothing_silently: not draft.may_compare_padding(on),
     })
+
+    draft.pass(on)
   } else {
     var tests = @declared_tests(draft.columns)
     if tests.is_empty() or @rng.chance(0.2) {
@@ -311,6 +344,8 @@ fn Trial.filter(edit self, edit draft: Draft, depth: Int) {
       step: :filter(tests),
       loses_nothing_silently: not draft.may_compare_padding(tests),
     })
+
+    draft.pass(tests)
   }
 }
 
@@ -368,6 +403,7 @@ fn Trial.join(edit self, edit draft: Draft, depth: Int) {
     })
   }
 
+  if kind != :left { draft.pass(on) }
   if not covers_key { draft.keys = [] }
 }
 
