@@ -2,7 +2,7 @@
 // take exponential space, so this starts from no column, each single column and each key. Verdicts
 // don't rely on it.
 import ./facts { Column, FactSet }
-import ./relation { Key, Relation }
+import ./relation { Relation }
 
 // Rows that agree on the columns in `from` also agree on those in `to`, where null agrees with
 // null.
@@ -44,7 +44,7 @@ fn starting_points(rows: Relation, visible: [Column], constants: FactSet) -> Set
   starts.put([])
   for column in useful { starts.put([column]) }
   for key in rows.keys {
-    if key.columns.all(column => visible.has(column)) and holds(key, rows) {
+    if key.columns.all(column => visible.has(column)) and rows.meets_condition(key) {
       starts.put(rows.rules.essential(key.columns))
     }
   }
@@ -54,10 +54,4 @@ fn starting_points(rows: Relation, visible: [Column], constants: FactSet) -> Set
   }
 
   starts
-}
-
-// Whether the rows that have the key's columns are known to pass its tests. A left join may have
-// padded the others.
-fn holds(key: Key, rows: Relation) -> Bool {
-  key.marks.is_empty() or rows.rules.determines(facts.present(key.columns), key.marks)
 }

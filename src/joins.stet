@@ -477,16 +477,13 @@ fn unmet_condition(right: Relation, joined: Relation, same_left_row: [Fact]) -> 
 fn missing_from_key(left: Relation, right: Relation, joined: Relation) -> List<Text>? {
   known = joined.rules.consequences(facts.same(left.identity()))
   cleared = facts.same(right.marks.map(mark => mark.column)).filter(fact => known.has(fact))
-  held = right.keys.filter(key => known.agrees_on(key.marks)).map(key => key.columns)
-  gaps = held.filter_map(key => {
-    fields = key.filter_map(column => right.field_at(column))
+  gaps = right.keys.filter_map(key => {
+    fields = key.columns.filter_map(column => right.field_at(column))
     missing = fields.filter(field => not known.has(:same(field.column)))
-    is_usable = fields.size == key.size
-      and right.rules.determines(
-        facts.same(key) + facts.present(key) + copy cleared,
-        right.identity(),
-      )
-    if is_usable and 0 < missing.size < key.size { missing.map(field => field.name) } else { none }
+    if fields.size < key.columns.size or not 0 < missing.size < fields.size { return none }
+    given = facts.same(key.columns) + facts.present(key.columns) + copy cleared
+    is_usable = joined.meets_condition(key) and right.rules.determines(given, right.identity())
+    if is_usable { missing.map(field => field.name) } else { none }
   })
 
   gaps.min_by(names => names.size)

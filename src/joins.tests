@@ -86,6 +86,15 @@ test "part of a conditional key is only named once its tests pass" {
     == "the join covers no key of t"
 }
 
+test "part of a conditional key is named even if a left join in the report may have padded it" {
+  expect why_repeated("""
+    from students left join addresses on student_id = id and valid_to is null
+    select id, student_id as sid, kind
+    report second from courses join first on kind is null
+    """)
+    == "a key of first also needs sid"
+}
+
 fn subset(names: [Text], bits: Int) -> List<Text> {
   names.filter_map(name => if ((bits >> try names.find(name)) & 1) == 1 { name } else { none })
 }

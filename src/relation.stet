@@ -394,6 +394,12 @@ pub fn Relation.rules_of_passing(self, tests: [Condition<Column>]) -> List<Rule>
   conditions.rules_of_all(tests) + marks.cleared_by(@marks, tests)
 }
 
+// Whether the rows that have the key's columns are known to pass its tests. A left join may have
+// padded the others.
+pub fn Relation.meets_condition(self, key: Key) -> Bool {
+  key.marks.is_empty() or @rules.determines(facts.present(key.columns), key.marks)
+}
+
 pub fn Relation.field_at(self, column: Column) -> Field? {
   @fields.first_where(field => field.column == column)
 }
