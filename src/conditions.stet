@@ -34,7 +34,65 @@ pub fn resolve<C: Copy, E>(
   }
 }
 
+// Whether this is `before`, with its columns renumbered.
+pub spec fn is_moved(condition: Condition<Column>, before: Condition<Column>, by: Int) -> Bool {
+  match before {
+    :equal(a, b) => condition is :equal(left, right) and left == a + by and right == b + by
+    :compared(list) => condition is :compared(own) and own == list.map(column => column + by)
+    :fixed(column, constant) =>
+      condition is :fixed(own, same) and own == column + by and same == constant
+    :among(column, listed) =>
+      condition is :among(own, same) and own == column + by and same == listed
+    :bounded(column, inequality, constant) => condition is :bounded(own, kind, same)
+      and own == column + by
+      and kind == inequality
+      and same == constant
+    :is_null(column) => condition is :is_null(own) and own == column + by
+    :is_not_null(column) => condition is :is_not_null(own) and own == column + by
+  }
+}
+
+pub spec fn are_moved(tests: [Condition<Column>], before: [Condition<Column>], by: Int) -> Bool {
+  tests.size == before.size and every at, condition in tests { is_moved(condition, before[at], by) }
+}
+
+proof fn moving_stays_within(
+  condition: Condition<Column>,
+  before: Condition<Column>,
+  by: Int,
+  width: Int,
+) {
+  require is_moved(condition, before, by)
+
+  claim if is_within(before, width) and by >= 0 { is_within(condition, width + by) }
+
+  prove every column: Column { not reads(condition, column) or reads(before, column - by) }
+}
+
+pub proof fn moving_changes_nothing(
+  condition: Condition<Column>,
+  before: Condition<Column>,
+  by: Int,
+  row: Row,
+  part: Row,
+  width: Int,
+  constants: Constants,
+) {
+  require is_moved(condition, before, by),
+    is_within(before, width),
+    facts.has_part(row, part, by, width)
+
+  claim may_pass(row, condition, constants) == may_pass(part, before, constants)
+}
+
 pub fn shift(condition: Condition<Column>, by: Int) -> Condition<Column> {
+  claim is_moved(result, condition, by)
+  claim every width: Int {
+    if is_within(condition, width) and by >= 0 { is_within(result, width + by) }
+  } by {
+    moving_stays_within(result, condition, by, width)
+  }
+
   resolve(condition, column => column + by)
 }
 
@@ -56,12 +114,14 @@ pub spec fn is_tested(tests: [Condition<Column>], column: Column) -> Bool {
   any condition in tests { reads(condition, column) }
 }
 
-pub spec fn are_within(tests: [Condition<Column>], width: Int) -> Bool {
-  every condition in tests {
-    every column: Column {
-      if reads(condition, column) { 0 <= column < width }
-    }
+pub spec fn is_within(condition: Condition<Column>, width: Int) -> Bool {
+  every column: Column {
+    if reads(condition, column) { 0 <= column < width }
   }
+}
+
+pub spec fn are_within(tests: [Condition<Column>], width: Int) -> Bool {
+  every condition in tests { is_within(condition, width) }
 }
 
 pub fn columns_of(condition: Condition<Column>) -> List<Column> {

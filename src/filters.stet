@@ -2,7 +2,8 @@
 // where they undo a left join without saying so.
 import ./conditions { Condition, Constants, all_may_pass, may_pass, may_pass_all }
 import ./facts { Column, FactSet, Row, has_part }
-import ./meaning { describes, is_narrowed, is_well_formed, knows_padding }
+import ./marks
+import ./meaning { describes, has_true_marks, is_narrowed, is_well_formed, knows_padding }
 import ./relation { LeftJoin, Relation }
 import ./remarks { Remark }
 
@@ -37,7 +38,9 @@ pub fn filter(edit rows: Relation, tests: [Condition<Column>]) -> List<Remark> {
 
   // What's said is true of the rows that pass.
   claim every members: List<Row>, constants: Constants {
-    if describes(old rows, members) and all_may_pass(members, tests, constants) {
+    if describes(old rows, members)
+        and has_true_marks(old rows, members, constants)
+        and all_may_pass(members, tests, constants) {
       describes(rows, members)
     }
   }
@@ -55,7 +58,9 @@ fn keep_passing(edit rows: Relation, tests: [Condition<Column>], remedy: Str) ->
   proved require is_well_formed(rows), knows_padding(rows), conditions.are_within(tests, rows.width)
   claim is_well_formed(rows), is_narrowed(rows, old rows)
   claim every members: List<Row>, constants: Constants {
-    if describes(old rows, members) and all_may_pass(members, tests, constants) {
+    if describes(old rows, members)
+        and has_true_marks(old rows, members, constants)
+        and all_may_pass(members, tests, constants) {
       describes(rows, members)
     }
   }
@@ -65,11 +70,18 @@ fn keep_passing(edit rows: Relation, tests: [Condition<Column>], remedy: Str) ->
   }
 
   not_null = tests_for_not_null(tests)
+  spec before = rows
   rows.filter(not_null)
   explicit = rows.rules.consequences([])
   prove every member: Row {
     if undoes_left_join(old rows, tests, member) {
       meaning.allows(rows, member, member) and explicit.holds(member, member)
+    }
+  } by {
+    if undoes_left_join(before, tests, member) {
+      prove conditions.may_pass_all(member, not_null, SpecMap<Text, Int>())
+      prove marks.are_cleared(before.marks, not_null, member, member)
+      prove meaning.allows(rows, member, member)
     }
   }
 
@@ -88,7 +100,9 @@ fn keep_passing(edit rows: Relation, tests: [Condition<Column>], remedy: Str) ->
   for condition in tests {
     invariant is_well_formed(rows), is_narrowed(rows, old rows)
     invariant every members: List<Row>, constants: Constants {
-      if describes(old rows, members) and all_may_pass(members, tests, constants) {
+      if describes(old rows, members)
+          and has_true_marks(old rows, members, constants)
+          and all_may_pass(members, tests, constants) {
         describes(rows, members)
       }
     }
@@ -153,11 +167,13 @@ pub fn exists(edit rows: Relation, on: [Condition<Column>]) -> List<Remark> {
 
   // What's said is true of the rows that pass with something beside them.
   claim every members: List<Row>, constants: Constants {
-    if describes(old rows, members) and every row in members {
-      any pair: Row {
-        has_part(pair, row, 0, rows.width) and may_pass_all(pair, on, constants)
-      }
-    } {
+    if describes(old rows, members)
+        and has_true_marks(old rows, members, constants)
+        and every row in members {
+          any pair: Row {
+            has_part(pair, row, 0, rows.width) and may_pass_all(pair, on, constants)
+          }
+        } {
       describes(rows, members)
     }
   }

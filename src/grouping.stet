@@ -1,6 +1,8 @@
 // What a grouping does to the rows.
+import ./conditions { Constants }
 import ./facts { Column, Row, Rule, agree, has_part }
 import ./lineage { Lineage, Origin }
+import ./marks
 import ./meaning { Tally, accounts_for, describes, is_same_row, is_well_formed }
 import ./relation { Field, Key, LeftJoin, Relation, Unit }
 import ./remarks { Remark }
@@ -99,6 +101,15 @@ pub fn group(edit rows: Relation, grouping: Grouping, line: Int) -> List<Remark>
     }
   }
 
+  claim every before: List<Row>, members: List<Row>, constants: Constants {
+    if meaning.has_true_marks(input, before, constants)
+        and grouping.may_give(members, before, input.width) {
+      meaning.has_true_marks(rows, members, constants)
+    }
+  } by {
+    marks_stay_true(grouping, members, before, input, rows, constants)
+  }
+
   // A total is flagged if and only if some total may count a value twice.
   claim result.any(remark => remark.verdict == :inflated)
     == any total in grouping.totals { total.is_unsafe(input, grouping.columns()) }
@@ -156,7 +167,7 @@ pub fn group(edit rows: Relation, grouping: Grouping, line: Int) -> List<Remark>
   }
 
   // The grouping's columns are a key for later joins.
-  claim meaning.knows_key(rows, grouping.columns())
+  claim meaning.knows_key(rows, grouping.columns(), [])
 
   by = grouping.by.map(field => field.column)
   groups = totals.Groups { rows, grain: rows.grain(), by }
@@ -168,6 +179,7 @@ pub fn group(edit rows: Relation, grouping: Grouping, line: Int) -> List<Remark>
   for at, total in grouping.totals {
     invariant is_well_formed(grouped), grouped.width == rows.width + at
     invariant grouped.units == bare.units, grouped.left_joins == bare.left_joins
+    invariant grouped.marks == bare.marks
     invariant every a: Row, b: Row {
       if facts.obey(grouped.rules.list, a, b) { facts.obey(rows.rules.list, a, b) }
     }
@@ -254,6 +266,7 @@ fn without_totals(rows: Relation, grouping: Grouping, line: Int) -> Relation {
   proved require is_well_formed(rows), grouping.reads_from(rows.fields)
   claim is_well_formed(result), result.width == rows.width
   claim result.rules.list == rows.rules.list, result.left_joins == rows.left_joins
+  claim if grouping.by.is_empty() { result.marks.is_empty() } else { result.marks == rows.marks }
   claim result.fields.size == grouping.by.size
   claim every at, field in grouping.by { result.fields[at].is_merged_from(field) }
   claim every members: List<Row> {
@@ -272,6 +285,8 @@ fn without_totals(rows: Relation, grouping: Grouping, line: Int) -> Relation {
     fields: grouping.by.map(field => after_merging(rows, field, by)),
     units: units_of_groups(rows, grouping.by, line),
     keys: rows.keys + [Key { columns: by }],
+    // The row of `group all` needn't come from any row that a mark is about.
+    marks: if by.is_empty() { [] } else { rows.marks },
   }
 }
 
@@ -287,7 +302,7 @@ fn add_total(edit grouped: Relation, total: Total, by: [Column], take lineage: L
 
   spec was = old grouped
   claim is_well_formed(grouped), grouped.width == was.width + 1
-  claim grouped.units == was.units, grouped.left_joins == was.left_joins
+  claim grouped.units == was.units, grouped.left_joins == was.left_joins, grouped.marks == was.marks
   claim grouped.fields
     == was.fields + [Field { qualifier: none, name: total.name, column: was.width, lineage }]
   claim every a: Row, b: Row {

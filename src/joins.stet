@@ -2,10 +2,11 @@
 // them.
 import ./conditions { Condition, Constants, may_pass_all }
 import ./facts { Column, Fact, Row, has_part }
+import ./marks
 import ./matching { Doubt }
 import ./meaning {
-  Tally, accounts_for, allows, describes, is_same_row, is_visible, is_well_formed, knows_padding,
-  unit_columns,
+  Tally, accounts_for, allows, describes, has_true_marks, is_same_row, is_visible, is_well_formed,
+  knows_padding, unit_columns,
 }
 import ./padding { Padding }
 import ./relation { Field, LeftJoin, Relation, TableUse, Unit }
@@ -33,6 +34,13 @@ spec fn Inputs.has_match(self, row: Row, layout: Padding, on: [Condition<Column>
   may_pass_all(row, on, @constants) and any part in @rights {
     has_part(row, part, layout.first, layout.marker - layout.first)
   }
+}
+
+spec fn Inputs.are_described(self, left: Relation, source: Relation) -> Bool {
+  describes(left, @lefts)
+    and describes(source, @rights)
+    and has_true_marks(left, @lefts, @constants)
+    and has_true_marks(source, @rights, @constants)
 }
 
 // Whether a join could give these members. `layout` says where the right side's columns go.
@@ -117,6 +125,14 @@ spec fn covers(on: [Condition<Column>], key: [Column], left: Relation, source: R
   }
 }
 
+// Whether `on` has each test of a `where` on the source, whose columns start at `first`.
+spec fn has_tests(on: [Condition<Column>], tests: [Condition<Column>], first: Column) -> Bool {
+  every tested in tests {
+    tested is not :equal(_, _) | :compared(_)
+      and any condition in on { conditions.is_moved(condition, tested, first) }
+  }
+}
+
 // Looks up the tests between `rows` and `source`, whose columns are put after those of `rows`.
 pub fn resolve(
   rows: Relation,
@@ -192,10 +208,9 @@ pub fn join(
   spec pads = written.kind == :left and may_lose_rows
   claim result.size >= 1
   claim every inputs: Inputs, members: List<Row> {
-    if describes(left, inputs.lefts)
-        and describes(source, inputs.rights)
-        and inputs.may_give(members, layout, on, pads) {
+    if inputs.are_described(left, source) and inputs.may_give(members, layout, on, pads) {
       describes(rows, members)
+        and has_true_marks(rows, members, inputs.constants)
         and (result[0].verdict == :may_repeat or multiplies_none(members, left, rows))
     }
   }
@@ -208,9 +223,12 @@ pub fn join(
   claim every earlier in left.left_joins { rows.left_joins.has(earlier) }
   claim remembers_nested(rows, left, source.shifted(left.width), on)
 
-  // A join on a whole key, of any kind, is never said to multiply rows.
-  claim every key: List<Column> {
-    if meaning.knows_key(source, key) and covers(on, key, left, source) {
+  // A join on a whole key, of any kind, is never said to multiply rows, if any tests of the key's
+  // are in `on`.
+  claim every key: List<Column>, tests: List<Condition<Column>> {
+    if meaning.knows_key(source, key, tests)
+        and covers(on, key, left, source)
+        and has_tests(on, tests, left.width) {
       result[0].verdict == :matches_once
     }
   }
@@ -232,12 +250,14 @@ pub fn join(
   noun = relation.noun_for(rows.grain())
   repeats = multiplicity(rows, right, joined, noun, alias.text)
   spec inner = joined
-  prove every key: List<Column> {
-    if meaning.knows_key(source, key) and covers(on, key, rows, source) {
+  prove every key: List<Column>, tests: List<Condition<Column>> {
+    if meaning.knows_key(source, key, tests)
+        and covers(on, key, rows, source)
+        and has_tests(on, tests, rows.width) {
       knows_one_match(rows, joined)
     }
   } by {
-    whole_key_matches_once(key, joined, rows, source, right, on)
+    whole_key_matches_once(key, tests, joined, rows, source, right, on)
   }
 
   left_doubt = matching.own_doubt(declared, rows, right, on)
@@ -248,13 +268,13 @@ pub fn join(
   }
 
   prove every inputs: Inputs, members: List<Row> {
-    if describes(rows, inputs.lefts)
-        and describes(source, inputs.rights)
-        and inputs.may_give(members, layout, on, pads) {
+    if inputs.are_described(rows, source) and inputs.may_give(members, layout, on, pads) {
       describes(joined, members)
+        and has_true_marks(joined, members, inputs.constants)
         and (repeats.verdict == :may_repeat or multiplies_none(members, rows, joined))
     }
   } by {
+    marks_stay_true(inputs, members, rows, source, right, on, pads)
     sides_are_described(inputs, members, rows, source, right, on, pads)
     if repeats.verdict != :may_repeat {
       none_multiplies(members, inner, rows, right, on, inputs.constants, pads)

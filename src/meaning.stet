@@ -2,9 +2,11 @@
 // it runs.
 //
 // A stage's output is a list of members (see relation.stet). Each stage claims that if the rows
-// that go in are described truly, then so are the rows that come out.
+// that go in are described truly, and have true marks, then so do the rows that come out.
+import ./conditions { Condition, Constants }
 import ./facts { Column, Row }
 import ./lineage { Lineage }
+import ./marks
 import ./relation { Field, LeftJoin, Relation, Unit }
 
 // Nothing refers to a column beyond the width, so a new column can't clash with an old one.
@@ -13,6 +15,7 @@ pub spec fn is_well_formed(rows: Relation) -> Bool {
     and every rule in rows.rules.list { rule.is_within(rows.width) }
     and every unit in rows.units { 0 <= unit.column < rows.width }
     and every field in rows.fields { field.is_within(rows.width) }
+    and every mark in rows.marks { mark.is_within(rows.width) }
     and every pair in rows.equalities { 0 <= pair.0 < rows.width and 0 <= pair.1 < rows.width }
     and every join in rows.left_joins {
       0 <= join.padding.first <= join.padding.marker < rows.width
@@ -65,10 +68,21 @@ pub spec fn describes(rows: Relation, members: [Row]) -> Bool {
   }
 }
 
-// Whether the rules know that these columns tell rows apart, wherever they aren't null.
-pub spec fn knows_key(rows: Relation, key: [Column]) -> Bool {
+// Whether each member has null in the mark of each declared test that it passes.
+pub spec fn has_true_marks(rows: Relation, members: [Row], constants: Constants) -> Bool {
+  every row in members { marks.fit(rows.marks, row, constants) }
+}
+
+// Whether the rules know that these columns tell rows apart, wherever they aren't null, once the
+// marks of these tests have been cleared.
+pub spec fn knows_key(rows: Relation, key: [Column], tests: [Condition<Column>]) -> Bool {
   every a: Row, b: Row {
-    if facts.obey(rows.rules.list, a, b) and facts.agree(key, a, b) and facts.have(key, a, b) {
+    if facts.obey(rows.rules.list, a, b)
+        and facts.agree(key, a, b)
+        and facts.have(key, a, b)
+        and every mark in rows.marks {
+          not tests.has(mark.test) or a.get(mark.column) == b.get(mark.column)
+        } {
       is_same_row(rows, a, b)
     }
   }
@@ -110,6 +124,7 @@ pub spec fn is_narrowed(rows: Relation, before: Relation) -> Bool {
     and rows.fields == before.fields
     and rows.units == before.units
     and rows.left_joins == before.left_joins
+    and rows.marks == before.marks
     and every a: Row, b: Row {
       not facts.obey(rows.rules.list, a, b) or facts.obey(before.rules.list, a, b)
     }

@@ -128,6 +128,26 @@ spec fn is_read_from(row: Row, stored: [Row], column_count: Int) -> Bool {
     and every position in 0..column_count { row.get(1 + position) == stored[number].get(position) }
 }
 
+// Whether each mark is null if the row passes its test, and is otherwise the row's number.
+spec fn is_marked(row: Row, all: [Mark], constants: Constants) -> Bool {
+  every mark in all {
+    if conditions.may_pass(row, mark.test, constants) {
+      not row.has(mark.column)
+    } else {
+      row.get(mark.column) == row.get(0)
+    }
+  }
+}
+
+spec fn knows_declared_key(rows: Relation, declared: schema.Key) -> Bool {
+  every key: List<Column>, tests: List<Condition<Column>> {
+    if key == declared.positions.map(position => position + 1)
+        and conditions.are_moved(tests, declared.condition.tests, 1) {
+      meaning.knows_key(rows, key, tests)
+    }
+  }
+}
+
 // Column 0 stands for a row's identity, so that even a table without a key has something that
 // tells its rows apart. The declared columns follow it, and then the marks.
 pub fn Relation.of_table(declared: schema.Table, alias: Str, line: Int) -> Relation {
@@ -135,11 +155,14 @@ pub fn Relation.of_table(declared: schema.Table, alias: Str, line: Int) -> Relat
 
   // What's said of a table is true of all data that fits its declaration.
   claim every stored: List<Row>, members: List<Row>, constants: Constants {
-    if declared.may_hold(stored, constants)
-        and every row in members { is_read_from(row, stored, declared.columns.size) } {
-      describes(result, members)
+    if declared.may_hold(stored, constants) and every row in members {
+      is_read_from(row, stored, declared.columns.size) and is_marked(row, result.marks, constants)
+    } {
+      describes(result, members) and meaning.has_true_marks(result, members, constants)
     }
   }
+
+  claim every at, mark in result.marks { mark.column == 1 + declared.columns.size + at }
 
   claim every a: Row, b: Row { is_same_row(result, a, b) == (a.get(0) == b.get(0)) }
 
@@ -165,9 +188,7 @@ pub fn Relation.of_table(declared: schema.Table, alias: Str, line: Int) -> Relat
   }
 
   // No declared key is forgotten.
-  claim every key in declared.keys {
-    not key.condition.tests.is_empty() or meaning.knows_key(result, facts.shift(key.positions, 1))
-  }
+  claim every key in declared.keys { knows_declared_key(result, key) }
 
   row = 0
   noun = declared.noun else "row of {alias}"
@@ -187,13 +208,30 @@ pub fn Relation.of_table(declared: schema.Table, alias: Str, line: Int) -> Relat
     tables: [TableUse { name: declared.name, row, size: declared.columns.size }],
   }
 
-  for key in declared.keys { rows.add_key(key) }
-  for relationship in declared.relationships { _ = rows.add_marks(relationship.condition) }
+  spec bare = rows
+  for at, key in declared.keys {
+    invariant is_table(rows, bare, declared)
+    invariant every done in declared.keys[..at] { knows_declared_key(rows, done) }
+
+    spec before = rows
+    rows.add_key(key)
+    proof key_is_true(rows, before, declared, key)
+  }
+
+  for relationship in declared.relationships {
+    invariant is_table(rows, bare, declared)
+    invariant every key in declared.keys { knows_declared_key(rows, key) }
+
+    _ = rows.add_marks(relationship.condition)
+  }
+
   rows
 }
 
 // These two are for a table's own rows, before any stage.
 fn Relation.add_key(edit self, declared: schema.Key) {
+  claim has_added_key(self, old self, declared)
+
   key = Key {
     columns: facts.shift(declared.positions, 1),
     marks: @add_marks(declared.condition),
@@ -206,8 +244,17 @@ fn Relation.add_key(edit self, declared: schema.Key) {
 
 // Returns the marks' columns.
 fn Relation.add_marks(edit self, condition: schema.Where) -> List<Column> {
+  spec was = old self
+  claim identical(self, Relation { ..was, width: @width, marks: @marks })
+  claim has_added_marks(self, was, condition.tests)
+  claim result.size == condition.tests.size, every at, column in result { column == was.width + at }
+
   var columns = List<Column>()
-  for tested in condition.tests {
+  for done, tested in condition.tests {
+    invariant identical(self, Relation { ..was, width: @width, marks: @marks })
+    invariant has_added_marks(self, was, condition.tests[..done])
+    invariant columns.size == done, every at, column in columns { column == was.width + at }
+
     column = @new_column()
     @marks.push(Mark { test: conditions.shift(tested, 1), column })
     columns.push(column)
@@ -246,6 +293,7 @@ pub fn Relation.of_report(report: Relation, source: Source) -> Relation {
     result.width == report.width
       and result.rules.list == report.rules.list
       and result.left_joins == report.left_joins
+      and result.marks == report.marks
       and meaning.unit_columns(result) == meaning.unit_columns(report)
       and meaning.are_moved(result.fields, report.fields, 0)
   }
@@ -371,14 +419,17 @@ pub fn Relation.filter(edit self, tests: [Condition<Column>]) {
   claim every a: Row, b: Row, constants: Constants {
     if meaning.allows(old self, a, b)
         and conditions.may_pass_all(a, tests, constants)
-        and conditions.may_pass_all(b, tests, constants) {
+        and conditions.may_pass_all(b, tests, constants)
+        and marks.are_cleared(@marks, tests, a, b) {
       meaning.allows(self, a, b)
     }
   }
 
   claim every a: Row, b: Row {
     facts.obey(@rules.list, a, b)
-      == (facts.obey((old self).rules.list, a, b) and conditions.are_reflected(tests, a, b))
+      == (facts.obey((old self).rules.list, a, b)
+        and conditions.are_reflected(tests, a, b)
+        and marks.are_cleared(@marks, tests, a, b))
   }
 
   @rules.extend(@rules_of_passing(tests))
@@ -391,6 +442,17 @@ pub fn Relation.filter(edit self, tests: [Condition<Column>]) {
 
 // What's known about the rows that pass the tests, beyond what's known about them all.
 pub fn Relation.rules_of_passing(self, tests: [Condition<Column>]) -> List<Rule> {
+  claim every width: Int {
+    if conditions.are_within(tests, width) and every mark in @marks { mark.is_within(width) } {
+      every rule in result { rule.is_within(width) }
+    }
+  }
+
+  claim every a: Row, b: Row {
+    facts.obey(result, a, b)
+      == (conditions.are_reflected(tests, a, b) and marks.are_cleared(@marks, tests, a, b))
+  }
+
   conditions.rules_of_all(tests) + marks.cleared_by(@marks, tests)
 }
 
@@ -443,7 +505,7 @@ pub fn noun_for(units: [Unit]) -> Text { combined(units.map(unit => unit.noun)) 
 pub fn Relation.shifted(self, by: Int) -> Relation {
   proved require is_well_formed(self), by >= 0
   claim is_well_formed(result), result.width == @width + by
-  claim meaning.are_moved(result.fields, @fields, by)
+  claim meaning.are_moved(result.fields, @fields, by), marks.are_moved(result.marks, @marks, by)
   claim meaning.unit_columns(result) == meaning.unit_columns(self).map(column => column + by)
   claim every join in result.left_joins { join.padding.first >= by }
   claim result.left_joins.size == @left_joins.size and every at, join in result.left_joins {

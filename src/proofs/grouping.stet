@@ -19,6 +19,27 @@ proof fn members_are_described(grouping: Grouping, members: [Row], before: [Row]
   }
 }
 
+proof fn marks_stay_true(
+  grouping: Grouping,
+  members: [Row],
+  before: [Row],
+  rows: Relation,
+  grouped: Relation,
+  constants: Constants,
+) {
+  require is_well_formed(rows)
+  require if grouping.by.is_empty() {
+    grouped.marks.is_empty()
+  } else {
+    grouped.marks == rows.marks
+  }
+
+  claim if meaning.has_true_marks(rows, before, constants)
+      and grouping.may_give(members, before, rows.width) {
+    meaning.has_true_marks(grouped, members, constants)
+  }
+}
+
 // Every fact is true of rows that are all zeros, so they break no rule.
 proof fn stand_ins_are_allowed(rows: Relation, a: Row, b: Row) {
   require is_well_formed(rows),

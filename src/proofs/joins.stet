@@ -18,6 +18,7 @@ spec fn are_side_by_side(left: Relation, right: Relation, on: [Condition<Column>
 
 spec fn has_both_sides(joined: Relation, left: Relation, right: Relation) -> Bool {
   joined.fields == left.fields + right.fields
+    and joined.marks == left.marks + right.marks
     and unit_columns(joined) == unit_columns(left) + unit_columns(right)
     and every a: Row, b: Row {
       is_same_row(joined, a, b) == (is_same_row(left, a, b) and is_same_row(right, a, b))
@@ -38,13 +39,15 @@ spec fn is_inner_join(
       facts.obey(joined.rules.list, a, b)
         == (facts.obey(left.rules.list, a, b)
           and facts.obey(right.rules.list, a, b)
-          and conditions.are_reflected(on, a, b))
+          and conditions.are_reflected(on, a, b)
+          and marks.are_cleared(joined.marks, on, a, b))
     }
     and every a: Row, b: Row, constants: Constants {
       if allows(left, a, b)
           and allows(right, a, b)
           and may_pass_all(a, on, constants)
-          and may_pass_all(b, on, constants) {
+          and may_pass_all(b, on, constants)
+          and marks.are_cleared(joined.marks, on, a, b) {
         allows(joined, a, b)
       }
     }
@@ -65,7 +68,8 @@ spec fn are_left_joined(
     and every a in members {
       every b in members {
         padding.fits_both(on, a, b)
-          and (not (a.has(padding.marker) and b.has(padding.marker)) or allows(right, a, b))
+          and (not (a.has(padding.marker) and b.has(padding.marker))
+            or (allows(right, a, b) and marks.are_cleared(left.marks + right.marks, on, a, b)))
       }
     }
 }
@@ -137,6 +141,41 @@ spec fn are_joined(
   describes(left, members)
     and describes(right, members)
     and conditions.all_may_pass(members, on, constants)
+    and every a in members {
+      every b in members { marks.are_cleared(left.marks + right.marks, on, a, b) }
+    }
+}
+
+// A padded row has null in the right side's marks.
+proof fn marks_stay_true(
+  inputs: Inputs,
+  members: [Row],
+  left: Relation,
+  source: Relation,
+  right: Relation,
+  on: [Condition<Column>],
+  pads: Bool,
+) {
+  require is_well_formed(left), is_well_formed(source), right.width == left.width + source.width
+  require inputs.are_described(left, source), marks.are_moved(right.marks, source.marks, left.width)
+  require inputs.may_give(members, Padding { first: left.width, marker: right.width }, on, pads)
+
+  claim every row in members { marks.fit(left.marks + right.marks, row, inputs.constants) }
+
+  prove every row in members { marks.fit(left.marks, row, inputs.constants) } by {
+    if inputs.lefts.first_where(part => has_part(row, part, 0, left.width)) is some(part) {
+      marks.extra_columns_are_ignored(left.marks, row, part, left.width, inputs.constants)
+    }
+  }
+
+  prove every row in members { marks.fit(right.marks, row, inputs.constants) } by {
+    if inputs.rights.first_where(part => has_part(row, part, left.width, source.width))
+        is some(part) {
+      marks.moved_marks_fit(
+        right.marks, source.marks, left.width, row, part, source.width, inputs.constants,
+      )
+    }
+  }
 }
 
 proof fn sides_are_described(
@@ -152,6 +191,7 @@ proof fn sides_are_described(
   require describes(left, inputs.lefts), describes(source, inputs.rights)
   require inputs.may_give(members, Padding { first: left.width, marker: right.width }, on, pads)
   require meaning.says_the_same(right, source, left.width)
+  require every row in members { marks.fit(left.marks + right.marks, row, inputs.constants) }
 
   claim are_joined(members, left, right, on, inputs.constants, pads)
 
@@ -218,8 +258,30 @@ proof fn pinned_column_agrees(
   }
 }
 
+proof fn tested_mark_agrees(
+  mark: marks.Mark,
+  tested: Condition<Column>,
+  all: [marks.Mark],
+  on: [Condition<Column>],
+  by: Int,
+  a: Row,
+  b: Row,
+) {
+  require all.has(mark),
+    conditions.is_moved(mark.test, tested, by),
+    marks.are_cleared(all, on, a, b)
+  require tested is not :equal(_, _) | :compared(_),
+    any condition in on { conditions.is_moved(condition, tested, by) }
+
+  claim a.get(mark.column) == b.get(mark.column)
+
+  prove on.has(mark.test)
+  prove conditions.follows(mark.test, mark.test)
+}
+
 proof fn whole_key_matches_once(
   key: [Column],
+  tests: [Condition<Column>],
   joined: Relation,
   left: Relation,
   source: Relation,
@@ -228,7 +290,10 @@ proof fn whole_key_matches_once(
 ) {
   require are_side_by_side(left, right, on), is_inner_join(joined, left, right, on)
   require meaning.says_the_same(right, source, left.width)
-  require meaning.knows_key(source, key), covers(on, key, left, source)
+  require is_well_formed(source), marks.are_moved(right.marks, source.marks, left.width)
+  require meaning.knows_key(source, key, tests),
+    covers(on, key, left, source),
+    has_tests(on, tests, left.width)
 
   claim knows_one_match(left, joined)
 
@@ -247,6 +312,15 @@ proof fn whole_key_matches_once(
 
     prove facts.agree(key, own_a, own_b) and facts.have(key, own_a, own_b)
     prove facts.obey(source.rules.list, own_a, own_b)
+    prove every at, mark in source.marks {
+      not tests.has(mark.test) or own_a.get(mark.column) == own_b.get(mark.column)
+    } by {
+      prove joined.marks[left.marks.size + at] == right.marks[at]
+      if tests.has(mark.test) and marks.are_cleared(joined.marks, on, a, b) {
+        tested_mark_agrees(right.marks[at], mark.test, joined.marks, on, left.width, a, b)
+      }
+    }
+
     prove is_same_row(source, own_a, own_b)
   }
 }
