@@ -22,13 +22,20 @@ spec fn looks_up(from: Relation, own: Column, into: Relation, other: Column) -> 
     and every row: Row { not facts.obey(from.rules.list, row, row) or row.has(own) }
 }
 
+// Whether the test is on `into` alone, and follows from some relationship's right-hand `where`.
+spec fn may_be_promised(declared: Schema, condition: Condition<Column>, into: Relation) -> Bool {
+  is_own_test(condition, into) and any own: Condition<Int>, row: Column {
+    conditions.is_moved(own, condition, -row - 1) and declared.may_promise(own)
+  }
+}
+
 // Returns none if each row of `from` matches some row of `into`.
 pub fn doubt(declared: Schema, from: Relation, into: Relation, on: [Condition<Column>]) -> Doubt? {
   // Null matches nothing, and a relationship only promises equal values, in a row that passes some
   // tests. That one does promise these is only tested.
   claim if result is none {
     every condition in on {
-      is_own_test(condition, into)
+      may_be_promised(declared, condition, into)
         or (condition is :equal(a, b)
           and (looks_up(from, a, into, b) or looks_up(from, b, into, a)))
     }
@@ -161,7 +168,9 @@ pub fn own_doubt(
 ) -> Doubt? {
   claim if result is none {
     every condition in on {
-      is_own_test(condition, joined)
+      may_be_promised(declared, condition, joined)
+        or (condition is :is_not_null(column)
+          and any other in on { is_link(column, other, joined, rows) })
         or (condition is :equal(a, b)
           and (looks_up(rows, a, joined, b) or looks_up(rows, b, joined, a)))
     }

@@ -66,15 +66,24 @@ pub fn TableUse.position(self, column: Column) -> Int? {
 
 // Returns the test in terms of the table's positions, if it reads no other columns.
 pub fn TableUse.own_test(self, condition: Condition<Column>) -> Condition<Int>? {
+  claim if result is some(own) { conditions.is_moved(own, condition, -@row - 1) }
+
   is_own = conditions.columns_of(condition).all(column => @position(column) is not none)
   if is_own { conditions.shift(condition, -@row - 1) } else { none }
 }
 
 // This use of the table, once the rows that fail the tests have gone.
 pub fn TableUse.filtered(self, tests: [Condition<Column>]) -> TableUse {
-  kept = @kept else return self
-  own = tests.filter_map(condition => @own_test(condition))
-  TableUse { ..self, kept: if own.size == tests.size { kept + own } else { none } }
+  claim result.row == @row
+  claim if result.kept is some(all) {
+    every condition in tests {
+      any own in all { conditions.is_moved(own, condition, -@row - 1) }
+    }
+  }
+
+  var kept = @kept else return self
+  for condition in tests { kept.push(@own_test(condition) else return @incomplete()) }
+  TableUse { ..self, kept }
 }
 
 pub fn TableUse.incomplete(self) -> TableUse { TableUse { ..self, kept: none } }

@@ -101,10 +101,21 @@ fn Schema.find(self, written: syntax.TableColumns) -> (Columns, Where) {
   (columns, declared.condition(written.condition))
 }
 
+// Whether the test follows from some relationship's right-hand `where`.
+pub spec fn Schema.may_promise(self, wanted: Condition<Int>) -> Bool {
+  any relationship in @conditional {
+    any known in relationship.to.tests { conditions.follows(wanted, known) }
+  }
+}
+
 // Returns whether a row's values in `from`, which aren't null, are sure to be found in `to`,
 // through any chain of relationships.
 // The left-hand `where` of the one whose number is `excused` is ignored.
 pub fn Schema.promises_match(self, from: Passing, to: Passing, excused: Int? = none) -> Bool {
+  claim if result {
+    every wanted in to.tests { @may_promise(wanted) }
+  }
+
   // Only a right-hand `where` promises anything about the match, and a search can be long.
   is_possible = to.tests.is_empty()
     or @conditional.any(relationship => conditions.all_follow(to.tests, relationship.to.tests))
