@@ -406,6 +406,15 @@ fn keep_unmatched(
   }
 
   certain = joined.rules.consequences([])
+  prove every row: Row, constants: Constants {
+    if allows(left, row, row) and allows(right, row, row) and may_pass_all(row, on, constants) {
+      certain.holds(row, row)
+    }
+  } by {
+    // Without this, `remembers_nested` takes a long search.
+    prove marks.are_cleared(joined.marks, on, row, row)
+  }
+
   of_matches = right.rules.list + joined.rules_of_passing(on)
   prove every members: List<Row>, constants: Constants {
     if are_left_joined(members, left, right, on, constants) {

@@ -259,11 +259,7 @@ fn Relation.add_marks(edit self, condition: schema.Where) -> List<Column> {
   claim result.size == condition.tests.size, every at, column in result { column == was.width + at }
 
   var columns = List<Column>()
-  for done, tested in condition.tests {
-    invariant identical(self, Relation { ..was, width: @width, marks: @marks })
-    invariant has_added_marks(self, was, condition.tests[..done])
-    invariant columns.size == done, every at, column in columns { column == was.width + at }
-
+  for tested in condition.tests {
     column = @new_column()
     @marks.push(Mark { test: conditions.shift(tested, 1), column })
     columns.push(column)

@@ -274,9 +274,6 @@ proof fn tested_mark_agrees(
     any condition in on { conditions.is_moved(condition, tested, by) }
 
   claim a.get(mark.column) == b.get(mark.column)
-
-  prove on.has(mark.test)
-  prove conditions.follows(mark.test, mark.test)
 }
 
 proof fn whole_key_matches_once(
