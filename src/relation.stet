@@ -160,6 +160,10 @@ spec fn knows_declared_key(rows: Relation, declared: schema.Key) -> Bool {
 // Column 0 stands for a row's identity, so that even a table without a key has something that
 // tells its rows apart. The declared columns follow it, and then the marks.
 pub fn Relation.of_table(declared: schema.Table, alias: Str, line: Int) -> Relation {
+  require every relationship in declared.relationships {
+    relationship.condition.is_within(declared.columns.size)
+  }
+
   claim is_well_formed(result), result.left_joins.is_empty()
 
   // What's said of a table is true of all data that fits its declaration.

@@ -10,7 +10,7 @@ pub data TableColumn { name: Text, is_nullable: Bool }
 // Tests on a table's own columns, and how they were written. With none, every row passes.
 pub data Where { text: Text, tests: List<Condition<Int>> }
 
-fn Where.is_within(self, column_count: Int) -> Bool {
+pub fn Where.is_within(self, column_count: Int) -> Bool {
   @tests.all(
     condition => conditions.columns_of(condition).all(position => 0 <= position < column_count)
   )
@@ -30,7 +30,7 @@ pub data Table {
   where every key in keys {
     every position in key.positions { 0 <= position < columns.size }
       and key.condition.is_within(columns.size)
-  } and every relationship in relationships { relationship.condition.is_within(columns.size) }
+  }
 
 // Whether a table could hold these rows, whose values are stored by their columns' positions.
 pub spec fn Table.may_hold(self, stored: [Row], constants: Constants) -> Bool {
