@@ -24,7 +24,8 @@ None.
 - "One row per student" means at most one. "(or none)" marks a part that may be null. The row of
   `group all` stands for nothing else, even if at most one student went into it.
 - Any number of rows may have null in a key. A join on that key is still safe, as null matches nothing.
-- `a = 7` and `a in (7)` fix a column to a constant. A range doesn't, even if only one value fits it.
+- `a = 7` and `a in (7)` fix a column to a constant. A range doesn't, even if only one value fits it,
+  and nor does `a in ('x', "x")`, though it meets a `where a = 'x'`.
 - A join on part of a key is safe if a constant or another join fixes the rest.
 - A table with no key may hold identical rows, so no join to it is safe.
 - `=` is taken to be the equality that keys use. Types and collations aren't modeled.
@@ -35,6 +36,9 @@ None.
   a report that's joined, has to be on that row's table and follow from the right-hand `where` of
   the chain's last link. `is not null` on an equated column of the joined side never puts the
   report's own rows in doubt.
+- A joined side's tests only leave a match sure if the join also equates a column. If a joined report
+  narrowed a table by a join's `on` or a `filter exists`, and not by a `filter`, it may have lost any row.
+- In the first link of a chain, a column that can't be null meets a left-hand `where … is not null`.
 - If a join would be safe were one key to have no condition, the reason that it may repeat is the
   first such key's `where`. Otherwise a key whose tests aren't known to pass isn't mentioned.
 - If a match would be sure but for one relationship's left-hand `where`, that's the reason for the
