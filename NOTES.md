@@ -1,11 +1,16 @@
 # Notes
 
 ## Open questions
-None.
+- Should `per` excuse more than a repeat between different rows of its NAME? Read alone, "as if each
+  row of NAME held the value" would also accept a sum of values that are already inflated, and one
+  that repeats a value in rows where a left join found no NAME. Rule 1 is kept, so both are flagged.
+- After `from sections left join enrollments`, `sum(credits per enrollments)` adds an empty section's
+  credits once, since it's the same number as without `per`. Nothing comes twice, so it's accepted,
+  though it's more than the credit hours. Should that get a warning?
 
 ## Rules that must always hold
 1. If my sum is accepted, no data that fits my declarations can make it count a value twice in one
-   group, even through a subtotal.
+   group, even through a subtotal, except once for each row of what I named with `per`.
 2. A join on a complete unique key is never said to multiply my rows.
 3. A join on part of a key is never assumed to be safe.
 4. If a join can lose one of the students already in my report, I'm told, unless I wrote that it may.
@@ -19,6 +24,9 @@ None.
 10. A conditional key or relationship is never relied on for rows that may not pass its condition.
 11. A join on the whole of a conditional key, with its tests in `on`, is never said to multiply my rows.
 12. Input with no `where` in its declarations gets the same verdicts as it did before there was `where`.
+13. Input that was accepted before there was `per` gets the same output as it did then.
+14. Writing `per` in one total changes nothing that's said about that stage's other totals, or about
+    any stage before it.
 
 ## Other rules that a user would notice
 - "One row per student" means at most one. "(or none)" marks a part that may be null. The row of
@@ -61,7 +69,11 @@ None.
 - A sum is traced to the original values, through any subtotal, count, average, minimum or maximum.
   `avg` and `count` of a column only ask that the values they're given aren't repeated, so
   overlapping subtotals can be averaged but not added up.
-- A `sum` that may repeat a value is always flagged, even if the repeat is meant.
+- A `sum` with no `per` that may repeat a value is always flagged, even if the repeat is meant.
+- `per` doesn't ask that a row of its NAME determines the value, and it lets subtotals that overlap be
+  added up. An `avg` with `per` only asks that no row of NAME comes twice.
+- If a sum has several faults, it's told the first of these: its values are already inflated, a
+  source or a row of NAME may come twice, or a value may come again in a row with no NAME.
 - `count(*)` is never flagged, and the output says what it counts.
 - `min`, `max` and `count(distinct …)` get no verdict, and `sum(distinct …)` is refused.
 - Adding up or averaging a column whose equal values a grouping has merged gets a note, and doesn't
