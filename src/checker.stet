@@ -26,8 +26,11 @@ pub fn count_remarks(reports: [CheckedReport], is_counted: fn(Verdict) -> Bool) 
   )
 }
 
-type Checker { schema: Schema, lists_dependencies: Bool, reports: Map<Text, Relation> = Map() }
-  claim every _, rows in @reports { is_well_formed(rows) and knows_padding(rows) }
+// A report's last rows, and what `count(*)` would call one.
+type Finished { rows: Relation, noun: Text }
+
+type Checker { schema: Schema, lists_dependencies: Bool, reports: Map<Text, Finished> = Map() }
+  claim every _, report in @reports { is_well_formed(report.rows) and knows_padding(report.rows) }
 
 pub fn check(program: Program, lists_dependencies: Bool) -> List<CheckedReport> {
   claim if succeeds { result.size == program.reports.size }
@@ -51,7 +54,7 @@ fn Checker.check_report(edit self, report: Report) -> CheckedReport {
     stages.push(@describe(stage, rows, remarks))
   }
 
-  @reports[name.text] = rows
+  @reports[name.text] = Finished { rows, noun: relation.combined(stages[stages.size - 1].grain) }
   CheckedReport { name, stages }
 }
 
@@ -65,7 +68,7 @@ fn Checker.open(self, source: Source) -> Relation {
 
   report = @reports.get(name.text)
     else fail name.mistake("`{name.text}` isn't a table or an earlier report")
-  Relation.of_report(report, source)
+  Relation.of_report(report.rows, report.noun, source)
 }
 
 fn Checker.apply(self, edit rows: Relation, stage: Stage<Step>) -> List<Remark> {

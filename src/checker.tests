@@ -56,7 +56,8 @@ const every_form: Str = """
   from students as s left join visits on visits . student_id = s . id and minutes in ( 1 , 2 )
   join accounts on accounts . student_id = s . id dropping unmatched
   filter exists courses on credits >= 3 filter s . email is not null and mentor_id is null
-  group by s . id as n , tuition with sum ( minutes ) as m , count ( * ) as c
+  group by s . id as n , tuition with sum ( minutes ) as m , count ( * ) as c ,
+  avg ( tuition per visits ) as v
   group all with count ( distinct n ) as d select d as e
   table more ( a , b ? ) key ( a ) row thing relationship more ( a ) -> students ( id )
   """

@@ -79,7 +79,7 @@ pub fn resolve(rows: Relation, written: Group) -> Grouping {
   by = rows.selection(written.by)
   var labels = Set.of(by.map(field => field.label())), resolved = List<Total>()
   for aggregate in written.aggregates {
-    resolved.push(totals.resolve(rows.fields, aggregate))
+    resolved.push(totals.resolve(rows, aggregate))
     relation.add_label(edit labels, aggregate.name.text, aggregate.name.place)
   }
 
@@ -285,6 +285,7 @@ fn without_totals(rows: Relation, grouping: Grouping, line: Int) -> Relation {
     fields: grouping.by.map(field => after_merging(rows, field, by)),
     units: units_of_groups(rows, grouping.by, line),
     keys: rows.keys + [Key { columns: by }],
+    sources: [],
     // The row of `group all` needn't come from any row that a mark is about.
     marks: if by.is_empty() { [] } else { rows.marks },
   }

@@ -376,6 +376,7 @@ fn product(left: Relation, right: Relation, alias: Str) -> Relation {
     keys: left.keys + right.keys,
     marks: left.marks + right.marks,
     tables: left.tables + right.tables,
+    sources: left.sources + right.sources,
     left_joins: left.left_joins + right.left_joins,
     equalities: left.equalities + right.equalities,
   }
@@ -442,6 +443,7 @@ fn keep_unmatched(
   nested = right.left_joins.filter_map(join => join.remainder(certain))
   joined.left_joins = left.left_joins + nested + [LeftJoin { alias, padding }]
   joined.rules = facts.Rules.of(left.rules.list + of_right)
+  joined.sources = left.sources + right.sources.map(used => used.padded(padding.marker))
 
   // A padded row needn't pass a condition that's only about the left side.
   joined.equalities.retain(((a, b)) => padding.is_right(a) or padding.is_right(b))

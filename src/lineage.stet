@@ -8,6 +8,10 @@ pub data Origin {
   present: List<Column>,   // A row with null in any of these has no such value.
 }
 
+// The rows of a table or an earlier report, where a `from` or a join has read them. If a left join
+// may have found none, then `rows.present` is that join's marker.
+pub data SourceUse { alias: Text, rows: Origin }
+
 // For a table's column, the holder and the source are both that table's row. For tuition that's
 // been added up by course, the holder is the course, and the source is still the student.
 pub data Lineage {
@@ -32,8 +36,25 @@ pub fn Origin.shifted(self, by: Int) -> Origin {
   Origin { noun: @noun, identity: facts.shift(@identity, by), present: facts.shift(@present, by) }
 }
 
+pub fn SourceUse.shifted(self, by: Int) -> SourceUse {
+  SourceUse { alias: @alias, rows: @rows.shifted(by) }
+}
+
+pub fn SourceUse.padded(self, marker: Column) -> SourceUse {
+  SourceUse { alias: @alias, rows: Origin { ..@rows, present: [marker] } }
+}
+
 pub fn Lineage.shifted(self, by: Int) -> Lineage {
   Lineage { ..self, holder: @holder.shifted(by), source: @source.shifted(by) }
+}
+
+// The lineage of the values in `column`, if each row of `used` is taken to hold its own.
+pub fn Lineage.per(self, used: SourceUse, column: Column) -> Lineage {
+  holder = Origin { ..used.rows, present: used.rows.present + [column] }
+
+  // A repeat inside one value isn't the one that `per` says is meant.
+  if @may_be_inflated { return Lineage { ..self, holder } }
+  Lineage { ..self, holder, source: holder }
 }
 
 pub spec fn Origin.is_within(self, width: Int) -> Bool {

@@ -236,13 +236,22 @@ fn parse_group(edit input: Tokens) -> Group {
 fn parse_aggregate(edit input: Tokens) -> Aggregate {
   position = input.position()
   measure = parse_measure(edit input)
+  per = parse_per(edit input, measure)
   input.need(")")
   text = input.text_since(position)
   Aggregate {
     text,
     measure,
+    per,
     name: parse_new_name(edit input) else fail input.unexpected("`as` and a name"),
   }
+}
+
+fn parse_per(edit input: Tokens, measure: Measure<Reference>) -> Name? {
+  place = input.place()
+  if not input.eat("per") { return none }
+  if measure is :of(:sum | :avg, _) { return input.name("a table or a report") }
+  fail Mistake { place, message: "only `sum` and `avg` take `per`" }
 }
 
 fn parse_measure(edit input: Tokens) -> Measure<Reference> {

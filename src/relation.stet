@@ -5,13 +5,13 @@
 // hidden columns attached. This is what lets a later sum be traced back through a subtotal.
 import ./conditions { Condition, Constants }
 import ./facts { Column, FactSet, Row, Rule, Rules }
-import ./lineage { Lineage, Origin }
+import ./lineage { Lineage, Origin, SourceUse }
 import ./marks { Mark }
 import ./meaning { Tally, describes, is_same_row, is_visible, is_well_formed }
 import ./padding { Padding }
 import ./schema
 import ./syntax { Reference, Selected, Source }
-import ./tokens { Mistake, Place }
+import ./tokens { Mistake, Name, Place }
 
 part proofs/relation
 
@@ -22,6 +22,10 @@ pub fn Field.label(self) -> Text { syntax.qualified(@qualifier, @name) }
 
 pub fn Field.shifted(self, by: Int) -> Field {
   Field { ..self, column: @column + by, lineage: @lineage.shifted(by) }
+}
+
+pub fn Field.per(self, used: SourceUse) -> Field {
+  Field { ..self, lineage: @lineage.per(used, @column) }
 }
 
 pub spec fn Field.is_within(self, width: Int) -> Bool {
@@ -125,6 +129,7 @@ pub data Relation {
   // Of its tables and groupings, which may no longer be keys of the whole.
   keys: List<Key> = [],
   tables: List<TableUse>,
+  sources: List<SourceUse>,  // What this report has read since its last grouping.
   marks: List<Mark> = [],
   left_joins: List<LeftJoin> = [],
   equalities: List<(Column, Column)> = [],  // These are equal in any row where neither is null.
@@ -219,6 +224,7 @@ pub fn Relation.of_table(declared: schema.Table, alias: Str, line: Int) -> Relat
     fields,
     units: [Unit { column: row, noun, line }],
     tables: [TableUse { name: declared.name, row, size: declared.columns.size }],
+    sources: [SourceUse { alias, rows: Origin { noun, identity: [row], present: [] } }],
   }
 
   spec bare = rows
@@ -292,8 +298,8 @@ fn column_rules(declared: schema.Table) -> List<Rule> {
   rules
 }
 
-// A report's rows, as a later report sees them.
-pub fn Relation.of_report(report: Relation, source: Source) -> Relation {
+// A report's rows, as a later report sees them. `noun` is what to call one.
+pub fn Relation.of_report(report: Relation, noun: Str, source: Source) -> Relation {
   proved require is_well_formed(report)
   claim if succeeds { is_well_formed(result) }
 
@@ -320,10 +326,12 @@ pub fn Relation.of_report(report: Relation, source: Source) -> Relation {
     }
   }
 
+  rows = Origin { noun, identity: report.identity(), present: [] }
   Relation {
     ..report,
     fields: report.fields.map(field => Field { ..field, qualifier: source.alias.text }),
     units: report.units.map(unit => Unit { ..unit, line: source.name.place.line }),
+    sources: [SourceUse { alias: source.alias.text, rows }],
   }
 }
 
@@ -374,6 +382,12 @@ pub fn find(fields: [Field], reference: Reference) -> Field {
   }
 
   fail Mistake { place: reference.place, message: "`{reference.text()}` {problem}" }
+}
+
+pub fn Relation.find_source(self, name: Name) -> SourceUse {
+  @sources.last_where(used => used.alias == name.text) else fail name.mistake(
+    "`{name.text}` isn't the name of a `from` or a join since this report's start or last grouping"
+  )
 }
 
 // Returns the fields that a list chooses, under their new names.
@@ -536,6 +550,7 @@ pub fn Relation.shifted(self, by: Int) -> Relation {
     keys: @keys.map(key => key.shifted(by)),
     marks: @marks.map(mark => mark.shifted(by)),
     tables: @tables.map(used => TableUse { ..used, row: used.row + by }),
+    sources: @sources.map(used => used.shifted(by)),
     left_joins: @left_joins.map(join => join.shifted(by)),
     equalities: @equalities.map(((a, b)) => (a + by, b + by)),
   }

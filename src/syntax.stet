@@ -40,7 +40,7 @@ pub type Step =
 // `by` is empty for `group all`.
 pub data Group { by: List<Selected>, aggregates: List<Aggregate> }
 
-pub data Aggregate { text: Text, measure: Measure<Reference>, name: Name }
+pub data Aggregate { text: Text, measure: Measure<Reference>, per: Name?, name: Name }
 
 pub type Measure<C> = count_rows | of(Function, C)
 

@@ -6,7 +6,8 @@ import ./relation { Field, Relation, Unit }
 import ./remarks { Remark, Verdict }
 import ./syntax { Aggregate, Measure }
 
-// An aggregate whose column has been looked up. `argument` is that column as it was written.
+// An aggregate whose column has been looked up. `argument` is that column as it was written. With
+// `per`, the field in `measure` has the lineage that `per` gives it.
 pub data Total { text: Text, name: Text, argument: Text, measure: Measure<Field> }
 
 pub spec fn Total.reads_from(self, fields: [Field]) -> Bool {
@@ -23,16 +24,14 @@ pub spec fn Total.is_within(self, width: Int) -> Bool {
   }
 }
 
-pub fn resolve(fields: [Field], written: Aggregate) -> Total {
-  claim if succeeds { result.reads_from(fields) }
+pub fn resolve(rows: Relation, written: Aggregate) -> Total {
+  claim if succeeds { result.reads_from(rows.fields) }
 
   count = Total { text: written.text, name: written.name.text, argument: "*", measure: :count_rows }
   :of(function, reference) = written.measure else return count
-  Total {
-    ..count,
-    argument: reference.text(),
-    measure: :of(function, relation.find(fields, reference)),
-  }
+  field = relation.find(rows.fields, reference)
+  input = if written.per is some(name) { field.per(rows.find_source(name)) } else { field }
+  Total { ..count, argument: reference.text(), measure: :of(function, input) }
 }
 
 // Whether two members give this total a value from the same source.

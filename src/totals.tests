@@ -1,4 +1,4 @@
-import ./campus { said, verdicts }
+import ./campus { mistake, said, verdicts }
 
 const enrolled = "from students join enrollments on student_id = id"
 
@@ -97,4 +97,95 @@ test "`count(*)` says when it also counts a row that has no student" {
   ) == "count(*) counts each student (or none) once"
   expect said("{classes} group by courses.id with count(*) as n", :accepted)
     == "count(*) counts each combination of course and enrollment (or none) once"
+}
+
+const taken = "from enrollments join courses on id = course_id"
+
+test "`per` judges a value as if each of those rows held its own" {
+  total = "{each("sum", "avg")}(credits per enrollments)"
+  expect said("{taken} group by term with {total} as t", :accepted)
+    == "{total} counts each enrollment at most once per group"
+  expect said(
+    "{taken} join majors on majors.student_id = enrollments.student_id group all with {total} as t",
+    :inflated,
+  ) == "{total} may be inflated: it counts the same enrollment once for each major (line 1)"
+  expect verdicts("{taken} group all with sum(fee) as a, sum(fee per courses) as b")
+    == [:accepted, :inflated]
+}
+
+test "`per` takes a name that this report has given a `from` or a join since its last grouping" {
+  before = each(
+    "from courses",
+    "from enrollments as e join courses on id = course_id",
+    "from courses filter exists enrollments on course_id = id",
+    "{taken} group by student_id, course_id, term, credits",
+    "{taken} report second from first",
+  )
+
+  expect mistake("{before} group all with sum(credits per enrollments) as t")
+    == "`enrollments` isn't the name of a `from` or a join since this report's start or last grouping"
+}
+
+test "a `select` hides no name from `per`, and the later of two is meant" {
+  hidden = "from courses as x select id as n, credits as c"
+  total = "on course_id = n group all with sum(c per x) as t"
+  expect verdicts("{hidden} join enrollments {total}") == [:inflated]
+  expect said("{hidden} join enrollments as x {total}", :accepted)
+    == "sum(c per x) counts each enrollment at most once"
+}
+
+test "only `sum` and `avg` take `per`, which isn't reserved" {
+  opening = each("count(fee", "count(*", "count(distinct fee", "min(fee", "max(fee")
+  expect mistake("{taken} group all with {opening} per enrollments) as t")
+    == "only `sum` and `avg` take `per`"
+  expect mistake("{taken} group all with sum(fee per) as t")
+    == "expected a table or a report, but found `)`"
+  expect verdicts("from courses as per select id as per group all with sum(per per per) as per")
+    == [:accepted]
+}
+
+test "`per` calls an earlier report's rows what `count(*)` does" {
+  (report, noun) = each(
+    ("from visits select minutes as n", "row of visits"),
+    ("from visits group all with count(*) as n", "row"),
+    ("{taken} group by id, term with count(*) as n", "combination of course and enrollments.term"),
+    (
+      "from courses left join enrollments on course_id = id select credits as n",
+      "combination of course and enrollment (or none)",
+    ),
+  )
+
+  expect said(
+    "{report} report second from first as f group all with count(*) as a, sum(n per f) as b",
+    :accepted,
+  ) == "count(*) counts each {noun} once\nsum(n per f) counts each {noun} at most once"
+}
+
+test "rows that a left join padded aren't taken for one row of that side" {
+  expect verdicts("""
+    from courses left join enrollments on course_id = id
+    group by department_id with sum(credits per enrollments) as t
+    {each("", "group all with sum(t) as u")}
+    """)
+    == [:accepted]
+}
+
+test "`per` lets subtotals overlap, but doesn't mend one that's inflated" {
+  totals = "report second from first group all with sum(t per first) as a, avg(t per first) as b"
+  expect verdicts("{enrolled} group by course_id, term with sum(tuition) as t {totals}")
+    == [:accepted, :accepted]
+
+  inflated = "{enrolled} group by course_id with sum(tuition) as t {totals}"
+  expect verdicts(inflated) == [:inflated, :accepted]
+  expect said(inflated, :inflated)
+    == "sum(t per first) adds up values that may already count the same student more than once"
+  expect verdicts("{inflated} group all with sum(b) as c") == [:inflated]
+}
+
+test "`per` keeps the note about merged values" {
+  expect said(
+    "from courses group by credits join visits on minutes = credits group all with sum(credits per visits) as t",
+    :merged,
+  )
+    == "sum(credits per visits) may leave some out, since an earlier grouping merged equal values of credits"
 }
