@@ -12,11 +12,16 @@ pub data Origin {
 // may have found none, then `rows.present` is that join's marker.
 pub data SourceUse { alias: Text, rows: Origin }
 
+// The values from `origin` that a total with `per` may take from rows with no match in `side`. No
+// row of that side holds them, so they're still traced to where they came from.
+pub data Stray { origin: Origin, side: SourceUse }
+
 // For a table's column, the holder and the source are both that table's row. For tuition that's
 // been added up by course, the holder is the course, and the source is still the student.
 pub data Lineage {
   holder: Origin,
   source: Origin,
+  strays: List<Stray> = [],
   may_be_inflated: Bool = false,  // A single value may already include a source more than once.
   may_be_merged: Bool = false,    // A grouping may have merged the equal values of several holders.
 }
@@ -44,8 +49,13 @@ pub fn SourceUse.padded(self, marker: Column) -> SourceUse {
   SourceUse { alias: @alias, rows: Origin { ..@rows, present: [marker] } }
 }
 
+fn Stray.shifted(self, by: Int) -> Stray {
+  Stray { origin: @origin.shifted(by), side: @side.shifted(by) }
+}
+
 pub fn Lineage.shifted(self, by: Int) -> Lineage {
-  Lineage { ..self, holder: @holder.shifted(by), source: @source.shifted(by) }
+  strays = @strays.map(stray => stray.shifted(by))
+  Lineage { ..self, holder: @holder.shifted(by), source: @source.shifted(by), strays }
 }
 
 // The lineage of the values in `column`, if each row of `used` is taken to hold its own.
@@ -54,7 +64,15 @@ pub fn Lineage.per(self, used: SourceUse, column: Column) -> Lineage {
 
   // A repeat inside one value isn't the one that `per` says is meant.
   if @may_be_inflated { return Lineage { ..self, holder } }
-  Lineage { ..self, holder, source: holder }
+
+  origins = [@source] + @strays.map(stray => stray.origin)
+  strays = origins.map(origin => Stray { origin, side: used })
+  Lineage {
+    ..self,
+    holder,
+    source: holder,
+    strays: if used.rows.present.is_empty() { [] } else { strays },
+  }
 }
 
 pub spec fn Origin.is_within(self, width: Int) -> Bool {
@@ -96,4 +114,18 @@ pub fn Origin.repeats_over(
   prove every a: Row, b: Row { facts.all_hold(given, a, b) == @adds_twice(by, a, b) }
   known = rules.consequences(given)
   row_identity.filter(column => not known.has(:same(column)))
+}
+
+// Whether two rows of one group can have the same value, though one or both have no match.
+pub fn Stray.repeats(self, rules: Rules, by: [Column], row_identity: [Column]) -> Bool {
+  markers = @side.rows.present
+  given = facts.same(by) + facts.same(@origin.identity) + facts.present(@origin.present)
+  var known = rules.consequences(given)
+
+  // If they're of one kind, then both are padded, and have null for that side's row.
+  if known.agrees_on(markers) {
+    known = rules.consequences(given + facts.same(@side.rows.identity))
+  }
+
+  markers.any(marker => not known.has(:present(marker))) and not known.agrees_on(row_identity)
 }

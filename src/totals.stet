@@ -1,6 +1,6 @@
 // Decides whether each aggregate of a grouping can be inflated by repeated rows.
 import ./facts { Column, Row, agree }
-import ./lineage { Lineage, Origin }
+import ./lineage { Lineage, Origin, Stray }
 import ./meaning { is_same_row }
 import ./relation { Field, Relation, Unit }
 import ./remarks { Remark, Verdict }
@@ -112,6 +112,11 @@ fn Groups.repeats(self, origin: Origin) -> List<Unit> {
   @grain.filter(unit => columns.has(unit.column))
 }
 
+fn Groups.repeated_stray(self, input: Lineage) -> Stray? {
+  row_identity = @grain.map(unit => unit.column)
+  input.strays.first_where(stray => stray.repeats(@rows.rules, @by, row_identity))
+}
+
 pub fn Groups.judge(self, total: Total) -> List<Remark> {
   proved require @has_true_grain()
 
@@ -166,7 +171,15 @@ fn Groups.judge_sum(self, text: Str, input: Lineage) -> Remark {
     help_for_repeated_rows
   }
 
-  @judge_origin(text, input.source, help)
+  remark = @judge_origin(text, input.source, help)
+  if remark.verdict == :inflated { return remark }
+  stray = @repeated_stray(input) else return remark
+  alias = stray.side.alias
+  Remark {
+    verdict: :inflated,
+    message: "{text} may be inflated: it counts the same {stray.origin.noun} again in a row with no match in {alias}",
+    help: "`per {alias}` doesn't cover those rows, so filter them out first with an `is not null` test",
+  }
 }
 
 fn Groups.judge_origin(self, text: Str, origin: Origin, help: Str) -> Remark {
@@ -218,10 +231,14 @@ pub fn Groups.lineage_of(self, total: Total, holder: Origin) -> Lineage {
       match function {
         :sum | :avg => {
           result.source = input.source
-          result.may_be_inflated = input.may_be_inflated or not @repeats(input.source).is_empty()
+          result.strays = input.strays
+          result.may_be_inflated = input.may_be_inflated
+            or not @repeats(input.source).is_empty()
+            or @repeated_stray(input) is not none
         }
         :min | :max => {
           result.source = input.source
+          result.strays = input.strays
           result.may_be_inflated = input.may_be_inflated
         }
         :count => {

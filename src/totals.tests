@@ -189,3 +189,44 @@ test "`per` keeps the note about merged values" {
   )
     == "sum(credits per visits) may leave some out, since an earlier grouping merged equal values of credits"
 }
+
+// A department with two empty courses has its budget in two rows that have no enrollment.
+const offered = """
+  from courses join departments on departments.id = department_id
+  left join enrollments on course_id = courses.id
+  """
+
+test "`per` doesn't excuse a repeat in rows that have no match in that side" {
+  total = "sum(budget per enrollments)"
+  expect said("{offered} group all with {total} as t", :inflated)
+    == "{total} may be inflated: it counts the same department again in a row with no match in enrollments"
+  expect verdicts("{offered} filter term is not null group all with {total} as t") == [:accepted]
+  expect verdicts("{offered} group by courses.id with {total} as t") == [:accepted]
+  expect verdicts("{offered} group all with avg(budget per enrollments) as t") == [:accepted]
+}
+
+test "a value that's null wherever there's no match isn't repeated there" {
+  expect verdicts("""
+    from students left join enrollments on student_id = students.id
+    left join courses on courses.id = course_id
+    group all with sum(credits per enrollments) as t
+    """)
+    == [:accepted]
+}
+
+test "no subtotal hides a repeat in rows that have no match" {
+  by_course = "{offered} group by courses.id as c with sum(budget per enrollments) as t"
+  between = each(
+    "",
+    "group by c with max(t) as t",
+    "group by c with sum(t) as t",
+    "report second from courses left join first on c = id",
+  )
+
+  expect said("{by_course} {between} group all with sum(t) as u", :inflated)
+    == "sum(t) may be inflated: it counts the same department again in a row with no match in enrollments"
+  expect verdicts("{by_course} {between} group by c with sum(t) as u") == [:accepted]
+  expect verdicts(
+    "{offered} group all with avg(budget per enrollments) as t group all with sum(t) as u"
+  ) == [:inflated]
+}
