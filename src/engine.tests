@@ -8,12 +8,14 @@ pub data Cell {
   value: Int? = none,
   holder: Text = "",         // The table row or the group that this value belongs to.
   sources: List<Text> = [],  // Each value that went into it, as often as it went in.
+  excused: List<Text> = [],  // The values that `per` has put a row's own in place of.
   is_merged: Bool = false,   // A grouping made it stand for the equal values of several holders.
   unmatched: Unmatched = :no_rows,
 }
 
 // `units` says which table rows and which groups the row is about. One that's missing is null.
-pub data Line { cells: Map<Text, Cell>, units: Map<Text, Int> }
+// `parts` says which row it has of each `from` and join since the last grouping.
+pub data Line { cells: Map<Text, Cell>, units: Map<Text, Int>, parts: Map<Text, Int> = Map() }
 
 pub fn Line.value(self, label: Str) -> Int? { @cells[label].value }
 
@@ -148,10 +150,17 @@ pub fn Frame.with_units_as(self, alias: Str) -> Frame {
   Frame { ..self, units: @units.map(unit => "{unit} as {alias}"), lines }
 }
 
+pub fn Frame.read_as(self, alias: Str) -> Frame {
+  var frame = self
+  for index, edit line in frame.lines { line.parts = Map.of_pairs([("{alias}", index)]) }
+  frame
+}
+
 fn Line.beside(self, other: Line) -> Line {
   var line = self
   for label, cell in other.cells { line.cells[label] = cell }
   for unit, id in other.units { line.units[unit] = id }
+  for alias, index in other.parts { line.parts[alias] = index }
   line
 }
 
@@ -185,10 +194,11 @@ pub table Function | opening: Str {
 
 pub fn Function.gets_verdict(self) -> Bool { self is not :min | :max | :distinct }
 
-pub data Total { function: Function, input: Text, name: Text }
+pub data Total { function: Function, input: Text, name: Text, per: Text? = none }
 
 pub fn Total.text(self) -> Text {
-  "{@function.opening}{if @function == :rows { "*" } else { @input[..] }}) as {@name}"
+  per = if @per is some(alias) { " per {alias}" } else { "" }
+  "{@function.opening}{if @function == :rows { "*" } else { @input[..] }}{per}) as {@name}"
 }
 
 pub fn Frame.groups(self, by: [Text]) -> List<List<Line>> {
@@ -209,19 +219,39 @@ fn is_merged_in(group: [Line], label: Str) -> Bool {
   cells.any(cell => cell.is_merged or cell.holder != cells[0].holder)
 }
 
+// Whether a value went in twice, or went in by itself as well as for a row that `per` named.
+fn has_repeat(cells: [Cell]) -> Bool {
+  sources = cells.flat_map(cell => cell.sources)
+  different = Set.of(sources)
+  different.size < sources.size
+    or cells.any(cell => cell.excused.any(source => different.has(source)))
+}
+
+// With `per`, the value is that row's own, if the line has one. A repeat inside it is still one.
+fn Total.input_from(self, line: Line) -> Cell {
+  cell = line.cells[@input]
+  alias = @per else return cell
+  index = line.parts.get(alias) else return cell
+  holder = "{@name} per {alias} #{index}"
+  sources = List.filled(if has_repeat([cell]) { 2 } else { 1 }, holder)
+  Cell { ..cell, holder, sources, excused: cell.sources + cell.excused }
+}
+
 fn Total.inputs(self, group: [Line]) -> List<Cell> {
-  group.map(line => line.cells[@input]).filter(cell => cell.value is not none)
+  group.map(line => @input_from(line)).filter(cell => cell.value is not none)
 }
 
 // A sum is about the original values, and an average or a count about the values that it's given.
 pub fn Total.counts_twice(self, group: [Line]) -> Bool {
-  counted = match @function {
-    :sum => @inputs(group).flat_map(cell => cell.sources)
-    :avg | :count => @inputs(group).map(cell => cell.holder)
-    :rows | :distinct | :min | :max => []
+  match @function {
+    :sum => has_repeat(@inputs(group))
+    :avg | :count => {
+      held = group.filter(line => if @per is some(alias) { line.parts.has(alias) } else { true })
+      holders = @inputs(held).map(cell => cell.holder)
+      Set.of(holders).size < holders.size
+    }
+    :rows | :distinct | :min | :max => false
   }
-
-  Set.of(counted).size < counted.size
 }
 
 // Whether it gives several holders the weight of one. A count of different values means to.
@@ -233,6 +263,7 @@ fn Total.cell(self, group: [Line], holder: Str) -> Cell {
   inputs = @inputs(group)
   values = inputs.filter_map(cell => cell.value)
   sources = inputs.flat_map(cell => cell.sources)
+  excused = inputs.flat_map(cell => cell.excused)
   distinct = Set.of(values).map(value => "{@name} = {value}")
   match @function {
     :sum | :avg | :min | :max if values.is_empty() => if unmatched_in(group, @input) == :all_rows {
@@ -240,8 +271,8 @@ fn Total.cell(self, group: [Line], holder: Str) -> Cell {
     } else {
       Cell {}
     }
-    :sum => Cell { value: values.sum(), holder, sources }
-    :avg => Cell { value: values.sum() / values.size, holder, sources }
+    :sum => Cell { value: values.sum(), holder, sources, excused }
+    :avg => Cell { value: values.sum() / values.size, holder, sources, excused }
     :min => Cell {
       ..inputs[values.find_min_by(value => value) else panic("not empty")],
       holder,

@@ -41,7 +41,7 @@ pub fn observe(trial: Trial, take tables: List<Rows>) -> List<Observed> {
 }
 
 fn Run.open(self, source: Source) -> Frame {
-  match source.stored {
+  frame = match source.stored {
     :declared(index) => {
       noun = @catalog.tables[index].noun else "row of {source.alias}"
       engine.scan(source.alias, noun, column_names, @tables[index])
@@ -51,6 +51,8 @@ fn Run.open(self, source: Source) -> Frame {
       output.renamed(output.labels.map(name => (name, "{source.alias}.{name}")))
     }
   }
+
+  frame.read_as(source.alias)
 }
 
 fn Run.step(self, frame: Frame, step: Step) -> Observed {

@@ -124,11 +124,31 @@ fn other_findings(said: [CheckedStage], line: Int) -> List<List<Remark>> {
   }))
 }
 
+// Finds a total whose `per` changes what's said of an earlier stage, or of this one's other totals.
+fn meddling_total(text: Str, said: [CheckedStage], index: Int, drawn: Stage) -> Text? {
+  :group(_, totals) = drawn.step else return none
+  totals
+    .first_where(
+      total => total.per is not none and {
+        plain = engine.Total { ..total, per: none }
+        without = check_text(text.replace(total.text(), plain.text()), lists_dependencies: true)
+        own = [total, plain].map(written => "{written.text().cut_text(" as ").0}")
+        without[..index] != said[..index]
+          or other_remarks(without[index], own) != other_remarks(said[index], own)
+      }
+    )
+    ?.text()
+}
+
+fn other_remarks(said: CheckedStage, calls: [Text]) -> List<Remark> {
+  said.remarks.filter(remark => not calls.any(call => remark.message.starts_with(call)))
+}
+
 const data_sets_per_trial = 4
 
 // Returns the verdicts that were given for stages that had some rows.
-fn run_trial(seed: Int, has_conditions: Bool) -> List<Verdict> {
-  trial = Trial.new(seed, has_conditions)
+fn run_trial(seed: Int, has_conditions: Bool, has_per: Bool) -> List<Verdict> {
+  trial = Trial.new(seed, has_conditions, has_per)
   text = trial.text()
   said = check_text(text, lists_dependencies: true)
   stages = trial.reports.flat_map(report => report.stages)
@@ -136,6 +156,10 @@ fn run_trial(seed: Int, has_conditions: Bool) -> List<Verdict> {
     line = said[index].place.line
     if false_alarm(said[index], drawn) is some(problem) {
       panic("seed {seed}, line {line}: {problem}\n{text}")
+    }
+
+    if meddling_total(text, said, index, drawn) is some(total) {
+      panic("seed {seed}, line {line}: {total} changed what's said of something else\n{text}")
     }
 
     if following_help(text, said[index]) is some(mended) {
@@ -163,16 +187,21 @@ fn run_trial(seed: Int, has_conditions: Bool) -> List<Verdict> {
 
 test "no verdict is contradicted by real rows, and each kind is well tried" {
   set_time_limit(300s)
-  (has_conditions, trial_count) = each((false, 12_000), (true, 20_000))
+  (has_conditions, has_per, trial_count) =
+    each((false, false, 12_000), (true, false, 20_000), (false, true, 12_000))
   var counts = Map<Verdict, Int>()
   for seed in 0..trial_count {
-    for verdict in run_trial(seed, has_conditions) { counts.increment(verdict) }
+    for verdict in run_trial(seed, has_conditions, has_per) { counts.increment(verdict) }
   }
 
   expect Verdict.all.all(verdict => counts[verdict] >= 400)
 }
 
 // `stet test --for 5m` keeps drawing new seeds for this one.
-test "no verdict is contradicted in a fresh trial" (seed: Int, has_conditions: Bool) {
-  _ = run_trial(seed, has_conditions)
+test "no verdict is contradicted in a fresh trial" (
+  seed: Int,
+  has_conditions: Bool,
+  has_per: Bool,
+) {
+  _ = run_trial(seed, has_conditions, has_per)
 }

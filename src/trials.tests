@@ -66,6 +66,24 @@ fn Draft.may_compare_padding(self, tests: [Test]) -> Bool {
   @columns.any(column => column.may_be_padding and compared.has(column.label))
 }
 
+// The names that `per` may take, each with whether it's plain that none of its rows is repeated.
+fn Draft.sources(self) -> List<(Text, Bool)> {
+  var sources = List<(Text, Bool)>()
+  for stage in @stages {
+    match stage.step {
+      :from(source) => sources.push((source.alias, true))
+      :join(_, source, _) => {
+        for edit earlier in sources { earlier.1 = earlier.1 and stage.covers_key }
+        sources.push((source.alias, false))
+      }
+      :group(_, _) => sources.clear()
+      else => {}
+    }
+  }
+
+  sources
+}
+
 // Notes that the rows have passed these tests.
 fn Draft.pass(edit self, tests: [Test]) {
   for tested in copy @columns {
@@ -81,16 +99,17 @@ fn Draft.pass(edit self, tests: [Test]) {
 pub type Trial {
   rng: Rng,
   has_conditions: Bool,
+  has_per: Bool,
   names_used: Int = 0,
   pub readonly catalog: Catalog,
   pub readonly reports: List<Draft> = [],
 }
 
-pub fn Trial.new(seed: Int, has_conditions: Bool) -> Trial {
+pub fn Trial.new(seed: Int, has_conditions: Bool, has_per: Bool) -> Trial {
   var rng = random.new(seed)
   var catalog = Catalog.draw(edit rng)
   if has_conditions { catalog.add_conditions(edit rng) }
-  var trial = Trial { rng, has_conditions, catalog }
+  var trial = Trial { rng, has_conditions, has_per, catalog }
   _ = trial.add_report(depth: 2)
   trial
 }
@@ -415,8 +434,20 @@ fn Trial.group(edit self, edit draft: Draft) {
     function: Function = if @rng.chance(0.4) { :sum } else { @pick(Function.all) }
     input = @pick(draft.columns)
     name = @fresh_name()
-    totals.push(Total { function, input: input.label, name })
-    is_safe = input.is_unrepeated or function == :rows
+    var total = Total { function, input: input.label, name }
+    var is_safe = input.is_unrepeated or function == :rows
+    if @has_per
+        and function is :sum | :avg
+        and not draft.sources().is_empty()
+        and @rng.chance(0.7) {
+      (alias, is_unrepeated) = @pick(draft.sources())
+      total.per = alias
+
+      // Only a total's value can be inflated already.
+      is_safe = is_unrepeated and (input.is_unrepeated or input.origin is not none)
+    }
+
+    totals.push(total)
     if function.gets_verdict() { is_total_safe.push(is_safe) }
     columns.push(Column {
       label: name,
