@@ -14,9 +14,9 @@ part proofs/grouping
 // A grouping whose columns have been looked up.
 pub data Grouping { by: List<Field>, totals: List<Total> }
 
-spec fn Grouping.reads_from(self, fields: [Field]) -> Bool {
-  every field in @by { field.is_among(fields) }
-    and every total in @totals { total.reads_from(fields) }
+spec fn Grouping.reads_from(self, rows: Relation) -> Bool {
+  every field in @by { field.is_among(rows.fields) }
+    and every total in @totals { total.reads_from(rows) }
 }
 
 spec fn Grouping.columns(self) -> [Column] { @by.map(field => field.column) }
@@ -74,7 +74,8 @@ spec fn is_sum_of(total: Total, tallies: [Tally], rows: Relation) -> Bool {
 }
 
 pub fn resolve(rows: Relation, written: Group) -> Grouping {
-  claim if succeeds { result.reads_from(rows.fields) }
+  proved require is_well_formed(rows)
+  claim if succeeds { result.reads_from(rows) }
 
   by = rows.selection(written.by)
   var labels = Set.of(by.map(field => field.label())), resolved = List<Total>()
@@ -87,7 +88,7 @@ pub fn resolve(rows: Relation, written: Group) -> Grouping {
 }
 
 pub fn group(edit rows: Relation, grouping: Grouping, line: Int) -> List<Remark> {
-  proved require is_well_formed(rows), grouping.reads_from(rows.fields)
+  proved require is_well_formed(rows), grouping.reads_from(rows)
   claim is_well_formed(rows)
   claim if meaning.knows_padding(old rows) { meaning.knows_padding(rows) }
 
@@ -263,7 +264,7 @@ fn with_null_totals(join: LeftJoin, grouping: Grouping, first: Column) -> LeftJo
 }
 
 fn without_totals(rows: Relation, grouping: Grouping, line: Int) -> Relation {
-  proved require is_well_formed(rows), grouping.reads_from(rows.fields)
+  proved require is_well_formed(rows), grouping.reads_from(rows)
   claim is_well_formed(result), result.width == rows.width
   claim result.rules.list == rows.rules.list, result.left_joins == rows.left_joins
   claim if grouping.by.is_empty() { result.marks.is_empty() } else { result.marks == rows.marks }
@@ -294,8 +295,7 @@ fn without_totals(rows: Relation, grouping: Grouping, line: Int) -> Relation {
 // Gives the total a new column.
 fn add_total(edit grouped: Relation, total: Total, by: [Column], take lineage: Lineage) {
   proved require is_well_formed(grouped), facts.are_within(by, grouped.width)
-  proved require lineage.holder.is_within(grouped.width + 1),
-    lineage.source.is_within(grouped.width + 1)
+  proved require lineage.is_within(grouped.width + 1)
   proved require total.is_within(grouped.width)
   proved require every a: Row, b: Row {
     if facts.obey(grouped.rules.list, a, b) and is_same_row(grouped, a, b) { agree(by, a, b) }

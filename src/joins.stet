@@ -2,6 +2,7 @@
 // them.
 import ./conditions { Condition, Constants, may_pass_all }
 import ./facts { Column, Fact, Row, has_part }
+import ./lineage { are_strays_moved }
 import ./marks
 import ./matching { Doubt }
 import ./meaning {

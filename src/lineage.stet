@@ -32,6 +32,13 @@ pub spec fn Origin.is_moved(self, other: Origin, by: Int) -> Bool {
     and @present == other.present.map(column => column + by)
 }
 
+pub spec fn are_strays_moved(strays: [Stray], before: [Stray], by: Int) -> Bool {
+  strays.size == before.size and every at, stray in strays {
+    stray.origin.is_moved(before[at].origin, by)
+      and stray.side.rows.is_moved(before[at].side.rows, by)
+  }
+}
+
 pub fn Origin.shifted(self, by: Int) -> Origin {
   claim result.is_moved(self, by)
   claim every width: Int {
@@ -54,12 +61,44 @@ fn Stray.shifted(self, by: Int) -> Stray {
 }
 
 pub fn Lineage.shifted(self, by: Int) -> Lineage {
+  claim result.holder.is_moved(@holder, by), result.source.is_moved(@source, by)
+  claim are_strays_moved(result.strays, @strays, by), result.may_be_inflated == @may_be_inflated
+  claim every width: Int {
+    if @is_within(width) and by >= 0 { result.is_within(width + by) }
+  }
+
   strays = @strays.map(stray => stray.shifted(by))
   Lineage { ..self, holder: @holder.shifted(by), source: @source.shifted(by), strays }
 }
 
+// Whether this is `before`, once each row of `used` is taken to hold the value in `column`.
+pub spec fn Lineage.is_per(self, before: Lineage, used: SourceUse, column: Column) -> Bool {
+  @may_be_inflated == before.may_be_inflated
+    and @may_be_merged == before.may_be_merged
+    and (@may_be_inflated
+      or (@source == @holder and @strays.is_empty() == used.rows.present.is_empty()))
+    and every a: Row, b: Row {
+      @holder.is_shared(a, b) == (used.rows.is_shared(a, b) and a.has(column) and b.has(column))
+    }
+}
+
 // The lineage of the values in `column`, if each row of `used` is taken to hold its own.
 pub fn Lineage.per(self, used: SourceUse, column: Column) -> Lineage {
+  claim result.is_per(self, used, column)
+
+  // A repeat is only forgotten if it's between two different rows of `used`.
+  claim every a: Row, b: Row {
+    if @shares_source(a, b) and a.has(column) and b.has(column) and used.fits(a) and used.fits(b) {
+      result.shares_source(a, b) or used.differs(a, b)
+    }
+  }
+
+  claim every width: Int {
+    if @is_within(width) and used.rows.is_within(width) and 0 <= column < width {
+      result.is_within(width)
+    }
+  }
+
   holder = Origin { ..used.rows, present: used.rows.present + [column] }
 
   // A repeat inside one value isn't the one that `per` says is meant.
@@ -79,9 +118,36 @@ pub spec fn Origin.is_within(self, width: Int) -> Bool {
   facts.are_within(@identity, width) and facts.are_within(@present, width)
 }
 
+pub spec fn Lineage.is_within(self, width: Int) -> Bool {
+  @holder.is_within(width) and @source.is_within(width) and every stray in @strays {
+    stray.origin.is_within(width) and stray.side.rows.is_within(width)
+  }
+}
+
 // Whether both rows have a value from one and the same thing.
 pub spec fn Origin.is_shared(self, a: Row, b: Row) -> Bool {
   agree(@identity, a, b) and facts.have(@present, a, b)
+}
+
+// A row with no match has null in all that tells this side's rows apart.
+pub spec fn SourceUse.fits(self, row: Row) -> Bool {
+  facts.have(@rows.present, row, row) or every column in @rows.identity { not row.has(column) }
+}
+
+// Whether each has a row of this side, and not the same one.
+pub spec fn SourceUse.differs(self, a: Row, b: Row) -> Bool {
+  facts.have(@rows.present, a, b) and not agree(@rows.identity, a, b)
+}
+
+// Whether both rows have the same value, and either just one has a match, or they're both padded.
+pub spec fn Stray.is_shared(self, a: Row, b: Row) -> Bool {
+  @origin.is_shared(a, b)
+    and not facts.have(@side.rows.present, a, b)
+    and (not agree(@side.rows.present, a, b) or agree(@side.rows.identity, a, b))
+}
+
+pub spec fn Lineage.shares_source(self, a: Row, b: Row) -> Bool {
+  @source.is_shared(a, b) or any stray in @strays { stray.is_shared(a, b) }
 }
 
 // Whether two rows would add the same source value to the same group.
@@ -118,14 +184,26 @@ pub fn Origin.repeats_over(
 
 // Whether two rows of one group can have the same value, though one or both have no match.
 pub fn Stray.repeats(self, rules: Rules, by: [Column], row_identity: [Column]) -> Bool {
-  markers = @side.rows.present
-  given = facts.same(by) + facts.same(@origin.identity) + facts.present(@origin.present)
-  var known = rules.consequences(given)
-
-  // If they're of one kind, then both are padded, and have null for that side's row.
-  if known.agrees_on(markers) {
-    known = rules.consequences(given + facts.same(@side.rows.identity))
+  claim result == any a: Row, b: Row {
+    facts.obey(rules.list, a, b)
+      and agree(by, a, b)
+      and @is_shared(a, b)
+      and not agree(row_identity, a, b)
   }
 
+  markers = @side.rows.present
+  shared = facts.same(by) + facts.same(@origin.identity) + facts.present(@origin.present)
+  prove every a: Row, b: Row { facts.all_hold(shared, a, b) == @origin.adds_twice(by, a, b) }
+
+  // If they're of one kind, then both are padded, and have null for that side's row.
+  is_one_kind = rules.determines(shared, markers)
+  given = if is_one_kind { shared + facts.same(@side.rows.identity) } else { shared }
+  prove every a: Row, b: Row {
+    facts.all_hold(given, a, b)
+      == (@origin.adds_twice(by, a, b) and (not is_one_kind or agree(@side.rows.identity, a, b)))
+  }
+
+  known = rules.consequences(given)
+  proof facts.has_example(rules.list, given, known, markers + row_identity)
   markers.any(marker => not known.has(:present(marker))) and not known.agrees_on(row_identity)
 }

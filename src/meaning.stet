@@ -5,7 +5,7 @@
 // that go in are described truly, and have true marks, then so do the rows that come out.
 import ./conditions { Condition, Constants }
 import ./facts { Column, Row }
-import ./lineage { Lineage }
+import ./lineage { Lineage, are_strays_moved }
 import ./marks
 import ./relation { Field, LeftJoin, Relation, Unit }
 
@@ -15,6 +15,7 @@ pub spec fn is_well_formed(rows: Relation) -> Bool {
     and every rule in rows.rules.list { rule.is_within(rows.width) }
     and every unit in rows.units { 0 <= unit.column < rows.width }
     and every field in rows.fields { field.is_within(rows.width) }
+    and every used in rows.sources { used.rows.is_within(rows.width) }
     and every mark in rows.marks { mark.is_within(rows.width) }
     and every pair in rows.equalities { 0 <= pair.0 < rows.width and 0 <= pair.1 < rows.width }
     and every join in rows.left_joins {
@@ -123,6 +124,7 @@ pub spec fn is_narrowed(rows: Relation, before: Relation) -> Bool {
   rows.width == before.width
     and rows.fields == before.fields
     and rows.units == before.units
+    and rows.sources == before.sources
     and rows.left_joins == before.left_joins
     and rows.marks == before.marks
     and every a: Row, b: Row {
@@ -140,6 +142,7 @@ pub spec fn are_moved(fields: [Field], before: [Field], by: Int) -> Bool {
       and field.column == before[at].column + by
       and field.lineage.source.is_moved(before[at].lineage.source, by)
       and field.lineage.holder.is_moved(before[at].lineage.holder, by)
+      and are_strays_moved(field.lineage.strays, before[at].lineage.strays, by)
       and field.lineage.may_be_inflated == before[at].lineage.may_be_inflated
   }
 }
@@ -157,7 +160,8 @@ pub spec fn says_the_same(rows: Relation, before: Relation, by: Int) -> Bool {
 }
 
 // One time that an original value went into a column, in the row that `member` belongs to. `source`
-// numbers the original values, so a value that's counted twice has two tallies.
+// numbers the original values, so a value that's counted twice has two tallies. After a `per`, a
+// value has a number for each row of what was named.
 pub spec data Tally { member: Row, source: Int }
 
 // Whether a column's lineage is true to everything that went into it.
@@ -165,7 +169,7 @@ pub spec fn accounts_for(rows: Relation, lineage: Lineage, tallies: [Tally]) -> 
   every i, a in tallies {
     every j, b in tallies {
       if a.source == b.source {
-        lineage.source.is_shared(a.member, b.member)
+        lineage.shares_source(a.member, b.member)
           and (i == j or lineage.may_be_inflated or not is_same_row(rows, a.member, b.member))
       }
     }

@@ -29,7 +29,7 @@ pub fn Field.per(self, used: SourceUse) -> Field {
 }
 
 pub spec fn Field.is_within(self, width: Int) -> Bool {
-  0 <= @column < width and @lineage.holder.is_within(width) and @lineage.source.is_within(width)
+  0 <= @column < width and @lineage.is_within(width)
 }
 
 // Whether this is one of `fields`, perhaps under another name.
@@ -385,6 +385,9 @@ pub fn find(fields: [Field], reference: Reference) -> Field {
 }
 
 pub fn Relation.find_source(self, name: Name) -> SourceUse {
+  claim succeeds == any used in @sources { used.alias == name.text }
+  claim if succeeds { @sources.has(result) and result.alias == name.text }
+
   @sources.last_where(used => used.alias == name.text) else fail name.mistake(
     "`{name.text}` isn't the name of a `from` or a join since this report's start or last grouping"
   )

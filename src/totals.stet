@@ -10,10 +10,10 @@ import ./syntax { Aggregate, Measure }
 // `per`, the field in `measure` has the lineage that `per` gives it.
 pub data Total { text: Text, name: Text, argument: Text, measure: Measure<Field> }
 
-pub spec fn Total.reads_from(self, fields: [Field]) -> Bool {
+pub spec fn Total.reads_from(self, rows: Relation) -> Bool {
   match @measure {
     :count_rows => true
-    :of(_, input) => fields.has(input)
+    :of(_, input) => meaning.is_visible(rows.fields, input.column) and input.is_within(rows.width)
   }
 }
 
@@ -25,7 +25,22 @@ pub spec fn Total.is_within(self, width: Int) -> Bool {
 }
 
 pub fn resolve(rows: Relation, written: Aggregate) -> Total {
-  claim if succeeds { result.reads_from(rows.fields) }
+  proved require meaning.is_well_formed(rows)
+  claim if succeeds { result.reads_from(rows) }
+
+  // Nothing but its own `per` changes the lineage that a total is judged by.
+  claim if succeeds and result.measure is :of(_, taken) {
+    match written.per {
+      none => rows.fields.has(taken)
+      some(named) => any own in rows.fields {
+        any used in rows.sources {
+          used.alias == named.text
+            and taken.column == own.column
+            and taken.lineage.is_per(own.lineage, used, own.column)
+        }
+      }
+    }
+  }
 
   count = Total { text: written.text, name: written.name.text, argument: "*", measure: :count_rows }
   :of(function, reference) = written.measure else return count
@@ -49,8 +64,7 @@ spec fn Total.has_same_source(self, rows: Relation, a: Row, b: Row) -> Bool {
 // of one, which is then marked as inflated.
 spec fn Total.may_take_twice(self, rows: Relation, by: [Column]) -> Bool {
   match @measure {
-    :of(:sum | :avg, input) =>
-      input.lineage.may_be_inflated or may_repeat(input.lineage.source, rows, by)
+    :of(:sum | :avg, input) => may_inflate(input.lineage, rows, by)
     :of(:min | :max, input) => input.lineage.may_be_inflated
     :of(:count, input) => may_repeat(input.lineage.holder, rows, by)
     :count_rows | :of(:count_distinct, _) => false
@@ -67,10 +81,26 @@ pub spec fn may_repeat(origin: Origin, rows: Relation, by: [Column]) -> Bool {
   }
 }
 
+spec fn may_repeat_stray(stray: Stray, rows: Relation, by: [Column]) -> Bool {
+  any a: Row, b: Row {
+    facts.obey(rows.rules.list, a, b)
+      and agree(by, a, b)
+      and stray.is_shared(a, b)
+      and not is_same_row(rows, a, b)
+  }
+}
+
+// Whether adding up these values could count a source twice in one group.
+spec fn may_inflate(input: Lineage, rows: Relation, by: [Column]) -> Bool {
+  input.may_be_inflated
+    or may_repeat(input.source, rows, by)
+    or any stray in input.strays { may_repeat_stray(stray, rows, by) }
+}
+
 // A sum is about the original values, and an average or a count about the values that it's given.
 pub spec fn Total.is_unsafe(self, rows: Relation, by: [Column]) -> Bool {
   match @measure {
-    :of(:sum, input) => input.lineage.may_be_inflated or may_repeat(input.lineage.source, rows, by)
+    :of(:sum, input) => may_inflate(input.lineage, rows, by)
     :of(:avg | :count, input) => may_repeat(input.lineage.holder, rows, by)
     :count_rows | :of(:min | :max | :count_distinct, _) => false
   }
@@ -86,6 +116,10 @@ pub spec fn Total.is_traced_by(
 ) -> Bool {
   lineage.holder.identity == by
     and lineage.holder.present == [column]
+    and match @measure {
+      :of(:sum | :avg | :min | :max, input) => lineage.strays == input.lineage.strays
+      :count_rows | :of(:count | :count_distinct, _) => lineage.strays.is_empty()
+    }
     and lineage.may_be_inflated == @may_take_twice(rows, by)
     and every a: Row, b: Row {
       if facts.obey(rows.rules.list, a, b) {
@@ -113,6 +147,9 @@ fn Groups.repeats(self, origin: Origin) -> List<Unit> {
 }
 
 fn Groups.repeated_stray(self, input: Lineage) -> Stray? {
+  proved require @has_true_grain()
+  claim (result is not none) == any stray in input.strays { may_repeat_stray(stray, @rows, @by) }
+
   row_identity = @grain.map(unit => unit.column)
   input.strays.first_where(stray => stray.repeats(@rows.rules, @by, row_identity))
 }
@@ -153,11 +190,7 @@ const help_for_repeated_rows =
 fn Groups.judge_sum(self, text: Str, input: Lineage) -> Remark {
   proved require @has_true_grain()
   claim result.verdict
-    == if input.may_be_inflated or may_repeat(input.source, @rows, @by) {
-      Verdict.inflated
-    } else {
-      Verdict.accepted
-    }
+    == if may_inflate(input, @rows, @by) { Verdict.inflated } else { Verdict.accepted }
 
   if input.may_be_inflated {
     message =
@@ -215,7 +248,7 @@ pub fn Groups.lineage_of(self, total: Total, holder: Origin) -> Lineage {
     if holder.is_within(width)
         and every unit in @grain { 0 <= unit.column < width }
         and total.is_within(width) {
-      result.source.is_within(width)
+      result.is_within(width)
     }
   }
 

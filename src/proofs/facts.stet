@@ -40,9 +40,27 @@ proof fn has_counterexample(rules: [Rule], given: [Fact], known: FactSet, missin
 
   claim may_be_false(missing, rules, given)
 
-  facts = mentioned(rules) + given + [missing]
+  has_example(rules, given, known, [missing.column()])
+}
+
+// One pair of rows can break all the other facts about these columns at once.
+pub proof fn has_example(rules: [Rule], given: [Fact], known: FactSet, columns: [Column]) {
+  require every fact in given { known.has(fact) }
+  require every rule in rules {
+    if rule.given.all(fact => known.has(fact)) { known.has(rule.conclusion) }
+  }
+
+  claim any a: Row, b: Row {
+    obey(rules, a, b) and all_hold(given, a, b) and every column in columns {
+      (a.get(column) == b.get(column)) == known.has(:same(column))
+        and (a.has(column) and b.has(column)) == known.has(:present(column))
+    }
+  }
+
+  facts = mentioned(rules) + given + columns.map(column => Fact.same(column))
   a = example_row(known, facts, false)
   b = example_row(known, facts, true)
   prove every fact in facts { fact.holds(a, b) == known.has(fact) }
+  prove every column in columns { facts.has(:same(column)) }
   prove obey(rules, a, b)
 }

@@ -25,6 +25,7 @@ spec fn is_table(rows: Relation, bare: Relation, declared: schema.Table) -> Bool
 spec fn has_same_shape(rows: Relation, before: Relation) -> Bool {
   rows.fields == before.fields
     and rows.units == before.units
+    and rows.sources == before.sources
     and rows.left_joins == before.left_joins
     and rows.equalities == before.equalities
 }
