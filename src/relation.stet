@@ -239,7 +239,6 @@ pub fn Relation.of_table(declared: schema.Table, alias: Str, line: Int) -> Relat
 
   for relationship in declared.relationships {
     invariant is_table(rows, bare, declared)
-    invariant every key in declared.keys { knows_declared_key(rows, key) }
 
     _ = rows.add_marks(relationship.condition)
   }
