@@ -15,6 +15,7 @@ const programs = """
 
 const campus: Str = embed "../examples/campus.joins"
 const doubled: Str = embed "../examples/doubled.joins"
+const hours: Str = embed "../examples/hours.joins"
 const mended: Str = embed "../examples/mended.joins"
 const subtle: Str = embed "../examples/subtle.joins"
 
@@ -27,6 +28,7 @@ fn with_tool(scene: fn()) {
       ("programs", programs),
       ("campus", campus),
       ("doubled", doubled),
+      ("hours", hours),
       ("mended", mended),
       ("subtle", subtle),
     ],
@@ -879,4 +881,11 @@ test "the name of a `filter exists` is refused with its place" with scenarios {
 
   stderr = "r.joins:4:34: {not_read}\n"
   expect_for_sections("", reports, CommandResult { exit_code: 2, stderr })
+}
+
+test "the example of credit hours passes" with scenarios {
+  stdout = "1 report checked: 0 inflated totals, 0 silent drops\n"
+  with_tool(() => {
+    expect run_command("-q campus hours") == CommandResult { exit_code: 0, stdout }
+  })
 }

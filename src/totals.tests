@@ -1,4 +1,4 @@
-import ./campus { mistake, said, verdicts }
+import ./campus { last_stage, mistake, said, verdicts }
 
 const enrolled = "from students join enrollments on student_id = id"
 
@@ -229,4 +229,25 @@ test "no subtotal hides a repeat in rows that have no match" {
   expect verdicts(
     "{offered} group all with avg(budget per enrollments) as t group all with sum(t) as u"
   ) == [:inflated]
+}
+
+test "the help for a total with `per` fits the kind of repeat" {
+  majored = "{taken} join majors on majors.student_id = enrollments.student_id"
+  hours = "with sum(credits per enrollments) as t"
+  (pipeline, help) = each(
+    (
+      "{majored} group all {hours}",
+      "group the other side before joining it, or use `filter exists` if it only picks rows",
+    ),
+    (
+      "{majored} group by program_id {hours} group all with sum(t) as u",
+      "these subtotals may overlap, so work out the total from the original rows",
+    ),
+    (
+      "{offered} group all with sum(budget per enrollments) as t",
+      "`per enrollments` doesn't cover those rows, so filter them out first with an `is not null` test",
+    ),
+  )
+
+  expect last_stage(pipeline).remarks[0].help == "{help}"
 }
