@@ -72,6 +72,9 @@
 - A `sum` with no `per` that may repeat a value is always flagged, even if the repeat is meant.
 - `per` doesn't ask that a row of its NAME determines the value, and it lets subtotals that overlap be
   added up. An `avg` with `per` only asks that no row of NAME comes twice.
+- A left join on a column that may be null is taken to be able to miss for any row, whatever a
+  relationship promises. So a sum `per` the second of two chained left joins can be flagged for rows
+  with no match though it's safe. A filter with `is not null` on that side clears it.
 - If a sum has several faults, it's told the first of these: its values are already inflated, a
   source or a row of NAME may come twice, or a value may come again in a row with no NAME.
 - `count(*)` is never flagged, and the output says what it counts.
