@@ -889,3 +889,91 @@ test "the example of credit hours passes" with scenarios {
     expect run_command("-q campus hours") == CommandResult { exit_code: 0, stdout }
   })
 }
+
+fn expect_for_file(options: Str, text: Str, expected: CommandResult) {
+  with_tool(() => {
+    write_file("r.joins", text)
+    expect run_command("{options} r.joins") == expected
+  })
+}
+
+test "credit hours that include a section with no enrollment are inflated" with scenarios {
+  text = """
+    table sections (id, credits) row section key (id)
+    table enrollments (student_id, section_id, fee) row enrollment key (student_id, section_id)
+    relationship enrollments (section_id) -> sections (id)
+    report hours
+      from sections
+      left join enrollments on section_id = sections.id
+      group all with sum(credits per enrollments) as hours, sum(fee per enrollments) as fees
+    """
+
+  stdout = """
+    report hours (r.joins)
+      5 | from sections
+        |   one row per section
+      6 | left join enrollments on section_id = sections.id
+        |   one row per section and enrollment (or none)
+        |   may repeat each section, since a key of enrollments also needs student_id
+        |   keeps every section
+      7 | group all with sum(credits per enrollments) as hours, sum(fee per enrollments) as fees
+        |   at most one row
+        |   error: sum(credits per enrollments) may be inflated: it takes values from rows with no match in enrollments
+        |   help: `per enrollments` doesn't cover those rows, so filter them out first with an `is not null` test
+        |   ok: sum(fee per enrollments) counts each enrollment at most once
+
+    1 report checked: 1 inflated total, 0 silent drops
+
+    """
+
+  expect_for_file("", text, CommandResult { exit_code: 1, stdout })
+}
+
+test "a total with `per` is only accepted if rows with no match give it nothing" with scenarios {
+  text = """
+    table students (id) row student key (id)
+    table sections (id, credits) row section key (id)
+    table enrollments (student_id, section_id, staff_id) row enrollment key (student_id, section_id)
+    table teachers (section_id, staff_id) row teacher key (section_id, staff_id)
+    relationship enrollments (student_id) -> students (id)
+    relationship enrollments (section_id) -> sections (id)
+    relationship sections (id) -> teachers (section_id)
+    report by_section
+      from sections
+      left join enrollments as e on section_id = sections.id
+      group by sections.id with sum(credits per e) as hours
+    report usual
+      from sections
+      left join enrollments on section_id = sections.id
+      group all with avg(credits per enrollments) as usual
+    report after_the_help
+      from sections
+      left join enrollments on section_id = sections.id
+      filter student_id is not null
+      group all with sum(credits per enrollments) as hours, avg(credits per enrollments) as usual
+    report loads
+      from students
+      left join enrollments on student_id = students.id
+      left join sections on sections.id = section_id
+      group by students.id with sum(credits per enrollments) as hours
+    report sure_to_match
+      from sections
+      left join teachers on section_id = sections.id
+      group all with sum(credits per teachers) as taught
+    report comes_again
+      from sections
+      join teachers on section_id = sections.id
+      left join enrollments as e on e.section_id = sections.id and e.staff_id = teachers.staff_id
+      group all with sum(credits per e) as hours
+    """
+
+  stdout = """
+    r.joins:11:3: error: sum(credits per e) may be inflated: it takes values from rows with no match in e
+    r.joins:15:3: error: avg(credits per enrollments) may be inflated: it takes values from rows with no match in enrollments
+    r.joins:34:3: error: sum(credits per e) may be inflated: it counts the same section again in a row with no match in e
+    6 reports checked: 3 inflated totals, 0 silent drops
+
+    """
+
+  expect_for_file("-q", text, CommandResult { exit_code: 1, stdout })
+}
