@@ -241,13 +241,17 @@ fn Total.inputs(self, group: [Line]) -> List<Cell> {
   group.map(line => @input_from(line)).filter(cell => cell.value is not none)
 }
 
+pub fn Total.is_inflated(self, group: [Line]) -> Bool {
+  @counts_twice(group)
+    or (@per is some(alias) and @inputs(group.filter(line => not line.parts.has(alias))).size > 0)
+}
+
 // A sum is about the original values, and an average or a count about the values that it's given.
-pub fn Total.counts_twice(self, group: [Line]) -> Bool {
+fn Total.counts_twice(self, group: [Line]) -> Bool {
   match @function {
     :sum => has_repeat(@inputs(group))
     :avg | :count => {
-      held = group.filter(line => if @per is some(alias) { line.parts.has(alias) } else { true })
-      holders = @inputs(held).map(cell => cell.holder)
+      holders = @inputs(group).map(cell => cell.holder)
       Set.of(holders).size < holders.size
     }
     :rows | :distinct | :min | :max => false

@@ -12,7 +12,7 @@ pub data Observed {
   // For each joined row that passes its own side's tests and matches nothing, whether a link is
   // null.
   has_null_link: List<Bool> = [],
-  counts_twice: List<Bool> = [],    // For each aggregate that gets a verdict.
+  is_inflated: List<Bool> = [],     // For each aggregate that gets a verdict.
   leave_some_out: List<Text> = [],  // The totals that do, as they're written.
   grouped: Frame? = none,           // The rows that went into a grouping.
 }
@@ -75,7 +75,7 @@ fn Run.step(self, frame: Frame, step: Step) -> Observed {
       Observed {
         frame: frame.grouped(by, totals),
         grouped: frame,
-        counts_twice: judged.map(total => groups.any(group => total.counts_twice(group))),
+        is_inflated: judged.map(total => groups.any(group => total.is_inflated(group))),
         leave_some_out: totals
           .filter(total => total.leaves_some_out(frame.lines))
           .map(total => total.text()),

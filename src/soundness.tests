@@ -39,9 +39,9 @@ fn counted_by(message: Str) -> List<Text>? {
 fn falsehood(said: CheckedStage, drawn: Stage, seen: Observed) -> Text? {
   verdicts = said.remarks.map(remark => remark.verdict)
   totals = verdicts.filter(verdict => verdict is :accepted | :inflated)
-  if totals.size != seen.counts_twice.size { return "a total has no verdict" }
+  if totals.size != seen.is_inflated.size { return "a total has no verdict" }
   for index, verdict in totals {
-    if verdict == :accepted and seen.counts_twice[index] { return "an inflated total was accepted" }
+    if verdict == :accepted and seen.is_inflated[index] { return "an inflated total was accepted" }
   }
 
   notes = said.remarks.filter(remark => remark.verdict == :merged)
