@@ -1,13 +1,5 @@
 # Notes
 
-## Open questions
-- Should `per` excuse more than a repeat between different rows of its NAME? Read alone, "as if each
-  row of NAME held the value" would also accept a sum of values that are already inflated, and one
-  that repeats a value in rows where a left join found no NAME. Rule 1 is kept, so both are flagged.
-- After `from sections left join enrollments`, `sum(credits per enrollments)` adds an empty section's
-  credits once, since it's the same number as without `per`. Nothing comes twice, so it's accepted,
-  though it's more than the credit hours. Should that get a warning?
-
 ## Rules that must always hold
 1. If my sum is accepted, no data that fits my declarations can make it count a value twice in one
    group, even through a subtotal, except once for each row of what I named with `per`.
@@ -23,10 +15,13 @@
 9. A check that exits with 0 has checked at least one report.
 10. A conditional key or relationship is never relied on for rows that may not pass its condition.
 11. A join on the whole of a conditional key, with its tests in `on`, is never said to multiply my rows.
-12. Input with no `where` in its declarations gets the same verdicts as it did before there was `where`.
-13. Input that was accepted before there was `per` gets the same output as it did then.
+12. Input with no `where` in its declarations gets the same verdicts as it did before there was `where`,
+    except where a missed null link, a false drop or a row's name has been mended.
+13. Input that was accepted before there was `per` gets the same output as it did then, with the same
+    exceptions.
 14. Writing `per` in one total changes nothing that's said about that stage's other totals, or about
     any stage before it.
+15. An accepted total with `per` takes no value from a row that has no row of NAME.
 
 ## Other rules that a user would notice
 - "One row per student" means at most one. "(or none)" marks a part that may be null. The row of
@@ -70,13 +65,14 @@
   `avg` and `count` of a column only ask that the values they're given aren't repeated, so
   overlapping subtotals can be averaged but not added up.
 - A `sum` with no `per` that may repeat a value is always flagged, even if the repeat is meant.
-- `per` doesn't ask that a row of its NAME determines the value, and it lets subtotals that overlap be
-  added up. An `avg` with `per` only asks that no row of NAME comes twice.
+- `per` excuses only a repeat between different rows of its NAME. It doesn't ask that a row of NAME
+  determines the value. An `avg` with `per` only asks that each value comes from a different row of NAME.
 - A left join on a column that may be null is taken to be able to miss for any row, whatever a
   relationship promises. So a sum `per` the second of two chained left joins can be flagged for rows
   with no match though it's safe. A filter with `is not null` on that side clears it.
 - If a sum has several faults, it's told the first of these: its values are already inflated, a
-  source or a row of NAME may come twice, or a value may come again in a row with no NAME.
+  source or a row of NAME may come twice, a value may come again in a row with no NAME, or one may
+  come from such a row at all. The last isn't held against a later total.
 - `count(*)` is never flagged, and the output says what it counts.
 - `min`, `max` and `count(distinct …)` get no verdict, and `sum(distinct …)` is refused.
 - Adding up or averaging a column whose equal values a grouping has merged gets a note, and doesn't

@@ -111,7 +111,7 @@ pub fn group(edit rows: Relation, grouping: Grouping, line: Int) -> List<Remark>
     marks_stay_true(grouping, members, before, input, rows, constants)
   }
 
-  // A total is flagged if and only if some total may count a value twice.
+  // A total is flagged if and only if some total may be inflated.
   claim result.any(remark => remark.verdict == :inflated)
     == any total in grouping.totals { total.is_unsafe(input, grouping.columns()) }
 

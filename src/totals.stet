@@ -1,6 +1,6 @@
 // Decides whether each aggregate of a grouping can be inflated by repeated rows.
 import ./facts { Column, Row, agree }
-import ./lineage { Lineage, Origin, Stray }
+import ./lineage { Lineage, Origin, SourceUse, Stray }
 import ./meaning { is_same_row }
 import ./relation { Field, Relation, Unit }
 import ./remarks { Remark, Verdict }
@@ -8,7 +8,13 @@ import ./syntax { Aggregate, Measure }
 
 // An aggregate whose column has been looked up. `argument` is that column as it was written. With
 // `per`, the field in `measure` has the lineage that `per` gives it.
-pub data Total { text: Text, name: Text, argument: Text, measure: Measure<Field> }
+pub data Total {
+  text: Text,
+  name: Text,
+  argument: Text,
+  measure: Measure<Field>,
+  per: SourceUse? = none,
+}
 
 pub spec fn Total.reads_from(self, rows: Relation) -> Bool {
   match @measure {
@@ -31,10 +37,11 @@ pub fn resolve(rows: Relation, written: Aggregate) -> Total {
   // Nothing but its own `per` changes the lineage that a total is judged by.
   claim if succeeds and result.measure is :of(_, taken) {
     match written.per {
-      none => rows.fields.has(taken)
+      none => rows.fields.has(taken) and result.per is none
       some(named) => any own in rows.fields {
         any used in rows.sources {
           used.alias == named.text
+            and result.per == used
             and taken.column == own.column
             and taken.lineage.is_per(own.lineage, used, own.column)
         }
@@ -45,8 +52,9 @@ pub fn resolve(rows: Relation, written: Aggregate) -> Total {
   count = Total { text: written.text, name: written.name.text, argument: "*", measure: :count_rows }
   :of(function, reference) = written.measure else return count
   field = relation.find(rows.fields, reference)
-  input = if written.per is some(name) { field.per(rows.find_source(name)) } else { field }
-  Total { ..count, argument: reference.text(), measure: :of(function, input) }
+  plain = Total { ..count, argument: reference.text(), measure: :of(function, field) }
+  used = rows.find_source(written.per else return plain)
+  Total { ..plain, measure: :of(function, field.per(used)), per: used }
 }
 
 // Whether two members give this total a value from the same source.
@@ -97,11 +105,22 @@ spec fn may_inflate(input: Lineage, rows: Relation, by: [Column]) -> Bool {
     or any stray in input.strays { may_repeat_stray(stray, rows, by) }
 }
 
+// Whether the rules allow a value in a row that has no row of what `per` names.
+spec fn Total.may_take_unmatched(self, rows: Relation) -> Bool {
+  @per is some(used) and @measure is :of(_, input) and any a: Row, b: Row {
+    facts.obey(rows.rules.list, a, b)
+      and a.has(input.column)
+      and b.has(input.column)
+      and not facts.have(used.rows.present, a, b)
+  }
+}
+
 // A sum is about the original values, and an average or a count about the values that it's given.
 pub spec fn Total.is_unsafe(self, rows: Relation, by: [Column]) -> Bool {
   match @measure {
-    :of(:sum, input) => may_inflate(input.lineage, rows, by)
-    :of(:avg | :count, input) => may_repeat(input.lineage.holder, rows, by)
+    :of(:sum, input) => may_inflate(input.lineage, rows, by) or @may_take_unmatched(rows)
+    :of(:avg | :count, input) =>
+      may_repeat(input.lineage.holder, rows, by) or @may_take_unmatched(rows)
     :count_rows | :of(:min | :max | :count_distinct, _) => false
   }
 }
@@ -154,13 +173,38 @@ fn Groups.repeated_stray(self, input: Lineage) -> Stray? {
   input.strays.first_where(stray => stray.repeats(@rows.rules, @by, row_identity))
 }
 
+// Whether a row with a value in `column` may have no row of `used`.
+fn Groups.may_lack(self, used: SourceUse, column: Column) -> Bool {
+  claim result == any a: Row, b: Row {
+    facts.obey(@rows.rules.list, a, b)
+      and a.has(column)
+      and b.has(column)
+      and not facts.have(used.rows.present, a, b)
+  }
+
+  if used.rows.present.is_empty() { return false }
+  known = @rows.rules.consequences([:present(column)])
+  used.rows.present.any(marker => not known.has(:present(marker)))
+}
+
 pub fn Groups.judge(self, total: Total) -> List<Remark> {
   proved require @has_true_grain()
 
-  // A total is flagged just when it may count a value twice, and is only accepted if it can't.
+  // A total is flagged just when it may be inflated, and is only accepted if it can't be.
   claim result.any(remark => remark.verdict == :inflated) == total.is_unsafe(@rows, @by)
   claim if total.is_unsafe(@rows, @by) {
     every remark in result { remark.verdict != :accepted }
+  }
+
+  // Every row that gives a value to an accepted total with `per` has a row of what that names.
+  claim if total.per is some(used)
+      and total.measure is :of(_, taken)
+      and result.any(remark => remark.verdict == :accepted) {
+    every row: Row {
+      if meaning.allows(@rows, row, row) and row.has(taken.column) {
+        facts.have(used.rows.present, row, row)
+      }
+    }
   }
 
   // Just a sum or an average gets the note, as a count is a usual way to count different values.
@@ -172,10 +216,18 @@ pub fn Groups.judge(self, total: Total) -> List<Remark> {
     else return [Remark { verdict: :accepted, message: "{text} counts each {@row_noun()} once" }]
 
   input = field.lineage
-  verdict = match function {
+  var verdict = match function {
     :min | :max | :count_distinct => return []  // Repeats don't change these.
     :avg | :count => @judge_origin(text, input.holder, help_for_repeated_rows)
     :sum => @judge_sum(text, input)
+  }
+
+  if verdict.verdict == :accepted and total.per is some(used) and @may_lack(used, field.column) {
+    verdict = Remark {
+      verdict: :inflated,
+      message: "{text} may be inflated: it takes values from rows with no match in {used.alias}",
+      help: help_for_unmatched_rows(used.alias),
+    }
   }
 
   if function is not :sum | :avg or not input.may_be_merged { return [verdict] }
@@ -186,6 +238,10 @@ pub fn Groups.judge(self, total: Total) -> List<Remark> {
 
 const help_for_repeated_rows =
   "group the other side before joining it, or use `filter exists` if it only picks rows"
+
+fn help_for_unmatched_rows(alias: Str) -> Text {
+  "`per {alias}` doesn't cover those rows, so filter them out first with an `is not null` test"
+}
 
 fn Groups.judge_sum(self, text: Str, input: Lineage) -> Remark {
   proved require @has_true_grain()
@@ -211,7 +267,7 @@ fn Groups.judge_sum(self, text: Str, input: Lineage) -> Remark {
   Remark {
     verdict: :inflated,
     message: "{text} may be inflated: it counts the same {stray.origin.noun} again in a row with no match in {alias}",
-    help: "`per {alias}` doesn't cover those rows, so filter them out first with an `is not null` test",
+    help: help_for_unmatched_rows(alias),
   }
 }
 

@@ -100,6 +100,7 @@ test "`count(*)` says when it also counts a row that has no student" {
 }
 
 const taken = "from enrollments join courses on id = course_id"
+const takes_unmatched = "may be inflated: it takes values from rows with no match in enrollments"
 
 test "`per` judges a value as if each of those rows held its own" {
   total = "{each("sum", "avg")}(credits per enrollments)"
@@ -162,12 +163,13 @@ test "`per` calls an earlier report's rows what `count(*)` does" {
 }
 
 test "rows that a left join padded aren't taken for one row of that side" {
-  expect verdicts("""
+  hours = """
     from courses left join enrollments on course_id = id
     group by department_id with sum(credits per enrollments) as t
-    {each("", "group all with sum(t) as u")}
-    """)
-    == [:accepted]
+    """
+
+  expect said(hours, :inflated) == "sum(credits per enrollments) {takes_unmatched}"
+  expect verdicts("{hours} group all with sum(t) as u") == [:accepted]
 }
 
 test "`per` lets subtotals overlap, but doesn't mend one that's inflated" {
@@ -201,8 +203,10 @@ test "`per` doesn't excuse a repeat in rows that have no match in that side" {
   expect said("{offered} group all with {total} as t", :inflated)
     == "{total} may be inflated: it counts the same department again in a row with no match in enrollments"
   expect verdicts("{offered} filter term is not null group all with {total} as t") == [:accepted]
-  expect verdicts("{offered} group by courses.id with {total} as t") == [:accepted]
-  expect verdicts("{offered} group all with avg(budget per enrollments) as t") == [:accepted]
+  expect said("{offered} group by courses.id with {total} as t", :inflated)
+    == "{total} {takes_unmatched}"
+  expect said("{offered} group all with avg(budget per enrollments) as t", :inflated)
+    == "avg(budget per enrollments) {takes_unmatched}"
 }
 
 test "a value that's null wherever there's no match isn't repeated there" {

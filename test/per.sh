@@ -1,6 +1,7 @@
 #!/bin/sh
-# Checks a warehouse of 200 wide tables, with 300 reports that each have ten joins and two totals with
-# `per`. The last join is a left join, and where it finds nothing, the second total may repeat a value.
+# Checks a warehouse of 200 wide tables, with 300 reports that each have ten joins and three totals
+# with `per`. The last join is a left join. Where it finds nothing, the first total takes a value, the
+# second may repeat one, and the third has null.
 set -eu
 
 awk 'BEGIN {
@@ -15,13 +16,15 @@ awk 'BEGIN {
     printf "report r%d from t%d\n", r, first
     for (t = first + 1; t <= first + 9; t++) printf "join t%d on t%d.id = t%d.next_id\n", t, t, t - 1
     printf "left join t%d as many on many.next_id = t%d.id\n", first - 1, first
-    printf "group all with sum(t%d.c0 per many) as a, sum(t%d.c0 per many) as b\n", first, first + 9
+    printf "group all with sum(t%d.c0 per many) as a, sum(t%d.c0 per many) as b,", first, first + 9
+    print " sum(many.c0 per many) as c"
   }
 }' > per.joins
 
 code=0
 "$PROGRAM" per.joins > out || code=$?
 test "$code" = 1
-test "$(tail -n 1 out)" = "300 reports checked: 300 inflated totals, 0 silent drops"
+test "$(tail -n 1 out)" = "300 reports checked: 600 inflated totals, 0 silent drops"
 test "$(grep -c 'counts each row of many at most once$' out)" = 300
 test "$(grep -c 'again in a row with no match in many$' out)" = 300
+test "$(grep -c 'from rows with no match in many$' out)" = 300
