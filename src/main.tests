@@ -977,3 +977,45 @@ test "a total with `per` is only accepted if rows with no match give it nothing"
 
   expect_for_file("-q", text, CommandResult { exit_code: 1, stdout })
 }
+
+test "an `on` that equates a column with two others means the same in either order" with scenarios {
+  text = """
+    table programs (id) row program key (id)
+    table students (id, program_id, first_choice) row student key (id)
+    table offers (student_id, program_id) row offer key (student_id, program_id)
+    relationship students (program_id) -> programs (id)
+    report placed
+      from students
+      left join offers on student_id = students.id
+        and offers.program_id = first_choice
+        and offers.program_id = students.program_id
+      select students.id, offers.program_id
+    report headcount
+      from programs
+      left join placed on placed.program_id = programs.id
+    report swapped
+      from students
+      left join offers on student_id = students.id
+        and offers.program_id = students.program_id
+        and offers.program_id = first_choice
+      select students.id, offers.program_id
+    report same_headcount
+      from programs
+      left join swapped on swapped.program_id = programs.id
+    report sure_to_match
+      from students
+      join offers on student_id = students.id
+        and offers.program_id = first_choice
+        and offers.program_id = students.program_id dropping unmatched
+      join programs on programs.id = offers.program_id
+    """
+
+  stdout = """
+    r.joins:13:3: warning: silently drops any row of placed that matches nothing: placed.program_id may be null
+    r.joins:22:3: warning: silently drops any row of swapped that matches nothing: swapped.program_id may be null
+    5 reports checked: 0 inflated totals, 2 silent drops
+
+    """
+
+  expect_for_file("-q", text, CommandResult { exit_code: 1, stdout })
+}
