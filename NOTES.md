@@ -22,6 +22,7 @@
 14. Writing `per` in one total changes nothing that's said about that stage's other totals, or about
     any stage before it.
 15. An accepted total with `per` takes no value from a row that has no row of NAME.
+16. The order of the tests in an `on` or a filter never decides whether something is flagged.
 
 ## Other rules that a user would notice
 - "One row per student" means at most one. "(or none)" marks a part that may be null. The row of

@@ -205,3 +205,39 @@ test "no verdict is contradicted in a fresh trial" (
 ) {
   _ = run_trial(seed, has_conditions, has_per)
 }
+
+// The same reports, with each stage's tests in another order, and some of their `=` turned around.
+fn reordered(trial: Trial, edit rng: random.Rng) -> Text {
+  var text = trial.text()
+  for stage in trial.reports.flat_map(report => report.stages) {
+    tests = match stage.step {
+      :filter(all) | :exists(_, all) | :join(_, _, all) => all
+      else => continue
+    }
+
+    order = if rng.chance(0.7) { tests.reversed() } else { rng.sample(tests, tests.size) }
+    turned = order.map(test => {
+      if test is :equal(a, b) and rng.chance(0.5) { engine.Test.equal(b, a) } else { test }
+    })
+
+    rewritten = stage.text.replace(engine.all_of(tests), engine.all_of(turned))
+    text = text.replace("  {stage.text}\n", "  {rewritten}\n")
+  }
+
+  text
+}
+
+fn verdicts_of(text: Str) -> List<List<Verdict>> {
+  said = check_text(text, lists_dependencies: false)
+  said.map(stage => stage.remarks.map(remark => remark.verdict))
+}
+
+test "the order of a stage's tests decides no verdict" {
+  set_time_limit(300s)
+  for seed in 0..20_000 {
+    trial = Trial.new(seed, has_conditions: seed % 3 == 1, has_per: seed % 3 == 2)
+    var rng = random.new(~seed)
+    (text, other) = (trial.text(), reordered(trial, edit rng))
+    if verdicts_of(text) != verdicts_of(other) { panic("seed {seed}:\n{text}\n{other}") }
+  }
+}
