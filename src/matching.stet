@@ -5,7 +5,7 @@ import ./facts { Column, FactSet, Row }
 import ./marks
 import ./meaning { is_visible }
 import ./relation { Relation, TableUse }
-import ./schema { Columns, Passing, Schema }
+import ./schema { Passing, Schema }
 
 // Why a row might match nothing.
 pub type Doubt =
@@ -101,14 +101,13 @@ fn Search.reaches(self, declared: Schema, goal: Passing, excused: Int? = none) -
 // Whether there's promised to be a match that gets through every test since its table was read.
 fn Search.is_sure(self, declared: Schema, excused: Int? = none) -> Bool {
   @goals.any(goal => {
-    goal.used.kept is some(tests)
-      and @reaches(declared, Passing { columns: goal.columns, tests }, excused)
+    goal.used.kept is some(tests) and @reaches(declared, goal.passing(tests), excused)
   })
 }
 
 // Whether there's promised to be a match in a table that may have lost rows.
 fn Search.may_be_lost(self, declared: Schema) -> Bool {
-  @goals.any(goal => goal.used.kept != [] and @reaches(declared, Passing { columns: goal.columns }))
+  @goals.any(goal => goal.used.kept != [] and @reaches(declared, goal.passing([])))
 }
 
 // Whether the test equates `column`, of `side`, with a column of `other`.
@@ -237,8 +236,12 @@ fn names_only(side: Relation, condition: Condition<Column>) -> Bool {
   conditions.columns_of(condition).all(column => side.field_at(column) is not none)
 }
 
-// Columns of one use of a table that hold the same values as some of a relation's.
-type Trace { used: TableUse, columns: Columns }
+// For each of some columns of a relation, all of those in one use of a table that hold its value.
+type Trace { used: TableUse, positions: List<List<Int>> }
+
+fn Trace.passing(self, tests: [Condition<Int>]) -> Passing {
+  Passing.new(@used.name, @positions, tests)
+}
 
 fn traces(rows: Relation, columns: [Column], certain: FactSet) -> List<Trace> {
   choices = columns.map(column => equal_columns(rows, column, certain))
@@ -246,12 +249,14 @@ fn traces(rows: Relation, columns: [Column], certain: FactSet) -> List<Trace> {
 }
 
 fn trace_into(used: TableUse, choices: [List<Column>]) -> Trace? {
-  var positions = List<Int>()
+  var positions = List<List<Int>>()
   for equals in choices {
-    positions.push(try equals.filter_map(column => used.position(column)).first())
+    own = equals.filter_map(column => used.position(column))
+    if own.is_empty() { return none }
+    positions.push(own.sorted())
   }
 
-  Trace { used, columns: Columns { table: used.name, positions } }
+  Trace { used, positions }
 }
 
 // Returns the tables' rows that supply these columns, with what they're known to pass. The columns
@@ -265,7 +270,7 @@ fn suppliers(rows: Relation, columns: [Column], certain: FactSet) -> List<Passin
       if certain.has(:present(used.row + 1 + position)) { tests.push(:is_not_null(position)) }
     }
 
-    Passing { columns: found.columns, tests }
+    found.passing(tests)
   })
 }
 

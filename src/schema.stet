@@ -52,12 +52,41 @@ pub spec fn Table.may_hold(self, stored: [Row], constants: Constants) -> Bool {
 
 pub data Columns { table: Text, positions: List<Int> }
 
-// Some columns of a table, in rows that pass the tests.
-pub data Passing { columns: Columns, tests: List<Condition<Int>> = [] }
+// Says that the column at `position` holds one of a join's values, which are numbered. A search can
+// keep millions of these, so they're small.
+type Slot { value: u32, position: u32 }
 
-// Each row that passes the condition, and has no null in `from`, matches at least one row of `to`.
-// `number` counts the relationships, in the order that they were declared.
-pub data Relationship { number: Int, from: List<Int>, condition: Where, to: Passing }
+// Rows of a table that hold each of a join's values, and pass the tests.
+pub type Passing { table: Text, slots: List<Slot>, pub readonly tests: List<Condition<Int>> }
+
+// `positions` has, for each value, all of the columns that hold it.
+pub fn Passing.new(name: Str, positions: [List<Int>], tests: [Condition<Int>]) -> Passing {
+  claim result.tests == tests
+
+  var slots = List<Slot>()
+  for value, holders in positions {
+    for position in holders {
+      slots.push(Slot { value: u32(value), position: u32(position) })
+    }
+  }
+
+  Passing { table: name, slots, tests }
+}
+
+// Whether no value is lost if just these of the slots are kept.
+fn Passing.is_covered_by(self, kept: [Slot]) -> Bool {
+  kept.size == @slots.size or @slots.all(slot => kept.any(other => other.value == slot.value))
+}
+
+// Each row that passes the condition, and has no null in `from`, matches at least one row of `to`
+// that passes `promised`. `number` counts the relationships, in the order that they were declared.
+pub data Relationship {
+  number: Int,
+  from: List<Int>,
+  condition: Where,
+  to: Columns,
+  promised: List<Condition<Int>>,
+}
 
 pub type Schema {
   pub readonly tables: Map<Text, Table>,
@@ -84,7 +113,8 @@ pub fn Schema.new(program: syntax.Program) -> Schema {
       number,
       from: from.positions,
       condition,
-      to: Passing { columns: to, tests: promised.tests },
+      to,
+      promised: promised.tests,
     }
 
     schema.tables[from.table].relationships.push(relationship)
@@ -104,7 +134,7 @@ fn Schema.find(self, written: syntax.TableColumns) -> (Columns, Where) {
 // Whether the test follows from some relationship's right-hand `where`.
 pub spec fn Schema.may_promise(self, wanted: Condition<Int>) -> Bool {
   any relationship in @conditional {
-    any known in relationship.to.tests { conditions.follows(wanted, known) }
+    any known in relationship.promised { conditions.follows(wanted, known) }
   }
 }
 
@@ -118,13 +148,17 @@ pub fn Schema.promises_match(self, from: Passing, to: Passing, excused: Int? = n
 
   // Only a right-hand `where` promises anything about the match, and a search can be long.
   is_possible = to.tests.is_empty()
-    or @conditional.any(relationship => conditions.all_follow(to.tests, relationship.to.tests))
+    or @conditional.any(relationship => conditions.all_follow(to.tests, relationship.promised))
   if not is_possible { return false }
 
-  start = Passing { columns: from.columns }
+  start = Passing { ..from, tests: [] }
   found = graph.first_reachable(
     [start],
-    reached => reached.columns == to.columns and conditions.all_follow(to.tests, reached.tests),
+    reached => {
+      reached.table == to.table
+        and reached.is_covered_by(reached.slots.filter(slot => to.slots.has(slot)))
+        and conditions.all_follow(to.tests, reached.tests)
+    },
     reached => @next_links(if reached == start { from } else { reached }, excused),
   )
 
@@ -133,28 +167,31 @@ pub fn Schema.promises_match(self, from: Passing, to: Passing, excused: Int? = n
 
 // Returns what each relationship promises these rows.
 fn Schema.next_links(self, rows: Passing, excused: Int?) -> List<Passing> {
-  declared = @tables[rows.columns.table]
+  declared = @tables[rows.table]
   declared.relationships.filter_map(relationship => {
     has_no_null = relationship.from.all(position => {
-      rows.columns.positions.has(position)
+      rows.slots.any(slot => slot.position == position)
         or not declared.columns[position].is_nullable
         or conditions.all_follow([:is_not_null(position)], rows.tests)
     })
 
     passes = relationship.number == excused
       or conditions.all_follow(relationship.condition.tests, rows.tests)
-    if has_no_null and passes { relationship.follow(rows.columns.positions) } else { none }
+    if has_no_null and passes { relationship.follow(rows) } else { none }
   })
 }
 
-// Returns where these columns lead, if the relationship covers them all.
-fn Relationship.follow(self, positions: [Int]) -> Passing? {
-  var targets = List<Int>()
-  for position in positions {
-    targets.push(@to.columns.positions[try @from.find(position)])
-  }
+// Returns where these rows' values lead, if the relationship covers them all.
+fn Relationship.follow(self, rows: Passing) -> Passing? {
+  slots = rows.slots.filter_map(slot => {
+    Slot { ..slot, position: u32(@to.positions[try @from.find(slot.position)]) }
+  })
 
-  Passing { columns: Columns { table: @to.columns.table, positions: targets }, tests: @to.tests }
+  if rows.is_covered_by(slots) {
+    Passing { table: @to.table, slots, tests: @promised }
+  } else {
+    none
+  }
 }
 
 fn refuse_repeats(names: [Name]) {

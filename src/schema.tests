@@ -67,8 +67,8 @@ test "each side of a relationship has its own table's `where`" {
   expect mistake_in("{start} -> u (b) where b < b") == "59: a `where` can't compare two columns"
 }
 
-fn columns(name: Str, positions: [Int]) -> Passing {
-  Passing { columns: Columns { table: name, positions } }
+fn columns(name: Str, positions: [Int], tests: [Condition<Int>] = []) -> Passing {
+  Passing.new(name, positions.map(position => [position]), tests)
 }
 
 test "relationships chain, in one direction, and may form a cycle" {
@@ -86,10 +86,14 @@ test "a relationship of several columns promises nothing where one of them is nu
   expect schema.promises_match(columns("a", [1, 0]), columns("b", [0, 1]))
   expect not schema.promises_match(columns("a", [0, 1]), columns("b", [0, 1]))
   expect not schema.promises_match(columns("a", [0]), columns("b", [1]))
-  expect schema.promises_match(
-    Passing { ..columns("a", [0]), tests: [:is_not_null(1)] },
-    columns("b", [1]),
-  )
+  expect schema.promises_match(columns("a", [0], [:is_not_null(1)]), columns("b", [1]))
+}
+
+test "a value that two columns hold is followed from both" {
+  schema = schema_of("table a (x?, y?)  table b (x, y, z)  relationship a (x, y) -> b (x, y)")
+  both = Passing.new("a", [[0, 1]], [])
+  expect schema.promises_match(both, columns("b", [each(0, 1)]))
+  expect not schema.promises_match(both, columns("b", [2]))
 }
 
 test "two relationships don't promise one row that satisfies both" {

@@ -237,7 +237,6 @@ test "the order of a stage's tests decides no verdict" {
   for seed in 0..20_000 {
     trial = Trial.new(seed, has_conditions: seed % 3 == 1, has_per: seed % 3 == 2)
     var rng = random.new(~seed)
-    (text, other) = (trial.text(), reordered(trial, edit rng))
-    if verdicts_of(text) != verdicts_of(other) { panic("seed {seed}:\n{text}\n{other}") }
+    expect (seed, verdicts_of(reordered(trial, edit rng))) == (seed, verdicts_of(trial.text()))
   }
 }
