@@ -1019,3 +1019,68 @@ test "an `on` that equates a column with two others means the same in either ord
 
   expect_for_file("-q", text, CommandResult { exit_code: 1, stdout })
 }
+
+test "`is not null` on the report's own link doesn't say that students may go" with scenarios {
+  text = """
+    table programs (id, code?, name?) row program key (id) key (code)
+    table students (id, program_code?) row student key (id)
+    relationship students (program_code) -> programs (code)
+    report filtered
+      from programs
+      filter code is not null
+      left join students on program_code = code
+    report tested_in_on
+      from programs
+      left join students on program_code = code and code is not null
+    report named_programs
+      from programs
+      filter name is not null
+      left join students on program_code = code
+    report intended
+      from programs
+      filter code is not null
+      left join students on program_code = code and program_code is not null
+    """
+
+  stdout = """
+    r.joins:7:3: warning: silently drops any row of students that matches nothing: students.program_code may be null
+    r.joins:10:3: warning: silently drops any row of students that matches nothing: students.program_code may be null
+    4 reports checked: 0 inflated totals, 2 silent drops
+
+    """
+
+  expect_for_file("-q", text, CommandResult { exit_code: 1, stdout })
+}
+
+test "a joined report's `is not null` on its link loses no student" with scenarios {
+  text = """
+    table programs (id, code?, name?) row program key (id) key (code)
+    table students (id, program_code, home_id) row student key (id)
+    relationship students (program_code) -> programs (code)
+    relationship students (home_id) -> programs (id)
+    report coded
+      from programs
+      filter code is not null
+    report roster
+      from students
+      join coded on code = program_code
+    report by_another_link
+      from students
+      join coded on coded.id = home_id
+    report named
+      from programs
+      filter code is not null and name is not null
+    report short_roster
+      from students
+      join named on code = program_code
+    """
+
+  stdout = """
+    r.joins:13:3: warning: silently drops any student with no match in coded: coded may have lost the row that would match
+    r.joins:19:3: warning: silently drops any student with no match in named: named may have lost the row that would match
+    5 reports checked: 0 inflated totals, 2 silent drops
+
+    """
+
+  expect_for_file("-q", text, CommandResult { exit_code: 1, stdout })
+}
