@@ -39,7 +39,7 @@
   other side still has the row that's promised to match. Any other test in `on`, and any filter in
   a report that's joined, has to be on that row's table and follow from the right-hand `where` of
   the chain's last link. `is not null` on an equated column of the joined side never puts the
-  report's own rows in doubt.
+  report's own rows in doubt, whether it's in `on` or in a joined report.
 - A joined side's tests only leave a match sure if the join also equates a column. If a joined report
   narrowed a table by a join's `on` or a `filter exists`, and not by a `filter`, it may have lost any row.
 - In the first link of a chain, a column that can't be null meets a left-hand `where … is not null`.
@@ -55,8 +55,8 @@
   silent drop, which names the first such column in `on`, and follows any warning about the report's
   own rows. `dropping unmatched` doesn't excuse it.
 - Other unmatched rows of the joined side only get a note, as when the report has been filtered, or
-  `on` has a test on the report's side alone, unless those follow from a right-hand `where`. Tables
-  can't be marked as ones to keep whole.
+  `on` has a test on the report's side alone, unless those follow from a right-hand `where` or are
+  `is not null` on an equated column. Tables can't be marked as ones to keep whole.
 - A `filter` or `filter exists` that compares a column from a left join's right side is flagged as
   a silent drop, unless that join is sure to match, or this stage or an earlier one has said that
   those rows go, as `is not null` does. The same goes for a sum, average, minimum or maximum of such

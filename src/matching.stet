@@ -90,7 +90,11 @@ fn Lookup.search(self, from: Relation, into: Relation, certain: FactSet) -> Sear
   goals = traces(into, @searched, into.rules.consequences([]))
   Search {
     starts: suppliers(from, @sought, certain),
-    goals: goals.map(goal => Trace { ..goal, used: goal.used.filtered(@tests) }),
+    goals: goals.map(goal => {
+      // Null matches nothing, so an earlier `is not null` on a link took no match away.
+      used = goal.used.where_present(position => goal.positions.has([position]))
+      Trace { ..goal, used: used.filtered(@tests) }
+    }),
   }
 }
 
@@ -210,7 +214,7 @@ pub fn find_null_link(
   into: Relation,
   on: [Condition<Column>],
 ) -> Int? {
-  proved require meaning.is_well_formed(from), conditions.are_within(on, from.width)
+  proved require meaning.is_well_formed(from), meaning.is_well_formed(into)
   claim result is none or may_have_null_link(from, into, on)
 
   var passing = copy from
@@ -226,8 +230,11 @@ pub fn find_null_link(
 
   links = on.filter_map(condition => link_from(from, into, condition))
   passing.filter(links.map(column => Condition.is_not_null(column)))
-  other_tests = on.filter(condition => not names_only(from, condition))
-  if doubt(declared, passing, into, other_tests) is none { at } else { none }
+  var searched = copy into
+  searched.filter(on.filter(condition => names_only(into, condition)))
+  between =
+    on.filter(condition => not names_only(from, condition) and not names_only(into, condition))
+  if doubt(declared, passing, searched, between) is none { at } else { none }
 }
 
 fn names_only(side: Relation, condition: Condition<Column>) -> Bool {

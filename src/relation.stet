@@ -90,6 +90,13 @@ pub fn TableUse.filtered(self, tests: [Condition<Column>]) -> TableUse {
   TableUse { ..self, kept }
 }
 
+// This use of the table, for a search among rows that have no null at some positions.
+pub fn TableUse.where_present(self, is_present: fn(Int) -> Bool) -> TableUse {
+  var kept = @kept else return self
+  kept.retain(condition => not (condition is :is_not_null(position) and is_present(position)))
+  TableUse { ..self, kept }
+}
+
 pub fn TableUse.incomplete(self) -> TableUse { TableUse { ..self, kept: none } }
 
 pub data LeftJoin {
