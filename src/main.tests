@@ -1084,3 +1084,43 @@ test "a joined report's `is not null` on its link loses no student" with scenari
 
   expect_for_file("-q", text, CommandResult { exit_code: 1, stdout })
 }
+
+test "a null link is flagged after a join whose `on` has the relationship's own test"
+    with scenarios {
+  text = """
+    table colleges (id, name) row college key (id)
+    table programs (id, college_id, is_current, level) row program key (id) where is_current = true
+    table students (id, program_id?) row student key (id)
+    relationship programs (college_id) -> colleges (id)
+    relationship students (program_id) -> programs (id) where is_current = true
+    report headcount
+      from colleges
+      join programs on college_id = colleges.id and is_current = true dropping unmatched
+      left join students on program_id = programs.id
+    report every_college
+      from colleges
+      left join programs on college_id = colleges.id and is_current = true
+      left join students on program_id = programs.id
+    report graduate_programs
+      from colleges
+      left join programs on college_id = colleges.id and is_current = true and level = 'graduate'
+      left join students on program_id = programs.id
+    report one_college
+      from colleges
+      left join programs on college_id = colleges.id and is_current = true and name = 'Law'
+      left join students on program_id = programs.id
+    report intended
+      from colleges
+      left join programs on college_id = colleges.id and is_current = true
+      left join students on program_id = programs.id and program_id is not null
+    """
+
+  stdout = """
+    r.joins:9:3: warning: silently drops any row of students that matches nothing: students.program_id may be null
+    r.joins:13:3: warning: silently drops any row of students that matches nothing: students.program_id may be null
+    5 reports checked: 0 inflated totals, 2 silent drops
+
+    """
+
+  expect_for_file("-q", text, CommandResult { exit_code: 1, stdout })
+}
