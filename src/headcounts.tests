@@ -27,9 +27,24 @@ fn draw_catalog(edit rng: Rng, link: [Int]) -> Catalog {
   }
 }
 
-// The programs go through `filter`, and then meet the students on `links` and `beside_links`.
+// Joins the programs and their colleges, in either order.
+type Earlier { from: Text, joined: Text, is_left: Bool, on: List<Test> }
+
+fn Earlier.draw(edit rng: Rng) -> Earlier {
+  order = rng.sample(table_names[..2], 2)
+  Earlier {
+    from: order[0],
+    joined: order[1],
+    is_left: rng.chance(0.5),
+    on: [:equal("program.a", "college.a")],
+  }
+}
+
+// The programs go through `earlier` and `filter`, and meet the students on `links` and
+// `beside_links`.
 type Headcount {
   catalog: Catalog,
+  earlier: Earlier?,
   filter: List<Test> = [],
   links: List<Test>,
   beside_links: List<Test> = [],
@@ -50,12 +65,16 @@ fn Headcount.draw(edit rng: Rng) -> Headcount {
     tests.push(:not_null("program.a"))
   }
 
+  earlier: Earlier? = if rng.chance(0.8) { Earlier.draw(edit rng) } else { none }
+  if earlier is not none { tests.push(:not_null("college.c")) }
+
   link: List<Int> = if has_two_links { [0, 1] } else { [1] }
-  var drawn = Headcount { catalog: draw_catalog(edit rng, link), links }
+  var drawn = Headcount { catalog: draw_catalog(edit rng, link), earlier, links }
   for test in rng.sample(tests, pick(edit rng, [0, 1, 1, 2, 2, 3])) {
-    match rng.below(2) {
+    match rng.below(4) {
       0 => drawn.beside_links.push(test)
-      else => drawn.filter.push(test)
+      1 => drawn.filter.push(test)
+      else => if edit drawn.earlier is some(join) { join.on.push(test) }
     }
   }
 
@@ -66,13 +85,20 @@ fn filter_stage(tests: [Test]) -> Text {
   if tests.is_empty() { "" } else { "filter {all_of(tests)}" }
 }
 
-fn Headcount.stages(self) -> Text { "from program {filter_stage(@filter)}" }
+fn Headcount.stages(self) -> Text {
+  join = @earlier else return "from program {filter_stage(@filter)}"
+  kind = if join.is_left { "left join" } else { "join" }
+  "from {join.from} {kind} {join.joined} on {all_of(join.on)} {filter_stage(@filter)}"
+}
 
 fn scan(name: Str, tables: [Rows]) -> Frame {
   engine.scan(name, name, column_names, tables[table_names.find(name) else panic("it's a table")])
 }
 
-fn Headcount.programs(self, tables: [Rows]) -> Frame { scan("program", tables).filtered(@filter) }
+fn Headcount.programs(self, tables: [Rows]) -> Frame {
+  join = @earlier else return scan("program", tables).filtered(@filter)
+  scan(join.from, tables).joined(scan(join.joined, tables), join.on, join.is_left).filtered(@filter)
+}
 
 // The tests that a student with a program passes.
 fn Headcount.has_program(self) -> List<Test> {
@@ -103,7 +129,7 @@ fn Headcount.roster(self) -> Text {
     """
 }
 
-const headcount_count = 1000
+const headcount_count = 2000
 const data_sets_per_headcount = 100
 
 test "null is blamed, and a roster is sure, just when no student with a program can be lost" {
