@@ -40,8 +40,10 @@
   a report that's joined, has to be on that row's table and follow from the right-hand `where` of
   the chain's last link. `is not null` on an equated column of the joined side never puts the
   report's own rows in doubt, whether it's in `on` or in a joined report.
-- A joined side's tests only leave a match sure if the join also equates a column. If a joined report
-  narrowed a table by a join's `on` or a `filter exists`, and not by a `filter`, it may have lost any row.
+- A joined side's tests only leave a match sure if the join also equates a column.
+- If a join can only lose the rows of a side that fail its own tests in `on`, or have null in an
+  equated column, later joins take that as a filter. After any other loss, or a `filter exists`, that
+  side may have lost any row.
 - In the first link of a chain, a column that can't be null meets a left-hand `where … is not null`.
 - If a join would be safe were one key to have no condition, the reason that it may repeat is the
   first such key's `where`. Otherwise a key whose tests aren't known to pass isn't mentioned.

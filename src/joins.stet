@@ -282,16 +282,30 @@ pub fn join(
     }
   }
 
-  joined.tables = surviving(rows.tables, keeps_left) + surviving(right.tables, keeps_right)
+  left_tables = if keeps_left {
+    copy rows.tables
+  } else {
+    matching.matched_tables(declared, rows, right, on)
+  }
+
+  right_tables = if keeps_right {
+    copy right.tables
+  } else {
+    matching.matched_tables(declared, right, rows, on)
+  }
+
+  joined.tables =
+    (left_tables else incomplete(rows.tables)) + (right_tables else incomplete(right.tables))
   var said: List<Remark> = [repeats, losses(written, left_doubt, noun)]
-  if not keeps_right { said.push(joined_losses(declared, rows, right, on, written)) }
+  if not keeps_right {
+    said.push(joined_losses(rows, right, on, written, is_otherwise_sure: right_tables is not none))
+  }
+
   rows = joined
   said
 }
 
-fn surviving(tables: [TableUse], keeps_rows: Bool) -> List<TableUse> {
-  tables.map(used => if keeps_rows { used } else { used.incomplete() })
-}
+fn incomplete(tables: [TableUse]) -> List<TableUse> { tables.map(used => used.incomplete()) }
 
 fn losses(written: Join, left_doubt: Doubt?, noun: Str) -> Remark {
   keeps_all = Remark { verdict: :keeps_all, message: "keeps every {noun}" }
@@ -320,11 +334,11 @@ fn losses(written: Join, left_doubt: Doubt?, noun: Str) -> Remark {
 // For a joined side that may lose rows. That's usual in a lookup, so it's only flagged if null is
 // the whole cause.
 fn joined_losses(
-  declared: Schema,
   left: Relation,
   right: Relation,
   on: [Condition<Column>],
   written: Join,
+  is_otherwise_sure: Bool,
 ) -> Remark {
   proved require are_side_by_side(left, right, on)
   claim result.verdict == :leaves_out
@@ -332,8 +346,9 @@ fn joined_losses(
 
   alias = written.source.alias.text
   unmatched = "any row of {alias} that matches nothing"
-  at = matching.find_null_link(declared, right, left, on)
-    else return Remark { verdict: :leaves_out, message: "leaves out {unmatched}" }
+  note = Remark { verdict: :leaves_out, message: "leaves out {unmatched}" }
+  if not is_otherwise_sure { return note }
+  at = matching.find_null_link(right, left, on) else return note
 
   // A report can give one column several names, so this takes the one that the test uses.
   (:equal(column, _), :equal(first, second)) = (on[at], written.on[at]) else panic("it's a link")

@@ -206,35 +206,61 @@ fn sole_doubt(declared: Schema, from: Relation, into: Relation, on: [Condition<C
   :only_where(unmet.condition.text)
 }
 
-// Of the rows of `from` that pass the tests on that side alone, a null link may be all that keeps
-// some from a match. If so, this returns the position in `on` of the first link that may be null.
-pub fn find_null_link(
+// For a side that `doubt` isn't sure of. A row can only match if it passes the tests on that side
+// alone, and has no null link. If each such row is sure to, this returns the tables that they
+// leave.
+pub fn matched_tables(
   declared: Schema,
   from: Relation,
   into: Relation,
   on: [Condition<Column>],
-) -> Int? {
+) -> List<TableUse>? {
   proved require meaning.is_well_formed(from), meaning.is_well_formed(into)
+
+  certain = from.rules.consequences([])
+  links = on.filter_map(condition => link_from(from, into, condition))
+  null_links = links.filter(column => not certain.has(:present(column)))
+  between =
+    on.filter(condition => not names_only(from, condition) and not names_only(into, condition))
+
+  // A search can be long, so the one that `doubt` made isn't made again.
+  is_filtered = into.tables.any(used => used.kept is some([_, ..]))
+  if null_links.is_empty() and between.size == on.size and not is_filtered { return none }
+
+  var passing = after_own_tests(from, on)
+  passing.filter(null_links.map(column => Condition.is_not_null(column)))
+
+  // `is not null` on a column that's declared to have none has only removed padding.
+  var searched = after_own_tests(into, on)
+  searched.tables = searched.tables.map(used => {
+    used.where_present(position => not declared.tables[used.name].columns[position].is_nullable)
+  })
+
+  if doubt(declared, passing, searched, between) is none { passing.tables } else { none }
+}
+
+fn after_own_tests(side: Relation, on: [Condition<Column>]) -> Relation {
+  proved require meaning.is_well_formed(side)
+
+  var passing = copy side
+  passing.filter(on.filter(condition => names_only(side, condition)))
+  passing
+}
+
+// Returns the position in `on` of the first link of `from` that may be null, in the rows that pass
+// the tests on that side alone.
+pub fn find_null_link(from: Relation, into: Relation, on: [Condition<Column>]) -> Int? {
+  proved require meaning.is_well_formed(from)
   claim result is none or may_have_null_link(from, into, on)
 
-  var passing = copy from
-  passing.filter(on.filter(condition => names_only(from, condition)))
-  certain = passing.rules.consequences([])
+  certain = after_own_tests(from, on).rules.consequences([])
   prove every column: Column {
     certain.has(:present(column)) or not is_never_null(column, from, on)
   }
 
-  at = try on.find_where(condition => {
+  on.find_where(condition => {
     link_from(from, into, condition) is some(column) and not certain.has(:present(column))
   })
-
-  links = on.filter_map(condition => link_from(from, into, condition))
-  passing.filter(links.map(column => Condition.is_not_null(column)))
-  var searched = copy into
-  searched.filter(on.filter(condition => names_only(into, condition)))
-  between =
-    on.filter(condition => not names_only(from, condition) and not names_only(into, condition))
-  if doubt(declared, passing, searched, between) is none { at } else { none }
 }
 
 fn names_only(side: Relation, condition: Condition<Column>) -> Bool {
