@@ -1124,3 +1124,35 @@ test "a null link is flagged after a join whose `on` has the relationship's own 
 
   expect_for_file("-q", text, CommandResult { exit_code: 1, stdout })
 }
+
+test "a null link is flagged when its two columns come from two tables" with scenarios {
+  text = """
+    table colleges (id, parent_id) row college key (id)
+    table programs (college_id, code) row program key (college_id, code)
+    table students (id, college_id, program_code?) row student key (id)
+    relationship programs (college_id) -> colleges (id)
+    relationship students (college_id, program_code) -> programs (college_id, code)
+    report headcount
+      from colleges
+      left join programs on programs.college_id = colleges.id
+      left join students on students.college_id = colleges.id and program_code = code
+      group by colleges.id, code with count(students.id) as students
+    report same_rows
+      from colleges
+      left join programs on programs.college_id = colleges.id
+      left join students on students.college_id = programs.college_id and program_code = code
+    report another_link
+      from colleges
+      left join programs on programs.college_id = colleges.id
+      left join students on students.college_id = colleges.parent_id and program_code = code
+    """
+
+  stdout = """
+    r.joins:9:3: warning: silently drops any row of students that matches nothing: students.program_code may be null
+    r.joins:14:3: warning: silently drops any row of students that matches nothing: students.program_code may be null
+    3 reports checked: 0 inflated totals, 2 silent drops
+
+    """
+
+  expect_for_file("-q", text, CommandResult { exit_code: 1, stdout })
+}
