@@ -59,14 +59,18 @@ fn Headcount.draw(edit rng: Rng) -> Headcount {
     :constant("program.b", 1),
   ]
 
-  has_two_links = rng.chance(0.6)
-  if has_two_links {
-    links.push(:equal("student.a", "program.a"))
-    tests.push(:not_null("program.a"))
+  earlier: Earlier? = if rng.chance(0.8) { Earlier.draw(edit rng) } else { none }
+  var colleges: List<Text> = ["program.a"]
+  if earlier is not none {
+    colleges.push("college.a")
+    tests.push(:not_null("college.c"))
   }
 
-  earlier: Earlier? = if rng.chance(0.8) { Earlier.draw(edit rng) } else { none }
-  if earlier is not none { tests.push(:not_null("college.c")) }
+  has_two_links = rng.chance(0.6)
+  if has_two_links {
+    links.push(:equal("student.a", pick(edit rng, colleges)))
+    tests.append(colleges.map(label => Test.not_null(label)))
+  }
 
   link: List<Int> = if has_two_links { [0, 1] } else { [1] }
   var drawn = Headcount { catalog: draw_catalog(edit rng, link), earlier, links }
