@@ -44,6 +44,8 @@
 - If a join can only lose the rows of a side that fail its own tests in `on`, or have null in an
   equated column, later joins take that as a filter. After any other loss, or a `filter exists`, that
   side may have lost any row.
+- A link's column stands for any that it's equal to wherever that one isn't null, as `colleges.id` does
+  for `programs.college_id` after `colleges left join programs`.
 - In the first link of a chain, a column that can't be null meets a left-hand `where … is not null`.
 - If a join would be safe were one key to have no condition, the reason that it may repeat is the
   first such key's `where`. Otherwise a key whose tests aren't known to pass isn't mentioned.

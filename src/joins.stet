@@ -296,6 +296,10 @@ pub fn join(
 
   joined.tables =
     (left_tables else incomplete(rows.tables)) + (right_tables else incomplete(right.tables))
+  if written.kind == :left and left_doubt is not none {
+    joined.promised.append(matching.promised_links(declared, rows, right, on))
+  }
+
   var said: List<Remark> = [repeats, losses(written, left_doubt, noun)]
   if not keeps_right {
     said.push(joined_losses(rows, right, on, written, is_otherwise_sure: right_tables is not none))
@@ -395,6 +399,7 @@ fn product(left: Relation, right: Relation, alias: Str) -> Relation {
     sources: left.sources + right.sources,
     left_joins: left.left_joins + right.left_joins,
     equalities: left.equalities + right.equalities,
+    promised: left.promised + right.promised,
   }
 }
 
@@ -461,8 +466,8 @@ fn keep_unmatched(
   joined.rules = facts.Rules.of(left.rules.list + of_right)
   joined.sources = left.sources + right.sources.map(used => used.padded(padding.marker))
 
-  // A padded row needn't pass a condition that's only about the left side.
-  joined.equalities.retain(((a, b)) => padding.is_right(a) or padding.is_right(b))
+  // A padded row keeps its left side's values, and needn't pass any test on them.
+  joined.equalities.retain(((a, _)) => padding.is_right(a))
   joined.equalities.extend(left.equalities)
   prove every members: List<Row>, constants: Constants {
     if are_left_joined(members, left, right, on, constants) { describes(joined, members) }

@@ -1,6 +1,6 @@
 // Decides whether every row on one side of a join is sure to find a match on the other.
-import graph
 import ./conditions { Condition }
+import ./copies { Original, PromisedLink }
 import ./facts { Column, FactSet, Row }
 import ./marks
 import ./meaning { is_visible }
@@ -87,7 +87,8 @@ type Search { starts: List<Passing>, goals: List<Trace> }
 
 // `certain` is what's known about the rows of `from`.
 fn Lookup.search(self, from: Relation, into: Relation, certain: FactSet) -> Search {
-  goals = traces(into, @searched, into.rules.consequences([]))
+  known = into.rules.consequences([])
+  goals = traces(into, @searched.map(column => copies.originals(into, column, known)))
   Search {
     starts: suppliers(from, @sought, certain),
     goals: goals.map(goal => {
@@ -217,18 +218,16 @@ pub fn matched_tables(
 ) -> List<TableUse>? {
   proved require meaning.is_well_formed(from), meaning.is_well_formed(into)
 
-  certain = from.rules.consequences([])
-  links = on.filter_map(condition => link_from(from, into, condition))
-  null_links = links.filter(column => not certain.has(:present(column)))
+  link_tests = tests_for_null_links(from, into, on)
   between =
     on.filter(condition => not names_only(from, condition) and not names_only(into, condition))
 
   // A search can be long, so the one that `doubt` made isn't made again.
   is_filtered = into.tables.any(used => used.kept is some([_, ..]))
-  if null_links.is_empty() and between.size == on.size and not is_filtered { return none }
+  if link_tests.is_empty() and between.size == on.size and not is_filtered { return none }
 
   var passing = after_own_tests(from, on)
-  passing.filter(null_links.map(column => Condition.is_not_null(column)))
+  passing.filter(link_tests)
 
   // `is not null` on a column that's declared to have none has only removed padding.
   var searched = after_own_tests(into, on)
@@ -237,6 +236,43 @@ pub fn matched_tables(
   })
 
   if doubt(declared, passing, searched, between) is none { passing.tables } else { none }
+}
+
+// For a left join that may find no match. It has some if `matched_tables` can tell which rows miss.
+pub fn promised_links(
+  declared: Schema,
+  rows: Relation,
+  joined: Relation,
+  on: [Condition<Column>],
+) -> List<PromisedLink> {
+  proved require meaning.is_well_formed(rows), meaning.is_well_formed(joined)
+
+  if matched_tables(declared, rows, joined, on) is none { return [] }
+  tests =
+    on.filter(condition => names_only(rows, condition)) + tests_for_null_links(rows, joined, on)
+  pairs = on.filter_map(condition => {
+    (try link_from(rows, joined, condition), try link_from(joined, rows, condition))
+  })
+
+  // They're sorted so that the order of the tests can't decide which is followed first.
+  pairs.sorted().map(((own, other)) => PromisedLink {
+    own,
+    joined: other,
+    tests: tests.filter(condition => condition != :is_not_null(own)),
+  })
+}
+
+// An `is not null` for each link of `from` that may be null.
+fn tests_for_null_links(
+  from: Relation,
+  into: Relation,
+  on: [Condition<Column>],
+) -> List<Condition<Column>> {
+  certain = from.rules.consequences([])
+  links = on.filter_map(condition => link_from(from, into, condition))
+  links
+    .filter(column => not certain.has(:present(column)))
+    .map(column => Condition.is_not_null(column))
 }
 
 fn after_own_tests(side: Relation, on: [Condition<Column>]) -> Relation {
@@ -276,27 +312,38 @@ fn Trace.passing(self, tests: [Condition<Int>]) -> Passing {
   Passing.new(@used.name, @positions, tests)
 }
 
-fn traces(rows: Relation, columns: [Column], certain: FactSet) -> List<Trace> {
-  choices = columns.map(column => equal_columns(rows, column, certain))
+// `choices` has the originals of each column.
+fn traces(rows: Relation, choices: [List<Original>]) -> List<Trace> {
   rows.tables.filter_map(used => trace_into(used, choices))
 }
 
-fn trace_into(used: TableUse, choices: [List<Column>]) -> Trace? {
-  var positions = List<List<Int>>()
-  for equals in choices {
-    own = equals.filter_map(column => used.position(column))
+fn trace_into(used: TableUse, choices: [List<Original>]) -> Trace? {
+  var positions = List<List<Int>>(), tests = List<Condition<Column>>()
+  for originals in choices {
+    var own = List<Int>()
+    for original in originals {
+      own.push(used.position(original.column) else continue)
+      tests.extend(original.tests)
+    }
+
     if own.is_empty() { return none }
     positions.push(own.sorted())
   }
 
-  Trace { used, positions }
+  Trace { used: used.filtered(tests), positions }
 }
 
 // Returns the tables' rows that supply these columns, with what they're known to pass. The columns
 // aren't null, so those rows aren't padding.
 fn suppliers(rows: Relation, columns: [Column], certain: FactSet) -> List<Passing> {
   passed = marks.passed(rows.marks, certain)
-  traces(rows, columns, certain).map(found => {
+  choices = columns.map(column => {
+    copies.originals(rows, column, certain).filter(original => {
+      original.tests.is_empty() and certain.has(:present(original.column))
+    })
+  })
+
+  traces(rows, choices).map(found => {
     used = found.used
     var tests = passed.filter_map(condition => used.own_test(condition))
     for position in 0..used.size {
@@ -305,14 +352,4 @@ fn suppliers(rows: Relation, columns: [Column], certain: FactSet) -> List<Passin
 
     found.passing(tests)
   })
-}
-
-// Returns `column`, and then the columns that equal it in every row.
-fn equal_columns(rows: Relation, column: Column, certain: FactSet) -> List<Column> {
-  links = rows.equalities.filter(((a, b)) => certain.has(:present(a)) and certain.has(:present(b)))
-  graph
-    .reachable([column], reached => {
-      links.filter_map(((a, b)) => if a == reached { b } else if b == reached { a } else { none })
-    })
-    .into_list()
 }

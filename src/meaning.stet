@@ -47,10 +47,10 @@ pub spec fn looks_the_same(rows: Relation, a: Row, b: Row) -> Bool {
   every field in rows.fields { a.get(field.column) == b.get(field.column) }
 }
 
-// Whether the columns that are said to be equal are so in this member, unless one of them is null.
+// Whether the columns that are said to be equal are so in this member, unless the first is null.
 pub spec fn has_equalities(rows: Relation, member: Row) -> Bool {
   every pair in rows.equalities {
-    if member.has(pair.0) and member.has(pair.1) { member.get(pair.0) == member.get(pair.1) }
+    if member.has(pair.0) { member.get(pair.0) == member.get(pair.1) }
   }
 }
 

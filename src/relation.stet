@@ -4,6 +4,7 @@
 // about the *members*: each row is imagined once for every row that went into it, with that row's
 // hidden columns attached. This is what lets a later sum be traced back through a subtotal.
 import ./conditions { Condition, Constants }
+import ./copies { PromisedLink }
 import ./facts { Column, FactSet, Row, Rule, Rules }
 import ./lineage { Lineage, Origin, SourceUse }
 import ./marks { Mark }
@@ -139,7 +140,8 @@ pub data Relation {
   sources: List<SourceUse>,  // What this report has read since its last grouping.
   marks: List<Mark> = [],
   left_joins: List<LeftJoin> = [],
-  equalities: List<(Column, Column)> = [],  // These are equal in any row where neither is null.
+  equalities: List<(Column, Column)> = [],  // Wherever the first isn't null, they're equal.
+  promised: List<PromisedLink> = [],
 }
 
 // Whether `row` is one of the stored rows, with that row's number in front.
@@ -464,12 +466,11 @@ pub fn Relation.filter(edit self, tests: [Condition<Column>]) {
         and marks.are_cleared(@marks, tests, a, b))
   }
 
+  @tables = copies.filtered_tables(self, tests)
   @rules.extend(@rules_of_passing(tests))
   for condition in tests {
-    if condition is :equal(a, b) { @equalities.push((a, b)) }
+    if condition is :equal(a, b) { @equalities.extend([(a, b), (b, a)]) }
   }
-
-  @tables = @tables.map(used => used.filtered(tests))
 }
 
 // What's known about the rows that pass the tests, beyond what's known about them all.
@@ -562,5 +563,6 @@ pub fn Relation.shifted(self, by: Int) -> Relation {
     sources: @sources.map(used => used.shifted(by)),
     left_joins: @left_joins.map(join => join.shifted(by)),
     equalities: @equalities.map(((a, b)) => (a + by, b + by)),
+    promised: @promised.map(link => link.shifted(by)),
   }
 }

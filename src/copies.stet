@@ -1,0 +1,61 @@
+// Finds the columns whose values a column is a copy of. A left join may only make it go one way:
+// each program's `college_id` is beside the same `colleges.id`, but a college may have no program.
+import graph
+import ./conditions { Condition }
+import ./facts { Column, FactSet }
+import ./relation { Relation, TableUse }
+
+// Two columns that a left join equates. A row is sure to have found a match there if it has a value
+// in `own`, and passes the tests.
+pub data PromisedLink { own: Column, joined: Column, tests: List<Condition<Column>> }
+
+pub fn PromisedLink.shifted(self, by: Int) -> PromisedLink {
+  tests = @tests.map(condition => conditions.shift(condition, by))
+  PromisedLink { own: @own + by, joined: @joined + by, tests }
+}
+
+// The copy equals this column in each row that has a value here, and passes the tests.
+pub data Original { column: Column, tests: List<Condition<Column>> = [] }
+
+// A column is its own first original. `certain` is what's known about all of the rows.
+pub fn originals(rows: Relation, column: Column, certain: FactSet) -> List<Original> {
+  turned = rows.equalities.filter(((a, _)) => certain.has(:present(a))).map(((a, b)) => (b, a))
+  equalities = rows.equalities + turned
+  var found = Map<Column, Original>(), start = Original { column }
+  loop {
+    equal = graph.reachable([start.column], reached => {
+      equalities.filter_map(((a, b)) => if b == reached and not found.has(a) { a } else { none })
+    })
+
+    for reached in equal {
+      found[reached] = Original { column: reached, tests: start.tests }
+    }
+
+    link = rows.promised.first_where(link => found.has(link.joined) and not found.has(link.own))
+      else return found.values()
+    start = Original { column: link.own, tests: found[link.joined].tests + link.tests }
+  }
+}
+
+// The uses of tables, once the rows that fail the tests have gone.
+pub fn filtered_tables(rows: Relation, tests: [Condition<Column>]) -> List<TableUse> {
+  others = tests.filter(condition => condition is not :is_not_null(_))
+  var tables = rows.tables.map(used => used.filtered(others))
+  if others.size == tests.size { return tables }
+
+  certain = rows.rules.consequences([])
+  for condition in tests {
+    :is_not_null(column) = condition else continue
+    found = originals(rows, column, certain)
+    tables = tables.map(used => without_nulls(used, found))
+  }
+
+  tables
+}
+
+// `is not null` on a copy keeps each row whose own value was copied.
+fn without_nulls(used: TableUse, found: [Original]) -> TableUse {
+  own = found.filter(original => used.position(original.column) is not none)
+  first = own.min_by(original => original.column) else return used.incomplete()
+  used.filtered(first.tests + [Condition.is_not_null(first.column)])
+}
