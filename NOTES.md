@@ -73,8 +73,9 @@
 - `per` excuses only a repeat between different rows of its NAME. It doesn't ask that a row of NAME
   determines the value. An `avg` with `per` only asks that each value comes from a different row of NAME.
 - A left join on a column that may be null is taken to be able to miss for any row, whatever a
-  relationship promises. So a sum `per` the second of two chained left joins can be flagged for rows
-  with no match though it's safe. A filter with `is not null` on that side clears it.
+  relationship promises, except in tracing a link and in asking whether a total with `per` takes a
+  value from a row with no match. So a sum `per` the second of two chained left joins can be flagged
+  for a repeat in such rows though it's safe. A filter with `is not null` on that side clears it.
 - If a sum has several faults, it's told the first of these: its values are already inflated, a
   source or a row of NAME may come twice, a value may come again in a row with no NAME, or one may
   come from such a row at all. The last isn't held against a later total.

@@ -218,6 +218,19 @@ test "a value that's null wherever there's no match isn't repeated there" {
     == [:accepted]
 }
 
+test "a value that's only in rows that were promised a match is taken from no other" {
+  chained = """
+    from students left join enrollments on student_id = students.id
+    left join courses on courses.id = course_id
+    """
+
+  total = "group by students.id, term with {each("sum", "avg")}(fee per courses) as t"
+  expect verdicts("{chained} {total}") == [:accepted]
+  expect verdicts("{chained} and grade is not null filter grade > 0 {total}") == [:accepted]
+  missing = each("credits > 0", "fee > 0", "grade is not null")
+  expect verdicts("{chained} and {missing} {total}") == [:inflated]
+}
+
 test "no subtotal hides a repeat in rows that have no match" {
   by_course = "{offered} group by courses.id as c with sum(budget per enrollments) as t"
   between = each(
