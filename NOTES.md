@@ -23,6 +23,7 @@
     any stage before it.
 15. An accepted total with `per` takes no value from a row that has no row of NAME.
 16. The order of the tests in an `on` or a filter never decides whether something is flagged.
+17. A row is never called by a name that means another column at that stage.
 
 ## Other rules that a user would notice
 - "One row per student" means at most one. "(or none)" marks a part that may be null. The row of
