@@ -28,6 +28,9 @@
 ## Other rules that a user would notice
 - "One row per student" means at most one. "(or none)" marks a part that may be null. The row of
   `group all` stands for nothing else, even if at most one student went into it.
+- A group is called by the column that it was grouped by. Once that name could mean another column,
+  even an equal one, it's called by its column's present name, or if that won't do, "earlier" and the
+  old one. A `row` name isn't a column's, so it never changes, and nor does "value of …".
 - Any number of rows may have null in a key. A join on that key is still safe, as null matches nothing.
 - `a = 7` and `a in (7)` fix a column to a constant. A range doesn't, even if only one value fits it,
   and nor does `a in ('x', "x")`, though it meets a `where a = 'x'`.

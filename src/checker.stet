@@ -4,6 +4,7 @@ import ./filters
 import ./grouping
 import ./joins
 import ./meaning { is_well_formed, knows_padding }
+import ./nouns { Thing }
 import ./relation { Relation }
 import ./remarks { Remark, Verdict }
 import ./schema { Schema }
@@ -27,7 +28,7 @@ pub fn count_remarks(reports: [CheckedReport], is_counted: fn(Verdict) -> Bool) 
 }
 
 // A report's last rows, and what `count(*)` would call one.
-type Finished { rows: Relation, noun: Text }
+type Finished { rows: Relation, noun: List<Thing> }
 
 type Checker { schema: Schema, lists_dependencies: Bool, reports: Map<Text, Finished> = Map() }
   claim every _, report in @reports { is_well_formed(report.rows) and knows_padding(report.rows) }
@@ -48,13 +49,15 @@ fn Checker.check_report(edit self, report: Report) -> CheckedReport {
   }
 
   var rows = @open(report.start.step)
-  var stages: List<CheckedStage> = [@describe(report.start, rows, [])]
+  var noun = rows.things(rows.grain())
+  var stages: List<CheckedStage> = [@describe(report.start, rows, noun, [])]
   for stage in report.stages {
     remarks = @apply(edit rows, stage)
-    stages.push(@describe(stage, rows, remarks))
+    noun = rows.things(rows.grain())
+    stages.push(@describe(stage, rows, noun, remarks))
   }
 
-  @reports[name.text] = Finished { rows, noun: relation.combined(stages[stages.size - 1].grain) }
+  @reports[name.text] = Finished { rows, noun }
   CheckedReport { name, stages }
 }
 
@@ -95,11 +98,17 @@ fn Checker.apply(self, edit rows: Relation, stage: Stage<Step>) -> List<Remark> 
   []
 }
 
-fn Checker.describe<T>(self, stage: Stage<T>, rows: Relation, remarks: [Remark]) -> CheckedStage {
+fn Checker.describe<T>(
+  self,
+  stage: Stage<T>,
+  rows: Relation,
+  noun: [Thing],
+  remarks: [Remark],
+) -> CheckedStage {
   CheckedStage {
     place: stage.place,
     text: stage.text,
-    grain: rows.nouns(rows.grain()),
+    grain: rows.names.list(noun),
     dependencies: if @lists_dependencies { dependencies.summarize(rows) } else { [] },
     remarks,
   }

@@ -176,7 +176,6 @@ pub fn group(edit rows: Relation, grouping: Grouping, line: Int) -> List<Remark>
   var grouped = without_totals(rows, grouping, line)
   spec bare = grouped
   noun = relation.noun_for(grouped.grain())
-  var said = List<Remark>()
   for at, total in grouping.totals {
     invariant is_well_formed(grouped), grouped.width == rows.width + at
     invariant grouped.units == bare.units, grouped.left_joins == bare.left_joins
@@ -193,8 +192,6 @@ pub fn group(edit rows: Relation, grouping: Grouping, line: Int) -> List<Remark>
       }
     }
 
-    invariant said.any(remark => remark.verdict == :inflated)
-      == any done in 0..at { grouping.totals[done].is_unsafe(rows, by) }
     invariant grouped.fields.size == grouping.by.size + at
     invariant every index, field in grouping.by { grouped.fields[index].is_merged_from(field) }
     invariant every done in 0..at {
@@ -207,8 +204,7 @@ pub fn group(edit rows: Relation, grouping: Grouping, line: Int) -> List<Remark>
         )
     }
 
-    said.append(groups.judge(total))
-    holder = Origin { noun, identity: copy by, present: [grouped.width] }
+    holder = Origin { noun: copy noun, identity: copy by, present: [grouped.width] }
     add_total(edit grouped, total, by, groups.lineage_of(total, holder))
   }
 
@@ -221,6 +217,10 @@ pub fn group(edit rows: Relation, grouping: Grouping, line: Int) -> List<Remark>
   }
 
   note_null_totals(edit grouped, grouping, rows.width)
+
+  // The remarks come last, since a total may take a name that the rows going in had.
+  grouped.names = rows.names.grouped_by(grouping.by).among(grouped.fields)
+  said = grouping.totals.flat_map(total => groups.judge(total, grouped.names))
   rows = grouped
   said
 }
@@ -356,7 +356,7 @@ fn units_of_groups(rows: Relation, by: [Field], line: Int) -> List<Unit> {
   var units = rows.units.filter(unit => known.has(:same(unit.column)))
   for field in by {
     if not units.any(unit => unit.column == field.column) {
-      units.push(Unit { column: field.column, noun: field.label(), line })
+      units.push(Unit { column: field.column, noun: :grouped_by(field.column), line })
     }
   }
 

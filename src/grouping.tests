@@ -1,4 +1,4 @@
-import ./campus { grain, listed, mistake }
+import ./campus { grain, listed, mistake, said }
 
 const enrolled = "from students join enrollments on student_id = id"
 
@@ -41,4 +41,27 @@ test "a grouping that isn't understood is refused" {
   expect mistake("from students group all with median(id) as a").ends_with("but found `median`")
   expect mistake("from students group all with sum(distinct tuition) as a")
     .starts_with("only `count`")
+}
+
+const by_term = "from enrollments group by term with sum(fee) as fees"
+
+test "an error calls a group by its new name, also through a later total" {
+  joined = "{by_term} report second from first join enrollments on enrollments.term = first.term"
+  total = each("avg(fees)", "sum(fee per first)")
+  expect said("{joined} group all with {total} as t", :inflated)
+    == "{total} may be inflated: it counts the same first.term once for each enrollment (line 1)"
+  expect said(
+    """
+      {by_term} group all with count(*) as n join enrollments on fee = n group all with sum(n) as t
+      """,
+    :inflated,
+  )
+    == "sum(n) may be inflated: it counts the same earlier enrollments.term once for each enrollment (line 1)"
+}
+
+test "two uses of one grouping are still told apart" {
+  twice = "{by_term} report second from first join first as other on other.fees > 0"
+  expect grain(twice) == ["enrollments.term", "enrollments.term as other"]
+  expect grain("{twice} join enrollments on fee > 0")
+    == ["first.term", "enrollments.term as other", "enrollment"]
 }

@@ -248,7 +248,7 @@ pub fn join(
   alias = written.source.alias
   right = source.shifted(rows.width)
   var joined = matches(rows, right, on, alias.text)
-  noun = relation.noun_for(rows.grain())
+  noun = joined.names.phrase(relation.noun_for(rows.grain()))
   repeats = multiplicity(rows, right, joined, noun, alias.text)
   spec inner = joined
   prove every key: List<Column>, tests: List<Condition<Column>> {
@@ -383,16 +383,20 @@ fn product(left: Relation, right: Relation, alias: Str) -> Relation {
     if allows(left, a, b) and allows(right, a, b) { allows(result, a, b) }
   }
 
+  fields = left.fields + right.fields
+  names = left.names.beside(right.names).among(fields)
+  taken = Set.of(left.units.map(unit => names.text(unit.noun)))
   right_units = right.units.map(unit => {
-    is_taken = left.units.any(other => other.noun == unit.noun)
-    if is_taken { Unit { ..unit, noun: "{unit.noun} as {alias}" } } else { unit }
+    text = names.text(unit.noun)
+    if taken.has(text) { Unit { ..unit, noun: :fixed("{text} as {alias}") } } else { unit }
   })
 
   Relation {
     width: right.width,
     rules: facts.Rules.of(left.rules.list + right.rules.list),
-    fields: left.fields + right.fields,
+    fields,
     units: left.units + right_units,
+    names,
     keys: left.keys + right.keys,
     marks: left.marks + right.marks,
     tables: left.tables + right.tables,

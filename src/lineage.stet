@@ -1,9 +1,10 @@
 // Where a column's values come from, and whether one of them can turn up twice in a group.
 import ./facts { Column, Row, Rules, agree }
+import ./nouns { Thing }
 
 // Things that each supply one value, such as the rows of a table.
 pub data Origin {
-  noun: Text,
+  noun: List<Thing>,
   identity: List<Column>,  // These tell the things apart.
   present: List<Column>,   // A row with null in any of these has no such value.
 }
@@ -45,7 +46,11 @@ pub fn Origin.shifted(self, by: Int) -> Origin {
     if @is_within(width) and by >= 0 { result.is_within(width + by) }
   }
 
-  Origin { noun: @noun, identity: facts.shift(@identity, by), present: facts.shift(@present, by) }
+  Origin {
+    noun: @noun.map(thing => thing.shifted(by)),
+    identity: facts.shift(@identity, by),
+    present: facts.shift(@present, by),
+  }
 }
 
 pub fn SourceUse.shifted(self, by: Int) -> SourceUse {

@@ -32,7 +32,8 @@ fn Story.keep(edit self, edit rng: Rng, chosen: [Named], new_names: [Text]) -> L
   var list = chosen.map(column => column.label)
   @columns = chosen
   for at, edit column in @columns {
-    if rng.chance(0.5) { continue }
+    // One with no table's name always gets a new one, since two columns can't share a label.
+    if column.label.contains(".") and rng.chance(0.5) { continue }
     list[at].add(" as {new_names[at]}")
     column.label = new_names[at]
   }

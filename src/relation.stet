@@ -9,6 +9,7 @@ import ./facts { Column, FactSet, Row, Rule, Rules }
 import ./lineage { Lineage, Origin, SourceUse }
 import ./marks { Mark }
 import ./meaning { Tally, describes, is_same_row, is_visible, is_well_formed }
+import ./nouns { Names, Noun, Thing }
 import ./padding { Padding }
 import ./schema
 import ./syntax { Reference, Selected, Source }
@@ -20,6 +21,10 @@ part proofs/relation
 pub data Field { qualifier: Text?, name: Text, column: Column, lineage: Lineage }
 
 pub fn Field.label(self) -> Text { syntax.qualified(@qualifier, @name) }
+
+pub fn Field.is_called(self, qualifier: Text?, name: Str) -> Bool {
+  @name == name and (qualifier is none or qualifier == @qualifier)
+}
 
 pub fn Field.shifted(self, by: Int) -> Field {
   Field { ..self, column: @column + by, lineage: @lineage.shifted(by) }
@@ -46,7 +51,7 @@ pub spec fn Field.is_merged_from(self, other: Field) -> Bool {
 }
 
 // A thing that a row is about, such as a student. `column` tells such things apart.
-pub data Unit { column: Column, noun: Text, line: Int }
+pub data Unit { column: Column, noun: Noun, line: Int }
 
 // A conditional key has a mark for each test, and `condition` is those tests as they were written.
 pub data Key { columns: List<Column>, marks: List<Column> = [], condition: Text = "" }
@@ -134,6 +139,7 @@ pub data Relation {
   rules: Rules,
   fields: List<Field>,
   units: List<Unit>,  // No two rows agree on all of these, and a row's members do.
+  names: Names = Names.new(),
   // Of its tables and groupings, which may no longer be keys of the whole.
   keys: List<Key> = [],
   tables: List<TableUse>,
@@ -218,11 +224,11 @@ pub fn Relation.of_table(declared: schema.Table, alias: Str, line: Int) -> Relat
   claim every key in declared.keys { knows_declared_key(result, key) }
 
   row = 0
-  noun = declared.noun else "row of {alias}"
+  noun = Noun.fixed(declared.noun else "row of {alias}")
   var fields = List<Field>()
   for position, declared_column in declared.columns {
     column = row + 1 + position
-    origin = Origin { noun, identity: [row], present: [column] }
+    origin = Origin { noun: [Thing { noun }], identity: [row], present: [column] }
     lineage = Lineage { holder: origin, source: origin }
     fields.push(Field { qualifier: alias, name: declared_column.name, column, lineage })
   }
@@ -233,7 +239,9 @@ pub fn Relation.of_table(declared: schema.Table, alias: Str, line: Int) -> Relat
     fields,
     units: [Unit { column: row, noun, line }],
     tables: [TableUse { name: declared.name, row, size: declared.columns.size }],
-    sources: [SourceUse { alias, rows: Origin { noun, identity: [row], present: [] } }],
+    sources: [
+      SourceUse { alias, rows: Origin { noun: [Thing { noun }], identity: [row], present: [] } },
+    ],
   }
 
   spec bare = rows
@@ -307,7 +315,7 @@ fn column_rules(declared: schema.Table) -> List<Rule> {
 }
 
 // A report's rows, as a later report sees them. `noun` is what to call one.
-pub fn Relation.of_report(report: Relation, noun: Str, source: Source) -> Relation {
+pub fn Relation.of_report(report: Relation, noun: [Thing], source: Source) -> Relation {
   proved require is_well_formed(report)
   claim if succeeds { is_well_formed(result) }
 
@@ -335,9 +343,11 @@ pub fn Relation.of_report(report: Relation, noun: Str, source: Source) -> Relati
   }
 
   rows = Origin { noun, identity: report.identity(), present: [] }
+  fields = report.fields.map(field => Field { ..field, qualifier: source.alias.text })
   Relation {
     ..report,
-    fields: report.fields.map(field => Field { ..field, qualifier: source.alias.text }),
+    names: report.names.among(fields),
+    fields,
     units: report.units.map(unit => Unit { ..unit, line: source.name.place.line }),
     sources: [SourceUse { alias: source.alias.text, rows }],
   }
@@ -377,11 +387,7 @@ pub fn find(fields: [Field], reference: Reference) -> Field {
   claim succeeds == (fields.count(field => field.answers_to(reference)) == 1)
   claim if succeeds { fields.has(result) and result.answers_to(reference) }
 
-  matches = fields.filter(field => {
-    field.name == reference.name
-      and (reference.qualifier is none or reference.qualifier == field.qualifier)
-  })
-
+  matches = fields.filter(field => field.is_called(reference.qualifier, reference.name))
   if matches.size == 1 { return matches[0] }
   problem = if matches.is_empty() {
     "isn't a column at this stage"
@@ -419,14 +425,15 @@ pub fn Relation.selection(self, list: [Selected]) -> List<Field> {
 }
 
 pub fn Relation.select(edit self, list: [Selected]) {
-  // Only the fields change, and each keeps its lineage.
-  claim identical(self, Relation { ..old self, fields: @fields })
+  // Only the fields and the names change, and each field keeps its lineage.
+  claim identical(self, Relation { ..old self, fields: @fields, names: @names })
   claim every field in @fields { field.is_among(old @fields) }
   claim every members: List<Row> {
     if describes(old self, members) { describes(self, members) }
   }
 
   @fields = @selection(list)
+  @names = @names.among(@fields)
 }
 
 pub fn add_label(edit labels: Set<Text>, label: Str, place: Place) {
@@ -515,24 +522,13 @@ pub fn Relation.grain(self) -> List<Unit> {
   @units.filter(unit => essential.has(unit.column))
 }
 
-// What to call these units, with "(or none)" after any that a row may lack.
-pub fn Relation.nouns(self, units: [Unit]) -> List<Text> {
+// These units, each with whether a row may lack it.
+pub fn Relation.things(self, units: [Unit]) -> List<Thing> {
   certain = @rules.consequences([])
-  units.map(unit => {
-    if certain.has(:present(unit.column)) { unit.noun } else { "{unit.noun} (or none)" }
-  })
+  units.map(unit => Thing { noun: unit.noun, may_be_none: not certain.has(:present(unit.column)) })
 }
 
-// Names a row that's made of these things, in a phrase that can follow "each".
-pub fn combined(nouns: [Text]) -> Text {
-  match nouns {
-    [] => "row"
-    [noun] => noun
-    else => "combination of {nouns.join(" and ")}"
-  }
-}
-
-pub fn noun_for(units: [Unit]) -> Text { combined(units.map(unit => unit.noun)) }
+pub fn noun_for(units: [Unit]) -> List<Thing> { units.map(unit => Thing { noun: unit.noun }) }
 
 // Renumbers the columns to start at `by`, so that they can stand beside another relation's.
 pub fn Relation.shifted(self, by: Int) -> Relation {
@@ -556,7 +552,12 @@ pub fn Relation.shifted(self, by: Int) -> Relation {
     width: @width + by,
     rules: Rules.of(@rules.list.map(rule => rule.shifted(by))),
     fields: @fields.map(field => field.shifted(by)),
-    units: @units.map(unit => Unit { ..unit, column: unit.column + by }),
+    units: @units.map(unit => Unit {
+      ..unit,
+      column: unit.column + by,
+      noun: unit.noun.shifted(by),
+    }),
+    names: @names.shifted(by),
     keys: @keys.map(key => key.shifted(by)),
     marks: @marks.map(mark => mark.shifted(by)),
     tables: @tables.map(used => TableUse { ..used, row: used.row + by }),

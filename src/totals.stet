@@ -3,6 +3,7 @@ import ./copies
 import ./facts { Column, Row, agree }
 import ./lineage { Lineage, Origin, SourceUse, Stray }
 import ./meaning { is_same_row }
+import ./nouns { Names, Thing }
 import ./relation { Field, Relation, Unit }
 import ./remarks { Remark, Verdict }
 import ./syntax { Aggregate, Measure }
@@ -156,7 +157,7 @@ pub data Groups { rows: read Relation, grain: List<Unit>, by: List<Column> }
 pub spec fn Groups.has_true_grain(self) -> Bool { meaning.is_grain(@grain, @rows) }
 
 // What `count(*)` counts, which includes any row that lacks one of its units.
-fn Groups.row_noun(self) -> Text { relation.combined(@rows.nouns(@grain)) }
+fn Groups.row_noun(self) -> List<Thing> { @rows.things(@grain) }
 
 // Returns what a value from `origin` may appear once for each of, within one group.
 fn Groups.repeats(self, origin: Origin) -> List<Unit> {
@@ -191,7 +192,7 @@ fn Groups.may_lack(self, used: SourceUse, column: Column) -> Bool {
   used.rows.present.any(marker => not known.has(:present(marker)))
 }
 
-pub fn Groups.judge(self, total: Total) -> List<Remark> {
+pub fn Groups.judge(self, total: Total, names: Names) -> List<Remark> {
   proved require @has_true_grain()
 
   // A total is flagged just when it may be inflated, and is only accepted if it can't be.
@@ -218,14 +219,15 @@ pub fn Groups.judge(self, total: Total) -> List<Remark> {
     == (total.measure is :of(:sum | :avg, column) and column.lineage.may_be_merged)
 
   text = total.text
-  :of(function, field) = total.measure
-    else return [Remark { verdict: :accepted, message: "{text} counts each {@row_noun()} once" }]
+  :of(function, field) = total.measure else return [
+    Remark { verdict: :accepted, message: "{text} counts each {names.phrase(@row_noun())} once" },
+  ]
 
   input = field.lineage
   var verdict = match function {
     :min | :max | :count_distinct => return []  // Repeats don't change these.
-    :avg | :count => @judge_origin(text, input.holder, help_for_repeated_rows)
-    :sum => @judge_sum(text, input)
+    :avg | :count => @judge_origin(text, input.holder, names, help_for_repeated_rows)
+    :sum => @judge_sum(text, input, names)
   }
 
   if verdict.verdict == :accepted and total.per is some(used) and @may_lack(used, field.column) {
@@ -249,14 +251,13 @@ fn help_for_unmatched_rows(alias: Str) -> Text {
   "`per {alias}` doesn't cover those rows, so filter them out first with an `is not null` test"
 }
 
-fn Groups.judge_sum(self, text: Str, input: Lineage) -> Remark {
+fn Groups.judge_sum(self, text: Str, input: Lineage, names: Names) -> Remark {
   proved require @has_true_grain()
   claim result.verdict
     == if may_inflate(input, @rows, @by) { Verdict.inflated } else { Verdict.accepted }
 
   if input.may_be_inflated {
-    message =
-      "{text} adds up values that may already count the same {input.source.noun} more than once"
+    message = "{text} adds up values that may already count the same {names.phrase(input.source.noun)} more than once"
     return Remark { verdict: :inflated, message, help: "mend the earlier total" }
   }
 
@@ -266,18 +267,18 @@ fn Groups.judge_sum(self, text: Str, input: Lineage) -> Remark {
     help_for_repeated_rows
   }
 
-  remark = @judge_origin(text, input.source, help)
+  remark = @judge_origin(text, input.source, names, help)
   if remark.verdict == :inflated { return remark }
   stray = @repeated_stray(input) else return remark
   alias = stray.side.alias
   Remark {
     verdict: :inflated,
-    message: "{text} may be inflated: it counts the same {stray.origin.noun} again in a row with no match in {alias}",
+    message: "{text} may be inflated: it counts the same {names.phrase(stray.origin.noun)} again in a row with no match in {alias}",
     help: help_for_unmatched_rows(alias),
   }
 }
 
-fn Groups.judge_origin(self, text: Str, origin: Origin, help: Str) -> Remark {
+fn Groups.judge_origin(self, text: Str, origin: Origin, names: Names, help: Str) -> Remark {
   proved require @has_true_grain()
   claim result.verdict
     == if may_repeat(origin, @rows, @by) { Verdict.inflated } else { Verdict.accepted }
@@ -287,12 +288,13 @@ fn Groups.judge_origin(self, text: Str, origin: Origin, help: Str) -> Remark {
   if repeats.is_empty() {
     return Remark {
       verdict: :accepted,
-      message: "{text} counts each {origin.noun} at most once{scope}",
+      message: "{text} counts each {names.phrase(origin.noun)} at most once{scope}",
     }
   }
 
-  causes = repeats.map(unit => "{unit.noun} (line {unit.line})").join(" and ")
-  message = "{text} may be inflated: it counts the same {origin.noun} once for each {causes}"
+  causes = repeats.map(unit => "{names.text(unit.noun)} (line {unit.line})").join(" and ")
+  message =
+    "{text} may be inflated: it counts the same {names.phrase(origin.noun)} once for each {causes}"
   Remark { verdict: :inflated, message, help }
 }
 
@@ -341,7 +343,7 @@ pub fn Groups.lineage_of(self, total: Total, holder: Origin) -> Lineage {
           result.may_be_inflated = not @repeats(input.holder).is_empty()
         }
         :count_distinct => result.source = Origin {
-          noun: "value of {field.label()}",
+          noun: [Thing { noun: :fixed("value of {field.label()}") }],
           identity: [field.column],
           present: [field.column],
         }
