@@ -48,7 +48,7 @@ pub fn doubt(declared: Schema, from: Relation, into: Relation, on: [Condition<Co
     return first else panic("a link may be null")
   }
 
-  search = lookup.search(from, into, certain)
+  search = lookup.search(from, certain, into, into.tables)
   if search.is_sure(declared) { return none }
   first else if search.may_be_lost(declared) { :rows_are_missing } else { :no_relationship }
 }
@@ -85,10 +85,16 @@ fn Lookup.of(from: Relation, into: Relation, on: [Condition<Column>]) -> Lookup?
 // The tables' rows that a lookup's values come from, and the tables that it looks in.
 type Search { starts: List<Passing>, goals: List<Trace> }
 
-// `certain` is what's known about the rows of `from`.
-fn Lookup.search(self, from: Relation, into: Relation, certain: FactSet) -> Search {
+// `certain` is what's known about the rows of `from`, and `tables` is what's left of `into`'s.
+fn Lookup.search(
+  self,
+  from: Relation,
+  certain: FactSet,
+  into: Relation,
+  tables: [TableUse],
+) -> Search {
   known = into.rules.consequences([])
-  goals = traces(into, @searched.map(column => copies.originals(into, column, known)))
+  goals = traces(tables, @searched.map(column => copies.originals(into, column, known)))
   Search {
     starts: suppliers(from, @sought, certain),
     goals: goals.map(goal => {
@@ -191,7 +197,8 @@ pub fn own_doubt(
 fn sole_doubt(declared: Schema, from: Relation, into: Relation, on: [Condition<Column>]) -> Doubt? {
   if declared.conditional.is_empty() { return none }
   lookup = try Lookup.of(from, into, on)
-  search = lookup.search(from, into, from.rules.consequences(facts.present(lookup.sought)))
+  search =
+    lookup.search(from, from.rules.consequences(facts.present(lookup.sought)), into, into.tables)
   certain = from.rules.consequences([])
   null_links = on
     .filter_map(condition => doubt_about(condition, from, into, certain))
@@ -208,15 +215,14 @@ fn sole_doubt(declared: Schema, from: Relation, into: Relation, on: [Condition<C
 }
 
 // For a side that `doubt` isn't sure of. A row can only match if it passes the tests on that side
-// alone, and has no null link. If each such row is sure to, this returns the tables that they
-// leave.
+// alone, and has no null link. If each such row is sure to, this returns those rows' tables.
 pub fn matched_tables(
   declared: Schema,
   from: Relation,
   into: Relation,
   on: [Condition<Column>],
 ) -> List<TableUse>? {
-  proved require meaning.is_well_formed(from), meaning.is_well_formed(into)
+  proved require meaning.is_well_formed(from)
 
   link_tests = tests_for_null_links(from, into, on)
   between =
@@ -226,26 +232,28 @@ pub fn matched_tables(
   is_filtered = into.tables.any(used => used.kept is some([_, ..]))
   if link_tests.is_empty() and between.size == on.size and not is_filtered { return none }
 
+  lookup = try Lookup.of(from, into, between)
   var passing = after_own_tests(from, on)
   passing.filter(link_tests)
 
   // `is not null` on a column that's declared to have none has only removed padding.
-  var searched = after_own_tests(into, on)
-  searched.tables = searched.tables.map(used => {
+  other_tests = on.filter(condition => names_only(into, condition))
+  searched = copies.filtered_tables(into, other_tests).map(used => {
     used.where_present(position => not declared.tables[used.name].columns[position].is_nullable)
   })
 
-  if doubt(declared, passing, searched, between) is none { passing.tables } else { none }
+  search = lookup.search(passing, passing.rules.consequences([]), into, searched)
+  if search.is_sure(declared) { passing.tables } else { none }
 }
 
-// For a left join that may find no match. It has some if `matched_tables` can tell which rows miss.
+// Returns the links of a left join, if only a null link or its own tests can make a row miss.
 pub fn promised_links(
   declared: Schema,
   rows: Relation,
   joined: Relation,
   on: [Condition<Column>],
 ) -> List<PromisedLink> {
-  proved require meaning.is_well_formed(rows), meaning.is_well_formed(joined)
+  proved require meaning.is_well_formed(rows)
 
   if matched_tables(declared, rows, joined, on) is none { return [] }
   tests =
@@ -313,8 +321,8 @@ fn Trace.passing(self, tests: [Condition<Int>]) -> Passing {
 }
 
 // `choices` has the originals of each column.
-fn traces(rows: Relation, choices: [List<Original>]) -> List<Trace> {
-  rows.tables.filter_map(used => trace_into(used, choices))
+fn traces(tables: [TableUse], choices: [List<Original>]) -> List<Trace> {
+  tables.filter_map(used => trace_into(used, choices))
 }
 
 fn trace_into(used: TableUse, choices: [List<Original>]) -> Trace? {
@@ -343,7 +351,7 @@ fn suppliers(rows: Relation, columns: [Column], certain: FactSet) -> List<Passin
     })
   })
 
-  traces(rows, choices).map(found => {
+  traces(rows.tables, choices).map(found => {
     used = found.used
     var tests = passed.filter_map(condition => used.own_test(condition))
     for position in 0..used.size {
