@@ -10,7 +10,12 @@
    fits my declarations.
 6. Input that can't be understood is refused with its place, and never passes as checked.
 7. If a join can lose students only because the column that links them may be null, I'm told,
-   whichever side they're on, unless I wrote that they may go.
+   whichever side they're on, unless I wrote that they may go. The known exceptions, all on the joined
+   side, only get a note:
+   - The link came through `min`, `max` or another total.
+   - The report has come through a `filter exists`, or through a test or a join that keeps every match
+     though the rules below can't show it. Examples are `level > 3` where `level > 5` is promised, and
+     one test on both sides of a self-join.
 8. A joined side whose equated columns can't be null never gets that warning.
 9. A check that exits with 0 has checked at least one report.
 10. A conditional key or relationship is never relied on for rows that may not pass its condition.
@@ -63,8 +68,9 @@
   silent drop, which names the first such column in `on`, and follows any warning about the report's
   own rows. `dropping unmatched` doesn't excuse it.
 - Other unmatched rows of the joined side only get a note, as when the report has been filtered, or
-  `on` has a test on the report's side alone, unless those follow from a right-hand `where` or are
-  `is not null` on an equated column. Tables can't be marked as ones to keep whole.
+  `on` has a test on the report's side alone. But a test isn't held against the match if it follows from
+  the right-hand `where`, or is `is not null` on an equated column, or on a column of the match's table
+  that's declared to have no null. Tables can't be marked as ones to keep whole.
 - A `filter` or `filter exists` that compares a column from a left join's right side is flagged as
   a silent drop, unless that join is sure to match, or this stage or an earlier one has said that
   those rows go, as `is not null` does. The same goes for a sum, average, minimum or maximum of such
@@ -85,8 +91,7 @@
   come from such a row at all. The last isn't held against a later total.
 - `count(*)` is never flagged, and the output says what it counts.
 - `min`, `max` and `count(distinct …)` get no verdict, and `sum(distinct …)` is refused.
-- Adding up or averaging a column whose equal values a grouping has merged gets a note, and doesn't
-  fail the check. Counting it gets no note.
+- Counting a column whose equal values a grouping has merged gets no note, unlike a sum or an average.
 - `--dependencies` starts from constants, single columns and keys, so it isn't a full list.
 - Tables and relationships may be declared anywhere. A report can only use reports before it, and
   only those whose columns all have different names.
