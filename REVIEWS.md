@@ -1,5 +1,7 @@
 # Reviews
 
+Bugs 2 to 6 and gaps 1 to 3 have been mended. README.md gives the other findings as limits.
+
 ## 2027-01-07, of f26ee17
 
 Two bugs. No sum that can count twice was accepted, and nothing panicked.
