@@ -88,7 +88,13 @@ test "--quiet prints just the findings" with scenarios {
     expect run_command("-q campus subtle") == CommandResult { exit_code: 1, stdout: expected }
     expect run_command("-q campus mended")
       == CommandResult { stdout: "3 reports checked: 0 inflated totals, 0 silent drops\n" }
-    expect run_command("-q -d campus mended").exit_code == 2
+  })
+}
+
+test "--quiet is refused with --dependencies" with scenarios {
+  with_tool(() => {
+    result = run_command("-q -d campus mended")
+    expect result.exit_code == 2 and result.stdout == "" and result.stderr.contains("--quiet")
   })
 }
 

@@ -1,6 +1,7 @@
 // Joins and filters that may lose the report's own rows.
 import server/scenarios { CommandResult, run_command }
 import ../main { expect_result, with_tool }
+import ./university { declarations }
 
 test "a `filter exists` that loses the students without aid exits with 1" with scenarios {
   report = """
@@ -74,4 +75,49 @@ test "a joined report's `is not null` on its link loses no student" with scenari
     """
 
   expect_result(text, CommandResult { exit_code: 1, stdout }, options: "-q")
+}
+
+test "a `filter` and a `filter exists` that undo a left join each get their own help"
+    with scenarios {
+  reports = """
+    report cheap
+      from students
+      left join enrollments on student_id = students.id
+      filter fee < 100
+    report taught
+      from students
+      left join enrollments on student_id = students.id
+      filter exists courses on courses.id = course_id
+    """
+
+  stdout = """
+    report cheap (r.joins)
+      2 | from students
+        |   one row per student
+      3 | left join enrollments on student_id = students.id
+        |   one row per student and enrollment (or none)
+        |   may repeat each student, since a key of enrollments also needs course_id
+        |   keeps every student
+      4 | filter fee < 100
+        |   one row per enrollment
+        |   warning: silently drops the rows that the left join kept with no match in enrollments: a comparison with null never passes
+        |   help: move the condition into the join's `on`, or add an `is not null` test if that's intended
+
+    report taught (r.joins)
+      6 | from students
+        |   one row per student
+      7 | left join enrollments on student_id = students.id
+        |   one row per student and enrollment (or none)
+        |   may repeat each student, since a key of enrollments also needs course_id
+        |   keeps every student
+      8 | filter exists courses on courses.id = course_id
+        |   one row per enrollment
+        |   warning: silently drops the rows that the left join kept with no match in enrollments: a comparison with null never passes
+        |   help: filter that side in a report of its own before joining it, or add an `is not null` test if that's intended
+
+    2 reports checked: 0 inflated totals, 2 silent drops
+
+    """
+
+  expect_result(reports, CommandResult { exit_code: 1, stdout }, declarations)
 }
