@@ -13,6 +13,7 @@ import ./padding { Padding }
 import ./relation { Field, LeftJoin, Relation, TableUse, Unit }
 import ./remarks { Remark, Verdict }
 import ./schema { Schema }
+import ./sides { Side }
 import ./syntax { Join, Reference }
 import ./tokens { Name }
 
@@ -205,7 +206,7 @@ pub fn join(
   // - A left join that `own_doubt` is sure of is taken to pad nothing, which is only tested.
   spec layout = Padding { first: left.width, marker: left.width + source.width }
   spec may_lose_rows =
-    matching.own_doubt(declared, left, source.shifted(left.width), on) is not none
+    matching.own_doubt(declared, Side.new(left, source.shifted(left.width), on)) is not none
   spec pads = written.kind == :left and may_lose_rows
   claim result.size >= 1
   claim every inputs: Inputs, members: List<Row> {
@@ -242,7 +243,7 @@ pub fn join(
 
   // The joined side is never flagged if its equated columns can't be null.
   claim if result.any(remark => remark.verdict == :may_drop_joined) {
-    matching.may_have_null_link(source.shifted(left.width), left, on)
+    sides.may_have_null_link(source.shifted(left.width), left, on)
   }
 
   alias = written.source.alias
@@ -261,9 +262,11 @@ pub fn join(
     whole_key_matches_once(key, tests, joined, rows, source, right, on)
   }
 
-  left_doubt = matching.own_doubt(declared, rows, right, on)
+  left_side = Side.new(rows, right, on)
+  right_side = Side.new(right, rows, on)
+  left_doubt = matching.own_doubt(declared, left_side)
   keeps_left = left_doubt is none or written.kind == :left
-  keeps_right = matching.doubt(declared, right, rows, on) is none
+  keeps_right = matching.doubt(declared, right_side) is none
   if left_doubt is not none and written.kind == :left {
     keep_unmatched(edit joined, rows, right, on, alias.text)
   }
@@ -285,24 +288,26 @@ pub fn join(
   left_tables = if keeps_left {
     copy rows.tables
   } else {
-    matching.matched_tables(declared, rows, right, on)
+    matching.matched_tables(declared, left_side)
   }
 
   right_tables = if keeps_right {
     copy right.tables
   } else {
-    matching.matched_tables(declared, right, rows, on)
+    matching.matched_tables(declared, right_side)
   }
 
   joined.tables =
     (left_tables else incomplete(rows.tables)) + (right_tables else incomplete(right.tables))
-  if written.kind == :left and left_doubt is not none {
-    joined.promised.append(matching.promised_links(declared, rows, right, on))
+  if written.kind == :left
+      and left_doubt is not none
+      and matching.matched_tables(declared, left_side) is not none {
+    joined.promised.append(left_side.promised_links())
   }
 
   var said: List<Remark> = [repeats, losses(written, left_doubt, noun)]
   if not keeps_right {
-    said.push(joined_losses(rows, right, on, written, is_otherwise_sure: right_tables is not none))
+    said.push(joined_losses(right_side, written, is_otherwise_sure: right_tables is not none))
   }
 
   rows = joined
@@ -337,26 +342,22 @@ fn losses(written: Join, left_doubt: Doubt?, noun: Str) -> Remark {
 
 // For a joined side that may lose rows. That's usual in a lookup, so it's only flagged if null is
 // the whole cause.
-fn joined_losses(
-  left: Relation,
-  right: Relation,
-  on: [Condition<Column>],
-  written: Join,
-  is_otherwise_sure: Bool,
-) -> Remark {
-  proved require are_side_by_side(left, right, on)
+fn joined_losses(side: Side, written: Join, is_otherwise_sure: Bool) -> Remark {
+  proved require is_well_formed(side.rows)
   claim result.verdict == :leaves_out
-    or (result.verdict == :may_drop_joined and matching.may_have_null_link(right, left, on))
+    or (result.verdict == :may_drop_joined
+      and sides.may_have_null_link(side.rows, side.other, side.on))
 
   alias = written.source.alias.text
   unmatched = "any row of {alias} that matches nothing"
   note = Remark { verdict: :leaves_out, message: "leaves out {unmatched}" }
   if not is_otherwise_sure { return note }
-  at = matching.find_null_link(right, left, on) else return note
+  at = side.find_null_link() else return note
 
   // A report can give one column several names, so this takes the one that the test uses.
-  (:equal(column, _), :equal(first, second)) = (on[at], written.on[at]) else panic("it's a link")
-  name = if column >= left.width { first.name } else { second.name }
+  (:equal(column, _), :equal(first, second)) =
+    (side.on[at], written.on[at]) else panic("it's a link")
+  name = if side.rows.shows(column) { first.name } else { second.name }
   Remark {
     verdict: :may_drop_joined,
     message: "silently drops {unmatched}: {alias}.{name} may be null",

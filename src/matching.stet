@@ -1,11 +1,12 @@
 // Decides whether every row on one side of a join is sure to find a match on the other.
 import ./conditions { Condition }
-import ./copies { Original, PromisedLink }
+import ./copies { Original }
 import ./facts { Column, FactSet, Row }
 import ./marks
 import ./meaning { is_visible }
 import ./relation { Relation, TableUse }
 import ./schema { Passing, Schema }
+import ./sides { Side, Test, is_link, is_own_test }
 
 // Why a row might match nothing.
 pub type Doubt =
@@ -29,78 +30,69 @@ spec fn may_be_promised(declared: Schema, condition: Condition<Column>, into: Re
   }
 }
 
-// Returns none if each row of `from` matches some row of `into`.
-pub fn doubt(declared: Schema, from: Relation, into: Relation, on: [Condition<Column>]) -> Doubt? {
+// Whether a relationship could promise each row of `from` a match that passes this test with it.
+spec fn may_be_sure_to_pass(
+  declared: Schema,
+  condition: Condition<Column>,
+  from: Relation,
+  into: Relation,
+) -> Bool {
+  may_be_promised(declared, condition, into)
+    or (condition is :equal(a, b) and (looks_up(from, a, into, b) or looks_up(from, b, into, a)))
+}
+
+// Returns none if each row of the side matches some row of the other.
+pub fn doubt(declared: Schema, side: Side) -> Doubt? {
   // Null matches nothing, and a relationship only promises equal values, in a row that passes some
   // tests. That one does promise these is only tested.
   claim if result is none {
-    every condition in on {
-      may_be_promised(declared, condition, into)
-        or (condition is :equal(a, b)
-          and (looks_up(from, a, into, b) or looks_up(from, b, into, a)))
+    every condition in side.on {
+      may_be_sure_to_pass(declared, condition, side.rows, side.other)
     }
   }
 
-  certain = from.rules.consequences([])
-  first = on.filter_map(condition => doubt_about(condition, from, into, certain)).first()
-  lookup = Lookup.of(from, into, on) else return first else :other_condition
-  if not lookup.sought.all(column => certain.has(:present(column))) {
-    return first else panic("a link may be null")
-  }
+  first = side.tests.filter_map(test => doubt_about(side, test)).first()
+  if not side.is_lookup() or can_rule_itself_out(side) { return first else :other_condition }
 
-  search = lookup.search(from, certain, into, into.tables)
+  search = Search.new(side, side.rows, side.certain, side.other.tables, side.other_tests())
   if search.is_sure(declared) { return none }
   first else if search.may_be_lost(declared) { :rows_are_missing } else { :no_relationship }
 }
 
-// What's wrong with a test, unless it equates a column that can't be null with one of `into`.
-fn doubt_about(
-  condition: Condition<Column>,
-  from: Relation,
-  into: Relation,
-  certain: FactSet,
-) -> Doubt? {
-  own = link_from(from, into, condition) else return :other_condition
-  if certain.has(:present(own)) { return none }
-  :may_be_null((from.field_at(own) else panic("it's a link")).label())
+// Whether a row may fail a test on its own side, or have a null link.
+fn can_rule_itself_out(side: Side) -> Bool {
+  side.tests.any(
+    test => test.role is :own_test or (test.role is :link(link) and side.may_be_null(link))
+  )
 }
 
-// A join that looks for one side's columns among the other's, in rows that pass `tests`.
-type Lookup { sought: List<Column>, searched: List<Column>, tests: List<Condition<Column>> }
-
-// Returns none if the join asks anything else, or equates nothing.
-fn Lookup.of(from: Relation, into: Relation, on: [Condition<Column>]) -> Lookup? {
-  tests = on.filter(condition => link_from(from, into, condition) is none)
-  if tests.size == on.size or not tests.all(condition => names_only(into, condition)) {
-    return none
-  }
-
-  Lookup {
-    sought: on.filter_map(condition => link_from(from, into, condition)),
-    searched: on.filter_map(condition => link_from(into, from, condition)),
-    tests,
-  }
+// What's wrong with a test, unless it's a link that can't be null.
+fn doubt_about(side: Side, test: Test) -> Doubt? {
+  :link(link) = test.role else return :other_condition
+  if not side.may_be_null(link) { return none }
+  :may_be_null((side.rows.field_at(link.own) else panic("it's a link")).label())
 }
 
 // The tables' rows that a lookup's values come from, and the tables that it looks in.
 type Search { starts: List<Passing>, goals: List<Trace> }
 
-// `certain` is what's known about the rows of `from`, and `tables` is what's left of `into`'s.
-fn Lookup.search(
-  self,
+// `certain` is what's known about the rows of `from`, and `tables` is what's left of the other
+// side's.
+fn Search.new(
+  side: Side,
   from: Relation,
   certain: FactSet,
-  into: Relation,
   tables: [TableUse],
+  tests: [Condition<Column>],
 ) -> Search {
-  known = into.rules.consequences([])
-  goals = traces(tables, @searched.map(column => copies.originals(into, column, known)))
+  known = side.other.rules.consequences([])
+  goals = traces(tables, side.links().map(link => copies.originals(side.other, link.other, known)))
   Search {
-    starts: suppliers(from, @sought, certain),
+    starts: suppliers(from, side.links().map(link => link.own), certain),
     goals: goals.map(goal => {
       // Null matches nothing, so an earlier `is not null` on a link took no match away.
       used = goal.used.where_present(position => goal.positions.has([position]))
-      Trace { ..goal, used: used.filtered(@tests) }
+      Trace { ..goal, used: used.filtered(tests) }
     }),
   }
 }
@@ -121,89 +113,35 @@ fn Search.may_be_lost(self, declared: Schema) -> Bool {
   @goals.any(goal => goal.used.kept != [] and @reaches(declared, goal.passing([])))
 }
 
-// Whether the test equates `column`, of `side`, with a column of `other`.
-spec fn is_link(
-  column: Column,
-  condition: Condition<Column>,
-  side: Relation,
-  other: Relation,
-) -> Bool {
-  condition is :equal(a, b)
-    and is_visible(side.fields, column)
-    and ((a == column and is_visible(other.fields, b))
-      or (b == column and is_visible(other.fields, a)))
-}
-
-spec fn is_own_test(condition: Condition<Column>, side: Relation) -> Bool {
-  every column: Column {
-    not conditions.reads(condition, column) or is_visible(side.fields, column)
-  }
-}
-
-// Whether the rules allow no null in this column, among the rows that pass their own side's tests.
-spec fn is_never_null(column: Column, side: Relation, on: [Condition<Column>]) -> Bool {
-  every a: Row, b: Row {
-    if facts.obey(side.rules.list, a, b) and every condition in on {
-      not is_own_test(condition, side) or conditions.is_reflected(condition, a, b)
-    } {
-      a.has(column) and b.has(column)
-    }
-  }
-}
-
-pub spec fn may_have_null_link(side: Relation, other: Relation, on: [Condition<Column>]) -> Bool {
-  any condition in on {
-    any column: Column {
-      is_link(column, condition, side, other) and not is_never_null(column, side, on)
-    }
-  }
-}
-
-// A link is a column of one side that's equated with a column of the other.
-fn link_from(side: Relation, other: Relation, condition: Condition<Column>) -> Column? {
-  claim if result is some(column) { is_link(column, condition, side, other) }
-
-  :equal(a, b) = condition else return none
-  if side.field_at(a) is not none and other.field_at(b) is not none { return a }
-  if side.field_at(b) is not none and other.field_at(a) is not none { b } else { none }
-}
-
 // The doubt about a report's own rows. Null matches nothing anyway, so `is not null` on a link of
 // the joined side takes no match from them.
-pub fn own_doubt(
-  declared: Schema,
-  rows: Relation,
-  joined: Relation,
-  on: [Condition<Column>],
-) -> Doubt? {
+pub fn own_doubt(declared: Schema, side: Side) -> Doubt? {
   claim if result is none {
-    every condition in on {
-      may_be_promised(declared, condition, joined)
+    every condition in side.on {
+      may_be_sure_to_pass(declared, condition, side.rows, side.other)
         or (condition is :is_not_null(column)
-          and any other in on { is_link(column, other, joined, rows) })
-        or (condition is :equal(a, b)
-          and (looks_up(rows, a, joined, b) or looks_up(rows, b, joined, a)))
+          and any other in side.on { is_link(column, other, side.other, side.rows) })
     }
   }
 
-  links = on.filter_map(condition => link_from(joined, rows, condition))
-  needed = on.filter(condition => not (condition is :is_not_null(column) and links.has(column)))
-  usual = try doubt(declared, rows, joined, needed)
-  sole_doubt(declared, rows, joined, needed) else usual
+  links = side.links().map(link => link.other)
+  on = side.on.filter(condition => not (condition is :is_not_null(column) and links.has(column)))
+  needed = Side.new(side.rows, side.other, on)
+  usual = try doubt(declared, needed)
+  sole_doubt(declared, needed) else usual
 }
 
 // For a match that isn't sure, finds the one thing that keeps a conditional relationship from
 // promising it: a null link, or else a left-hand `where`.
-fn sole_doubt(declared: Schema, from: Relation, into: Relation, on: [Condition<Column>]) -> Doubt? {
-  if declared.conditional.is_empty() { return none }
-  lookup = try Lookup.of(from, into, on)
-  search =
-    lookup.search(from, from.rules.consequences(facts.present(lookup.sought)), into, into.tables)
-  certain = from.rules.consequences([])
-  null_links = on
-    .filter_map(condition => doubt_about(condition, from, into, certain))
-    .filter(found => found is :may_be_null(_))
-  if null_links.first() is some(null_link) {
+fn sole_doubt(declared: Schema, side: Side) -> Doubt? {
+  if declared.conditional.is_empty() or not side.is_lookup() or not side.own_tests().is_empty() {
+    return none
+  }
+
+  linked = side.rows.rules.consequences(facts.present(side.links().map(link => link.own)))
+  search = Search.new(side, side.rows, linked, side.other.tables, side.other_tests())
+  doubts = side.tests.filter_map(test => doubt_about(side, test))
+  if doubts.first_where(found => found is :may_be_null(_)) is some(null_link) {
     return if search.is_sure(declared) { null_link } else { none }
   }
 
@@ -216,101 +154,27 @@ fn sole_doubt(declared: Schema, from: Relation, into: Relation, on: [Condition<C
 
 // For a side that `doubt` isn't sure of. A row can only match if it passes the tests on that side
 // alone, and has no null link. If each such row is sure to, this returns those rows' tables.
-pub fn matched_tables(
-  declared: Schema,
-  from: Relation,
-  into: Relation,
-  on: [Condition<Column>],
-) -> List<TableUse>? {
-  proved require meaning.is_well_formed(from)
+pub fn matched_tables(declared: Schema, side: Side) -> List<TableUse>? {
+  proved require meaning.is_well_formed(side.rows)
 
-  link_tests = tests_for_null_links(from, into, on)
-  between =
-    on.filter(condition => not names_only(from, condition) and not names_only(into, condition))
+  if not side.is_lookup() { return none }
 
   // A search can be long, so the one that `doubt` made isn't made again.
-  is_filtered = into.tables.any(used => used.kept is some([_, ..]))
-  if link_tests.is_empty() and between.size == on.size and not is_filtered { return none }
+  is_filtered = side.other.tables.any(used => used.kept is some([_, ..]))
+  if not can_rule_itself_out(side) and side.other_tests().is_empty() and not is_filtered {
+    return none
+  }
 
-  lookup = try Lookup.of(from, into, between)
-  var passing = after_own_tests(from, on)
-  passing.filter(link_tests)
+  var passing = side.after_own_tests()
+  passing.filter(side.tests_for_null_links())
 
   // `is not null` on a column that's declared to have none has only removed padding.
-  other_tests = on.filter(condition => names_only(into, condition))
-  searched = copies.filtered_tables(into, other_tests).map(used => {
+  searched = copies.filtered_tables(side.other, side.other_tests()).map(used => {
     used.where_present(position => not declared.tables[used.name].columns[position].is_nullable)
   })
 
-  search = lookup.search(passing, passing.rules.consequences([]), into, searched)
+  search = Search.new(side, passing, passing.rules.consequences([]), searched, [])
   if search.is_sure(declared) { passing.tables } else { none }
-}
-
-// Returns the links of a left join, if only a null link or its own tests can make a row miss.
-pub fn promised_links(
-  declared: Schema,
-  rows: Relation,
-  joined: Relation,
-  on: [Condition<Column>],
-) -> List<PromisedLink> {
-  proved require meaning.is_well_formed(rows)
-
-  if matched_tables(declared, rows, joined, on) is none { return [] }
-  tests =
-    on.filter(condition => names_only(rows, condition)) + tests_for_null_links(rows, joined, on)
-  pairs = on.filter_map(condition => {
-    (try link_from(rows, joined, condition), try link_from(joined, rows, condition))
-  })
-
-  // They're sorted so that the order of the tests can't decide which is followed first.
-  pairs.sorted().map(((own, other)) => PromisedLink {
-    own,
-    joined: other,
-    tests: tests.filter(condition => condition != :is_not_null(own)),
-  })
-}
-
-// An `is not null` for each link of `from` that may be null.
-fn tests_for_null_links(
-  from: Relation,
-  into: Relation,
-  on: [Condition<Column>],
-) -> List<Condition<Column>> {
-  certain = from.rules.consequences([])
-  links = on.filter_map(condition => link_from(from, into, condition))
-  links
-    .filter(column => not certain.has(:present(column)))
-    .map(column => Condition.is_not_null(column))
-}
-
-fn after_own_tests(side: Relation, on: [Condition<Column>]) -> Relation {
-  proved require meaning.is_well_formed(side)
-
-  var passing = copy side
-  passing.filter(on.filter(condition => names_only(side, condition)))
-  passing
-}
-
-// Returns the position in `on` of the first link of `from` that may be null, in the rows that pass
-// the tests on that side alone.
-pub fn find_null_link(from: Relation, into: Relation, on: [Condition<Column>]) -> Int? {
-  proved require meaning.is_well_formed(from)
-  claim result is none or may_have_null_link(from, into, on)
-
-  certain = after_own_tests(from, on).rules.consequences([])
-  prove every column: Column {
-    certain.has(:present(column)) or not is_never_null(column, from, on)
-  }
-
-  on.find_where(condition => {
-    link_from(from, into, condition) is some(column) and not certain.has(:present(column))
-  })
-}
-
-fn names_only(side: Relation, condition: Condition<Column>) -> Bool {
-  claim result == is_own_test(condition, side)
-
-  conditions.columns_of(condition).all(column => side.field_at(column) is not none)
 }
 
 // For each of some columns of a relation, all of those in one use of a table that hold its value.

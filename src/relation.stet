@@ -506,6 +506,8 @@ pub fn Relation.field_at(self, column: Column) -> Field? {
   @fields.first_where(field => field.column == column)
 }
 
+pub fn Relation.shows(self, column: Column) -> Bool { @fields.any(field => field.column == column) }
+
 pub fn Relation.new_column(edit self) -> Column {
   @width += 1
   @width - 1
