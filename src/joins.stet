@@ -266,7 +266,7 @@ pub fn join(
   right_side = Side.new(right, rows, on)
   left_doubt = matching.own_doubt(declared, left_side)
   keeps_left = left_doubt is none or written.kind == :left
-  keeps_right = matching.doubt(declared, right_side) is none
+  keeps_right = matching.doubt(declared, right_side, :earlier_on_links) is none
   if left_doubt is not none and written.kind == :left {
     keep_unmatched(edit joined, rows, right, on, alias.text)
   }

@@ -130,6 +130,11 @@ pub fn Side.is_lookup(self) -> Bool {
   @tests.any(test => test.role is :link(_)) and @tests.all(test => test.role is not :comparison)
 }
 
+// Whether the test is `is not null` on the other side's column of a link, which any match passes.
+pub fn Side.is_implied_by_link(self, condition: Condition<Column>) -> Bool {
+  condition is :is_not_null(column) and @links().any(link => link.other == column)
+}
+
 pub fn Side.may_be_null(self, link: Link) -> Bool { not @certain.has(:present(link.own)) }
 
 // An `is not null` for each link that may be null on this side.
