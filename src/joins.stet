@@ -4,13 +4,13 @@ import ./conditions { Condition, Constants, may_pass_all }
 import ./facts { Column, Fact, Row, has_part }
 import ./lineage { are_strays_moved }
 import ./marks
-import ./matching { Doubt }
+import ./matching { Doubt, Matched }
 import ./meaning {
   Tally, accounts_for, allows, describes, has_true_marks, is_same_row, is_visible, is_well_formed,
   knows_padding, unit_columns,
 }
 import ./padding { Padding }
-import ./relation { Field, LeftJoin, Relation, TableUse, Unit }
+import ./relation { Field, LeftJoin, Relation, Unit }
 import ./remarks { Remark, Verdict }
 import ./schema { Schema }
 import ./sides { Side }
@@ -203,10 +203,10 @@ pub fn join(
 
   // What's said is true of the join's rows, and "matches at most one row" means that none
   // multiplies.
-  // - A left join that `own_doubt` is sure of is taken to pad nothing, which is only tested.
+  // - A left join whose rows are all sure to match is taken to pad nothing, which is only tested.
   spec layout = Padding { first: left.width, marker: left.width + source.width }
   spec may_lose_rows =
-    matching.own_doubt(declared, Side.new(left, source.shifted(left.width), on)) is not none
+    matching.of_report(declared, Side.new(left, source.shifted(left.width), on)) is not :all
   spec pads = written.kind == :left and may_lose_rows
   claim result.size >= 1
   claim every inputs: Inputs, members: List<Row> {
@@ -264,11 +264,12 @@ pub fn join(
 
   left_side = Side.new(rows, right, on)
   right_side = Side.new(right, rows, on)
-  left_doubt = matching.own_doubt(declared, left_side)
-  keeps_left = left_doubt is none or written.kind == :left
-  keeps_right = matching.doubt(declared, right_side, :earlier_on_links) is none
-  if left_doubt is not none and written.kind == :left {
+  left_matched = matching.of_report(declared, left_side)
+  right_matched = matching.of_joined(declared, right_side)
+  may_pad = written.kind == :left and left_matched is not :all
+  if may_pad {
     keep_unmatched(edit joined, rows, right, on, alias.text)
+    if left_matched is :eligible(_) { joined.promised.append(left_side.promised_links()) }
   }
 
   prove every inputs: Inputs, members: List<Row> {
@@ -285,73 +286,68 @@ pub fn join(
     }
   }
 
-  left_tables = if keeps_left {
-    copy rows.tables
-  } else {
-    matching.matched_tables(declared, left_side)
-  }
+  left_tables = if may_pad { copy rows.tables } else { left_matched.tables(left_side) }
+  joined.tables = left_tables + right_matched.tables(right_side)
 
-  right_tables = if keeps_right {
-    copy right.tables
-  } else {
-    matching.matched_tables(declared, right_side)
-  }
-
-  joined.tables =
-    (left_tables else incomplete(rows.tables)) + (right_tables else incomplete(right.tables))
-  if written.kind == :left
-      and left_doubt is not none
-      and matching.matched_tables(declared, left_side) is not none {
-    joined.promised.append(left_side.promised_links())
-  }
-
-  var said: List<Remark> = [repeats, losses(written, left_doubt, noun)]
-  if not keeps_right {
-    said.push(joined_losses(right_side, written, is_otherwise_sure: right_tables is not none))
-  }
-
+  var said: List<Remark> = [
+    repeats,
+    report_losses(declared, left_side, left_matched, written, noun),
+  ]
+  if joined_losses(right_side, right_matched, written) is some(remark) { said.push(remark) }
   rows = joined
   said
 }
 
-fn incomplete(tables: [TableUse]) -> List<TableUse> { tables.map(used => used.incomplete()) }
-
-fn losses(written: Join, left_doubt: Doubt?, noun: Str) -> Remark {
+// What the join does to the report's own rows.
+fn report_losses(
+  declared: Schema,
+  side: Side,
+  matched: Matched,
+  written: Join,
+  noun: Str,
+) -> Remark {
   keeps_all = Remark { verdict: :keeps_all, message: "keeps every {noun}" }
-  doubt = left_doubt else return keeps_all
+  if matched is :all { return keeps_all }
+
   alias = written.source.alias.text
   unmatched = "any {noun} with no match in {alias}"
-  reason = match doubt {
+  match written.kind {
+    :left => keeps_all
+    :dropping => Remark { verdict: :leaves_out, message: "drops {unmatched}, as intended" }
+    :inner => Remark {
+      verdict: :may_drop,
+      message: "silently drops {unmatched}: {describe(matching.why_unmatched(declared, side), alias)}",
+      help: "use `left join` to keep them, or add `dropping unmatched` if that's intended",
+    }
+  }
+}
+
+fn describe(doubt: Doubt, alias: Str) -> Text {
+  match doubt {
     :other_condition => "the join does more than equate a column from each side"
     :may_be_null(label) => "{label} may be null"
     :rows_are_missing => "{alias} may have lost the row that would match"
     :no_relationship => "no relationship promises one"
     :only_where(condition) => "a relationship only promises one where {condition}"
   }
-
-  match written.kind {
-    :left => keeps_all
-    :dropping => Remark { verdict: :leaves_out, message: "drops {unmatched}, as intended" }
-    :inner => Remark {
-      verdict: :may_drop,
-      message: "silently drops {unmatched}: {reason}",
-      help: "use `left join` to keep them, or add `dropping unmatched` if that's intended",
-    }
-  }
 }
 
-// For a joined side that may lose rows. That's usual in a lookup, so it's only flagged if null is
-// the whole cause.
-fn joined_losses(side: Side, written: Join, is_otherwise_sure: Bool) -> Remark {
+// What's said if the joined side may lose rows. That's usual in a lookup, so it's only flagged if
+// null is the whole cause.
+fn joined_losses(side: Side, matched: Matched, written: Join) -> Remark? {
   proved require is_well_formed(side.rows)
-  claim result.verdict == :leaves_out
-    or (result.verdict == :may_drop_joined
-      and sides.may_have_null_link(side.rows, side.other, side.on))
+  claim if result is some(remark) {
+    remark.verdict == :leaves_out
+      or (remark.verdict == :may_drop_joined
+        and sides.may_have_null_link(side.rows, side.other, side.on))
+  }
+
+  if matched is :all { return none }
 
   alias = written.source.alias.text
   unmatched = "any row of {alias} that matches nothing"
   note = Remark { verdict: :leaves_out, message: "leaves out {unmatched}" }
-  if not is_otherwise_sure { return note }
+  if matched is :unknown { return note }
   at = side.find_null_link() else return note
 
   // A report can give one column several names, so this takes the one that the test uses.

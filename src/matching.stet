@@ -1,11 +1,28 @@
-// Decides whether every row on one side of a join is sure to find a match on the other.
+// Decides which rows on one side of a join are sure to find a match on the other, and why the rest
+// may not.
 import ./conditions { Condition }
 import ./facts { Column, Row }
-import ./meaning { is_visible }
+import ./meaning { is_visible, is_well_formed }
 import ./relation { Relation, TableUse }
 import ./schema { Schema }
 import ./searches { Overlooked, Search }
-import ./sides { Side, Test, is_link, is_own_test }
+import ./sides { Link, Side, Test, is_link, is_own_test }
+
+// Which of a side's rows are sure to find a match. A row is *eligible* if it passes the tests on
+// its own side and has no null link, as no other row can match.
+pub type Matched =
+  | all
+  | eligible(List<TableUse>)  // This is what those rows have left of the side's tables.
+  | unknown
+
+// What's left of the side's tables, once its rows with no match have gone.
+pub fn Matched.tables(self, side: Side) -> List<TableUse> {
+  match self {
+    :all => side.rows.tables
+    :eligible(tables) => tables
+    :unknown => side.rows.tables.map(used => used.incomplete())
+  }
+}
 
 // Why a row might match nothing.
 pub type Doubt =
@@ -46,65 +63,92 @@ spec fn is_not_null_on_link(condition: Condition<Column>, side: Side) -> Bool {
     and any other in side.on { is_link(column, other, side.other, side.rows) }
 }
 
-// Returns none if each row of the side matches some row of the other.
-pub fn doubt(declared: Schema, side: Side, overlooked: Overlooked) -> Doubt? {
+// For the side that has the report's own rows.
+pub fn of_report(declared: Schema, side: Side) -> Matched {
+  proved require is_well_formed(side.rows)
+
   // Null matches nothing, and a relationship only promises equal values, in a row that passes some
   // tests. That one does promise these is only tested.
-  claim if result is none and overlooked != :on_links_and_padding {
-    every condition in side.on {
-      may_be_sure_to_pass(declared, condition, side.rows, side.other)
-        or (overlooked == :on_links and is_not_null_on_link(condition, side))
-    }
-  }
-
-  first = side.tests.filter_map(test => doubt_about(side, test)).first()
-  if not side.is_lookup() or can_rule_itself_out(side) { return first else :other_condition }
-
-  search = Search.new(declared, side, side.rows, side.certain, overlooked)
-  if search.is_sure(declared) { return none }
-  first else if search.may_be_lost(declared) { :rows_are_missing } else { :no_relationship }
-}
-
-// Whether a row may fail a test on its own side, or have a null link.
-fn can_rule_itself_out(side: Side) -> Bool {
-  side.tests.any(
-    test => test.role is :own_test or (test.role is :link(link) and side.may_be_null(link))
-  )
-}
-
-// What's wrong with a test, unless it's a link that can't be null, or follows from a link.
-fn doubt_about(side: Side, test: Test) -> Doubt? {
-  if side.is_implied_by_link(test.condition) { return none }
-  :link(link) = test.role else return :other_condition
-  if not side.may_be_null(link) { return none }
-  :may_be_null((side.rows.field_at(link.own) else panic("it's a link")).label())
-}
-
-// The doubt about a report's own rows.
-pub fn own_doubt(declared: Schema, side: Side) -> Doubt? {
-  claim if result is none {
+  claim if result is :all {
     every condition in side.on {
       may_be_sure_to_pass(declared, condition, side.rows, side.other)
         or is_not_null_on_link(condition, side)
     }
   }
 
-  usual = try doubt(declared, side, :on_links)
-  sole_doubt(declared, side) else usual
+  if all_match(declared, side, :on_links) { :all } else { of_eligible(declared, side) }
 }
 
-// For a match that isn't sure, finds the one thing that keeps a conditional relationship from
-// promising it: a null link, or else a left-hand `where`.
-fn sole_doubt(declared: Schema, side: Side) -> Doubt? {
-  if declared.conditional.is_empty() or not side.is_lookup() or not side.own_tests().is_empty() {
-    return none
+// For the side that's being joined.
+pub fn of_joined(declared: Schema, side: Side) -> Matched {
+  proved require is_well_formed(side.rows)
+  claim if result is :all {
+    every condition in side.on {
+      may_be_sure_to_pass(declared, condition, side.rows, side.other)
+    }
   }
 
-  linked = side.rows.rules.consequences(facts.present(side.links().map(link => link.own)))
-  search = Search.new(declared, side, side.rows, linked, :on_links)
-  doubts = side.tests.filter_map(test => doubt_about(side, test))
-  if doubts.first_where(found => found is :may_be_null(_)) is some(null_link) {
-    return if search.is_sure(declared) { null_link } else { none }
+  if all_match(declared, side, :earlier_on_links) { :all } else { of_eligible(declared, side) }
+}
+
+fn all_match(declared: Schema, side: Side, overlooked: Overlooked) -> Bool {
+  side.is_lookup()
+    and are_all_eligible(side)
+    and Search.new(declared, side, side.rows, side.certain, overlooked).is_sure(declared)
+}
+
+fn are_all_eligible(side: Side) -> Bool {
+  side.own_tests().is_empty() and side.null_links().is_empty()
+}
+
+// For a side whose rows aren't all sure to match.
+fn of_eligible(declared: Schema, side: Side) -> Matched {
+  proved require is_well_formed(side.rows)
+
+  if not side.is_lookup() { return :unknown }
+
+  // A search can be long, and with no test on either side, this would be the one that just failed.
+  is_other_tested =
+    not side.other_tests().is_empty() or side.other.tables.any(used => used.kept is some([_, ..]))
+  if are_all_eligible(side) and not is_other_tested { return :unknown }
+
+  var eligible = side.after_own_tests()
+  eligible.filter(side.tests_for_null_links())
+  certain = eligible.rules.consequences([])
+  search = Search.new(declared, side, eligible, certain, :on_links_and_padding)
+  if search.is_sure(declared) { :eligible(eligible.tables) } else { :unknown }
+}
+
+// The reason to give when `of_report` isn't sure of every row.
+pub fn why_unmatched(declared: Schema, side: Side) -> Doubt {
+  in_on = side.tests.filter_map(test => doubt_about(side, test)).first()
+  if not side.is_lookup() or not side.own_tests().is_empty() { return in_on else :other_condition }
+
+  if_linked = side.rows.rules.consequences(facts.present(side.links().map(link => link.own)))
+  search = Search.new(declared, side, side.rows, if_linked, :on_links)
+  if only_obstacle(declared, side, search) is some(doubt) { return doubt }
+  in_on else if search.may_be_lost(declared) { :rows_are_missing } else { :no_relationship }
+}
+
+// What's wrong with a test, unless it's a link that can't be null, or follows from a link.
+fn doubt_about(side: Side, test: Test) -> Doubt? {
+  match test.role {
+    :link(link) => if side.may_be_null(link) { null_doubt(side, link) } else { none }
+    :other_test if side.is_implied_by_link(test.condition) => none
+    :own_test | :other_test | :comparison => :other_condition
+  }
+}
+
+fn null_doubt(side: Side, link: Link) -> Doubt {
+  :may_be_null((side.rows.field_at(link.own) else panic("it's a link")).label())
+}
+
+// Finds the one thing that keeps a conditional relationship from promising the match: a null link,
+// or else a left-hand `where`. `search` is for the rows that have no null link.
+fn only_obstacle(declared: Schema, side: Side, search: Search) -> Doubt? {
+  if declared.conditional.is_empty() { return none }
+  if side.null_links().first() is some(link) {
+    return if search.is_sure(declared) { null_doubt(side, link) } else { none }
   }
 
   unmet = try declared.conditional.first_where(relationship => {
@@ -112,24 +156,4 @@ fn sole_doubt(declared: Schema, side: Side) -> Doubt? {
   })
 
   :only_where(unmet.condition.text)
-}
-
-// For a side that `doubt` isn't sure of. A row can only match if it passes the tests on that side
-// alone, and has no null link. If each such row is sure to, this returns those rows' tables.
-pub fn matched_tables(declared: Schema, side: Side) -> List<TableUse>? {
-  proved require meaning.is_well_formed(side.rows)
-
-  if not side.is_lookup() { return none }
-
-  // A search can be long, so the one that `doubt` made isn't made again.
-  is_filtered = side.other.tables.any(used => used.kept is some([_, ..]))
-  if not can_rule_itself_out(side) and side.other_tests().is_empty() and not is_filtered {
-    return none
-  }
-
-  var passing = side.after_own_tests()
-  passing.filter(side.tests_for_null_links())
-  search =
-    Search.new(declared, side, passing, passing.rules.consequences([]), :on_links_and_padding)
-  if search.is_sure(declared) { passing.tables } else { none }
 }

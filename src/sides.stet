@@ -137,9 +137,11 @@ pub fn Side.is_implied_by_link(self, condition: Condition<Column>) -> Bool {
 
 pub fn Side.may_be_null(self, link: Link) -> Bool { not @certain.has(:present(link.own)) }
 
-// An `is not null` for each link that may be null on this side.
+// The links that may be null on this side.
+pub fn Side.null_links(self) -> List<Link> { @links().filter(link => @may_be_null(link)) }
+
 pub fn Side.tests_for_null_links(self) -> List<Condition<Column>> {
-  @links().filter(link => @may_be_null(link)).map(link => Condition.is_not_null(link.own))
+  @null_links().map(link => Condition.is_not_null(link.own))
 }
 
 pub fn Side.after_own_tests(self) -> Relation {
