@@ -3,7 +3,8 @@
 import graph
 import ./conditions { Condition }
 import ./facts { Column, FactSet, Row, Rule }
-import ./relation { Relation, TableUse }
+import ./relation { Relation }
+import ./table_uses
 
 // Two columns that a left join equates. A row is sure to have found a match there if it has a value
 // in `own`, and passes the tests.
@@ -67,27 +68,4 @@ pub fn originals(rows: Relation, column: Column, certain: FactSet) -> List<Origi
       else return found.values()
     start = Original { column: link.own, tests: found[link.joined].tests + link.tests }
   }
-}
-
-// The uses of tables, once the rows that fail the tests have gone.
-pub fn filtered_tables(rows: Relation, tests: [Condition<Column>]) -> List<TableUse> {
-  others = tests.filter(condition => condition is not :is_not_null(_))
-  var tables = rows.tables.map(used => used.filtered(others))
-  if others.size == tests.size { return tables }
-
-  certain = rows.rules.consequences([])
-  for condition in tests {
-    :is_not_null(column) = condition else continue
-    found = originals(rows, column, certain)
-    tables = tables.map(used => without_nulls(used, found))
-  }
-
-  tables
-}
-
-// `is not null` on a copy keeps each row whose own value was copied.
-fn without_nulls(used: TableUse, found: [Original]) -> TableUse {
-  own = found.filter(original => used.position(original.column) is not none)
-  first = own.min_by(original => original.column) else return used.incomplete()
-  used.filtered(first.tests + [Condition.is_not_null(first.column)])
 }

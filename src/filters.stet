@@ -6,6 +6,7 @@ import ./marks
 import ./meaning { describes, has_true_marks, is_narrowed, is_well_formed, knows_padding }
 import ./relation { LeftJoin, Relation }
 import ./remarks { Remark }
+import ./table_uses
 
 // Whether a member is lost because a left join's padding is compared, or a total of nothing but
 // padding, and not by an `is not null`.
@@ -191,7 +192,7 @@ pub fn exists(edit rows: Relation, on: [Condition<Column>]) -> List<Remark> {
   }
 
   // Whatever the tests, the other side may have no rows at all.
-  rows.tables = rows.tables.map(used => used.incomplete())
+  rows.tables = table_uses.after_any_loss(rows)
   keep_passing(edit rows, own_tests, "filter that side in a report of its own before joining it")
 }
 

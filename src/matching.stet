@@ -3,10 +3,11 @@
 import ./conditions { Condition }
 import ./facts { Column, Row }
 import ./meaning { is_visible, is_well_formed }
-import ./relation { Relation, TableUse }
+import ./relation { Relation }
 import ./schema { Schema }
 import ./searches { Overlooked, Search }
 import ./sides { Link, Side, Test, is_link, is_own_test }
+import ./table_uses { TableUse }
 
 // Which of a side's rows are sure to find a match. A row is *eligible* if it passes the tests on
 // its own side and has no null link, as no other row can match.
@@ -20,7 +21,7 @@ pub fn Matched.tables(self, side: Side) -> List<TableUse> {
   match self {
     :all => side.rows.tables
     :eligible(tables) => tables
-    :unknown => side.rows.tables.map(used => used.incomplete())
+    :unknown => table_uses.after_any_loss(side.rows)
   }
 }
 
@@ -109,7 +110,7 @@ fn of_eligible(declared: Schema, side: Side) -> Matched {
 
   // A search can be long, and with no test on either side, this would be the one that just failed.
   is_other_tested =
-    not side.other_tests().is_empty() or side.other.tables.any(used => used.kept is some([_, ..]))
+    not side.other_tests().is_empty() or side.other.tables.any(used => used.is_filtered())
   if are_all_eligible(side) and not is_other_tested { return :unknown }
 
   var eligible = side.after_own_tests()

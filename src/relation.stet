@@ -14,6 +14,7 @@ import ./padding { Padding }
 import ./schema
 import ./syntax { Reference, Selected, Source }
 import ./tokens { Mistake, Name, Place }
+import ./table_uses { TableUse }
 
 part proofs/relation
 
@@ -59,51 +60,6 @@ pub data Key { columns: List<Column>, marks: List<Column> = [], condition: Text 
 fn Key.shifted(self, by: Int) -> Key {
   Key { ..self, columns: facts.shift(@columns, by), marks: facts.shift(@marks, by) }
 }
-
-// One use of a table. Its hidden identity is in `row`, and its declared columns follow that.
-pub data TableUse {
-  name: Text,
-  row: Column,
-  size: Int,
-  // Each of the table's rows that passes these is still part of some row. With none, any may be
-  // lost.
-  kept: List<Condition<Int>>? = [],
-}
-
-pub fn TableUse.position(self, column: Column) -> Int? {
-  if @row < column <= @row + @size { column - @row - 1 } else { none }
-}
-
-// Returns the test in terms of the table's positions, if it reads no other columns.
-pub fn TableUse.own_test(self, condition: Condition<Column>) -> Condition<Int>? {
-  claim if result is some(own) { conditions.is_moved(own, condition, -@row - 1) }
-
-  is_own = conditions.columns_of(condition).all(column => @position(column) is not none)
-  if is_own { conditions.shift(condition, -@row - 1) } else { none }
-}
-
-// This use of the table, once the rows that fail the tests have gone.
-pub fn TableUse.filtered(self, tests: [Condition<Column>]) -> TableUse {
-  claim result.row == @row
-  claim if result.kept is some(all) {
-    every condition in tests {
-      any own in all { conditions.is_moved(own, condition, -@row - 1) }
-    }
-  }
-
-  var kept = @kept else return self
-  for condition in tests { kept.push(@own_test(condition) else return @incomplete()) }
-  TableUse { ..self, kept }
-}
-
-// This use of the table, for a search among rows that have no null at some positions.
-pub fn TableUse.where_present(self, is_present: fn(Int) -> Bool) -> TableUse {
-  var kept = @kept else return self
-  kept.retain(condition => not (condition is :is_not_null(position) and is_present(position)))
-  TableUse { ..self, kept }
-}
-
-pub fn TableUse.incomplete(self) -> TableUse { TableUse { ..self, kept: none } }
 
 pub data LeftJoin {
   alias: Text,
@@ -238,7 +194,7 @@ pub fn Relation.of_table(declared: schema.Table, alias: Str, line: Int) -> Relat
     rules: Rules.of(column_rules(declared)),
     fields,
     units: [Unit { column: row, noun, line }],
-    tables: [TableUse { name: declared.name, row, size: declared.columns.size }],
+    tables: [TableUse.whole(declared.name, row, declared.columns.size)],
     sources: [
       SourceUse { alias, rows: Origin { noun: [Thing { noun }], identity: [row], present: [] } },
     ],
@@ -473,7 +429,7 @@ pub fn Relation.filter(edit self, tests: [Condition<Column>]) {
         and marks.are_cleared(@marks, tests, a, b))
   }
 
-  @tables = copies.filtered_tables(self, tests)
+  @tables = table_uses.after_filter(self, tests)
   @rules.extend(@rules_of_passing(tests))
   for condition in tests {
     if condition is :equal(a, b) { @equalities.extend([(a, b), (b, a)]) }
@@ -562,7 +518,7 @@ pub fn Relation.shifted(self, by: Int) -> Relation {
     names: @names.shifted(by),
     keys: @keys.map(key => key.shifted(by)),
     marks: @marks.map(mark => mark.shifted(by)),
-    tables: @tables.map(used => TableUse { ..used, row: used.row + by }),
+    tables: @tables.map(used => used.shifted(by)),
     sources: @sources.map(used => used.shifted(by)),
     left_joins: @left_joins.map(join => join.shifted(by)),
     equalities: @equalities.map(((a, b)) => (a + by, b + by)),

@@ -4,9 +4,10 @@ import ./conditions { Condition }
 import ./copies { Original }
 import ./facts { Column, FactSet }
 import ./marks
-import ./relation { Relation, TableUse }
+import ./relation { Relation }
 import ./schema { Passing, Schema }
 import ./sides { Side }
+import ./table_uses { TableUse }
 
 // An `is not null` on the other side may remove no match. On a link it can't, as null matches
 // nothing anyway, and on a column that's declared to have no null, it only removes a left join's
@@ -43,8 +44,10 @@ fn goals_of(declared: Schema, side: Side, overlooked: Overlooked) -> List<Trace>
       trace_links(side, side.other.tables, needed)
     }
     :on_links_and_padding => {
-      tables = copies.filtered_tables(side.other, tests).map(used => {
-        used.where_present(position => not declared.tables[used.name].columns[position].is_nullable)
+      tables = table_uses.after_filter(side.other, tests).map(used => {
+        used.overlooking_not_null(
+          position => not declared.tables[used.name].columns[position].is_nullable
+        )
       })
 
       trace_links(side, tables, [])
@@ -58,7 +61,7 @@ fn trace_links(side: Side, tables: [TableUse], tests: [Condition<Column>]) -> Li
   known = side.other.rules.consequences([])
   choices = side.links().map(link => copies.originals(side.other, link.other, known))
   traces(tables, choices).map(found => {
-    used = found.used.where_present(position => found.is_sole_holder(position))
+    used = found.used.overlooking_not_null(position => found.is_sole_holder(position))
     Trace { ..found, used: used.filtered(tests) }
   })
 }
@@ -71,13 +74,14 @@ fn Search.reaches(self, declared: Schema, goal: Passing, excused: Int? = none) -
 // The left-hand `where` of the relationship whose number is `excused` is ignored.
 pub fn Search.is_sure(self, declared: Schema, excused: Int? = none) -> Bool {
   @goals.any(goal => {
-    goal.used.kept is some(tests) and @reaches(declared, goal.passing(tests), excused)
+    goal.used.remaining is :all_that_pass(tests)
+      and @reaches(declared, goal.passing(tests), excused)
   })
 }
 
 // Whether there's promised to be a match in a table that may have lost rows.
 pub fn Search.may_be_lost(self, declared: Schema) -> Bool {
-  @goals.any(goal => goal.used.kept != [] and @reaches(declared, goal.passing([])))
+  @goals.any(goal => not goal.used.is_whole() and @reaches(declared, goal.passing([])))
 }
 
 // For each of some columns of a relation, all of those in one use of a table that hold its value.
