@@ -2,9 +2,10 @@
 // where they undo a left join without saying so.
 import ./conditions { Condition, Constants, all_may_pass, may_pass, may_pass_all }
 import ./facts { Column, FactSet, Row, has_part }
+import ./left_joins { LeftJoin }
 import ./marks
 import ./meaning { describes, has_true_marks, is_narrowed, is_well_formed, knows_padding }
-import ./relation { LeftJoin, Relation }
+import ./relation { Relation }
 import ./remarks { Remark }
 import ./table_uses
 

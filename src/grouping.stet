@@ -1,10 +1,11 @@
 // What a grouping does to the rows.
 import ./conditions { Constants }
 import ./facts { Column, Row, Rule, agree, has_part }
+import ./left_joins { LeftJoin }
 import ./lineage { Lineage, Origin }
 import ./marks
 import ./meaning { Tally, accounts_for, describes, is_same_row, is_well_formed }
-import ./relation { Field, Key, LeftJoin, Relation, Unit }
+import ./relation { Field, Key, Relation, Unit }
 import ./remarks { Remark }
 import ./syntax { Group }
 import ./totals { Total }

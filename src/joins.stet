@@ -2,6 +2,7 @@
 // them.
 import ./conditions { Condition, Constants, may_pass_all }
 import ./facts { Column, Fact, Row, has_part }
+import ./left_joins { LeftJoin }
 import ./lineage { are_strays_moved }
 import ./marks
 import ./matching { Doubt, Matched }
@@ -10,7 +11,7 @@ import ./meaning {
   knows_padding, unit_columns,
 }
 import ./padding { Padding }
-import ./relation { Field, LeftJoin, Relation, Unit }
+import ./relation { Field, Relation, Unit }
 import ./remarks { Remark, Verdict }
 import ./schema { Schema }
 import ./sides { Side }
@@ -269,7 +270,7 @@ pub fn join(
   may_pad = written.kind == :left and left_matched is not :all
   if may_pad {
     keep_unmatched(edit joined, rows, right, on, alias.text)
-    if left_matched is :eligible(_) { joined.promised.append(left_side.promised_links()) }
+    if left_matched is :eligible(_) { joined.sure_links.append(left_side.sure_links()) }
   }
 
   prove every inputs: Inputs, members: List<Row> {
@@ -400,7 +401,7 @@ fn product(left: Relation, right: Relation, alias: Str) -> Relation {
     sources: left.sources + right.sources,
     left_joins: left.left_joins + right.left_joins,
     equalities: left.equalities + right.equalities,
-    promised: left.promised + right.promised,
+    sure_links: left.sure_links + right.sure_links,
   }
 }
 
@@ -468,7 +469,7 @@ fn keep_unmatched(
   joined.sources = left.sources + right.sources.map(used => used.padded(padding.marker))
 
   // A padded row keeps its left side's values, and needn't pass any test on them.
-  joined.equalities.retain(((a, _)) => padding.is_right(a))
+  joined.equalities.retain(equality => padding.is_right(equality.from))
   joined.equalities.extend(left.equalities)
   prove every members: List<Row>, constants: Constants {
     if are_left_joined(members, left, right, on, constants) { describes(joined, members) }

@@ -5,9 +5,10 @@
 // that go in are described truly, and have true marks, then so do the rows that come out.
 import ./conditions { Condition, Constants }
 import ./facts { Column, Row }
+import ./left_joins { LeftJoin }
 import ./lineage { Lineage, are_strays_moved }
 import ./marks
-import ./relation { Field, LeftJoin, Relation, Unit }
+import ./relation { Field, Relation, Unit }
 
 // Nothing refers to a column beyond the width, so a new column can't clash with an old one.
 pub spec fn is_well_formed(rows: Relation) -> Bool {
@@ -17,7 +18,9 @@ pub spec fn is_well_formed(rows: Relation) -> Bool {
     and every field in rows.fields { field.is_within(rows.width) }
     and every used in rows.sources { used.rows.is_within(rows.width) }
     and every mark in rows.marks { mark.is_within(rows.width) }
-    and every pair in rows.equalities { 0 <= pair.0 < rows.width and 0 <= pair.1 < rows.width }
+    and every equality in rows.equalities {
+      0 <= equality.from < rows.width and 0 <= equality.to < rows.width
+    }
     and every join in rows.left_joins {
       0 <= join.padding.first <= join.padding.marker < rows.width
         and every columns in join.totals { facts.are_within(columns, rows.width) }
@@ -47,10 +50,10 @@ pub spec fn looks_the_same(rows: Relation, a: Row, b: Row) -> Bool {
   every field in rows.fields { a.get(field.column) == b.get(field.column) }
 }
 
-// Whether the columns that are said to be equal are so in this member, unless the first is null.
+// Whether the columns that are said to be equal are so in this member, unless `from` is null.
 pub spec fn has_equalities(rows: Relation, member: Row) -> Bool {
-  every pair in rows.equalities {
-    if member.has(pair.0) { member.get(pair.0) == member.get(pair.1) }
+  every equality in rows.equalities {
+    if member.has(equality.from) { member.get(equality.from) == member.get(equality.to) }
   }
 }
 

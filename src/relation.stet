@@ -4,13 +4,13 @@
 // about the *members*: each row is imagined once for every row that went into it, with that row's
 // hidden columns attached. This is what lets a later sum be traced back through a subtotal.
 import ./conditions { Condition, Constants }
-import ./copies { PromisedLink }
+import ./copies { Equality }
 import ./facts { Column, FactSet, Row, Rule, Rules }
+import ./left_joins { LeftJoin, SureLink }
 import ./lineage { Lineage, Origin, SourceUse }
 import ./marks { Mark }
 import ./meaning { Tally, describes, is_same_row, is_visible, is_well_formed }
 import ./nouns { Names, Noun, Thing }
-import ./padding { Padding }
 import ./schema
 import ./syntax { Reference, Selected, Source }
 import ./tokens { Mistake, Name, Place }
@@ -61,35 +61,6 @@ fn Key.shifted(self, by: Int) -> Key {
   Key { ..self, columns: facts.shift(@columns, by), marks: facts.shift(@marks, by) }
 }
 
-pub data LeftJoin {
-  alias: Text,
-  padding: Padding,
-  // For each later grouping, its totals that are null in a group of nothing but padded rows.
-  totals: List<List<Column>> = [],
-}
-
-// Whether this column is null in a row that found no match.
-pub fn LeftJoin.leaves_null(self, column: Column) -> Bool {
-  @padding.is_right(column) or @totals.any(columns => columns.has(column))
-}
-
-// Returns the first grouping in which, by `known`, each group has a match. Later ones then do too.
-pub fn LeftJoin.first_matched(self, known: FactSet) -> Int? {
-  @totals.find_where(columns => columns.any(column => known.has(:present(column))))
-}
-
-// What a later filter could still undo, if only rows of which `known` is true go on.
-pub fn LeftJoin.remainder(self, known: FactSet) -> LeftJoin? {
-  if known.has(:present(@padding.marker)) { return none }
-  at = @first_matched(known) else return self
-  LeftJoin { ..self, totals: @totals[..at] }
-}
-
-pub fn LeftJoin.shifted(self, by: Int) -> LeftJoin {
-  totals = @totals.map(columns => facts.shift(columns, by))
-  LeftJoin { alias: @alias, padding: @padding.shifted(by), totals }
-}
-
 pub data Relation {
   width: Int,  // The columns are 0..width. Those that no field names are hidden.
   rules: Rules,
@@ -102,8 +73,8 @@ pub data Relation {
   sources: List<SourceUse>,  // What this report has read since its last grouping.
   marks: List<Mark> = [],
   left_joins: List<LeftJoin> = [],
-  equalities: List<(Column, Column)> = [],  // Wherever the first isn't null, they're equal.
-  promised: List<PromisedLink> = [],
+  equalities: List<Equality> = [],
+  sure_links: List<SureLink> = [],
 }
 
 // Whether `row` is one of the stored rows, with that row's number in front.
@@ -432,7 +403,9 @@ pub fn Relation.filter(edit self, tests: [Condition<Column>]) {
   @tables = table_uses.after_filter(self, tests)
   @rules.extend(@rules_of_passing(tests))
   for condition in tests {
-    if condition is :equal(a, b) { @equalities.extend([(a, b), (b, a)]) }
+    if condition is :equal(a, b) {
+      @equalities.extend([Equality { from: a, to: b }, Equality { from: b, to: a }])
+    }
   }
 }
 
@@ -521,7 +494,7 @@ pub fn Relation.shifted(self, by: Int) -> Relation {
     tables: @tables.map(used => used.shifted(by)),
     sources: @sources.map(used => used.shifted(by)),
     left_joins: @left_joins.map(join => join.shifted(by)),
-    equalities: @equalities.map(((a, b)) => (a + by, b + by)),
-    promised: @promised.map(link => link.shifted(by)),
+    equalities: @equalities.map(equality => equality.shifted(by)),
+    sure_links: @sure_links.map(link => link.shifted(by)),
   }
 }

@@ -1,8 +1,8 @@
 // A join as one of its sides sees it. The tests in `on` are sorted here, by whose columns they
 // name.
 import ./conditions { Condition }
-import ./copies { PromisedLink }
 import ./facts { Column, FactSet, Row }
+import ./left_joins { SureLink }
 import ./meaning { is_visible }
 import ./relation { Relation }
 
@@ -168,11 +168,11 @@ pub fn Side.find_null_link(self) -> Int? {
 
 // The links of a left join, given that only a null link or this side's own tests can make a row
 // miss.
-pub fn Side.promised_links(self) -> List<PromisedLink> {
+pub fn Side.sure_links(self) -> List<SureLink> {
   tests = @own_tests() + @tests_for_null_links()
 
   // They're sorted so that the order of the tests can't decide which is followed first.
-  @links().sorted_by(link => (link.own, link.other)).map(link => PromisedLink {
+  @links().sorted_by(link => (link.own, link.other)).map(link => SureLink {
     own: link.own,
     joined: link.other,
     tests: tests.filter(condition => condition != :is_not_null(link.own)),

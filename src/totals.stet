@@ -1,6 +1,6 @@
 // Decides whether each aggregate of a grouping can be inflated by repeated rows.
-import ./copies
 import ./facts { Column, Row, agree }
+import ./left_joins
 import ./lineage { Lineage, Origin, SourceUse, Stray }
 import ./meaning { is_same_row }
 import ./nouns { Names, Thing }
@@ -111,7 +111,7 @@ spec fn may_inflate(input: Lineage, rows: Relation, by: [Column]) -> Bool {
 spec fn Total.may_take_unmatched(self, rows: Relation) -> Bool {
   @per is some(used) and @measure is :of(_, input) and any a: Row, b: Row {
     facts.obey(rows.rules.list, a, b)
-      and copies.are_kept(rows.promised, a, b)
+      and left_joins.all_hold(rows.sure_links, a, b)
       and a.has(input.column)
       and b.has(input.column)
       and not facts.have(used.rows.present, a, b)
@@ -180,14 +180,14 @@ fn Groups.repeated_stray(self, input: Lineage) -> Stray? {
 fn Groups.may_lack(self, used: SourceUse, column: Column) -> Bool {
   claim result == any a: Row, b: Row {
     facts.obey(@rows.rules.list, a, b)
-      and copies.are_kept(@rows.promised, a, b)
+      and left_joins.all_hold(@rows.sure_links, a, b)
       and a.has(column)
       and b.has(column)
       and not facts.have(used.rows.present, a, b)
   }
 
   if used.rows.present.is_empty() { return false }
-  rules = facts.Rules.of(@rows.rules.list + copies.rules_of(@rows.promised))
+  rules = facts.Rules.of(@rows.rules.list + left_joins.rules_of(@rows.sure_links))
   known = rules.consequences([:present(column)])
   used.rows.present.any(marker => not known.has(:present(marker)))
 }
@@ -207,7 +207,7 @@ pub fn Groups.judge(self, total: Total, names: Names) -> List<Remark> {
       and result.any(remark => remark.verdict == :accepted) {
     every row: Row {
       if meaning.allows(@rows, row, row)
-          and copies.are_kept(@rows.promised, row, row)
+          and left_joins.all_hold(@rows.sure_links, row, row)
           and row.has(taken.column) {
         facts.have(used.rows.present, row, row)
       }
