@@ -8,6 +8,7 @@ import ./nouns { Thing }
 import ./relation { Relation }
 import ./remarks { Remark, Verdict }
 import ./schema { Schema }
+import ./sources
 import ./syntax { Program, Report, Source, Stage, Step }
 import ./tokens { Name, Place }
 
@@ -66,12 +67,12 @@ fn Checker.open(self, source: Source) -> Relation {
 
   name = source.name
   if @schema.tables.get(name.text) is some(declared) {
-    return Relation.of_table(declared, source.alias.text, name.place.line)
+    return sources.of_table(declared, source.alias.text, name.place.line)
   }
 
   report = @reports.get(name.text)
     else fail name.mistake("`{name.text}` isn't a table or an earlier report")
-  Relation.of_report(report.rows, report.noun, source)
+  sources.of_report(report.rows, report.noun, source)
 }
 
 fn Checker.apply(self, edit rows: Relation, stage: Stage<Step>) -> List<Remark> {
