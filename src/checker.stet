@@ -5,6 +5,7 @@ import ./grouping
 import ./joins
 import ./meaning { is_well_formed, knows_padding }
 import ./nouns { Thing }
+import ./references
 import ./relation { Relation }
 import ./remarks { Remark, Verdict }
 import ./schema { Schema }
@@ -80,8 +81,8 @@ fn Checker.apply(self, edit rows: Relation, stage: Stage<Step>) -> List<Remark> 
   claim is_well_formed(rows) and knows_padding(rows)
 
   match stage.step {
-    :select(list) => rows.select(list)
-    :filter(written) => return filters.filter(edit rows, relation.resolve(rows.fields, written))
+    :select(list) => references.select(edit rows, list)
+    :filter(written) => return filters.filter(edit rows, references.resolve(rows.fields, written))
     :exists(exists) => {
       on = joins.resolve(rows, @open(exists.source), exists.source.alias, exists.on)
       return filters.exists(edit rows, on)

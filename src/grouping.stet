@@ -5,6 +5,7 @@ import ./left_joins { LeftJoin }
 import ./lineage { Lineage, Origin }
 import ./marks
 import ./meaning { Tally, accounts_for, describes, is_same_row, is_well_formed }
+import ./references
 import ./relation { Field, Key, Relation, Unit }
 import ./remarks { Remark }
 import ./syntax { Group }
@@ -78,11 +79,11 @@ pub fn resolve(rows: Relation, written: Group) -> Grouping {
   proved require is_well_formed(rows)
   claim if succeeds { result.reads_from(rows) }
 
-  by = rows.selection(written.by)
+  by = references.selection(rows, written.by)
   var labels = Set.of(by.map(field => field.label())), resolved = List<Total>()
   for aggregate in written.aggregates {
     resolved.push(totals.resolve(rows, aggregate))
-    relation.add_label(edit labels, aggregate.name.text, aggregate.name.place)
+    references.add_label(edit labels, aggregate.name.text, aggregate.name.place)
   }
 
   Grouping { by, totals: resolved }

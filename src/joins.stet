@@ -11,6 +11,7 @@ import ./meaning {
   knows_padding, unit_columns,
 }
 import ./padding { Padding }
+import ./references
 import ./relation { Field, Relation, Unit }
 import ./remarks { Remark, Verdict }
 import ./schema { Schema }
@@ -164,7 +165,7 @@ fn find(rows: Relation, source: Relation, reference: Reference) -> Column {
 
   on_the_left = rows.fields.filter(field => field.name == reference.name)
   on_the_right = source.fields.filter(field => field.name == reference.name)
-  relation.find(
+  references.find_field(
     on_the_left + on_the_right.map(field => field.shifted(rows.width)),
     reference,
   ).column

@@ -9,10 +9,9 @@ import ./facts { Column, Row, Rule, Rules }
 import ./left_joins { LeftJoin, SureLink }
 import ./lineage { Lineage, SourceUse }
 import ./marks { Mark }
-import ./meaning { describes, is_visible, is_well_formed }
+import ./meaning { is_well_formed }
 import ./nouns { Names, Noun, Thing }
-import ./syntax { Reference, Selected }
-import ./tokens { Mistake, Name, Place }
+import ./syntax
 import ./table_uses { TableUse }
 
 part proofs/relation
@@ -74,85 +73,6 @@ pub data Relation {
   left_joins: List<LeftJoin> = [],
   equalities: List<Equality> = [],
   sure_links: List<SureLink> = [],
-}
-
-spec fn Field.answers_to(self, reference: Reference) -> Bool {
-  @name == reference.name and match reference.qualifier {
-    none => true
-    some(written) => @qualifier is some(own) and own == written
-  }
-}
-
-pub fn find(fields: [Field], reference: Reference) -> Field {
-  // A name means the one field that answers to it, and is refused if there are none or several.
-  claim succeeds == (fields.count(field => field.answers_to(reference)) == 1)
-  claim if succeeds { fields.has(result) and result.answers_to(reference) }
-
-  matches = fields.filter(field => field.is_called(reference.qualifier, reference.name))
-  if matches.size == 1 { return matches[0] }
-  problem = if matches.is_empty() {
-    "isn't a column at this stage"
-  } else {
-    "could be {matches.map(field => field.label()).join(" or ")}"
-  }
-
-  fail Mistake { place: reference.place, message: "`{reference.text()}` {problem}" }
-}
-
-pub fn Relation.find_source(self, name: Name) -> SourceUse {
-  claim succeeds == any used in @sources { used.alias == name.text }
-  claim if succeeds { @sources.has(result) and result.alias == name.text }
-
-  @sources.last_where(used => used.alias == name.text) else fail name.mistake(
-    "`{name.text}` isn't the name of a `from` or a join since this report's start or last grouping"
-  )
-}
-
-// Returns the fields that a list chooses, under their new names.
-pub fn Relation.selection(self, list: [Selected]) -> List<Field> {
-  claim if succeeds {
-    every field in result { field.is_among(@fields) }
-  }
-
-  var fields = List<Field>(), labels = Set<Text>()
-  for selected in list {
-    var field = find(@fields, selected.reference)
-    if selected.new_name is some(name) { (field.qualifier, field.name) = (none, name.text) }
-    add_label(edit labels, field.label(), selected.new_name?.place else selected.reference.place)
-    fields.push(field)
-  }
-
-  fields
-}
-
-pub fn Relation.select(edit self, list: [Selected]) {
-  // Only the fields and the names change, and each field keeps its lineage.
-  claim identical(self, Relation { ..old self, fields: @fields, names: @names })
-  claim every field in @fields { field.is_among(old @fields) }
-  claim every members: List<Row> {
-    if describes(old self, members) { describes(self, members) }
-  }
-
-  @fields = @selection(list)
-  @names = @names.among(@fields)
-}
-
-pub fn add_label(edit labels: Set<Text>, label: Str, place: Place) {
-  if not labels.add(label) {
-    fail Mistake { place, message: "there's already a column called `{label}`" }
-  }
-}
-
-pub fn resolve(fields: [Field], written: [Condition<Reference>]) -> List<Condition<Column>> {
-  claim if succeeds {
-    every column: Column {
-      if conditions.is_tested(result, column) { is_visible(fields, column) }
-    }
-  }
-
-  written.map(
-    condition => conditions.resolve(condition, reference => find(fields, reference).column)
-  )
 }
 
 pub fn Relation.filter(edit self, tests: [Condition<Column>]) {

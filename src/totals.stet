@@ -4,6 +4,7 @@ import ./left_joins
 import ./lineage { Lineage, Origin, SourceUse, Stray }
 import ./meaning { is_same_row }
 import ./nouns { Names, Thing }
+import ./references
 import ./relation { Field, Relation, Unit }
 import ./remarks { Remark, Verdict }
 import ./syntax { Aggregate, Measure }
@@ -53,9 +54,9 @@ pub fn resolve(rows: Relation, written: Aggregate) -> Total {
 
   count = Total { text: written.text, name: written.name.text, argument: "*", measure: :count_rows }
   :of(function, reference) = written.measure else return count
-  field = relation.find(rows.fields, reference)
+  field = references.find_field(rows.fields, reference)
   plain = Total { ..count, argument: reference.text(), measure: :of(function, field) }
-  used = rows.find_source(written.per else return plain)
+  used = references.find_source(rows, written.per else return plain)
   Total { ..plain, measure: :of(function, field.per(used)), per: used }
 }
 
