@@ -1,5 +1,6 @@
 // Decides whether each aggregate of a grouping can be inflated by repeated rows.
 import ./facts { Column, Row, agree }
+import ./faults { Fault }
 import ./left_joins
 import ./lineage { Lineage, Origin, SourceUse, Stray }
 import ./meaning { is_same_row }
@@ -7,7 +8,7 @@ import ./nouns { Names, Thing }
 import ./references
 import ./relation { Field, Relation, Unit }
 import ./remarks { Remark, Verdict }
-import ./syntax { Aggregate, Measure }
+import ./syntax { Aggregate, Function, Measure }
 
 // An aggregate whose column has been looked up. `argument` is that column as it was written. With
 // `per`, the field in `measure` has the lineage that `per` gives it.
@@ -219,84 +220,61 @@ pub fn Groups.judge(self, total: Total, names: Names) -> List<Remark> {
   claim result.any(remark => remark.verdict == :merged)
     == (total.measure is :of(:sum | :avg, column) and column.lineage.may_be_merged)
 
-  text = total.text
   :of(function, field) = total.measure else return [
-    Remark { verdict: :accepted, message: "{text} counts each {names.phrase(@row_noun())} once" },
+    Remark {
+      verdict: :accepted,
+      message: "{total.text} counts each {names.phrase(@row_noun())} once",
+    },
   ]
 
-  input = field.lineage
-  var verdict = match function {
-    :min | :max | :count_distinct => return []  // Repeats don't change these.
-    :avg | :count => @judge_origin(text, input.holder, names, help_for_repeated_rows)
-    :sum => @judge_sum(text, input, names)
-  }
-
-  if verdict.verdict == :accepted and total.per is some(used) and @may_lack(used, field.column) {
-    verdict = Remark {
-      verdict: :inflated,
-      message: "{text} may be inflated: it takes values from rows with no match in {used.alias}",
-      help: help_for_unmatched_rows(used.alias),
+  counted = counted_by(function, field.lineage) else return []
+  verdict = if @first_fault(total) is some(fault) {
+    fault.remark(total.text, names)
+  } else {
+    scope = if @by.is_empty() { "" } else { " per group" }
+    Remark {
+      verdict: :accepted,
+      message: "{total.text} counts each {names.phrase(counted.noun)} at most once{scope}",
     }
   }
 
-  if function is not :sum | :avg or not input.may_be_merged { return [verdict] }
-  message =
-    "{text} may leave some out, since an earlier grouping merged equal values of {total.argument}"
+  if function is not :sum | :avg or not field.lineage.may_be_merged { return [verdict] }
+  message = "{total.text} may leave some out, since an earlier grouping merged equal values of {total.argument}"
   [verdict, Remark { verdict: :merged, message }]
 }
 
-const help_for_repeated_rows =
-  "group the other side before joining it, or use `filter exists` if it only picks rows"
-
-fn help_for_unmatched_rows(alias: Str) -> Text {
-  "`per {alias}` doesn't cover those rows, so filter them out first with an `is not null` test"
-}
-
-fn Groups.judge_sum(self, text: Str, input: Lineage, names: Names) -> Remark {
-  proved require @has_true_grain()
-  claim result.verdict
-    == if may_inflate(input, @rows, @by) { Verdict.inflated } else { Verdict.accepted }
-
-  if input.may_be_inflated {
-    message = "{text} adds up values that may already count the same {names.phrase(input.source.noun)} more than once"
-    return Remark { verdict: :inflated, message, help: "mend the earlier total" }
-  }
-
-  help = if @repeats(input.holder).is_empty() {
-    "these subtotals may overlap, so work out the total from the original rows"
-  } else {
-    help_for_repeated_rows
-  }
-
-  remark = @judge_origin(text, input.source, names, help)
-  if remark.verdict == :inflated { return remark }
-  stray = @repeated_stray(input) else return remark
-  alias = stray.side.alias
-  Remark {
-    verdict: :inflated,
-    message: "{text} may be inflated: it counts the same {names.phrase(stray.origin.noun)} again in a row with no match in {alias}",
-    help: help_for_unmatched_rows(alias),
+// The things that a total mustn't count twice, if repeats can change it at all.
+fn counted_by(function: Function, input: Lineage) -> read Origin? {
+  match function {
+    :sum => input.source
+    :avg | :count => input.holder
+    :min | :max | :count_distinct => none
   }
 }
 
-fn Groups.judge_origin(self, text: Str, origin: Origin, names: Names, help: Str) -> Remark {
+// A total may have several faults, and this order decides which one it's told.
+fn Groups.first_fault(self, total: Total) -> Fault? {
   proved require @has_true_grain()
-  claim result.verdict
-    == if may_repeat(origin, @rows, @by) { Verdict.inflated } else { Verdict.accepted }
+  claim (result is not none) == total.is_unsafe(@rows, @by)
 
-  repeats = @repeats(origin)
-  scope = if @by.is_empty() { "" } else { " per group" }
-  if repeats.is_empty() {
-    return Remark {
-      verdict: :accepted,
-      message: "{text} counts each {names.phrase(origin.noun)} at most once{scope}",
+  :of(function, field) = total.measure else return none
+  input = field.lineage
+  counted = try counted_by(function, input)
+  is_sum = function == :sum
+  if is_sum and input.may_be_inflated { return :already_inflated(counted) }
+
+  units = @repeats(counted)
+  if not units.is_empty() {
+    if is_sum and @repeats(input.holder).is_empty() {
+      return :overlapping_subtotals(counted, units)
     }
+
+    return :repeated_rows(counted, units)
   }
 
-  causes = repeats.map(unit => "{names.text(unit.noun)} (line {unit.line})").join(" and ")
-  message =
-    "{text} may be inflated: it counts the same {names.phrase(origin.noun)} once for each {causes}"
-  Remark { verdict: :inflated, message, help }
+  if is_sum and @repeated_stray(input) is some(stray) { return :repeated_unmatched(stray) }
+  if total.per is some(used) and @may_lack(used, field.column) { return :takes_unmatched(used) }
+  none
 }
 
 // The lineage of an aggregate's own column, whose values belong to `holder`.
