@@ -14,13 +14,14 @@ pub fn Equality.shifted(self, by: Int) -> Equality { Equality { from: @from + by
 fn Equality.reversed(self) -> Equality { Equality { from: @to, to: @from } }
 
 // The copy equals this column in each row that has a value here, and passes the tests.
-pub data Original { column: Column, tests: List<Condition<Column>> = [] }
+pub data Copied { column: Column, tests: List<Condition<Column>> = [] }
 
-// A column is its own first original. `certain` is what's known about all of the rows.
-pub fn originals(rows: Relation, column: Column, certain: FactSet) -> List<Original> {
+// The columns whose values `column` has a copy of, starting with itself. `certain` is what's known
+// about all of the rows.
+pub fn copied_into(rows: Relation, column: Column, certain: FactSet) -> List<Copied> {
   two_way = rows.equalities.filter(equality => certain.has(:present(equality.from)))
   equalities = rows.equalities + two_way.map(equality => equality.reversed())
-  var found = Map<Column, Original>(), start = Original { column }
+  var found = Map<Column, Copied>(), start = Copied { column }
   loop {
     equal = graph.reachable([start.column], reached => {
       equalities.filter_map(equality => {
@@ -29,11 +30,11 @@ pub fn originals(rows: Relation, column: Column, certain: FactSet) -> List<Origi
     })
 
     for reached in equal {
-      found[reached] = Original { column: reached, tests: start.tests }
+      found[reached] = Copied { column: reached, tests: start.tests }
     }
 
     link = rows.sure_links.first_where(link => found.has(link.joined) and not found.has(link.own))
       else return found.values()
-    start = Original { column: link.own, tests: found[link.joined].tests + link.tests }
+    start = Copied { column: link.own, tests: found[link.joined].tests + link.tests }
   }
 }

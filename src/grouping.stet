@@ -130,7 +130,7 @@ pub fn group(edit rows: Relation, grouping: Grouping, line: Int) -> List<Remark>
     }
   }
 
-  // Each column can still be traced to its sources, for a later total.
+  // Each column can still be traced to its origins, for a later total.
   claim rows.fields.size == grouping.by.size + grouping.totals.size
   claim every at, field in grouping.by { rows.fields[at].is_merged_from(field) }
   claim every at, total in grouping.totals {

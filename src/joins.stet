@@ -82,7 +82,7 @@ spec fn are_copied(
 ) -> Bool {
   origins.size == tallies.size and every i, a in tallies {
     before.get(origins[i]) is some(original)
-      and a.source == original.source
+      and a.number == original.number
       and has_part(a.member, original.member, at, width)
       and every j, b in tallies {
         i == j or origins[i] != origins[j] or not is_same_row(joined, a.member, b.member)

@@ -17,13 +17,13 @@ pub data SourceUse { alias: Text, rows: Origin }
 // row of that side holds them, so they're still traced to where they came from.
 pub data Stray { origin: Origin, side: SourceUse }
 
-// For a table's column, the holder and the source are both that table's row. For tuition that's
-// been added up by course, the holder is the course, and the source is still the student.
+// For a table's column, the holder and the origin are both that table's row. For tuition that's
+// been added up by course, the holder is the course, and the origin is still the student.
 pub data Lineage {
   holder: Origin,
-  source: Origin,
+  origin: Origin,
   strays: List<Stray> = [],
-  may_be_inflated: Bool = false,  // A single value may already include a source more than once.
+  may_be_inflated: Bool = false,  // A single value may already count one origin more than once.
   may_be_merged: Bool = false,    // A grouping may have merged the equal values of several holders.
 }
 
@@ -66,14 +66,14 @@ fn Stray.shifted(self, by: Int) -> Stray {
 }
 
 pub fn Lineage.shifted(self, by: Int) -> Lineage {
-  claim result.holder.is_moved(@holder, by), result.source.is_moved(@source, by)
+  claim result.holder.is_moved(@holder, by), result.origin.is_moved(@origin, by)
   claim are_strays_moved(result.strays, @strays, by), result.may_be_inflated == @may_be_inflated
   claim every width: Int {
     if @is_within(width) and by >= 0 { result.is_within(width + by) }
   }
 
   strays = @strays.map(stray => stray.shifted(by))
-  Lineage { ..self, holder: @holder.shifted(by), source: @source.shifted(by), strays }
+  Lineage { ..self, holder: @holder.shifted(by), origin: @origin.shifted(by), strays }
 }
 
 // Whether this is `before`, once each row of `used` is taken to hold the value in `column`.
@@ -81,20 +81,21 @@ pub spec fn Lineage.is_per(self, before: Lineage, used: SourceUse, column: Colum
   @may_be_inflated == before.may_be_inflated
     and @may_be_merged == before.may_be_merged
     and (@may_be_inflated
-      or (@source == @holder and @strays.is_empty() == used.rows.present.is_empty()))
+      or (@origin == @holder and @strays.is_empty() == used.rows.present.is_empty()))
     and every a: Row, b: Row {
       @holder.is_shared(a, b) == (used.rows.is_shared(a, b) and a.has(column) and b.has(column))
     }
 }
 
-// The lineage of the values in `column`, if each row of `used` is taken to hold its own.
+// The lineage of the values in `column`, if each row of `used` is taken to hold its own. This is
+// the part of a `per` that later totals inherit, and `Total.per` has the rest.
 pub fn Lineage.per(self, used: SourceUse, column: Column) -> Lineage {
   claim result.is_per(self, used, column)
 
   // A repeat is only forgotten if it's between two different rows of `used`.
   claim every a: Row, b: Row {
-    if @shares_source(a, b) and a.has(column) and b.has(column) and used.fits(a) and used.fits(b) {
-      result.shares_source(a, b) or used.differs(a, b)
+    if @shares_origin(a, b) and a.has(column) and b.has(column) and used.fits(a) and used.fits(b) {
+      result.shares_origin(a, b) or used.differs(a, b)
     }
   }
 
@@ -109,12 +110,12 @@ pub fn Lineage.per(self, used: SourceUse, column: Column) -> Lineage {
   // A repeat inside one value isn't the one that `per` says is meant.
   if @may_be_inflated { return Lineage { ..self, holder } }
 
-  origins = [@source] + @strays.map(stray => stray.origin)
+  origins = [@origin] + @strays.map(stray => stray.origin)
   strays = origins.map(origin => Stray { origin, side: used })
   Lineage {
     ..self,
     holder,
-    source: holder,
+    origin: holder,
     strays: if used.rows.present.is_empty() { [] } else { strays },
   }
 }
@@ -124,7 +125,7 @@ pub spec fn Origin.is_within(self, width: Int) -> Bool {
 }
 
 pub spec fn Lineage.is_within(self, width: Int) -> Bool {
-  @holder.is_within(width) and @source.is_within(width) and every stray in @strays {
+  @holder.is_within(width) and @origin.is_within(width) and every stray in @strays {
     stray.origin.is_within(width) and stray.side.rows.is_within(width)
   }
 }
@@ -151,11 +152,11 @@ pub spec fn Stray.is_shared(self, a: Row, b: Row) -> Bool {
     and (not agree(@side.rows.present, a, b) or agree(@side.rows.identity, a, b))
 }
 
-pub spec fn Lineage.shares_source(self, a: Row, b: Row) -> Bool {
-  @source.is_shared(a, b) or any stray in @strays { stray.is_shared(a, b) }
+pub spec fn Lineage.shares_origin(self, a: Row, b: Row) -> Bool {
+  @origin.is_shared(a, b) or any stray in @strays { stray.is_shared(a, b) }
 }
 
-// Whether two rows would add the same source value to the same group.
+// Whether two rows would add the same original value to the same group.
 spec fn Origin.adds_twice(self, by: [Column], a: Row, b: Row) -> Bool {
   agree(by, a, b) and @is_shared(a, b)
 }

@@ -143,7 +143,7 @@ pub spec fn are_moved(fields: [Field], before: [Field], by: Int) -> Bool {
   fields.size == before.size and every at, field in fields {
     field.name == before[at].name
       and field.column == before[at].column + by
-      and field.lineage.source.is_moved(before[at].lineage.source, by)
+      and field.lineage.origin.is_moved(before[at].lineage.origin, by)
       and field.lineage.holder.is_moved(before[at].lineage.holder, by)
       and are_strays_moved(field.lineage.strays, before[at].lineage.strays, by)
       and field.lineage.may_be_inflated == before[at].lineage.may_be_inflated
@@ -162,17 +162,17 @@ pub spec fn says_the_same(rows: Relation, before: Relation, by: Int) -> Bool {
   }
 }
 
-// One time that an original value went into a column, in the row that `member` belongs to. `source`
-// numbers the original values, so a value that's counted twice has two tallies. After a `per`, a
-// value has a number for each row of what was named.
-pub spec data Tally { member: Row, source: Int }
+// One time that an original value went into a column, in the row that `member` belongs to. The
+// original values are numbered, so one that's counted twice has two tallies with one number. After
+// a `per`, a value has a number for each row of what was named.
+pub spec data Tally { member: Row, number: Int }
 
 // Whether a column's lineage is true to everything that went into it.
 pub spec fn accounts_for(rows: Relation, lineage: Lineage, tallies: [Tally]) -> Bool {
   every i, a in tallies {
     every j, b in tallies {
-      if a.source == b.source {
-        lineage.shares_source(a.member, b.member)
+      if a.number == b.number {
+        lineage.shares_origin(a.member, b.member)
           and (i == j or lineage.may_be_inflated or not is_same_row(rows, a.member, b.member))
       }
     }
@@ -183,7 +183,7 @@ pub spec fn accounts_for(rows: Relation, lineage: Lineage, tallies: [Tally]) -> 
 pub spec fn counts_twice(tallies: [Tally], by: [Column]) -> Bool {
   any i, a in tallies {
     any j, b in tallies {
-      i != j and a.source == b.source and facts.agree(by, a.member, b.member)
+      i != j and a.number == b.number and facts.agree(by, a.member, b.member)
     }
   }
 }

@@ -1,7 +1,7 @@
 // Asks the relationships whether a side's links are sure to be found on the other side. They speak
 // of tables, so each link is first traced to the tables that hold its value.
 import ./conditions { Condition }
-import ./copies { Original }
+import ./copies { Copied }
 import ./facts { Column, FactSet }
 import ./marks
 import ./relation { Relation }
@@ -59,7 +59,7 @@ fn goals_of(declared: Schema, side: Side, overlooked: Overlooked) -> List<Trace>
 // earlier `is not null` on a link is overlooked.
 fn trace_links(side: Side, tables: [TableUse], tests: [Condition<Column>]) -> List<Trace> {
   known = side.other.rules.consequences([])
-  choices = side.links().map(link => copies.originals(side.other, link.other, known))
+  choices = side.links().map(link => copies.copied_into(side.other, link.other, known))
   traces(tables, choices).map(found => {
     used = found.used.overlooking_not_null(position => found.is_sole_holder(position))
     Trace { ..found, used: used.filtered(tests) }
@@ -95,18 +95,18 @@ fn Trace.passing(self, tests: [Condition<Int>]) -> Passing {
   Passing.new(@used.name, @positions, tests)
 }
 
-// `choices` has the originals of each column.
-fn traces(tables: [TableUse], choices: [List<Original>]) -> List<Trace> {
+// `choices` has, for each column, those that are copied into it.
+fn traces(tables: [TableUse], choices: [List<Copied>]) -> List<Trace> {
   tables.filter_map(used => trace_into(used, choices))
 }
 
-fn trace_into(used: TableUse, choices: [List<Original>]) -> Trace? {
+fn trace_into(used: TableUse, choices: [List<Copied>]) -> Trace? {
   var positions = List<List<Int>>(), tests = List<Condition<Column>>()
-  for originals in choices {
+  for choice in choices {
     var own = List<Int>()
-    for original in originals {
-      own.push(used.position(original.column) else continue)
-      tests.extend(original.tests)
+    for copied in choice {
+      own.push(used.position(copied.column) else continue)
+      tests.extend(copied.tests)
     }
 
     if own.is_empty() { return none }
@@ -121,8 +121,8 @@ fn trace_into(used: TableUse, choices: [List<Original>]) -> Trace? {
 fn suppliers(rows: Relation, columns: [Column], certain: FactSet) -> List<Passing> {
   passed = marks.passed(rows.marks, certain)
   choices = columns.map(column => {
-    copies.originals(rows, column, certain).filter(original => {
-      original.tests.is_empty() and certain.has(:present(original.column))
+    copies.copied_into(rows, column, certain).filter(copied => {
+      copied.tests.is_empty() and certain.has(:present(copied.column))
     })
   })
 

@@ -61,21 +61,21 @@ pub fn of_table(declared: schema.Table, alias: Str, line: Int) -> Relation {
 
   claim every a: Row, b: Row { is_same_row(result, a, b) == (a.get(0) == b.get(0)) }
 
-  // Each declared column is there, and each stored row is the source of its own values.
+  // Each declared column is there, and each stored row is the origin of its own values.
   claim result.fields.size == declared.columns.size
   claim every position, field in result.fields {
     field.name == declared.columns[position].name
       and field.column == 1 + position
       and not field.lineage.may_be_inflated
-      and field.lineage.holder == field.lineage.source
-      and field.lineage.source.identity == [0]
-      and field.lineage.source.present == [field.column]
+      and field.lineage.holder == field.lineage.origin
+      and field.lineage.origin.identity == [0]
+      and field.lineage.origin.present == [field.column]
   }
 
   claim every field in result.fields {
     every tallies: List<Tally> {
       if every tally in tallies {
-        tally.member.get(0) == tally.source and tally.member.has(field.column)
+        tally.member.get(0) == tally.number and tally.member.has(field.column)
       } and not meaning.counts_twice(tallies, []) {
         meaning.accounts_for(result, field.lineage, tallies)
       }
@@ -91,7 +91,7 @@ pub fn of_table(declared: schema.Table, alias: Str, line: Int) -> Relation {
   for position, declared_column in declared.columns {
     column = row + 1 + position
     origin = Origin { noun: [Thing { noun }], identity: [row], present: [column] }
-    lineage = Lineage { holder: origin, source: origin }
+    lineage = Lineage { holder: origin, origin: origin }
     fields.push(Field { qualifier: alias, name: declared_column.name, column, lineage })
   }
 

@@ -1,7 +1,7 @@
 // Keeps track of what's left of each table that a report has read. A relationship promises a match
 // in the whole table, so that's only of use if no stage since can have removed it.
 import ./conditions { Condition }
-import ./copies { Original }
+import ./copies { Copied }
 import ./facts { Column }
 import ./relation { Relation }
 
@@ -80,7 +80,7 @@ pub fn after_filter(rows: Relation, tests: [Condition<Column>]) -> List<TableUse
   certain = rows.rules.consequences([])
   for condition in tests {
     :is_not_null(column) = condition else continue
-    found = copies.originals(rows, column, certain)
+    found = copies.copied_into(rows, column, certain)
     tables = tables.map(used => used.without_nulls(found))
   }
 
@@ -88,11 +88,11 @@ pub fn after_filter(rows: Relation, tests: [Condition<Column>]) -> List<TableUse
 }
 
 // `is not null` on a copy keeps each row whose own value was copied.
-fn TableUse.without_nulls(self, found: [Original]) -> TableUse {
-  own = found.filter(original => @position(original.column) is not none)
+fn TableUse.without_nulls(self, found: [Copied]) -> TableUse {
+  own = found.filter(copied => @position(copied.column) is not none)
 
   // A value in any of these columns keeps the row, but `Remaining` can't say "or". Any one of them
   // is right, and taking the lowest keeps the order of a report's tests from deciding which.
-  lowest = own.min_by(original => original.column) else return @with_any_lost()
+  lowest = own.min_by(copied => copied.column) else return @with_any_lost()
   @filtered(lowest.tests + [Condition.is_not_null(lowest.column)])
 }

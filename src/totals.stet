@@ -10,8 +10,12 @@ import ./relation { Field, Relation, Unit }
 import ./remarks { Remark, Verdict }
 import ./syntax { Aggregate, Function, Measure }
 
-// An aggregate whose column has been looked up. `argument` is that column as it was written. With
-// `per`, the field in `measure` has the lineage that `per` gives it.
+// An aggregate whose column has been looked up. `argument` is that column as it was written.
+//
+// A `per` is kept in two places, because it does two things. It changes what counts as a repeat,
+// for later totals too, so the field in `measure` has the lineage that it gives. It also forbids a
+// value from a row with no match. That isn't held against a later total, so it's judged by the
+// field `per`, which is never passed on.
 pub data Total {
   text: Text,
   name: Text,
@@ -61,19 +65,19 @@ pub fn resolve(rows: Relation, written: Aggregate) -> Total {
   Total { ..plain, measure: :of(function, field.per(used)), per: used }
 }
 
-// Whether two members give this total a value from the same source.
-spec fn Total.has_same_source(self, rows: Relation, a: Row, b: Row) -> Bool {
+// Whether two members give this total a value from the same origin.
+spec fn Total.has_same_origin(self, rows: Relation, a: Row, b: Row) -> Bool {
   match @measure {
     :count_rows => is_same_row(rows, a, b)
-    :of(:sum | :avg | :min | :max, input) => input.lineage.source.is_shared(a, b)
+    :of(:sum | :avg | :min | :max, input) => input.lineage.origin.is_shared(a, b)
     :of(:count, input) => input.lineage.holder.is_shared(a, b)
     :of(:count_distinct, input) =>
       a.has(input.column) and a.get(input.column) == b.get(input.column)
   }
 }
 
-// Whether a source could go into one group's total twice: from two of its rows, or inside the value
-// of one, which is then marked as inflated.
+// Whether an origin could go into one group's total twice: from two of its rows, or inside the
+// value of one, which is then marked as inflated.
 spec fn Total.may_take_twice(self, rows: Relation, by: [Column]) -> Bool {
   match @measure {
     :of(:sum | :avg, input) => may_inflate(input.lineage, rows, by)
@@ -102,10 +106,10 @@ spec fn may_repeat_stray(stray: Stray, rows: Relation, by: [Column]) -> Bool {
   }
 }
 
-// Whether adding up these values could count a source twice in one group.
+// Whether adding up these values could count an origin twice in one group.
 spec fn may_inflate(input: Lineage, rows: Relation, by: [Column]) -> Bool {
   input.may_be_inflated
-    or may_repeat(input.source, rows, by)
+    or may_repeat(input.origin, rows, by)
     or any stray in input.strays { may_repeat_stray(stray, rows, by) }
 }
 
@@ -147,8 +151,8 @@ pub spec fn Total.is_traced_by(
     and lineage.may_be_inflated == @may_take_twice(rows, by)
     and every a: Row, b: Row {
       if facts.obey(rows.rules.list, a, b) {
-        lineage.source.is_shared(a, b)
-          == (@has_same_source(rows, a, b) and a.has(column) and b.has(column))
+        lineage.origin.is_shared(a, b)
+          == (@has_same_origin(rows, a, b) and a.has(column) and b.has(column))
       }
     }
 }
@@ -246,7 +250,7 @@ pub fn Groups.judge(self, total: Total, names: Names) -> List<Remark> {
 // The things that a total mustn't count twice, if repeats can change it at all.
 fn counted_by(function: Function, input: Lineage) -> read Origin? {
   match function {
-    :sum => input.source
+    :sum => input.origin
     :avg | :count => input.holder
     :min | :max | :count_distinct => none
   }
@@ -295,9 +299,9 @@ pub fn Groups.lineage_of(self, total: Total, holder: Origin) -> Lineage {
     }
   }
 
-  var result = Lineage { holder, source: holder }
+  var result = Lineage { holder, origin: holder }
   match total.measure {
-    :count_rows => result.source = Origin {
+    :count_rows => result.origin = Origin {
       noun: @row_noun(),
       identity: @grain.map(unit => unit.column),
       present: [],
@@ -306,22 +310,22 @@ pub fn Groups.lineage_of(self, total: Total, holder: Origin) -> Lineage {
       input = field.lineage
       match function {
         :sum | :avg => {
-          result.source = input.source
+          result.origin = input.origin
           result.strays = input.strays
           result.may_be_inflated = input.may_be_inflated
-            or not @repeats(input.source).is_empty()
+            or not @repeats(input.origin).is_empty()
             or @repeated_stray(input) is not none
         }
         :min | :max => {
-          result.source = input.source
+          result.origin = input.origin
           result.strays = input.strays
           result.may_be_inflated = input.may_be_inflated
         }
         :count => {
-          result.source = input.holder
+          result.origin = input.holder
           result.may_be_inflated = not @repeats(input.holder).is_empty()
         }
-        :count_distinct => result.source = Origin {
+        :count_distinct => result.origin = Origin {
           noun: [Thing { noun: :fixed("value of {field.label()}") }],
           identity: [field.column],
           present: [field.column],
@@ -330,6 +334,6 @@ pub fn Groups.lineage_of(self, total: Total, holder: Origin) -> Lineage {
     }
   }
 
-  result.source.present.extend(holder.present)
+  result.origin.present.extend(holder.present)
   result
 }

@@ -324,7 +324,7 @@ proof fn whole_key_matches_once(
 
 proof fn tracing_survives(field: Field, side: Relation, at: Int, moved: Field, joined: Relation) {
   require is_well_formed(side), field.is_within(side.width)
-  require moved.lineage.source.is_moved(field.lineage.source, at)
+  require moved.lineage.origin.is_moved(field.lineage.origin, at)
   require are_strays_moved(moved.lineage.strays, field.lineage.strays, at)
   require moved.lineage.may_be_inflated == field.lineage.may_be_inflated
   require every column in unit_columns(side) { unit_columns(joined).has(column + at) }
