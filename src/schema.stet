@@ -78,6 +78,11 @@ fn Passing.is_covered_by(self, kept: [Slot]) -> Bool {
   kept.size == @slots.size or @slots.all(slot => kept.any(other => other.value == slot.value))
 }
 
+// Whether these rows have each value in a column where `other` looks for it.
+fn Passing.has_values_in(self, other: Passing) -> Bool {
+  @table == other.table and @is_covered_by(@slots.filter(slot => other.slots.has(slot)))
+}
+
 // Each row that passes the condition, and has no null in `from`, matches at least one row of `to`
 // that passes `promised`. `number` counts the relationships, in the order that they were declared.
 pub data Relationship {
@@ -151,15 +156,14 @@ pub fn Schema.promises_match(self, from: Passing, to: Passing, excused: Int? = n
     or @conditional.any(relationship => conditions.all_follow(to.tests, relationship.promised))
   if not is_possible { return false }
 
-  start = Passing { ..from, tests: [] }
+  // A row matches itself. But only a right-hand `where` counts towards a match's tests, and
+  // `from.tests` are just for the first link's left-hand one.
+  if to.tests.is_empty() and from.has_values_in(to) { return true }
+
   found = graph.first_reachable(
-    [start],
-    reached => {
-      reached.table == to.table
-        and reached.is_covered_by(reached.slots.filter(slot => to.slots.has(slot)))
-        and conditions.all_follow(to.tests, reached.tests)
-    },
-    reached => @next_links(if reached == start { from } else { reached }, excused),
+    @next_links(from, excused),
+    reached => reached.has_values_in(to) and conditions.all_follow(to.tests, reached.tests),
+    reached => @next_links(reached, excused),
   )
 
   found is not none

@@ -81,6 +81,13 @@ test "relationships chain, in one direction, and may form a cycle" {
   expect not schema.promises_match(columns("c", [0]), columns("a", [0]))
 }
 
+test "a row matches itself, but its own tests promise nothing of a match" {
+  schema = schema_of("table a (x, y) table b (x, y) relationship a (x) -> b (x) where y = 1")
+  passing = columns("a", [0], [:fixed(1, "1")])
+  expect schema.promises_match(passing, columns("a", [0]))
+  expect not schema.promises_match(passing, passing)
+}
+
 test "a relationship of several columns promises nothing where one of them is null" {
   schema = schema_of("table a (x, y?)  table b (x, y)  relationship a (x, y) -> b (y, x)")
   expect schema.promises_match(columns("a", [1, 0]), columns("b", [0, 1]))
