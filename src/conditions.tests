@@ -42,5 +42,5 @@ test "constants are never assumed to differ, or to be in any order" {
   expect not implies("a < 1", each("a != 1", "a < 2", "a <= 1", "a > 1"))
 }
 
-// This is older than `where`, and changing it would change verdicts on input that has none.
+// One constant in two kinds of quote doesn't fix its column.
 expect test_of(`a in ('x', "x")`) is :among(_, _)

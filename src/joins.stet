@@ -386,8 +386,8 @@ fn product(left: Relation, right: Relation, alias: Str) -> Relation {
   names = left.names.beside(right.names).among(fields)
   taken = Set.of(left.units.map(unit => names.text(unit.noun)))
   right_units = right.units.map(unit => {
-    text = names.text(unit.noun)
-    if taken.has(text) { Unit { ..unit, noun: :fixed("{text} as {alias}") } } else { unit }
+    is_taken = taken.has(names.text(unit.noun))
+    if is_taken { Unit { ..unit, noun: names.with_alias(unit.noun, alias) } } else { unit }
   })
 
   Relation {

@@ -1,10 +1,12 @@
 // What messages call a row. A group goes by the name of the column that it was grouped by, which a
-// later stage may give to another column. So a noun only becomes text through that stage's `Names`.
+// later stage may give to another column. So each stage has its own `Names` for such nouns.
 import ./facts { Column }
 import ./relation { Field }
 import ./syntax
 
-pub type Noun = fixed(Text) | grouped_by(Column)
+pub type Noun =
+  | fixed(Text)  // It isn't a column's name, so no stage has to change it.
+  | grouped_by(Column)
 
 pub fn Noun.shifted(self, by: Int) -> Noun {
   if self is :grouped_by(column) { :grouped_by(column + by) } else { self }
@@ -67,6 +69,10 @@ pub fn Names.text(self, noun: Noun) -> Text {
     :grouped_by(column) => syntax.qualified(@labels[column].qualifier, @labels[column].name)
   }
 }
+
+// Tells a joined side's noun from the same one in the report, as in "enrollments.term as other". No
+// column can have such a name, so it's fixed from here on, even for a group.
+pub fn Names.with_alias(self, noun: Noun, alias: Str) -> Noun { :fixed("{@text(noun)} as {alias}") }
 
 // What to call each thing, with "(or none)" after any that a row may lack.
 pub fn Names.list(self, things: [Thing]) -> List<Text> {

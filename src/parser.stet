@@ -182,6 +182,8 @@ fn parse_condition(edit input: Tokens) -> Condition<Reference> {
   }
 
   if input.eat("in") {
+    // The constants are counted as they're written, so `in ('x', "x")` doesn't fix its column. That
+    // errs on the safe side, and is a rule in NOTES.md. Counting `constants` would change verdicts.
     written = Set.of(parenthesized(edit input, parse_constant))
     constants = written.map(constant => in_single_quotes(constant))
     return if written.size == 1 { :fixed(left, constants[0]) } else { :among(left, constants) }
