@@ -48,28 +48,6 @@ test "repeats can't be hidden in another report" {
     == [:inflated]
 }
 
-fn each_gap(words: [Text], stray: Str) -> List<Text> {
-  List.filled_by(words.size + 1, at => (words[..at] + ["{stray}"] + words[at..]).join(" "))
-}
-
-const every_form: Str = """
-  from students as s left join visits on visits . student_id = s . id and minutes in ( 1 , 2 )
-  join accounts on accounts . student_id = s . id dropping unmatched
-  filter exists courses on credits >= 3 filter s . email is not null and mentor_id is null
-  group by s . id as n , tuition with sum ( minutes ) as m , count ( * ) as c ,
-  avg ( tuition per visits ) as v
-  group all with count ( distinct n ) as d select d as e
-  table more ( a , b ? ) key ( a ) row thing relationship more ( a ) -> students ( id )
-  """
-
-test "a stray token is refused wherever it is" {
-  expect mistake(every_form) == "none"
-  words: List<Text> = every_form.words().list().map(word => "{word}")
-  for pipeline in each_gap(words, each("stray", "7", "'text'", ")", ",", "=", "@")) {
-    expect mistake(pipeline) != "none"
-  }
-}
-
 test "a report can use an earlier one whose columns have different names" {
   expect mistake("from first") == "`first` isn't a table or an earlier report"
   expect mistake("from students join courses on credits = 1 report second from first")

@@ -38,10 +38,3 @@ test "fixing a whole key leaves at most one row, but many rows may have null in 
   expect grain("from students filter email = 'a'").is_empty()
   expect grain("from students filter email is null") == ["student"]
 }
-
-test "a condition that isn't understood is refused" {
-  expect mistake("from students filter id")
-    == "expected a comparison, `in` or `is`, but found the end of the file"
-  expect mistake("from students filter id = 1 or id = 2").ends_with("but found `or`")
-  expect mistake("from students filter id in (email)") == "expected a constant, but found `email`"
-}

@@ -144,45 +144,75 @@ fn other_remarks(said: CheckedStage, calls: [Text]) -> List<Remark> {
   said.remarks.filter(remark => not calls.any(call => remark.message.starts_with(call)))
 }
 
-const data_sets_per_trial = 4
+// A trial, and what the checker said of each of its stages.
+type CheckedTrial {
+  seed: Int,
+  trial: Trial,
+  text: Text,
+  stages: List<Stage>,
+  said: List<CheckedStage>,
+}
 
-// Returns the verdicts that were given for stages that had some rows.
-fn run_trial(seed: Int, has_conditions: Bool, has_per: Bool) -> List<Verdict> {
+fn CheckedTrial.new(seed: Int, has_conditions: Bool, has_per: Bool) -> CheckedTrial {
   trial = Trial.new(seed, has_conditions, has_per)
   text = trial.text()
   said = check_text(text, lists_dependencies: true)
   stages = trial.reports.flat_map(report => report.stages)
-  for index, drawn in stages {
-    line = said[index].place.line
-    if false_alarm(said[index], drawn) is some(problem) {
-      panic("seed {seed}, line {line}: {problem}\n{text}")
-    }
+  CheckedTrial { seed, trial, text, stages, said }
+}
 
-    if meddling_total(text, said, index, drawn) is some(total) {
-      panic("seed {seed}, line {line}: {total} changed what's said of something else\n{text}")
-    }
+fn CheckedTrial.place(self, index: Int) -> Text { "seed {@seed}, line {@said[index].place.line}" }
 
-    if following_help(text, said[index]) is some(mended) {
-      after = check_text(mended, lists_dependencies: false)
-      if other_findings(after, line) != other_findings(said, line) {
-        panic("seed {seed}, line {line}: following the help changed another finding\n{mended}")
-      }
+fn CheckedTrial.expect_no_false_alarm(self) {
+  for index, drawn in @stages {
+    problem = false_alarm(@said[index], drawn) else continue
+    panic("{@place(index)}: {problem}\n{@text}")
+  }
+}
+
+fn CheckedTrial.expect_per_to_change_nothing_else(self) {
+  for index, drawn in @stages {
+    total = meddling_total(@text, @said, index, drawn) else continue
+    panic("{@place(index)}: {total} changed what's said of something else\n{@text}")
+  }
+}
+
+fn CheckedTrial.expect_help_to_change_nothing_else(self) {
+  for index, stage in @said {
+    mended = following_help(@text, stage) else continue
+    after = check_text(mended, lists_dependencies: false)
+    if other_findings(after, stage.place.line) != other_findings(@said, stage.place.line) {
+      panic("{@place(index)}: following the help changed another finding\n{mended}")
     }
   }
+}
 
-  var rng = random.new(~seed), tried = Set<Int>()
+const data_sets_per_trial = 4
+
+// Returns the verdicts that were given for stages that had some rows.
+fn CheckedTrial.compare_with_real_rows(self) -> List<Verdict> {
+  var rng = random.new(~@seed), tried = Set<Int>()
   for _ in 0..data_sets_per_trial {
-    tables = trial.catalog.any_data(edit rng)
-    for index, seen in observing.observe(trial, tables) {
-      if falsehood(said[index], stages[index], seen) is some(problem) {
-        panic("seed {seed}, line {said[index].place.line}: {problem}\n{text}{tables}")
+    tables = @trial.catalog.any_data(edit rng)
+    for index, seen in observing.observe(@trial, tables) {
+      if falsehood(@said[index], @stages[index], seen) is some(problem) {
+        panic("{@place(index)}: {problem}\n{@text}{tables}")
       }
 
       if seen.frame.lines.size > 0 { tried.put(index) }
     }
   }
 
-  tried.keys().flat_map(index => said[index].remarks.map(remark => remark.verdict))
+  tried.keys().flat_map(index => @said[index].remarks.map(remark => remark.verdict))
+}
+
+// The checks share one trial, so that it's only drawn and checked once.
+fn run_trial(seed: Int, has_conditions: Bool, has_per: Bool) -> List<Verdict> {
+  checked = CheckedTrial.new(seed, has_conditions, has_per)
+  checked.expect_no_false_alarm()
+  checked.expect_per_to_change_nothing_else()
+  checked.expect_help_to_change_nothing_else()
+  checked.compare_with_real_rows()
 }
 
 test "no verdict is contradicted by real rows, and each kind is well tried" {
