@@ -6,7 +6,7 @@ import ./meaning { is_visible, is_well_formed }
 import ./relation { Relation }
 import ./schema { Schema }
 import ./searches { Overlooked, Search }
-import ./sides { Link, Side, Test, is_link, is_own_test }
+import ./sides { Link, Side, Test, is_own_test }
 import ./table_uses { TableUse }
 
 // Which of a side's rows are sure to find a match. A row is *eligible* if it passes the tests on
@@ -42,9 +42,7 @@ spec fn looks_up(from: Relation, own: Column, into: Relation, other: Column) -> 
 
 // Whether the test is on `into` alone, and follows from some relationship's right-hand `where`.
 spec fn may_be_promised(declared: Schema, condition: Condition<Column>, into: Relation) -> Bool {
-  is_own_test(condition, into) and any own: Condition<Int>, row: Column {
-    conditions.is_moved(own, condition, -row - 1) and declared.may_promise(own)
-  }
+  is_own_test(condition, into) and searches.may_promise(declared, condition)
 }
 
 // Whether a relationship could promise each row of `from` a match that passes this test with it.
@@ -58,12 +56,6 @@ spec fn may_be_sure_to_pass(
     or (condition is :equal(a, b) and (looks_up(from, a, into, b) or looks_up(from, b, into, a)))
 }
 
-// Whether the test is `is not null` on a column of the other side that `on` equates with this side.
-spec fn is_not_null_on_link(condition: Condition<Column>, side: Side) -> Bool {
-  condition is :is_not_null(column)
-    and any other in side.on { is_link(column, other, side.other, side.rows) }
-}
-
 // For the side that has the report's own rows.
 pub fn of_report(declared: Schema, side: Side) -> Matched {
   proved require is_well_formed(side.rows)
@@ -73,7 +65,7 @@ pub fn of_report(declared: Schema, side: Side) -> Matched {
   claim if result is :all {
     every condition in side.on {
       may_be_sure_to_pass(declared, condition, side.rows, side.other)
-        or is_not_null_on_link(condition, side)
+        or side.is_not_null_on_link(condition)
     }
   }
 
@@ -99,7 +91,11 @@ fn all_match(declared: Schema, side: Side, overlooked: Overlooked) -> Bool {
 }
 
 fn are_all_eligible(side: Side) -> Bool {
-  side.own_tests().is_empty() and side.null_links().is_empty()
+  side.tests.all(test => match test.role {
+    :own_test => false
+    :link(link) => not side.may_be_null(link)
+    :other_test | :comparison => true
+  })
 }
 
 // For a side whose rows aren't all sure to match.

@@ -21,6 +21,18 @@ pub type Overlooked =
 // The tables' rows that a side's links come from, and the tables that they're looked for in.
 pub type Search { starts: List<Passing>, goals: List<Trace> }
 
+// Whether a match has to pass this test, in any table where it may be found.
+pub spec fn Search.asks_for(self, condition: Condition<Column>) -> Bool {
+  every goal in @goals { goal.used.allows_for(condition) }
+}
+
+// Whether the test follows from some relationship's right-hand `where`, for some use of its table.
+pub spec fn may_promise(declared: Schema, condition: Condition<Column>) -> Bool {
+  any own: Condition<Int>, row: Column {
+    conditions.is_moved(own, condition, -row - 1) and declared.may_promise(own)
+  }
+}
+
 // The search is for the side's rows as they are in `rows`, of which `certain` is known.
 pub fn Search.new(
   declared: Schema,
@@ -29,6 +41,16 @@ pub fn Search.new(
   certain: FactSet,
   overlooked: Overlooked,
 ) -> Search {
+  claim every test in side.tests {
+    if test.role is :other_test {
+      match overlooked {
+        :earlier_on_links => result.asks_for(test.condition)
+        :on_links => result.asks_for(test.condition) or side.is_not_null_on_link(test.condition)
+        :on_links_and_padding => true
+      }
+    }
+  }
+
   Search {
     starts: suppliers(rows, side.links().map(link => link.own), certain),
     goals: goals_of(declared, side, overlooked),
@@ -58,6 +80,10 @@ fn goals_of(declared: Schema, side: Side, overlooked: Overlooked) -> List<Trace>
 // Finds the other side's links in its `tables`, where a match has to pass `tests` as well. An
 // earlier `is not null` on a link is overlooked.
 fn trace_links(side: Side, tables: [TableUse], tests: [Condition<Column>]) -> List<Trace> {
+  claim every goal in result {
+    every condition in tests { goal.used.allows_for(condition) }
+  }
+
   known = side.other.rules.consequences([])
   choices = side.links().map(link => copies.copied_into(side.other, link.other, known))
   traces(tables, choices).map(found => {
@@ -73,6 +99,10 @@ fn Search.reaches(self, declared: Schema, goal: Passing, excused: Int? = none) -
 // Whether there's promised to be a match that gets through every test since its table was read.
 // The left-hand `where` of the relationship whose number is `excused` is ignored.
 pub fn Search.is_sure(self, declared: Schema, excused: Int? = none) -> Bool {
+  claim every condition: Condition<Column> {
+    if result and @asks_for(condition) { may_promise(declared, condition) }
+  }
+
   @goals.any(goal => {
     goal.used.remaining is :all_that_pass(tests)
       and @reaches(declared, goal.passing(tests), excused)

@@ -51,7 +51,7 @@ spec fn Role.fits(self, condition: Condition<Column>, side: Relation, other: Rel
 }
 
 // Whether the test equates `column`, of `side`, with a column of `other`.
-pub spec fn is_link(
+spec fn is_link(
   column: Column,
   condition: Condition<Column>,
   side: Relation,
@@ -69,14 +69,16 @@ pub spec fn is_own_test(condition: Condition<Column>, side: Relation) -> Bool {
   }
 }
 
-// Whether the rules allow no null in this column, among the rows that pass their own side's tests.
+// Whether the rules allow these two among the rows that pass their own side's tests.
+spec fn may_pass_own_tests(side: Relation, on: [Condition<Column>], a: Row, b: Row) -> Bool {
+  facts.obey(side.rules.list, a, b) and every condition in on {
+    not is_own_test(condition, side) or conditions.is_reflected(condition, a, b)
+  }
+}
+
 spec fn is_never_null(column: Column, side: Relation, on: [Condition<Column>]) -> Bool {
   every a: Row, b: Row {
-    if facts.obey(side.rules.list, a, b) and every condition in on {
-      not is_own_test(condition, side) or conditions.is_reflected(condition, a, b)
-    } {
-      a.has(column) and b.has(column)
-    }
+    if may_pass_own_tests(side, on, a, b) { a.has(column) and b.has(column) }
   }
 }
 
@@ -118,6 +120,9 @@ pub fn Side.links(self) -> List<Link> {
 }
 
 pub fn Side.own_tests(self) -> List<Condition<Column>> {
+  claim every condition in result { is_own_test(condition, @rows) }
+  claim every condition in @on { result.has(condition) or not is_own_test(condition, @rows) }
+
   @tests.filter_map(test => if test.role is :own_test { test.condition } else { none })
 }
 
@@ -130,8 +135,14 @@ pub fn Side.is_lookup(self) -> Bool {
   @tests.any(test => test.role is :link(_)) and @tests.all(test => test.role is not :comparison)
 }
 
+pub spec fn Side.is_not_null_on_link(self, condition: Condition<Column>) -> Bool {
+  condition is :is_not_null(column) and any other in @on { is_link(column, other, @other, @rows) }
+}
+
 // Whether the test is `is not null` on the other side's column of a link, which any match passes.
 pub fn Side.is_implied_by_link(self, condition: Condition<Column>) -> Bool {
+  claim if result { @is_not_null_on_link(condition) }
+
   condition is :is_not_null(column) and @links().any(link => link.other == column)
 }
 
@@ -141,11 +152,17 @@ pub fn Side.may_be_null(self, link: Link) -> Bool { not @certain.has(:present(li
 pub fn Side.null_links(self) -> List<Link> { @links().filter(link => @may_be_null(link)) }
 
 pub fn Side.tests_for_null_links(self) -> List<Condition<Column>> {
+  claim every condition in result { is_own_test(condition, @rows) }
+
   @null_links().map(link => Condition.is_not_null(link.own))
 }
 
 pub fn Side.after_own_tests(self) -> Relation {
   proved require meaning.is_well_formed(@rows)
+  claim meaning.is_well_formed(result), result.width == @rows.width
+  claim every a: Row, b: Row {
+    if facts.obey(result.rules.list, a, b) { may_pass_own_tests(@rows, @on, a, b) }
+  }
 
   var passing = copy @rows
   passing.filter(@own_tests())

@@ -41,14 +41,17 @@ pub fn TableUse.own_test(self, condition: Condition<Column>) -> Condition<Int>? 
   if is_own { conditions.shift(condition, -@row - 1) } else { none }
 }
 
+// Whether no row that fails this test is said to remain.
+pub spec fn TableUse.allows_for(self, condition: Condition<Column>) -> Bool {
+  if @remaining is :all_that_pass(all) {
+    any own in all { conditions.is_moved(own, condition, -@row - 1) }
+  }
+}
+
 // This use of the table, once the rows that fail the tests have gone.
 pub fn TableUse.filtered(self, tests: [Condition<Column>]) -> TableUse {
   claim result.row == @row
-  claim if result.remaining is :all_that_pass(all) {
-    every condition in tests {
-      any own in all { conditions.is_moved(own, condition, -@row - 1) }
-    }
-  }
+  claim every condition in tests { result.allows_for(condition) }
 
   :all_that_pass(earlier) = @remaining else return self
   var all = earlier
