@@ -4,7 +4,6 @@ import graph
 import ./conditions { Condition }
 import ./facts { Column, FactSet }
 import ./relation { Relation }
-import ./table_uses
 
 // Wherever `from` has a value, `to` has a copy of it. Where `from` is null, `to` may be anything.
 pub data Equality { from: Column, to: Column }

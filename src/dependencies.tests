@@ -1,4 +1,4 @@
-import ./campus { grain, listed, mistake }
+import ./campus { grain, listed }
 
 test "a key determines the row, unless it's hidden or may be null" {
   expect listed("from students") == ["students.id -> the whole row"]

@@ -3,7 +3,6 @@ import ./conditions { Constants }
 import ./facts { Column, Row, Rule, agree, has_part }
 import ./left_joins { LeftJoin }
 import ./lineage { Lineage, Origin }
-import ./marks
 import ./meaning { Tally, accounts_for, describes, is_same_row, is_well_formed }
 import ./references
 import ./relation { Field, Key, Relation, Unit }

@@ -105,8 +105,7 @@ fn of_eligible(declared: Schema, side: Side) -> Matched {
   if not side.is_lookup() { return :unknown }
 
   // A search can be long, and with no test on either side, this would be the one that just failed.
-  is_other_tested =
-    not side.other_tests().is_empty() or side.other.tables.any(used => used.is_filtered())
+  is_other_tested = side.has(:other_test) or side.other.tables.any(used => used.is_filtered())
   if are_all_eligible(side) and not is_other_tested { return :unknown }
 
   var eligible = side.after_own_tests()
@@ -119,7 +118,7 @@ fn of_eligible(declared: Schema, side: Side) -> Matched {
 // The reason to give when `of_report` isn't sure of every row.
 pub fn why_unmatched(declared: Schema, side: Side) -> Doubt {
   in_on = side.tests.filter_map(test => doubt_about(side, test)).first()
-  if not side.is_lookup() or not side.own_tests().is_empty() { return in_on else :other_condition }
+  if not side.is_lookup() or side.has(:own_test) { return in_on else :other_condition }
 
   if_linked = side.rows.rules.consequences(facts.present(side.links().map(link => link.own)))
   search = Search.new(declared, side, side.rows, if_linked, :on_links)

@@ -15,7 +15,7 @@ pub type Role =
   | link(Link)
   | comparison  // It names a column from each side, and isn't `=`.
 
-pub data Test { condition: Condition<Column>, role: Role }
+pub data Test { condition: read Condition<Column>, role: Role }
 
 pub type Side {
   pub readonly rows: read Relation,
@@ -115,6 +115,8 @@ fn names_only(side: Relation, condition: Condition<Column>) -> Bool {
   conditions.columns_of(condition).all(column => side.shows(column))
 }
 
+pub fn Side.has(self, role: Role) -> Bool { @tests.any(test => test.role == role) }
+
 pub fn Side.links(self) -> List<Link> {
   @tests.filter_map(test => if test.role is :link(link) { link } else { none })
 }
@@ -132,7 +134,7 @@ pub fn Side.other_tests(self) -> List<Condition<Column>> {
 
 // Whether the sides are linked, and compared in no other way. A relationship can promise no more.
 pub fn Side.is_lookup(self) -> Bool {
-  @tests.any(test => test.role is :link(_)) and @tests.all(test => test.role is not :comparison)
+  @tests.any(test => test.role is :link(_)) and not @has(:comparison)
 }
 
 pub spec fn Side.is_not_null_on_link(self, condition: Condition<Column>) -> Bool {

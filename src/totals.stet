@@ -7,7 +7,7 @@ import ./meaning { is_same_row }
 import ./nouns { Names, Thing }
 import ./references
 import ./relation { Field, Relation, Unit }
-import ./remarks { Remark, Verdict }
+import ./remarks { Remark }
 import ./syntax { Aggregate, Function, Measure }
 
 // An aggregate whose column has been looked up. `argument` is that column as it was written.
